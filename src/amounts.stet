@@ -1,0 +1,59 @@
+// The kinds of number that a round is described in, and exact arithmetic on them.
+import big { Integer }
+
+pub type Shares = Int where it >= 0
+
+pub type Usd = Decimal(2)
+pub type Amount = Usd where it > 0
+
+pub type PerShare = Decimal(8)
+pub type Price = PerShare where it > 0
+
+pub type Percent = Decimal(4)
+pub type Portion = Percent where 0 <= it <= 100
+
+// 100%, in a Percent's units.
+pub const whole = 1_000_000
+
+// One cent, in a Price's units.
+pub const cent = 1_000_000
+
+// How many decimal places the round's price and the revised conversion prices have.
+pub type Places = Int where 0 <= it <= 8
+
+// The gap between two neighboring prices, in a Price's units.
+pub type Step = Int where 1 <= it <= 100_000_000
+
+// A share count, a price or a sum of money doesn't fit in 64 bits.
+pub data TooLarge {}
+
+TooLarge is Shown {
+  fn text(self) -> Text {
+    "a share count, a price or a sum of money is too large to report"
+  }
+}
+
+pub table price_step(places: Places) -> Step {
+  0 => 100_000_000
+  1 => 10_000_000
+  2 => 1_000_000
+  3 => 100_000
+  4 => 10_000
+  5 => 1_000
+  6 => 100
+  7 => 10
+  8 => 1
+}
+
+pub fn exact(n: Int) -> Integer { Integer.from_int(n) }
+
+pub fn add_shares(a: Shares, b: Shares) -> Shares { a.checked_add(b) else fail TooLarge {} }
+
+test "a step is one unit of the last place" {
+  places = each(0..=8)
+  expect price_step(places) * 10.pow(places) == PerShare(1).units
+}
+
+expect Percent(100).units == whole
+expect PerShare.units(cent) == 0.01
+expect add_shares(Int.max_value(), 1) fails TooLarge {}

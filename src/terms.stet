@@ -1,0 +1,108 @@
+// What the founders supply: the company as it stands, and the round that's proposed.
+import json { Json }
+import unicode
+import ./amounts { Amount, Places, Portion, Price, Shares }
+
+pub type Name = Text where not it.is_blank(), "can't be blank"
+
+// The three weighted averages differ only in which earlier shares they count.
+pub type Protection =
+  | unprotected
+  | full_ratchet
+  | narrow_based   // preferred shares, as converted
+  | broad_based    // those, common shares and granted options
+  | fully_diluted  // those, and the pool's available options
+
+pub data PreferredClass {
+  name: Name,
+  issue_price: Price,
+  conversion_price: Price? = none,  // It's the issue price unless an earlier event changed it.
+  protection: Protection,
+  holders: Map<Name, Shares>,
+}
+
+pub data Pool {
+  granted: Shares = 0,
+  available: Shares = 0,
+  target_percent: Portion = 0,  // The available options' part of all shares after the round.
+}
+
+pub data Investment { investor: Name, amount: Amount, exempt: Bool = false }
+
+pub data Terms {
+  founders: List<Name>,
+  common: Map<Name, Shares>,
+  preferred: List<PreferredClass> = [],
+  waivers: Map<Name, Portion> = Map(),  // By class, the percentage of its extra shares given up.
+  pool: Pool = Pool {},
+  pre_money: Amount,
+  investments: List<Investment>,
+  price_places: Places = 8,
+}
+
+pub Terms is Json
+
+// Terms that don't describe a round, as opposed to a round that can't be priced.
+pub type Mistake =
+  | no_founders
+  | no_investments
+  | repeated_class(Name)
+  | unknown_founder(Name)
+  | unknown_waiver(Name)
+  | similar_names(Name, Name)
+
+Mistake is Shown {
+  fn text(self) -> Text {
+    match self {
+      :no_founders => "no founder is named"
+      :no_investments => "no investment is proposed"
+      :repeated_class(name) => "two classes are named \"{name}\""
+      :unknown_founder(name) => "the founder \"{name}\" holds no shares"
+      :unknown_waiver(name) => "there's a waiver for \"{name}\", which isn't a preferred class"
+      :similar_names(a, b) => "\"{a}\" and \"{b}\" look like one holder, so spell them alike"
+    }
+  }
+}
+
+// Returns the conversion price before the round.
+pub fn PreferredClass.current_price(self) -> Price { @conversion_price else @issue_price }
+
+// Fails with the first mistake that would make the answer meaningless or silently wrong.
+pub fn Terms.check(self) fails Mistake {
+  if @founders.is_empty() { fail :no_founders }
+  if @investments.is_empty() { fail :no_investments }
+
+  var classes = Set<Name>()
+  for class in @preferred {
+    if not classes.add(class.name) { fail :repeated_class(class.name) }
+  }
+
+  for name, _ in @waivers {
+    if not classes.has(name) { fail :unknown_waiver(name) }
+  }
+
+  @check_spellings()
+  for founder in @founders {
+    if not @holds_shares(founder) { fail :unknown_founder(founder) }
+  }
+}
+
+fn Terms.holds_shares(self, name: Name) -> Bool {
+  is_holder(@common, name) or @preferred.any(class => is_holder(class.holders, name))
+}
+
+fn is_holder(holders: Map<Name, Shares>, name: Name) -> Bool {
+  holders.get(name) is some(shares) and shares > 0
+}
+
+// A founder who's "Ann" in one class and "ann" in another would have part of their stake missed.
+fn Terms.check_spellings(self) fails Mistake {
+  names = @common.keys()
+    + @preferred.flat_map(class => class.holders.keys())
+    + @investments.map(investment => investment.investor)
+  var spellings = Map<Text, Name>()
+  for name in names {
+    first = spellings.get_or_insert(unicode.name_key(name), name)
+    if first != name { fail :similar_names(first, name) }
+  }
+}

@@ -1,0 +1,61 @@
+import ./samples { simple_round }
+
+test "sound terms pass" { simple_round(each(Protection.all)).check() }
+
+test "a round needs a founder and an investment" {
+  sound = simple_round(:broad_based)
+  expect Terms { ..sound, founders: [] }.check() fails :no_founders
+  expect Terms { ..sound, investments: [] }.check() fails :no_investments
+}
+
+test "a founder has to hold shares, of any class" {
+  var round = simple_round(:broad_based)
+  round.founders = ["Fund"]
+  round.check()
+  round.founders.push("Cy")
+  expect round.check() fails :unknown_founder("Cy")
+  round.common["Cy"] = 0
+  expect round.check() fails :unknown_founder("Cy")
+}
+
+test "a waiver has to name exactly one class" {
+  var round = simple_round(:broad_based)
+  round.waivers["Series B"] = 100
+  expect round.check() fails :unknown_waiver("Series B")
+  round.preferred.push(round.preferred[0])
+  expect round.check() fails :repeated_class("Series A")
+}
+
+test "one holder can't be spelled in two ways" {
+  var round = simple_round(:broad_based)
+  round.investments[0].investor = "Ann"
+  round.check()
+  round.investments[0].investor = "ann "
+  expect round.check() fails :similar_names("Ann", "ann ")
+}
+
+const as_json = """
+  \{"founders": ["Ann", "Bob"], "common": \{"Ann": 5000000, "Bob": 3000000},
+   "preferred": [\{"name": "Series A", "issue_price": 1.00, "protection": "full_ratchet",
+                  "holders": \{"Fund": 2000000}}],
+   "pre_money": 5000000, "investments": [\{"investor": "Newco", "amount": 1000000}]}
+  """
+
+test "terms are read from JSON" {
+  expect json.decode_strict<Terms>(as_json) == simple_round(:full_ratchet)
+}
+
+test "a value that's out of range, repeated or misspelled is refused" {
+  (good, bad) = each(
+    ("1.00", "0"),
+    ("1.00", "1.000000001"),
+    ("2000000", "-1"),
+    ("2000000", "0.5"),
+    (`"amount": 1000000`, `"amount": 0`),
+    (`"Bob": 3`, `"Ann": 3`),
+    ("Newco", " "),
+    (`"pre_money"`, `"waivers": {"Series A": 101}, "pre_money"`),
+    (`"pre_money"`, `"waiver": {"Series A": 100}, "pre_money"`),
+  )
+  expect json.decode_strict<Terms>(as_json.replace(good, bad)) fails json.Error { .. }
+}
