@@ -1,0 +1,233 @@
+// Finds the round's share price.
+//
+// The price is the valuation divided by the pre-money shares, but a lower price triggers more of
+// those shares. To break that circle, this module asks what the pre-money shares would be *worth*
+// at a price. That never falls as the price rises, so a binary search finds the highest price at
+// which they fit in the valuation, and if they don't fit at the lowest, they never do.
+//
+// Shares may be fractional here. Worth is counted in millionths of a Price's unit, or 10^-14
+// dollars.
+import big { Integer }
+import ./amounts { Amount, Portion, Price, Shares, Step, TooLarge, Usd, cent, exact, whole }
+import ./conversion { Clause }
+
+// A preferred class as a whole. `shares` are preferred shares, before they're converted.
+pub data Series { shares: Shares, issue_price: Price, clause: Clause }
+
+// All that the price depends on.
+pub data Equation {
+  pre_money: Amount,
+  post_money: Amount,
+  non_exempt_money: Usd,
+  plain_shares: Shares,  // Common shares and granted options.
+  series: List<Series>,
+  pool_available: Shares,
+  pool_target: Portion,
+} where non_exempt_money >= 0
+
+// No positive price fits. This has what the valuation would have to cover even at the lowest one.
+pub data Unworkable { pre_money: Amount, share_dollars: Integer, pool_dollars: Integer }
+
+Unworkable is Shown {
+  fn text(self) -> Text {
+    "no positive share price works: however low it goes, the earlier shares and their protections "
+      + "take ${@share_dollars} and the pool takes ${@pool_dollars}, which leaves nothing of the "
+      + "pre-money valuation of ${@pre_money}"
+  }
+}
+
+// A positive price fits, but it rounds down to 0 with the decimal places that were asked for.
+pub data TooFewPlaces {}
+
+TooFewPlaces is Shown {
+  fn text(self) -> Text { "the share price rounds down to 0, so raise price_places" }
+}
+
+// Returns the highest multiple of `step` that fits.
+pub fn Equation.highest_price(self, step: Step) -> Price {
+  claim if succeeds { result.units % step == 0 and @fits(result.units) }
+  claim if succeeds {
+    every price: Int {
+      if price >= result.units + step { not @fits(price) }
+    }
+  }
+
+  claim (fails Unworkable) == every price: Int {
+    if price > 0 { not @fits(price) }
+  }
+
+  claim (fails TooFewPlaces) == (@fits(1) and not @fits(step))
+  claim if fails TooLarge { @fits(Int.max_value() / step * step) }
+
+  prove every price: Int {
+    if price > 0 and @fits(price) { @fits(1) }
+  } by {
+    lower_prices_fit(self, 1, price)
+  }
+
+  prove every price: Int {
+    if price >= step and @fits(price) { @fits(step) }
+  } by {
+    lower_prices_fit(self, step, price)
+  }
+
+  if not @is_affordable(1) {
+    fail Unworkable {
+      pre_money: @pre_money,
+      share_dollars: to_dollars(@shares_worth(1)),
+      pool_dollars: to_dollars(@pool_worth(1)),
+    }
+  }
+
+  if not @is_affordable(step) { fail TooFewPlaces {} }
+  var low = 1, high = Int.max_value() / step
+  if @is_affordable(high * step) { fail TooLarge {} }
+  while high - low > 1 {
+    invariant 1 <= low < high <= Int.max_value() / step
+    invariant @fits(low * step) and not @fits(high * step)
+
+    middle = low + (high - low) / 2
+    if @is_affordable(middle * step) { low = middle } else { high = middle }
+  }
+
+  prove every price: Int {
+    if price >= high * step { not @fits(price) }
+  } by {
+    lower_prices_fit(self, high * step, price)
+  }
+
+  Price.units(low * step)
+}
+
+// Here and below, a price is in a Price's units.
+fn Equation.is_affordable(self, price: Int) -> Bool {
+  proved require price > 0
+  claim result == @fits(price)
+
+  budget = exact(@pre_money.units).mul_int(cent * whole)
+  @shares_worth(price).add(@pool_worth(price)).compare(budget) <= 0
+}
+
+fn Equation.shares_worth(self, price: Int) -> Integer {
+  proved require price > 0
+  claim result.value()
+    == @plain_shares * price * whole + total_worth(@series, @non_exempt_money.units * cent, price)
+
+  money = exact(@non_exempt_money.units).mul_int(cent)
+  var total = exact(@plain_shares).mul_int(price).mul_int(whole)
+  for at, series in @series {
+    invariant total.value()
+      == @plain_shares * price * whole + total_worth(@series[..at], money.value(), price)
+
+    total = total.add(series.worth(money, price))
+  }
+
+  total
+}
+
+// A pool that's already above its target isn't cut back.
+fn Equation.pool_worth(self, price: Int) -> Integer {
+  as_it_is = exact(@pool_available).mul_int(price).mul_int(whole)
+  at_target = exact(@post_money.units).mul_int(cent).mul_int(@pool_target.units)
+  larger(as_it_is, at_target)
+}
+
+fn Series.worth(self, non_exempt_money: Integer, price: Int) -> Integer {
+  proved require non_exempt_money.value() >= 0 and price > 0
+  claim result.value() == series_worth(self, non_exempt_money.value(), price)
+
+  old_price = @clause.conversion_price.units
+  paid = larger(exact(@clause.base_shares).mul_int(old_price).add(non_exempt_money), exact(1))
+  made_good = non_exempt_money.mul_int(@clause.honored).mul_int(max(old_price - price, 0))
+  per_share = paid.mul_int(whole).mul_int(price).add(made_good)
+  invested = exact(@shares).mul_int(@issue_price.units)
+  proof mul_nonnegative(non_exempt_money.value() * @clause.honored, max(old_price - price, 0))
+  proof mul_nonnegative(invested.value(), per_share.value())
+  divide_down(invested.mul(per_share), paid.mul_int(old_price))
+}
+
+fn larger(a: Integer, b: Integer) -> Integer {
+  claim result.value() == max(a.value(), b.value())
+
+  if a.compare(b) > 0 { a } else { b }
+}
+
+fn divide_down(n: Integer, divisor: Integer) -> Integer {
+  proved require n.value() >= 0 and divisor.value() > 0
+  claim result.value() == n.value() / divisor.value()
+
+  division = n.div_rem_floor(divisor) else panic("the divisor is positive")
+  proof division_is_unique(
+    n.value(),
+    divisor.value(),
+    division.quotient.value(),
+    division.remainder.value(),
+  )
+  division.quotient
+}
+
+fn to_dollars(worth: Integer) -> Integer {
+  worth.div_rounded(exact(100 * cent * whole), :half_up) else panic("the divisor is positive")
+}
+
+// Whether the pre-money shares, with all that this price triggers, fit in the valuation.
+pub spec fn Equation.fits(self, price: Int) -> Bool {
+  pool = max(@pool_available * price * whole, @post_money.units * cent * @pool_target.units)
+  @plain_shares * price * whole + total_worth(@series, @non_exempt_money.units * cent, price) + pool
+    <= @pre_money.units * cent * whole
+}
+
+spec fn total_worth(series: [Series], money: Int, price: Int) -> Int {
+  series.sum(each => series_worth(each, money, price))
+}
+
+// This is the formula of `conversion.revised_price`, where the shares sold are `money / price`.
+// Each share that the class already converts into is worth the price, and the protection makes good
+// a part `money / paid` of the drop. If nothing was paid, that part is 0, whatever the divisor.
+spec fn series_worth(series: Series, money: Int, price: Int) -> Int {
+  old_price = series.clause.conversion_price.units
+  paid = max(series.clause.base_shares * old_price + money, 1)
+  made_good = money * series.clause.honored * max(old_price - price, 0)
+  series.shares * series.issue_price.units * (paid * whole * price + made_good) / (paid * old_price)
+}
+
+proof fn lower_prices_fit(equation: Equation, low: Int, high: Int) {
+  claim if 0 < low <= high and equation.fits(high) { equation.fits(low) }
+
+  if 0 < low <= high {
+    money = equation.non_exempt_money.units * cent
+    prove every series in equation.series {
+      series_worth(series, money, low) <= series_worth(series, money, high)
+    } by {
+      worth_never_falls(series, money, low, high)
+    }
+  }
+}
+
+proof fn worth_never_falls(series: Series, money: Int, low: Int, high: Int) {
+  require money >= 0, 0 < low <= high
+  claim series_worth(series, money, low) <= series_worth(series, money, high)
+
+  old_price = series.clause.conversion_price.units
+  paid = max(series.clause.base_shares * old_price + money, 1)
+  invested = series.shares * series.issue_price.units
+  rate = money * series.clause.honored
+
+  // As the price rises, the protection makes good less, but the shares gain at least as much.
+  mul_monotonic(series.clause.honored, whole, money)
+  prove 0 <= rate <= paid * whole
+  low_drop = max(old_price - low, 0)
+  high_drop = max(old_price - high, 0)
+  mul_monotonic(low_drop - high_drop, high - low, rate)
+  mul_monotonic(rate, paid * whole, high - low)
+  at_low = paid * whole * low + rate * low_drop
+  at_high = paid * whole * high + rate * high_drop
+  prove 0 <= at_low <= at_high
+  mul_monotonic(at_low, at_high, invested)
+  quotient_never_falls(invested * at_low, invested * at_high, paid * old_price)
+}
+
+proof fn quotient_never_falls(low: Int, high: Int, divisor: Int) {
+  require 0 <= low <= high, divisor > 0
+  claim low / divisor <= high / divisor
+}

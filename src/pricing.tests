@@ -1,0 +1,70 @@
+import ./amounts { price_step }
+
+// 8,000,000 common shares and 2,000,000 preferred that cost $1. It raises $1,000,000 at $5,000,000.
+fn equation(base_shares: Shares, honored: conversion.Honored = whole) -> Equation {
+  clause = Clause { conversion_price: 1, base_shares, honored }
+  Equation {
+    pre_money: 5_000_000,
+    post_money: 6_000_000,
+    non_exempt_money: 1_000_000,
+    plain_shares: 8_000_000,
+    series: [Series { shares: 2_000_000, issue_price: 1, clause }],
+    pool_available: 0,
+    pool_target: 0,
+  }
+}
+
+test "with nothing triggered, the price is the valuation over the shares" {
+  expect equation(0, honored: 0).highest_price(1) == 0.5
+  expect Equation { ..equation(0), non_exempt_money: 0 }.highest_price(1) == 0.5
+  expect Equation { ..equation(0), pre_money: 20_000_000 }.highest_price(1) == 2
+}
+
+test "a full ratchet keeps its $2,000,000, and the common shares have the rest" {
+  expect equation(0).highest_price(1) == 0.375
+  expect equation(0).highest_price(price_step(2)) == 0.37
+}
+
+test "a weighted average" {
+  // 8 p + 2 (10 p + 1) / 11 = 5, so p is 53 / 108.
+  expect equation(10_000_000).highest_price(1) == 0.49074074
+}
+
+test "one class's extra shares can set off another class's protection" {
+  cheap = Clause { conversion_price: 0.4, base_shares: 0, honored: whole }
+  var both = Equation { ..equation(0), plain_shares: 7_000_000 }
+  both.series.push(Series { shares: 1_000_000, issue_price: 0.4, clause: cheap })
+
+  // ($5,000,000 - $2,000,000 - $400,000) / 7,000,000
+  expect both.highest_price(1) == 0.37142857
+}
+
+test "the pool takes its target, or what it already has if that's more" {
+  with_target = Equation { ..equation(0), pool_target: 10 }
+  expect with_target.highest_price(1) == 0.3
+  expect Equation { ..with_target, pool_available: 4_000_000 }.highest_price(1) == 0.25
+}
+
+test "a ratchet that takes the whole valuation is unworkable, and a cent more isn't" {
+  expect Equation { ..equation(0), pre_money: 2_000_000 }.highest_price(1) fails Unworkable {
+    share_dollars: exact(2_000_000),
+    pool_dollars: exact(0),
+    ..,
+  }
+
+  barely = Equation { ..equation(0), pre_money: 2_000_000.01, plain_shares: 1_000 }
+  expect barely.highest_price(1) == 0.00001
+  expect barely.highest_price(price_step(4)) fails TooFewPlaces {}
+}
+
+test "a pool can be unworkable by itself" {
+  expect Equation { ..equation(0, honored: 0), pool_target: 90 }.highest_price(1) fails Unworkable {
+    pool_dollars: exact(5_400_000),
+    ..,
+  }
+}
+
+test "a price that can't be written is refused" {
+  one_share = Equation { ..equation(0), pre_money: 100_000_000_000, plain_shares: 1, series: [] }
+  expect one_share.highest_price(1) fails TooLarge {}
+}
