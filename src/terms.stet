@@ -67,6 +67,12 @@ Mistake is Shown {
 // Returns the conversion price before the round.
 pub fn PreferredClass.current_price(self) -> Price { @conversion_price else @issue_price }
 
+pub fn Terms.waived(self, class: PreferredClass) -> Portion { @waivers.get(class.name) else 0 }
+
+pub fn Terms.is_protected(self, class: PreferredClass) -> Bool {
+  class.protection != :unprotected and @waived(class) < 100
+}
+
 // Fails with the first mistake that would make the answer meaningless or silently wrong.
 pub fn Terms.check(self) fails Mistake {
   if @founders.is_empty() { fail :no_founders }

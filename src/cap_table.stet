@@ -1,0 +1,33 @@
+// Who owns how many whole shares, with preferred shares counted as converted.
+import ./amounts { Shares, add_shares }
+import ./terms { Name }
+
+pub type Owner = holder(Name) | granted_options | available_options
+
+pub type CapTable { pub readonly shares: Map<Owner, Shares>, pub readonly total: Shares }
+  // No share is lost or counted twice.
+  claim @total == @shares.values().sum()
+
+pub fn CapTable.new() -> CapTable { CapTable { shares: Map(), total: 0 } }
+
+pub fn CapTable.shares_of(self, owner: Owner) -> Shares { @shares.get(owner) else 0 }
+
+pub fn CapTable.issue(edit self, owner: Owner, shares: Shares) {
+  claim if succeeds {
+    @shares_of(owner) == (old self).shares_of(owner) + shares and @total == old @total + shares
+  }
+
+  total = add_shares(@total, shares)
+  @shares[owner] = add_shares(@shares_of(owner), shares)
+  @total = total
+}
+
+test "an owner's shares are kept on one line" {
+  var table = CapTable()
+  table.issue(:holder("Ann"), 5)
+  table.issue(:granted_options, 2)
+  table.issue(:holder("Ann"), 1)
+  expect table.shares.values() == [6, 2]
+  expect table.total == 8
+  expect table.issue(:holder("Bob"), Int.max_value()) fails amounts.TooLarge {}
+}

@@ -1,0 +1,215 @@
+// Prices a round, and issues its whole shares.
+import ./amounts {
+  Amount, Portion, Price, Shares, TooLarge, Usd, add_shares, cent, price_step, whole,
+}
+import ./cap_table { CapTable }
+import ./conversion { Clause, Sale, converted_shares, revised_price }
+import ./pricing { Equation, Series }
+import ./terms { Investment, Name, PreferredClass, Terms }
+
+pub data Purchase { investor: Name, shares: Shares, paid: Usd, exempt: Bool }
+
+// `conversion_prices` has one for each preferred class, in the terms' order.
+pub data Closing {
+  price: Price,
+  conversion_prices: List<Price>,
+  purchases: List<Purchase>,
+  cap_table: CapTable,
+}
+
+pub fn close(terms: Terms) -> Closing {
+  claim if succeeds { result.conversion_prices.size == terms.preferred.size }
+  claim if succeeds {
+    every i, class in terms.preferred {
+      is_fair_revision(terms, class, result.conversion_prices[i], result.price, result.purchases)
+    }
+  }
+
+  claim if succeeds {
+    are_fair_purchases(terms.investments, result.purchases, result.price)
+  }
+
+  claim if succeeds {
+    result.cap_table.shares_of(:available_options) * whole
+      >= result.cap_table.total * terms.pool.target_percent.units
+  }
+
+  step = price_step(terms.price_places)
+  equation = equation_for(terms)
+  price = equation.highest_price(step)
+  purchases = terms.investments.map(investment => purchase(investment, price))
+  sale = Sale { price, shares: non_exempt_shares(purchases) }
+  conversion_prices = equation.series.map(series => revised_price(series.clause, sale, step))
+
+  var cap_table = holdings(terms, conversion_prices)
+  for bought in purchases { cap_table.issue(:holder(bought.investor), bought.shares) }
+  issue_options(edit cap_table, terms.pool.granted, terms.pool.available)
+  top_up_pool(edit cap_table, terms.pool.target_percent)
+  Closing { price, conversion_prices, purchases, cap_table }
+}
+
+pub fn cap_table_before(terms: Terms) -> CapTable {
+  var cap_table = holdings(terms, terms.preferred.map(class => class.current_price()))
+  issue_options(edit cap_table, terms.pool.granted, terms.pool.available)
+  cap_table
+}
+
+// Each holder's shares are rounded down by themselves, so this can be less than the class's would
+// be.
+pub fn shares_as_converted(class: PreferredClass, conversion_price: Price) -> Shares {
+  total_shares(
+    class.holders.map((_, shares) => converted_shares(shares, class.issue_price, conversion_price))
+  )
+}
+
+pub fn post_money(terms: Terms) -> Amount {
+  terms.pre_money.checked_add(money_offered(terms.investments)) else fail TooLarge {}
+}
+
+fn equation_for(terms: Terms) -> Equation {
+  claim if succeeds { result.series.size == terms.preferred.size }
+  claim if succeeds {
+    every i, class in terms.preferred {
+      result.series[i].clause.conversion_price == class.current_price()
+        and (result.series[i].clause.honored > 0) == terms.is_protected(class)
+    }
+  }
+
+  plain_shares = add_shares(total_shares(terms.common.values()), terms.pool.granted)
+  narrow =
+    total_shares(terms.preferred.map(class => shares_as_converted(class, class.current_price())))
+  broad = add_shares(narrow, plain_shares)
+  bases = Bases { narrow, broad, fully_diluted: add_shares(broad, terms.pool.available) }
+  Equation {
+    pre_money: terms.pre_money,
+    post_money: post_money(terms),
+    non_exempt_money: money_offered(terms.investments.filter(investment => not investment.exempt)),
+    plain_shares,
+    series: terms.preferred.map(class => series_for(class, terms.waived(class), bases)),
+    pool_available: terms.pool.available,
+    pool_target: terms.pool.target_percent,
+  }
+}
+
+// The shares from before the round that each weighted average counts.
+data Bases { narrow: Shares, broad: Shares, fully_diluted: Shares }
+
+fn series_for(class: PreferredClass, waived: Portion, bases: Bases) -> Series {
+  base_shares = match class.protection {
+    :unprotected | :full_ratchet => 0
+    :narrow_based => bases.narrow
+    :broad_based => bases.broad
+    :fully_diluted => bases.fully_diluted
+  }
+
+  honored = if class.protection is :unprotected { 0 } else { whole - waived.units }
+  Series {
+    shares: total_shares(class.holders.values()),
+    issue_price: class.issue_price,
+    clause: Clause { conversion_price: class.current_price(), base_shares, honored },
+  }
+}
+
+// The investor gets all the whole shares that their money buys, and pays up to the next cent.
+fn purchase(investment: Investment, price: Price) -> Purchase {
+  claim if succeeds { is_fair_purchase(investment, result, price) }
+
+  shares = investment.amount.units.mul_div(cent, price.units, :floor) else fail TooLarge {}
+  cents = shares.mul_div(price.units, cent, :ceiling) else panic("it's no more than was offered")
+  Purchase {
+    investor: investment.investor,
+    shares,
+    paid: Usd.units(cents),
+    exempt: investment.exempt,
+  }
+}
+
+fn non_exempt_shares(purchases: [Purchase]) -> Shares {
+  claim if succeeds and result > 0 {
+    purchases.any(bought => not bought.exempt and bought.shares > 0)
+  }
+
+  total_shares(purchases.filter(bought => not bought.exempt).map(bought => bought.shares))
+}
+
+fn holdings(terms: Terms, conversion_prices: [Price]) -> CapTable {
+  require conversion_prices.size == terms.preferred.size
+
+  var cap_table = CapTable()
+  for name, shares in terms.common { cap_table.issue(:holder(name), shares) }
+  for i, class in terms.preferred {
+    for name, shares in class.holders {
+      cap_table.issue(
+        :holder(name),
+        converted_shares(shares, class.issue_price, conversion_prices[i]),
+      )
+    }
+  }
+
+  cap_table
+}
+
+fn issue_options(edit cap_table: CapTable, granted: Shares, available: Shares) {
+  cap_table.issue(:granted_options, granted)
+  cap_table.issue(:available_options, available)
+}
+
+// Adds the fewest options that bring the pool to its target. A target of 100% is never workable.
+fn top_up_pool(edit cap_table: CapTable, target: Portion) {
+  require target < 100
+  claim if succeeds {
+    cap_table.shares_of(:available_options) * whole >= cap_table.total * target.units
+  }
+
+  available = cap_table.shares_of(:available_options)
+  needed = (cap_table.total - available).mul_div(target.units, whole - target.units, :ceiling)
+    else fail TooLarge {}
+  if needed > available { cap_table.issue(:available_options, needed - available) }
+}
+
+fn total_shares(counts: [Shares]) -> Shares {
+  claim if succeeds { result == counts.sum() }
+
+  var total: Shares = 0
+  for count in counts { total = add_shares(total, count) }
+  total
+}
+
+fn money_offered(investments: [Investment]) -> Usd {
+  var total = Usd(0)
+  for investment in investments {
+    total = total.checked_add(investment.amount) else fail TooLarge {}
+  }
+
+  total
+}
+
+// The rules for one class's conversion price, where the round sold `purchases` at `price`.
+pub spec fn is_fair_revision(
+  terms: Terms,
+  class: PreferredClass,
+  revised: Price,
+  price: Price,
+  purchases: [Purchase],
+) -> Bool {
+  before = class.conversion_price else class.issue_price
+  revised == before
+    or (price <= revised < before
+      and purchases.any(bought => not bought.exempt and bought.shares > 0)
+      and class.protection != :unprotected
+      and not (terms.waivers.get(class.name) is some(waived) and waived == 100))
+}
+
+pub spec fn are_fair_purchases(offers: [Investment], purchases: [Purchase], price: Price) -> Bool {
+  purchases.size == offers.size
+    and every i, offer in offers { is_fair_purchase(offer, purchases[i], price) }
+}
+
+// The investor pays for their shares with no more than they offered, and couldn't afford another.
+spec fn is_fair_purchase(offer: Investment, bought: Purchase, price: Price) -> Bool {
+  bought.investor == offer.investor
+    and bought.exempt == offer.exempt
+    and bought.shares * price.units <= bought.paid.units * cent
+    and bought.paid <= offer.amount
+    and offer.amount.units * cent < (bought.shares + 1) * price.units
+}
