@@ -12,6 +12,11 @@ pub fn CapTable.new() -> CapTable { CapTable { shares: Map(), total: 0 } }
 
 pub fn CapTable.shares_of(self, owner: Owner) -> Shares { @shares.get(owner) else 0 }
 
+// A name that's repeated counts once.
+pub fn CapTable.shares_held_by(self, names: [Name]) -> Shares {
+  Set.of(names).keys().sum(name => @shares_of(:holder(name)))
+}
+
 pub fn CapTable.issue(edit self, owner: Owner, shares: Shares) {
   claim if succeeds {
     @shares_of(owner) == (old self).shares_of(owner) + shares and @total == old @total + shares
@@ -29,5 +34,6 @@ test "an owner's shares are kept on one line" {
   table.issue(:holder("Ann"), 1)
   expect table.shares.values() == [6, 2]
   expect table.total == 8
+  expect table.shares_held_by(["Ann", "Bob", "Ann"]) == 6
   expect table.issue(:holder("Bob"), Int.max_value()) fails amounts.TooLarge {}
 }

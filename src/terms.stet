@@ -46,6 +46,7 @@ pub Terms is Json
 pub type Mistake =
   | no_founders
   | no_investments
+  | no_whole_shares
   | repeated_class(Name)
   | unknown_founder(Name)
   | unknown_waiver(Name)
@@ -56,6 +57,7 @@ Mistake is Shown {
     match self {
       :no_founders => "no founder is named"
       :no_investments => "no investment is proposed"
+      :no_whole_shares => "nobody holds a whole share before the round"
       :repeated_class(name) => "two classes are named \"{name}\""
       :unknown_founder(name) => "the founder \"{name}\" holds no shares"
       :unknown_waiver(name) => "there's a waiver for \"{name}\", which isn't a preferred class"

@@ -1,0 +1,125 @@
+// The library's entry point. `resolve` takes a round's Terms, and returns its Outcome.
+import json { Json }
+import ./amounts { Percent, Price, Shares, TooLarge, Usd, cent, whole }
+import ./cap_table { CapTable, Owner }
+import ./closing { Closing, Purchase, are_fair_purchases, is_fair_revision, shares_as_converted }
+import ./terms { Mistake, Name, PreferredClass, Terms }
+
+pub data Outcome {
+  price: Price,
+
+  // The price times every share but the new investors'. Only rounding sets it apart from the
+  // terms'.
+  effective_pre_money: Usd,
+  conversions: List<Conversion>,  // One for each preferred class, in the terms' order.
+  purchases: List<Purchase>,      // One for each investment, in the terms' order.
+  before: Ownership,
+  after: Ownership,
+}
+
+pub Outcome is Json
+
+pub data Conversion { class: Name, old_price: Price, new_price: Price, extra_shares: Shares }
+
+// Percentages are rounded one by one, so only the shares add up exactly.
+pub data Ownership { stakes: List<Stake>, total: Shares, founders_percent: Percent }
+pub data Stake { owner: Owner, shares: Shares, percent: Percent }
+
+// An investment is less than the price of one share.
+pub data BuysNoShare { investor: Name, price: Price }
+
+BuysNoShare is Shown {
+  fn text(self) -> Text {
+    "the investment by \"{@investor}\" buys no whole share at ${@price}"
+  }
+}
+
+// Works out the round. It fails with `pricing.Unworkable` if no positive share price exists. Its
+// other failures are `terms.Mistake`, `pricing.TooFewPlaces`, `BuysNoShare` and `amounts.TooLarge`.
+pub fn resolve(terms: Terms) -> Outcome {
+  claim if succeeds { result.conversions.size == terms.preferred.size }
+  claim if succeeds {
+    every i, class in terms.preferred {
+      revised = result.conversions[i]
+      revised.class == class.name
+        and revised.old_price == class.current_price()
+        and is_fair_revision(terms, class, revised.new_price, result.price, result.purchases)
+    }
+  }
+
+  claim if succeeds {
+    result.conversions.all(each => each.new_price <= each.old_price)
+  }
+
+  claim if succeeds {
+    are_fair_purchases(terms.investments, result.purchases, result.price)
+  }
+
+  claim if succeeds { adds_up(result.before) and adds_up(result.after) }
+
+  terms.check()
+  before = closing.cap_table_before(terms)
+  if before.total == 0 { fail Mistake.no_whole_shares }
+
+  closed = closing.close(terms)
+
+  // The price allows for every protection that this money would trigger, so it has to buy
+  // something.
+  if closed.purchases.first_where(bought => bought.shares == 0) is some(bought) {
+    fail BuysNoShare { investor: bought.investor, price: closed.price }
+  }
+
+  Outcome {
+    price: closed.price,
+    effective_pre_money: effective_pre_money(closed),
+    conversions: List.filled_by(
+      terms.preferred.size,
+      i => conversion_of(terms.preferred[i], closed.conversion_prices[i]),
+    ),
+    purchases: closed.purchases,
+    before: ownership(before, terms.founders),
+    after: ownership(closed.cap_table, terms.founders),
+  }
+}
+
+spec fn adds_up(ownership: Ownership) -> Bool {
+  ownership.stakes.sum(stake => stake.shares) == ownership.total
+}
+
+fn effective_pre_money(closed: Closing) -> Usd {
+  shares = closed.cap_table.total - closed.purchases.sum(bought => bought.shares)
+  Usd.units(shares.mul_div(closed.price.units, cent, :half_up) else fail TooLarge {})
+}
+
+fn conversion_of(class: PreferredClass, new_price: Price) -> Conversion {
+  claim if succeeds {
+    result.class == class.name
+      and result.old_price == class.current_price()
+      and result.new_price == new_price
+  }
+
+  old_price = class.current_price()
+  extra_shares = shares_as_converted(class, new_price) - shares_as_converted(class, old_price)
+  Conversion { class: class.name, old_price, new_price, extra_shares }
+}
+
+fn ownership(table: CapTable, founders: [Name]) -> Ownership {
+  claim adds_up(result)
+
+  Ownership {
+    stakes: table.shares.map((owner, shares) => Stake {
+      owner,
+      shares,
+      percent: percent_of(shares, table),
+    }),
+    total: table.total,
+    founders_percent: percent_of(table.shares_held_by(founders), table),
+  }
+}
+
+fn percent_of(shares: Shares, table: CapTable) -> Percent {
+  Percent.units(
+    shares.mul_div(whole, table.total, :half_up)
+      else panic("the table has shares, and these are among them")
+  )
+}

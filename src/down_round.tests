@@ -1,0 +1,58 @@
+import ./samples { simple_round }
+import ./terms { Investment }
+import ./pricing
+
+test "a full ratchet takes the founders from 80% to 50%" {
+  outcome = resolve(simple_round(:full_ratchet))
+  expect outcome.price == 0.375
+  expect outcome.effective_pre_money == 4_999_999.88
+  expect outcome.conversions
+    == [Conversion { class: "Series A", old_price: 1, new_price: 0.375, extra_shares: 3_333_333 }]
+  expect (outcome.before.total, outcome.before.founders_percent) == (10_000_000, 80)
+  expect (outcome.after.total, outcome.after.founders_percent) == (15_999_999, 50)
+  expect outcome.after.stakes[2]
+    == Stake { owner: :holder("Fund"), shares: 5_333_333, percent: 33.3333 }
+}
+
+test "a flat round or an up round changes no conversion price" {
+  pre_money = each(Usd(10_000_000), Usd(30_000_000))
+  outcome = resolve(Terms { ..simple_round(each(terms.Protection.all)), pre_money })
+  expect outcome.conversions
+    == [Conversion { class: "Series A", old_price: 1, new_price: 1, extra_shares: 0 }]
+}
+
+test "a second down round starts from the conversion price that the first one left" {
+  var round = simple_round(:full_ratchet)
+  round.preferred[0].conversion_price = 0.25
+  expect resolve(round).conversions[0].new_price == 0.25
+
+  round.pre_money = 3_000_000
+  expect resolve(round).conversions[0]
+    == Conversion { class: "Series A", old_price: 0.25, new_price: 0.125, extra_shares: 8_000_000 }
+}
+
+test "terms are checked before they're priced" {
+  expect resolve(Terms { ..simple_round(:broad_based), founders: [] }) fails Mistake.no_founders
+}
+
+test "a company needs one whole share" {
+  var round = Terms { ..simple_round(:broad_based), founders: ["Fund"], common: Map() }
+  round.preferred[0].conversion_price = 3_000_000
+  expect resolve(round) fails Mistake.no_whole_shares
+}
+
+test "money that buys no share can't set off a ratchet" {
+  var round = simple_round(:full_ratchet)
+  round.investments[0].exempt = true
+  round.investments.push(Investment { investor: "Cy", amount: 0.37 })
+  expect resolve(round) fails BuysNoShare { investor: "Cy", price: 0.375 }
+}
+
+test "a ratchet that's worth the whole valuation is unworkable until some of it is waived" {
+  var round = Terms { ..simple_round(:full_ratchet), pre_money: 2_000_000 }
+  expect resolve(round) fails pricing.Unworkable { .. }
+
+  // 8,000,000 p + (2,000,000 p + $2,000,000) / 2 = $2,000,000
+  round.waivers["Series A"] = 50
+  expect resolve(round).price == 0.11111111
+}
