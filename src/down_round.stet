@@ -3,6 +3,7 @@ import json { Json }
 import ./amounts { Percent, Price, Shares, TooLarge, Usd, cent, whole }
 import ./cap_table { CapTable, Owner }
 import ./closing { Closing, Purchase, are_fair_purchases, is_fair_revision, shares_as_converted }
+import ./costs { Cost, cost_of }
 import ./terms { Mistake, Name, PreferredClass, Terms }
 
 pub data Outcome {
@@ -15,11 +16,15 @@ pub data Outcome {
   purchases: List<Purchase>,      // One for each investment, in the terms' order.
   before: Ownership,
   after: Ownership,
+  costs: List<ClassCost>,  // One for each class whose protection isn't wholly waived.
+  combined_cost: Cost,
 }
 
 pub Outcome is Json
 
 pub data Conversion { class: Name, old_price: Price, new_price: Price, extra_shares: Shares }
+
+pub data ClassCost { class: Name, cost: Cost }
 
 // Percentages are rounded one by one, so only the shares add up exactly.
 pub data Ownership { stakes: List<Stake>, total: Shares, founders_percent: Percent }
@@ -69,6 +74,7 @@ pub fn resolve(terms: Terms) -> Outcome {
     fail BuysNoShare { investor: bought.investor, price: closed.price }
   }
 
+  protected = terms.preferred.filter(class => terms.is_protected(class)).map(class => class.name)
   Outcome {
     price: closed.price,
     effective_pre_money: effective_pre_money(closed),
@@ -79,6 +85,8 @@ pub fn resolve(terms: Terms) -> Outcome {
     purchases: closed.purchases,
     before: ownership(before, terms.founders),
     after: ownership(closed.cap_table, terms.founders),
+    costs: protected.map(class => ClassCost { class, cost: cost_of([class], terms, closed) }),
+    combined_cost: cost_of(protected, terms, closed),
   }
 }
 

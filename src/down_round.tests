@@ -31,6 +31,21 @@ test "a second down round starts from the conversion price that the first one le
     == Conversion { class: "Series A", old_price: 0.25, new_price: 0.125, extra_shares: 8_000_000 }
 }
 
+test "only a protection that's in force has a cost listed" {
+  var round = simple_round(:full_ratchet)
+  round.preferred.push(PreferredClass { ..round.preferred[0], name: "Waived" })
+  round.preferred.push(PreferredClass {
+    ..round.preferred[0],
+    name: "Seed",
+    protection: :unprotected,
+  })
+
+  round.waivers["Waived"] = 100
+  outcome = resolve(round)
+  expect outcome.costs == [ClassCost { class: "Series A", cost: outcome.combined_cost }]
+  expect outcome.combined_cost.dollars > 0
+}
+
 test "terms are checked before they're priced" {
   expect resolve(Terms { ..simple_round(:broad_based), founders: [] }) fails Mistake.no_founders
 }

@@ -1,0 +1,35 @@
+// What protections cost the founders, found by closing the same round without them.
+import ./amounts { Percent, Price, Usd, exact, whole }
+import ./closing { Closing }
+import ./terms { Name, Terms }
+
+// A cost is negative if the founders gain, as they can when they hold the protected class.
+pub data Cost {
+  percentage_points: Percent,  // The part of the company that the founders lose.
+  dollars: Usd,                // That part of the post-money valuation.
+  price_if_waived: Price,
+}
+
+// Returns what the protections of `classes` cost together, while the others stay as they are.
+// `closed` is the closing of `terms`.
+pub fn cost_of(classes: [Name], terms: Terms, closed: Closing) -> Cost {
+  var waived_terms = Terms { ..terms }
+  for class in classes { waived_terms.waivers[class] = 100 }
+  waived = closing.close(waived_terms)
+  Cost {
+    percentage_points: Percent.units(lost_part(whole, terms.founders, closed, waived)),
+    dollars: Usd.units(lost_part(closing.post_money(terms).units, terms.founders, closed, waived)),
+    price_if_waived: waived.price,
+  }
+}
+
+// Returns the founders' part of `amount` in `waived`, less their part in `closed`, rounded only
+// once.
+fn lost_part(amount: Int, founders: [Name], closed: Closing, waived: Closing) -> Int {
+  would_own = exact(waived.cap_table.shares_held_by(founders)).mul_int(closed.cap_table.total)
+  own = exact(closed.cap_table.shares_held_by(founders)).mul_int(waived.cap_table.total)
+  both_totals = exact(closed.cap_table.total).mul_int(waived.cap_table.total)
+  lost = would_own.sub(own).mul_int(amount).div_rounded(both_totals, :half_up)
+    else panic("a company has at least one share")
+  lost.to_int() else panic("a part is no more than the amount")
+}
