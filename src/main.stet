@@ -1,10 +1,11 @@
-// downround [FILE]
+// downround [--json] [FILE]
 import cli
 import io
 import json
 import system
 import ./down_round
 import ./pricing { Unworkable }
+import ./report
 import ./terms { Terms }
 
 const unworkable = 1
@@ -12,9 +13,12 @@ const bad_input = 2
 const output_lost = 3
 
 // Prices a funding round from its terms in JSON, which come from FILE or standard input.
-data Options { file: cli.File? }
+data Options {
+  file: cli.File?,
+  as_json: Bool,  // print the outcome as JSON
+}
 
-Options is cli.Cli { file as "FILE" }
+Options is cli.Cli { file as "FILE", as_json as "--json" }
 
 fn main() -> u8 {
   options = cli.read<Options>("downround") catch e { return cli.report(e) }
@@ -34,7 +38,12 @@ fn main() -> u8 {
     }
   }
 
-  output = json.pretty(json.encode(outcome)) + "\n"
+  output = if options.as_json {
+    json.pretty(json.encode(outcome)) + "\n"
+  } else {
+    report.text(outcome)
+  }
+
   io.with_stdout(add => add(output)) catch e {
     return report_error(output_lost, "the output is incomplete: {e}")
   }

@@ -14,10 +14,11 @@ fn refusal(exit_code: u8, message: Str) -> CommandResult {
 
 test "the terms come from a file or from standard input" with scenarios {
   with_tool(() => {
-    from_file = run_command("round.json")
+    from_file = run_command("--json round.json")
     expect json.decode_strict<down_round.Outcome>(from_file.stdout)
       == down_round.resolve(simple_round(:full_ratchet))
-    expect run_command("", input: ratchet_json()) == CommandResult { stdout: from_file.stdout }
+    expect run_command("--json", input: ratchet_json())
+      == CommandResult { stdout: from_file.stdout }
   })
 }
 

@@ -20,7 +20,7 @@ expect_text() {
 
 example="$(dirname "$0")/../examples/series_c.json"
 expect_exit 0 "$PROGRAM" "$example"
-expect_text out '"price": 0.6283'
+expect_text out 'Share price: $0.6283'
 
 sed 's/12000000/3000000/' "$example" > hopeless.json
 expect_exit 1 "$PROGRAM" hopeless.json

@@ -1,0 +1,104 @@
+// Lays an Outcome out for people to read.
+import unicode
+import ./amounts { Percent, Price, Usd }
+import ./cap_table { Owner }
+import ./costs { Cost }
+import ./down_round { Outcome }
+
+pub fn text(outcome: Outcome) -> Text {
+  var sections: List<Text> = [summary(outcome), purchases(outcome)]
+  if not outcome.conversions.is_empty() { sections.push(conversions(outcome)) }
+  sections.push(ownership(outcome))
+  if not outcome.costs.is_empty() { sections.push(protection_costs(outcome)) }
+  sections.join("\n")
+}
+
+fn summary(outcome: Outcome) -> Text {
+  before = percent(outcome.before.founders_percent)
+  after = percent(outcome.after.founders_percent)
+  "Share price: {price(outcome.price)}\n"
+    + "Pre-money valuation after rounding: {dollars(outcome.effective_pre_money)}\n"
+    + "Founders: {before} before, {after} after\n"
+}
+
+fn purchases(outcome: Outcome) -> Text {
+  var rows: List<List<Text>> = [["Investor", "Shares", "Paid"]]
+  for bought in outcome.purchases {
+    name = if bought.exempt { "{bought.investor} (exempt)" } else { "{bought.investor}" }
+    rows.push([name, bought.shares.with_commas(), dollars(bought.paid)])
+  }
+
+  columns(rows)
+}
+
+fn conversions(outcome: Outcome) -> Text {
+  var rows: List<List<Text>> = [["Conversion price", "Before", "After", "Extra shares"]]
+  for each in outcome.conversions {
+    rows.push([
+      each.class,
+      price(each.old_price),
+      price(each.new_price),
+      each.extra_shares.with_commas(),
+    ])
+  }
+
+  columns(rows)
+}
+
+// Everyone who had a stake before the round has one after it.
+fn ownership(outcome: Outcome) -> Text {
+  earlier = Map.of(outcome.before.stakes, stake => (stake.owner, stake))
+  var rows: List<List<Text>> = [["Owner", "Before", "", "After", ""]]
+  for stake in outcome.after.stakes {
+    before: List<Text> = match earlier.get(stake.owner) {
+      some(had) => [had.shares.with_commas(), percent(had.percent)]
+      none => ["", ""]
+    }
+
+    rows.push([label(stake.owner)] + before + [stake.shares.with_commas(), percent(stake.percent)])
+  }
+
+  rows.push(["Total", outcome.before.total.with_commas(), "", outcome.after.total.with_commas()])
+  columns(rows)
+}
+
+fn protection_costs(outcome: Outcome) -> Text {
+  var rows: List<List<Text>> = [["Cost to the founders", "Points", "Value", "Price if waived"]]
+  for each in outcome.costs { rows.push(cost_row(each.class, each.cost)) }
+  if outcome.costs.size > 1 { rows.push(cost_row("All together", outcome.combined_cost)) }
+  columns(rows)
+}
+
+fn cost_row(name: Str, cost: Cost) -> List<Text> {
+  [name, cost.percentage_points.text(), dollars(cost.dollars), price(cost.price_if_waived)]
+}
+
+fn label(owner: Owner) -> Text {
+  match owner {
+    :holder(name) => name
+    :granted_options => "Granted options"
+    :available_options => "Available options"
+  }
+}
+
+fn columns(rows: [List<Text>]) -> Text {
+  unicode.format_table(rows, [:left, :right, :right, :right, :right])
+}
+
+fn percent(part: Percent) -> Text { "{part}%" }
+
+fn dollars(amount: Usd) -> Text {
+  sign = if amount < 0 { "-" } else { "" }
+  "{sign}${amount.abs().text().with_commas()}"
+}
+
+// Shows the cents, and any further places that aren't 0.
+fn price(amount: Price) -> Text {
+  digits = if amount.units % amounts.cent == 0 {
+    Usd.units(amount.units / amounts.cent).text()
+  } else {
+    amount.text().without_trailing_zeros()
+  }
+
+  "${digits.with_commas()}"
+}
