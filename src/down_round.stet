@@ -1,4 +1,7 @@
 // The library's entry point. `resolve` takes a round's Terms, and returns its Outcome.
+
+must only panic explicitly
+
 import json { Json }
 import ./amounts { Percent, Price, Shares, TooLarge, Usd, cent, whole }
 import ./cap_table { CapTable, Owner }
@@ -95,7 +98,11 @@ spec fn adds_up(ownership: Ownership) -> Bool {
 }
 
 fn effective_pre_money(closed: Closing) -> Usd {
-  shares = closed.cap_table.total - closed.purchases.sum(bought => bought.shares)
+  var shares = closed.cap_table.total
+  for bought in closed.purchases {
+    shares = Shares.of(shares - bought.shares) else panic("the total includes every purchase")
+  }
+
   Usd.units(shares.mul_div(closed.price.units, cent, :half_up) else fail TooLarge {})
 }
 
@@ -107,7 +114,9 @@ fn conversion_of(class: PreferredClass, new_price: Price) -> Conversion {
   }
 
   old_price = class.current_price()
-  extra_shares = shares_as_converted(class, new_price) - shares_as_converted(class, old_price)
+  extra_shares = Shares.of(
+    shares_as_converted(class, new_price) - shares_as_converted(class, old_price)
+  ) else panic("a conversion price never rises")
   Conversion { class: class.name, old_price, new_price, extra_shares }
 }
 
