@@ -26,3 +26,22 @@ SPEC.md is a short brief, so these were decided here. Each one changes the figur
    triggers and the pool fit in the pre-money valuation.
 6. Terms that admit no positive share price are reported as unworkable, and no others are.
 7. No investor pays more than they offered, and the pool reaches its target.
+
+## Other rules
+- The share price is rounded down to `price_places`. It's found with fractional shares, so the whole
+  shares' valuation differs a little from the agreed one, and is reported too.
+- A conversion price is worked out from the rounded price and the whole shares sold. It's rounded to
+  the nearest step, with a tie going up, unless that would raise it.
+- A weighted average's base is counted in whole shares, as they stood before the round.
+- Each holder's shares in each class are converted together, and the fraction is dropped. No cash is
+  paid for it.
+- An investor pays for whole shares only, rounded up to a cent, and keeps the rest of their offer.
+- The pool is topped up by the fewest whole options that reach its target, and is never cut back.
+- Ownership counts granted and available options. Percentages have four places and are rounded one by
+  one, so they needn't add up to 100.
+- The founders' stake includes their preferred shares and what they buy in the round, so a cost can be
+  negative. A cost in dollars is the lost part of the pre-money valuation plus the money offered.
+- A holder has one line, whatever classes they hold. Holders' names that differ only in case, in
+  spaces at either end or in how an accent was typed are refused, as is an unknown field in the JSON.
+- These are refused, but not called unworkable: a positive price that rounds down to 0, an investment
+  that buys no whole share, and a share count, price or sum that doesn't fit in 64 bits.
