@@ -45,7 +45,6 @@ pub fn revised_price(clause: Clause, sale: Sale, step: Step) -> Price {
   // The unrounded price isn't below the sale's, and a full ratchet's is equal to it.
   spec margin =
     base_value.value() * whole + sale.shares * sale.price.units * (whole - clause.honored)
-  proof mul_nonnegative(sale.shares * sale.price.units, whole - clause.honored)
   proof mul_nonnegative(drop, margin)
   prove numerator.value() - sale.price.units * denominator.value() == drop * margin
   rounded = to_nearest_step(numerator, denominator, step, proof_only(sale.price.units))

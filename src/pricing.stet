@@ -65,12 +65,6 @@ pub fn Equation.highest_price(self, step: Step) -> Price {
     lower_prices_fit(self, 1, price)
   }
 
-  prove every price: Int {
-    if price >= step and @fits(price) { @fits(step) }
-  } by {
-    lower_prices_fit(self, step, price)
-  }
-
   if not @is_affordable(1) {
     fail Unworkable {
       pre_money: @pre_money,
@@ -90,6 +84,7 @@ pub fn Equation.highest_price(self, step: Step) -> Price {
     if @is_affordable(middle * step) { low = middle } else { high = middle }
   }
 
+  // The next step doesn't fit, so nothing above it does.
   prove every price: Int {
     if price >= high * step { not @fits(price) }
   } by {
@@ -141,8 +136,6 @@ fn Series.worth(self, non_exempt_money: Integer, price: Int) -> Integer {
   made_good = non_exempt_money.mul_int(@clause.honored).mul_int(max(old_price - price, 0))
   per_share = paid.mul_int(whole).mul_int(price).add(made_good)
   invested = exact(@shares).mul_int(@issue_price.units)
-  proof mul_nonnegative(non_exempt_money.value() * @clause.honored, max(old_price - price, 0))
-  proof mul_nonnegative(invested.value(), per_share.value())
   divide_down(invested.mul(per_share), paid.mul_int(old_price))
 }
 
@@ -210,24 +203,13 @@ proof fn worth_never_falls(series: Series, money: Int, low: Int, high: Int) {
 
   old_price = series.clause.conversion_price.units
   paid = max(series.clause.base_shares * old_price + money, 1)
-  invested = series.shares * series.issue_price.units
   rate = money * series.clause.honored
 
   // As the price rises, the protection makes good less, but the shares gain at least as much.
   mul_monotonic(series.clause.honored, whole, money)
-  prove 0 <= rate <= paid * whole
   low_drop = max(old_price - low, 0)
   high_drop = max(old_price - high, 0)
-  mul_monotonic(low_drop - high_drop, high - low, rate)
-  mul_monotonic(rate, paid * whole, high - low)
   at_low = paid * whole * low + rate * low_drop
   at_high = paid * whole * high + rate * high_drop
   prove 0 <= at_low <= at_high
-  mul_monotonic(at_low, at_high, invested)
-  quotient_never_falls(invested * at_low, invested * at_high, paid * old_price)
-}
-
-proof fn quotient_never_falls(low: Int, high: Int, divisor: Int) {
-  require 0 <= low <= high, divisor > 0
-  claim low / divisor <= high / divisor
 }
