@@ -81,10 +81,7 @@ pub fn resolve(terms: Terms) -> Outcome {
   Outcome {
     price: closed.price,
     effective_pre_money: effective_pre_money(closed),
-    conversions: List.filled_by(
-      terms.preferred.size,
-      i => conversion_of(terms.preferred[i], closed.conversion_prices[i]),
-    ),
+    conversions: conversions(terms.preferred, closed.conversion_prices),
     purchases: closed.purchases,
     before: ownership(before, terms.founders),
     after: ownership(closed.cap_table, terms.founders),
@@ -106,18 +103,27 @@ fn effective_pre_money(closed: Closing) -> Usd {
   Usd.units(shares.mul_div(closed.price.units, cent, :half_up) else fail TooLarge {})
 }
 
-fn conversion_of(class: PreferredClass, new_price: Price) -> Conversion {
+fn conversions(classes: [PreferredClass], new_prices: [Price]) -> List<Conversion> {
+  require new_prices.size == classes.size
+  claim if succeeds { result.size == classes.size }
   claim if succeeds {
-    result.class == class.name
-      and result.old_price == class.current_price()
-      and result.new_price == new_price
+    every i, class in classes {
+      result[i].class == class.name
+        and result[i].old_price == class.current_price()
+        and result[i].new_price == new_prices[i]
+    }
   }
 
-  old_price = class.current_price()
-  extra_shares = Shares.of(
-    shares_as_converted(class, new_price) - shares_as_converted(class, old_price)
-  ) else panic("a conversion price never rises")
-  Conversion { class: class.name, old_price, new_price, extra_shares }
+  var revised = List<Conversion>()
+  for i, class in classes {
+    old_price = class.current_price()
+    new_price = new_prices[i]
+    gain = shares_as_converted(class, new_price) - shares_as_converted(class, old_price)
+    extra_shares = Shares.of(gain) else panic("a conversion price never rises")
+    revised.push(Conversion { class: class.name, old_price, new_price, extra_shares })
+  }
+
+  revised
 }
 
 fn ownership(table: CapTable, founders: [Name]) -> Ownership {
