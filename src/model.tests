@@ -1,93 +1,165 @@
-// Compares `resolve` with the textbook formulas on generated rounds. The model works in floats and
-// in shares, as a spreadsheet would, and calls none of the library's arithmetic.
-import ./amounts { Places, Portion, Price, Usd }
+// Works out a whole Outcome from the textbook formulas and NOTES.md. It counts in shares and
+// dollars, as a spreadsheet would, but in exact fractions, so `resolve` has to match it to the last
+// digit.
+import ./amounts { Percent, Price, TooLarge, Usd }
 import ./cap_table { Owner }
-import ./down_round { Outcome, resolve }
+import ./closing { Purchase }
+import ./costs { Cost }
+import ./down_round { BuysNoShare, ClassCost, Conversion, Outcome, Ownership, Stake, resolve }
 import ./pricing { TooFewPlaces, Unworkable }
-import ./terms { Investment, Pool, PreferredClass, Protection, Terms }
-import ./report
+import ./rational { Rational, ratio, sum }
+import ./terms { Investment, Mistake, Name, PreferredClass, Protection, Terms }
 
-// There are few names, so that one holder often turns up in several classes and in the round.
-type Party = fund | angel | newco
-type Count = Int where 0 <= it <= 3_000_000
-type Cents = Int where 1 <= it <= 500
-type Thousands = Int where 1 <= it <= 20_000
-type Target = Int where 0 <= it <= 40
+type Refusal =
+  | unworkable
+  | too_few_places
+  | too_large
+  | buys_no_share(Name, Price)
+  | mistaken(Mistake)
 
-data ClassSketch {
-  protection: Protection,
-  issue_cents: Cents,
-  conversion_cents: Cents?,
-  waived: Portion?,
-  holders: List<(Party, Count)>,
-}
+type Answer = resolved(Outcome) | refused(Refusal)
 
-// Each class is priced again for every other's cost, so test/large.sh tries long lists instead.
-type Classes = List<ClassSketch> where it.size <= 6
+// The terms have to pass `Terms.check`.
+pub fn check_against_model(round: Terms) { expect library_answer(round) == model_answer(round) }
 
-data Sketch {
-  classes: Classes,
-  granted: Count,
-  available: Count,
-  target: Target,
-  pre_money: Thousands,
-  lead: Thousands,
-  others: List<(Party, Thousands, Bool)>,
-  places: Places,
-}
-
-fn Sketch.terms(self) -> Terms {
-  var round = Terms {
-    founders: ["Ann"],
-    common: Map.of_pairs([("Ann", 4_000_000), ("angel", 333_333)]),
-    pool: Pool { granted: @granted, available: @available, target_percent: Portion(@target) },
-    pre_money: Usd(@pre_money * 1_000),
-    investments: [Investment { investor: "Lead", amount: Usd(@lead * 1_000) }],
-    price_places: @places,
-  }
-
-  for (party, thousands, exempt) in @others {
-    round.investments.push(Investment {
-      investor: party.name,
-      amount: Usd(thousands * 1_000),
-      exempt,
+fn library_answer(round: Terms) -> Answer {
+  outcome = resolve(round) catch e {
+    return :refused(match e {
+      Unworkable(_) => :unworkable
+      TooFewPlaces(_) => :too_few_places
+      TooLarge(_) => :too_large
+      BuysNoShare(offer) => :buys_no_share(offer.investor, offer.price)
+      Mistake(mistake) => :mistaken(mistake)
     })
   }
 
-  for i, class in @classes {
-    name = "Series {i}"
-    var preferred = PreferredClass {
-      name,
-      issue_price: Price.units(class.issue_cents * 1_000_000),
-      protection: class.protection,
-      holders: Map(),
-    }
-
-    if class.conversion_cents is some(cents) {
-      preferred.conversion_price = Price.units(cents * 1_000_000)
-    }
-
-    for (party, count) in class.holders { preferred.holders[party.name] = count }
-    if class.waived is some(waived) { round.waivers[name] = waived }
-    round.preferred.push(preferred)
-  }
-
-  round
+  :resolved(outcome)
 }
 
-// Floats have about 16 digits, and this allows for the loss of four.
-const float_error = 1e-12
+fn model_answer(round: Terms) -> Answer {
+  outcome = model_outcome(round) catch refusal { return :refused(refusal) }
+  :resolved(outcome)
+}
 
-fn old_price(class: PreferredClass) -> Price { class.conversion_price else class.issue_price }
+fn model_outcome(round: Terms) -> Outcome {
+  before = ownership(round, holdings(round, round.preferred.map(old_price), []))
+  closed = close(round)
+  if closed.purchases.first_where(each => each.shares == 0) is some(empty) {
+    fail Refusal.buys_no_share(empty.investor, closed.price)
+  }
 
-fn whole_shares(class: PreferredClass, shares: Int, price: Price) -> Int {
-  shares * class.issue_price.units / price.units
+  conversions = List.filled_by(round.preferred.size, i => {
+    class = round.preferred[i]
+    new_price = closed.conversion_prices[i]
+    extra_shares = class_shares(class, new_price) - class_shares(class, old_price(class))
+    Conversion { class: class.name, old_price: old_price(class), new_price, extra_shares }
+  })
+
+  earlier_shares = closed.after.total - closed.purchases.sum(each => each.shares)
+  in_force = round.preferred
+    .filter(class => class.protection != :unprotected and round.waivers.get(class.name) != 100)
+    .map(class => class.name)
+  Outcome {
+    price: closed.price,
+    effective_pre_money: to_usd(ratio(earlier_shares).times(per_share(closed.price)), :half_up),
+    conversions,
+    purchases: closed.purchases,
+    before,
+    after: closed.after,
+    costs: in_force.map(class => ClassCost { class, cost: cost(round, closed, [class]) }),
+    combined_cost: cost(round, closed, in_force),
+  }
+}
+
+data Closed {
+  price: Price,
+  conversion_prices: List<Price>,
+  purchases: List<Purchase>,
+  after: Ownership,
+}
+
+fn close(round: Terms) -> Closed {
+  // These totals have to fit in 64 bits, though they aren't reported.
+  _ = to_usd(post_money(round), :floor)
+  for class in round.preferred { _ = rounded(count(class.holders.values()), :floor) }
+
+  price = share_price(round)
+  purchases = round.investments.map(offer => {
+    shares = rounded(dollars(offer.amount).divided_by(per_share(price)), :floor)
+    paid = to_usd(ratio(shares).times(per_share(price)), :ceiling)
+    Purchase { investor: offer.investor, shares, paid, exempt: offer.exempt }
+  })
+
+  sold = count(purchases.filter(each => not each.exempt).map(each => each.shares))
+  conversion_prices = round.preferred.map(class => {
+    unrounded = conversion_price(round, class, per_share(price), sold)
+    if not per_share(old_price(class)).exceeds(unrounded) { return old_price(class) }
+    nearest = ratio(rounded(unrounded.divided_by(step(round)), :half_up)).times(step(round))
+    if nearest.exceeds(per_share(old_price(class))) { old_price(class) } else { to_price(nearest) }
+  })
+
+  var owned = holdings(round, conversion_prices, purchases)
+  others = count(owned.values()).minus(ratio(round.pool.available))
+  target = portion(round.pool.target_percent)
+  to_target = rounded(others.times(target).divided_by(ratio(1).minus(target)), :ceiling)
+  owned[:available_options] = max(round.pool.available, to_target)
+  Closed { price, conversion_prices, purchases, after: ownership(round, owned) }
+}
+
+// Finds the price one binary digit at a time.
+fn share_price(round: Terms) -> Price {
+  if not fits(round, per_share(0.00000001)) { fail Refusal.unworkable }
+  if not fits(round, step(round)) { fail Refusal.too_few_places }
+
+  var digits: List<Rational> = [step(round)]
+  while digits.last() is some(top) and fits(round, top) { digits.push(top.times(ratio(2))) }
+  var steps = 0
+  for digit in reverse digits {
+    more = ratio(steps).times(step(round)).plus(digit)
+    if fits(round, more) { steps = rounded(more.divided_by(step(round)), :floor) }
+  }
+
+  to_price(ratio(steps).times(step(round)))
+}
+
+// Whether the pre-money shares at `price` are worth no more than the valuation.
+fn fits(round: Terms, price: Rational) -> Bool {
+  sold = raised(round.investments.filter(each => not each.exempt)).divided_by(price)
+  converted = sum(round.preferred.map(class => {
+    invested = count(class.holders.values()).times(per_share(class.issue_price))
+    invested.divided_by(conversion_price(round, class, price, sold))
+  }))
+
+  all_shares = post_money(round).divided_by(price)
+  pool = all_shares.times(portion(round.pool.target_percent)).at_least(ratio(round.pool.available))
+  shares = sum([count(round.common.values()), ratio(round.pool.granted), converted, pool])
+  not shares.times(price).exceeds(dollars(round.pre_money))
+}
+
+// The conversion price, unrounded, after `sold` non-exempt shares are sold at `price`.
+fn conversion_price(
+  round: Terms,
+  class: PreferredClass,
+  price: Rational,
+  sold: Rational,
+) -> Rational {
+  before = per_share(old_price(class))
+  is_triggered = before.exceeds(price) and sold.exceeds(ratio(0))
+  if not is_triggered or class.protection == :unprotected { return before }
+
+  full = if class.protection == :full_ratchet {
+    price
+  } else {
+    base = ratio(base_shares(round, class.protection))
+    before.times(base.plus(sold.times(price).divided_by(before))).divided_by(base.plus(sold))
+  }
+
+  waived = portion(round.waivers.get(class.name) else 0)
+  ratio(1).divided_by(waived.divided_by(before).plus(ratio(1).minus(waived).divided_by(full)))
 }
 
 fn base_shares(round: Terms, protection: Protection) -> Int {
-  preferred = round.preferred.sum(
-    class => class.holders.values().sum(shares => whole_shares(class, shares, old_price(class)))
-  )
+  preferred = round.preferred.map(class => class_shares(class, old_price(class))).sum()
   outstanding = preferred + round.common.values().sum() + round.pool.granted
   match protection {
     :narrow_based => preferred
@@ -96,166 +168,86 @@ fn base_shares(round: Terms, protection: Protection) -> Int {
   }
 }
 
-// The conversion price after `sold` non-exempt shares are sold at `price`.
-fn model_conversion_price(round: Terms, class: PreferredClass, price: F64, sold: F64) -> F64 {
-  before = F64(old_price(class))
-  if price >= before or sold == 0.0 or class.protection == :unprotected { return before }
-
-  base = F64(base_shares(round, class.protection))
-  full = if class.protection == :full_ratchet {
-    price
-  } else {
-    before * (base + sold * price / before) / (base + sold)
-  }
-
-  waived = F64(round.waivers.get(class.name) else 0) / 100.0
-  1.0 / (waived / before + (1.0 - waived) / full)
-}
-
-// The pre-money valuation that `price` implies, as a multiple of the agreed one.
-fn implied_valuation(round: Terms, price: F64) -> F64 {
-  raised = F64(round.investments.sum(each => each.amount))
-  non_exempt = F64(round.investments.filter(each => not each.exempt).sum(each => each.amount))
-  var shares = F64(round.common.values().sum() + round.pool.granted)
-  for class in round.preferred {
-    conversion_price = model_conversion_price(round, class, price, non_exempt / price)
-    shares += F64(class.holders.values().sum()) * F64(class.issue_price) / conversion_price
-  }
-
-  all_shares = (F64(round.pre_money) + raised) / price
-  shares += max(F64(round.pool.available), all_shares * F64(round.pool.target_percent) / 100.0)
-  shares * price / F64(round.pre_money)
-}
-
-fn model_ownership(round: Terms, outcome: Outcome) -> Map<Owner, Int> {
-  var owned = Map<Owner, Int>()
-  for name, shares in round.common { owned[:holder(name)] = shares }
+// Everyone's shares, before the pool is topped up.
+fn holdings(round: Terms, conversion_prices: [Price], purchases: [Purchase]) -> Map<Owner, Int> {
+  var lots = round.common.map((name, shares) => (name, Int(shares)))
   for i, class in round.preferred {
     for name, shares in class.holders {
-      owned.get_or_insert(:holder(name), 0) += whole_shares(
-        class,
-        shares,
-        outcome.conversions[i].new_price,
-      )
+      lots.push((name, whole_shares(class, shares, conversion_prices[i])))
     }
   }
 
-  for each in round.investments {
-    owned.get_or_insert(:holder(each.investor), 0) += each.amount.units * 1_000_000
-      / outcome.price.units
+  for each in purchases { lots.push((each.investor, each.shares)) }
+
+  var owned = Map<Owner, Int>()
+  for (name, shares) in lots {
+    owned[:holder(name)] = rounded(count([owned.get(:holder(name)) else 0, shares]), :floor)
   }
 
   owned[:granted_options] = round.pool.granted
-  target = round.pool.target_percent.to_int(:down)
-  to_target = Int((i128(owned.values().sum()) * target + 99 - target) / (100 - target))
-  owned[:available_options] = max(round.pool.available, to_target)
+  owned[:available_options] = round.pool.available
   owned
 }
 
-fn check_against_model(round: Terms) {
-  step = 10.0.powi(-round.price_places)
-  outcome = resolve(round) catch e {
-    match e {
-      Unworkable(_) => expect implied_valuation(round, 1e-8) > 1.0 - float_error
-      TooFewPlaces(_) => {
-        expect implied_valuation(round, 1e-8) < 1.0 + float_error
-        expect implied_valuation(round, step) > 1.0 - float_error
-      }
-      else => panic("these terms are sound, but: {e}")
-    }
+fn ownership(round: Terms, owned: Map<Owner, Int>) -> Ownership {
+  total = rounded(count(owned.values()), :floor)
+  if total == 0 { fail Refusal.mistaken(:no_whole_shares) }
 
-    return
-  }
-
-  price = F64(outcome.price)
-  expect implied_valuation(round, price) < 1.0 + float_error
-  expect implied_valuation(round, price + step) > 1.0 - float_error
-
-  sold = F64(outcome.purchases.filter(each => not each.exempt).sum(each => each.shares))
-  for i, class in round.preferred {
-    unrounded = model_conversion_price(round, class, price, sold)
-    expect (F64(outcome.conversions[i].new_price) - unrounded).abs() <= step / 2.0 + float_error
-  }
-
-  expect Map.of(outcome.after.stakes, stake => (stake.owner, Int(stake.shares)))
-    == model_ownership(round, outcome)
+  stakes =
+    owned.map((owner, shares) => Stake { owner, shares, percent: to_percent(ratio(shares, total)) })
+  Ownership { stakes, total, founders_percent: to_percent(founders_part(round, stakes)) }
 }
 
-test "a round agrees with the textbook formulas" (sketch: Sketch) {
-  check_against_model(sketch.terms())
+fn founders_part(round: Terms, stakes: [Stake]) -> Rational {
+  theirs = stakes.filter(stake => stake.owner is :holder(name) and round.founders.has(name))
+  ratio(theirs.sum(stake => stake.shares), stakes.sum(stake => stake.shares))
 }
 
-// Generated numbers lean toward 0 and their limits, so this tries rounds of an everyday size too.
-test "every pair of protections, from an up round to an unworkable one" {
-  first = ClassSketch {
-    protection: each(Protection.all),
-    issue_cents: 100,
-    conversion_cents: 85,
-    waived: none,
-    holders: [(:fund, 2_500_001), (:angel, 499_999)],
-  }
-
-  second = ClassSketch {
-    protection: each(Protection.all),
-    issue_cents: 250,
-    conversion_cents: none,
-    waived: each(Portion(0), Portion(37.5)),
-    holders: [(:fund, 400_000), (:newco, 1_600_003)],
-  }
-
-  sketch = Sketch {
-    classes: [first, second],
-    granted: 700_000,
-    available: 300_000,
-    target: 10,
-    pre_money: 1,
-    lead: 3_500,
-    others: [(:angel, 500, true), (:fund, 250, false)],
-    places: 4,
-  }
-
-  for millions in [40, 20, 12, 9, 6, 2] {
-    check_against_model(Terms { ..sketch.terms(), pre_money: Usd(millions * 1_000_000) })
+fn cost(round: Terms, closed: Closed, classes: [Name]) -> Cost {
+  var waived_round = Terms { ..round }
+  for class in classes { waived_round.waivers[class] = 100 }
+  waived = close(waived_round)
+  lost = founders_part(round, waived.after.stakes).minus(founders_part(round, closed.after.stakes))
+  Cost {
+    percentage_points: to_percent(lost),
+    dollars: to_usd(lost.times(post_money(round)), :half_up),
+    price_if_waived: waived.price,
   }
 }
 
-test "a cost is what founders with only common shares would win back by a waiver" (sketch: Sketch) {
-  round = sketch.terms()
-  outcome = resolve(round) catch _ { return }  // The test above judges the refusals.
-  for each in outcome.costs {
-    var waived_round = Terms { ..round }
-    waived_round.waivers[each.class] = 100
-    waived = resolve(waived_round)
-    gain = 4e6 / F64(waived.after.total) - 4e6 / F64(outcome.after.total)
-    post_money = F64(round.pre_money) + F64(round.investments.sum(offer => offer.amount))
-    expect each.cost.price_if_waived == waived.price
-    expect (F64(each.cost.percentage_points) - gain * 100.0).abs() <= 0.00005 + 100.0 * float_error
-    expect (F64(each.cost.dollars) - gain * post_money).abs() <= 0.005 + post_money * float_error
-    expect 0 <= each.cost.dollars <= outcome.combined_cost.dollars
-  }
+fn old_price(class: PreferredClass) -> Price { class.conversion_price else class.issue_price }
+
+fn whole_shares(class: PreferredClass, shares: Int, price: Price) -> Int {
+  rounded(ratio(shares).times(per_share(class.issue_price)).divided_by(per_share(price)), :floor)
 }
 
-test "the order of the classes and the investments changes nothing" (sketch: Sketch) {
-  round = sketch.terms()
-  outcome = resolve(round) catch _ { return }
-  turned = resolve(Terms {
-    ..round,
-    preferred: round.preferred.reversed(),
-    investments: round.investments.reversed(),
-  })
-
-  expect turned.conversions.reversed() == outcome.conversions
-  expect (turned.price, turned.after.total, turned.combined_cost)
-    == (outcome.price, outcome.after.total, outcome.combined_cost)
+fn class_shares(class: PreferredClass, price: Price) -> Int {
+  class.holders.map((_, shares) => whole_shares(class, shares, price)).sum()
 }
 
-// These have any values that the types allow. Only the names are mended, so that most are priced.
-test "extreme terms are answered or refused, and never panic" (
-  drawn: Terms,
-  founder_shares: amounts.Shares,
-) {
-  var round = Terms { ..drawn, founders: ["Founder"], waivers: Map() }
-  round.common["Founder"] = founder_shares
-  outcome = resolve(round) catch _ { return }
-  _ = report.text(outcome)
+fn raised(offers: [Investment]) -> Rational { sum(offers.map(offer => dollars(offer.amount))) }
+
+fn post_money(round: Terms) -> Rational { dollars(round.pre_money).plus(raised(round.investments)) }
+
+fn step(round: Terms) -> Rational { ratio(1, 10.pow(round.price_places)) }
+
+fn count(shares: [Int]) -> Rational { sum(shares.map(each => ratio(each))) }
+fn dollars(amount: Usd) -> Rational { ratio(amount.units, 100) }
+fn per_share(price: Price) -> Rational { ratio(price.units, 100_000_000) }
+fn portion(percent: Percent) -> Rational { ratio(percent.units, 1_000_000) }
+
+fn to_usd(amount: Rational, rounding: Round) -> Usd {
+  Usd.units(rounded(amount.times(ratio(100)), rounding))
+}
+
+fn to_price(price: Rational) -> Price {
+  Price.units(rounded(price.times(ratio(100_000_000)), :floor))
+}
+
+fn to_percent(part: Rational) -> Percent {
+  Percent.units(rounded(part.times(ratio(1_000_000)), :half_up))
+}
+
+fn rounded(number: Rational, rounding: Round) -> Int {
+  number.to_int(rounding) else fail Refusal.too_large
 }
