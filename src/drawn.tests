@@ -1,8 +1,9 @@
 // Tries `resolve` on generated rounds.
-import ./amounts { Places, Portion, Price, Usd }
+import random { Rng }
+import ./amounts { Places, Portion, Price, Shares, Usd }
 import ./down_round { resolve }
 import ./model { check_against_model }
-import ./terms { Investment, Pool, PreferredClass, Protection, Terms }
+import ./terms { Investment, Name, Pool, PreferredClass, Protection, Terms }
 import ./report
 
 // There are few names, so that one holder often turns up in several classes and in the round.
@@ -108,6 +109,93 @@ test "every pair of protections, from an up round to an unworkable one" {
 
   for millions in [40, 20, 12, 9, 6, 2] {
     check_against_model(Terms { ..sketch.terms(), pre_money: Usd(millions * 1_000_000) })
+  }
+}
+
+// How large a seeded round's figures get. A price is up to `ticks` times `tick`, in a Price's
+// units, a sum of money is up to `lots` times `lot` cents, and a percentage is a multiple of
+// `notch` millionths. A tiny company's figures divide evenly so often that it meets every kind of
+// tie.
+table Scale        | shares: Int | tick: Int  | ticks: Int  | lot: Int | lots: Int     | notch: Int {
+  tiny             | 8           | 25_000_000 | 12          | 25       | 200           | 125_000
+  four_places      | 3_000_000   | 10_000     | 50_000      | 100_000  | 20_000        | 100
+  eight_places     | 3_000_000   | 1          | 500_000_000 | 1        | 2_000_000_000 | 1
+  nearly_worthless | 3_000_000   | 1          | 50          | 1        | 100           | 1
+}
+
+// Any of these may be a founder, hold any class and invest, all at once.
+const people: List<Name> = ["Ann", "Bob", "Cy", "Fund", "Newco"]
+
+// Draws evenly, where a test's parameters lean toward 0 and their limits.
+type Dealer { rng: Rng, scale: Scale }
+
+fn Dealer.person(edit self) -> Name { people[@rng.below(people.size)] }
+fn Dealer.shares(edit self) -> Shares { @rng.below(@scale.shares + 1) }
+fn Dealer.price(edit self) -> Price { Price.units((1 + @rng.below(@scale.ticks)) * @scale.tick) }
+fn Dealer.money(edit self, lots: Int) -> Usd { Usd.units((1 + @rng.below(lots)) * @scale.lot) }
+fn Dealer.one_in(edit self, n: Int) -> Bool { @rng.below(n) == 0 }
+
+fn Dealer.percent(edit self, most: Portion) -> Portion {
+  Portion.units(@rng.below(most.units / @scale.notch + 1) * @scale.notch)
+}
+
+fn Dealer.holders(edit self) -> Map<Name, Shares> {
+  Map.of_pairs(List.filled_by(@rng.below(4), _ => (@person(), @shares())))
+}
+
+fn Dealer.class(edit self, name: Name) -> PreferredClass {
+  PreferredClass {
+    name,
+    issue_price: @price(),
+    conversion_price: if @one_in(2) { @price() } else { none },
+    protection: Protection.all[@rng.below(Protection.all.size)],
+    holders: @holders(),
+  }
+}
+
+fn Dealer.investment(edit self) -> Investment {
+  Investment { investor: @person(), amount: @money(@scale.lots / 4), exempt: @one_in(4) }
+}
+
+fn Dealer.round(edit self) -> Terms {
+  var round = Terms {
+    founders: [],
+    common: @holders(),
+    preferred: List.filled_by(@rng.below(4), i => @class("Series {i}")),
+    pool: Pool { granted: @shares(), available: @shares(), target_percent: @percent(40) },
+    pre_money: @money(@scale.lots),
+    investments: List.filled_by(1 + @rng.below(3), _ => @investment()),
+    price_places: @rng.below(9),
+  }
+
+  for class in round.preferred {
+    if @one_in(2) {
+      round.waivers[class.name] = if @one_in(4) { 100 } else { @percent(100) }
+    }
+  }
+
+  // Someone who holds several classes may be named twice.
+  for holders in [round.common] + round.preferred.map(class => class.holders) {
+    for name, shares in holders {
+      if shares > 0 and (round.founders.is_empty() or @one_in(4)) { round.founders.push(name) }
+    }
+  }
+
+  if round.founders.is_empty() { @round() } else { round }
+}
+
+test "rounds with several founders and odd figures agree with the model" (seed: u64) {
+  var dealer = Dealer { rng: random.new(seed), scale: :tiny }
+  for scale in Scale.all {
+    dealer.scale = scale
+    check_against_model(dealer.round())
+  }
+}
+
+test "tiny companies, which are full of ties, agree with the model" {
+  var dealer = Dealer { rng: random.new(1), scale: :tiny }
+  for _ in 0..500 {
+    check_against_model(Terms { ..dealer.round(), price_places: dealer.rng.below(4) })
   }
 }
 
