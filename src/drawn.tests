@@ -225,12 +225,17 @@ test "the order of the classes and the investments changes nothing" (sketch: Ske
 }
 
 // These have any values that the types allow. Only the names are mended, so that most are priced.
-test "extreme terms are answered or refused, and never panic" (
+test "extreme terms are answered or refused as the model says, and never panic" (
   drawn: Terms,
-  founder_shares: amounts.Shares,
+  founder_shares: Shares,
 ) {
   var round = Terms { ..drawn, founders: ["Founder"], waivers: Map() }
   round.common["Founder"] = founder_shares
-  outcome = resolve(round) catch _ { return }
+  outcome = resolve(round) catch e {
+    if e is not terms.Mistake(_) { check_against_model(round) }
+    return
+  }
+
+  check_against_model(round)
   _ = report.text(outcome)
 }

@@ -10,6 +10,9 @@
 import big { Integer }
 import ./amounts { Amount, Portion, Price, Shares, Step, TooLarge, Usd, cent, exact, whole }
 import ./conversion { Clause }
+import ./fractions { Fraction, Ratio, fraction }
+
+part proofs/pricing
 
 // A preferred class as a whole. `shares` are preferred shares, before they're converted.
 pub data Series { shares: Shares, issue_price: Price, clause: Clause }
@@ -68,7 +71,7 @@ pub fn Equation.highest_price(self, step: Step) -> Price {
   if not @is_affordable(1) {
     fail Unworkable {
       pre_money: @pre_money,
-      share_dollars: to_dollars(@shares_worth(1)),
+      share_dollars: to_dollars(@plain_worth(1).add(fractions.sum_of_floors(@series_worths(1)))),
       pool_dollars: to_dollars(@pool_worth(1)),
     }
   }
@@ -100,24 +103,12 @@ fn Equation.is_affordable(self, price: Int) -> Bool {
   claim result == @fits(price)
 
   budget = exact(@pre_money.units).mul_int(cent * whole)
-  @shares_worth(price).add(@pool_worth(price)).compare(budget) <= 0
+  room = budget.sub(@plain_worth(price)).sub(@pool_worth(price))
+  fractions.compare_sum(@series_worths(price), room) <= 0
 }
 
-fn Equation.shares_worth(self, price: Int) -> Integer {
-  proved require price > 0
-  claim result.value()
-    == @plain_shares * price * whole + total_worth(@series, @non_exempt_money.units * cent, price)
-
-  money = exact(@non_exempt_money.units).mul_int(cent)
-  var total = exact(@plain_shares).mul_int(price).mul_int(whole)
-  for at, series in @series {
-    invariant total.value()
-      == @plain_shares * price * whole + total_worth(@series[..at], money.value(), price)
-
-    total = total.add(series.worth(money, price))
-  }
-
-  total
+fn Equation.plain_worth(self, price: Int) -> Integer {
+  exact(@plain_shares).mul_int(price).mul_int(whole)
 }
 
 // A pool that's already above its target isn't cut back.
@@ -127,7 +118,15 @@ fn Equation.pool_worth(self, price: Int) -> Integer {
   larger(as_it_is, at_target)
 }
 
-fn Series.worth(self, non_exempt_money: Integer, price: Int) -> Integer {
+fn Equation.series_worths(self, price: Int) -> List<Ratio> {
+  proved require price > 0
+  claim result.map(each => each.value()) == @preferred_worths(price)
+
+  money = exact(@non_exempt_money.units).mul_int(cent)
+  @series.map(series => series.worth(money, price))
+}
+
+fn Series.worth(self, non_exempt_money: Integer, price: Int) -> Ratio {
   proved require non_exempt_money.value() >= 0 and price > 0
   claim result.value() == series_worth(self, non_exempt_money.value(), price)
 
@@ -136,7 +135,7 @@ fn Series.worth(self, non_exempt_money: Integer, price: Int) -> Integer {
   made_good = non_exempt_money.mul_int(@clause.honored).mul_int(max(old_price - price, 0))
   per_share = paid.mul_int(whole).mul_int(price).add(made_good)
   invested = exact(@shares).mul_int(@issue_price.units)
-  divide_down(invested.mul(per_share), paid.mul_int(old_price))
+  Ratio(invested.mul(per_share), paid.mul_int(old_price))
 }
 
 fn larger(a: Integer, b: Integer) -> Integer {
@@ -145,71 +144,34 @@ fn larger(a: Integer, b: Integer) -> Integer {
   if a.compare(b) > 0 { a } else { b }
 }
 
-fn divide_down(n: Integer, divisor: Integer) -> Integer {
-  proved require n.value() >= 0 and divisor.value() > 0
-  claim result.value() == n.value() / divisor.value()
-
-  division = n.div_rem_floor(divisor) else panic("the divisor is positive")
-  proof division_is_unique(
-    n.value(),
-    divisor.value(),
-    division.quotient.value(),
-    division.remainder.value(),
-  )
-  division.quotient
-}
-
 fn to_dollars(worth: Integer) -> Integer {
   worth.div_rounded(exact(100 * cent * whole), :half_up) else panic("the divisor is positive")
 }
 
 // Whether the pre-money shares, with all that this price triggers, fit in the valuation.
 pub spec fn Equation.fits(self, price: Int) -> Bool {
-  pool = max(@pool_available * price * whole, @post_money.units * cent * @pool_target.units)
-  @plain_shares * price * whole + total_worth(@series, @non_exempt_money.units * cent, price) + pool
-    <= @pre_money.units * cent * whole
+  fractions.sum(@preferred_worths(price)).at_most(@room(price))
 }
 
-spec fn total_worth(series: [Series], money: Int, price: Int) -> Int {
-  series.sum(each => series_worth(each, money, price))
+// What the valuation leaves for the preferred classes.
+spec fn Equation.room(self, price: Int) -> Fraction {
+  pool = max(@pool_available * price * whole, @post_money.units * cent * @pool_target.units)
+  fraction(@pre_money.units * cent * whole - @plain_shares * price * whole - pool)
+}
+
+spec fn Equation.preferred_worths(self, price: Int) -> [Fraction] {
+  @series.map(series => series_worth(series, @non_exempt_money.units * cent, price))
 }
 
 // This is the formula of `conversion.revised_price`, where the shares sold are `money / price`.
 // Each share that the class already converts into is worth the price, and the protection makes good
 // a part `money / paid` of the drop. If nothing was paid, that part is 0, whatever the divisor.
-spec fn series_worth(series: Series, money: Int, price: Int) -> Int {
+spec fn series_worth(series: Series, money: Int, price: Int) -> Fraction {
   old_price = series.clause.conversion_price.units
   paid = max(series.clause.base_shares * old_price + money, 1)
   made_good = money * series.clause.honored * max(old_price - price, 0)
-  series.shares * series.issue_price.units * (paid * whole * price + made_good) / (paid * old_price)
-}
-
-proof fn lower_prices_fit(equation: Equation, low: Int, high: Int) {
-  claim if 0 < low <= high and equation.fits(high) { equation.fits(low) }
-
-  if 0 < low <= high {
-    money = equation.non_exempt_money.units * cent
-    prove every series in equation.series {
-      series_worth(series, money, low) <= series_worth(series, money, high)
-    } by {
-      worth_never_falls(series, money, low, high)
-    }
+  Fraction {
+    over: series.shares * series.issue_price.units * (paid * whole * price + made_good),
+    under: paid * old_price,
   }
-}
-
-proof fn worth_never_falls(series: Series, money: Int, low: Int, high: Int) {
-  require money >= 0, 0 < low <= high
-  claim series_worth(series, money, low) <= series_worth(series, money, high)
-
-  old_price = series.clause.conversion_price.units
-  paid = max(series.clause.base_shares * old_price + money, 1)
-  rate = money * series.clause.honored
-
-  // As the price rises, the protection makes good less, but the shares gain at least as much.
-  mul_monotonic(series.clause.honored, whole, money)
-  low_drop = max(old_price - low, 0)
-  high_drop = max(old_price - high, 0)
-  at_low = paid * whole * low + rate * low_drop
-  at_high = paid * whole * high + rate * high_drop
-  prove 0 <= at_low <= at_high
 }

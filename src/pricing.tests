@@ -68,3 +68,17 @@ test "a price that can't be written is refused" {
   one_share = Equation { ..equation(0), pre_money: 100_000_000_000, plain_shares: 1, series: [] }
   expect one_share.highest_price(1) fails TooLarge {}
 }
+
+test "a price doesn't fit if it overshoots the valuation by any amount" {
+  // At $0.99999999, the class is worth $0.9999999800000001, and the last digit is too much.
+  var over = Equation { ..equation(0, honored: 0), pre_money: 999_998.99, plain_shares: 999_998 }
+  over.series[0].shares = 1
+  over.series[0].issue_price = 0.99999999
+  expect over.highest_price(1) == 0.99999998
+
+  // A generated round found this one. The class is worth about $0.00000000000001.
+  over = Equation { ..over, pre_money: 0.01, plain_shares: 1, pool_available: 1 }
+  over.series[0].issue_price = 0.00000001
+  over.series[0].clause.conversion_price = 5_000.00000001
+  expect over.highest_price(price_step(3)) == 0.004
+}

@@ -1,0 +1,58 @@
+part of fractions
+
+pub proof fn at_most_is_transitive(a: Fraction, b: Fraction, c: Fraction) {
+  claim if a.at_most(b) and b.at_most(c) { a.at_most(c) }
+
+  if a.at_most(b) and b.at_most(c) {
+    mul_monotonic(a.over * b.under, b.over * a.under, c.under)
+    mul_monotonic(b.over * c.under, c.over * b.under, a.under)
+  }
+}
+
+pub proof fn plus_keeps_order(a: Fraction, b: Fraction, c: Fraction, d: Fraction) {
+  require a.at_most(b), c.at_most(d)
+  claim a.plus(c).at_most(b.plus(d))
+
+  mul_monotonic(a.over * b.under, b.over * a.under, c.under * d.under)
+  mul_monotonic(c.over * d.under, d.over * c.under, a.under * b.under)
+}
+
+pub proof fn sum_keeps_order(low: [Fraction], high: [Fraction]) {
+  require low.size == high.size, every i in 0..low.size { low[i].at_most(high[i]) }
+  claim sum(low).at_most(sum(high))
+
+  if low.size > 0 {
+    last = low.size - 1
+    sum_keeps_order(low[..last], high[..last])
+    plus_keeps_order(sum(low[..last]), sum(high[..last]), low[last], high[last])
+  }
+}
+
+pub proof fn less_fits_in_more(
+  less: [Fraction],
+  parts: [Fraction],
+  room: Fraction,
+  more: Fraction,
+) {
+  require less.size == parts.size, every i in 0..less.size { less[i].at_most(parts[i]) }
+  require room.at_most(more)
+  claim if sum(parts).at_most(room) { sum(less).at_most(more) }
+
+  sum_keeps_order(less, parts)
+  at_most_is_transitive(sum(less), sum(parts), room)
+  at_most_is_transitive(sum(less), room, more)
+}
+
+proof fn sum_is_near_floors(parts: [Fraction]) {
+  spec floors = parts.sum(each => each.floor())
+
+  claim fraction(floors).at_most(sum(parts)) and sum(parts).at_most(fraction(floors + parts.size))
+
+  if parts.last() is some(last) {
+    rest = parts[..parts.size - 1]
+    rest_floors = rest.sum(each => each.floor())
+    sum_is_near_floors(rest)
+    plus_keeps_order(fraction(rest_floors), sum(rest), fraction(last.floor()), last)
+    plus_keeps_order(sum(rest), fraction(rest_floors + rest.size), last, fraction(last.floor() + 1))
+  }
+}
