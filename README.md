@@ -48,8 +48,8 @@ Whenever `resolve` returns an outcome:
 
 Of the steps inside it:
 - The search finds the highest price, to `price_places`, that fits the valuation by the formula in
-  [src/pricing.stet](src/pricing.stet). It reports unworkable terms exactly when no price of
-  $0.00000001 or more fits. That this formula is the right one for the terms is only tested.
+  [src/pricing.stet](src/pricing.stet). It reports unworkable terms exactly when no positive price
+  fits, however small. That this formula is the right one for the terms is only tested.
 - The cap table after the round has a pool of at least its target.
 - The library's own arithmetic never overflows. It has a few assumptions that are checked at run
   time, each written as a `panic`.

@@ -43,7 +43,8 @@ BuysNoShare is Shown {
 }
 
 // Works out the round. It fails with `pricing.Unworkable` if no positive share price exists. Its
-// other failures are `terms.Mistake`, `pricing.TooFewPlaces`, `BuysNoShare` and `amounts.TooLarge`.
+// other failures are `terms.Mistake`, `pricing.TooFewPlaces`, `pricing.PriceTooLow`, `BuysNoShare`
+// and `amounts.TooLarge`.
 pub fn resolve(terms: Terms) -> Outcome {
   claim if succeeds { result.conversions.size == terms.preferred.size }
   claim if succeeds {

@@ -90,6 +90,10 @@ pub spec fn Fraction.plus(self, other: Fraction) -> Fraction {
   Fraction { over: @over * other.under + other.over * @under, under: @under * other.under }
 }
 
+pub spec fn Fraction.times(self, other: Fraction) -> Fraction {
+  Fraction { over: @over * other.over, under: @under * other.under }
+}
+
 spec fn Fraction.floor(self) -> Int { @over.floor_div(@under) }
 
 pub spec fn sum(parts: [Fraction]) -> Fraction {

@@ -44,6 +44,8 @@ test "bad input exits with 2, and says where" with scenarios {
       == refusal(2, `the founder "Cy" holds no shares`)
     expect run_command("", input: json.encode(Terms { ..sound, price_places: 0 }))
       == refusal(2, "the share price rounds down to 0, so raise price_places")
+    expect run_command("", input: json.encode(Terms { ..sound, pre_money: 2_000_000.01 }))
+      == refusal(2, "the share price is positive, but too low to report: under $0.00000001")
   })
 }
 

@@ -6,12 +6,13 @@ import ./cap_table { Owner }
 import ./closing { Purchase }
 import ./costs { Cost }
 import ./down_round { BuysNoShare, ClassCost, Conversion, Outcome, Ownership, Stake, resolve }
-import ./pricing { TooFewPlaces, Unworkable }
+import ./pricing { PriceTooLow, TooFewPlaces, Unworkable }
 import ./rational { Rational, ratio, sum }
 import ./terms { Investment, Mistake, Name, PreferredClass, Protection, Terms }
 
 type Refusal =
   | unworkable
+  | price_too_low
   | too_few_places
   | too_large
   | buys_no_share(Name, Price)
@@ -26,6 +27,7 @@ fn library_answer(round: Terms) -> Answer {
   outcome = resolve(round) catch e {
     return :refused(match e {
       Unworkable(_) => :unworkable
+      PriceTooLow(_) => :price_too_low
       TooFewPlaces(_) => :too_few_places
       TooLarge(_) => :too_large
       BuysNoShare(offer) => :buys_no_share(offer.investor, offer.price)
@@ -108,7 +110,13 @@ fn close(round: Terms) -> Closed {
 
 // Finds the price one binary digit at a time.
 fn share_price(round: Terms) -> Price {
-  if not fits(round, per_share(0.00000001)) { fail Refusal.unworkable }
+  if not fits(round, per_share(0.00000001)) {
+    // This is 10^-288 dollars, which stands for a price that's as low as it needs to be.
+    var tiny = ratio(1, 10.pow(18))
+    for _ in 0..4 { tiny = tiny.times(tiny) }
+    fail if fits(round, tiny) { Refusal.price_too_low } else { Refusal.unworkable }
+  }
+
   if not fits(round, step(round)) { fail Refusal.too_few_places }
 
   var digits: List<Rational> = [step(round)]

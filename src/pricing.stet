@@ -3,7 +3,7 @@
 // The price is the valuation divided by the pre-money shares, but a lower price triggers more of
 // those shares. To break that circle, this module asks what the pre-money shares would be *worth*
 // at a price. That never falls as the price rises, so a binary search finds the highest price at
-// which they fit in the valuation, and if they don't fit at the lowest, they never do.
+// which they fit in the valuation, and what they'd be worth at 0 says whether any price does.
 //
 // Shares may be fractional here. Worth is counted in millionths of a Price's unit, or 10^-14
 // dollars.
@@ -12,7 +12,7 @@ import ./amounts { Amount, Portion, Price, Shares, Step, TooLarge, Usd, cent, ex
 import ./conversion { Clause }
 import ./fractions { Fraction, Ratio, fraction }
 
-part proofs/pricing
+part proofs/pricing, proofs/workable
 
 // A preferred class as a whole. `shares` are preferred shares, before they're converted.
 pub data Series { shares: Shares, issue_price: Price, clause: Clause }
@@ -28,7 +28,7 @@ pub data Equation {
   pool_target: Portion,
 } where non_exempt_money >= 0
 
-// No positive price fits. This has what the valuation would have to cover even at the lowest one.
+// No positive price fits. This has what the valuation would have to cover even at a price of 0.
 pub data Unworkable { pre_money: Amount, share_dollars: Integer, pool_dollars: Integer }
 
 Unworkable is Shown {
@@ -46,33 +46,35 @@ TooFewPlaces is Shown {
   fn text(self) -> Text { "the share price rounds down to 0, so raise price_places" }
 }
 
+// A positive price fits, but it rounds down to 0 with any number of places that can be asked for.
+pub data PriceTooLow {}
+
+PriceTooLow is Shown {
+  fn text(self) -> Text {
+    "the share price is positive, but too low to report: under $0.00000001"
+  }
+}
+
 // Returns the highest multiple of `step` that fits.
 pub fn Equation.highest_price(self, step: Step) -> Price {
-  claim if succeeds { result.units % step == 0 and @fits(result.units) }
+  claim if succeeds { result.units % step == 0 and @fits(fraction(result.units)) }
   claim if succeeds {
-    every price: Int {
-      if price >= result.units + step { not @fits(price) }
+    every price: Fraction {
+      if fraction(result.units + step).at_most(price) { not @fits(price) }
     }
   }
 
-  claim (fails Unworkable) == every price: Int {
-    if price > 0 { not @fits(price) }
-  }
-
-  claim (fails TooFewPlaces) == (@fits(1) and not @fits(step))
-  claim if fails TooLarge { @fits(Int.max_value() / step * step) }
-
-  prove every price: Int {
-    if price > 0 and @fits(price) { @fits(1) }
-  } by {
-    lower_prices_fit(self, 1, price)
-  }
+  claim (fails Unworkable) == not @admits_a_price()
+  claim (fails PriceTooLow) == (@admits_a_price() and not @fits(fraction(1)))
+  claim (fails TooFewPlaces) == (@fits(fraction(1)) and not @fits(fraction(step)))
+  claim if fails TooLarge { @fits(fraction(Int.max_value() / step * step)) }
 
   if not @is_affordable(1) {
+    if @is_workable() { fail PriceTooLow {} }
     fail Unworkable {
       pre_money: @pre_money,
-      share_dollars: to_dollars(@plain_worth(1).add(fractions.sum_of_floors(@series_worths(1)))),
-      pool_dollars: to_dollars(@pool_worth(1)),
+      share_dollars: to_dollars(fractions.sum_of_floors(@series_worths(0))),
+      pool_dollars: to_dollars(@pool_worth(0)),
     }
   }
 
@@ -81,30 +83,64 @@ pub fn Equation.highest_price(self, step: Step) -> Price {
   if @is_affordable(high * step) { fail TooLarge {} }
   while high - low > 1 {
     invariant 1 <= low < high <= Int.max_value() / step
-    invariant @fits(low * step) and not @fits(high * step)
+    invariant @fits(fraction(low * step)) and not @fits(fraction(high * step))
 
     middle = low + (high - low) / 2
     if @is_affordable(middle * step) { low = middle } else { high = middle }
   }
 
   // The next step doesn't fit, so nothing above it does.
-  prove every price: Int {
-    if price >= high * step { not @fits(price) }
+  prove every price: Fraction {
+    if fraction(high * step).at_most(price) { not @fits(price) }
   } by {
-    lower_prices_fit(self, high * step, price)
+    lower_prices_fit(self, fraction(high * step), price)
   }
 
   Price.units(low * step)
 }
 
+// If some of the valuation is left at a price of 0, a small enough price fits in it. If it's used
+// up exactly, a price fits only if it adds nothing to the shares' worth.
+fn Equation.is_workable(self) -> Bool {
+  claim result == @admits_a_price()
+
+  proof zero_decides(self)
+  at_zero = @versus_valuation(0)
+  at_zero < 0 or (at_zero == 0 and @is_flat_near_zero())
+}
+
+// Every share is under a full ratchet or in a pool that's below its target.
+fn Equation.is_flat_near_zero(self) -> Bool {
+  @plain_shares == 0
+    and (@pool_available == 0 or @pool_target > 0)
+    and @series.all(series => series.keeps_its_worth(@non_exempt_money > 0))
+}
+
+fn Series.keeps_its_worth(self, is_triggered: Bool) -> Bool {
+  @shares == 0 or (is_triggered and @clause.base_shares == 0 and @clause.honored == whole)
+}
+
 // Here and below, a price is in a Price's units.
 fn Equation.is_affordable(self, price: Int) -> Bool {
   proved require price > 0
-  claim result == @fits(price)
+  claim result == @fits(fraction(price))
+
+  @versus_valuation(price) <= 0
+}
+
+// Compares the pre-money shares' worth with the valuation, as `compare` does.
+fn Equation.versus_valuation(self, price: Int) -> Int {
+  proved require price >= 0
+
+  spec preferred = fractions.sum(@preferred_worths(fraction(price)))
+
+  claim (result <= 0) == preferred.at_most(@room(fraction(price)))
+  claim (result >= 0) == @room(fraction(price)).at_most(preferred)
 
   budget = exact(@pre_money.units).mul_int(cent * whole)
   room = budget.sub(@plain_worth(price)).sub(@pool_worth(price))
-  fractions.compare_sum(@series_worths(price), room) <= 0
+  prove fraction(room.value()) == @room(fraction(price))
+  fractions.compare_sum(@series_worths(price), room)
 }
 
 fn Equation.plain_worth(self, price: Int) -> Integer {
@@ -119,16 +155,16 @@ fn Equation.pool_worth(self, price: Int) -> Integer {
 }
 
 fn Equation.series_worths(self, price: Int) -> List<Ratio> {
-  proved require price > 0
-  claim result.map(each => each.value()) == @preferred_worths(price)
+  proved require price >= 0
+  claim result.map(each => each.value()) == @preferred_worths(fraction(price))
 
   money = exact(@non_exempt_money.units).mul_int(cent)
   @series.map(series => series.worth(money, price))
 }
 
 fn Series.worth(self, non_exempt_money: Integer, price: Int) -> Ratio {
-  proved require non_exempt_money.value() >= 0 and price > 0
-  claim result.value() == series_worth(self, non_exempt_money.value(), price)
+  proved require price >= 0
+  claim result.value() == series_worth(self, non_exempt_money.value(), fraction(price))
 
   old_price = @clause.conversion_price.units
   paid = larger(exact(@clause.base_shares).mul_int(old_price).add(non_exempt_money), exact(1))
@@ -148,30 +184,40 @@ fn to_dollars(worth: Integer) -> Integer {
   worth.div_rounded(exact(100 * cent * whole), :half_up) else panic("the divisor is positive")
 }
 
+// Whether any positive price fits, even one that's a tiny fraction of a Price's unit.
+pub spec fn Equation.admits_a_price(self) -> Bool {
+  any price: Fraction { price.over > 0 and @fits(price) }
+}
+
 // Whether the pre-money shares, with all that this price triggers, fit in the valuation.
-pub spec fn Equation.fits(self, price: Int) -> Bool {
+pub spec fn Equation.fits(self, price: Fraction) -> Bool {
+  opaque
   fractions.sum(@preferred_worths(price)).at_most(@room(price))
 }
 
 // What the valuation leaves for the preferred classes.
-spec fn Equation.room(self, price: Int) -> Fraction {
-  pool = max(@pool_available * price * whole, @post_money.units * cent * @pool_target.units)
-  fraction(@pre_money.units * cent * whole - @plain_shares * price * whole - pool)
+spec fn Equation.room(self, price: Fraction) -> Fraction {
+  opaque
+  budget = @pre_money.units * cent * whole * price.under
+  at_target = @post_money.units * cent * @pool_target.units * price.under
+  pool = max(@pool_available * price.over * whole, at_target)
+  Fraction { over: budget - @plain_shares * price.over * whole - pool, under: price.under }
 }
 
-spec fn Equation.preferred_worths(self, price: Int) -> [Fraction] {
+spec fn Equation.preferred_worths(self, price: Fraction) -> [Fraction] {
   @series.map(series => series_worth(series, @non_exempt_money.units * cent, price))
 }
 
 // This is the formula of `conversion.revised_price`, where the shares sold are `money / price`.
 // Each share that the class already converts into is worth the price, and the protection makes good
 // a part `money / paid` of the drop. If nothing was paid, that part is 0, whatever the divisor.
-spec fn series_worth(series: Series, money: Int, price: Int) -> Fraction {
+spec fn series_worth(series: Series, money: Int, price: Fraction) -> Fraction {
+  opaque
   old_price = series.clause.conversion_price.units
   paid = max(series.clause.base_shares * old_price + money, 1)
-  made_good = money * series.clause.honored * max(old_price - price, 0)
+  made_good = money * series.clause.honored * max(old_price * price.under - price.over, 0)
   Fraction {
-    over: series.shares * series.issue_price.units * (paid * whole * price + made_good),
-    under: paid * old_price,
+    over: series.shares * series.issue_price.units * (paid * whole * price.over + made_good),
+    under: paid * old_price * price.under,
   }
 }

@@ -57,6 +57,23 @@ test "a ratchet that takes the whole valuation is unworkable, and a cent more is
   expect barely.highest_price(price_step(4)) fails TooFewPlaces {}
 }
 
+test "a price that's positive but too low to write isn't unworkable" {
+  // The 8,000,000 common shares have a cent between them.
+  expect Equation { ..equation(0), pre_money: 2_000_000.01 }.highest_price(1) fails PriceTooLow {}
+}
+
+test "a ratchet may take all that the pool leaves, if nobody else has a share" {
+  alone = Equation { ..equation(0), pre_money: 2_600_000, plain_shares: 0, pool_target: 10 }
+  expect alone.highest_price(1) == 1
+
+  // These options are worth their target of $600,000 at a price of $0.000000006.
+  crowded = Equation { ..alone, pool_available: 100_000_000_000_000 }
+  expect crowded.highest_price(1) fails PriceTooLow {}
+  expect Equation { ..crowded, pre_money: 2_000_000, pool_target: 0 }.highest_price(
+    1
+  ) fails Unworkable { .. }
+}
+
 test "a pool can be unworkable by itself" {
   expect Equation { ..equation(0, honored: 0), pool_target: 90 }.highest_price(1) fails Unworkable {
     pool_dollars: exact(5_400_000),

@@ -43,6 +43,57 @@ pub proof fn less_fits_in_more(
   at_most_is_transitive(sum(less), room, more)
 }
 
+// If no part falls and the sum doesn't rise, then no part rises.
+pub proof fn no_part_rises(low: [Fraction], high: [Fraction]) {
+  require low.size == high.size, every i in 0..low.size { low[i].at_most(high[i]) }
+  require sum(high).at_most(sum(low))
+  claim every i in 0..low.size { high[i].at_most(low[i]) }
+
+  if low.size > 0 {
+    last = low.size - 1
+    sum_keeps_order(low[..last], high[..last])
+    neither_part_rises(sum(low[..last]), sum(high[..last]), low[last], high[last])
+    no_part_rises(low[..last], high[..last])
+  }
+}
+
+proof fn neither_part_rises(a: Fraction, b: Fraction, c: Fraction, d: Fraction) {
+  require a.at_most(b), c.at_most(d), b.plus(d).at_most(a.plus(c))
+  claim b.at_most(a) and d.at_most(c)
+
+  mul_keeps_order(a.over * b.under, b.over * a.under, c.under * d.under)
+  mul_keeps_order(c.over * d.under, d.over * c.under, a.under * b.under)
+}
+
+pub proof fn mul_keeps_order(a: Int, b: Int, factor: Int) {
+  require factor > 0
+  claim (a <= b) == (a * factor <= b * factor) and (a >= b) == (a * factor >= b * factor)
+}
+
+// If no part rises by more than `gap`, the sum rises by at most a gap for each part.
+pub proof fn sum_rises_little(low: [Fraction], high: [Fraction], gap: Fraction) {
+  require low.size == high.size, every i in 0..low.size { high[i].at_most(low[i].plus(gap)) }
+  claim sum(high).at_most(sum(low).plus(gap.times(fraction(low.size))))
+
+  if low.size > 0 {
+    last = low.size - 1
+    sum_rises_little(low[..last], high[..last], gap)
+    one_more_gap(sum(low[..last]), sum(high[..last]), low[last], high[last], gap, last)
+  }
+}
+
+proof fn one_more_gap(a: Fraction, b: Fraction, c: Fraction, d: Fraction, gap: Fraction, n: Int) {
+  spec before = a.plus(gap.times(fraction(n)))
+  spec after = a.plus(c).plus(gap.times(fraction(n + 1)))
+
+  require b.at_most(before), d.at_most(c.plus(gap))
+
+  claim b.plus(d).at_most(after)
+
+  plus_keeps_order(b, before, d, c.plus(gap))
+  at_most_is_transitive(b.plus(d), before.plus(c.plus(gap)), after)
+}
+
 proof fn sum_is_near_floors(parts: [Fraction]) {
   spec floors = parts.sum(each => each.floor())
 
