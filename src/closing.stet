@@ -5,6 +5,7 @@ import ./amounts {
 import ./cap_table { CapTable }
 import ./conversion { Clause, Sale, converted_shares, revised_price }
 import ./pricing { Equation, Series }
+import ./rules
 import ./terms { Investment, Name, PreferredClass, Terms }
 
 pub data Purchase { investor: Name, shares: Shares, paid: Usd, exempt: Bool }
@@ -26,6 +27,21 @@ pub fn close(terms: Terms) -> Closing {
   }
 
   claim if succeeds {
+    every i, class in terms.preferred {
+      result.conversion_prices[i].units
+        == promised_price(terms, class, result.price, result.purchases)
+    }
+  }
+
+  claim if succeeds and result.purchases.any(bought => not bought.exempt and bought.shares > 0) {
+    every i, class in terms.preferred {
+      if class.protection == :full_ratchet and terms.waived(class) == 0 {
+        result.conversion_prices[i] == min(result.price, class.current_price())
+      }
+    }
+  }
+
+  claim if succeeds {
     are_fair_purchases(terms.investments, result.purchases, result.price)
   }
 
@@ -35,6 +51,7 @@ pub fn close(terms: Terms) -> Closing {
   }
 
   step = price_step(terms.price_places)
+  prove step == rules.price_step(terms) by { cases terms.price_places }
   equation = equation_for(terms)
   price = equation.highest_price(step)
   purchases = terms.investments.map(investment => purchase(investment, price))
@@ -57,6 +74,8 @@ pub fn cap_table_before(terms: Terms) -> CapTable {
 // Each holder's shares are rounded down by themselves, so this can be less than the class's would
 // be.
 pub fn shares_as_converted(class: PreferredClass, conversion_price: Price) -> Shares {
+  claim if succeeds { result == rules.class_shares(class, conversion_price.units) }
+
   total_shares(
     class.holders.map((_, shares) => converted_shares(shares, class.issue_price, conversion_price))
   )
@@ -72,6 +91,7 @@ fn equation_for(terms: Terms) -> Equation {
     every i, class in terms.preferred {
       result.series[i].clause.conversion_price == class.current_price()
         and (result.series[i].clause.honored > 0) == terms.is_protected(class)
+        and result.series[i].clause.promise() == rules.promise(terms, class)
     }
   }
 
@@ -125,6 +145,7 @@ fn purchase(investment: Investment, price: Price) -> Purchase {
 }
 
 fn non_exempt_shares(purchases: [Purchase]) -> Shares {
+  claim if succeeds { result == shares_sold(purchases) }
   claim if succeeds and result > 0 {
     purchases.any(bought => not bought.exempt and bought.shares > 0)
   }
@@ -182,6 +203,21 @@ fn money_offered(investments: [Investment]) -> Usd {
   }
 
   total
+}
+
+// What a class's formula and waiver make its conversion price, in a Price's units.
+pub spec fn promised_price(
+  terms: Terms,
+  class: PreferredClass,
+  price: Price,
+  purchases: [Purchase],
+) -> Int {
+  rules.promise(terms, class)
+    .rounded_price(price.units, shares_sold(purchases), rules.price_step(terms))
+}
+
+spec fn shares_sold(purchases: [Purchase]) -> Int {
+  purchases.sum(bought => if bought.exempt { 0 } else { bought.shares })
 }
 
 // The rules for one class's conversion price, where the round sold `purchases` at `price`.

@@ -1,6 +1,10 @@
 // What one class's protection does to its conversion price, once the round's price is known.
 import big { Integer }
 import ./amounts { Price, Shares, Step, TooLarge, exact, whole }
+import ./fractions { Fraction, fraction }
+import ./rules { Promise }
+
+part proofs/conversion
 
 // How much of a protection is in force, in millionths of the extra shares that it would give.
 pub type Honored = Int where 0 <= it <= whole
@@ -8,6 +12,14 @@ pub type Honored = Int where 0 <= it <= whole
 // Every protection is a weighted average. A full ratchet is one with no base shares, so that only
 // the new price counts, and a class that has no protection honors none of it.
 pub data Clause { conversion_price: Price, base_shares: Shares, honored: Honored }
+
+pub spec fn Clause.promise(self) -> Promise {
+  Promise {
+    old_price: @conversion_price.units,
+    base_shares: @base_shares,
+    waived: whole - @honored,
+  }
+}
 
 // The non-exempt shares that the round sells.
 pub data Sale { price: Price, shares: Shares }
@@ -20,6 +32,7 @@ pub data Sale { price: Price, shares: Shares }
 pub fn revised_price(clause: Clause, sale: Sale, step: Step) -> Price {
   require sale.price.units % step == 0
 
+  claim result.units == clause.promise().rounded_price(sale.price.units, sale.shares, step)
   claim result <= clause.conversion_price
   claim if result != clause.conversion_price {
     sale.shares > 0 and sale.price < clause.conversion_price and clause.honored > 0
@@ -32,6 +45,7 @@ pub fn revised_price(clause: Clause, sale: Sale, step: Step) -> Price {
     result == min(sale.price, clause.conversion_price)
   }
 
+  proof untriggered_price(clause, sale, step)
   old_price = clause.conversion_price
   if sale.shares == 0 or sale.price >= old_price or clause.honored == 0 { return old_price }
 
@@ -48,6 +62,7 @@ pub fn revised_price(clause: Clause, sale: Sale, step: Step) -> Price {
   proof mul_nonnegative(drop, margin)
   prove numerator.value() - sale.price.units * denominator.value() == drop * margin
   rounded = to_nearest_step(numerator, denominator, step, proof_only(sale.price.units))
+  proof triggered_price(clause, sale, step, numerator.value(), denominator.value())
 
   // If the old price lies between two steps, the nearest one can be above it.
   if rounded.compare(exact(old_price.units)) >= 0 { return old_price }
@@ -64,17 +79,25 @@ fn to_nearest_step(
 ) -> Integer {
   proved require denominator.value() > 0 and mark % step == 0
 
+  spec unrounded = Fraction { over: numerator.value(), under: denominator.value() * step }
+
+  claim if numerator.value() >= 0 { result.value() == unrounded.nearest() * step }
   claim if numerator.value() >= mark * denominator.value() { result.value() >= mark }
   claim if numerator.value() == mark * denominator.value() { result.value() == mark }
 
   steps = numerator.div_rounded(denominator.mul_int(step), :half_up)
     else panic("the denominator is positive")
+  proof if numerator.value() >= 0 { fractions.nearest_is_unique(unrounded, steps.value()) }
   steps.mul_int(step)
 }
 
 // Returns the whole common shares that one holder's preferred shares convert into. A fraction of a
 // share is dropped.
 pub fn converted_shares(shares: Shares, issue_price: Price, conversion_price: Price) -> Shares {
+  claim if succeeds {
+    result == rules.converted(shares, issue_price.units, conversion_price.units)
+  }
+
   claim if succeeds {
     result * conversion_price.units
       <= shares * issue_price.units

@@ -53,11 +53,22 @@ pub fn resolve(terms: Terms) -> Outcome {
       revised.class == class.name
         and revised.old_price == class.current_price()
         and is_fair_revision(terms, class, revised.new_price, result.price, result.purchases)
+        and revised.new_price.units
+          == closing.promised_price(terms, class, result.price, result.purchases)
     }
   }
 
   claim if succeeds {
     result.conversions.all(each => each.new_price <= each.old_price)
+  }
+
+  // A full ratchet that isn't waived goes all the way down, unless every investment is exempt.
+  claim if succeeds and terms.investments.any(offer => not offer.exempt) {
+    every i, class in terms.preferred {
+      if class.protection == :full_ratchet and (terms.waivers.get(class.name) else 0) == 0 {
+        result.conversions[i].new_price == min(result.price, result.conversions[i].old_price)
+      }
+    }
   }
 
   claim if succeeds {

@@ -77,7 +77,7 @@ pub spec fn Ratio.value(self) -> Fraction {
   Fraction { over: @over.value(), under: @under.value() }
 }
 
-// It isn't kept in its lowest terms, so `==` says more than that two have the same value.
+// It isn't kept in its lowest terms, so `==` says more than `equals` does.
 pub spec data Fraction { over: Int, under: Int } where under > 0
 
 pub spec fn fraction(n: Int) -> Fraction { Fraction { over: n, under: 1 } }
@@ -86,12 +86,31 @@ pub spec fn Fraction.at_most(self, other: Fraction) -> Bool {
   @over * other.under <= other.over * @under
 }
 
+pub spec fn Fraction.equals(self, other: Fraction) -> Bool {
+  @over * other.under == other.over * @under
+}
+
 pub spec fn Fraction.plus(self, other: Fraction) -> Fraction {
   Fraction { over: @over * other.under + other.over * @under, under: @under * other.under }
 }
 
 pub spec fn Fraction.times(self, other: Fraction) -> Fraction {
   Fraction { over: @over * other.over, under: @under * other.under }
+}
+
+pub spec fn Fraction.divided_by(self, other: Fraction) -> Fraction {
+  require other.over > 0
+
+  Fraction { over: @over * other.under, under: @under * other.over }
+}
+
+// The nearest whole number. A tie goes up.
+pub spec fn Fraction.nearest(self) -> Int {
+  opaque
+
+  claim -@under < 2 * (result * @under - @over) <= @under
+
+  (2 * @over + @under).floor_div(2 * @under)
 }
 
 spec fn Fraction.floor(self) -> Int { @over.floor_div(@under) }

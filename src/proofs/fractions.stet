@@ -107,3 +107,20 @@ proof fn sum_is_near_floors(parts: [Fraction]) {
     plus_keeps_order(sum(rest), fraction(rest_floors + rest.size), last, fraction(last.floor() + 1))
   }
 }
+
+pub proof fn nearest_is_unique(number: Fraction, n: Int) {
+  require -number.under < 2 * (n * number.under - number.over) <= number.under
+  claim number.nearest() == n
+
+  mul_keeps_order(number.nearest(), n + 1, number.under)
+  mul_keeps_order(number.nearest(), n - 1, number.under)
+}
+
+pub proof fn equals_round_alike(a: Fraction, b: Fraction) {
+  require a.equals(b)
+  claim a.nearest() == b.nearest()
+
+  at_most_is_transitive(Fraction { over: 2 * a.nearest() - 1, under: 2 }, a, b)
+  at_most_is_transitive(Fraction { over: 2 * a.nearest() + 1, under: 2 }, b, a)
+  nearest_is_unique(b, a.nearest())
+}
