@@ -4,7 +4,8 @@ import ./amounts {
 }
 import ./cap_table { CapTable }
 import ./conversion { Clause, Sale, converted_shares, revised_price }
-import ./pricing { Equation, Series }
+import ./fractions { fraction }
+import ./pricing { Equation, PriceTooLow, Series, TooFewPlaces, Unworkable }
 import ./rules
 import ./terms { Investment, Name, PreferredClass, Terms }
 
@@ -19,6 +20,13 @@ pub data Closing {
 }
 
 pub fn close(terms: Terms) -> Closing {
+  claim if succeeds { rules.is_share_price(terms, result.price.units) }
+  claim if fails Unworkable(_) { not rules.is_workable(terms) }
+  claim if fails PriceTooLow(_) { rules.rounds_to_zero(terms, 1) }
+  claim if fails TooFewPlaces(_) {
+    rules.rounds_to_zero(terms, rules.price_step(terms)) and rules.fits(terms, fraction(1))
+  }
+
   claim if succeeds { result.conversion_prices.size == terms.preferred.size }
   claim if succeeds {
     every i, class in terms.preferred {
@@ -53,6 +61,7 @@ pub fn close(terms: Terms) -> Closing {
   step = price_step(terms.price_places)
   prove step == rules.price_step(terms) by { cases terms.price_places }
   equation = equation_for(terms)
+  proof pricing.follows_the_rules(equation, terms)
   price = equation.highest_price(step)
   purchases = terms.investments.map(investment => purchase(investment, price))
   sale = Sale { price, shares: non_exempt_shares(purchases) }
@@ -86,12 +95,11 @@ pub fn post_money(terms: Terms) -> Amount {
 }
 
 fn equation_for(terms: Terms) -> Equation {
-  claim if succeeds { result.series.size == terms.preferred.size }
+  claim if succeeds { result.describes(terms) }
   claim if succeeds {
     every i, class in terms.preferred {
       result.series[i].clause.conversion_price == class.current_price()
         and (result.series[i].clause.honored > 0) == terms.is_protected(class)
-        and result.series[i].clause.promise() == rules.promise(terms, class)
     }
   }
 
@@ -197,6 +205,8 @@ fn total_shares(counts: [Shares]) -> Shares {
 }
 
 fn money_offered(investments: [Investment]) -> Usd {
+  claim if succeeds { result.units == investments.sum(offer => offer.amount.units) }
+
   var total = Usd(0)
   for investment in investments {
     total = total.checked_add(investment.amount) else fail TooLarge {}

@@ -1,6 +1,8 @@
 // What protections cost the founders, found by closing the same round without them.
-import ./amounts { Percent, Price, Usd, exact, whole }
+import ./amounts { Percent, Price, TooLarge, Usd, exact, whole }
 import ./closing { Closing }
+import ./fractions { fraction }
+import ./rules
 import ./terms { Name, Terms }
 
 // A cost is negative if the founders gain, as they can when they hold the protected class.
@@ -13,14 +15,32 @@ pub data Cost {
 // Returns what the protections of `classes` cost together, while the others stay as they are.
 // `closed` is the closing of `terms`.
 pub fn cost_of(classes: [Name], terms: Terms, closed: Closing) -> Cost {
-  var waived_terms = Terms { ..terms }
-  for class in classes { waived_terms.waivers[class] = 100 }
+  // A waiver never makes a round unworkable, or lowers its price.
+  claim if rules.is_share_price(terms, closed.price.units) {
+    if succeeds { result.price_if_waived >= closed.price } else { fails TooLarge }
+  }
+
+  waived_terms = waived_by(terms, classes)
+  proof rules.waivers_keep_a_price_fitting(
+    waived_terms,
+    terms,
+    classes,
+    fraction(closed.price.units),
+  )
   waived = closing.close(waived_terms)
   Cost {
     percentage_points: Percent.units(lost_part(whole, terms.founders, closed, waived)),
     dollars: Usd.units(lost_part(closing.post_money(terms).units, terms.founders, closed, waived)),
     price_if_waived: waived.price,
   }
+}
+
+fn waived_by(terms: Terms, classes: [Name]) -> Terms {
+  claim rules.is_waived_by(result, terms, classes)
+
+  var waivers = terms.waivers
+  for class in classes { waivers[class] = 100 }
+  Terms { ..terms, waivers }
 }
 
 // Returns the founders' part of `amount` in `waived`, less their part in `closed`, rounded only

@@ -7,6 +7,9 @@ import ./amounts { Percent, Price, Shares, TooLarge, Usd, cent, whole }
 import ./cap_table { CapTable, Owner }
 import ./closing { Closing, Purchase, are_fair_purchases, is_fair_revision, shares_as_converted }
 import ./costs { Cost, cost_of }
+import ./fractions { fraction }
+import ./pricing { PriceTooLow, TooFewPlaces, Unworkable }
+import ./rules
 import ./terms { Mistake, Name, PreferredClass, Terms }
 
 pub data Outcome {
@@ -46,6 +49,13 @@ BuysNoShare is Shown {
 // other failures are `terms.Mistake`, `pricing.TooFewPlaces`, `pricing.PriceTooLow`, `BuysNoShare`
 // and `amounts.TooLarge`.
 pub fn resolve(terms: Terms) -> Outcome {
+  claim if succeeds { rules.is_share_price(terms, result.price.units) }
+  claim if fails Unworkable(_) { not rules.is_workable(terms) }
+  claim if fails PriceTooLow(_) { rules.rounds_to_zero(terms, 1) }
+  claim if fails TooFewPlaces(_) {
+    rules.rounds_to_zero(terms, rules.price_step(terms)) and rules.fits(terms, fraction(1))
+  }
+
   claim if succeeds { result.conversions.size == terms.preferred.size }
   claim if succeeds {
     every i, class in terms.preferred {

@@ -11,8 +11,10 @@ import big { Integer }
 import ./amounts { Amount, Portion, Price, Shares, Step, TooLarge, Usd, cent, exact, whole }
 import ./conversion { Clause }
 import ./fractions { Fraction, Ratio, fraction }
+import ./rules { Promise }
+import ./terms { Terms }
 
-part proofs/pricing, proofs/workable
+part proofs/pricing, proofs/workable, proofs/textbook
 
 // A preferred class as a whole. `shares` are preferred shares, before they're converted.
 pub data Series { shares: Shares, issue_price: Price, clause: Clause }
@@ -182,6 +184,21 @@ fn larger(a: Integer, b: Integer) -> Integer {
 
 fn to_dollars(worth: Integer) -> Integer {
   worth.div_rounded(exact(100 * cent * whole), :half_up) else panic("the divisor is positive")
+}
+
+// Whether each of the equation's figures is the one that the terms give.
+pub spec fn Equation.describes(self, terms: Terms) -> Bool {
+  @pre_money == terms.pre_money
+    and @post_money.units * cent == rules.post_money(terms)
+    and @non_exempt_money.units * cent == rules.non_exempt_money(terms)
+    and @plain_shares == rules.plain_shares(terms)
+    and @pool_available == terms.pool.available
+    and @pool_target == terms.pool.target_percent
+    and @series.size == terms.preferred.size
+    and every i, class in terms.preferred {
+      @series[i].shares * @series[i].issue_price.units == rules.invested(class)
+        and @series[i].clause.promise() == rules.promise(terms, class)
+    }
 }
 
 // Whether any positive price fits, even one that's a tiny fraction of a Price's unit.

@@ -2,9 +2,11 @@
 // Terms and the textbook formulas, and call none of the code that they judge.
 //
 // Prices and money are in a Price's units, and percentages are in millionths.
-import ./amounts { whole }
+import ./amounts { cent, whole }
 import ./fractions { Fraction, fraction }
-import ./terms { PreferredClass, Protection, Terms }
+import ./terms { Name, PreferredClass, Protection, Terms }
+
+part proofs/rules
 
 // What a class was promised, and how much of that it gives up.
 pub spec data Promise { old_price: Int, base_shares: Int, waived: Int }
@@ -103,4 +105,83 @@ pub spec fn price_step(terms: Terms) -> Int {
   claim result > 0
 
   10.power(8 - terms.price_places)
+}
+
+// The highest price that fits, rounded down to a step.
+pub spec fn is_share_price(terms: Terms, price: Int) -> Bool {
+  opaque
+  price % price_step(terms) == 0
+    and fits(terms, fraction(price))
+    and nothing_fits_from(terms, price + price_step(terms))
+}
+
+pub spec fn is_workable(terms: Terms) -> Bool {
+  any price: Fraction { fits(terms, price) }
+}
+
+// Some price fits, but only below `step`.
+pub spec fn rounds_to_zero(terms: Terms, step: Int) -> Bool {
+  is_workable(terms) and nothing_fits_from(terms, step)
+}
+
+spec fn nothing_fits_from(terms: Terms, lowest: Int) -> Bool {
+  every price: Fraction {
+    if fraction(lowest).at_most(price) { not fits(terms, price) }
+  }
+}
+
+// Whether the price is positive, and the valuation pays for the earlier shares, the extra shares
+// that this price triggers and the pool. Shares may be fractional here.
+pub spec fn fits(terms: Terms, price: Fraction) -> Bool {
+  opaque
+
+  claim if result { price.over > 0 }
+
+  if price.over <= 0 { return false }
+  others = fraction(plain_shares(terms)).plus(pool_shares(terms, price))
+  shares = fractions.sum(preferred_shares(terms, price)).plus(others)
+  shares.times(price).at_most(fraction(pre_money(terms)))
+}
+
+pub spec fn preferred_shares(terms: Terms, price: Fraction) -> [Fraction] {
+  require price.over > 0
+
+  sold = fraction(non_exempt_money(terms)).divided_by(price)
+  terms.preferred.map(
+    class => fraction(invested(class)).divided_by(promise(terms, class).exact_price(price, sold))
+  )
+}
+
+pub spec fn pool_shares(terms: Terms, price: Fraction) -> Fraction {
+  opaque
+
+  require price.over > 0
+
+  all_shares = fraction(post_money(terms)).divided_by(price)
+  at_target = all_shares.times(Fraction { over: terms.pool.target_percent.units, under: whole })
+  as_it_is = fraction(terms.pool.available)
+  if at_target.at_most(as_it_is) { as_it_is } else { at_target }
+}
+
+// What a class's shares cost when they were issued.
+pub spec fn invested(class: PreferredClass) -> Int {
+  class.holders.values().sum() * class.issue_price.units
+}
+
+pub spec fn pre_money(terms: Terms) -> Int { terms.pre_money.units * cent }
+
+pub spec fn post_money(terms: Terms) -> Int {
+  pre_money(terms) + terms.investments.sum(offer => offer.amount.units) * cent
+}
+
+pub spec fn non_exempt_money(terms: Terms) -> Int {
+  terms.investments.sum(offer => if offer.exempt { 0 } else { offer.amount.units }) * cent
+}
+
+// Whether `waived` is `terms`, but with all of each of `classes` waived.
+pub spec fn is_waived_by(waived: Terms, terms: Terms, classes: [Name]) -> Bool {
+  opaque
+  identical(waived, Terms { ..terms, waivers: waived.waivers }) and every name: Name {
+    waived.waivers.get(name) == if classes.has(name) { 100 } else { terms.waivers.get(name) }
+  }
 }

@@ -124,3 +124,49 @@ pub proof fn equals_round_alike(a: Fraction, b: Fraction) {
   at_most_is_transitive(Fraction { over: 2 * a.nearest() + 1, under: 2 }, b, a)
   nearest_is_unique(b, a.nearest())
 }
+
+pub proof fn equals_is_transitive(a: Fraction, b: Fraction, c: Fraction) {
+  require a.equals(b), b.equals(c)
+  claim a.equals(c)
+
+  at_most_is_transitive(a, b, c)
+  at_most_is_transitive(c, b, a)
+}
+
+pub proof fn sum_scales(parts: [Fraction], scaled: [Fraction], factor: Fraction) {
+  require parts.size == scaled.size
+  require every i in 0..parts.size { scaled[i].equals(parts[i].times(factor)) }
+  claim sum(scaled).equals(sum(parts).times(factor))
+
+  if parts.size > 0 {
+    last = parts.size - 1
+    sum_scales(parts[..last], scaled[..last], factor)
+    plus_scales(sum(parts[..last]), sum(scaled[..last]), parts[last], scaled[last], factor)
+  }
+}
+
+pub proof fn plus_scales(a: Fraction, b: Fraction, c: Fraction, d: Fraction, factor: Fraction) {
+  require b.equals(a.times(factor)), d.equals(c.times(factor))
+  claim b.plus(d).equals(a.plus(c).times(factor))
+
+  plus_keeps_order(b, a.times(factor), d, c.times(factor))
+  plus_keeps_order(a.times(factor), b, c.times(factor), d)
+  equals_is_transitive(b.plus(d), a.times(factor).plus(c.times(factor)), a.plus(c).times(factor))
+}
+
+pub proof fn times_keeps_order(a: Fraction, b: Fraction, factor: Fraction) {
+  require a.at_most(b), factor.over >= 0
+  claim a.times(factor).at_most(b.times(factor))
+
+  mul_monotonic(a.over * b.under, b.over * a.under, factor.over * factor.under)
+}
+
+pub proof fn equals_compare_alike(a: Fraction, b: Fraction, c: Fraction, d: Fraction) {
+  require a.equals(b), c.equals(d)
+  claim a.at_most(c) == b.at_most(d)
+
+  at_most_is_transitive(b, a, c)
+  at_most_is_transitive(b, c, d)
+  at_most_is_transitive(a, b, d)
+  at_most_is_transitive(a, d, c)
+}

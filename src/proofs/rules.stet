@@ -1,0 +1,111 @@
+part of rules
+
+pub proof fn waivers_keep_a_price_fitting(
+  waived: Terms,
+  terms: Terms,
+  classes: [Name],
+  price: Fraction,
+) {
+  require is_waived_by(waived, terms, classes)
+  claim if fits(terms, price) { fits(waived, price) }
+
+  if fits(terms, price) {
+    unfold is_waived_by(waived, terms, classes)
+    sold = fraction(non_exempt_money(terms)).divided_by(price)
+    fewer = preferred_shares(waived, price)
+    shares = preferred_shares(terms, price)
+    prove every i in 0..shares.size { fewer[i].at_most(shares[i]) } by {
+      class = terms.preferred[i]
+      if classes.has(class.name) {
+        a_waiver_adds_no_shares(
+          promise(waived, class),
+          promise(terms, class),
+          invested(class),
+          price,
+          sold,
+        )
+      } else {
+        prove promise(waived, class) == promise(terms, class)
+      }
+    }
+
+    fractions.sum_keeps_order(fewer, shares)
+    prove pool_shares(waived, price) == pool_shares(terms, price)
+    others = fraction(plain_shares(terms)).plus(pool_shares(terms, price))
+    fewer_shares_fit(
+      fractions.sum(fewer),
+      fractions.sum(shares),
+      others,
+      price,
+      fraction(pre_money(terms)),
+    )
+    unfold fits(terms, price)
+    unfold fits(waived, price)
+  }
+}
+
+proof fn fewer_shares_fit(
+  fewer: Fraction,
+  shares: Fraction,
+  others: Fraction,
+  price: Fraction,
+  valuation: Fraction,
+) {
+  require fewer.at_most(shares), price.over > 0
+  claim if shares.plus(others).times(price).at_most(valuation) {
+    fewer.plus(others).times(price).at_most(valuation)
+  }
+
+  fractions.plus_keeps_order(fewer, shares, others, others)
+  fractions.times_keeps_order(fewer.plus(others), shares.plus(others), price)
+  fractions.at_most_is_transitive(
+    fewer.plus(others).times(price),
+    shares.plus(others).times(price),
+    valuation,
+  )
+}
+
+proof fn a_waiver_adds_no_shares(
+  waived: Promise,
+  kept: Promise,
+  cost: Int,
+  price: Fraction,
+  sold: Fraction,
+) {
+  require waived.waived == whole, waived.old_price == kept.old_price, cost >= 0, price.over > 0
+  claim fraction(cost)
+    .divided_by(waived.exact_price(price, sold))
+    .at_most(fraction(cost).divided_by(kept.exact_price(price, sold)))
+
+  high = waived.exact_price(price, sold)
+  low = kept.exact_price(price, sold)
+  the_formula_never_raises_a_price(waived, price, sold)
+  the_formula_never_raises_a_price(kept, price, sold)
+  fractions.at_most_is_transitive(low, fraction(kept.old_price), high)
+  mul_monotonic(low.over * high.under, high.over * low.under, cost)
+}
+
+proof fn the_formula_never_raises_a_price(promised: Promise, price: Fraction, sold: Fraction) {
+  spec before = fraction(promised.old_price)
+
+  require price.over > 0
+
+  claim promised.exact_price(price, sold).at_most(before)
+  claim if promised.waived == whole { promised.exact_price(price, sold).equals(before) }
+
+  unfold promised.exact_price(price, sold)
+  if sold.over > 0 and not before.at_most(price) {
+    average = promised.weighted_average(price, sold)
+    prove average.at_most(before) by {
+      unfold promised.weighted_average(price, sold)
+      mul_monotonic(price.over, promised.old_price * price.under, sold.over * sold.under)
+    }
+
+    mul_monotonic(
+      average.over,
+      promised.old_price * average.under,
+      (whole - promised.waived) * promised.old_price,
+    )
+    unfold promised.after_waiver(average)
+  }
+}

@@ -1,0 +1,159 @@
+// Why counting worth, as the search does, agrees with counting shares, as the rules do.
+part of pricing
+
+pub proof fn follows_the_rules(equation: Equation, terms: Terms) {
+  require equation.describes(terms)
+  claim every price: Fraction {
+    rules.fits(terms, price) == (price.over > 0 and equation.fits(price))
+  } by {
+    if price.over > 0 { fits_by_the_rules(equation, terms, price) }
+  }
+
+  claim every low: Fraction, high: Fraction {
+    if low.at_most(high) and equation.fits(high) { equation.fits(low) }
+  } by {
+    lower_prices_fit(equation, low, high)
+  }
+}
+
+proof fn fits_by_the_rules(equation: Equation, terms: Terms, price: Fraction) {
+  require equation.describes(terms), price.over > 0
+  claim rules.fits(terms, price) == equation.fits(price)
+
+  shares = rules.preferred_shares(terms, price)
+  worths = equation.preferred_worths(price)
+  prove every i in 0..shares.size { worths[i].equals(shares[i].times(share_worth(price))) } by {
+    worth_is_the_textbooks(equation.series[i], rules.non_exempt_money(terms), price)
+  }
+
+  fractions.sum_scales(shares, worths, share_worth(price))
+  others = fraction(rules.plain_shares(terms)).plus(rules.pool_shares(terms, price))
+  room_is_the_textbooks(equation, terms, price)
+  shares_fit_as_their_worth_does(
+    fractions.sum(shares),
+    fractions.sum(worths),
+    others,
+    equation.room(price),
+    price,
+    rules.pre_money(terms),
+  )
+  unfold rules.fits(terms, price)
+  unfold equation.fits(price)
+}
+
+spec fn share_worth(price: Fraction) -> Fraction { price.times(fraction(whole)) }
+
+proof fn worth_is_the_textbooks(series: Series, money: Int, price: Fraction) {
+  spec sold = fraction(money).divided_by(price)
+  spec revised = series.clause.promise().exact_price(price, sold)
+  spec invested = series.shares * series.issue_price.units
+
+  require money >= 0, price.over > 0
+
+  claim series_worth(series, money, price)
+    .equals(fraction(invested).divided_by(revised).times(share_worth(price)))
+
+  old_price = series.clause.conversion_price.units
+  unfold series_worth(series, money, price)
+  if money == 0 or fraction(old_price).at_most(price) {
+    prove revised == fraction(old_price) by {
+      unfold series.clause.promise().exact_price(price, sold)
+    }
+  } else {
+    conversion.in_one_formula(series.clause.promise(), price, sold, money)
+    paid = (series.clause.base_shares * old_price + money) * whole * price.over
+    shortfall = money * (old_price * price.under - price.over) * series.clause.honored
+    worth = series_worth(series, money, price)
+    prove worth.over == invested * (paid + shortfall)
+    prove worth.under * whole * price.over == paid * old_price * price.under
+    shares_times_price(worth, revised, price, invested, paid * old_price, paid + shortfall)
+  }
+}
+
+proof fn shares_times_price(
+  worth: Fraction,
+  revised: Fraction,
+  price: Fraction,
+  invested: Int,
+  over: Int,
+  under: Int,
+) {
+  require revised.over > 0, revised.over * under == over * revised.under
+  require worth.over == invested * under, worth.under * whole * price.over == over * price.under
+  claim worth.equals(fraction(invested).divided_by(revised).times(share_worth(price)))
+
+  prove worth.over * revised.over * price.under == invested * over * revised.under * price.under
+}
+
+proof fn room_is_the_textbooks(equation: Equation, terms: Terms, price: Fraction) {
+  spec others = fraction(rules.plain_shares(terms)).plus(rules.pool_shares(terms, price))
+
+  require equation.describes(terms), price.over > 0
+
+  claim equation.room(price)
+    .plus(others.times(share_worth(price)))
+    .equals(fraction(rules.pre_money(terms) * whole))
+
+  pool = rules.pool_shares(terms, price)
+  at_target = rules.post_money(terms) * terms.pool.target_percent.units * price.under
+  pool_worth = max(terms.pool.available * price.over * whole, at_target)
+  prove pool.over * price.over * whole == pool_worth * pool.under by {
+    unfold rules.pool_shares(terms, price)
+  }
+
+  room = equation.room(price)
+  prove room.under == price.under
+      and room.over
+        == (rules.pre_money(terms) * price.under - rules.plain_shares(terms) * price.over) * whole
+          - pool_worth by {
+    unfold equation.room(price)
+  }
+
+  room_is_the_rest(room, pool, price, rules.plain_shares(terms), rules.pre_money(terms), pool_worth)
+}
+
+proof fn room_is_the_rest(
+  room: Fraction,
+  pool: Fraction,
+  price: Fraction,
+  plain: Int,
+  pre_money: Int,
+  pool_worth: Int,
+) {
+  require pool.over * price.over * whole == pool_worth * pool.under, room.under == price.under
+  require room.over == (pre_money * price.under - plain * price.over) * whole - pool_worth
+  claim room.plus(fraction(plain).plus(pool).times(share_worth(price)))
+    .equals(fraction(pre_money * whole))
+
+  prove room.over * pool.under + (plain * pool.under + pool.over) * price.over * whole
+    == pre_money * whole * price.under * pool.under
+}
+
+proof fn shares_fit_as_their_worth_does(
+  shares: Fraction,
+  worth: Fraction,
+  others: Fraction,
+  room: Fraction,
+  price: Fraction,
+  pre_money: Int,
+) {
+  spec others_worth = others.times(share_worth(price))
+  spec budget = fraction(pre_money * whole)
+
+  require worth.equals(shares.times(share_worth(price))), room.plus(others_worth).equals(budget)
+
+  claim worth.at_most(room) == shares.plus(others).times(price).at_most(fraction(pre_money))
+
+  fractions.plus_scales(shares, worth, others, others_worth, share_worth(price))
+  fractions.mul_keeps_order(
+    worth.over * room.under,
+    room.over * worth.under,
+    others_worth.under * others_worth.under,
+  )
+  fractions.equals_compare_alike(
+    worth.plus(others_worth),
+    shares.plus(others).times(share_worth(price)),
+    room.plus(others_worth),
+    budget,
+  )
+}
