@@ -2,6 +2,8 @@
 import ./amounts { Shares, add_shares }
 import ./terms { Name }
 
+part proofs/cap_table
+
 pub type Owner = holder(Name) | granted_options | available_options
 
 pub type CapTable { pub readonly shares: Map<Owner, Shares>, pub readonly total: Shares }
@@ -14,12 +16,29 @@ pub fn CapTable.shares_of(self, owner: Owner) -> Shares { @shares.get(owner) els
 
 // A name that's repeated counts once.
 pub fn CapTable.shares_held_by(self, names: [Name]) -> Shares {
-  Set.of(names).keys().sum(name => @shares_of(:holder(name)))
+  claim result == @lines_of(names)
+
+  distinct = Set.of(names).keys()
+  prove every name: Name { distinct.has(name) == names.has(name) }
+  proof names_add_up(self, distinct)
+  distinct.sum(name => @shares_of(:holder(name)))
+}
+
+pub spec fn CapTable.lines_of(self, names: [Name]) -> Int {
+  @shares.entry_list().sum(line => if line.key.is_among(names) { line.value } else { 0 })
+}
+
+pub spec fn Owner.is_among(self, names: [Name]) -> Bool {
+  self is :holder(name) and names.has(name)
 }
 
 pub fn CapTable.issue(edit self, owner: Owner, shares: Shares) {
   claim if succeeds {
     @shares_of(owner) == (old self).shares_of(owner) + shares and @total == old @total + shares
+  }
+
+  claim every other: Owner {
+    other == owner or @shares_of(other) == (old self).shares_of(other)
   }
 
   total = add_shares(@total, shares)

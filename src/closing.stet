@@ -2,7 +2,7 @@
 import ./amounts {
   Amount, Portion, Price, Shares, TooLarge, Usd, add_shares, cent, price_step, whole,
 }
-import ./cap_table { CapTable }
+import ./cap_table { CapTable, Owner }
 import ./conversion { Clause, Sale, converted_shares, revised_price }
 import ./fractions { fraction }
 import ./pricing { Equation, PriceTooLow, Series, TooFewPlaces, Unworkable }
@@ -54,8 +54,7 @@ pub fn close(terms: Terms) -> Closing {
   }
 
   claim if succeeds {
-    result.cap_table.shares_of(:available_options) * whole
-      >= result.cap_table.total * terms.pool.target_percent.units
+    has_issued_all(terms, result.conversion_prices, result.purchases, result.cap_table)
   }
 
   step = price_step(terms.price_places)
@@ -67,14 +66,30 @@ pub fn close(terms: Terms) -> Closing {
   sale = Sale { price, shares: non_exempt_shares(purchases) }
   conversion_prices = equation.series.map(series => revised_price(series.clause, sale, step))
 
-  var cap_table = holdings(terms, conversion_prices)
-  for bought in purchases { cap_table.issue(:holder(bought.investor), bought.shares) }
-  issue_options(edit cap_table, terms.pool.granted, terms.pool.available)
-  top_up_pool(edit cap_table, terms.pool.target_percent)
+  cap_table = cap_table_after(terms, conversion_prices, purchases)
   Closing { price, conversion_prices, purchases, cap_table }
 }
 
+fn cap_table_after(terms: Terms, conversion_prices: [Price], purchases: [Purchase]) -> CapTable {
+  require conversion_prices.size == terms.preferred.size, terms.pool.target_percent < 100
+  claim if succeeds { has_issued_all(terms, conversion_prices, purchases, result) }
+
+  var cap_table = holdings(terms, conversion_prices)
+  issue_purchases(edit cap_table, purchases)
+  issue_options(edit cap_table, terms.pool.granted, terms.pool.available)
+  top_up_pool(edit cap_table, terms.pool.target_percent)
+  cap_table
+}
+
 pub fn cap_table_before(terms: Terms) -> CapTable {
+  claim if succeeds {
+    result.shares_of(:granted_options) == terms.pool.granted
+      and result.shares_of(:available_options) == terms.pool.available
+      and every name: Name {
+        result.shares_of(:holder(name)) == rules.holding(terms, rules.old_prices(terms), name)
+      }
+  }
+
   var cap_table = holdings(terms, terms.preferred.map(class => class.current_price()))
   issue_options(edit cap_table, terms.pool.granted, terms.pool.available)
   cap_table
@@ -163,19 +178,80 @@ fn non_exempt_shares(purchases: [Purchase]) -> Shares {
 
 fn holdings(terms: Terms, conversion_prices: [Price]) -> CapTable {
   require conversion_prices.size == terms.preferred.size
-
-  var cap_table = CapTable()
-  for name, shares in terms.common { cap_table.issue(:holder(name), shares) }
-  for i, class in terms.preferred {
-    for name, shares in class.holders {
-      cap_table.issue(
-        :holder(name),
-        converted_shares(shares, class.issue_price, conversion_prices[i]),
-      )
+  claim if succeeds {
+    has_no_options(result) and every name: Name {
+      result.shares_of(:holder(name)) == rules.holding(terms, conversion_prices, name)
     }
   }
 
+  var cap_table = common_holdings(terms.common)
+  for i, class in terms.preferred {
+    invariant has_no_options(cap_table)
+    invariant every name: Name {
+      cap_table.shares_of(:holder(name)) == rules.holding(terms, conversion_prices[..i], name)
+    }
+
+    issue_converted(edit cap_table, class, conversion_prices[i])
+  }
+
   cap_table
+}
+
+fn common_holdings(common: Map<Name, Shares>) -> CapTable {
+  claim if succeeds {
+    has_no_options(result)
+      and every name: Name { result.shares_of(:holder(name)) == rules.held(common, name) }
+  }
+
+  var cap_table = CapTable()
+  for holder, shares in common {
+    invariant has_no_options(cap_table)
+    invariant every name: Name {
+      cap_table.shares_of(:holder(name))
+        == if _rest.has(name) { 0 } else { rules.held(common, name) }
+    }
+
+    cap_table.issue(:holder(holder), shares)
+  }
+
+  cap_table
+}
+
+fn issue_converted(edit cap_table: CapTable, class: PreferredClass, conversion_price: Price) {
+  claim if has_no_options(old cap_table) { has_no_options(cap_table) }
+  claim if succeeds {
+    every name: Name {
+      gain(old cap_table, cap_table, name) == rules.class_holding(class, conversion_price, name)
+    }
+  }
+
+  for holder, shares in class.holders {
+    invariant if has_no_options(old cap_table) { has_no_options(cap_table) }
+    invariant every name: Name {
+      gain(old cap_table, cap_table, name)
+        == if _rest.has(name) { 0 } else { rules.class_holding(class, conversion_price, name) }
+    }
+
+    cap_table.issue(:holder(holder), converted_shares(shares, class.issue_price, conversion_price))
+  }
+}
+
+fn issue_purchases(edit cap_table: CapTable, purchases: [Purchase]) {
+  claim if has_no_options(old cap_table) { has_no_options(cap_table) }
+  claim if succeeds {
+    every name: Name {
+      gain(old cap_table, cap_table, name) == shares_bought(purchases, name)
+    }
+  }
+
+  for i, bought in purchases {
+    invariant if has_no_options(old cap_table) { has_no_options(cap_table) }
+    invariant every name: Name {
+      gain(old cap_table, cap_table, name) == shares_bought(purchases[..i], name)
+    }
+
+    cap_table.issue(:holder(bought.investor), bought.shares)
+  }
 }
 
 fn issue_options(edit cap_table: CapTable, granted: Shares, available: Shares) {
@@ -187,7 +263,16 @@ fn issue_options(edit cap_table: CapTable, granted: Shares, available: Shares) {
 fn top_up_pool(edit cap_table: CapTable, target: Portion) {
   require target < 100
   claim if succeeds {
-    cap_table.shares_of(:available_options) * whole >= cap_table.total * target.units
+    rules.is_topped_up(
+      (old cap_table).shares_of(:available_options),
+      cap_table.shares_of(:available_options),
+      cap_table.total,
+      target.units,
+    )
+  }
+
+  claim every owner: Owner {
+    owner == :available_options or cap_table.shares_of(owner) == (old cap_table).shares_of(owner)
   }
 
   available = cap_table.shares_of(:available_options)
@@ -213,6 +298,39 @@ fn money_offered(investments: [Investment]) -> Usd {
   }
 
   total
+}
+
+// Each holder has what they held and what they bought, and the pool has been topped up.
+pub spec fn has_issued_all(
+  terms: Terms,
+  conversion_prices: [Price],
+  purchases: [Purchase],
+  table: CapTable,
+) -> Bool {
+  pool = terms.pool
+  table.shares_of(:granted_options) == pool.granted
+    and rules.is_topped_up(
+      pool.available,
+      table.shares_of(:available_options),
+      table.total,
+      pool.target_percent.units,
+    )
+    and every name: Name {
+      table.shares_of(:holder(name))
+        == rules.holding(terms, conversion_prices, name) + shares_bought(purchases, name)
+    }
+}
+
+pub spec fn shares_bought(purchases: [Purchase], name: Name) -> Int {
+  purchases.sum(bought => if bought.investor == name { bought.shares } else { 0 })
+}
+
+spec fn has_no_options(table: CapTable) -> Bool {
+  table.shares_of(:granted_options) == 0 and table.shares_of(:available_options) == 0
+}
+
+spec fn gain(before: CapTable, after: CapTable, name: Name) -> Int {
+  after.shares_of(:holder(name)) - before.shares_of(:holder(name))
 }
 
 // What a class's formula and waiver make its conversion price, in a Price's units.
@@ -251,11 +369,13 @@ pub spec fn are_fair_purchases(offers: [Investment], purchases: [Purchase], pric
     and every i, offer in offers { is_fair_purchase(offer, purchases[i], price) }
 }
 
-// The investor pays for their shares with no more than they offered, and couldn't afford another.
+// The investor pays for their shares, up to the next cent, with no more than they offered, and
+// couldn't afford another.
 spec fn is_fair_purchase(offer: Investment, bought: Purchase, price: Price) -> Bool {
   bought.investor == offer.investor
     and bought.exempt == offer.exempt
     and bought.shares * price.units <= bought.paid.units * cent
+    and (bought.paid.units - 1) * cent < bought.shares * price.units
     and bought.paid <= offer.amount
     and offer.amount.units * cent < (bought.shares + 1) * price.units
 }

@@ -61,7 +61,7 @@ pub fn resolve(terms: Terms) -> Outcome {
     every i, class in terms.preferred {
       revised = result.conversions[i]
       revised.class == class.name
-        and revised.old_price == class.current_price()
+        and revised.old_price.units == rules.old_price(class)
         and is_fair_revision(terms, class, revised.new_price, result.price, result.purchases)
         and revised.new_price.units
           == closing.promised_price(terms, class, result.price, result.purchases)
@@ -86,6 +86,29 @@ pub fn resolve(terms: Terms) -> Outcome {
   }
 
   claim if succeeds { adds_up(result.before) and adds_up(result.after) }
+  claim if succeeds { is_ownership_before(terms, result.before) }
+  claim if succeeds {
+    is_ownership_after(
+      terms,
+      result.conversions.map(each => each.new_price),
+      result.purchases,
+      result.after,
+    )
+  }
+
+  claim if succeeds {
+    every i, class in terms.preferred { has_its_extra_shares(class, result.conversions[i]) }
+  }
+
+  claim if succeeds {
+    has_its_percentages(result.before, terms.founders)
+      and has_its_percentages(result.after, terms.founders)
+  }
+
+  claim if succeeds {
+    earlier_shares = result.after.total - result.purchases.sum(bought => bought.shares)
+    rules.is_rounded(result.effective_pre_money.units, earlier_shares * result.price.units, cent)
+  }
 
   terms.check()
   before = closing.cap_table_before(terms)
@@ -116,7 +139,64 @@ spec fn adds_up(ownership: Ownership) -> Bool {
   ownership.stakes.sum(stake => stake.shares) == ownership.total
 }
 
+spec fn is_ownership_before(terms: Terms, before: Ownership) -> Bool {
+  before.shares_of(:granted_options) == terms.pool.granted
+    and before.shares_of(:available_options) == terms.pool.available
+    and every name: Name {
+      before.shares_of(:holder(name)) == rules.holding(terms, rules.old_prices(terms), name)
+    }
+}
+
+spec fn is_ownership_after(
+  terms: Terms,
+  new_prices: [Price],
+  purchases: [Purchase],
+  after: Ownership,
+) -> Bool {
+  pool = terms.pool
+  after.shares_of(:granted_options) == pool.granted
+    and rules.is_topped_up(
+      pool.available,
+      after.shares_of(:available_options),
+      after.total,
+      pool.target_percent.units,
+    )
+    and every name: Name {
+      after.shares_of(:holder(name))
+        == rules.holding(terms, new_prices, name) + closing.shares_bought(purchases, name)
+    }
+}
+
+spec fn Ownership.shares_of(self, owner: Owner) -> Int {
+  opaque
+  @stakes.sum(stake => if stake.owner == owner { stake.shares } else { 0 })
+}
+
+// Each owner has one line, so its percentage is of all that they own.
+spec fn has_its_percentages(ownership: Ownership, founders: [Name]) -> Bool {
+  opaque
+  stakes = ownership.stakes
+  founders_shares =
+    stakes.sum(stake => if stake.owner.is_among(founders) { stake.shares } else { 0 })
+  stakes.all_distinct(stake => stake.owner)
+    and stakes.all(
+      stake => rules.is_rounded(stake.percent.units, stake.shares * whole, ownership.total)
+    )
+    and rules.is_rounded(ownership.founders_percent.units, founders_shares * whole, ownership.total)
+}
+
+spec fn has_its_extra_shares(class: PreferredClass, conversion: Conversion) -> Bool {
+  conversion.extra_shares
+    == rules.class_shares(class, conversion.new_price.units)
+      - rules.class_shares(class, rules.old_price(class))
+}
+
 fn effective_pre_money(closed: Closing) -> Usd {
+  claim if succeeds {
+    earlier_shares = closed.cap_table.total - closed.purchases.sum(bought => bought.shares)
+    rules.is_rounded(result.units, earlier_shares * closed.price.units, cent)
+  }
+
   var shares = closed.cap_table.total
   for bought in closed.purchases {
     shares = Shares.of(shares - bought.shares) else panic("the total includes every purchase")
@@ -127,12 +207,16 @@ fn effective_pre_money(closed: Closing) -> Usd {
 
 fn conversions(classes: [PreferredClass], new_prices: [Price]) -> List<Conversion> {
   require new_prices.size == classes.size
-  claim if succeeds { result.size == classes.size }
+  claim if succeeds {
+    result.size == classes.size and result.map(each => each.new_price) == new_prices
+  }
+
   claim if succeeds {
     every i, class in classes {
       result[i].class == class.name
         and result[i].old_price == class.current_price()
         and result[i].new_price == new_prices[i]
+        and has_its_extra_shares(class, result[i])
     }
   }
 
@@ -149,7 +233,10 @@ fn conversions(classes: [PreferredClass], new_prices: [Price]) -> List<Conversio
 }
 
 fn ownership(table: CapTable, founders: [Name]) -> Ownership {
-  claim adds_up(result)
+  claim adds_up(result) and has_its_percentages(result, founders)
+  claim every owner: Owner { result.shares_of(owner) == table.shares_of(owner) } by {
+    cap_table.an_owner_has_one_line(table, owner)
+  }
 
   Ownership {
     stakes: table.shares.map((owner, shares) => Stake {
@@ -163,6 +250,8 @@ fn ownership(table: CapTable, founders: [Name]) -> Ownership {
 }
 
 fn percent_of(shares: Shares, table: CapTable) -> Percent {
+  claim rules.is_rounded(result.units, shares * whole, table.total)
+
   Percent.units(
     shares.mul_div(whole, table.total, :half_up)
       else panic("the table has shares, and these are among them")

@@ -2,7 +2,7 @@
 // Terms and the textbook formulas, and call none of the code that they judge.
 //
 // Prices and money are in a Price's units, and percentages are in millionths.
-import ./amounts { cent, whole }
+import ./amounts { Price, Shares, cent, whole }
 import ./fractions { Fraction, fraction }
 import ./terms { Name, PreferredClass, Protection, Terms }
 
@@ -23,6 +23,10 @@ pub spec fn promise(terms: Terms, class: PreferredClass) -> Promise {
 
 pub spec fn old_price(class: PreferredClass) -> Int {
   (class.conversion_price else class.issue_price).units
+}
+
+pub spec fn old_prices(terms: Terms) -> [Price] {
+  terms.preferred.map(class => class.conversion_price else class.issue_price)
 }
 
 // A full ratchet gives the earlier shares no weight, so its average is the new price.
@@ -176,6 +180,34 @@ pub spec fn post_money(terms: Terms) -> Int {
 
 pub spec fn non_exempt_money(terms: Terms) -> Int {
   terms.investments.sum(offer => if offer.exempt { 0 } else { offer.amount.units }) * cent
+}
+
+// A holder's shares from before the round, with each class converted at its own price.
+pub spec fn holding(terms: Terms, conversion_prices: [Price], name: Name) -> Int {
+  classes = min(terms.preferred.size, conversion_prices.size)
+  held(terms.common, name)
+    + range_list(0, classes).sum(i => class_holding(terms.preferred[i], conversion_prices[i], name))
+}
+
+pub spec fn class_holding(class: PreferredClass, conversion_price: Price, name: Name) -> Int {
+  shares = class.holders.get(name) else return 0
+  converted(shares, class.issue_price.units, conversion_price.units)
+}
+
+pub spec fn held(holders: Map<Name, Shares>, name: Name) -> Int { holders.get(name) else 0 }
+
+// The pool is at its target, has lost no option, and has gained none that it didn't need.
+pub spec fn is_topped_up(was: Int, available: Int, total: Int, target: Int) -> Bool {
+  available * whole >= total * target
+    and available >= was
+    and (available == was or (available - 1) * whole < (total - 1) * target)
+}
+
+// Whether `rounded` is the whole number that's nearest to `over / under`. A tie goes away from 0.
+pub spec fn is_rounded(rounded: Int, over: Int, under: Int) -> Bool {
+  opaque
+  error = if over < 0 { over - rounded * under } else { rounded * under - over }
+  -under < 2 * error <= under
 }
 
 // Whether `waived` is `terms`, but with all of each of `classes` waived.
