@@ -20,24 +20,16 @@ pub data Closing {
 }
 
 pub fn close(terms: Terms) -> Closing {
-  claim if succeeds { rules.is_share_price(terms, result.price.units) }
+  claim if succeeds { result.follows(terms) }
   claim if fails Unworkable(_) { not rules.is_workable(terms) }
   claim if fails PriceTooLow(_) { rules.rounds_to_zero(terms, 1) }
   claim if fails TooFewPlaces(_) {
     rules.rounds_to_zero(terms, rules.price_step(terms)) and rules.fits(terms, fraction(1))
   }
 
-  claim if succeeds { result.conversion_prices.size == terms.preferred.size }
   claim if succeeds {
     every i, class in terms.preferred {
       is_fair_revision(terms, class, result.conversion_prices[i], result.price, result.purchases)
-    }
-  }
-
-  claim if succeeds {
-    every i, class in terms.preferred {
-      result.conversion_prices[i].units
-        == promised_price(terms, class, result.price, result.purchases)
     }
   }
 
@@ -47,14 +39,6 @@ pub fn close(terms: Terms) -> Closing {
         result.conversion_prices[i] == min(result.price, class.current_price())
       }
     }
-  }
-
-  claim if succeeds {
-    are_fair_purchases(terms.investments, result.purchases, result.price)
-  }
-
-  claim if succeeds {
-    has_issued_all(terms, result.conversion_prices, result.purchases, result.cap_table)
   }
 
   step = price_step(terms.price_places)
@@ -298,6 +282,17 @@ fn money_offered(investments: [Investment]) -> Usd {
   }
 
   total
+}
+
+// Whether each figure is the one that the rules give for these terms.
+pub spec fn Closing.follows(self, terms: Terms) -> Bool {
+  rules.is_share_price(terms, @price.units)
+    and are_fair_purchases(terms.investments, @purchases, @price)
+    and has_issued_all(terms, @conversion_prices, @purchases, @cap_table)
+    and @conversion_prices.size == terms.preferred.size
+    and every i, class in terms.preferred {
+      @conversion_prices[i].units == promised_price(terms, class, @price, @purchases)
+    }
 }
 
 // Each holder has what they held and what they bought, and the pool has been topped up.

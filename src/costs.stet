@@ -1,5 +1,5 @@
 // What protections cost the founders, found by closing the same round without them.
-import ./amounts { Percent, Price, TooLarge, Usd, exact, whole }
+import ./amounts { Percent, Price, TooLarge, Usd, cent, exact, whole }
 import ./closing { Closing }
 import ./fractions { fraction }
 import ./rules
@@ -15,6 +15,10 @@ pub data Cost {
 // Returns what the protections of `classes` cost together, while the others stay as they are.
 // `closed` is the closing of `terms`.
 pub fn cost_of(classes: [Name], terms: Terms, closed: Closing) -> Cost {
+  claim if succeeds {
+    result.is_of(classes, terms, closed.cap_table.lines_of(terms.founders), closed.cap_table.total)
+  }
+
   // A waiver never makes a round unworkable, or lowers its price.
   claim if rules.is_share_price(terms, closed.price.units) {
     if succeeds { result.price_if_waived >= closed.price } else { fails TooLarge }
@@ -46,10 +50,41 @@ fn waived_by(terms: Terms, classes: [Name]) -> Terms {
 // Returns the founders' part of `amount` in `waived`, less their part in `closed`, rounded only
 // once.
 fn lost_part(amount: Int, founders: [Name], closed: Closing, waived: Closing) -> Int {
+  claim is_part_of(
+    amount,
+    result,
+    loss(closed.cap_table.lines_of(founders), closed.cap_table.total, founders, waived),
+  )
+
   would_own = exact(waived.cap_table.shares_held_by(founders)).mul_int(closed.cap_table.total)
   own = exact(closed.cap_table.shares_held_by(founders)).mul_int(waived.cap_table.total)
   both_totals = exact(closed.cap_table.total).mul_int(waived.cap_table.total)
   lost = would_own.sub(own).mul_int(amount).div_rounded(both_totals, :half_up)
     else panic("a company has at least one share")
   lost.to_int() else panic("a part is no more than the amount")
+}
+
+// Whether this is what `classes` cost founders who are left with `shares` out of `total`.
+pub spec fn Cost.is_of(self, classes: [Name], terms: Terms, shares: Int, total: Int) -> Bool {
+  opaque
+  any waived_terms: Terms, waived: Closing {
+    lost = loss(shares, total, terms.founders, waived)
+    rules.is_waived_by(waived_terms, terms, classes)
+      and waived.follows(waived_terms)
+      and @price_if_waived == waived.price
+      and is_part_of(whole, @percentage_points.units, lost)
+      and is_part_of(rules.post_money(terms) / cent, @dollars.units, lost)
+  }
+}
+
+spec data Loss { over: Int, under: Int }
+
+// The founders' part of the company in `waived`, less `shares / total`.
+spec fn loss(shares: Int, total: Int, founders: [Name], waived: Closing) -> Loss {
+  table = waived.cap_table
+  Loss { over: table.lines_of(founders) * total - shares * table.total, under: total * table.total }
+}
+
+spec fn is_part_of(amount: Int, rounded: Int, lost: Loss) -> Bool {
+  rules.is_rounded(rounded, lost.over * amount, lost.under)
 }

@@ -110,6 +110,16 @@ pub fn resolve(terms: Terms) -> Outcome {
     rules.is_rounded(result.effective_pre_money.units, earlier_shares * result.price.units, cent)
   }
 
+  claim if succeeds {
+    has_its_costs(terms, result.after, result.costs, result.combined_cost)
+  }
+
+  // Giving up a protection never lowers the price.
+  claim if succeeds {
+    result.costs.all(each => each.cost.price_if_waived >= result.price)
+      and result.combined_cost.price_if_waived >= result.price
+  }
+
   terms.check()
   before = closing.cap_table_before(terms)
   if before.total == 0 { fail Mistake.no_whole_shares }
@@ -122,7 +132,7 @@ pub fn resolve(terms: Terms) -> Outcome {
     fail BuysNoShare { investor: bought.investor, price: closed.price }
   }
 
-  protected = terms.preferred.filter(class => terms.is_protected(class)).map(class => class.name)
+  protected = protected_classes(terms)
   Outcome {
     price: closed.price,
     effective_pre_money: effective_pre_money(closed),
@@ -130,7 +140,7 @@ pub fn resolve(terms: Terms) -> Outcome {
     purchases: closed.purchases,
     before: ownership(before, terms.founders),
     after: ownership(closed.cap_table, terms.founders),
-    costs: protected.map(class => ClassCost { class, cost: cost_of([class], terms, closed) }),
+    costs: class_costs(protected, terms, closed),
     combined_cost: cost_of(protected, terms, closed),
   }
 }
@@ -172,17 +182,31 @@ spec fn Ownership.shares_of(self, owner: Owner) -> Int {
   @stakes.sum(stake => if stake.owner == owner { stake.shares } else { 0 })
 }
 
+spec fn Ownership.shares_held_by(self, names: [Name]) -> Int {
+  opaque
+  @stakes.sum(stake => if stake.owner.is_among(names) { stake.shares } else { 0 })
+}
+
+spec fn has_its_costs(terms: Terms, after: Ownership, listed: [ClassCost], combined: Cost) -> Bool {
+  shares = after.shares_held_by(terms.founders)
+  listed.map(each => each.class) == rules.protected_classes(terms)
+    and listed.all(each => each.cost.is_of([each.class], terms, shares, after.total))
+    and combined.is_of(rules.protected_classes(terms), terms, shares, after.total)
+}
+
 // Each owner has one line, so its percentage is of all that they own.
 spec fn has_its_percentages(ownership: Ownership, founders: [Name]) -> Bool {
   opaque
   stakes = ownership.stakes
-  founders_shares =
-    stakes.sum(stake => if stake.owner.is_among(founders) { stake.shares } else { 0 })
   stakes.all_distinct(stake => stake.owner)
     and stakes.all(
       stake => rules.is_rounded(stake.percent.units, stake.shares * whole, ownership.total)
     )
-    and rules.is_rounded(ownership.founders_percent.units, founders_shares * whole, ownership.total)
+    and rules.is_rounded(
+      ownership.founders_percent.units,
+      ownership.shares_held_by(founders) * whole,
+      ownership.total,
+    )
 }
 
 spec fn has_its_extra_shares(class: PreferredClass, conversion: Conversion) -> Bool {
@@ -232,18 +256,53 @@ fn conversions(classes: [PreferredClass], new_prices: [Price]) -> List<Conversio
   revised
 }
 
+fn protected_classes(terms: Terms) -> List<Name> {
+  claim result == rules.protected_classes(terms)
+
+  prove every class in terms.preferred {
+    terms.is_protected(class) == (rules.promise(terms, class).waived < whole)
+  }
+
+  terms.preferred.filter(class => terms.is_protected(class)).map(class => class.name)
+}
+
+fn class_costs(classes: [Name], terms: Terms, closed: Closing) -> List<ClassCost> {
+  proved require rules.is_share_price(terms, closed.price.units)
+
+  spec table = closed.cap_table
+
+  claim if fails { fails TooLarge }
+  claim if succeeds { result.map(each => each.class) == classes }
+  claim if succeeds {
+    result.all(
+      each => each.cost.is_of([each.class], terms, table.lines_of(terms.founders), table.total)
+    )
+  }
+
+  claim if succeeds {
+    result.all(each => each.cost.price_if_waived >= closed.price)
+  }
+
+  classes.map(class => ClassCost { class, cost: cost_of([class], terms, closed) })
+}
+
 fn ownership(table: CapTable, founders: [Name]) -> Ownership {
   claim adds_up(result) and has_its_percentages(result, founders)
+  claim result.total == table.total and result.shares_held_by(founders) == table.lines_of(founders)
   claim every owner: Owner { result.shares_of(owner) == table.shares_of(owner) } by {
     cap_table.an_owner_has_one_line(table, owner)
   }
 
+  stakes =
+    table.shares.map((owner, shares) => Stake { owner, shares, percent: percent_of(shares, table) })
+  prove stakes.sum(stake => if stake.owner.is_among(founders) { stake.shares } else { 0 })
+    == table.lines_of(founders)
+  prove stakes.all_distinct(stake => stake.owner)
+  prove stakes.all(
+    stake => rules.is_rounded(stake.percent.units, stake.shares * whole, table.total)
+  )
   Ownership {
-    stakes: table.shares.map((owner, shares) => Stake {
-      owner,
-      shares,
-      percent: percent_of(shares, table),
-    }),
+    stakes,
     total: table.total,
     founders_percent: percent_of(table.shares_held_by(founders), table),
   }

@@ -21,6 +21,11 @@ pub spec fn promise(terms: Terms, class: PreferredClass) -> Promise {
   }
 }
 
+// The classes that have a protection, and haven't waived all of it.
+pub spec fn protected_classes(terms: Terms) -> [Name] {
+  terms.preferred.filter(class => promise(terms, class).waived < whole).map(class => class.name)
+}
+
 pub spec fn old_price(class: PreferredClass) -> Int {
   (class.conversion_price else class.issue_price).units
 }
