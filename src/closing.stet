@@ -66,6 +66,7 @@ fn cap_table_after(terms: Terms, conversion_prices: [Price], purchases: [Purchas
 }
 
 pub fn cap_table_before(terms: Terms) -> CapTable {
+  claim if succeeds { result.total == rules.shares_before(terms) }
   claim if succeeds {
     result.shares_of(:granted_options) == terms.pool.granted
       and result.shares_of(:available_options) == terms.pool.available
@@ -163,6 +164,10 @@ fn non_exempt_shares(purchases: [Purchase]) -> Shares {
 fn holdings(terms: Terms, conversion_prices: [Price]) -> CapTable {
   require conversion_prices.size == terms.preferred.size
   claim if succeeds {
+    result.total + terms.pool.granted == rules.earlier_shares(terms, conversion_prices)
+  }
+
+  claim if succeeds {
     has_no_options(result) and every name: Name {
       result.shares_of(:holder(name)) == rules.holding(terms, conversion_prices, name)
     }
@@ -170,6 +175,8 @@ fn holdings(terms: Terms, conversion_prices: [Price]) -> CapTable {
 
   var cap_table = common_holdings(terms.common)
   for i, class in terms.preferred {
+    invariant cap_table.total + terms.pool.granted
+      == rules.earlier_shares(terms, conversion_prices[..i])
     invariant has_no_options(cap_table)
     invariant every name: Name {
       cap_table.shares_of(:holder(name)) == rules.holding(terms, conversion_prices[..i], name)
@@ -182,6 +189,7 @@ fn holdings(terms: Terms, conversion_prices: [Price]) -> CapTable {
 }
 
 fn common_holdings(common: Map<Name, Shares>) -> CapTable {
+  claim if succeeds { result.total == common.values().sum() }
   claim if succeeds {
     has_no_options(result)
       and every name: Name { result.shares_of(:holder(name)) == rules.held(common, name) }
@@ -202,6 +210,10 @@ fn common_holdings(common: Map<Name, Shares>) -> CapTable {
 }
 
 fn issue_converted(edit cap_table: CapTable, class: PreferredClass, conversion_price: Price) {
+  claim if succeeds {
+    cap_table.total == old cap_table.total + rules.class_shares(class, conversion_price.units)
+  }
+
   claim if has_no_options(old cap_table) { has_no_options(cap_table) }
   claim if succeeds {
     every name: Name {

@@ -50,6 +50,18 @@ BuysNoShare is Shown {
 // and `amounts.TooLarge`.
 pub fn resolve(terms: Terms) -> Outcome {
   claim if succeeds { rules.is_share_price(terms, result.price.units) }
+  claim if fails Mistake(_) { not rules.is_sound(terms) }
+  claim if succeeds {
+    rules.is_sound(terms) and result.purchases.all(bought => bought.shares > 0)
+  }
+
+  claim if fails BuysNoShare(why) {
+    rules.is_share_price(terms, why.price.units)
+      and terms.investments.any(
+        offer => offer.investor == why.investor and offer.amount.units * cent < why.price.units
+      )
+  }
+
   claim if fails Unworkable(_) { not rules.is_workable(terms) }
   claim if fails PriceTooLow(_) { rules.rounds_to_zero(terms, 1) }
   claim if fails TooFewPlaces(_) {

@@ -2,6 +2,7 @@
 // Terms and the textbook formulas, and call none of the code that they judge.
 //
 // Prices and money are in a Price's units, and percentages are in millionths.
+import unicode
 import ./amounts { Price, Shares, cent, whole }
 import ./fractions { Fraction, fraction }
 import ./terms { Name, PreferredClass, Protection, Terms }
@@ -221,4 +222,40 @@ pub spec fn is_waived_by(waived: Terms, terms: Terms, classes: [Name]) -> Bool {
   identical(waived, Terms { ..terms, waivers: waived.waivers }) and every name: Name {
     waived.waivers.get(name) == if classes.has(name) { 100 } else { terms.waivers.get(name) }
   }
+}
+
+// Whether the terms describe a round, whether or not it can be priced.
+pub spec fn is_sound(terms: Terms) -> Bool { has_sound_names(terms) and shares_before(terms) > 0 }
+
+pub spec fn shares_before(terms: Terms) -> Int { base_shares(terms, :fully_diluted) }
+
+pub spec fn has_sound_names(terms: Terms) -> Bool {
+  opaque
+  terms.founders.size > 0
+    and terms.investments.size > 0
+    and terms.preferred.all_distinct(class => class.name)
+    and (every name, _ in terms.waivers { terms.preferred.any(class => class.name == name) })
+    and (every name in terms.founders { holds_a_share(terms, name) })
+    and are_spelled_alike(holders_names(terms))
+}
+
+pub spec fn holds_a_share(terms: Terms, name: Name) -> Bool {
+  held(terms.common, name) > 0 or terms.preferred.any(class => held(class.holders, name) > 0)
+}
+
+pub spec fn holders_names(terms: Terms) -> [Name] {
+  terms.common.keys()
+    + terms.preferred.flat_map(class => class.holders.keys())
+    + terms.investments.map(offer => offer.investor)
+}
+
+pub spec fn are_spelled_alike(names: [Name]) -> Bool {
+  every a in names, b in names { a == b or unicode.name_key(a) != unicode.name_key(b) }
+}
+
+// Every share but the pool's available options and those that the round sells.
+pub spec fn earlier_shares(terms: Terms, conversion_prices: [Price]) -> Int {
+  classes = min(terms.preferred.size, conversion_prices.size)
+  plain_shares(terms)
+    + range_list(0, classes).sum(i => class_shares(terms.preferred[i], conversion_prices[i].units))
 }

@@ -2,6 +2,7 @@
 import json { Json }
 import unicode
 import ./amounts { Amount, Places, Portion, Price, Shares }
+import ./rules
 
 pub type Name = Text where not it.is_blank(), "can't be blank"
 
@@ -77,11 +78,18 @@ pub fn Terms.is_protected(self, class: PreferredClass) -> Bool {
 
 // Fails with the first mistake that would make the answer meaningless or silently wrong.
 pub fn Terms.check(self) fails Mistake {
+  claim succeeds == rules.has_sound_names(self)
+
   if @founders.is_empty() { fail :no_founders }
   if @investments.is_empty() { fail :no_investments }
 
   var classes = Set<Name>()
-  for class in @preferred {
+  for at, class in @preferred {
+    invariant @preferred[..at].all_distinct(done => done.name)
+    invariant every name: Name {
+      classes.has(name) == @preferred[..at].any(done => done.name == name)
+    }
+
     if not classes.add(class.name) { fail :repeated_class(class.name) }
   }
 
@@ -105,11 +113,16 @@ fn is_holder(holders: Map<Name, Shares>, name: Name) -> Bool {
 
 // A founder who's "Ann" in one class and "ann" in another would have part of their stake missed.
 fn Terms.check_spellings(self) fails Mistake {
+  claim succeeds == rules.are_spelled_alike(rules.holders_names(self))
+
   names = @common.keys()
     + @preferred.flat_map(class => class.holders.keys())
     + @investments.map(investment => investment.investor)
   var spellings = Map<Text, Name>()
-  for name in names {
+  for at, name in names {
+    invariant every done in names[..at] { spellings.get(unicode.name_key(done)) == done }
+    invariant every key, done in spellings { names.has(done) and unicode.name_key(done) == key }
+
     first = spellings.get_or_insert(unicode.name_key(name), name)
     if first != name { fail :similar_names(first, name) }
   }
