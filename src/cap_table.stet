@@ -37,6 +37,7 @@ pub fn CapTable.issue(edit self, owner: Owner, shares: Shares) {
     @shares_of(owner) == (old self).shares_of(owner) + shares and @total == old @total + shares
   }
 
+  claim fails == (old @total + shares > Int.max_value())
   claim every other: Owner {
     other == owner or @shares_of(other) == (old self).shares_of(other)
   }

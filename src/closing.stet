@@ -9,6 +9,8 @@ import ./pricing { Equation, PriceTooLow, Series, TooFewPlaces, Unworkable }
 import ./rules
 import ./terms { Investment, Name, PreferredClass, Terms }
 
+part proofs/closing
+
 pub data Purchase { investor: Name, shares: Shares, paid: Usd, exempt: Bool }
 
 // `conversion_prices` has one for each preferred class, in the terms' order.
@@ -41,22 +43,49 @@ pub fn close(terms: Terms) -> Closing {
     }
   }
 
+  // Ordinary terms leave room for every figure, including what all the shares are worth.
+  claim if rules.is_of_ordinary_size(terms) and rules.shares_before(terms) > 0 {
+    if succeeds {
+      result.cap_table.total * result.price.units <= Int.max_value()
+    } else {
+      never fails TooLarge
+    }
+  }
+
   step = price_step(terms.price_places)
   prove step == rules.price_step(terms) by { cases terms.price_places }
   equation = equation_for(terms)
   proof pricing.follows_the_rules(equation, terms)
+  proof rules.shares_before_fit(terms, Int.max_value() / step * step)
+  prove if rules.is_of_ordinary_size(terms) and rules.shares_before(terms) > 0 {
+    not equation.fits(fraction(Int.max_value() / step * step))
+  }
+
   price = equation.highest_price(step)
-  purchases = terms.investments.map(investment => purchase(investment, price))
+  purchases = sell(terms.investments, price)
   sale = Sale { price, shares: non_exempt_shares(purchases) }
   conversion_prices = equation.series.map(series => revised_price(series.clause, sale, step))
 
+  proof all_shares_are_paid_for(terms, conversion_prices, purchases, price)
   cap_table = cap_table_after(terms, conversion_prices, purchases)
+  proof if terms.pool.target_percent <= 80 {
+    mul_monotonic(
+      cap_table.total,
+      5 * shares_before_top_up(terms, conversion_prices, purchases),
+      price.units,
+    )
+  }
+
   Closing { price, conversion_prices, purchases, cap_table }
 }
 
 fn cap_table_after(terms: Terms, conversion_prices: [Price], purchases: [Purchase]) -> CapTable {
   require conversion_prices.size == terms.preferred.size, terms.pool.target_percent < 100
   claim if succeeds { has_issued_all(terms, conversion_prices, purchases, result) }
+  claim if terms.pool.target_percent <= 80 {
+    most = 5 * shares_before_top_up(terms, conversion_prices, purchases)
+    if succeeds { result.total <= most } else { most > Int.max_value() }
+  }
 
   var cap_table = holdings(terms, conversion_prices)
   issue_purchases(edit cap_table, purchases)
@@ -66,6 +95,7 @@ fn cap_table_after(terms: Terms, conversion_prices: [Price], purchases: [Purchas
 }
 
 pub fn cap_table_before(terms: Terms) -> CapTable {
+  claim if fails { rules.shares_before(terms) > Int.max_value() }
   claim if succeeds { result.total == rules.shares_before(terms) }
   claim if succeeds {
     result.shares_of(:granted_options) == terms.pool.granted
@@ -83,6 +113,10 @@ pub fn cap_table_before(terms: Terms) -> CapTable {
 // Each holder's shares are rounded down by themselves, so this can be less than the class's would
 // be.
 pub fn shares_as_converted(class: PreferredClass, conversion_price: Price) -> Shares {
+  claim if fails {
+    rules.class_shares(class, conversion_price.units) > Int.max_value()
+  }
+
   claim if succeeds { result == rules.class_shares(class, conversion_price.units) }
 
   total_shares(
@@ -91,10 +125,17 @@ pub fn shares_as_converted(class: PreferredClass, conversion_price: Price) -> Sh
 }
 
 pub fn post_money(terms: Terms) -> Amount {
+  claim if succeeds {
+    result.units * cent == rules.post_money(terms)
+  } else {
+    not rules.is_of_ordinary_size(terms)
+  }
+
   terms.pre_money.checked_add(money_offered(terms.investments)) else fail TooLarge {}
 }
 
 fn equation_for(terms: Terms) -> Equation {
+  claim if fails { not rules.is_of_ordinary_size(terms) }
   claim if succeeds { result.describes(terms) }
   claim if succeeds {
     every i, class in terms.preferred {
@@ -103,11 +144,9 @@ fn equation_for(terms: Terms) -> Equation {
     }
   }
 
+  proof rules.shares_before_are_few(terms)
   plain_shares = add_shares(total_shares(terms.common.values()), terms.pool.granted)
-  narrow =
-    total_shares(terms.preferred.map(class => shares_as_converted(class, class.current_price())))
-  broad = add_shares(narrow, plain_shares)
-  bases = Bases { narrow, broad, fully_diluted: add_shares(broad, terms.pool.available) }
+  bases = bases_for(terms, plain_shares)
   Equation {
     pre_money: terms.pre_money,
     post_money: post_money(terms),
@@ -122,7 +161,24 @@ fn equation_for(terms: Terms) -> Equation {
 // The shares from before the round that each weighted average counts.
 data Bases { narrow: Shares, broad: Shares, fully_diluted: Shares }
 
+fn bases_for(terms: Terms, plain_shares: Shares) -> Bases {
+  proved require plain_shares == rules.plain_shares(terms)
+  claim if fails { rules.shares_before(terms) > Int.max_value() }
+  claim if succeeds {
+    result.narrow == rules.base_shares(terms, :narrow_based)
+      and result.broad == rules.base_shares(terms, :broad_based)
+      and result.fully_diluted == rules.base_shares(terms, :fully_diluted)
+  }
+
+  narrow =
+    total_shares(terms.preferred.map(class => shares_as_converted(class, class.current_price())))
+  broad = add_shares(narrow, plain_shares)
+  Bases { narrow, broad, fully_diluted: add_shares(broad, terms.pool.available) }
+}
+
 fn series_for(class: PreferredClass, waived: Portion, bases: Bases) -> Series {
+  claim if fails { rules.invested(class) > Int.max_value() }
+
   base_shares = match class.protection {
     :unprotected | :full_ratchet => 0
     :narrow_based => bases.narrow
@@ -138,9 +194,25 @@ fn series_for(class: PreferredClass, waived: Portion, bases: Bases) -> Series {
   }
 }
 
+fn sell(offers: [Investment], price: Price) -> List<Purchase> {
+  spec money = offers.sum(offer => offer.amount.units) * cent
+
+  claim if succeeds {
+    are_fair_purchases(offers, result, price) and shares_sold(result) <= money
+  }
+
+  claim if fails { money > Int.max_value() }
+
+  offers.map(offer => purchase(offer, price))
+}
+
 // The investor gets all the whole shares that their money buys, and pays up to the next cent.
 fn purchase(investment: Investment, price: Price) -> Purchase {
-  claim if succeeds { is_fair_purchase(investment, result, price) }
+  claim if succeeds {
+    is_fair_purchase(investment, result, price) and result.shares <= investment.amount.units * cent
+  }
+
+  claim if fails { investment.amount.units * cent > Int.max_value() }
 
   shares = investment.amount.units.mul_div(cent, price.units, :floor) else fail TooLarge {}
   cents = shares.mul_div(price.units, cent, :ceiling) else panic("it's no more than was offered")
@@ -153,7 +225,12 @@ fn purchase(investment: Investment, price: Price) -> Purchase {
 }
 
 fn non_exempt_shares(purchases: [Purchase]) -> Shares {
-  claim if succeeds { result == shares_sold(purchases) }
+  claim if succeeds {
+    result == shares_sold(purchases)
+  } else {
+    shares_sold(purchases) > Int.max_value()
+  }
+
   claim if succeeds and result > 0 {
     purchases.any(bought => not bought.exempt and bought.shares > 0)
   }
@@ -163,6 +240,10 @@ fn non_exempt_shares(purchases: [Purchase]) -> Shares {
 
 fn holdings(terms: Terms, conversion_prices: [Price]) -> CapTable {
   require conversion_prices.size == terms.preferred.size
+  claim if fails {
+    rules.earlier_shares(terms, conversion_prices) > Int.max_value()
+  }
+
   claim if succeeds {
     result.total + terms.pool.granted == rules.earlier_shares(terms, conversion_prices)
   }
@@ -189,6 +270,7 @@ fn holdings(terms: Terms, conversion_prices: [Price]) -> CapTable {
 }
 
 fn common_holdings(common: Map<Name, Shares>) -> CapTable {
+  claim if fails { common.values().sum() > Int.max_value() }
   claim if succeeds { result.total == common.values().sum() }
   claim if succeeds {
     has_no_options(result)
@@ -210,6 +292,10 @@ fn common_holdings(common: Map<Name, Shares>) -> CapTable {
 }
 
 fn issue_converted(edit cap_table: CapTable, class: PreferredClass, conversion_price: Price) {
+  claim if fails {
+    old cap_table.total + rules.class_shares(class, conversion_price.units) > Int.max_value()
+  }
+
   claim if succeeds {
     cap_table.total == old cap_table.total + rules.class_shares(class, conversion_price.units)
   }
@@ -233,6 +319,9 @@ fn issue_converted(edit cap_table: CapTable, class: PreferredClass, conversion_p
 }
 
 fn issue_purchases(edit cap_table: CapTable, purchases: [Purchase]) {
+  spec total = old cap_table.total + purchases.sum(each => each.shares)
+
+  claim if succeeds { cap_table.total == total } else { total > Int.max_value() }
   claim if has_no_options(old cap_table) { has_no_options(cap_table) }
   claim if succeeds {
     every name: Name {
@@ -258,6 +347,11 @@ fn issue_options(edit cap_table: CapTable, granted: Shares, available: Shares) {
 // Adds the fewest options that bring the pool to its target. A target of 100% is never workable.
 fn top_up_pool(edit cap_table: CapTable, target: Portion) {
   require target < 100
+  claim if target <= 80 {
+    most = 5 * old cap_table.total
+    if succeeds { cap_table.total <= most } else { most > Int.max_value() }
+  }
+
   claim if succeeds {
     rules.is_topped_up(
       (old cap_table).shares_of(:available_options),
@@ -278,7 +372,7 @@ fn top_up_pool(edit cap_table: CapTable, target: Portion) {
 }
 
 fn total_shares(counts: [Shares]) -> Shares {
-  claim if succeeds { result == counts.sum() }
+  claim if succeeds { result == counts.sum() } else { counts.sum() > Int.max_value() }
 
   var total: Shares = 0
   for count in counts { total = add_shares(total, count) }
@@ -286,7 +380,9 @@ fn total_shares(counts: [Shares]) -> Shares {
 }
 
 fn money_offered(investments: [Investment]) -> Usd {
-  claim if succeeds { result.units == investments.sum(offer => offer.amount.units) }
+  spec cents = investments.sum(offer => offer.amount.units)
+
+  claim if succeeds { result.units == cents } else { cents > Int.max_value() }
 
   var total = Usd(0)
   for investment in investments {
@@ -330,6 +426,16 @@ pub spec fn has_issued_all(
 
 pub spec fn shares_bought(purchases: [Purchase], name: Name) -> Int {
   purchases.sum(bought => if bought.investor == name { bought.shares } else { 0 })
+}
+
+spec fn shares_before_top_up(
+  terms: Terms,
+  conversion_prices: [Price],
+  purchases: [Purchase],
+) -> Int {
+  rules.earlier_shares(terms, conversion_prices)
+    + purchases.sum(bought => bought.shares)
+    + terms.pool.available
 }
 
 spec fn has_no_options(table: CapTable) -> Bool {

@@ -94,6 +94,10 @@ fn to_nearest_step(
 // Returns the whole common shares that one holder's preferred shares convert into. A fraction of a
 // share is dropped.
 pub fn converted_shares(shares: Shares, issue_price: Price, conversion_price: Price) -> Shares {
+  claim if fails {
+    rules.converted(shares, issue_price.units, conversion_price.units) > Int.max_value()
+  }
+
   claim if succeeds {
     result == rules.converted(shares, issue_price.units, conversion_price.units)
   }

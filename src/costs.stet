@@ -19,6 +19,10 @@ pub fn cost_of(classes: [Name], terms: Terms, closed: Closing) -> Cost {
     result.is_of(classes, terms, closed.cap_table.lines_of(terms.founders), closed.cap_table.total)
   }
 
+  claim if rules.is_of_ordinary_size(terms) and rules.shares_before(terms) > 0 {
+    never fails TooLarge
+  }
+
   // A waiver never makes a round unworkable, or lowers its price.
   claim if rules.is_share_price(terms, closed.price.units) {
     if succeeds { result.price_if_waived >= closed.price } else { fails TooLarge }
@@ -31,6 +35,7 @@ pub fn cost_of(classes: [Name], terms: Terms, closed: Closing) -> Cost {
     classes,
     fraction(closed.price.units),
   )
+  proof rules.waivers_keep_the_size(waived_terms, terms, classes)
   waived = closing.close(waived_terms)
   Cost {
     percentage_points: Percent.units(lost_part(whole, terms.founders, closed, waived)),

@@ -62,6 +62,11 @@ pub fn resolve(terms: Terms) -> Outcome {
       )
   }
 
+  claim if rules.is_sound(terms) and rules.is_of_ordinary_size(terms) {
+    (fails Unworkable) == not rules.is_workable(terms) and succeeds == rules.can_close(terms)
+  }
+
+  claim if fails TooLarge(_) { not rules.is_of_ordinary_size(terms) }
   claim if fails Unworkable(_) { not rules.is_workable(terms) }
   claim if fails PriceTooLow(_) { rules.rounds_to_zero(terms, 1) }
   claim if fails TooFewPlaces(_) {
@@ -133,6 +138,8 @@ pub fn resolve(terms: Terms) -> Outcome {
   }
 
   terms.check()
+  proof rules.the_share_price_is_unique(terms)
+  proof rules.shares_before_are_few(terms)
   before = closing.cap_table_before(terms)
   if before.total == 0 { fail Mistake.no_whole_shares }
 
@@ -228,6 +235,10 @@ spec fn has_its_extra_shares(class: PreferredClass, conversion: Conversion) -> B
 }
 
 fn effective_pre_money(closed: Closing) -> Usd {
+  claim if fails {
+    closed.cap_table.total * closed.price.units > Int.max_value()
+  }
+
   claim if succeeds {
     earlier_shares = closed.cap_table.total - closed.purchases.sum(bought => bought.shares)
     rules.is_rounded(result.units, earlier_shares * closed.price.units, cent)
@@ -243,6 +254,10 @@ fn effective_pre_money(closed: Closing) -> Usd {
 
 fn conversions(classes: [PreferredClass], new_prices: [Price]) -> List<Conversion> {
   require new_prices.size == classes.size
+  claim if fails {
+    classes.sum(class => rules.invested(class)) > Int.max_value()
+  }
+
   claim if succeeds {
     result.size == classes.size and result.map(each => each.new_price) == new_prices
   }
@@ -260,6 +275,8 @@ fn conversions(classes: [PreferredClass], new_prices: [Price]) -> List<Conversio
   for i, class in classes {
     old_price = class.current_price()
     new_price = new_prices[i]
+    proof rules.a_class_is_worth_what_it_cost(class, old_price.units)
+    proof rules.a_class_is_worth_what_it_cost(class, new_price.units)
     gain = shares_as_converted(class, new_price) - shares_as_converted(class, old_price)
     extra_shares = Shares.of(gain) else panic("a conversion price never rises")
     revised.push(Conversion { class: class.name, old_price, new_price, extra_shares })
@@ -279,11 +296,11 @@ fn protected_classes(terms: Terms) -> List<Name> {
 }
 
 fn class_costs(classes: [Name], terms: Terms, closed: Closing) -> List<ClassCost> {
-  proved require rules.is_share_price(terms, closed.price.units)
+  proved require rules.is_share_price(terms, closed.price.units), rules.shares_before(terms) > 0
 
   spec table = closed.cap_table
 
-  claim if fails { fails TooLarge }
+  claim if fails { fails TooLarge and not rules.is_of_ordinary_size(terms) }
   claim if succeeds { result.map(each => each.class) == classes }
   claim if succeeds {
     result.all(

@@ -70,3 +70,15 @@ test "a ratchet that's worth the whole valuation is unworkable until some of it 
   round.waivers["Series A"] = 50
   expect resolve(round).price == 0.11111111
 }
+
+test "the largest ordinary terms get an answer at the lowest price" {
+  outcome = resolve(Terms {
+    founders: ["Ann"],
+    common: Map.of_pairs([("Ann", 100_000_000_000_000_000)]),
+    pool: terms.Pool { target_percent: 80 },
+    pre_money: 9_000_000_000,
+    investments: [Investment { investor: "Newco", amount: 1_000_000_000 }],
+  })
+
+  expect (outcome.price, outcome.after.total) == (0.00000001, 1_000_000_000_000_000_000)
+}

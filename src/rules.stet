@@ -7,7 +7,7 @@ import ./amounts { Price, Shares, cent, whole }
 import ./fractions { Fraction, fraction }
 import ./terms { Name, PreferredClass, Protection, Terms }
 
-part proofs/rules
+part proofs/share_price, proofs/sizes, proofs/waivers
 
 // What a class was promised, and how much of that it gives up.
 pub spec data Promise { old_price: Int, base_shares: Int, waived: Int }
@@ -129,6 +129,14 @@ pub spec fn is_workable(terms: Terms) -> Bool {
   any price: Fraction { fits(terms, price) }
 }
 
+// Whether the terms have a share price, and each offer buys a share at it.
+pub spec fn can_close(terms: Terms) -> Bool {
+  any price: Int {
+    is_share_price(terms, price)
+      and terms.investments.all(offer => offer.amount.units * cent >= price)
+  }
+}
+
 // Some price fits, but only below `step`.
 pub spec fn rounds_to_zero(terms: Terms, step: Int) -> Bool {
   is_workable(terms) and nothing_fits_from(terms, step)
@@ -175,6 +183,8 @@ pub spec fn pool_shares(terms: Terms, price: Fraction) -> Fraction {
 
 // What a class's shares cost when they were issued.
 pub spec fn invested(class: PreferredClass) -> Int {
+  claim 0 <= class.holders.values().sum() <= result
+
   class.holders.values().sum() * class.issue_price.units
 }
 
@@ -258,4 +268,16 @@ pub spec fn earlier_shares(terms: Terms, conversion_prices: [Price]) -> Int {
   classes = min(terms.preferred.size, conversion_prices.size)
   plain_shares(terms)
     + range_list(0, classes).sum(i => class_shares(terms.preferred[i], conversion_prices[i].units))
+}
+
+// Terms this small never need more than 64 bits, however low their price goes. Most larger ones
+// don't either.
+pub spec fn is_of_ordinary_size(terms: Terms) -> Bool {
+  all_money(terms) <= 10_000_000_000 * 100 * cent
+    and plain_shares(terms) + terms.pool.available <= 1_000_000_000_000_000_000
+    and terms.pool.target_percent <= 80
+}
+
+pub spec fn all_money(terms: Terms) -> Int {
+  post_money(terms) + terms.preferred.sum(class => invested(class))
 }

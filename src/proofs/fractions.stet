@@ -170,3 +170,20 @@ pub proof fn equals_compare_alike(a: Fraction, b: Fraction, c: Fraction, d: Frac
   at_most_is_transitive(a, b, d)
   at_most_is_transitive(a, d, c)
 }
+
+pub proof fn sum_is_at_least(counts: [Int], parts: [Fraction]) {
+  require counts.size == parts.size,
+    every i in 0..parts.size { fraction(counts[i]).at_most(parts[i]) }
+  claim fraction(counts.sum()).at_most(sum(parts))
+
+  if parts.size > 0 {
+    last = parts.size - 1
+    sum_is_at_least(counts[..last], parts[..last])
+    plus_keeps_order(
+      fraction(counts[..last].sum()),
+      sum(parts[..last]),
+      fraction(counts[last]),
+      parts[last],
+    )
+  }
+}

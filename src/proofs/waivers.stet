@@ -1,3 +1,4 @@
+// Why a round that can be priced still can be with more waivers.
 part of rules
 
 pub proof fn waivers_keep_a_price_fitting(
@@ -108,4 +109,10 @@ proof fn the_formula_never_raises_a_price(promised: Promise, price: Fraction, so
     )
     unfold promised.after_waiver(average)
   }
+}
+
+pub proof fn waivers_keep_the_size(waived: Terms, terms: Terms, classes: [Name]) {
+  require is_waived_by(waived, terms, classes)
+  claim is_of_ordinary_size(waived) == is_of_ordinary_size(terms)
+    and shares_before(waived) == shares_before(terms)
 }

@@ -1,0 +1,128 @@
+// Why a round's shares are worth no more than all of the money in its terms.
+part of rules
+
+pub proof fn a_class_is_worth_what_it_cost(class: PreferredClass, conversion_price: Int) {
+  require conversion_price > 0
+  claim class_shares(class, conversion_price) * conversion_price <= invested(class)
+
+  fractions_are_dropped(class.holders.values(), class.issue_price.units, conversion_price)
+}
+
+proof fn fractions_are_dropped(counts: [Shares], issue_price: Int, conversion_price: Int) {
+  require issue_price > 0, conversion_price > 0
+  claim counts.sum(shares => converted(shares, issue_price, conversion_price)) * conversion_price
+    <= counts.sum() * issue_price
+
+  if counts.last() is some(last) {
+    fractions_are_dropped(counts[..counts.size - 1], issue_price, conversion_price)
+    prove converted(last, issue_price, conversion_price) * conversion_price
+        <= last * issue_price by {
+      unfold converted(last, issue_price, conversion_price)
+    }
+  }
+}
+
+pub proof fn shares_before_are_few(terms: Terms) {
+  claim if is_of_ordinary_size(terms) { shares_before(terms) <= Int.max_value() }
+
+  prove every class in terms.preferred {
+    class_shares(class, old_price(class)) <= invested(class)
+  } by {
+    a_class_is_worth_what_it_cost(class, old_price(class))
+  }
+}
+
+pub proof fn shares_before_fit(terms: Terms, price: Int) {
+  claim if fits(terms, fraction(price)) { shares_before(terms) * price <= pre_money(terms) }
+
+  if fits(terms, fraction(price)) {
+    sold = fraction(non_exempt_money(terms)).divided_by(fraction(price))
+    counts = terms.preferred.map(class => class_shares(class, old_price(class)))
+    shares = preferred_shares(terms, fraction(price))
+    prove every i in 0..shares.size { fraction(counts[i]).at_most(shares[i]) } by {
+      a_class_loses_no_shares(terms, terms.preferred[i], fraction(price), sold)
+    }
+
+    fractions.sum_is_at_least(counts, shares)
+    pool = pool_shares(terms, fraction(price))
+    prove fraction(terms.pool.available).at_most(pool) by {
+      unfold pool_shares(terms, fraction(price))
+    }
+
+    others = fraction(plain_shares(terms)).plus(pool)
+    all_shares = fractions.sum(shares).plus(others)
+    before = fraction(shares_before(terms))
+    fractions.plus_keeps_order(
+      fraction(counts.sum()),
+      fractions.sum(shares),
+      fraction(plain_shares(terms) + terms.pool.available),
+      others,
+    )
+    prove before.over == counts.sum() + plain_shares(terms) + terms.pool.available
+    fractions.times_keeps_order(before, all_shares, fraction(price))
+    fractions.at_most_is_transitive(
+      before.times(fraction(price)),
+      all_shares.times(fraction(price)),
+      fraction(pre_money(terms)),
+    )
+    unfold fits(terms, fraction(price))
+  }
+}
+
+proof fn a_class_loses_no_shares(
+  terms: Terms,
+  class: PreferredClass,
+  price: Fraction,
+  sold: Fraction,
+) {
+  spec revised = promise(terms, class).exact_price(price, sold)
+  spec before = class_shares(class, old_price(class))
+
+  require price.over > 0
+
+  claim fraction(before).at_most(fraction(invested(class)).divided_by(revised))
+
+  a_class_is_worth_what_it_cost(class, old_price(class))
+  the_formula_never_raises_a_price(promise(terms, class), price, sold)
+  mul_monotonic(revised.over, old_price(class) * revised.under, before)
+  mul_monotonic(before * old_price(class), invested(class), revised.under)
+}
+
+pub proof fn earlier_shares_are_paid_for(terms: Terms, conversion_prices: [Price], price: Int) {
+  require fits(terms, fraction(price)), conversion_prices.size == terms.preferred.size
+  require every i, class in terms.preferred {
+    conversion_prices[i].units >= price or conversion_prices[i].units == old_price(class)
+  }
+
+  claim (earlier_shares(terms, conversion_prices) + terms.pool.available) * price
+    <= pre_money(terms) + terms.preferred.sum(class => invested(class))
+
+  shares_before_fit(terms, price)
+  extra_shares_are_paid_for(terms.preferred, conversion_prices, price, terms.preferred.size)
+}
+
+proof fn extra_shares_are_paid_for(
+  classes: [PreferredClass],
+  conversion_prices: [Price],
+  price: Int,
+  count: Int,
+) {
+  require price > 0, 0 <= count <= classes.size, conversion_prices.size == classes.size
+  require every i, class in classes {
+    conversion_prices[i].units >= price or conversion_prices[i].units == old_price(class)
+  }
+
+  claim range_list(0, count).sum(i => class_shares(classes[i], conversion_prices[i].units)) * price
+    <= classes[..count].sum(class => class_shares(class, old_price(class))) * price
+      + classes[..count].sum(class => invested(class))
+
+  if count > 0 {
+    extra_shares_are_paid_for(classes, conversion_prices, price, count - 1)
+    last = classes[count - 1]
+    revised = conversion_prices[count - 1].units
+    a_class_is_worth_what_it_cost(last, revised)
+    if revised >= price { mul_monotonic(price, revised, class_shares(last, revised)) }
+    prove class_shares(last, revised) * price
+      <= class_shares(last, old_price(last)) * price + invested(last)
+  }
+}
