@@ -12,6 +12,8 @@ import ./pricing { PriceTooLow, TooFewPlaces, Unworkable }
 import ./rules
 import ./terms { Mistake, Name, PreferredClass, Terms }
 
+part outcome_rules
+
 pub data Outcome {
   price: Price,
 
@@ -45,16 +47,16 @@ BuysNoShare is Shown {
   }
 }
 
-// Works out the round. It fails with `pricing.Unworkable` if no positive share price exists. Its
-// other failures are `terms.Mistake`, `pricing.TooFewPlaces`, `pricing.PriceTooLow`, `BuysNoShare`
-// and `amounts.TooLarge`.
+// Works out the round. It fails with `Unworkable` if no positive share price exists. Its
+// other failures are `Mistake`, `TooFewPlaces`, `PriceTooLow`, `BuysNoShare` and `TooLarge`.
 pub fn resolve(terms: Terms) -> Outcome {
-  claim if succeeds { rules.is_share_price(terms, result.price.units) }
-  claim if fails Mistake(_) { not rules.is_sound(terms) }
-  claim if succeeds {
-    rules.is_sound(terms) and result.purchases.all(bought => bought.shares > 0)
+  // Terms that have an answer get one.
+  claim if rules.is_sound(terms) and rules.is_of_ordinary_size(terms) {
+    (fails Unworkable) == not rules.is_workable(terms) and succeeds == rules.can_close(terms)
   }
 
+  // The reason for a refusal is true.
+  claim if fails Mistake(_) { not rules.is_sound(terms) }
   claim if fails BuysNoShare(why) {
     rules.is_share_price(terms, why.price.units)
       and terms.investments.any(
@@ -62,15 +64,21 @@ pub fn resolve(terms: Terms) -> Outcome {
       )
   }
 
-  claim if rules.is_sound(terms) and rules.is_of_ordinary_size(terms) {
-    (fails Unworkable) == not rules.is_workable(terms) and succeeds == rules.can_close(terms)
-  }
-
   claim if fails TooLarge(_) { not rules.is_of_ordinary_size(terms) }
   claim if fails Unworkable(_) { not rules.is_workable(terms) }
   claim if fails PriceTooLow(_) { rules.rounds_to_zero(terms, 1) }
   claim if fails TooFewPlaces(_) {
     rules.rounds_to_zero(terms, rules.price_step(terms)) and rules.fits(terms, fraction(1))
+  }
+
+  // An outcome has the figures that the rules give.
+  claim if succeeds { rules.is_share_price(terms, result.price.units) }
+  claim if succeeds {
+    rules.is_sound(terms) and result.purchases.all(bought => bought.shares > 0)
+  }
+
+  claim if succeeds {
+    are_fair_purchases(terms.investments, result.purchases, result.price)
   }
 
   claim if succeeds { result.conversions.size == terms.preferred.size }
@@ -96,10 +104,6 @@ pub fn resolve(terms: Terms) -> Outcome {
         result.conversions[i].new_price == min(result.price, result.conversions[i].old_price)
       }
     }
-  }
-
-  claim if succeeds {
-    are_fair_purchases(terms.investments, result.purchases, result.price)
   }
 
   claim if succeeds { adds_up(result.before) and adds_up(result.after) }
@@ -162,76 +166,6 @@ pub fn resolve(terms: Terms) -> Outcome {
     costs: class_costs(protected, terms, closed),
     combined_cost: cost_of(protected, terms, closed),
   }
-}
-
-spec fn adds_up(ownership: Ownership) -> Bool {
-  ownership.stakes.sum(stake => stake.shares) == ownership.total
-}
-
-spec fn is_ownership_before(terms: Terms, before: Ownership) -> Bool {
-  before.shares_of(:granted_options) == terms.pool.granted
-    and before.shares_of(:available_options) == terms.pool.available
-    and every name: Name {
-      before.shares_of(:holder(name)) == rules.holding(terms, rules.old_prices(terms), name)
-    }
-}
-
-spec fn is_ownership_after(
-  terms: Terms,
-  new_prices: [Price],
-  purchases: [Purchase],
-  after: Ownership,
-) -> Bool {
-  pool = terms.pool
-  after.shares_of(:granted_options) == pool.granted
-    and rules.is_topped_up(
-      pool.available,
-      after.shares_of(:available_options),
-      after.total,
-      pool.target_percent.units,
-    )
-    and every name: Name {
-      after.shares_of(:holder(name))
-        == rules.holding(terms, new_prices, name) + closing.shares_bought(purchases, name)
-    }
-}
-
-spec fn Ownership.shares_of(self, owner: Owner) -> Int {
-  opaque
-  @stakes.sum(stake => if stake.owner == owner { stake.shares } else { 0 })
-}
-
-spec fn Ownership.shares_held_by(self, names: [Name]) -> Int {
-  opaque
-  @stakes.sum(stake => if stake.owner.is_among(names) { stake.shares } else { 0 })
-}
-
-spec fn has_its_costs(terms: Terms, after: Ownership, listed: [ClassCost], combined: Cost) -> Bool {
-  shares = after.shares_held_by(terms.founders)
-  listed.map(each => each.class) == rules.protected_classes(terms)
-    and listed.all(each => each.cost.is_of([each.class], terms, shares, after.total))
-    and combined.is_of(rules.protected_classes(terms), terms, shares, after.total)
-}
-
-// Each owner has one line, so its percentage is of all that they own.
-spec fn has_its_percentages(ownership: Ownership, founders: [Name]) -> Bool {
-  opaque
-  stakes = ownership.stakes
-  stakes.all_distinct(stake => stake.owner)
-    and stakes.all(
-      stake => rules.is_rounded(stake.percent.units, stake.shares * whole, ownership.total)
-    )
-    and rules.is_rounded(
-      ownership.founders_percent.units,
-      ownership.shares_held_by(founders) * whole,
-      ownership.total,
-    )
-}
-
-spec fn has_its_extra_shares(class: PreferredClass, conversion: Conversion) -> Bool {
-  conversion.extra_shares
-    == rules.class_shares(class, conversion.new_price.units)
-      - rules.class_shares(class, rules.old_price(class))
 }
 
 fn effective_pre_money(closed: Closing) -> Usd {

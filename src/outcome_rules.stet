@@ -1,0 +1,72 @@
+// What the claims on `resolve` say about the parts of an Outcome.
+part of down_round
+
+spec fn adds_up(ownership: Ownership) -> Bool {
+  ownership.stakes.sum(stake => stake.shares) == ownership.total
+}
+
+spec fn is_ownership_before(terms: Terms, before: Ownership) -> Bool {
+  before.shares_of(:granted_options) == terms.pool.granted
+    and before.shares_of(:available_options) == terms.pool.available
+    and every name: Name {
+      before.shares_of(:holder(name)) == rules.holding(terms, rules.old_prices(terms), name)
+    }
+}
+
+spec fn is_ownership_after(
+  terms: Terms,
+  new_prices: [Price],
+  purchases: [Purchase],
+  after: Ownership,
+) -> Bool {
+  pool = terms.pool
+  after.shares_of(:granted_options) == pool.granted
+    and rules.is_topped_up(
+      pool.available,
+      after.shares_of(:available_options),
+      after.total,
+      pool.target_percent.units,
+    )
+    and every name: Name {
+      after.shares_of(:holder(name))
+        == rules.holding(terms, new_prices, name) + closing.shares_bought(purchases, name)
+    }
+}
+
+spec fn Ownership.shares_of(self, owner: Owner) -> Int {
+  opaque
+  @stakes.sum(stake => if stake.owner == owner { stake.shares } else { 0 })
+}
+
+spec fn Ownership.shares_held_by(self, names: [Name]) -> Int {
+  opaque
+  @stakes.sum(stake => if stake.owner.is_among(names) { stake.shares } else { 0 })
+}
+
+spec fn has_its_costs(terms: Terms, after: Ownership, listed: [ClassCost], combined: Cost) -> Bool {
+  shares = after.shares_held_by(terms.founders)
+  listed.map(each => each.class) == rules.protected_classes(terms)
+    and listed.all(each => each.cost.is_of([each.class], terms, shares, after.total))
+    and combined.is_of(rules.protected_classes(terms), terms, shares, after.total)
+}
+
+// Each owner has one line, so its percentage is of all that they own.
+spec fn has_its_percentages(ownership: Ownership, founders: [Name]) -> Bool {
+  opaque
+  stakes = ownership.stakes
+  stakes.all_distinct(stake => stake.owner)
+    and stakes.all(
+      stake => rules.is_rounded(stake.percent.units, stake.shares * whole, ownership.total)
+    )
+    and rules.is_rounded(
+      ownership.founders_percent.units,
+      ownership.shares_held_by(founders) * whole,
+      ownership.total,
+    )
+}
+
+spec fn has_its_extra_shares(class: PreferredClass, conversion: Conversion) -> Bool {
+  conversion.extra_shares
+    == rules.class_shares(class, conversion.new_price.units)
+      - rules.class_shares(class, rules.old_price(class))
+}
