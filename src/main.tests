@@ -22,6 +22,62 @@ test "the terms come from a file or from standard input" with scenarios {
   })
 }
 
+// Reading it back wouldn't notice a field that was renamed.
+test "the JSON keeps its names and its decimal places" {
+  round = Terms {
+    ..simple_round(:full_ratchet),
+    founders: ["Ann"],
+    common: Map.of_pairs([("Ann", 8_000_000)]),
+  }
+
+  options = `{"owner":"granted_options","shares":0,"percent":0.0000},`
+    + `{"owner":"available_options","shares":0,"percent":0.0000}`
+  cost = `{"percentage_points":16.6667,"dollars":999999.81,"price_if_waived":0.50000000}`
+  expect json.encode(down_round.resolve(round))
+    == `{"price":0.37500000,"effective_pre_money":4999999.88,"conversions":[{"class":"Series A",`
+      + `"old_price":1.00000000,"new_price":0.37500000,"extra_shares":3333333}],`
+      + `"purchases":[{"investor":"Newco","shares":2666666,"paid":999999.75,"exempt":false}],`
+      + `"before":{"stakes":[{"owner":{"holder":"Ann"},"shares":8000000,"percent":80.0000},`
+      + `{"owner":{"holder":"Fund"},"shares":2000000,"percent":20.0000},`
+      + options
+      + `],"total":10000000,"founders_percent":80.0000},`
+      + `"after":{"stakes":[{"owner":{"holder":"Ann"},"shares":8000000,"percent":50.0000},`
+      + `{"owner":{"holder":"Fund"},"shares":5333333,"percent":33.3333},`
+      + `{"owner":{"holder":"Newco"},"shares":2666666,"percent":16.6667},`
+      + options
+      + `],"total":15999999,"founders_percent":50.0000},"costs":[{"class":"Series A","cost":`
+      + cost
+      + `}],"combined_cost":`
+      + cost
+      + `}`
+}
+
+test "every other refusal exits with 2, and says what to mend" with scenarios {
+  (good, bad, message) = each(
+    (`["Ann","Bob"]`, "[]", "no founder is named"),
+    (
+      `[{"investor":"Newco","amount":1000000.00,"exempt":false}]`,
+      "[]",
+      "no investment is proposed",
+    ),
+    (
+      `"waivers":{}`,
+      `"waivers":{"B":1}`,
+      `there's a waiver for "B", which isn't a preferred class`,
+    ),
+    ("Fund", "BOB", `"Bob" and "BOB" look like one holder, so spell them alike`),
+    ("1000000.00", "0.37", `the investment by "Newco" buys no whole share at $0.37500000`),
+    (
+      "3000000",
+      "9223372036854775807",
+      "a share count, a price or a sum of money is too large to report",
+    ),
+  )
+  with_tool(() => {
+    expect run_command("", input: ratchet_json().replace(good, bad)) == refusal(2, message)
+  })
+}
+
 test "unworkable terms exit with 1, and say why" with scenarios {
   round = Terms { ..simple_round(:full_ratchet), pre_money: 1_500_000 }
   with_tool(() => {

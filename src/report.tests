@@ -1,3 +1,5 @@
+import json
+import ./model
 import ./samples { simple_round }
 import ./terms { Terms }
 
@@ -24,6 +26,45 @@ test "the report of a full ratchet" {
 
     Cost to the founders   Points        Value  Price if waived
     Series A              16.6667  $999,999.81            $0.50
+
+    """
+}
+
+const series_c: [u8] = embed "../examples/series_c.json"
+
+test "the report of two protections, a waiver, a pool and an exempt investment" {
+  round = json.decode_strict<Terms>(series_c)
+  model.check_against_model(round)
+  expect text(down_round.resolve(round)) == """
+    Share price: $0.6283
+    Pre-money valuation after rounding: $11,998,888.25
+    Founders: 51.8519% before, 27.4900% after
+
+    Investor              Shares           Paid
+    Cedar Ventures     5,570,587  $3,499,999.82
+    Supplier (exempt)    795,798    $499,999.89
+
+    Conversion price  Before    After  Extra shares
+    Series A           $1.00  $0.8897       371,922
+    Series B           $2.50  $1.0042     2,979,087
+
+    Owner                  Before                 After
+    Ann                 4,000,000  29.6296%   4,000,000  15.7086%
+    Bob                 3,000,000  22.2222%   3,000,000  11.7814%
+    Early staff           500,000   3.7037%     500,000   1.9636%
+    Alder Fund          2,900,000  21.4815%   3,805,752  14.9458%
+    Angel                 500,000   3.7037%     561,987   2.2070%
+    Birch Capital       1,600,000  11.8519%   3,983,270  15.6429%
+    Cedar Ventures                            5,570,587  21.8765%
+    Supplier                                    795,798   3.1252%
+    Granted options       700,000   5.1852%     700,000   2.7490%
+    Available options     300,000   2.2222%   2,546,378  10.0000%
+    Total              13,500,000            25,463,772
+
+    Cost to the founders  Points          Value  Price if waived
+    Series A              0.8391    $134,257.68          $0.6475
+    Series B              6.5144  $1,042,301.28          $0.7772
+    All together          6.9787  $1,116,593.00          $0.7878
 
     """
 }

@@ -34,6 +34,15 @@ test "one holder can't be spelled in two ways" {
   expect round.check() fails :similar_names("Ann", "ann ")
 }
 
+test "an accent is the same however it was typed, but not the same as none" {
+  var round = simple_round(:broad_based)
+  round.common["Ren\u{e9}"] = 1
+  round.preferred[0].holders["Rene"] = 1
+  round.check()
+  round.preferred[0].holders["Rene\u{301}"] = 1
+  expect round.check() fails :similar_names("Ren\u{e9}", "Rene\u{301}")
+}
+
 const as_json = """
   \{"founders": ["Ann", "Bob"], "common": \{"Ann": 5000000, "Bob": 3000000},
    "preferred": [\{"name": "Series A", "issue_price": 1.00, "protection": "full_ratchet",
