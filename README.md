@@ -39,28 +39,53 @@ program that compares several waivers:
 
 ## What's proved
 
-Whenever `resolve` returns an outcome:
-- No conversion price has risen.
-- A conversion price has changed only if non-exempt shares were sold below it, and the class has a
-  protection that it hasn't wholly waived. It's then no lower than the round's price.
-- The owners' whole shares add up exactly to the reported total, before the round and after it.
-- Each investor gets all the whole shares that their offer buys, and pays no more than they offered.
+These are claims on `resolve` itself. [src/rules.stet](src/rules.stet) states their formulas, from the
+terms and apart from the code that works them out.
 
-Of the steps inside it:
-- The search finds the highest price, to `price_places`, that fits the valuation by the formula in
-  [src/pricing.stet](src/pricing.stet). It reports unworkable terms exactly when no positive price
-  fits, however small. That this formula is the right one for the terms is only tested.
-- The cap table after the round has a pool of at least its target.
-- The library's own arithmetic never overflows. It has a few assumptions that are checked at run
-  time, each written as a `panic`.
+Whenever it returns an outcome:
+- The share price is the highest, to `price_places`, at which the valuation pays for the earlier
+  shares, the extra shares that this price triggers and the pool, all counted with their fractions.
+- Each conversion price is exactly what the class's ratchet or weighted average gives, after its waiver
+  and rounding.
+- No conversion price has risen. One has changed only if non-exempt shares were sold below it, and the
+  class has a protection that it hasn't wholly waived. It's then no lower than the round's price.
+- Each investor gets all the whole shares that their offer buys, and pays for them up to the next cent,
+  with no more than they offered.
+- Each holder has their common shares, their preferred shares at the reported conversion prices, and
+  after the round, what they bought. A class's extra shares are what its holders gain by the new price.
+- The pool reaches its target with the fewest new options, and is never cut back.
+- The owners' whole shares add up exactly to the reported total, before the round and after it. The
+  percentages and the valuation after rounding follow from those shares.
+- Every protection that's in force has a cost listed, and no other has. Each cost, and the combined
+  one, is what the founders would gain if the round were closed by the same rules with those classes
+  waived.
+
+Whenever it refuses:
+- Terms are called unworkable only if no positive price fits, however small.
+- They're refused for a mistake, for a price that rounds down to 0 or for an offer that buys no share
+  only if they have one.
+
+Terms of an ordinary size are never refused as too large. That means that the valuation, the investments
+and what the preferred shares cost come to at most $10 billion, that there are at most 10^18 common
+shares and options, and that the pool's target is at most 80%. If such terms have no mistake, they're
+called unworkable exactly when no positive price fits, and get an outcome exactly when they have a share
+price at which every offer buys a share.
+
+The proofs cover the calls that return. The library's own arithmetic never overflows, but it has a few
+assumptions that are checked at run time, each written as a `panic`.
 
 ## What's only tested
 
-The weighted averages and partial waivers, which owner gets which shares, percentages and costs are
-tested on cases worked by hand, and on generated rounds against the textbook formulas
-([src/model.tests](src/model.tests)). So is that sound terms get an answer. Refusing mistaken terms,
-reading JSON and printing the report are tested by examples.
+- That the formulas are the right ones. They're tested on cases worked by hand, and whole outcomes of
+  generated rounds are compared with a separate model in exact fractions
+  ([src/model.tests](src/model.tests)).
+- Which larger terms are refused as too large, against that model.
+- Which mistake a refusal names, which names look alike, and the dollar figures that explain unworkable
+  terms, by examples.
+- The command: reading JSON, printing the tables and the JSON, and its exit codes, by examples.
+
+## Speed
 
 A company with 100 protected classes and 20,000 holders takes under a second. The round is priced
-again for each protection's cost, so the time grows with the square of the number of classes, to about
-ten seconds for 1,000.
+again for each protection's cost, so the time grows with the square of the number of classes, to
+10 or 20 seconds for 1,000.
