@@ -45,7 +45,6 @@ pub fn revised_price(clause: Clause, sale: Sale, step: Step) -> Price {
     result == min(sale.price, clause.conversion_price)
   }
 
-  proof untriggered_price(clause, sale, step)
   old_price = clause.conversion_price
   if sale.shares == 0 or sale.price >= old_price or clause.honored == 0 { return old_price }
 

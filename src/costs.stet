@@ -35,7 +35,6 @@ pub fn cost_of(classes: [Name], terms: Terms, closed: Closing) -> Cost {
     classes,
     fraction(closed.price.units),
   )
-  proof rules.waivers_keep_the_size(waived_terms, terms, classes)
   waived = closing.close(waived_terms)
   Cost {
     percentage_points: Percent.units(lost_part(whole, terms.founders, closed, waived)),

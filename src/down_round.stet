@@ -222,10 +222,6 @@ fn conversions(classes: [PreferredClass], new_prices: [Price]) -> List<Conversio
 fn protected_classes(terms: Terms) -> List<Name> {
   claim result == rules.protected_classes(terms)
 
-  prove every class in terms.preferred {
-    terms.is_protected(class) == (rules.promise(terms, class).waived < whole)
-  }
-
   terms.preferred.filter(class => terms.is_protected(class)).map(class => class.name)
 }
 
@@ -258,9 +254,6 @@ fn ownership(table: CapTable, founders: [Name]) -> Ownership {
 
   stakes =
     table.shares.map((owner, shares) => Stake { owner, shares, percent: percent_of(shares, table) })
-  prove stakes.sum(stake => if stake.owner.is_among(founders) { stake.shares } else { 0 })
-    == table.lines_of(founders)
-  prove stakes.all_distinct(stake => stake.owner)
   prove stakes.all(
     stake => rules.is_rounded(stake.percent.units, stake.shares * whole, table.total)
   )

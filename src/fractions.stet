@@ -37,11 +37,7 @@ pub fn sum_of_floors(parts: [Ratio]) -> Integer {
   claim result.value() == values.sum(each => each.floor())
 
   var total = exact(0)
-  for at, each in parts {
-    invariant total.value() == values[..at].sum(done => done.floor())
-
-    total = total.add(each.floor())
-  }
+  for each in parts { total = total.add(each.floor()) }
 
   total
 }

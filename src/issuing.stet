@@ -93,12 +93,6 @@ fn issue_converted(edit cap_table: CapTable, class: PreferredClass, conversion_p
   }
 
   for holder, shares in class.holders {
-    invariant if has_no_options(old cap_table) { has_no_options(cap_table) }
-    invariant every name: Name {
-      gain(old cap_table, cap_table, name)
-        == if _rest.has(name) { 0 } else { rules.class_holding(class, conversion_price, name) }
-    }
-
     cap_table.issue(:holder(holder), converted_shares(shares, class.issue_price, conversion_price))
   }
 }
@@ -114,14 +108,7 @@ fn issue_purchases(edit cap_table: CapTable, purchases: [Purchase]) {
     }
   }
 
-  for i, bought in purchases {
-    invariant if has_no_options(old cap_table) { has_no_options(cap_table) }
-    invariant every name: Name {
-      gain(old cap_table, cap_table, name) == shares_bought(purchases[..i], name)
-    }
-
-    cap_table.issue(:holder(bought.investor), bought.shares)
-  }
+  for bought in purchases { cap_table.issue(:holder(bought.investor), bought.shares) }
 }
 
 fn issue_options(edit cap_table: CapTable, granted: Shares, available: Shares) {

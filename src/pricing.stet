@@ -85,6 +85,8 @@ pub fn Equation.highest_price(self, step: Step) -> Price {
   if @is_affordable(high * step) { fail TooLarge {} }
   while high - low > 1 {
     invariant 1 <= low < high <= Int.max_value() / step
+
+    // The answer stays between the two ends.
     invariant @fits(fraction(low * step)) and not @fits(fraction(high * step))
 
     middle = low + (high - low) / 2

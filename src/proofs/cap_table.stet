@@ -14,8 +14,5 @@ proof fn names_add_up(table: CapTable, names: [Name]) {
     names_add_up(table, rest)
     an_owner_has_one_line(table, :holder(last))
     prove not rest.has(last)
-    prove every line in table.shares.entry_list() {
-      line.key.is_among(names) == (line.key.is_among(rest) or line.key == :holder(last))
-    }
   }
 }

@@ -19,7 +19,6 @@ proof fn all_shares_are_paid_for(
 
   rules.earlier_shares_are_paid_for(terms, conversion_prices, price.units)
   purchases_are_paid_for(terms.investments, purchases, price)
-  mul_monotonic(1, price.units, shares)
 }
 
 proof fn purchases_are_paid_for(offers: [Investment], purchases: [Purchase], price: Price) {

@@ -18,40 +18,17 @@ pub proof fn in_one_formula(promise: Promise, price: Fraction, sold: Fraction, m
     under: promise.base_shares * price.over + money * price.under,
   }
 
-  prove average.equals(simple) by { unfold promise.weighted_average(price, sold) }
   prove revised == promise.after_waiver(average) by { unfold promise.exact_price(price, sold) }
   waiver_keeps_equals(promise, average, simple)
   prove promise.after_waiver(simple).over == paid * promise.old_price
-      and promise.after_waiver(simple).under == paid + shortfall by {
-    unfold promise.after_waiver(simple)
-  }
+    and promise.after_waiver(simple).under == paid + shortfall
 }
 
 proof fn waiver_keeps_equals(promise: Promise, a: Fraction, b: Fraction) {
   require a.over > 0, b.over > 0, a.equals(b)
   claim promise.after_waiver(a).equals(promise.after_waiver(b))
 
-  unfold promise.after_waiver(a)
   unfold promise.after_waiver(b)
-}
-
-proof fn untriggered_price(clause: Clause, sale: Sale, step: Step) {
-  claim if sale.shares == 0 or sale.price >= clause.conversion_price or clause.honored == 0 {
-    clause.promise().rounded_price(sale.price.units, sale.shares, step)
-      == clause.conversion_price.units
-  }
-
-  unfold clause.promise().rounded_price(sale.price.units, sale.shares, step)
-  if sale.shares == 0 or sale.price >= clause.conversion_price {
-    unfold clause.promise().exact_price(fraction(sale.price.units), fraction(sale.shares))
-  } else if clause.honored == 0 {
-    unrounded = clause.promise().exact_price(fraction(sale.price.units), fraction(sale.shares))
-    fractions.at_most_is_transitive(
-      fraction(clause.conversion_price.units),
-      quotient(clause, sale),
-      unrounded,
-    )
-  }
 }
 
 proof fn triggered_price(clause: Clause, sale: Sale, step: Step, numerator: Int, denominator: Int) {
@@ -69,9 +46,6 @@ proof fn triggered_price(clause: Clause, sale: Sale, step: Step, numerator: Int,
 
   unrounded = clause.promise().exact_price(fraction(sale.price.units), fraction(sale.shares))
   simple = quotient(clause, sale)
-  prove simple.over == numerator and simple.under == denominator by {
-    unfold quotient(clause, sale)
-  }
 
   prove not fraction(old_price).at_most(simple)
   fractions.at_most_is_transitive(fraction(old_price), unrounded, simple)
@@ -79,7 +53,6 @@ proof fn triggered_price(clause: Clause, sale: Sale, step: Step, numerator: Int,
     unrounded.divided_by(fraction(step)),
     simple.divided_by(fraction(step)),
   )
-  unfold clause.promise().rounded_price(sale.price.units, sale.shares, step)
 }
 
 // The unrounded price, as `revised_price` works it out.

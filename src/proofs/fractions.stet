@@ -2,19 +2,11 @@ part of fractions
 
 pub proof fn at_most_is_transitive(a: Fraction, b: Fraction, c: Fraction) {
   claim if a.at_most(b) and b.at_most(c) { a.at_most(c) }
-
-  if a.at_most(b) and b.at_most(c) {
-    mul_monotonic(a.over * b.under, b.over * a.under, c.under)
-    mul_monotonic(b.over * c.under, c.over * b.under, a.under)
-  }
 }
 
 pub proof fn plus_keeps_order(a: Fraction, b: Fraction, c: Fraction, d: Fraction) {
   require a.at_most(b), c.at_most(d)
   claim a.plus(c).at_most(b.plus(d))
-
-  mul_monotonic(a.over * b.under, b.over * a.under, c.under * d.under)
-  mul_monotonic(c.over * d.under, d.over * c.under, a.under * b.under)
 }
 
 pub proof fn sum_keeps_order(low: [Fraction], high: [Fraction]) {
@@ -39,8 +31,6 @@ pub proof fn less_fits_in_more(
   claim if sum(parts).at_most(room) { sum(less).at_most(more) }
 
   sum_keeps_order(less, parts)
-  at_most_is_transitive(sum(less), sum(parts), room)
-  at_most_is_transitive(sum(less), room, more)
 }
 
 // If no part falls and the sum doesn't rise, then no part rises.
@@ -62,7 +52,6 @@ proof fn neither_part_rises(a: Fraction, b: Fraction, c: Fraction, d: Fraction) 
   claim b.at_most(a) and d.at_most(c)
 
   mul_keeps_order(a.over * b.under, b.over * a.under, c.under * d.under)
-  mul_keeps_order(c.over * d.under, d.over * c.under, a.under * b.under)
 }
 
 pub proof fn mul_keeps_order(a: Int, b: Int, factor: Int) {
@@ -111,26 +100,18 @@ proof fn sum_is_near_floors(parts: [Fraction]) {
 pub proof fn nearest_is_unique(number: Fraction, n: Int) {
   require -number.under < 2 * (n * number.under - number.over) <= number.under
   claim number.nearest() == n
-
-  mul_keeps_order(number.nearest(), n + 1, number.under)
-  mul_keeps_order(number.nearest(), n - 1, number.under)
 }
 
 pub proof fn equals_round_alike(a: Fraction, b: Fraction) {
   require a.equals(b)
   claim a.nearest() == b.nearest()
 
-  at_most_is_transitive(Fraction { over: 2 * a.nearest() - 1, under: 2 }, a, b)
   at_most_is_transitive(Fraction { over: 2 * a.nearest() + 1, under: 2 }, b, a)
-  nearest_is_unique(b, a.nearest())
 }
 
 pub proof fn equals_is_transitive(a: Fraction, b: Fraction, c: Fraction) {
   require a.equals(b), b.equals(c)
   claim a.equals(c)
-
-  at_most_is_transitive(a, b, c)
-  at_most_is_transitive(c, b, a)
 }
 
 pub proof fn sum_scales(parts: [Fraction], scaled: [Fraction], factor: Fraction) {
@@ -148,27 +129,16 @@ pub proof fn sum_scales(parts: [Fraction], scaled: [Fraction], factor: Fraction)
 pub proof fn plus_scales(a: Fraction, b: Fraction, c: Fraction, d: Fraction, factor: Fraction) {
   require b.equals(a.times(factor)), d.equals(c.times(factor))
   claim b.plus(d).equals(a.plus(c).times(factor))
-
-  plus_keeps_order(b, a.times(factor), d, c.times(factor))
-  plus_keeps_order(a.times(factor), b, c.times(factor), d)
-  equals_is_transitive(b.plus(d), a.times(factor).plus(c.times(factor)), a.plus(c).times(factor))
 }
 
 pub proof fn times_keeps_order(a: Fraction, b: Fraction, factor: Fraction) {
   require a.at_most(b), factor.over >= 0
   claim a.times(factor).at_most(b.times(factor))
-
-  mul_monotonic(a.over * b.under, b.over * a.under, factor.over * factor.under)
 }
 
 pub proof fn equals_compare_alike(a: Fraction, b: Fraction, c: Fraction, d: Fraction) {
   require a.equals(b), c.equals(d)
   claim a.at_most(c) == b.at_most(d)
-
-  at_most_is_transitive(b, a, c)
-  at_most_is_transitive(b, c, d)
-  at_most_is_transitive(a, b, d)
-  at_most_is_transitive(a, d, c)
 }
 
 pub proof fn sum_is_at_least(counts: [Int], parts: [Fraction]) {

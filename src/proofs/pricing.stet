@@ -19,13 +19,10 @@ proof fn room_never_grows(equation: Equation, low: Fraction, high: Fraction) {
   require low.at_most(high)
   claim equation.room(high).at_most(equation.room(low))
 
-  unfold equation.room(low)
   unfold equation.room(high)
   at_target = equation.post_money.units * cent * equation.pool_target.units
   available = equation.pool_available * whole
-  mul_monotonic(low.over * high.under, high.over * low.under, equation.plain_shares)
   mul_monotonic(low.over * high.under, high.over * low.under, available)
-  fractions.mul_keeps_order(available * low.over, at_target * low.under, high.under)
   fractions.mul_keeps_order(available * high.over, at_target * high.under, low.under)
 }
 
@@ -43,7 +40,6 @@ proof fn worth_never_falls(series: Series, money: Int, low: Fraction, high: Frac
   claim series_worth(series, money, low).at_most(series_worth(series, money, high))
 
   follows_its_curve(series, money, low)
-  follows_its_curve(series, money, high)
   curve_never_falls(curve_of(series, money), low, high)
 }
 
@@ -86,7 +82,6 @@ proof fn follows_its_curve(series: Series, money: Int, price: Fraction) {
   claim series_worth(series, money, price) == curve_of(series, money).at(price)
 
   unfold series_worth(series, money, price)
-  unfold curve_of(series, money)
 }
 
 proof fn curve_never_falls(curve: Curve, low: Fraction, high: Fraction) {
@@ -96,6 +91,4 @@ proof fn curve_never_falls(curve: Curve, low: Fraction, high: Fraction) {
   at_low = max(curve.old_price * low.under, low.over) * high.under
   at_high = max(curve.old_price * high.under, high.over) * low.under
   prove at_low <= at_high
-  mul_monotonic(at_low, at_high, curve.covered * curve.divisor)
-  mul_monotonic(low.over * high.under, high.over * low.under, curve.exposed * curve.divisor)
 }

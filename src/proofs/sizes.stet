@@ -15,10 +15,6 @@ proof fn fractions_are_dropped(counts: [Shares], issue_price: Int, conversion_pr
 
   if counts.last() is some(last) {
     fractions_are_dropped(counts[..counts.size - 1], issue_price, conversion_price)
-    prove converted(last, issue_price, conversion_price) * conversion_price
-        <= last * issue_price by {
-      unfold converted(last, issue_price, conversion_price)
-    }
   }
 }
 
@@ -45,9 +41,6 @@ pub proof fn shares_before_fit(terms: Terms, price: Int) {
 
     fractions.sum_is_at_least(counts, shares)
     pool = pool_shares(terms, fraction(price))
-    prove fraction(terms.pool.available).at_most(pool) by {
-      unfold pool_shares(terms, fraction(price))
-    }
 
     others = fraction(plain_shares(terms)).plus(pool)
     all_shares = fractions.sum(shares).plus(others)
@@ -58,14 +51,12 @@ pub proof fn shares_before_fit(terms: Terms, price: Int) {
       fraction(plain_shares(terms) + terms.pool.available),
       others,
     )
-    prove before.over == counts.sum() + plain_shares(terms) + terms.pool.available
     fractions.times_keeps_order(before, all_shares, fraction(price))
     fractions.at_most_is_transitive(
       before.times(fraction(price)),
       all_shares.times(fraction(price)),
       fraction(pre_money(terms)),
     )
-    unfold fits(terms, fraction(price))
   }
 }
 
@@ -85,7 +76,6 @@ proof fn a_class_loses_no_shares(
   a_class_is_worth_what_it_cost(class, old_price(class))
   the_formula_never_raises_a_price(promise(terms, class), price, sold)
   mul_monotonic(revised.over, old_price(class) * revised.under, before)
-  mul_monotonic(before * old_price(class), invested(class), revised.under)
 }
 
 pub proof fn earlier_shares_are_paid_for(terms: Terms, conversion_prices: [Price], price: Int) {

@@ -37,8 +37,6 @@ proof fn fits_by_the_rules(equation: Equation, terms: Terms, price: Fraction) {
     price,
     rules.pre_money(terms),
   )
-  unfold rules.fits(terms, price)
-  unfold equation.fits(price)
 }
 
 spec fn share_worth(price: Fraction) -> Fraction { price.times(fraction(whole)) }
@@ -54,18 +52,13 @@ proof fn worth_is_the_textbooks(series: Series, money: Int, price: Fraction) {
     .equals(fraction(invested).divided_by(revised).times(share_worth(price)))
 
   old_price = series.clause.conversion_price.units
-  unfold series_worth(series, money, price)
   if money == 0 or fraction(old_price).at_most(price) {
-    prove revised == fraction(old_price) by {
-      unfold series.clause.promise().exact_price(price, sold)
-    }
+    prove revised == fraction(old_price)
   } else {
     conversion.in_one_formula(series.clause.promise(), price, sold, money)
     paid = (series.clause.base_shares * old_price + money) * whole * price.over
     shortfall = money * (old_price * price.under - price.over) * series.clause.honored
     worth = series_worth(series, money, price)
-    prove worth.over == invested * (paid + shortfall)
-    prove worth.under * whole * price.over == paid * old_price * price.under
     shares_times_price(worth, revised, price, invested, paid * old_price, paid + shortfall)
   }
 }
@@ -81,8 +74,6 @@ proof fn shares_times_price(
   require revised.over > 0, revised.over * under == over * revised.under
   require worth.over == invested * under, worth.under * whole * price.over == over * price.under
   claim worth.equals(fraction(invested).divided_by(revised).times(share_worth(price)))
-
-  prove worth.over * revised.over * price.under == invested * over * revised.under * price.under
 }
 
 proof fn room_is_the_textbooks(equation: Equation, terms: Terms, price: Fraction) {
@@ -97,36 +88,13 @@ proof fn room_is_the_textbooks(equation: Equation, terms: Terms, price: Fraction
   pool = rules.pool_shares(terms, price)
   at_target = rules.post_money(terms) * terms.pool.target_percent.units * price.under
   pool_worth = max(terms.pool.available * price.over * whole, at_target)
-  prove pool.over * price.over * whole == pool_worth * pool.under by {
-    unfold rules.pool_shares(terms, price)
-  }
+  prove pool.over * price.over * whole == pool_worth * pool.under
 
   room = equation.room(price)
   prove room.under == price.under
-      and room.over
-        == (rules.pre_money(terms) * price.under - rules.plain_shares(terms) * price.over) * whole
-          - pool_worth by {
-    unfold equation.room(price)
-  }
-
-  room_is_the_rest(room, pool, price, rules.plain_shares(terms), rules.pre_money(terms), pool_worth)
-}
-
-proof fn room_is_the_rest(
-  room: Fraction,
-  pool: Fraction,
-  price: Fraction,
-  plain: Int,
-  pre_money: Int,
-  pool_worth: Int,
-) {
-  require pool.over * price.over * whole == pool_worth * pool.under, room.under == price.under
-  require room.over == (pre_money * price.under - plain * price.over) * whole - pool_worth
-  claim room.plus(fraction(plain).plus(pool).times(share_worth(price)))
-    .equals(fraction(pre_money * whole))
-
-  prove room.over * pool.under + (plain * pool.under + pool.over) * price.over * whole
-    == pre_money * whole * price.under * pool.under
+    and room.over
+      == (rules.pre_money(terms) * price.under - rules.plain_shares(terms) * price.over) * whole
+        - pool_worth
 }
 
 proof fn shares_fit_as_their_worth_does(
@@ -144,7 +112,6 @@ proof fn shares_fit_as_their_worth_does(
 
   claim worth.at_most(room) == shares.plus(others).times(price).at_most(fraction(pre_money))
 
-  fractions.plus_scales(shares, worth, others, others_worth, share_worth(price))
   fractions.mul_keeps_order(
     worth.over * room.under,
     room.over * worth.under,

@@ -11,7 +11,6 @@ pub proof fn waivers_keep_a_price_fitting(
   claim if fits(terms, price) { fits(waived, price) }
 
   if fits(terms, price) {
-    unfold is_waived_by(waived, terms, classes)
     sold = fraction(non_exempt_money(terms)).divided_by(price)
     fewer = preferred_shares(waived, price)
     shares = preferred_shares(terms, price)
@@ -25,13 +24,10 @@ pub proof fn waivers_keep_a_price_fitting(
           price,
           sold,
         )
-      } else {
-        prove promise(waived, class) == promise(terms, class)
       }
     }
 
     fractions.sum_keeps_order(fewer, shares)
-    prove pool_shares(waived, price) == pool_shares(terms, price)
     others = fraction(plain_shares(terms)).plus(pool_shares(terms, price))
     fewer_shares_fit(
       fractions.sum(fewer),
@@ -40,8 +36,6 @@ pub proof fn waivers_keep_a_price_fitting(
       price,
       fraction(pre_money(terms)),
     )
-    unfold fits(terms, price)
-    unfold fits(waived, price)
   }
 }
 
@@ -57,13 +51,7 @@ proof fn fewer_shares_fit(
     fewer.plus(others).times(price).at_most(valuation)
   }
 
-  fractions.plus_keeps_order(fewer, shares, others, others)
   fractions.times_keeps_order(fewer.plus(others), shares.plus(others), price)
-  fractions.at_most_is_transitive(
-    fewer.plus(others).times(price),
-    shares.plus(others).times(price),
-    valuation,
-  )
 }
 
 proof fn a_waiver_adds_no_shares(
@@ -78,12 +66,8 @@ proof fn a_waiver_adds_no_shares(
     .divided_by(waived.exact_price(price, sold))
     .at_most(fraction(cost).divided_by(kept.exact_price(price, sold)))
 
-  high = waived.exact_price(price, sold)
-  low = kept.exact_price(price, sold)
   the_formula_never_raises_a_price(waived, price, sold)
   the_formula_never_raises_a_price(kept, price, sold)
-  fractions.at_most_is_transitive(low, fraction(kept.old_price), high)
-  mul_monotonic(low.over * high.under, high.over * low.under, cost)
 }
 
 proof fn the_formula_never_raises_a_price(promised: Promise, price: Fraction, sold: Fraction) {
@@ -98,7 +82,6 @@ proof fn the_formula_never_raises_a_price(promised: Promise, price: Fraction, so
   if sold.over > 0 and not before.at_most(price) {
     average = promised.weighted_average(price, sold)
     prove average.at_most(before) by {
-      unfold promised.weighted_average(price, sold)
       mul_monotonic(price.over, promised.old_price * price.under, sold.over * sold.under)
     }
 
@@ -107,12 +90,5 @@ proof fn the_formula_never_raises_a_price(promised: Promise, price: Fraction, so
       promised.old_price * average.under,
       (whole - promised.waived) * promised.old_price,
     )
-    unfold promised.after_waiver(average)
   }
-}
-
-pub proof fn waivers_keep_the_size(waived: Terms, terms: Terms, classes: [Name]) {
-  require is_waived_by(waived, terms, classes)
-  claim is_of_ordinary_size(waived) == is_of_ordinary_size(terms)
-    and shares_before(waived) == shares_before(terms)
 }

@@ -8,7 +8,6 @@ proof fn zero_decides(equation: Equation) {
   claim equation.admits_a_price()
     == (not room.at_most(worth) or (worth.at_most(room) and equation.is_flat_near_zero()))
 
-  unfold equation.fits(fraction(0))
   if not room.at_most(worth) {
     spare_room_admits_a_price(equation)
   } else if equation.fits(fraction(0)) and equation.is_flat_near_zero() {
@@ -45,12 +44,6 @@ proof fn spare_room_admits_a_price(equation: Equation) {
   fractions.sum_rises_little(at_zero, equation.preferred_worths(price), gap)
   rise = gap.times(fraction(at_zero.size))
   room_shrinks_little(equation, worth, rise)
-  fractions.at_most_is_transitive(
-    fractions.sum(equation.preferred_worths(price)),
-    worth.plus(rise),
-    equation.room(price),
-  )
-  prove equation.fits(price) by { unfold equation.fits(price) }
 }
 
 proof fn worth_rises_little(series: Series, money: Int, gap: Fraction) {
@@ -61,18 +54,12 @@ proof fn worth_rises_little(series: Series, money: Int, gap: Fraction) {
   claim series_worth(series, money, price)
     .at_most(series_worth(series, money, fraction(0)).plus(gap))
 
-  follows_its_curve(series, money, price)
-  follows_its_curve(series, money, fraction(0))
   curve_rises_little(curve_of(series, money), gap)
 }
 
 proof fn curve_rises_little(curve: Curve, gap: Fraction) {
   require curve.exposed <= gap.over
   claim curve.at(Fraction { over: 1, under: gap.under }).at_most(curve.at(fraction(0)).plus(gap))
-
-  prove curve.old_price * gap.under >= 1
-
-  mul_monotonic(curve.exposed, gap.over * curve.divisor, curve.divisor * gap.under)
 }
 
 proof fn room_shrinks_little(equation: Equation, worth: Fraction, rise: Fraction) {
@@ -87,14 +74,10 @@ proof fn room_shrinks_little(equation: Equation, worth: Fraction, rise: Fraction
   spare = equation.room(fraction(0))
   left = equation.room(price)
   prove spare.under == 1
-      and left.under == rise.under
-      and spare.over * rise.under - others <= left.over by {
-    unfold equation.room(fraction(0))
-    unfold equation.room(price)
-  }
+    and left.under == rise.under
+    and spare.over * rise.under - others <= left.over
 
   mul_monotonic(worth.over + 1, spare.over * worth.under, rise.under)
-  mul_monotonic(spare.over * rise.under - others, left.over, worth.under)
   mul_monotonic(worth.plus(rise).over, left.over * worth.under, rise.under)
 }
 
@@ -107,13 +90,6 @@ proof fn flat_worth_admits_a_price(equation: Equation) {
   price = Fraction { over: 1, under: equation.pool_available * whole + 1 }
   prove every series in equation.series {
     series_worth(series, money, price).at_most(series_worth(series, money, fraction(0)))
-  } by {
-    only_exposed_worth_rises(series, money, price)
-  }
-
-  prove equation.room(fraction(0)).at_most(equation.room(price)) by {
-    unfold equation.room(fraction(0))
-    unfold equation.room(price)
   }
 
   fractions.less_fits_in_more(
@@ -135,14 +111,11 @@ proof fn only_flat_worth_needs_no_room(equation: Equation, price: Fraction) {
 
   // Worth never falls and room never grows, so neither has moved.
   at_price = equation.preferred_worths(price)
-  unfold equation.fits(price)
   worths_never_fall(equation, fraction(0), price)
   room_never_grows(equation, fraction(0), price)
   fractions.less_fits_in_more(at_zero, at_price, equation.room(price), equation.room(price))
   fractions.at_most_is_transitive(room, fractions.sum(at_zero), equation.room(price))
   other_shares_take_room(equation, price)
-  fractions.at_most_is_transitive(fractions.sum(at_price), equation.room(price), room)
-  fractions.at_most_is_transitive(fractions.sum(at_price), room, fractions.sum(at_zero))
   fractions.no_part_rises(at_zero, at_price)
   prove every i, series in equation.series {
     series.keeps_its_worth(equation.non_exempt_money > 0)
@@ -155,9 +128,6 @@ proof fn only_flat_worth_needs_no_room(equation: Equation, price: Fraction) {
 proof fn other_shares_take_room(equation: Equation, price: Fraction) {
   require price.over > 0, equation.room(fraction(0)).at_most(equation.room(price))
   claim equation.plain_shares == 0 and (equation.pool_available == 0 or equation.pool_target > 0)
-
-  unfold equation.room(fraction(0))
-  unfold equation.room(price)
 }
 
 proof fn only_exposed_worth_rises(series: Series, money: Int, price: Fraction) {
@@ -169,7 +139,6 @@ proof fn only_exposed_worth_rises(series: Series, money: Int, price: Fraction) {
   claim if series.keeps_its_worth(money > 0) and price.over == 1 { stays }
 
   follows_its_curve(series, money, price)
-  follows_its_curve(series, money, fraction(0))
   only_exposed_curve_rises(curve_of(series, money), price)
 }
 
@@ -180,10 +149,4 @@ proof fn only_exposed_curve_rises(curve: Curve, price: Fraction) {
 
   claim if stays { curve.exposed == 0 }
   claim if curve.exposed == 0 and price.over == 1 { stays }
-
-  fractions.mul_keeps_order(
-    curve.at(price).over,
-    curve.covered * curve.old_price * price.under,
-    curve.divisor,
-  )
 }
