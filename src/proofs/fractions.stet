@@ -109,11 +109,6 @@ pub proof fn equals_round_alike(a: Fraction, b: Fraction) {
   at_most_is_transitive(Fraction { over: 2 * a.nearest() + 1, under: 2 }, b, a)
 }
 
-pub proof fn equals_is_transitive(a: Fraction, b: Fraction, c: Fraction) {
-  require a.equals(b), b.equals(c)
-  claim a.equals(c)
-}
-
 pub proof fn sum_scales(parts: [Fraction], scaled: [Fraction], factor: Fraction) {
   require parts.size == scaled.size
   require every i in 0..parts.size { scaled[i].equals(parts[i].times(factor)) }
