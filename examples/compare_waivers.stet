@@ -1,8 +1,5 @@
 // Uses the library to show what the founders keep as an investor waives more of a full ratchet.
-import /src/amounts { Portion }
-import /src/down_round
-import /src/pricing { Unworkable }
-import /src/terms { Investment, PreferredClass, Terms }
+import down_round { Investment, Portion, PreferredClass, Terms, Unworkable }
 
 fn main() {
   series_a = PreferredClass {

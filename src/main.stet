@@ -1,12 +1,10 @@
 // downround [--json] [FILE]
 import cli
+import down_round { Terms, Unworkable }
 import io
 import json
 import system
-import ./down_round
-import ./pricing { Unworkable }
 import ./report
-import ./terms { Terms }
 
 const unworkable = 1
 const bad_input = 2

@@ -1,9 +1,7 @@
 // Lays an Outcome out for people to read.
+import down_round { Cost, Outcome, Owner, Percent, Price, Usd }
 import unicode
-import ./amounts { Percent, Price, Usd }
-import ./cap_table { Owner }
-import ./costs { Cost }
-import ./down_round { Outcome }
+import ./amounts
 
 pub fn text(outcome: Outcome) -> Text {
   var sections: List<Text> = [summary(outcome), purchases(outcome)]
