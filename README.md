@@ -29,8 +29,11 @@ problem with the input, and 3 if it couldn't write the output.
 
 ## The library
 
+In your own project, run `stet add DIR founders/down_round`, where DIR is this folder, and write
+`import founders/down_round`. That one module has every type that you need.
+
 Build a `Terms` ([src/terms.stet](src/terms.stet)) and pass it to `resolve`
-([src/down_round.stet](src/down_round.stet)), which returns an `Outcome`. It does no input or output,
+([down_round.stet](down_round.stet)), which returns an `Outcome`. It does no input or output,
 and uses no floating point. [examples/compare_waivers.stet](examples/compare_waivers.stet) is a whole
 program that compares several waivers:
 

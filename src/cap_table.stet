@@ -21,6 +21,7 @@ pub fn CapTable.shares_held_by(self, names: [Name]) -> Shares {
   distinct = Set.of(names).keys()
   prove every name: Name { distinct.has(name) == names.has(name) }
   proof names_add_up(self, distinct)
+  prove @lines_of(distinct) <= @total
   distinct.sum(name => @shares_of(:holder(name)))
 }
 

@@ -22,6 +22,8 @@ pub data Closing {
 }
 
 pub fn close(terms: Terms) -> Closing {
+  proved require terms.investments.size > 0
+
   claim if succeeds { result.follows(terms) }
   claim if fails Unworkable(_) { not rules.is_workable(terms) }
   claim if fails PriceTooLow(_) { rules.rounds_to_zero(terms, 1) }
@@ -66,6 +68,7 @@ pub fn close(terms: Terms) -> Closing {
   sale = Sale { price, shares: non_exempt_shares(purchases) }
   conversion_prices = equation.series.map(series => revised_price(series.clause, sale, step))
 
+  proof pricing.the_pool_is_not_everything(equation, price.units)
   proof all_shares_are_paid_for(terms, conversion_prices, purchases, price)
   cap_table = cap_table_after(terms, conversion_prices, purchases)
   proof if terms.pool.target_percent <= 80 {

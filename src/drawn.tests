@@ -1,7 +1,7 @@
 // Tries `resolve` on generated rounds.
 import random { Rng }
 import ./amounts { Places, Portion, Price, Shares, Usd }
-import ./down_round { resolve }
+import ../down_round { resolve }
 import ./model { check_against_model }
 import ./terms { Investment, Name, Pool, PreferredClass, Protection, Terms }
 import ./report

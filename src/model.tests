@@ -5,7 +5,7 @@ import ./amounts { Percent, Price, TooLarge, Usd }
 import ./cap_table { Owner }
 import ./closing { Purchase }
 import ./costs { Cost }
-import ./down_round { BuysNoShare, ClassCost, Conversion, Outcome, Ownership, Stake, resolve }
+import ../down_round { BuysNoShare, ClassCost, Conversion, Outcome, Ownership, Stake, resolve }
 import ./pricing { PriceTooLow, TooFewPlaces, Unworkable }
 import ./rational { Rational, ratio, sum }
 import ./terms { Investment, Mistake, Name, PreferredClass, Protection, Terms }

@@ -15,6 +15,21 @@ proof fn lower_prices_fit(equation: Equation, low: Fraction, high: Fraction) {
   }
 }
 
+// A target of 100% would take the new money too, and the valuation doesn't cover that.
+pub proof fn the_pool_is_not_everything(equation: Equation, price: Int) {
+  require price > 0, equation.fits(fraction(price)), equation.post_money > equation.pre_money
+  claim equation.pool_target < 100
+
+  worths = equation.preferred_worths(fraction(price))
+  prove every i in 0..worths.size { worths[i].over >= 0 } by {
+    follows_its_curve(equation.series[i], equation.non_exempt_money.units * cent, fraction(price))
+  }
+
+  fractions.sum_is_at_least(worths.map(_ => 0), worths)
+  prove fractions.sum(worths).over >= 0
+  prove equation.room(fraction(price)).over >= 0
+}
+
 proof fn room_never_grows(equation: Equation, low: Fraction, high: Fraction) {
   require low.at_most(high)
   claim equation.room(high).at_most(equation.room(low))

@@ -1,5 +1,5 @@
-import ./samples { simple_round }
-import ./terms { Investment }
+import ./src/samples { simple_round }
+import ./src/terms { Investment }
 
 test "a full ratchet takes the founders from 80% to 50%" {
   outcome = resolve(simple_round(:full_ratchet))

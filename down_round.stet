@@ -1,18 +1,50 @@
 // The library's entry point. `resolve` takes a round's Terms, and returns its Outcome.
 
+pub module
+
 must only panic explicitly
 
 import json { Json }
-import ./amounts { Percent, Price, Shares, TooLarge, Usd, cent, whole }
-import ./cap_table { CapTable, Owner }
-import ./closing { Closing, Purchase, are_fair_purchases, is_fair_revision, shares_as_converted }
-import ./costs { Cost, cost_of }
-import ./fractions { fraction }
-import ./pricing { PriceTooLow, TooFewPlaces, Unworkable }
-import ./rules
-import ./terms { Mistake, Name, PreferredClass, Terms }
+import ./src/amounts { cent, whole }
+import ./src/cap_table { CapTable }
+import ./src/closing { Closing, are_fair_purchases, is_fair_revision, shares_as_converted }
+import ./src/costs { cost_of }
+import ./src/fractions { fraction }
+import ./src/pricing
+import ./src/rules
+import ./src/terms
 
 part outcome_rules
+
+// The kinds of number.
+pub type Amount = amounts.Amount
+pub type Percent = amounts.Percent
+pub type PerShare = amounts.PerShare
+pub type Places = amounts.Places
+pub type Portion = amounts.Portion
+pub type Price = amounts.Price
+pub type Shares = amounts.Shares
+pub type Usd = amounts.Usd
+
+// What the founders supply.
+pub type Investment = terms.Investment
+pub type Name = terms.Name
+pub type Pool = terms.Pool
+pub type PreferredClass = terms.PreferredClass
+pub type Protection = terms.Protection
+pub type Terms = terms.Terms
+
+// The refusals, with BuysNoShare below.
+pub type Mistake = terms.Mistake
+pub type PriceTooLow = pricing.PriceTooLow
+pub type TooFewPlaces = pricing.TooFewPlaces
+pub type TooLarge = amounts.TooLarge
+pub type Unworkable = pricing.Unworkable
+
+// The parts of an Outcome that other modules work out.
+pub type Cost = costs.Cost
+pub type Owner = cap_table.Owner
+pub type Purchase = closing.Purchase
 
 pub data Outcome {
   price: Price,
@@ -47,9 +79,9 @@ BuysNoShare is Shown {
   }
 }
 
-// Works out the round. It fails with `Unworkable` if no positive share price exists. Its
-// other failures are `Mistake`, `TooFewPlaces`, `PriceTooLow`, `BuysNoShare` and `TooLarge`.
-pub fn resolve(terms: Terms) -> Outcome {
+// Works out the round. It fails with `Unworkable` if no positive share price exists.
+pub fn resolve(terms: Terms) -> Outcome
+    fails BuysNoShare | Mistake | PriceTooLow | TooFewPlaces | TooLarge | Unworkable {
   // Terms that have an answer get one.
   claim if rules.is_sound(terms) and rules.is_of_ordinary_size(terms) {
     (fails Unworkable) == not rules.is_workable(terms) and succeeds == rules.can_close(terms)
@@ -227,6 +259,7 @@ fn protected_classes(terms: Terms) -> List<Name> {
 
 fn class_costs(classes: [Name], terms: Terms, closed: Closing) -> List<ClassCost> {
   proved require rules.is_share_price(terms, closed.price.units), rules.shares_before(terms) > 0
+  proved require terms.investments.size > 0
 
   spec table = closed.cap_table
 
