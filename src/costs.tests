@@ -1,5 +1,5 @@
 import ./samples { simple_round }
-import ./terms { PreferredClass }
+import ./terms { Investment, PreferredClass }
 
 fn cost_in(round: Terms, classes: [Name]) -> Cost { cost_of(classes, round, closing.close(round)) }
 
@@ -33,4 +33,18 @@ test "two protections cost less together than the sum of each one's cost" {
     == Cost { percentage_points: 17.1429, dollars: 1_200_000, price_if_waived: 0.4 }
   expect cost_in(round, ["Series A", "Series B"])
     == Cost { percentage_points: 28.5714, dollars: 2_000_000, price_if_waived: 0.5 }
+}
+
+test "a waiver that prices out the only non-exempt offer leaves every protection untriggered" {
+  var round = Terms { ..simple_round(:full_ratchet), pre_money: 6_000_000 }
+  round.preferred.push(PreferredClass { ..round.preferred[0], name: "Series B" })
+  round.investments[0].exempt = true
+  round.investments.push(Investment { investor: "Cy", amount: 0.39 })
+
+  // Cy buys a share at $0.25, but none at $0.40. So the valuation has only 12,000,000 to pay for.
+  expect cost_in(round, ["Series A"])
+    == Cost { percentage_points: 28.5714, dollars: 2_000_000.07, price_if_waived: 0.5 }
+
+  round.investments[1].amount = 0.4
+  expect cost_in(round, ["Series A"]).price_if_waived == 0.4
 }
