@@ -2,6 +2,7 @@
 import random { Rng }
 import ./amounts { Places, Portion, Price, Shares, Usd }
 import ../down_round { resolve }
+import ./closing
 import ./model { check_against_model }
 import ./terms { Investment, Name, Pool, PreferredClass, Protection, Terms }
 import ./report
@@ -208,6 +209,29 @@ test "a cost is what founders with only common shares would win back by a waiver
     expect each.cost.price_if_waived == resolve(waived_round).price
     expect 0 <= each.cost.dollars <= outcome.combined_cost.dollars
   }
+}
+
+// A token offer buys a share or two, so a waiver often takes the price out of its reach.
+test "no price pays for a protection unless a non-exempt share is sold at it" {
+  var dealer = Dealer { rng: random.new(2), scale: :four_places }, priced_out = 0
+  for _ in 0..1_000 {
+    var round = dealer.round()
+    for edit offer in round.investments { offer.exempt = true }
+    token = Usd.units(1 + dealer.rng.below(200))
+    round.investments.push(Investment { investor: dealer.person(), amount: token })
+    outcome = resolve(round) catch _ { continue }
+
+    var unprotected = Terms { ..round }
+    for edit class in unprotected.preferred { class.protection = :unprotected }
+    for each in outcome.costs {
+      if each.cost.price_if_waived.units <= token.units * amounts.cent { continue }
+      priced_out += 1
+      expect each.cost.price_if_waived == closing.close(unprotected).price
+      check_against_model(round)
+    }
+  }
+
+  expect priced_out >= 10
 }
 
 test "the order of the classes and the investments changes nothing" (sketch: Sketch) {
