@@ -42,6 +42,7 @@ SPEC.md is a short brief, so these were decided here. Each one changes the figur
 - Percentages, costs and the valuation after rounding are rounded to the nearest, with a tie going away
   from 0.
 - When a round is priced again for a cost, an offer that buys no share at that price isn't refused.
+  If no non-exempt offer buys one, nothing sets the other protections off, so it's priced without them too.
 - The founders' stake includes their preferred shares and what they buy in the round, so a cost can be
   negative. A cost in dollars is the lost part of the pre-money valuation plus the money offered.
 - A holder has one line, whatever classes they hold. Holders' names that differ only in case, in

@@ -61,7 +61,7 @@ Whenever it returns an outcome:
   percentages and the valuation after rounding follow from those shares.
 - Every protection that's in force has a cost listed, and no other has. Each cost, and the combined
   one, is what the founders would gain if the round were closed by the same rules with those classes
-  waived.
+  waived, or with every class waived if that round would sell no non-exempt share.
 
 Whenever it refuses:
 - Terms are called unworkable only if no positive price fits, however small.

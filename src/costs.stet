@@ -30,6 +30,34 @@ pub fn cost_of(classes: [Name], terms: Terms, closed: Closing) -> Cost {
     if succeeds { result.price_if_waived >= closed.price } else { fails TooLarge }
   }
 
+  gain = gain_from_waiving(classes, terms, closed)
+  one_share = Usd.units(gain.price_if_waived.units.ceil_div(cent))
+  if terms.investments.any(offer => not offer.exempt and offer.amount >= one_share) { return gain }
+
+  // No share would be sold that sets the other protections off, so the price mustn't pay for them.
+  gain_from_waiving(terms.preferred.map(class => class.name), terms, closed)
+}
+
+fn gain_from_waiving(classes: [Name], terms: Terms, closed: Closing) -> Cost {
+  proved require terms.investments.size > 0
+
+  claim if succeeds {
+    result.is_gain_from(
+      classes,
+      terms,
+      closed.cap_table.lines_of(terms.founders),
+      closed.cap_table.total,
+    )
+  }
+
+  claim if rules.is_of_ordinary_size(terms) and rules.shares_before(terms) > 0 {
+    never fails TooLarge
+  }
+
+  claim if rules.is_share_price(terms, closed.price.units) {
+    if succeeds { result.price_if_waived >= closed.price } else { fails TooLarge }
+  }
+
   waived_terms = waived_by(terms, classes)
   proof rules.waivers_keep_a_price_fitting(
     waived_terms,
@@ -72,6 +100,17 @@ fn lost_part(amount: Int, founders: [Name], closed: Closing, waived: Closing) ->
 
 // Whether this is what `classes` cost founders who are left with `shares` out of `total`.
 pub spec fn Cost.is_of(self, classes: [Name], terms: Terms, shares: Int, total: Int) -> Bool {
+  opaque
+  if rules.sells_a_non_exempt_share(terms, @price_if_waived.units)
+      and @is_gain_from(classes, terms, shares, total) {
+    return true
+  }
+
+  rules.waiver_leaves_no_trigger(terms, classes)
+    and @is_gain_from(terms.preferred.map(class => class.name), terms, shares, total)
+}
+
+spec fn Cost.is_gain_from(self, classes: [Name], terms: Terms, shares: Int, total: Int) -> Bool {
   opaque
   any waived_terms: Terms, waived: Closing {
     lost = loss(shares, total, terms.founders, waived)

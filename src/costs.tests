@@ -43,7 +43,7 @@ test "a waiver that prices out the only non-exempt offer leaves every protection
 
   // Cy buys a share at $0.25, but none at $0.40. So the valuation has only 12,000,000 to pay for.
   expect cost_in(round, ["Series A"])
-    == Cost { percentage_points: 28.5714, dollars: 2_000_000.07, price_if_waived: 0.5 }
+    == Cost { percentage_points: 28.5714, dollars: 2_000_000.18, price_if_waived: 0.5 }
 
   round.investments[1].amount = 0.4
   expect cost_in(round, ["Series A"]).price_if_waived == 0.4

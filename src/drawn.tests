@@ -211,13 +211,14 @@ test "a cost is what founders with only common shares would win back by a waiver
   }
 }
 
-// A token offer buys a share or two, so a waiver often takes the price out of its reach.
+// A token offer only just buys a share, so a waiver often takes the price out of its reach.
 test "no price pays for a protection unless a non-exempt share is sold at it" {
   var dealer = Dealer { rng: random.new(2), scale: :four_places }, priced_out = 0
   for _ in 0..1_000 {
     var round = dealer.round()
+    price = (closing.close(round) catch _ { continue }).price
+    token = Usd.units(price.units.ceil_div(amounts.cent))
     for edit offer in round.investments { offer.exempt = true }
-    token = Usd.units(1 + dealer.rng.below(200))
     round.investments.push(Investment { investor: dealer.person(), amount: token })
     outcome = resolve(round) catch _ { continue }
 

@@ -214,6 +214,12 @@ fn founders_part(round: Terms, stakes: [Stake]) -> Rational {
 fn cost(round: Terms, closed: Closed, classes: [Name]) -> Cost {
   var waived_round = Terms { ..round }
   for class in classes { waived_round.waivers[class] = 100 }
+
+  // If the non-exempt offers buy nothing, they trigger no more than exempt ones do.
+  if close(waived_round).purchases.all(each => each.exempt or each.shares == 0) {
+    for edit offer in waived_round.investments { offer.exempt = true }
+  }
+
   waived = close(waived_round)
   lost = founders_part(round, waived.after.stakes).minus(founders_part(round, closed.after.stakes))
   Cost {

@@ -234,6 +234,20 @@ pub spec fn is_waived_by(waived: Terms, terms: Terms, classes: [Name]) -> Bool {
   }
 }
 
+pub spec fn sells_a_non_exempt_share(terms: Terms, price: Int) -> Bool {
+  terms.investments.any(offer => not offer.exempt and offer.amount.units * cent >= price)
+}
+
+// Whether, with `classes` waived, no non-exempt offer buys a share at the share price.
+pub spec fn waiver_leaves_no_trigger(terms: Terms, classes: [Name]) -> Bool {
+  opaque
+  any waived: Terms, price: Int {
+    is_waived_by(waived, terms, classes)
+      and is_share_price(waived, price)
+      and not sells_a_non_exempt_share(terms, price)
+  }
+}
+
 // Whether the terms describe a round, whether or not it can be priced.
 pub spec fn is_sound(terms: Terms) -> Bool { has_sound_names(terms) and shares_before(terms) > 0 }
 
