@@ -90,6 +90,16 @@ test "unworkable terms exit with 1, and say why" with scenarios {
   })
 }
 
+test "the reason for unworkable terms keeps the cents that decide it" with scenarios {
+  // These shares cost $2,000,000.3969.
+  var round = Terms { ..simple_round(:full_ratchet), pre_money: 2_000_000.25 }
+  round.preferred[0].issue_price = 1.2347
+  round.preferred[0].holders["Fund"] = 1_619_827
+  with_tool(() => {
+    expect run_command("", input: json.encode(round)).stderr.contains("take $2000000.40 and")
+  })
+}
+
 test "bad input exits with 2, and says where" with scenarios {
   sound = simple_round(:full_ratchet)
   with_tool(() => {
