@@ -97,7 +97,10 @@ pub fn resolve(terms: Terms) -> Outcome
   }
 
   claim if fails TooLarge(_) { not rules.is_of_ordinary_size(terms) }
-  claim if fails Unworkable(_) { not rules.is_workable(terms) }
+  claim if fails Unworkable(why) {
+    not rules.is_workable(terms) and why.uses_up(terms.pre_money)
+  }
+
   claim if fails PriceTooLow(_) { rules.rounds_to_zero(terms, 1) }
   claim if fails TooFewPlaces(_) {
     rules.rounds_to_zero(terms, rules.price_step(terms)) and rules.fits(terms, fraction(1))

@@ -41,6 +41,12 @@ Unworkable is Shown {
   }
 }
 
+// Whether the figures do leave nothing of the valuation.
+pub spec fn Unworkable.uses_up(self, pre_money: Amount) -> Bool {
+  @pre_money == pre_money
+    and (@share_dollars.value() + @pool_dollars.value()) * 100 >= pre_money.units
+}
+
 // A positive price fits, but it rounds down to 0 with the decimal places that were asked for.
 pub data TooFewPlaces {}
 
@@ -67,6 +73,7 @@ pub fn Equation.highest_price(self, step: Step) -> Price {
   }
 
   claim (fails Unworkable) == not @admits_a_price()
+  claim if fails Unworkable(why) { why.uses_up(@pre_money) }
   claim (fails PriceTooLow) == (@admits_a_price() and not @fits(fraction(1)))
   claim (fails TooFewPlaces) == (@fits(fraction(1)) and not @fits(fraction(step)))
   claim if fails TooLarge { @fits(fraction(Int.max_value() / step * step)) }
