@@ -41,6 +41,7 @@ SPEC.md is a short brief, so these were decided here. Each one changes the figur
   one, so they needn't add up to 100.
 - Percentages, costs and the valuation after rounding are rounded to the nearest, with a tie going away
   from 0.
+- The two figures that explain unworkable terms are each rounded up to a cent.
 - When a round is priced again for a cost, an offer that buys no share at that price isn't refused.
   If no non-exempt offer buys one, nothing sets the other protections off, so it's priced without them too.
 - The founders' stake includes their preferred shares and what they buy in the round, so a cost can be

@@ -64,7 +64,8 @@ Whenever it returns an outcome:
   waived, or with every class waived if that round would sell no non-exempt share.
 
 Whenever it refuses:
-- Terms are called unworkable only if no positive price fits, however small.
+- Terms are called unworkable only if no positive price fits, however small. The figures that explain
+  why come to at least the valuation.
 - They're refused for a mistake, for a price that rounds down to 0 or for an offer that buys no share
   only if they have one.
 
@@ -82,9 +83,9 @@ assumptions that are checked at run time, each written as a `panic`.
 - That the formulas are the right ones. They're tested on cases worked by hand, and whole outcomes of
   generated rounds are compared with a separate model in exact fractions
   ([src/model.tests](src/model.tests)).
-- Which larger terms are refused as too large, against that model.
-- Which mistake a refusal names, which names look alike, and the dollar figures that explain unworkable
-  terms, by examples.
+- Which larger terms are refused as too large, and the exact figures that explain unworkable terms,
+  against that model.
+- Which mistake a refusal names and which names look alike, by examples.
 - The command: reading JSON, printing the tables and the JSON, and its exit codes, by examples.
 
 ## Speed

@@ -31,7 +31,14 @@ pub fn compare_sum(parts: [Ratio], limit: Integer) -> Int {
   total.over.compare(limit.mul(total.under))
 }
 
-pub fn sum_of_floors(parts: [Ratio]) -> Integer {
+pub fn sum_rounded_up(parts: [Ratio]) -> Integer {
+  claim sum(parts.map(each => each.value())).at_most(fraction(result.value()))
+
+  total = exact_sum(parts)
+  total.over.div_rounded(total.under, :ceiling) else panic("the denominator is positive")
+}
+
+fn sum_of_floors(parts: [Ratio]) -> Integer {
   spec values = parts.map(each => each.value())
 
   claim result.value() == values.sum(each => each.floor())

@@ -84,8 +84,8 @@ test "unworkable terms exit with 1, and say why" with scenarios {
     expect run_command("", input: json.encode(round)) == refusal(
       1,
       "unworkable: no positive share price works: however low it goes, the earlier shares and their "
-        + "protections take $2000000 and the pool takes $0, which leaves nothing of the pre-money "
-        + "valuation of $1500000.00",
+        + "protections take $2000000.00 and the pool takes $0.00, which leaves nothing of the "
+        + "pre-money valuation of $1500000.00",
     )
   })
 }

@@ -1,6 +1,7 @@
 // Works out a whole Outcome from the textbook formulas and NOTES.md. It counts in shares and
 // dollars, as a spreadsheet would, but in exact fractions, so `resolve` has to match it to the last
 // digit.
+import big { Integer }
 import ./amounts { Percent, Price, TooLarge, Usd }
 import ./cap_table { Owner }
 import ./closing { Purchase }
@@ -11,7 +12,7 @@ import ./rational { Rational, ratio, sum }
 import ./terms { Investment, Mistake, Name, PreferredClass, Protection, Terms }
 
 type Refusal =
-  | unworkable
+  | unworkable(Integer, Integer)  // The cents that the shares take, and that the pool does.
   | price_too_low
   | too_few_places
   | too_large
@@ -26,7 +27,7 @@ pub fn check_against_model(round: Terms) { expect library_answer(round) == model
 fn library_answer(round: Terms) -> Answer {
   outcome = resolve(round) catch e {
     return :refused(match e {
-      Unworkable(_) => :unworkable
+      Unworkable(why) => :unworkable(why.share_cents, why.pool_cents)
       PriceTooLow(_) => :price_too_low
       TooFewPlaces(_) => :too_few_places
       TooLarge(_) => :too_large
@@ -114,7 +115,7 @@ fn share_price(round: Terms) -> Price {
     // This is 10^-288 dollars, which stands for a price that's as low as it needs to be.
     var tiny = ratio(1, 10.pow(18))
     for _ in 0..4 { tiny = tiny.times(tiny) }
-    fail if fits(round, tiny) { Refusal.price_too_low } else { Refusal.unworkable }
+    fail if fits(round, tiny) { Refusal.price_too_low } else { why_unworkable(round) }
   }
 
   if not fits(round, step(round)) { fail Refusal.too_few_places }
@@ -128,6 +129,24 @@ fn share_price(round: Terms) -> Price {
   }
 
   to_price(ratio(steps).times(step(round)))
+}
+
+// As the price nears 0, a class keeps the part of its cost that the new money has in its average.
+fn why_unworkable(round: Terms) -> Refusal {
+  money = raised(round.investments.filter(each => not each.exempt))
+  kept = sum(round.preferred.map(class => {
+    if class.protection == :unprotected or not money.exceeds(ratio(0)) { return ratio(0) }
+    base = if class.protection == :full_ratchet { 0 } else { base_shares(round, class.protection) }
+    weight = money.divided_by(ratio(base).times(per_share(old_price(class))).plus(money))
+    honored = ratio(1).minus(portion(round.waivers.get(class.name) else 0))
+    count(class.holders.values()).times(per_share(class.issue_price)).times(weight).times(honored)
+  }))
+
+  pool = post_money(round).times(portion(round.pool.target_percent))
+  :unworkable(
+    kept.times(ratio(100)).to_integer(:ceiling),
+    pool.times(ratio(100)).to_integer(:ceiling),
+  )
 }
 
 // Whether the pre-money shares at `price` are worth no more than the valuation.

@@ -30,21 +30,26 @@ pub data Equation {
   pool_target: Portion,
 } where non_exempt_money >= 0
 
-// No positive price fits. This has what the valuation would have to cover even at a price of 0.
-pub data Unworkable { pre_money: Amount, share_dollars: Integer, pool_dollars: Integer }
+// No positive price fits. This has what the valuation would have to cover even at a price of 0,
+// rounded up to a cent, which may be more than a Usd can hold.
+pub data Unworkable { pre_money: Amount, share_cents: Integer, pool_cents: Integer }
 
 Unworkable is Shown {
   fn text(self) -> Text {
     "no positive share price works: however low it goes, the earlier shares and their protections "
-      + "take ${@share_dollars} and the pool takes ${@pool_dollars}, which leaves nothing of the "
-      + "pre-money valuation of ${@pre_money}"
+      + "take ${in_dollars(@share_cents)} and the pool takes ${in_dollars(@pool_cents)}, which "
+      + "leaves nothing of the pre-money valuation of ${@pre_money}"
   }
+}
+
+fn in_dollars(cents: Integer) -> Text {
+  parts = cents.div_rem_floor(exact(100)) else panic("the divisor is positive")
+  "{parts.quotient}.{parts.remainder.decimal().pad_start(2, '0')}"
 }
 
 // Whether the figures do leave nothing of the valuation.
 pub spec fn Unworkable.uses_up(self, pre_money: Amount) -> Bool {
-  @pre_money == pre_money
-    and (@share_dollars.value() + @pool_dollars.value()) * 100 >= pre_money.units
+  @pre_money == pre_money and @share_cents.value() + @pool_cents.value() >= pre_money.units
 }
 
 // A positive price fits, but it rounds down to 0 with the decimal places that were asked for.
@@ -80,11 +85,7 @@ pub fn Equation.highest_price(self, step: Step) -> Price {
 
   if not @is_affordable(1) {
     if @is_workable() { fail PriceTooLow {} }
-    fail Unworkable {
-      pre_money: @pre_money,
-      share_dollars: to_dollars(fractions.sum_of_floors(@series_worths(0))),
-      pool_dollars: to_dollars(@pool_worth(0)),
-    }
+    fail @why_unworkable()
   }
 
   if not @is_affordable(step) { fail TooFewPlaces {} }
@@ -118,6 +119,24 @@ fn Equation.is_workable(self) -> Bool {
   proof zero_decides(self)
   at_zero = @versus_valuation(0)
   at_zero < 0 or (at_zero == 0 and @is_flat_near_zero())
+}
+
+fn Equation.why_unworkable(self) -> Unworkable {
+  proved require not @admits_a_price()
+  claim result.uses_up(@pre_money)
+
+  proof zero_decides(self)
+  shares_worth = fractions.sum_rounded_up(@series_worths(0))
+  proof fractions.at_most_is_transitive(
+    @room(fraction(0)),
+    fractions.sum(@preferred_worths(fraction(0))),
+    fraction(shares_worth.value()),
+  )
+  Unworkable {
+    pre_money: @pre_money,
+    share_cents: to_cents(shares_worth),
+    pool_cents: to_cents(@pool_worth(0)),
+  }
 }
 
 // Every share is under a full ratchet or in a pool that's below its target.
@@ -191,8 +210,8 @@ fn larger(a: Integer, b: Integer) -> Integer {
   if a.compare(b) > 0 { a } else { b }
 }
 
-fn to_dollars(worth: Integer) -> Integer {
-  worth.div_rounded(exact(100 * cent * whole), :half_up) else panic("the divisor is positive")
+fn to_cents(worth: Integer) -> Integer {
+  worth.div_rounded(exact(cent * whole), :ceiling) else panic("the divisor is positive")
 }
 
 // Whether each of the equation's figures is the one that the terms give.

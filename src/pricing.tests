@@ -47,8 +47,8 @@ test "the pool takes its target, or what it already has if that's more" {
 
 test "a ratchet that takes the whole valuation is unworkable, and a cent more isn't" {
   expect Equation { ..equation(0), pre_money: 2_000_000 }.highest_price(1) fails Unworkable {
-    share_dollars: exact(2_000_000),
-    pool_dollars: exact(0),
+    share_cents: exact(200_000_000),
+    pool_cents: exact(0),
     ..,
   }
 
@@ -76,7 +76,7 @@ test "a ratchet may take all that the pool leaves, if nobody else has a share" {
 
 test "a pool can be unworkable by itself" {
   expect Equation { ..equation(0, honored: 0), pool_target: 90 }.highest_price(1) fails Unworkable {
-    pool_dollars: exact(5_400_000),
+    pool_cents: exact(540_000_000),
     ..,
   }
 }

@@ -41,10 +41,12 @@ pub fn Rational.at_least(self, other: Rational) -> Rational {
   if @exceeds(other) { self } else { other }
 }
 
-// Returns none if the rounded number doesn't fit.
-pub fn Rational.to_int(self, rounding: Round) -> Int? {
-  (try @over.div_rounded(@under, rounding)).to_int()
+pub fn Rational.to_integer(self, rounding: Round) -> Integer {
+  @over.div_rounded(@under, rounding) else panic("the denominator is positive")
 }
+
+// Returns none if the rounded number doesn't fit.
+pub fn Rational.to_int(self, rounding: Round) -> Int? { @to_integer(rounding).to_int() }
 
 expect ratio(1, 3).plus(ratio(1, 6)).to_int(:half_up) == 1
 expect ratio(1, 3).plus(ratio(1, 6)).to_int(:half_down) == 0
