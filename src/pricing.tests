@@ -86,6 +86,14 @@ test "a price that can't be written is refused" {
   expect one_share.highest_price(1) fails TooLarge {}
 }
 
+test "the highest price that can be written isn't refused" {
+  one_share = Equation { ..equation(0), pre_money: 92_233_720_368, plain_shares: 1, series: [] }
+  expect one_share.highest_price(price_step(0)) == 92_233_720_368
+  expect Equation { ..one_share, pre_money: 92_233_720_369 }.highest_price(
+    price_step(0)
+  ) fails TooLarge {}
+}
+
 test "a price doesn't fit if it overshoots the valuation by any amount" {
   // At $0.99999999, the class is worth $0.9999999800000001, and the last digit is too much.
   var over = Equation { ..equation(0, honored: 0), pre_money: 999_998.99, plain_shares: 999_998 }
