@@ -81,7 +81,7 @@ pub fn Equation.highest_price(self, step: Step) -> Price {
   claim if fails Unworkable(why) { why.uses_up(@pre_money) }
   claim (fails PriceTooLow) == (@admits_a_price() and not @fits(fraction(1)))
   claim (fails TooFewPlaces) == (@fits(fraction(1)) and not @fits(fraction(step)))
-  claim if fails TooLarge { @fits(fraction(Int.max_value() / step * step)) }
+  claim if fails TooLarge(_) { @fits(fraction((Int.max_value() + 1).ceil_div(step) * step)) }
 
   if not @is_affordable(1) {
     if @is_workable() { fail PriceTooLow {} }
