@@ -61,9 +61,9 @@ pub fn close(terms: Terms) -> Closing {
   prove step == rules.price_step(terms) by { cases terms.price_places }
   equation = equation_for(terms)
   proof pricing.follows_the_rules(equation, terms)
-  proof rules.shares_before_fit(terms, Int.max_value() / step * step)
+  proof rules.shares_before_fit(terms, Int.max_value())
   prove if rules.is_of_ordinary_size(terms) and rules.shares_before(terms) > 0 {
-    not equation.fits(fraction(Int.max_value() / step * step))
+    not equation.fits(fraction(Int.max_value()))
   }
 
   price = equation.highest_price(step)

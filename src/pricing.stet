@@ -83,29 +83,31 @@ pub fn Equation.highest_price(self, step: Step) -> Price {
   claim (fails TooFewPlaces) == (@fits(fraction(1)) and not @fits(fraction(step)))
   claim if fails TooLarge(_) { @fits(fraction((Int.max_value() + 1).ceil_div(step) * step)) }
 
-  if not @is_affordable(1) {
+  if not @is_affordable(exact(1)) {
     if @is_workable() { fail PriceTooLow {} }
     fail @why_unworkable()
   }
 
-  if not @is_affordable(step) { fail TooFewPlaces {} }
+  if not @is_affordable(exact(step)) { fail TooFewPlaces {} }
   var low = 1, high = Int.max_value() / step
-  if @is_affordable(high * step) { fail TooLarge {} }
-  while high - low > 1 {
-    invariant 1 <= low < high <= Int.max_value() / step
+  too_large = exact(high * step).add_int(step)
+  prove too_large.value() == (Int.max_value() + 1).ceil_div(step) * step
+  if @is_affordable(too_large) { fail TooLarge {} }
+  while low < high {
+    invariant 1 <= low <= high <= Int.max_value() / step
 
     // The answer stays between the two ends.
-    invariant @fits(fraction(low * step)) and not @fits(fraction(high * step))
+    invariant @fits(fraction(low * step)) and not @fits(fraction(high * step + step))
 
-    middle = low + (high - low) / 2
-    if @is_affordable(middle * step) { low = middle } else { high = middle }
+    middle = high - (high - low) / 2
+    if @is_affordable(exact(middle * step)) { low = middle } else { high = middle - 1 }
   }
 
   // The next step doesn't fit, so nothing above it does.
   prove every price: Fraction {
-    if fraction(high * step).at_most(price) { not @fits(price) }
+    if fraction(high * step + step).at_most(price) { not @fits(price) }
   } by {
-    lower_prices_fit(self, fraction(high * step), price)
+    lower_prices_fit(self, fraction(high * step + step), price)
   }
 
   Price.units(low * step)
@@ -117,7 +119,7 @@ fn Equation.is_workable(self) -> Bool {
   claim result == @admits_a_price()
 
   proof zero_decides(self)
-  at_zero = @versus_valuation(0)
+  at_zero = @versus_valuation(exact(0))
   at_zero < 0 or (at_zero == 0 and @is_flat_near_zero())
 }
 
@@ -126,7 +128,7 @@ fn Equation.why_unworkable(self) -> Unworkable {
   claim result.uses_up(@pre_money)
 
   proof zero_decides(self)
-  shares_worth = fractions.sum_rounded_up(@series_worths(0))
+  shares_worth = fractions.sum_rounded_up(@series_worths(exact(0)))
   proof fractions.at_most_is_transitive(
     @room(fraction(0)),
     fractions.sum(@preferred_worths(fraction(0))),
@@ -135,7 +137,7 @@ fn Equation.why_unworkable(self) -> Unworkable {
   Unworkable {
     pre_money: @pre_money,
     share_cents: to_cents(shares_worth),
-    pool_cents: to_cents(@pool_worth(0)),
+    pool_cents: to_cents(@pool_worth(exact(0))),
   }
 }
 
@@ -151,55 +153,56 @@ fn Series.keeps_its_worth(self, is_triggered: Bool) -> Bool {
 }
 
 // Here and below, a price is in a Price's units.
-fn Equation.is_affordable(self, price: Int) -> Bool {
-  proved require price > 0
-  claim result == @fits(fraction(price))
+fn Equation.is_affordable(self, price: Integer) -> Bool {
+  proved require price.value() > 0
+  claim result == @fits(fraction(price.value()))
 
   @versus_valuation(price) <= 0
 }
 
 // Compares the pre-money shares' worth with the valuation, as `compare` does.
-fn Equation.versus_valuation(self, price: Int) -> Int {
-  proved require price >= 0
+fn Equation.versus_valuation(self, price: Integer) -> Int {
+  proved require price.value() >= 0
 
-  spec preferred = fractions.sum(@preferred_worths(fraction(price)))
+  spec preferred = fractions.sum(@preferred_worths(fraction(price.value())))
 
-  claim (result <= 0) == preferred.at_most(@room(fraction(price)))
-  claim (result >= 0) == @room(fraction(price)).at_most(preferred)
+  claim (result <= 0) == preferred.at_most(@room(fraction(price.value())))
+  claim (result >= 0) == @room(fraction(price.value())).at_most(preferred)
 
   budget = exact(@pre_money.units).mul_int(cent * whole)
   room = budget.sub(@plain_worth(price)).sub(@pool_worth(price))
-  prove fraction(room.value()) == @room(fraction(price))
+  prove fraction(room.value()) == @room(fraction(price.value()))
   fractions.compare_sum(@series_worths(price), room)
 }
 
-fn Equation.plain_worth(self, price: Int) -> Integer {
-  exact(@plain_shares).mul_int(price).mul_int(whole)
+fn Equation.plain_worth(self, price: Integer) -> Integer {
+  exact(@plain_shares).mul(price).mul_int(whole)
 }
 
 // A pool that's already above its target isn't cut back.
-fn Equation.pool_worth(self, price: Int) -> Integer {
-  as_it_is = exact(@pool_available).mul_int(price).mul_int(whole)
+fn Equation.pool_worth(self, price: Integer) -> Integer {
+  as_it_is = exact(@pool_available).mul(price).mul_int(whole)
   at_target = exact(@post_money.units).mul_int(cent).mul_int(@pool_target.units)
   larger(as_it_is, at_target)
 }
 
-fn Equation.series_worths(self, price: Int) -> List<Ratio> {
-  proved require price >= 0
-  claim result.map(each => each.value()) == @preferred_worths(fraction(price))
+fn Equation.series_worths(self, price: Integer) -> List<Ratio> {
+  proved require price.value() >= 0
+  claim result.map(each => each.value()) == @preferred_worths(fraction(price.value()))
 
   money = exact(@non_exempt_money.units).mul_int(cent)
   @series.map(series => series.worth(money, price))
 }
 
-fn Series.worth(self, non_exempt_money: Integer, price: Int) -> Ratio {
-  proved require price >= 0
-  claim result.value() == series_worth(self, non_exempt_money.value(), fraction(price))
+fn Series.worth(self, non_exempt_money: Integer, price: Integer) -> Ratio {
+  proved require price.value() >= 0
+  claim result.value() == series_worth(self, non_exempt_money.value(), fraction(price.value()))
 
   old_price = @clause.conversion_price.units
   paid = larger(exact(@clause.base_shares).mul_int(old_price).add(non_exempt_money), exact(1))
-  made_good = non_exempt_money.mul_int(@clause.honored).mul_int(max(old_price - price, 0))
-  per_share = paid.mul_int(whole).mul_int(price).add(made_good)
+  drop = larger(exact(old_price).sub(price), exact(0))
+  made_good = non_exempt_money.mul_int(@clause.honored).mul(drop)
+  per_share = paid.mul_int(whole).mul(price).add(made_good)
   invested = exact(@shares).mul_int(@issue_price.units)
   Ratio(invested.mul(per_share), paid.mul_int(old_price))
 }
