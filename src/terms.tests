@@ -43,6 +43,13 @@ test "an accent is the same however it was typed, but not the same as none" {
   expect round.check() fails :similar_names("Ren\u{e9}", "Rene\u{301}")
 }
 
+test "a no-break space doesn't make a founder into two holders" {
+  var round = Terms { ..simple_round(:broad_based), founders: ["Ann Lee"] }
+  round.common["Ann Lee"] = 1
+  round.preferred[0].holders["Ann\u{a0}Lee"] = 1
+  expect round.check() fails :similar_names("Ann Lee", "Ann\u{a0}Lee")
+}
+
 const as_json = """
   \{"founders": ["Ann", "Bob"], "common": \{"Ann": 5000000, "Bob": 3000000},
    "preferred": [\{"name": "Series A", "issue_price": 1.00, "protection": "full_ratchet",
