@@ -50,6 +50,45 @@ test "a no-break space doesn't make a founder into two holders" {
   expect round.check() fails :similar_names("Ann Lee", "Ann\u{a0}Lee")
 }
 
+// What a spreadsheet, a PDF or a slip of the hand can leave in a name.
+table Gap  | text: Str {
+  plain    | " "
+  double   | "  "
+  tab      | "\t"
+  no_break | "\u{a0}"
+  thin     | "\u{2009}"
+}
+
+table Unseen         | text: Str {
+  soft_hyphen        | "\u{ad}"
+  zero_width_space   | "\u{200b}"
+  direction_mark     | "\u{200e}"
+  word_joiner        | "\u{2060}"
+  variation_selector | "\u{fe0f}"
+  byte_order_mark    | "\u{feff}"
+}
+
+test "no holder gets two lines by spacing or unseen characters" (
+  gap: Gap,
+  unseen: List<(u8, Unseen)>,
+) {
+  var pieces: List<Text> = ["Z", "o", "e", "\u{308}", gap.text, "L", "i"]
+  for (at, mark) in unseen { pieces.insert(Int(at) % (pieces.size + 1), mark.text) }
+  pasted = pieces.join("")
+
+  var round = simple_round(:broad_based)
+  round.common["Zo\u{eb} Li"] = 1
+  round.common["Zo\u{eb}Li"] = 1  // This one looks different.
+  round.check()
+  match each(0..3) {
+    0 => round.common[pasted] = 1
+    1 => round.preferred[0].holders[pasted] = 1
+    else => round.investments[0].investor = pasted
+  }
+
+  expect round.check() fails :similar_names("Zo\u{eb} Li", _)
+}
+
 const as_json = """
   \{"founders": ["Ann", "Bob"], "common": \{"Ann": 5000000, "Bob": 3000000},
    "preferred": [\{"name": "Series A", "issue_price": 1.00, "protection": "full_ratchet",
