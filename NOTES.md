@@ -47,7 +47,8 @@ SPEC.md is a short brief, so these were decided here. Each one changes the figur
 - The founders' stake includes their preferred shares and what they buy in the round, so a cost can be
   negative. A cost in dollars is the lost part of the pre-money valuation plus the money offered.
 - A holder has one line, whatever classes they hold. Holders' names that differ only in case, in
-  spaces at either end or in how an accent was typed are refused, as is an unknown field in the JSON.
+  the number or kind of spaces, in invisible characters or in how an accent was typed are refused, as is
+  an unknown field in the JSON. Classes' names are compared exactly.
 - These are refused, but not called unworkable: a positive price that rounds down to 0, even at eight
   places, an investment that buys no whole share, and a share count, price or sum that doesn't fit in
   64 bits. A mistake in the terms, or a total of their own that's too large, is reported first, even if

@@ -85,7 +85,7 @@ assumptions that are checked at run time, each written as a `panic`.
   ([src/model.tests](src/model.tests)).
 - Which larger terms are refused as too large, and the exact figures that explain unworkable terms,
   against that model.
-- Which mistake a refusal names and which names look alike, by examples.
+- Which names look alike, on generated spellings, and which mistake a refusal names, by examples.
 - The command: reading JSON, printing the tables and the JSON, and its exit codes, by examples.
 
 ## Speed

@@ -1,11 +1,10 @@
 // The rules of NOTES.md, in the words that the claims on `resolve` use. They're written from the
-// Terms and the textbook formulas, and call none of the code that they judge.
+// Terms and the textbook formulas, and call none of the code that they judge but `spelling_key`.
 //
 // Prices and money are in a Price's units, and percentages are in millionths.
-import unicode
 import ./amounts { Price, Shares, cent, whole }
 import ./fractions { Fraction, fraction }
-import ./terms { Name, PreferredClass, Protection, Terms }
+import ./terms { Name, PreferredClass, Protection, Terms, spelling_key }
 
 part proofs/share_price, proofs/sizes, proofs/waivers
 
@@ -274,7 +273,7 @@ pub spec fn holders_names(terms: Terms) -> [Name] {
 }
 
 pub spec fn are_spelled_alike(names: [Name]) -> Bool {
-  every a in names, b in names { a == b or unicode.name_key(a) != unicode.name_key(b) }
+  every a in names, b in names { a == b or spelling_key(a) != spelling_key(b) }
 }
 
 // Every share but the pool's available options and those that the round sells.

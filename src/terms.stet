@@ -120,10 +120,21 @@ fn Terms.check_spellings(self) fails Mistake {
     + @investments.map(investment => investment.investor)
   var spellings = Map<Text, Name>()
   for at, name in names {
-    invariant every done in names[..at] { spellings.get(unicode.name_key(done)) == done }
-    invariant every key, done in spellings { names.has(done) and unicode.name_key(done) == key }
+    invariant every done in names[..at] { spellings.get(spelling_key(done)) == done }
+    invariant every key, done in spellings { names.has(done) and spelling_key(done) == key }
 
-    first = spellings.get_or_insert(unicode.name_key(name), name)
+    first = spellings.get_or_insert(spelling_key(name), name)
     if first != name { fail :similar_names(first, name) }
   }
+}
+
+// Two names have the same key if they differ only in case, in spacing, in characters that can't be
+// seen or in how an accent was typed.
+pub fn spelling_key(name: Str) -> Text {
+  var visible = ""
+  for c in name.chars {
+    if not unicode.is_default_ignorable(c) { visible.push_char(c) }
+  }
+
+  unicode.name_key(unicode.words(visible).join(" "))
 }
