@@ -67,7 +67,7 @@ Whenever it refuses:
 - Terms are called unworkable only if no positive price fits, however small. The figures that explain
   why come to at least the valuation.
 - They're refused for a mistake, for a price that rounds down to 0 or for an offer that buys no share
-  only if they have one.
+  only if they have one. The mistake that's named is one that they have.
 
 Terms of an ordinary size are never refused as too large. That means that the valuation, the investments
 and what the preferred shares cost come to at most $10 billion, that there are at most 10^18 common
@@ -85,7 +85,7 @@ assumptions that are checked at run time, each written as a `panic`.
   ([src/model.tests](src/model.tests)).
 - Which larger terms are refused as too large, and the exact figures that explain unworkable terms,
   against that model.
-- Which names look alike, on generated spellings, and which mistake a refusal names, by examples.
+- Which names look alike, on generated spellings.
 - The command: reading JSON, printing the tables and the JSON, and its exit codes, by examples.
 
 ## Speed

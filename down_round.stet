@@ -88,7 +88,10 @@ pub fn resolve(terms: Terms) -> Outcome
   }
 
   // The reason for a refusal is true.
-  claim if fails Mistake(_) { not rules.is_sound(terms) }
+  claim if fails Mistake(found) {
+    not rules.is_sound(terms) and rules.has_mistake(terms, found)
+  }
+
   claim if fails BuysNoShare(why) {
     rules.is_share_price(terms, why.price.units)
       and terms.investments.any(

@@ -4,7 +4,7 @@
 // Prices and money are in a Price's units, and percentages are in millionths.
 import ./amounts { Price, Shares, cent, whole }
 import ./fractions { Fraction, fraction }
-import ./terms { Name, PreferredClass, Protection, Terms, spelling_key }
+import ./terms { Mistake, Name, PreferredClass, Protection, Terms, spelling_key }
 
 part proofs/share_price, proofs/sizes, proofs/waivers
 
@@ -260,6 +260,23 @@ pub spec fn has_sound_names(terms: Terms) -> Bool {
     and (every name, _ in terms.waivers { terms.preferred.any(class => class.name == name) })
     and (every name in terms.founders { holds_a_share(terms, name) })
     and are_spelled_alike(holders_names(terms))
+}
+
+pub spec fn has_mistake(terms: Terms, mistake: Mistake) -> Bool {
+  opaque
+  match mistake {
+    :no_founders => terms.founders.is_empty()
+    :no_investments => terms.investments.is_empty()
+    :no_whole_shares => shares_before(terms) == 0
+    :repeated_class(name) => terms.preferred.count(class => class.name == name) > 1
+    :unknown_founder(name) => terms.founders.has(name) and not holds_a_share(terms, name)
+    :unknown_waiver(name) =>
+      terms.waivers.has(name) and terms.preferred.all(class => class.name != name)
+    :similar_names(a, b) => holders_names(terms).has(a)
+      and holders_names(terms).has(b)
+      and a != b
+      and spelling_key(a) == spelling_key(b)
+  }
 }
 
 pub spec fn holds_a_share(terms: Terms, name: Name) -> Bool {

@@ -79,6 +79,7 @@ pub fn Terms.is_protected(self, class: PreferredClass) -> Bool {
 // Fails with the first mistake that would make the answer meaningless or silently wrong.
 pub fn Terms.check(self) fails Mistake {
   claim succeeds == rules.has_sound_names(self)
+  claim if fails Mistake(found) { rules.has_mistake(self, found) }
 
   if @founders.is_empty() { fail :no_founders }
   if @investments.is_empty() { fail :no_investments }
@@ -114,6 +115,7 @@ fn is_holder(holders: Map<Name, Shares>, name: Name) -> Bool {
 // A founder who's "Ann" in one class and "ann" in another would have part of their stake missed.
 fn Terms.check_spellings(self) fails Mistake {
   claim succeeds == rules.are_spelled_alike(rules.holders_names(self))
+  claim if fails Mistake(found) { rules.has_mistake(self, found) }
 
   names = @common.keys()
     + @preferred.flat_map(class => class.holders.keys())
