@@ -117,11 +117,12 @@ test "every pair of protections, from an up round to an unworkable one" {
 // units, a sum of money is up to `lots` times `lot` cents, and a percentage is a multiple of
 // `notch` millionths. A tiny company's figures divide evenly so often that it meets every kind of
 // tie.
-table Scale        | shares: Int | tick: Int  | ticks: Int  | lot: Int | lots: Int     | notch: Int {
-  tiny             | 8           | 25_000_000 | 12          | 25       | 200           | 125_000
-  four_places      | 3_000_000   | 10_000     | 50_000      | 100_000  | 20_000        | 100
-  eight_places     | 3_000_000   | 1          | 500_000_000 | 1        | 2_000_000_000 | 1
-  nearly_worthless | 3_000_000   | 1          | 50          | 1        | 100           | 1
+table Scale        | shares: Int   | tick: Int  | ticks: Int  | lot: Int      | lots: Int     | notch: Int {
+  tiny             | 8             | 25_000_000 | 12          | 25            | 200           | 125_000
+  four_places      | 3_000_000     | 10_000     | 50_000      | 100_000       | 20_000        | 100
+  eight_places     | 3_000_000     | 1          | 500_000_000 | 1             | 2_000_000_000 | 1
+  billions         | 3_000_000_000 | 10_000     | 500_000     | 1_000_000_000 | 20_000        | 100
+  nearly_worthless | 3_000_000     | 1          | 50          | 1             | 100           | 1
 }
 
 // Any of these may be a founder, hold any class and invest, all at once.
@@ -190,6 +191,15 @@ test "rounds with several founders and odd figures agree with the model" (seed: 
   for scale in Scale.all {
     dealer.scale = scale
     check_against_model(dealer.round())
+  }
+}
+
+test "a pool of over 80% agrees with the model" {
+  var dealer = Dealer { rng: random.new(3), scale: each(Scale.all) }
+  for _ in 0..100 {
+    var round = dealer.round()
+    round.pool.target_percent = 100 - dealer.percent(20)
+    check_against_model(round)
   }
 }
 
