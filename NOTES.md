@@ -15,6 +15,19 @@ SPEC.md is a short brief, so these were decided here. Each one changes the figur
    needn't add up to the cost of them all, which is reported too.
 5. **What do "broad" and "narrow" count?** Charters differ. Broad counts common shares, granted
    options and converted preferred shares. Narrow counts the converted preferred shares of every class.
+6. **May rounding the share price set off a protection?** It does. Take 8,000,000 common shares, and
+   2,000,000 preferred that cost $1 and convert at $0.30 under a full ratchet. A valuation of
+   $4,399,999.80 is exactly $0.30 for each whole share. But the price counts the class's dropped
+   fraction too, and is rounded down, so this flat round sells at $0.2999 to four places, and gives
+   2,223 extra shares. To two places, it gives 229,885. An up round can do the same, if an old
+   conversion price has more places than `price_places`. The alternative is to round the price up where
+   that avoids a trigger, which would overshoot the valuation.
+7. **May rounding a conversion price give more shares than the valuation pays for?** It does, since
+   it's rounded to the nearest step. Give the same shares a cost of $0.0149, a broad-based protection
+   that's 99% waived, and a round of $10,000 at $101,000. To eight places, they get 597 extra shares. To
+   two, the conversion price becomes $0.01, they get 980,000, and the valuation after rounding is
+   $109,800. The alternatives are to round conversion prices up, or to refuse a `price_places` that's
+   too coarse for the old ones.
 
 ## Rules that must always hold
 1. A conversion price never rises.
@@ -23,13 +36,13 @@ SPEC.md is a short brief, so these were decided here. Each one changes the figur
 3. No protection takes a conversion price below what the new investors pay.
 4. Holders' whole shares add up exactly to the reported total.
 5. The share price is the highest at which the earlier shares, the extra shares that this same price
-   triggers and the pool fit in the pre-money valuation.
+   triggers and the pool fit in the pre-money valuation, before shares and conversion prices are rounded.
 6. Terms that admit no positive share price are reported as unworkable, and no others are.
 7. No investor pays more than they offered, and the pool reaches its target.
 
 ## Other rules
 - The share price is rounded down to `price_places`. It's found with fractional shares, so the whole
-  shares' valuation differs a little from the agreed one, and is reported too.
+  shares' valuation can be above or below the agreed one, and is reported too.
 - A conversion price is worked out from the rounded price and the whole shares sold. It's rounded to
   the nearest step, with a tie going up, unless that would raise it.
 - A weighted average's base is counted in whole shares, as they stood before the round.
@@ -43,9 +56,11 @@ SPEC.md is a short brief, so these were decided here. Each one changes the figur
   from 0.
 - The two figures that explain unworkable terms are each rounded up to a cent.
 - When a round is priced again for a cost, an offer that buys no share at that price isn't refused.
-  If no non-exempt offer buys one, nothing sets the other protections off, so it's priced without them too.
+  If no non-exempt offer buys one, nothing sets the other protections off, so it's priced
+  without them too.
 - The founders' stake includes their preferred shares and what they buy in the round, so a cost can be
   negative. A cost in dollars is the lost part of the pre-money valuation plus the money offered.
+- A founder has to hold a share before the round.
 - A holder has one line, whatever classes they hold. Holders' names that differ only in case, in
   the number or kind of spaces, in invisible characters or in how an accent was typed are refused, as is
   an unknown field in the JSON. Classes' names are compared exactly.

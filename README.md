@@ -42,8 +42,8 @@ program that compares several waivers:
 
 ## What's proved
 
-These are claims on `resolve` itself. [src/rules.stet](src/rules.stet) states their formulas, from the
-terms and apart from the code that works them out.
+These are claims on `resolve` itself. Their formulas are stated from the terms, mostly in
+[src/rules.stet](src/rules.stet), and apart from the code that works them out.
 
 Whenever it returns an outcome:
 - The share price is the highest, to `price_places`, at which the valuation pays for the earlier
@@ -92,4 +92,4 @@ assumptions that are checked at run time, each written as a `panic`.
 
 A company with 100 protected classes and 20,000 holders takes under a second. The round is priced
 again for each protection's cost, so the time grows with the square of the number of classes, to
-10 or 20 seconds for 1,000.
+about 20 seconds for 1,000.
