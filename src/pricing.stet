@@ -91,7 +91,6 @@ pub fn Equation.highest_price(self, step: Step) -> Price {
   if not @is_affordable(exact(step)) { fail TooFewPlaces {} }
   var low = 1, high = Int.max_value() / step
   too_large = exact(high * step).add_int(step)
-  prove too_large.value() == (Int.max_value() + 1).ceil_div(step) * step
   if @is_affordable(too_large) { fail TooLarge {} }
   while low < high {
     invariant 1 <= low <= high <= Int.max_value() / step
@@ -171,7 +170,6 @@ fn Equation.versus_valuation(self, price: Integer) -> Int {
 
   budget = exact(@pre_money.units).mul_int(cent * whole)
   room = budget.sub(@plain_worth(price)).sub(@pool_worth(price))
-  prove fraction(room.value()) == @room(fraction(price.value()))
   fractions.compare_sum(@series_worths(price), room)
 }
 

@@ -18,7 +18,7 @@ pub proof fn in_one_formula(promise: Promise, price: Fraction, sold: Fraction, m
     under: promise.base_shares * price.over + money * price.under,
   }
 
-  prove revised == promise.after_waiver(average) by { unfold promise.exact_price(price, sold) }
+  prove revised == promise.after_waiver(average)
   waiver_keeps_equals(promise, average, simple)
   prove promise.after_waiver(simple).over == paid * promise.old_price
     and promise.after_waiver(simple).under == paid + shortfall

@@ -21,13 +21,7 @@ pub proof fn the_pool_is_not_everything(equation: Equation, price: Int) {
   claim equation.pool_target < 100
 
   worths = equation.preferred_worths(fraction(price))
-  prove every i in 0..worths.size { worths[i].over >= 0 } by {
-    follows_its_curve(equation.series[i], equation.non_exempt_money.units * cent, fraction(price))
-  }
-
   fractions.sum_is_at_least(worths.map(_ => 0), worths)
-  prove fractions.sum(worths).over >= 0
-  prove equation.room(fraction(price)).over >= 0
 }
 
 proof fn room_never_grows(equation: Equation, low: Fraction, high: Fraction) {

@@ -78,9 +78,10 @@ proof fn the_formula_never_raises_a_price(promised: Promise, price: Fraction, so
   claim promised.exact_price(price, sold).at_most(before)
   claim if promised.waived == whole { promised.exact_price(price, sold).equals(before) }
 
-  unfold promised.exact_price(price, sold)
   if sold.over > 0 and not before.at_most(price) {
     average = promised.weighted_average(price, sold)
+
+    // A cheaper sale can only pull the average down.
     prove average.at_most(before) by {
       mul_monotonic(price.over, promised.old_price * price.under, sold.over * sold.under)
     }

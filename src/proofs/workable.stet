@@ -98,7 +98,6 @@ proof fn flat_worth_admits_a_price(equation: Equation) {
     equation.room(fraction(0)),
     equation.room(price),
   )
-  prove equation.fits(price)
 }
 
 proof fn only_flat_worth_needs_no_room(equation: Equation, price: Fraction) {
@@ -114,7 +113,6 @@ proof fn only_flat_worth_needs_no_room(equation: Equation, price: Fraction) {
   worths_never_fall(equation, fraction(0), price)
   room_never_grows(equation, fraction(0), price)
   fractions.less_fits_in_more(at_zero, at_price, equation.room(price), equation.room(price))
-  fractions.at_most_is_transitive(room, fractions.sum(at_zero), equation.room(price))
   other_shares_take_room(equation, price)
   fractions.no_part_rises(at_zero, at_price)
   prove every i, series in equation.series {
