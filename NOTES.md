@@ -1,20 +1,6 @@
 # Notes
 
 ## Open questions
-SPEC.md is a short brief, so these were decided here. Each one changes the figures.
-
-1. **What does the valuation include?** The pre-money valuation covers every share but the new
-   investors': the protections' extra shares and the pool's top-up too. That's what makes the price
-   circular, and it means that the new investors aren't diluted by either.
-2. **Which shares are exempt?** The pool's top-up, the protections' own extra shares, and any
-   investment that's marked exempt. An exempt investment pays the round's price.
-3. **Who waives, and what?** A class waives as a whole, since it has one conversion price. It gives
-   up a percentage of its extra shares. To let one holder waive, list them as a class of their own.
-4. **What does a protection cost?** The ownership that the founders would gain if that class alone
-   waived all of it, and the round were priced again. Protections feed each other, so these costs
-   needn't add up to the cost of them all, which is reported too.
-5. **What do "broad" and "narrow" count?** Charters differ. Broad counts common shares, granted
-   options and converted preferred shares. Narrow counts the converted preferred shares of every class.
 6. **May rounding the share price set off a protection?** It does. Take 8,000,000 common shares, and
    2,000,000 preferred that cost $1 and convert at $0.30 under a full ratchet. A valuation of
    $4,399,999.80 is exactly $0.30 for each whole share. But the price counts the class's dropped
@@ -41,6 +27,18 @@ SPEC.md is a short brief, so these were decided here. Each one changes the figur
 7. No investor pays more than they offered, and the pool reaches its target.
 
 ## Other rules
+- The pre-money valuation covers every share but the new investors': the protections' extra shares and
+  the pool's top-up too. That's what makes the price circular, and it means that the new investors
+  aren't diluted by either.
+- The pool's top-up, the protections' own extra shares and any investment that's marked exempt set off
+  no protection. An exempt investment pays the round's price.
+- A class waives as a whole, since it has one conversion price. It gives up a percentage of its extra
+  shares. To let one holder waive, list them as a class of their own.
+- A protection's cost is the ownership that the founders would gain if that class alone waived all of
+  it, and the round were priced again. Protections feed each other, so these costs needn't add up to
+  the cost of them all, which is reported too.
+- A broad base counts common shares, granted options and converted preferred shares. A narrow one counts
+  the converted preferred shares of every class.
 - The share price is rounded down to `price_places`. It's found with fractional shares, so the whole
   shares' valuation can be above or below the agreed one, and is reported too.
 - A conversion price is worked out from the rounded price and the whole shares sold. It's rounded to
