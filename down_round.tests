@@ -1,4 +1,4 @@
-import ./src/samples { simple_round }
+import ./src/samples { penny_round, simple_round }
 import ./src/terms { Investment }
 
 test "a full ratchet takes the founders from 80% to 50%" {
@@ -81,4 +81,23 @@ test "the largest ordinary terms get an answer at the lowest price" {
   })
 
   expect (outcome.price, outcome.after.total) == (0.00000001, 1_000_000_000_000_000_000)
+}
+
+test "two places are too few for a protected price of $0.0149" {
+  expect resolve(penny_round(2)) fails Mistake
+}
+
+test "four places leave a price of $0.0149 that's barely diluted as it was" {
+  outcome = resolve(penny_round(4))
+  expect (outcome.price, outcome.conversions[0].new_price, outcome.after.total)
+    == (0.01, 0.0149, 11_000_000)
+}
+
+test "a class that has waived all of its protection needs no places" {
+  var round = penny_round(2)
+  round.waivers["A"] = 100
+  outcome = resolve(round)
+  expect (outcome.price, outcome.conversions[0].new_price, outcome.after.total)
+    == (0.01, 0.0149, 11_000_000)
+  expect outcome.costs.is_empty()
 }

@@ -1,4 +1,5 @@
 // Terms that several modules' tests start from.
+import ./amounts { Places }
 import ./terms { Investment, PreferredClass, Protection, Terms }
 
 // Two founders hold 8,000,000 shares, and a fund paid $1 each for 2,000,000. The company now raises
@@ -17,5 +18,26 @@ pub fn simple_round(protection: Protection) -> Terms {
     ],
     pre_money: 5_000_000,
     investments: [Investment { investor: "Newco", amount: 1_000_000 }],
+  }
+}
+
+// Ann holds 8,000,000 shares, and a fund paid $0.0149 each for 2,000,000. It has waived 99% of a
+// broad-based protection. The company now raises $10,000 at about a cent a share.
+pub fn penny_round(price_places: Places) -> Terms {
+  Terms {
+    founders: ["Ann"],
+    common: Map.of_pairs([("Ann", 8_000_000)]),
+    preferred: [
+      PreferredClass {
+        name: "A",
+        issue_price: 0.0149,
+        protection: :broad_based,
+        holders: Map.of_pairs([("Fund", 2_000_000)]),
+      },
+    ],
+    waivers: Map.of_pairs([("A", 99)]),
+    pre_money: 101_000,
+    investments: [Investment { investor: "New", amount: 10_000 }],
+    price_places,
   }
 }
