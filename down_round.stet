@@ -135,6 +135,17 @@ pub fn resolve(terms: Terms) -> Outcome
     result.conversions.all(each => each.new_price <= each.old_price)
   }
 
+  // Rounding never more than doubles the fall in a conversion price.
+  claim if succeeds {
+    every i, class in terms.preferred {
+      rules.promise(terms, class).is_within_twice_the_fall(
+        result.price.units,
+        closing.shares_sold(result.purchases),
+        result.conversions[i].new_price.units,
+      )
+    }
+  }
+
   // A full ratchet that isn't waived goes all the way down, unless every investment is exempt.
   claim if succeeds and terms.investments.any(offer => not offer.exempt) {
     every i, class in terms.preferred {

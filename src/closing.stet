@@ -256,7 +256,7 @@ pub spec fn promised_price(
     .rounded_price(price.units, shares_sold(purchases), rules.price_step(terms))
 }
 
-spec fn shares_sold(purchases: [Purchase]) -> Int {
+pub spec fn shares_sold(purchases: [Purchase]) -> Int {
   purchases.sum(bought => if bought.exempt { 0 } else { bought.shares })
 }
 

@@ -110,6 +110,16 @@ pub spec fn Promise.rounded_price(self, price: Int, sold: Int, step: Int) -> Int
   min(unrounded.divided_by(fraction(step)).nearest() * step, @old_price)
 }
 
+// Whether `revised` is at most twice as far below the old price as the unrounded one is.
+pub spec fn Promise.is_within_twice_the_fall(self, price: Int, sold: Int, revised: Int) -> Bool {
+  opaque
+
+  require price > 0
+
+  @exact_price(fraction(price), fraction(sold))
+    .at_most(Fraction { over: @old_price + revised, under: 2 })
+}
+
 pub spec fn price_step(terms: Terms) -> Int {
   claim result > 0
 
