@@ -8,12 +8,6 @@
    2,223 extra shares. To two places, it gives 229,885. An up round can do the same, if an old
    conversion price has more places than `price_places`. The alternative is to round the price up where
    that avoids a trigger, which would overshoot the valuation.
-7. **May rounding a conversion price give more shares than the valuation pays for?** It does, since
-   it's rounded to the nearest step. Give the same shares a cost of $0.0149, a broad-based protection
-   that's 99% waived, and a round of $10,000 at $101,000. To eight places, they get 597 extra shares. To
-   two, the conversion price becomes $0.01, they get 980,000, and the valuation after rounding is
-   $109,800. The alternatives are to round conversion prices up, or to refuse a `price_places` that's
-   too coarse for the old ones.
 
 ## Rules that must always hold
 1. A conversion price never rises.
@@ -25,6 +19,7 @@
    triggers and the pool fit in the pre-money valuation, before shares and conversion prices are rounded.
 6. Terms that admit no positive share price are reported as unworkable, and no others are.
 7. No investor pays more than they offered, and the pool reaches its target.
+8. Rounding never more than doubles the fall in a conversion price.
 
 ## Other rules
 - The pre-money valuation covers every share but the new investors': the protections' extra shares and
@@ -43,6 +38,11 @@
   shares' valuation can be above or below the agreed one, and is reported too.
 - A conversion price is worked out from the rounded price and the whole shares sold. It's rounded to
   the nearest step, with a tie going up, unless that would raise it.
+- A protection is in force if the class has one and hasn't waived all of it.
+- It's a mistake for `price_places` to be fewer than the places in the current conversion price of a
+  class whose protection is in force, not counting trailing zeros. That holds at any price, and even if
+  every investment is exempt. The class that needs most is named, and the first on a tie. Any other
+  mistake is reported before this one, and a total that's too large after it.
 - A weighted average's base is counted in whole shares, as they stood before the round.
 - Each holder's shares in each class are converted together, and the fraction is dropped. No cash is
   paid for it.

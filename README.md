@@ -25,7 +25,10 @@ problem with the input, and 3 if it couldn't write the output.
 | `pool` | Optional. The `granted` and `available` options, and `target_percent`, the available options' part of all shares after the round. |
 | `pre_money` | The valuation, in dollars. It covers the extra shares and the pool's top-up. |
 | `investments` | Each has an `investor` and an `amount`. One with `"exempt": true` triggers no protection. |
-| `price_places` | Optional. The decimal places of new prices, from 0 to 8, which is the default. |
+| `price_places` | Optional. The decimal places of new prices, from 0 to 8, which is the default. It can't be fewer than those in the current conversion price of a class whose protection is in force. |
+
+Conversion prices are rounded to the nearest step, as charters do. That can put the valuation after
+rounding above the agreed one, and by more with fewer places.
 
 ## The library
 
@@ -49,7 +52,7 @@ Whenever it returns an outcome:
 - The share price is the highest, to `price_places`, at which the valuation pays for the earlier
   shares, the extra shares that this price triggers and the pool, all counted with their fractions.
 - Each conversion price is exactly what the class's ratchet or weighted average gives, after its waiver
-  and rounding.
+  and rounding. Rounding never more than doubles its fall.
 - No conversion price has risen. One has changed only if non-exempt shares were sold below it, and the
   class has a protection that it hasn't wholly waived. It's then no lower than the round's price.
 - Each investor gets all the whole shares that their offer buys, and pays for them up to the next cent,
@@ -66,8 +69,10 @@ Whenever it returns an outcome:
 Whenever it refuses:
 - Terms are called unworkable only if no positive price fits, however small. The figures that explain
   why come to at least the valuation.
-- They're refused for a mistake, for a price that rounds down to 0 or for an offer that buys no share
-  only if they have one. The mistake that's named is one that they have.
+- They're refused for a mistake exactly when they have one, and the one that's named is one that they
+  have. If it's too few places, the number that it asks for is the fewest that aren't a mistake.
+- They're refused for a price that rounds down to 0 or for an offer that buys no share only if they
+  have one.
 
 Terms of an ordinary size are never refused as too large. That means that the valuation, the investments
 and what the preferred shares cost come to at most $10 billion, that there are at most 10^18 common
@@ -85,6 +90,7 @@ assumptions that are checked at run time, each written as a `panic`.
   ([src/model.tests](src/model.tests)).
 - Which larger terms are refused as too large, and the exact figures that explain unworkable terms,
   against that model.
+- Which of several mistakes is reported, and which class is named on a tie.
 - Which names look alike, on generated spellings.
 - The command: reading JSON, printing the tables and the JSON, and its exit codes, by examples.
 

@@ -88,9 +88,8 @@ pub fn resolve(terms: Terms) -> Outcome
   }
 
   // The reason for a refusal is true.
-  claim if fails Mistake(found) {
-    not rules.is_sound(terms) and rules.has_mistake(terms, found)
-  }
+  claim (fails Mistake) == not rules.is_sound(terms)
+  claim if fails Mistake(found) { rules.has_mistake(terms, found) }
 
   claim if fails BuysNoShare(why) {
     rules.is_share_price(terms, why.price.units)
@@ -144,6 +143,13 @@ pub fn resolve(terms: Terms) -> Outcome
         result.conversions[i].new_price.units,
       )
     }
+  } by {
+    rules.rounding_at_most_doubles_a_fall(
+      rules.promise(terms, class),
+      result.price.units,
+      closing.shares_sold(result.purchases),
+      rules.price_step(terms),
+    )
   }
 
   // A full ratchet that isn't waived goes all the way down, unless every investment is exempt.
@@ -193,8 +199,13 @@ pub fn resolve(terms: Terms) -> Outcome
   terms.check()
   proof rules.the_share_price_is_unique(terms)
   proof rules.shares_before_are_few(terms)
-  before = closing.cap_table_before(terms)
+  before = closing.cap_table_before(terms) catch too_large {
+    terms.check_places()  // A mistake is reported first.
+    fail too_large
+  }
+
   if before.total == 0 { fail Mistake.no_whole_shares }
+  terms.check_places()
 
   closed = closing.close(terms)
 

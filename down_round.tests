@@ -84,7 +84,28 @@ test "the largest ordinary terms get an answer at the lowest price" {
 }
 
 test "two places are too few for a protected price of $0.0149" {
-  expect resolve(penny_round(2)) fails Mistake
+  expect resolve(penny_round(2)) fails Mistake.needs_places("A", 4)
+}
+
+test "too few places are refused, whatever the round would come to" {
+  var round = penny_round(3)
+  match each(0..5) {
+    0 => round.pre_money = 10_000_000
+    1 => round.pre_money = 100
+    2 => round.investments[0].exempt = true
+    3 => round.pool.target_percent = 100
+    else => round.common["Bob"] = Int.max_value()
+  }
+
+  expect resolve(round) fails Mistake.needs_places("A", 4)
+}
+
+test "any other mistake is reported before too few places" {
+  expect resolve(Terms { ..penny_round(2), founders: ["Cy"] }) fails Mistake.unknown_founder("Cy")
+
+  var round = Terms { ..penny_round(2), founders: ["Fund"], common: Map() }
+  round.preferred[0].conversion_price = 3_000_000.001
+  expect resolve(round) fails Mistake.no_whole_shares
 }
 
 test "four places leave a price of $0.0149 that's barely diluted as it was" {

@@ -1,5 +1,6 @@
 // The kinds of number that a round is described in, and exact arithmetic on them.
 import big { Integer }
+import ./rules
 
 pub type Shares = Int where it >= 0
 
@@ -45,6 +46,21 @@ pub table price_step(places: Places) -> Step {
   8 => 1
 }
 
+// Returns how many decimal places a price has, without its trailing zeros.
+pub fn places_in(price: Price) -> Places {
+  claim every places: Places {
+    rules.can_be_written(price.units, places) == (places >= result)
+  } by {
+    cases places
+  }
+
+  for places in 0..8 {
+    if price.units % price_step(places) == 0 { return places }
+  }
+
+  8
+}
+
 pub fn exact(n: Int) -> Integer { Integer.from_int(n) }
 
 pub fn add_shares(a: Shares, b: Shares) -> Shares { a.checked_add(b) else fail TooLarge {} }
@@ -54,6 +70,7 @@ test "a step is one unit of the last place" {
   expect price_step(places) * 10.pow(places) == PerShare(1).units
 }
 
+expect [places_in(200), places_in(0.30), places_in(1.0149), places_in(0.00000001)] == [0, 1, 4, 8]
 expect Percent(100).units == whole
 expect PerShare.units(cent) == 0.01
 expect add_shares(Int.max_value(), 1) fails TooLarge {}

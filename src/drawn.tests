@@ -72,7 +72,19 @@ fn Sketch.terms(self) -> Terms {
     round.preferred.push(preferred)
   }
 
-  round
+  in_its_places(round)
+}
+
+// Rounds each protected conversion price up to the round's places, or most would just be refused.
+fn in_its_places(take round: Terms) -> Terms {
+  step = amounts.price_step(round.price_places)
+  preferred = round.preferred.map(class => {
+    price = Price.units(class.current_price().units.round_up(step))
+    if price == class.current_price() or not round.is_protected(class) { return class }
+    PreferredClass { ..class, conversion_price: price }
+  })
+
+  Terms { ..round, preferred }
 }
 
 test "a round agrees with the textbook formulas" (sketch: Sketch) {
@@ -159,7 +171,9 @@ fn Dealer.investment(edit self) -> Investment {
   Investment { investor: @person(), amount: @money(@scale.lots / 4), exempt: @one_in(4) }
 }
 
-fn Dealer.round(edit self) -> Terms {
+fn Dealer.round(edit self) -> Terms { in_its_places(@round_of_any_places()) }
+
+fn Dealer.round_of_any_places(edit self) -> Terms {
   var round = Terms {
     founders: [],
     common: @holders(),
@@ -183,7 +197,7 @@ fn Dealer.round(edit self) -> Terms {
     }
   }
 
-  if round.founders.is_empty() { @round() } else { round }
+  if round.founders.is_empty() { @round_of_any_places() } else { round }
 }
 
 test "rounds with several founders and odd figures agree with the model" (seed: u64) {
@@ -191,6 +205,7 @@ test "rounds with several founders and odd figures agree with the model" (seed: 
   for scale in Scale.all {
     dealer.scale = scale
     check_against_model(dealer.round())
+    check_against_model(dealer.round_of_any_places())
   }
 }
 
@@ -206,7 +221,9 @@ test "a pool of over 80% agrees with the model" {
 test "tiny companies, which are full of ties, agree with the model" {
   var dealer = Dealer { rng: random.new(1), scale: :tiny }
   for _ in 0..500 {
-    check_against_model(Terms { ..dealer.round(), price_places: dealer.rng.below(4) })
+    round = Terms { ..dealer.round_of_any_places(), price_places: dealer.rng.below(4) }
+    check_against_model(round)
+    check_against_model(in_its_places(round))
   }
 }
 
@@ -259,18 +276,22 @@ test "the order of the classes and the investments changes nothing" (sketch: Ske
     == (outcome.price, outcome.after.total, outcome.combined_cost)
 }
 
-// These have any values that the types allow. Only the names are mended, so that most are priced.
+// These have any values that the types allow. So that most are priced, the names are mended, and
+// each is tried with eight places too.
 test "extreme terms are answered or refused as the model says, and never panic" (
   drawn: Terms,
   founder_shares: Shares,
 ) {
   var round = Terms { ..drawn, founders: ["Founder"], waivers: Map() }
   round.common["Founder"] = founder_shares
-  outcome = resolve(round) catch e {
-    if e is not terms.Mistake(_) { check_against_model(round) }
-    return
-  }
+  for places in [drawn.price_places, 8] {
+    round.price_places = places
+    outcome = resolve(round) catch e {
+      if e is not terms.Mistake(_) { check_against_model(round) }
+      continue
+    }
 
-  check_against_model(round)
-  _ = report.text(outcome)
+    check_against_model(round)
+    _ = report.text(outcome)
+  }
 }

@@ -1,6 +1,6 @@
 // These tests run the real main on a simulated machine.
 import server/scenarios { CommandResult, run_command, start_command }
-import ./samples { simple_round }
+import ./samples { penny_round, simple_round }
 
 fn ratchet_json() -> Text { json.encode(simple_round(:full_ratchet)) }
 
@@ -75,6 +75,13 @@ test "every other refusal exits with 2, and says what to mend" with scenarios {
   )
   with_tool(() => {
     expect run_command("", input: ratchet_json().replace(good, bad)) == refusal(2, message)
+  })
+}
+
+test "too few places exit with 2, and say how many are needed" with scenarios {
+  with_tool(() => {
+    expect run_command("", input: json.encode(penny_round(2)))
+      == refusal(2, `the conversion price of "A" needs 4 places, so raise price_places`)
   })
 }
 

@@ -45,7 +45,12 @@ fn model_answer(round: Terms) -> Answer {
 }
 
 fn model_outcome(round: Terms) -> Outcome {
-  before = ownership(round, holdings(round, round.preferred.map(old_price), []))
+  before = ownership(round, holdings(round, round.preferred.map(old_price), [])) catch refusal {
+    if refusal is not :mistaken(_) { check_places(round) }
+    fail refusal
+  }
+
+  check_places(round)
   closed = close(round)
   if closed.purchases.first_where(each => each.shares == 0) is some(empty) {
     fail Refusal.buys_no_share(empty.investor, closed.price)
@@ -59,9 +64,7 @@ fn model_outcome(round: Terms) -> Outcome {
   })
 
   earlier_shares = closed.after.total - closed.purchases.sum(each => each.shares)
-  in_force = round.preferred
-    .filter(class => class.protection != :unprotected and round.waivers.get(class.name) != 100)
-    .map(class => class.name)
+  in_force = classes_in_force(round).map(class => class.name)
   Outcome {
     price: closed.price,
     effective_pre_money: to_usd(ratio(earlier_shares).times(per_share(closed.price)), :half_up),
@@ -72,6 +75,26 @@ fn model_outcome(round: Terms) -> Outcome {
     costs: in_force.map(class => ClassCost { class, cost: cost(round, closed, [class]) }),
     combined_cost: cost(round, closed, in_force),
   }
+}
+
+fn classes_in_force(round: Terms) -> List<PreferredClass> {
+  round.preferred.filter(
+    class => class.protection != :unprotected and round.waivers.get(class.name) != 100
+  )
+}
+
+fn check_places(round: Terms) {
+  class = classes_in_force(round).max_by(places_needed) else return
+  if places_needed(class) > round.price_places {
+    fail Refusal.mistaken(:needs_places(class.name, places_needed(class)))
+  }
+}
+
+// Counts the digits as they're written.
+fn places_needed(class: PreferredClass) -> Int {
+  written = old_price(class).text().without_trailing_zeros()
+  (_, decimals) = written.cut('.')
+  decimals?.size else 0
 }
 
 data Closed {

@@ -2,11 +2,11 @@
 // Terms and the textbook formulas, and call none of the code that they judge but `spelling_key`.
 //
 // Prices and money are in a Price's units, and percentages are in millionths.
-import ./amounts { Price, Shares, cent, whole }
+import ./amounts { Places, Price, Shares, cent, whole }
 import ./fractions { Fraction, fraction }
 import ./terms { Mistake, Name, PreferredClass, Protection, Terms, spelling_key }
 
-part proofs/share_price, proofs/sizes, proofs/waivers
+part proofs/rounding, proofs/share_price, proofs/sizes, proofs/waivers
 
 // What a class was promised, and how much of that it gives up.
 pub spec data Promise { old_price: Int, base_shares: Int, waived: Int }
@@ -21,9 +21,13 @@ pub spec fn promise(terms: Terms, class: PreferredClass) -> Promise {
   }
 }
 
-// The classes that have a protection, and haven't waived all of it.
+// Whether the class has a protection, and hasn't waived all of it.
+pub spec fn is_in_force(terms: Terms, class: PreferredClass) -> Bool {
+  promise(terms, class).waived < whole
+}
+
 pub spec fn protected_classes(terms: Terms) -> [Name] {
-  terms.preferred.filter(class => promise(terms, class).waived < whole).map(class => class.name)
+  terms.preferred.filter(class => is_in_force(terms, class)).map(class => class.name)
 }
 
 pub spec fn old_price(class: PreferredClass) -> Int {
@@ -258,7 +262,34 @@ pub spec fn waiver_leaves_no_trigger(terms: Terms, classes: [Name]) -> Bool {
 }
 
 // Whether the terms describe a round, whether or not it can be priced.
-pub spec fn is_sound(terms: Terms) -> Bool { has_sound_names(terms) and shares_before(terms) > 0 }
+pub spec fn is_sound(terms: Terms) -> Bool {
+  has_sound_names(terms) and shares_before(terms) > 0 and has_enough_places(terms)
+}
+
+pub spec fn has_enough_places(terms: Terms) -> Bool {
+  writes_protected_prices(terms, terms.price_places)
+}
+
+pub spec fn writes_protected_prices(terms: Terms, places: Places) -> Bool {
+  every class in terms.preferred {
+    if is_in_force(terms, class) { can_be_written(old_price(class), places) }
+  }
+}
+
+// Whether a class of this name has a protected price that takes at least `places` to write.
+pub spec fn needs_places(terms: Terms, name: Name, places: Places) -> Bool {
+  places > 0
+    and terms.preferred.any(
+      class => class.name == name
+        and is_in_force(terms, class)
+        and not can_be_written(old_price(class), places - 1)
+    )
+}
+
+pub spec fn can_be_written(price: Int, places: Places) -> Bool {
+  opaque
+  price % 10.power(8 - places) == 0
+}
 
 pub spec fn shares_before(terms: Terms) -> Int { base_shares(terms, :fully_diluted) }
 
@@ -286,6 +317,9 @@ pub spec fn has_mistake(terms: Terms, mistake: Mistake) -> Bool {
       and holders_names(terms).has(b)
       and a != b
       and spelling_key(a) == spelling_key(b)
+    :needs_places(name, places) => places > terms.price_places
+      and writes_protected_prices(terms, places)
+      and needs_places(terms, name, places)
   }
 }
 

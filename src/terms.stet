@@ -1,7 +1,7 @@
 // What the founders supply: the company as it stands, and the round that's proposed.
 import json { Json }
 import unicode
-import ./amounts { Amount, Places, Portion, Price, Shares }
+import ./amounts { Amount, Places, Portion, Price, Shares, places_in }
 import ./rules
 
 pub type Name = Text where not it.is_blank(), "can't be blank"
@@ -52,6 +52,8 @@ pub type Mistake =
   | unknown_founder(Name)
   | unknown_waiver(Name)
   | similar_names(Name, Name)
+  // A protected class's conversion price has more than `price_places`.
+  | needs_places(Name, Places)
 
 Mistake is Shown {
   fn text(self) -> Text {
@@ -63,6 +65,7 @@ Mistake is Shown {
       :unknown_founder(name) => "the founder \"{name}\" holds no shares"
       :unknown_waiver(name) => "there's a waiver for \"{name}\", which isn't a preferred class"
       :similar_names(a, b) => "\"{a}\" and \"{b}\" look like one holder, so spell them alike"
+      :needs_places(name, places) => "the conversion price of \"{name}\" needs {places.with_noun("place")}, so raise price_places"
     }
   }
 }
@@ -102,6 +105,31 @@ pub fn Terms.check(self) fails Mistake {
   for founder in @founders {
     if not @holds_shares(founder) { fail :unknown_founder(founder) }
   }
+}
+
+// With fewer places than a protected price has, rounding could lower it far more than the round
+// does. The class that needs most is named, so that one change mends them all.
+pub fn Terms.check_places(self) fails Mistake {
+  claim succeeds == rules.has_enough_places(self)
+  claim if fails Mistake(found) { rules.has_mistake(self, found) }
+
+  var needed = @price_places, finest: Name? = none
+  for at, class in @preferred {
+    invariant every done in @preferred[..at] {
+      if rules.is_in_force(self, done) { rules.can_be_written(rules.old_price(done), needed) }
+    }
+
+    invariant if finest is some(name) {
+      needed > @price_places and rules.needs_places(self, name, needed)
+    } else {
+      needed == @price_places
+    }
+
+    places = places_in(class.current_price())
+    if @is_protected(class) and places > needed { (finest, needed) = (class.name, places) }
+  }
+
+  if finest is some(name) { fail :needs_places(name, needed) }
 }
 
 fn Terms.holds_shares(self, name: Name) -> Bool {

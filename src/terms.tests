@@ -26,6 +26,27 @@ test "a waiver has to name exactly one class" {
   expect round.check() fails :repeated_class("Series A")
 }
 
+test "only the current conversion price needs places, and not for its trailing zeros" {
+  var round = Terms { ..simple_round(:broad_based), price_places: 1 }
+  round.preferred[0].issue_price = 1.2345
+  round.preferred[0].conversion_price = 0.3000
+  round.check_places()
+  round.price_places = 0
+  expect round.check_places() fails :needs_places("Series A", 1)
+}
+
+test "the protected class that needs most places is named, and the first on a tie" {
+  var round = Terms { ..simple_round(:broad_based), price_places: 2 }
+  class = round.preferred[0]
+  round.preferred = [
+    PreferredClass { ..class, name: "Seed", issue_price: 0.123456, protection: :unprotected },
+    PreferredClass { ..class, name: "A", issue_price: 0.123 },
+    PreferredClass { ..class, name: "B", issue_price: 0.12345 },
+    PreferredClass { ..class, name: "C", issue_price: 0.54321 },
+  ]
+  expect round.check_places() fails :needs_places("B", 5)
+}
+
 test "one holder can't be spelled in two ways" {
   var round = simple_round(:broad_based)
   round.investments[0].investor = "Ann"
