@@ -1,4 +1,4 @@
-import ./src/samples { penny_round, simple_round }
+import ./src/samples { flat_round, penny_round, simple_round }
 import ./src/terms { Investment }
 
 test "a full ratchet takes the founders from 80% to 50%" {
@@ -121,4 +121,39 @@ test "a class that has waived all of its protection needs no places" {
   expect (outcome.price, outcome.conversions[0].new_price, outcome.after.total)
     == (0.01, 0.0149, 11_000_000)
   expect outcome.costs.is_empty()
+}
+
+test "a round that's extended at the same price adjusts nobody" {
+  outcome = resolve(Terms { ..flat_round(), price_places: each(1, 2, 4) })
+  expect (outcome.price, outcome.purchases[0].shares, outcome.after.total)
+    == (0.3, 3_333_333, 17_999_999)
+  expect outcome.conversions
+    == [Conversion { class: "A", old_price: 0.3, new_price: 0.3, extra_shares: 0 }]
+  expect outcome.costs == [
+    ClassCost { class: "A", cost: Cost { percentage_points: 0, dollars: 0, price_if_waived: 0.3 } },
+  ]
+}
+
+test "a cent less than a flat round is a down round" {
+  outcome = resolve(Terms { ..flat_round(), pre_money: 4_399_999.79 })
+  expect (outcome.price, outcome.conversions[0].extra_shares, outcome.after.total)
+    == (0.2999, 2_223, 18_003_333)
+}
+
+test "an up round is priced in whole shares" {
+  outcome = resolve(Terms { ..flat_round(), pre_money: 14_666_666, price_places: 8 })
+  expect (outcome.price, outcome.after.total) == (1, 15_666_666)
+}
+
+test "a flat round can pay for a pool's top-up too" {
+  var round = Terms { ..flat_round(), pre_money: 4_999_999.80, pool: Pool { target_percent: 10 } }
+  round.investments[0].amount = 1_000_000.20
+  outcome = resolve(round)
+  expect (outcome.price, outcome.conversions[0].extra_shares) == (0.3, 0)
+  expect (outcome.purchases[0].shares, outcome.after.total) == (3_333_334, 20_000_000)
+  expect outcome.after.stakes.has(Stake {
+    owner: :available_options,
+    shares: 2_000_000,
+    percent: 10,
+  })
 }

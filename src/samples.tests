@@ -41,3 +41,24 @@ pub fn penny_round(price_places: Places) -> Terms {
     price_places,
   }
 }
+
+// The fund's shares cost $1, and a full ratchet has since taken them to $0.30. The company now
+// raises $1,000,000 at $0.30 for each of its 14,666,666 whole shares.
+pub fn flat_round() -> Terms {
+  Terms {
+    founders: ["Ann"],
+    common: Map.of_pairs([("Ann", 8_000_000)]),
+    preferred: [
+      PreferredClass {
+        name: "A",
+        issue_price: 1,
+        conversion_price: 0.3,
+        protection: :full_ratchet,
+        holders: Map.of_pairs([("Fund", 2_000_000)]),
+      },
+    ],
+    pre_money: 4_399_999.80,
+    investments: [Investment { investor: "New", amount: 1_000_000 }],
+    price_places: 4,
+  }
+}
