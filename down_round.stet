@@ -9,7 +9,7 @@ import ./src/amounts { cent, whole }
 import ./src/cap_table { CapTable }
 import ./src/closing { Closing, are_fair_purchases, is_fair_revision, shares_as_converted }
 import ./src/costs { cost_of }
-import ./src/fractions { fraction }
+import ./src/fractions { Fraction, fraction }
 import ./src/pricing
 import ./src/rules
 import ./src/terms
@@ -132,6 +132,13 @@ pub fn resolve(terms: Terms) -> Outcome
 
   claim if succeeds {
     result.conversions.all(each => each.new_price <= each.old_price)
+  }
+
+  // Nobody is adjusted in a round that could be sold without setting off a protection.
+  claim every price: Fraction {
+    if succeeds and rules.sets_off_nothing(terms, price) and rules.fits_whole(terms, price) {
+      result.conversions.all(each => each.new_price == each.old_price)
+    }
   }
 
   // Rounding never more than doubles the fall in a conversion price.

@@ -227,6 +227,27 @@ test "tiny companies, which are full of ties, agree with the model" {
   }
 }
 
+test "a round that's valued at its highest protected price adjusts nobody" {
+  var dealer = Dealer { rng: random.new(4), scale: each(Scale.all) }
+  for _ in 0..100 {
+    var round = dealer.round()
+    protected = round.preferred.filter(class => round.is_protected(class))
+    price = protected.map(class => class.current_price()).max() else continue
+    cents = closing.cap_table_before(round).total.mul_div(price.units, amounts.cent, :ceiling)
+    round.pre_money = Usd.units(cents else panic("no scale is that large"))
+    round.pool.target_percent = 0
+    round.investments = [Investment { investor: dealer.person(), amount: round.pre_money }]
+
+    outcome = resolve(round)
+    expect outcome.price >= price
+    expect outcome.conversions.all(each => each.new_price == each.old_price)
+    check_against_model(round)
+    if round.pre_money > 0.01 {
+      check_against_model(Terms { ..round, pre_money: round.pre_money - 0.01 })
+    }
+  }
+}
+
 test "a cost is what founders with only common shares would win back by a waiver" (sketch: Sketch) {
   round = sketch.terms()
   outcome = resolve(round) catch _ { return }  // The tests above judge the refusals.

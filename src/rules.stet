@@ -174,6 +174,26 @@ pub spec fn fits(terms: Terms, price: Fraction) -> Bool {
   shares.times(price).at_most(fraction(pre_money(terms)))
 }
 
+pub spec fn sets_off_nothing(terms: Terms, price: Fraction) -> Bool {
+  opaque
+  terms.investments.all(offer => offer.exempt) or every class in terms.preferred {
+    if is_in_force(terms, class) { fraction(old_price(class)).at_most(price) }
+  }
+}
+
+// Whether the price is positive, and the valuation pays for the pool and for the earlier shares,
+// counted whole as they are in the ownership before the round.
+pub spec fn fits_whole(terms: Terms, price: Fraction) -> Bool {
+  opaque
+
+  claim if result { price.over > 0 }
+
+  if price.over <= 0 { return false }
+  others = fraction(plain_shares(terms)).plus(pool_shares(terms, price))
+  shares = fraction(base_shares(terms, :narrow_based)).plus(others)
+  shares.times(price).at_most(fraction(pre_money(terms)))
+}
+
 pub spec fn preferred_shares(terms: Terms, price: Fraction) -> [Fraction] {
   require price.over > 0
 
