@@ -1,13 +1,7 @@
 # Notes
 
 ## Open questions
-6. **May rounding the share price set off a protection?** It does. Take 8,000,000 common shares, and
-   2,000,000 preferred that cost $1 and convert at $0.30 under a full ratchet. A valuation of
-   $4,399,999.80 is exactly $0.30 for each whole share. But the price counts the class's dropped
-   fraction too, and is rounded down, so this flat round sells at $0.2999 to four places, and gives
-   2,223 extra shares. To two places, it gives 229,885. An up round can do the same, if an old
-   conversion price has more places than `price_places`. The alternative is to round the price up where
-   that avoids a trigger, which would overshoot the valuation.
+None.
 
 ## Rules that must always hold
 1. A conversion price never rises.
@@ -15,11 +9,17 @@
    that has no protection or has waived it all.
 3. No protection takes a conversion price below what the new investors pay.
 4. Holders' whole shares add up exactly to the reported total.
-5. The share price is the highest at which the earlier shares, the extra shares that this same price
-   triggers and the pool fit in the pre-money valuation, before shares and conversion prices are rounded.
+5. The share price is the highest, to `price_places`, at which the earlier shares, the extra shares
+   that this same price triggers and the pool fit in the pre-money valuation. At a price that sets off
+   no protection, the preferred shares are counted whole, as in the ownership before the round. At any
+   other, they're counted with their fractions, at unrounded conversion prices. So a price can fit
+   although one just below it doesn't.
 6. Terms that admit no positive share price are reported as unworkable, and no others are.
 7. No investor pays more than they offered, and the pool reaches its target.
 8. Rounding never more than doubles the fall in a conversion price.
+9. If the valuation pays for the whole shares and the pool at a price that sets off no protection, no
+   conversion price changes.
+10. Giving up a protection never lowers the share price.
 
 ## Other rules
 - The pre-money valuation covers every share but the new investors': the protections' extra shares and
@@ -34,11 +34,14 @@
   the cost of them all, which is reported too.
 - A broad base counts common shares, granted options and converted preferred shares. A narrow one counts
   the converted preferred shares of every class.
-- The share price is rounded down to `price_places`. It's found with fractional shares, so the whole
-  shares' valuation can be above or below the agreed one, and is reported too.
+- The share price is rounded down to `price_places`. It's found before the pool and the conversion
+  prices are rounded, so the valuation after rounding can be above or below the agreed one, and is
+  reported too.
 - A conversion price is worked out from the rounded price and the whole shares sold. It's rounded to
   the nearest step, with a tie going up, unless that would raise it.
-- A protection is in force if the class has one and hasn't waived all of it.
+- A protection is in force if the class has one and hasn't waived all of it. A price sets off no
+  protection if it's at or above the current conversion price of every class whose protection is in
+  force, or if every investment is exempt.
 - It's a mistake for `price_places` to be fewer than the places in the current conversion price of a
   class whose protection is in force, not counting trailing zeros. That holds at any price, and even if
   every investment is exempt. The class that needs most is named, and the first on a tie. Any other
@@ -53,9 +56,9 @@
 - Percentages, costs and the valuation after rounding are rounded to the nearest, with a tie going away
   from 0.
 - The two figures that explain unworkable terms are each rounded up to a cent.
-- When a round is priced again for a cost, an offer that buys no share at that price isn't refused.
-  If no non-exempt offer buys one, nothing sets the other protections off, so it's priced
-  without them too.
+- A round that's priced again for a cost follows the same rules, with the protections that are then in
+  force. But an offer that buys no share at that price isn't refused. If no non-exempt offer buys one,
+  nothing sets the other protections off, so it's priced without them too.
 - The founders' stake includes their preferred shares and what they buy in the round, so a cost can be
   negative. A cost in dollars is the lost part of the pre-money valuation plus the money offered.
 - A founder has to hold a share before the round.

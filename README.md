@@ -50,7 +50,10 @@ These are claims on `resolve` itself. Their formulas are stated from the terms, 
 
 Whenever it returns an outcome:
 - The share price is the highest, to `price_places`, at which the valuation pays for the earlier
-  shares, the extra shares that this price triggers and the pool, all counted with their fractions.
+  shares, the extra shares that this price triggers and the pool. The preferred shares are counted
+  whole at a price that sets off no protection, and with their fractions at any other.
+- If the valuation pays for the whole shares and the pool at any price that sets off no protection, no
+  conversion price changes.
 - Each conversion price is exactly what the class's ratchet or weighted average gives, after its waiver
   and rounding. Rounding never more than doubles its fall.
 - No conversion price has risen. One has changed only if non-exempt shares were sold below it, and the

@@ -139,6 +139,8 @@ pub fn resolve(terms: Terms) -> Outcome
     if succeeds and rules.sets_off_nothing(terms, price) and rules.fits_whole(terms, price) {
       result.conversions.all(each => each.new_price == each.old_price)
     }
+  } by {
+    rules.rounding_sets_off_nothing(terms, price, result.price.units)
   }
 
   // Rounding never more than doubles the fall in a conversion price.
@@ -294,7 +296,7 @@ fn protected_classes(terms: Terms) -> List<Name> {
 
 fn class_costs(classes: [Name], terms: Terms, closed: Closing) -> List<ClassCost> {
   proved require rules.is_share_price(terms, closed.price.units), rules.shares_before(terms) > 0
-  proved require terms.investments.size > 0
+  proved require terms.investments.size > 0, rules.has_enough_places(terms)
 
   spec table = closed.cap_table
 

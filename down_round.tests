@@ -157,3 +157,22 @@ test "a flat round can pay for a pool's top-up too" {
     percent: 10,
   })
 }
+
+test "a flat round is workable even if no lower price fits" {
+  // The ratchet would keep the $2,000,000 that it cost.
+  round = Terms { ..flat_round(), founders: ["Fund"], common: Map(), pre_money: 1_999_999.80 }
+  expect resolve(round).price == 0.3
+  expect resolve(Terms { ..round, pre_money: 1_999_999.79 }) fails Unworkable
+}
+
+test "shares are counted whole at any price if nothing can set a protection off" {
+  var round = Terms { ..flat_round(), pre_money: 2_933_333.20 }
+  expect resolve(round).costs[0].cost.price_if_waived == 0.2
+  match each(0..3) {
+    0 => round.preferred[0].protection = :unprotected
+    1 => round.waivers["A"] = 100
+    else => round.investments[0].exempt = true
+  }
+
+  expect resolve(round).price == 0.2
+}

@@ -22,7 +22,7 @@ pub data Closing {
 }
 
 pub fn close(terms: Terms) -> Closing {
-  proved require terms.investments.size > 0
+  proved require terms.investments.size > 0, rules.has_enough_places(terms)
 
   claim if succeeds { result.follows(terms) }
   claim if fails Unworkable(why) {
@@ -60,18 +60,12 @@ pub fn close(terms: Terms) -> Closing {
   step = price_step(terms.price_places)
   prove step == rules.price_step(terms) by { cases terms.price_places }
   equation = equation_for(terms)
-  proof pricing.follows_the_rules(equation, terms)
   proof rules.shares_before_fit(terms, Int.max_value())
-  prove if rules.is_of_ordinary_size(terms) and rules.shares_before(terms) > 0 {
-    not equation.fits(fraction(Int.max_value()))
-  }
-
-  price = equation.highest_price(step)
+  price = equation.share_price(step, proof_only(terms))
   purchases = sell(terms.investments, price)
   sale = Sale { price, shares: non_exempt_shares(purchases) }
   conversion_prices = equation.series.map(series => revised_price(series.clause, sale, step))
 
-  proof pricing.the_pool_is_not_everything(equation, price.units)
   proof all_shares_are_paid_for(terms, conversion_prices, purchases, price)
   cap_table = cap_table_after(terms, conversion_prices, purchases)
   proof if terms.pool.target_percent <= 80 {
@@ -127,6 +121,7 @@ fn equation_for(terms: Terms) -> Equation {
     post_money: post_money(terms),
     non_exempt_money: money_offered(terms.investments.filter(investment => not investment.exempt)),
     plain_shares,
+    whole_shares: bases.broad,
     series: terms.preferred.map(class => series_for(class, terms.waived(class), bases)),
     pool_available: terms.pool.available,
     pool_target: terms.pool.target_percent,

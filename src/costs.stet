@@ -15,7 +15,7 @@ pub data Cost {
 // Returns what the protections of `classes` cost together, while the others stay as they are.
 // `closed` is the closing of `terms`.
 pub fn cost_of(classes: [Name], terms: Terms, closed: Closing) -> Cost {
-  proved require terms.investments.size > 0
+  proved require terms.investments.size > 0, rules.has_enough_places(terms)
 
   claim if succeeds {
     result.is_of(classes, terms, closed.cap_table.lines_of(terms.founders), closed.cap_table.total)
@@ -39,7 +39,7 @@ pub fn cost_of(classes: [Name], terms: Terms, closed: Closing) -> Cost {
 }
 
 fn gain_from_waiving(classes: [Name], terms: Terms, closed: Closing) -> Cost {
-  proved require terms.investments.size > 0
+  proved require terms.investments.size > 0, rules.has_enough_places(terms)
 
   claim if succeeds {
     result.is_gain_from(

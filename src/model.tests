@@ -132,8 +132,13 @@ fn close(round: Terms) -> Closed {
   Closed { price, conversion_prices, purchases, after: ownership(round, owned) }
 }
 
-// Finds the price one binary digit at a time.
+// A gap in the prices that fit can only end at a protected conversion price, so the search starts
+// from the highest of those that fits.
 fn share_price(round: Terms) -> Price {
+  start =
+    classes_in_force(round).map(old_price).filter(price => fits(round, per_share(price))).max()
+  if start is some(price) { return highest_price_from(round, per_share(price)) }
+
   if not fits(round, per_share(0.00000001)) {
     // This is 10^-288 dollars, which stands for a price that's as low as it needs to be.
     var tiny = ratio(1, 10.pow(18))
@@ -142,10 +147,17 @@ fn share_price(round: Terms) -> Price {
   }
 
   if not fits(round, step(round)) { fail Refusal.too_few_places }
+  highest_price_from(round, ratio(0))
+}
 
+// Finds the rise from `start` one binary digit at a time.
+fn highest_price_from(round: Terms, start: Rational) -> Price {
   var digits: List<Rational> = [step(round)]
-  while digits.last() is some(top) and fits(round, top) { digits.push(top.times(ratio(2))) }
-  var steps = 0
+  while digits.last() is some(top) and fits(round, start.plus(top)) {
+    digits.push(top.times(ratio(2)))
+  }
+
+  var steps = rounded(start.divided_by(step(round)), :floor)
   for digit in reverse digits {
     more = ratio(steps).times(step(round)).plus(digit)
     if fits(round, more) { steps = rounded(more.divided_by(step(round)), :floor) }
@@ -175,7 +187,10 @@ fn why_unworkable(round: Terms) -> Refusal {
 // Whether the pre-money shares at `price` are worth no more than the valuation.
 fn fits(round: Terms, price: Rational) -> Bool {
   sold = raised(round.investments.filter(each => not each.exempt)).divided_by(price)
+  sets_one_off = round.investments.any(each => not each.exempt)
+    and classes_in_force(round).any(class => per_share(old_price(class)).exceeds(price))
   converted = sum(round.preferred.map(class => {
+    if not sets_one_off { return ratio(class_shares(class, old_price(class))) }
     invested = count(class.holders.values()).times(per_share(class.issue_price))
     invested.divided_by(conversion_price(round, class, price, sold))
   }))

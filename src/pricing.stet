@@ -5,8 +5,10 @@
 // at a price. That never falls as the price rises, so a binary search finds the highest price at
 // which they fit in the valuation, and what they'd be worth at 0 says whether any price does.
 //
-// Shares may be fractional here. Worth is counted in millionths of a Price's unit, or 10^-14
-// dollars.
+// Preferred shares are counted whole at a price that sets off no protection, so their worth can
+// drop where those prices begin. Each way of counting therefore has its own equation.
+//
+// Worth is counted in millionths of a Price's unit, or 10^-14 dollars.
 import big { Integer }
 import ./amounts { Amount, Portion, Price, Shares, Step, TooLarge, Usd, cent, exact, whole }
 import ./conversion { Clause }
@@ -25,6 +27,7 @@ pub data Equation {
   post_money: Amount,
   non_exempt_money: Usd,
   plain_shares: Shares,  // Common shares and granted options.
+  whole_shares: Shares,  // Those, and the preferred shares as they convert before the round.
   series: List<Series>,
   pool_available: Shares,
   pool_target: Portion,
@@ -68,13 +71,64 @@ PriceTooLow is Shown {
   }
 }
 
+// Returns the share price of the terms that this equation describes.
+pub fn Equation.share_price(self, step: Step, terms: ProofOnly<Terms>) -> Price {
+  proved require @describes(terms), step == rules.price_step(terms), rules.has_enough_places(terms)
+
+  claim if succeeds { rules.is_share_price(terms, result.units) }
+  claim if succeeds and @post_money > @pre_money { @pool_target < 100 }
+  claim if fails Unworkable(why) {
+    not rules.is_workable(terms) and why.uses_up(terms.pre_money)
+  }
+
+  claim if fails PriceTooLow(_) { rules.rounds_to_zero(terms, 1) }
+  claim if fails TooFewPlaces(_) {
+    rules.rounds_to_zero(terms, step) and rules.fits(terms, fraction(1))
+  }
+
+  claim if fails TooLarge(_) { rules.fits_whole(terms, fraction(Int.max_value())) }
+
+  untriggered = Equation { ..self, plain_shares: @whole_shares, series: [] }
+  proof follows_the_rules(self, untriggered, terms)
+
+  // If the whole shares don't fit at this price, no higher one fits, however they're counted.
+  if @trigger_price(terms) is some(trigger)
+      and not untriggered.is_affordable(exact(trigger.units)) {
+    return @highest_price(step)
+  }
+
+  untriggered.highest_price(step)
+}
+
+// Returns the price below which the round sets off a protection, or none if it never does.
+fn Equation.trigger_price(self, terms: ProofOnly<Terms>) -> Price? {
+  proved require @describes(terms), rules.has_enough_places(terms)
+
+  claim every price: Fraction {
+    rules.sets_off_nothing(terms, price)
+      == if result is some(trigger) { fraction(trigger.units).at_most(price) } else { true }
+  }
+
+  claim if result is some(trigger) { trigger.units % rules.price_step(terms) == 0 }
+
+  if @non_exempt_money == 0 { return none }
+  @series
+    .filter(series => series.clause.honored > 0)
+    .map(series => series.clause.conversion_price)
+    .max()
+}
+
 // Returns the highest multiple of `step` that fits.
-pub fn Equation.highest_price(self, step: Step) -> Price {
+fn Equation.highest_price(self, step: Step) -> Price {
   claim if succeeds { result.units % step == 0 and @fits(fraction(result.units)) }
   claim if succeeds {
     every price: Fraction {
       if fraction(result.units + step).at_most(price) { not @fits(price) }
     }
+  }
+
+  claim if succeeds and @post_money > @pre_money { @pool_target < 100 } by {
+    the_pool_is_not_everything(self, result.units)
   }
 
   claim (fails Unworkable) == not @admits_a_price()
@@ -221,6 +275,7 @@ pub spec fn Equation.describes(self, terms: Terms) -> Bool {
     and @post_money.units * cent == rules.post_money(terms)
     and @non_exempt_money.units * cent == rules.non_exempt_money(terms)
     and @plain_shares == rules.plain_shares(terms)
+    and @whole_shares == rules.base_shares(terms, :broad_based)
     and @pool_available == terms.pool.available
     and @pool_target == terms.pool.target_percent
     and @series.size == terms.preferred.size
@@ -231,12 +286,12 @@ pub spec fn Equation.describes(self, terms: Terms) -> Bool {
 }
 
 // Whether any positive price fits, even one that's a tiny fraction of a Price's unit.
-pub spec fn Equation.admits_a_price(self) -> Bool {
+spec fn Equation.admits_a_price(self) -> Bool {
   any price: Fraction { price.over > 0 and @fits(price) }
 }
 
 // Whether the pre-money shares, with all that this price triggers, fit in the valuation.
-pub spec fn Equation.fits(self, price: Fraction) -> Bool {
+spec fn Equation.fits(self, price: Fraction) -> Bool {
   opaque
   fractions.sum(@preferred_worths(price)).at_most(@room(price))
 }

@@ -8,6 +8,7 @@ fn equation(base_shares: Shares, honored: conversion.Honored = whole) -> Equatio
     post_money: 6_000_000,
     non_exempt_money: 1_000_000,
     plain_shares: 8_000_000,
+    whole_shares: 10_000_000,
     series: [Series { shares: 2_000_000, issue_price: 1, clause }],
     pool_available: 0,
     pool_target: 0,

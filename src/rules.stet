@@ -161,9 +161,24 @@ spec fn nothing_fits_from(terms: Terms, lowest: Int) -> Bool {
   }
 }
 
+// A price can fit although one just below it doesn't.
+pub spec fn fits(terms: Terms, price: Fraction) -> Bool {
+  opaque
+
+  claim if result { price.over > 0 and fits_whole(terms, price) } by {
+    whole_shares_fit_too(terms, price)
+  }
+
+  if sets_off_nothing(terms, price) {
+    fits_whole(terms, price)
+  } else {
+    fits_with_fractions(terms, price)
+  }
+}
+
 // Whether the price is positive, and the valuation pays for the earlier shares, the extra shares
 // that this price triggers and the pool. Shares may be fractional here.
-pub spec fn fits(terms: Terms, price: Fraction) -> Bool {
+pub spec fn fits_with_fractions(terms: Terms, price: Fraction) -> Bool {
   opaque
 
   claim if result { price.over > 0 }

@@ -16,7 +16,7 @@ proof fn lower_prices_fit(equation: Equation, low: Fraction, high: Fraction) {
 }
 
 // A target of 100% would take the new money too, and the valuation doesn't cover that.
-pub proof fn the_pool_is_not_everything(equation: Equation, price: Int) {
+proof fn the_pool_is_not_everything(equation: Equation, price: Int) {
   require price > 0, equation.fits(fraction(price)), equation.post_money > equation.pre_money
   claim equation.pool_target < 100
 

@@ -28,26 +28,41 @@ pub proof fn shares_before_are_few(terms: Terms) {
   }
 }
 
-pub proof fn shares_before_fit(terms: Terms, price: Int) {
-  claim if fits(terms, fraction(price)) { shares_before(terms) * price <= pre_money(terms) }
+pub proof fn whole_shares_fit_too(terms: Terms, price: Fraction) {
+  claim if fits_with_fractions(terms, price) { fits_whole(terms, price) }
 
-  if fits(terms, fraction(price)) {
-    sold = fraction(non_exempt_money(terms)).divided_by(fraction(price))
+  if fits_with_fractions(terms, price) {
+    sold = fraction(non_exempt_money(terms)).divided_by(price)
     counts = terms.preferred.map(class => class_shares(class, old_price(class)))
-    shares = preferred_shares(terms, fraction(price))
+    shares = preferred_shares(terms, price)
     prove every i in 0..shares.size { fraction(counts[i]).at_most(shares[i]) } by {
-      a_class_loses_no_shares(terms, terms.preferred[i], fraction(price), sold)
+      a_class_loses_no_shares(terms, terms.preferred[i], price, sold)
     }
 
     fractions.sum_is_at_least(counts, shares)
-    pool = pool_shares(terms, fraction(price))
-
-    others = fraction(plain_shares(terms)).plus(pool)
-    all_shares = fractions.sum(shares).plus(others)
-    before = fraction(shares_before(terms))
-    fractions.plus_keeps_order(
+    others = fraction(plain_shares(terms)).plus(pool_shares(terms, price))
+    prove counts.sum() == base_shares(terms, :narrow_based)
+    fewer_shares_fit(
       fraction(counts.sum()),
       fractions.sum(shares),
+      others,
+      price,
+      fraction(pre_money(terms)),
+    )
+  }
+}
+
+pub proof fn shares_before_fit(terms: Terms, price: Int) {
+  claim if fits_whole(terms, fraction(price)) { shares_before(terms) * price <= pre_money(terms) }
+
+  if fits_whole(terms, fraction(price)) {
+    preferred = fraction(base_shares(terms, :narrow_based))
+    others = fraction(plain_shares(terms)).plus(pool_shares(terms, fraction(price)))
+    all_shares = preferred.plus(others)
+    before = fraction(shares_before(terms))
+    fractions.plus_keeps_order(
+      preferred,
+      preferred,
       fraction(plain_shares(terms) + terms.pool.available),
       others,
     )

@@ -1,12 +1,28 @@
 // Why counting worth, as the search does, agrees with counting shares, as the rules do.
 part of pricing
 
-pub proof fn follows_the_rules(equation: Equation, terms: Terms) {
+// `untriggered` has the preferred shares among its plain ones, counted whole.
+proof fn follows_the_rules(equation: Equation, untriggered: Equation, terms: Terms) {
   require equation.describes(terms)
+  require untriggered == Equation { ..equation, plain_shares: equation.whole_shares, series: [] }
+
   claim every price: Fraction {
-    rules.fits(terms, price) == (price.over > 0 and equation.fits(price))
+    rules.fits_with_fractions(terms, price) == (price.over > 0 and equation.fits(price))
   } by {
     if price.over > 0 { fits_by_the_rules(equation, terms, price) }
+  }
+
+  claim every price: Fraction {
+    rules.fits_whole(terms, price) == (price.over > 0 and untriggered.fits(price))
+  } by {
+    if price.over > 0 { fits_whole_by_the_rules(equation, untriggered, terms, price) }
+  }
+
+  claim every price: Fraction {
+    if price.over > 0 and equation.fits(price) { rules.fits(terms, price) }
+  } by {
+    fits_by_the_rules(equation, terms, price)
+    rules.whole_shares_fit_too(terms, price)
   }
 
   claim every low: Fraction, high: Fraction {
@@ -14,11 +30,40 @@ pub proof fn follows_the_rules(equation: Equation, terms: Terms) {
   } by {
     lower_prices_fit(equation, low, high)
   }
+
+  claim every low: Fraction, high: Fraction {
+    if low.at_most(high) and untriggered.fits(high) { untriggered.fits(low) }
+  } by {
+    lower_prices_fit(untriggered, low, high)
+  }
+}
+
+proof fn fits_whole_by_the_rules(
+  equation: Equation,
+  untriggered: Equation,
+  terms: Terms,
+  price: Fraction,
+) {
+  require equation.describes(terms), price.over > 0
+  require untriggered == Equation { ..equation, plain_shares: equation.whole_shares, series: [] }
+  claim rules.fits_whole(terms, price) == untriggered.fits(price)
+
+  shares = fraction(rules.base_shares(terms, :narrow_based))
+  worth = shares.times(share_worth(price))
+  others = fraction(rules.plain_shares(terms)).plus(rules.pool_shares(terms, price))
+  room = equation.room(price)
+  room_is_the_textbooks(equation, terms, price)
+  shares_fit_as_their_worth_does(shares, worth, others, room, price, rules.pre_money(terms))
+  prove rules.fits_whole(terms, price) == worth.at_most(room)
+  prove untriggered.plain_shares == equation.plain_shares + shares.over
+  prove room.under == price.under and untriggered.room(price).over == room.over - worth.over
+  fractions.mul_keeps_order(worth.over, room.over, price.under)
+  prove fractions.sum(untriggered.preferred_worths(price)) == fraction(0)
 }
 
 proof fn fits_by_the_rules(equation: Equation, terms: Terms, price: Fraction) {
   require equation.describes(terms), price.over > 0
-  claim rules.fits(terms, price) == equation.fits(price)
+  claim rules.fits_with_fractions(terms, price) == equation.fits(price)
 
   shares = rules.preferred_shares(terms, price)
   worths = equation.preferred_worths(price)

@@ -9,8 +9,28 @@ pub proof fn waivers_keep_a_price_fitting(
 ) {
   require is_waived_by(waived, terms, classes)
   claim if fits(terms, price) { fits(waived, price) }
+  claim if has_enough_places(terms) { has_enough_places(waived) }
 
-  if fits(terms, price) {
+  prove every class in terms.preferred {
+    if is_in_force(waived, class) { is_in_force(terms, class) }
+  }
+
+  prove if sets_off_nothing(terms, price) { sets_off_nothing(waived, price) }
+  prove fits_whole(waived, price) == fits_whole(terms, price)
+
+  waivers_keep_fractions_fitting(waived, terms, classes, price)
+}
+
+proof fn waivers_keep_fractions_fitting(
+  waived: Terms,
+  terms: Terms,
+  classes: [Name],
+  price: Fraction,
+) {
+  require is_waived_by(waived, terms, classes)
+  claim if fits_with_fractions(terms, price) { fits_with_fractions(waived, price) }
+
+  if fits_with_fractions(terms, price) {
     sold = fraction(non_exempt_money(terms)).divided_by(price)
     fewer = preferred_shares(waived, price)
     shares = preferred_shares(terms, price)
