@@ -68,6 +68,7 @@ Whenever it returns an outcome:
 - Every protection that's in force has a cost listed, and no other has. Each cost, and the combined
   one, is what the founders would gain if the round were closed by the same rules with those classes
   waived, or with every class waived if that round would sell no non-exempt share.
+- The share price is no lower than in any outcome of the same terms with less waived.
 
 Whenever it refuses:
 - Terms are called unworkable only if no positive price fits, however small. The figures that explain

@@ -205,6 +205,16 @@ pub fn resolve(terms: Terms) -> Outcome
       and result.combined_cost.price_if_waived >= result.price
   }
 
+  // Nor does giving up a part of one, or more of several.
+  claim every waived: Terms, price: Int {
+    if succeeds and rules.waives_no_less(waived, terms) and rules.is_share_price(waived, price) {
+      price >= result.price.units
+    }
+  } by {
+    rules.waivers_keep_a_price_fitting(waived, terms, fraction(result.price.units))
+    rules.no_higher_step_fits(waived, price, result.price.units)
+  }
+
   terms.check()
   proof rules.the_share_price_is_unique(terms)
   proof rules.shares_before_are_few(terms)

@@ -59,12 +59,7 @@ fn gain_from_waiving(classes: [Name], terms: Terms, closed: Closing) -> Cost {
   }
 
   waived_terms = waived_by(terms, classes)
-  proof rules.waivers_keep_a_price_fitting(
-    waived_terms,
-    terms,
-    classes,
-    fraction(closed.price.units),
-  )
+  proof rules.waivers_keep_a_price_fitting(waived_terms, terms, fraction(closed.price.units))
   waived = closing.close(waived_terms)
   Cost {
     percentage_points: Percent.units(lost_part(whole, terms.founders, closed, waived)),

@@ -248,6 +248,17 @@ test "a round that's valued at its highest protected price adjusts nobody" {
   }
 }
 
+test "waiving more of a protection never lowers the share price" (seed: u64, scale: Scale) {
+  var dealer = Dealer { rng: random.new(seed), scale }
+  round = dealer.round()
+  price = (resolve(round) catch _ { return }).price  // The tests above judge the refusals.
+  for class in round.preferred {
+    var waived_round = Terms { ..round }
+    waived_round.waivers[class.name] = max(round.waived(class), dealer.percent(100))
+    expect closing.close(waived_round).price >= price
+  }
+}
+
 test "a cost is what founders with only common shares would win back by a waiver" (sketch: Sketch) {
   round = sketch.terms()
   outcome = resolve(round) catch _ { return }  // The tests above judge the refusals.

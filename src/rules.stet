@@ -282,6 +282,14 @@ pub spec fn is_waived_by(waived: Terms, terms: Terms, classes: [Name]) -> Bool {
   }
 }
 
+// Whether `waived` is `terms`, but with each class giving up at least as much.
+pub spec fn waives_no_less(waived: Terms, terms: Terms) -> Bool {
+  opaque
+  identical(waived, Terms { ..terms, waivers: waived.waivers }) and every class in terms.preferred {
+    promise(waived, class).waived >= promise(terms, class).waived
+  }
+}
+
 pub spec fn sells_a_non_exempt_share(terms: Terms, price: Int) -> Bool {
   terms.investments.any(offer => not offer.exempt and offer.amount.units * cent >= price)
 }

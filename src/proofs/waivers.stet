@@ -1,13 +1,8 @@
 // Why a round that can be priced still can be with more waivers.
 part of rules
 
-pub proof fn waivers_keep_a_price_fitting(
-  waived: Terms,
-  terms: Terms,
-  classes: [Name],
-  price: Fraction,
-) {
-  require is_waived_by(waived, terms, classes)
+pub proof fn waivers_keep_a_price_fitting(waived: Terms, terms: Terms, price: Fraction) {
+  require waives_no_less(waived, terms)
   claim if fits(terms, price) { fits(waived, price) }
   claim if has_enough_places(terms) { has_enough_places(waived) }
 
@@ -18,16 +13,11 @@ pub proof fn waivers_keep_a_price_fitting(
   prove if sets_off_nothing(terms, price) { sets_off_nothing(waived, price) }
   prove fits_whole(waived, price) == fits_whole(terms, price)
 
-  waivers_keep_fractions_fitting(waived, terms, classes, price)
+  waivers_keep_fractions_fitting(waived, terms, price)
 }
 
-proof fn waivers_keep_fractions_fitting(
-  waived: Terms,
-  terms: Terms,
-  classes: [Name],
-  price: Fraction,
-) {
-  require is_waived_by(waived, terms, classes)
+proof fn waivers_keep_fractions_fitting(waived: Terms, terms: Terms, price: Fraction) {
+  require waives_no_less(waived, terms)
   claim if fits_with_fractions(terms, price) { fits_with_fractions(waived, price) }
 
   if fits_with_fractions(terms, price) {
@@ -36,15 +26,13 @@ proof fn waivers_keep_fractions_fitting(
     shares = preferred_shares(terms, price)
     prove every i in 0..shares.size { fewer[i].at_most(shares[i]) } by {
       class = terms.preferred[i]
-      if classes.has(class.name) {
-        a_waiver_adds_no_shares(
-          promise(waived, class),
-          promise(terms, class),
-          invested(class),
-          price,
-          sold,
-        )
-      }
+      a_waiver_adds_no_shares(
+        promise(waived, class),
+        promise(terms, class),
+        invested(class),
+        price,
+        sold,
+      )
     }
 
     fractions.sum_keeps_order(fewer, shares)
@@ -81,13 +69,37 @@ proof fn a_waiver_adds_no_shares(
   price: Fraction,
   sold: Fraction,
 ) {
-  require waived.waived == whole, waived.old_price == kept.old_price, cost >= 0, price.over > 0
+  require waived == Promise { ..kept, waived: waived.waived }, waived.waived >= kept.waived
+  require cost >= 0, price.over > 0
   claim fraction(cost)
     .divided_by(waived.exact_price(price, sold))
     .at_most(fraction(cost).divided_by(kept.exact_price(price, sold)))
 
-  the_formula_never_raises_a_price(waived, price, sold)
-  the_formula_never_raises_a_price(kept, price, sold)
+  if sold.over > 0 and not fraction(kept.old_price).at_most(price) {
+    average = kept.weighted_average(price, sold)
+    prove waived.weighted_average(price, sold) == average
+    a_cheaper_sale_lowers_the_average(kept, price, sold)
+    waiving_more_raises_a_price(waived, kept, average)
+  }
+
+  prove kept.exact_price(price, sold).at_most(waived.exact_price(price, sold))
+}
+
+proof fn waiving_more_raises_a_price(waived: Promise, kept: Promise, average: Fraction) {
+  require waived.old_price == kept.old_price, waived.waived >= kept.waived
+  require average.over > 0, average.at_most(fraction(kept.old_price))
+  claim kept.after_waiver(average).at_most(waived.after_waiver(average))
+
+  mul_monotonic(average.over, kept.old_price * average.under, waived.waived - kept.waived)
+  prove waived.after_waiver(average).over == kept.after_waiver(average).over
+  prove waived.after_waiver(average).under <= kept.after_waiver(average).under
+}
+
+proof fn a_cheaper_sale_lowers_the_average(promised: Promise, price: Fraction, sold: Fraction) {
+  require price.over > 0, sold.over > 0, price.at_most(fraction(promised.old_price))
+  claim promised.weighted_average(price, sold).at_most(fraction(promised.old_price))
+
+  mul_monotonic(price.over, promised.old_price * price.under, sold.over * sold.under)
 }
 
 proof fn the_formula_never_raises_a_price(promised: Promise, price: Fraction, sold: Fraction) {
@@ -100,12 +112,7 @@ proof fn the_formula_never_raises_a_price(promised: Promise, price: Fraction, so
 
   if sold.over > 0 and not before.at_most(price) {
     average = promised.weighted_average(price, sold)
-
-    // A cheaper sale can only pull the average down.
-    prove average.at_most(before) by {
-      mul_monotonic(price.over, promised.old_price * price.under, sold.over * sold.under)
-    }
-
+    a_cheaper_sale_lowers_the_average(promised, price, sold)
     mul_monotonic(
       average.over,
       promised.old_price * average.under,
