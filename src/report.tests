@@ -80,5 +80,24 @@ test "a name can't send control characters to the terminal" {
   expect not text(down_round.resolve(round)).contains("\u{1b}")
 }
 
+// Returns the cells of the table that begins with `heading`, less that first row.
+fn table_rows(round: Terms, heading: Str) -> List<List<Text>> {
+  shown = text(down_round.resolve(round))
+  section = shown.split_text("\n\n").first_where(each => each.starts_with(heading))
+    else panic("the report has that table")
+  section.lines()[1..].map(
+    line => line.split_text("  ").filter(cell => not cell.is_blank()).map(cell => "{cell.trim()}")
+  )
+}
+
+test "a holder named Total can't pass for the total" {
+  round = json.decode_strict<Terms>(series_c.replace("Early staff", "Total"))
+  expect table_rows(round, "Owner").filter(row => row[0].contains("Total")) == [
+    [`"Total"`, "500,000", "3.7037%", "500,000", "1.9636%"],
+    ["Total", "13,500,000", "25,463,772"],
+  ]
+  expect json.encode(down_round.resolve(round)).contains(`{"holder":"Total"}`)
+}
+
 expect dollars(-1_234.5) == "-$1,234.50"
 expect [price(1_000), price(0.5), price(0.00000001)] == ["$1,000.00", "$0.50", "$0.00000001"]
