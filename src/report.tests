@@ -99,5 +99,19 @@ test "a holder named Total can't pass for the total" {
   expect json.encode(down_round.resolve(round)).contains(`{"holder":"Total"}`)
 }
 
+// The names come from the table itself, so this covers any row that's added to it.
+test "no name gives two rows of a table the same label" {
+  (heading, name) = each(("Owner", "Early staff"), ("Cost", "Series A"))
+  round = json.decode_strict<Terms>(series_c)
+  own_rows = table_rows(round, heading).filter(row => not series_c.contains(row[0]))
+  expect own_rows.size > 0
+  for own in own_rows {
+    renamed = json.decode_strict<Terms>(series_c.replace(name, own[0]))
+    labels = table_rows(renamed, heading).map(row => row[0])
+    expect labels.count(label => label == own[0]) == 1
+    expect labels.has("\"{own[0]}\"")
+  }
+}
+
 expect dollars(-1_234.5) == "-$1,234.50"
 expect [price(1_000), price(0.5), price(0.00000001)] == ["$1,000.00", "$0.50", "$0.00000001"]
