@@ -65,6 +65,9 @@ None.
 - A holder has one line, whatever classes they hold. Holders' names that differ only in case, in
   the number or kind of spaces, in invisible characters or in how an accent was typed are refused, as is
   an unknown field in the JSON. Classes' names are compared exactly.
+- In the table of owners, a holder named exactly `Total`, `Granted options` or `Available options` is
+  put in double quotes. So is a class named `All together` in the table of costs, even if it's the only
+  row. The JSON has the names as they were given.
 - These are refused, but not called unworkable: a positive price that rounds down to 0, even at eight
   places, an investment that buys no whole share, and a share count, price or sum that doesn't fit in
   64 bits. A mistake in the terms, or a total of their own that's too large, is reported first, even if

@@ -3,6 +3,11 @@ import down_round { Cost, Outcome, Owner, Percent, Price, Usd }
 import unicode
 import ./amounts
 
+const granted_label = "Granted options"
+const available_label = "Available options"
+const total_label = "Total"
+const combined_label = "All together"
+
 pub fn text(outcome: Outcome) -> Text {
   var sections: List<Text> = [summary(outcome), purchases(outcome)]
   if not outcome.conversions.is_empty() { sections.push(conversions(outcome)) }
@@ -56,14 +61,22 @@ fn ownership(outcome: Outcome) -> Text {
     rows.push([label(stake.owner)] + before + [stake.shares.with_commas(), percent(stake.percent)])
   }
 
-  rows.push(["Total", outcome.before.total.with_commas(), "", outcome.after.total.with_commas()])
+  rows.push([
+    total_label,
+    outcome.before.total.with_commas(),
+    "",
+    outcome.after.total.with_commas(),
+  ])
   columns(rows)
 }
 
 fn protection_costs(outcome: Outcome) -> Text {
   var rows: List<List<Text>> = [["Cost to the founders", "Points", "Value", "Price if waived"]]
-  for each in outcome.costs { rows.push(cost_row(each.class, each.cost)) }
-  if outcome.costs.size > 1 { rows.push(cost_row("All together", outcome.combined_cost)) }
+  for each in outcome.costs {
+    rows.push(cost_row(set_apart(each.class, [combined_label]), each.cost))
+  }
+
+  if outcome.costs.size > 1 { rows.push(cost_row(combined_label, outcome.combined_cost)) }
   columns(rows)
 }
 
@@ -73,10 +86,15 @@ fn cost_row(name: Str, cost: Cost) -> List<Text> {
 
 fn label(owner: Owner) -> Text {
   match owner {
-    :holder(name) => name
-    :granted_options => "Granted options"
-    :available_options => "Available options"
+    :holder(name) => set_apart(name, [granted_label, available_label, total_label])
+    :granted_options => granted_label
+    :available_options => available_label
   }
+}
+
+// Quotes a name that would pass for one of its table's own rows.
+fn set_apart(name: Str, own_labels: [Str]) -> Text {
+  if own_labels.has(name) { "\"{name}\"" } else { name }
 }
 
 fn columns(rows: [List<Text>]) -> Text {

@@ -113,5 +113,18 @@ test "no name gives two rows of a table the same label" {
   }
 }
 
+test "a name is quoted only if it's exact, and only in the table that has such a row" {
+  var round = simple_round(:full_ratchet)
+  round.preferred[0].name = "All together"
+  round.investments[0].investor = "Total"
+  round.common["All together"] = 1
+  round.common["granted options"] = 1
+  expect table_rows(round, "Cost").map(row => row[0]) == [`"All together"`]
+  expect table_rows(round, "Conversion")[0][0] == "All together"
+  expect table_rows(round, "Investor")[0][0] == "Total"
+  expect table_rows(round, "Owner")[2..6].map(row => row[0])
+    == ["All together", "granted options", "Fund", `"Total"`]
+}
+
 expect dollars(-1_234.5) == "-$1,234.50"
 expect [price(1_000), price(0.5), price(0.00000001)] == ["$1,000.00", "$0.50", "$0.00000001"]
