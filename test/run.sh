@@ -32,6 +32,7 @@ expect_text err 'no such file or folder'
 if [ -w /dev/full ]; then
   expect_exit 3 sh -c '"$PROGRAM" "$1" > /dev/full' sh "$example"
   expect_text err 'the output is incomplete'
+  expect_exit 3 sh -c '"$PROGRAM" --help > /dev/full'
 fi
 
 expect_exit 0 "$PROGRAM" --help
