@@ -29,11 +29,14 @@ expect_text err unworkable
 expect_exit 2 "$PROGRAM" missing
 expect_text err 'no such file or folder'
 
-if [ -w /dev/full ]; then
-  expect_exit 3 sh -c '"$PROGRAM" "$1" > /dev/full' sh "$example"
-  expect_text err 'the output is incomplete'
-  expect_exit 3 sh -c '"$PROGRAM" --help > /dev/full'
-fi
-
 expect_exit 0 "$PROGRAM" --help
 expect_text out usage
+
+# Lost output is reported in the same way with no option, and with each one that the help lists.
+options=$(grep -oE -- ' --?[a-z][a-z-]*' out)
+if [ -w /dev/full ]; then
+  for option in '' $options; do
+    expect_exit 3 sh -c '"$PROGRAM" $1 "$2" > /dev/full' sh "$option" "$example"
+    expect_text err 'the output is incomplete'
+  done
+fi
