@@ -19,7 +19,11 @@ data Options {
 Options is cli.Cli { file as "FILE", as_json as "--json" }
 
 fn main() -> u8 {
-  options = cli.read<Options>("downround") catch e { return cli.report(e) }
+  options = cli.read<Options>("downround", prints_help: false) catch e {
+    if e.reason is :help { return write_output(e.help.map(line => "{line}\n").join("")) }
+    return cli.report(e)
+  }
+
   round = read_terms(options.file) catch e {
     return match e {
       // The error's own text is meant for logs, and hides which holder it's about.
@@ -42,6 +46,11 @@ fn main() -> u8 {
     report.text(outcome)
   }
 
+  write_output(output)
+}
+
+// Returns the exit code.
+fn write_output(output: Str) -> u8 {
   io.with_stdout(add => add(output)) catch e {
     return report_error(output_lost, "the output is incomplete: {e}")
   }

@@ -22,6 +22,18 @@ test "the terms come from a file or from standard input" with scenarios {
   })
 }
 
+test "the help goes to standard output" with scenarios {
+  help = """
+    usage: downround [options] [FILE]
+    Prices a funding round from its terms in JSON, which come from FILE or standard input.
+      --json  print the outcome as JSON
+      -h, --help
+
+    """
+  option = each("-h", "--help")
+  with_tool(() => { expect run_command(option) == CommandResult { stdout: help } })
+}
+
 // Reading it back wouldn't notice a field that was renamed.
 test "the JSON keeps its names and its decimal places" {
   round = Terms {
