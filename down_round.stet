@@ -212,7 +212,6 @@ pub fn resolve(terms: Terms) -> Outcome
     }
   } by {
     rules.waivers_keep_a_price_fitting(waived, terms, fraction(result.price.units))
-    rules.no_higher_step_fits(waived, price, result.price.units)
   }
 
   terms.check()

@@ -10,8 +10,3 @@ pub proof fn the_share_price_is_unique(terms: Terms) {
     if is_share_price(terms, price) { price >= price_step(terms) and fits(terms, fraction(price)) }
   }
 }
-
-pub proof fn no_higher_step_fits(terms: Terms, price: Int, other: Int) {
-  require is_share_price(terms, price), fits(terms, fraction(other)), other % price_step(terms) == 0
-  claim other <= price
-}

@@ -41,7 +41,6 @@ pub proof fn whole_shares_fit_too(terms: Terms, price: Fraction) {
 
     fractions.sum_is_at_least(counts, shares)
     others = fraction(plain_shares(terms)).plus(pool_shares(terms, price))
-    prove counts.sum() == base_shares(terms, :narrow_based)
     fewer_shares_fit(
       fraction(counts.sum()),
       fractions.sum(shares),
@@ -60,12 +59,6 @@ pub proof fn shares_before_fit(terms: Terms, price: Int) {
     others = fraction(plain_shares(terms)).plus(pool_shares(terms, fraction(price)))
     all_shares = preferred.plus(others)
     before = fraction(shares_before(terms))
-    fractions.plus_keeps_order(
-      preferred,
-      preferred,
-      fraction(plain_shares(terms) + terms.pool.available),
-      others,
-    )
     fractions.times_keeps_order(before, all_shares, fraction(price))
     fractions.at_most_is_transitive(
       before.times(fraction(price)),

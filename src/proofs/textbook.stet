@@ -21,7 +21,6 @@ proof fn follows_the_rules(equation: Equation, untriggered: Equation, terms: Ter
   claim every price: Fraction {
     if price.over > 0 and equation.fits(price) { rules.fits(terms, price) }
   } by {
-    fits_by_the_rules(equation, terms, price)
     rules.whole_shares_fit_too(terms, price)
   }
 
@@ -33,8 +32,6 @@ proof fn follows_the_rules(equation: Equation, untriggered: Equation, terms: Ter
 
   claim every low: Fraction, high: Fraction {
     if low.at_most(high) and untriggered.fits(high) { untriggered.fits(low) }
-  } by {
-    lower_prices_fit(untriggered, low, high)
   }
 }
 
@@ -55,10 +52,7 @@ proof fn fits_whole_by_the_rules(
   room_is_the_textbooks(equation, terms, price)
   shares_fit_as_their_worth_does(shares, worth, others, room, price, rules.pre_money(terms))
   prove rules.fits_whole(terms, price) == worth.at_most(room)
-  prove untriggered.plain_shares == equation.plain_shares + shares.over
-  prove room.under == price.under and untriggered.room(price).over == room.over - worth.over
   fractions.mul_keeps_order(worth.over, room.over, price.under)
-  prove fractions.sum(untriggered.preferred_worths(price)) == fraction(0)
 }
 
 proof fn fits_by_the_rules(equation: Equation, terms: Terms, price: Fraction) {

@@ -6,12 +6,7 @@ pub proof fn waivers_keep_a_price_fitting(waived: Terms, terms: Terms, price: Fr
   claim if fits(terms, price) { fits(waived, price) }
   claim if has_enough_places(terms) { has_enough_places(waived) }
 
-  prove every class in terms.preferred {
-    if is_in_force(waived, class) { is_in_force(terms, class) }
-  }
-
   prove if sets_off_nothing(terms, price) { sets_off_nothing(waived, price) }
-  prove fits_whole(waived, price) == fits_whole(terms, price)
 
   waivers_keep_fractions_fitting(waived, terms, price)
 }
@@ -77,8 +72,6 @@ proof fn a_waiver_adds_no_shares(
 
   if sold.over > 0 and not fraction(kept.old_price).at_most(price) {
     average = kept.weighted_average(price, sold)
-    prove waived.weighted_average(price, sold) == average
-    a_cheaper_sale_lowers_the_average(kept, price, sold)
     waiving_more_raises_a_price(waived, kept, average)
   }
 
@@ -91,15 +84,6 @@ proof fn waiving_more_raises_a_price(waived: Promise, kept: Promise, average: Fr
   claim kept.after_waiver(average).at_most(waived.after_waiver(average))
 
   mul_monotonic(average.over, kept.old_price * average.under, waived.waived - kept.waived)
-  prove waived.after_waiver(average).over == kept.after_waiver(average).over
-  prove waived.after_waiver(average).under <= kept.after_waiver(average).under
-}
-
-proof fn a_cheaper_sale_lowers_the_average(promised: Promise, price: Fraction, sold: Fraction) {
-  require price.over > 0, sold.over > 0, price.at_most(fraction(promised.old_price))
-  claim promised.weighted_average(price, sold).at_most(fraction(promised.old_price))
-
-  mul_monotonic(price.over, promised.old_price * price.under, sold.over * sold.under)
 }
 
 proof fn the_formula_never_raises_a_price(promised: Promise, price: Fraction, sold: Fraction) {
@@ -112,7 +96,12 @@ proof fn the_formula_never_raises_a_price(promised: Promise, price: Fraction, so
 
   if sold.over > 0 and not before.at_most(price) {
     average = promised.weighted_average(price, sold)
-    a_cheaper_sale_lowers_the_average(promised, price, sold)
+
+    // A cheaper sale can only pull the average down.
+    prove average.at_most(before) by {
+      mul_monotonic(price.over, promised.old_price * price.under, sold.over * sold.under)
+    }
+
     mul_monotonic(
       average.over,
       promised.old_price * average.under,
