@@ -1,7 +1,13 @@
 # Notes
 
 ## Open questions
-None.
+1. **Should a fraction of a cent make a flat round a down round?** It does. A valuation is in whole
+   cents, and a price times the shares often isn't. For example, 14,664,445 shares at
+   $0.3001 come to $4,400,799.9445. Entered as $4,400,799.94, that sells at $0.30, and a ratchet on
+   2,000,000 shares that cost $1 gives 2,221 extra. Rounded up, it adjusts nobody.
+2. **Should an extension at the last price set off a weighted average again?** It does, since a down
+   round leaves such a class, or a ratchet that was partly waived, converting above that round's price.
+   The extension then sells below the last price, unless it's marked exempt or those classes waive.
 
 ## Rules that must always hold
 1. A conversion price never rises.

@@ -30,6 +30,9 @@ problem with the input, and 3 if it couldn't write the output.
 Conversion prices are rounded to the nearest step, as charters do. That can put the valuation after
 rounding above the agreed one, and by more with fewer places.
 
+To extend a round at the same price, enter that price times the total shares as `pre_money`, rounded up
+to a cent. It still sells for less if the pool needs topping up, or if that price sets off a protection.
+
 ## The library
 
 In your own project, run `stet add DIR founders/down_round`, where DIR is this folder, and write
