@@ -1,38 +1,45 @@
 # Notes
 
 ## Open questions
-1. **Should a fraction of a cent make a flat round a down round?** It does. A valuation is in whole
-   cents, and a price times the shares often isn't. For example, 14,664,445 shares at
-   $0.3001 come to $4,400,799.9445. Entered as $4,400,799.94, that sells at $0.30, and a ratchet on
-   2,000,000 shares that cost $1 gives 2,221 extra. Rounded up, it adjusts nobody.
-2. **Should an extension at the last price set off a weighted average again?** It does, since a down
-   round leaves such a class, or a ratchet that was partly waived, converting above that round's price.
-   The extension then sells below the last price, unless it's marked exempt or those classes waive.
+None.
 
 ## Rules that must always hold
 1. A conversion price never rises.
 2. A conversion price changes only when non-exempt shares are sold below it, and never for a class
    that has no protection or has waived it all.
-3. No protection takes a conversion price below what the new investors pay.
+3. No protection takes a conversion price below the lowest price of a non-exempt share.
 4. Holders' whole shares add up exactly to the reported total.
-5. The share price is the highest, to `price_places`, at which the earlier shares, the extra shares
-   that this same price triggers and the pool fit in the pre-money valuation. At a price that sets off
-   no protection, the preferred shares are counted whole, as in the ownership before the round. At any
-   other, they're counted with their fractions, at unrounded conversion prices. So a price can fit
-   although one just below it doesn't.
+5. The share price is the highest, to `price_places`, at which the earlier shares, the convertibles'
+   shares, the extra shares that this same price triggers and the pool fit in the pre-money valuation.
+   At a price that sets off no protection, the preferred shares are counted whole, as in the ownership
+   before the round. At any other, they're counted with their fractions, at unrounded conversion prices.
+   So a price can fit although one just below it doesn't. Either way, convertibles are counted with
+   their fractions, at unrounded prices, also in the protections' formulas.
 6. Terms that admit no positive share price are reported as unworkable, and no others are.
 7. No investor pays more than they offered, and the pool reaches its target.
 8. Rounding never more than doubles the fall in a conversion price.
-9. If the valuation pays for the whole shares and the pool at a price that sets off no protection, no
-   conversion price changes.
+9. If the valuation pays for the whole shares, the convertibles and the pool at a price that sets off no
+   protection, no conversion price changes.
 10. Giving up a protection never lowers the share price.
+11. A convertible never pays more for a share than the share price, its discount or its cap allows, and
+    gets every whole share that its balance buys.
 
 ## Other rules
-- The pre-money valuation covers every share but the new investors': the protections' extra shares and
-  the pool's top-up too. That's what makes the price circular, and it means that the new investors
-  aren't diluted by either.
-- The pool's top-up, the protections' own extra shares and any investment that's marked exempt set off
-  no protection. An exempt investment pays the round's price.
+- The pre-money valuation covers every share but the new investors': the convertibles' shares, the
+  protections' extra shares and the pool's top-up too. That's what makes the price circular, and it
+  means that the new investors aren't diluted by any of them.
+- A convertible's balance is its amount plus simple interest on a 365-day year, to the nearest cent,
+  with a tie going up. It isn't money offered, for the pool or for a cost in dollars.
+- A convertible's price is the lower of the share price less its discount, and its cap divided by the
+  total ownership before the round, rounded down to `price_places`. It's `capped` if the cap's price is
+  strictly the lower before rounding.
+- Each convertible converts separately, and nothing is paid for the rest of its balance. Its shares
+  join the holder's line after the round, and aren't in the ownership before, or in any base.
+- For each class, only non-exempt shares that are sold below its current conversion price count,
+  whether to an investor or a convertible. A full ratchet goes to the lowest of those prices, and a
+  weighted average is taken once, over them all.
+- The pool's top-up, the protections' own extra shares and any investment or convertible that's marked
+  exempt set off no protection. An exempt investment pays the round's price.
 - A class waives as a whole, since it has one conversion price. It gives up a percentage of its extra
   shares. To let one holder waive, list them as a class of their own.
 - A protection's cost is the ownership that the founders would gain if that class alone waived all of
@@ -40,14 +47,17 @@
   the cost of them all, which is reported too.
 - A broad base counts common shares, granted options and converted preferred shares. A narrow one counts
   the converted preferred shares of every class.
-- The share price is rounded down to `price_places`. It's found before the pool and the conversion
-  prices are rounded, so the valuation after rounding can be above or below the agreed one, and is
-  reported too.
-- A conversion price is worked out from the rounded price and the whole shares sold. It's rounded to
-  the nearest step, with a tie going up, unless that would raise it.
+- The share price is rounded down to `price_places`. It's found before the pool, the convertibles and
+  the conversion prices are rounded, so the valuation after rounding can be above or below the agreed
+  one, and is reported too.
+- A valuation that's a fraction of a cent short of a flat round makes a down round.
+- An extension at the last price sets off a weighted average again, or a ratchet that was partly waived,
+  since such a class still converts above that price.
+- A conversion price is worked out from the rounded prices and the whole shares sold. It's rounded to
+  the nearest step, with a tie going up, unless that would raise it. Rule 8 is about this last rounding.
 - A protection is in force if the class has one and hasn't waived all of it. A price sets off no
-  protection if it's at or above the current conversion price of every class whose protection is in
-  force, or if every investment is exempt.
+  protection if, once it's rounded down to `price_places`, it prices no non-exempt investment or
+  convertible below the current conversion price of any class whose protection is in force.
 - It's a mistake for `price_places` to be fewer than the places in the current conversion price of a
   class whose protection is in force, not counting trailing zeros. That holds at any price, and even if
   every investment is exempt. The class that needs most is named, and the first on a tie. Any other
@@ -61,12 +71,14 @@
   one, so they needn't add up to 100.
 - Percentages, costs and the valuation after rounding are rounded to the nearest, with a tie going away
   from 0.
-- The two figures that explain unworkable terms are each rounded up to a cent.
+- The two figures that explain unworkable terms are each rounded up to a cent. The first includes the
+  convertibles, and the message says so if there are any.
 - A round that's priced again for a cost follows the same rules, with the protections that are then in
-  force. But an offer that buys no share at that price isn't refused. If no non-exempt offer buys one,
-  nothing sets the other protections off, so it's priced without them too.
-- The founders' stake includes their preferred shares and what they buy in the round, so a cost can be
-  negative. A cost in dollars is the lost part of the pre-money valuation plus the money offered.
+  force. But an offer or a convertible that buys no share at that price isn't refused. If no non-exempt
+  one buys a share, nothing sets the other protections off, so it's priced without them too.
+- The founders' stake includes their preferred shares and what they buy or convert in the round, so a
+  cost can be negative. A cost in dollars is the lost part of the pre-money valuation plus the money
+  offered.
 - A founder has to hold a share before the round.
 - A holder has one line, whatever classes they hold. Holders' names that differ only in case, in
   the number or kind of spaces, in invisible characters or in how an accent was typed are refused, as is
@@ -75,6 +87,8 @@
   put in double quotes. So is a class named `All together` in the table of costs, even if it's the only
   row. The JSON has the names as they were given.
 - These are refused, but not called unworkable: a positive price that rounds down to 0, even at eight
-  places, an investment that buys no whole share, and a share count, price or sum that doesn't fit in
-  64 bits. A mistake in the terms, or a total of their own that's too large, is reported first, even if
-  they're unworkable too.
+  places, a convertible whose price does, an investment or a convertible that buys no whole share, and a
+  share count, price or sum that doesn't fit in 64 bits. A mistake in the terms, or a balance or a total
+  of their own that's too large, is reported first, even if they're unworkable too.
+- A convertible whose price rounds down to 0 is reported before an investment that buys no share, and
+  that before a convertible that buys none. Of several, the first in the terms is named.
