@@ -147,16 +147,14 @@ pub fn resolve(terms: Terms) -> Outcome
   claim if succeeds {
     every i, class in terms.preferred {
       rules.promise(terms, class).is_within_twice_the_fall(
-        result.price.units,
-        closing.shares_sold(result.purchases),
+        closing.sales_of(result.price, result.purchases),
         result.conversions[i].new_price.units,
       )
     }
   } by {
     rules.rounding_at_most_doubles_a_fall(
       rules.promise(terms, class),
-      result.price.units,
-      closing.shares_sold(result.purchases),
+      closing.sales_of(result.price, result.purchases),
       rules.price_step(terms),
     )
   }

@@ -64,7 +64,7 @@ pub fn close(terms: Terms) -> Closing {
   price = equation.share_price(step, proof_only(terms))
   purchases = sell(terms.investments, price)
   sale = Sale { price, shares: non_exempt_shares(purchases) }
-  conversion_prices = equation.series.map(series => revised_price(series.clause, sale, step))
+  conversion_prices = equation.series.map(series => revised_price(series.clause, [sale], step))
 
   proof all_shares_are_paid_for(terms, conversion_prices, purchases, price)
   cap_table = cap_table_after(terms, conversion_prices, purchases)
@@ -156,11 +156,12 @@ fn series_for(class: PreferredClass, waived: Portion, bases: Bases) -> Series {
     :fully_diluted => bases.fully_diluted
   }
 
+  is_ratchet = class.protection is :full_ratchet
   honored = if class.protection is :unprotected { 0 } else { whole - waived.units }
   Series {
     shares: total_shares(class.holders.values()),
     issue_price: class.issue_price,
-    clause: Clause { conversion_price: class.current_price(), base_shares, honored },
+    clause: Clause { conversion_price: class.current_price(), is_ratchet, base_shares, honored },
   }
 }
 
@@ -247,8 +248,11 @@ pub spec fn promised_price(
   price: Price,
   purchases: [Purchase],
 ) -> Int {
-  rules.promise(terms, class)
-    .rounded_price(price.units, shares_sold(purchases), rules.price_step(terms))
+  rules.promise(terms, class).rounded_price(sales_of(price, purchases), rules.price_step(terms))
+}
+
+pub spec fn sales_of(price: Price, purchases: [Purchase]) -> [rules.Sale] {
+  [rules.whole_sale(shares_sold(purchases), price)]
 }
 
 pub spec fn shares_sold(purchases: [Purchase]) -> Int {

@@ -1,4 +1,4 @@
-// What one class's protection does to its conversion price, once the round's price is known.
+// What one class's protection does to its conversion price, once the round's sales are known.
 import big { Integer }
 import ./amounts { Price, Shares, Step, TooLarge, exact, whole }
 import ./fractions { Fraction, fraction }
@@ -9,63 +9,81 @@ part proofs/conversion
 // How much of a protection is in force, in millionths of the extra shares that it would give.
 pub type Honored = Int where 0 <= it <= whole
 
-// Every protection is a weighted average. A full ratchet is one with no base shares, so that only
-// the new price counts, and a class that has no protection honors none of it.
-pub data Clause { conversion_price: Price, base_shares: Shares, honored: Honored }
+// Every protection is a weighted average. A full ratchet is one that has no base shares and counts
+// only the cheapest sale, and a class that has no protection honors none of it.
+pub data Clause { conversion_price: Price, is_ratchet: Bool, base_shares: Shares, honored: Honored }
+  where not is_ratchet or base_shares == 0
 
 pub spec fn Clause.promise(self) -> Promise {
   Promise {
     old_price: @conversion_price.units,
+    is_ratchet: @is_ratchet,
     base_shares: @base_shares,
     waived: whole - @honored,
   }
 }
 
-// The non-exempt shares that the round sells.
+// Non-exempt shares that the round sells at one price.
 pub data Sale { price: Price, shares: Shares }
 
-// Returns the conversion price after the sale, to the nearest step.
-//
-// With an old price P, A base shares and C shares sold at p, the weighted average is
-// (A P + C p) / (A + C). That multiplies the class's shares by 1 + C (P - p) / (A P + C p), and a
-// waiver scales down the second term.
-pub fn revised_price(clause: Clause, sale: Sale, step: Step) -> Price {
-  require sale.price.units % step == 0
+pub fn Sale.is_below(self, limit: Price) -> Bool { @shares > 0 and @price < limit }
 
-  claim result.units == clause.promise().rounded_price(sale.price.units, sale.shares, step)
-  claim result <= clause.conversion_price
-  claim if result != clause.conversion_price {
-    sale.shares > 0 and sale.price < clause.conversion_price and clause.honored > 0
+pub spec fn values(sales: [Sale]) -> [rules.Sale] {
+  sales.map(sale => rules.whole_sale(sale.shares, sale.price))
+}
+
+// Returns the conversion price after the sales, to the nearest step.
+//
+// With an old price P, A base shares and C shares sold below P for M in all, the weighted average
+// is (A P + M) / (A + C). That multiplies the class's shares by 1 + (C P - M) / (A P + M), and a
+// waiver scales down the second term.
+pub fn revised_price(clause: Clause, sales: [Sale], step: Step) -> Price {
+  proved require sales.all(sale => sale.price.units % step == 0)
+
+  spec before = clause.conversion_price
+
+  claim result.units == clause.promise().rounded_price(values(sales), step)
+  claim result <= before
+
+  // It changes only for a share that's sold at the new price or less.
+  claim if result != before {
+    clause.honored > 0 and sales.any(sale => sale.shares > 0 and sale.price <= result)
   }
 
-  claim result >= min(sale.price, clause.conversion_price)
-
   // A full ratchet that isn't waived goes all the way down.
-  claim if clause.base_shares == 0 and clause.honored == whole and sale.shares > 0 {
-    result == min(sale.price, clause.conversion_price)
+  claim if clause.is_ratchet and clause.honored == whole {
+    sales.all(sale => sale.shares == 0 or result <= sale.price)
   }
 
   old_price = clause.conversion_price
-  if sale.shares == 0 or sale.price >= old_price or clause.honored == 0 { return old_price }
+  if clause.honored == 0 { return old_price }
+  cheaper = sales.filter(sale => sale.is_below(old_price))
+  cheapest = cheaper.min_by(sale => sale.price.units) else return old_price
+  (sold, money) = if clause.is_ratchet { totals([cheapest]) } else { totals(cheaper) }
 
-  drop = old_price.units - sale.price.units
-  base_value = exact(clause.base_shares).mul_int(old_price.units)
-  paid = base_value.add(exact(sale.shares).mul_int(sale.price.units)).mul_int(whole)
-  shortfall = exact(sale.shares).mul_int(drop).mul_int(clause.honored)
+  paid = exact(clause.base_shares).mul_int(old_price.units).add(money).mul_int(whole)
+  shortfall = sold.mul_int(old_price.units).sub(money).mul_int(clause.honored)
   numerator = paid.mul_int(old_price.units)
   denominator = paid.add(shortfall)
-
-  // The unrounded price isn't below the sale's, and a full ratchet's is equal to it.
-  spec margin =
-    base_value.value() * whole + sale.shares * sale.price.units * (whole - clause.honored)
-  proof mul_nonnegative(drop, margin)
-  prove numerator.value() - sale.price.units * denominator.value() == drop * margin
-  rounded = to_nearest_step(numerator, denominator, step, proof_only(sale.price.units))
-  proof triggered_price(clause, sale, step, numerator.value(), denominator.value())
+  rounded = to_nearest_step(numerator, denominator, step, proof_only(cheapest.price.units))
 
   // If the old price lies between two steps, the nearest one can be above it.
   if rounded.compare(exact(old_price.units)) >= 0 { return old_price }
   Price.units(rounded.to_int() else panic("it's below the old price"))
+}
+
+// Returns how many shares are sold, and for how much, in a Price's units.
+fn totals(sales: [Sale]) -> (Integer, Integer) {
+  claim result.0.value() == sales.sum(sale => sale.shares)
+  claim result.1.value() == sales.sum(sale => sale.shares * sale.price.units)
+
+  var sold = exact(0), money = exact(0)
+  for sale in sales {
+    sold = sold.add_int(sale.shares)
+    money = money.add(exact(sale.shares).mul_int(sale.price.units))
+  }
+
+  (sold, money)
 }
 
 // Returns a quotient, rounded to the nearest multiple of `step`. Rounding doesn't cross `mark`,

@@ -2,7 +2,7 @@ import ./amounts { price_step }
 
 // 8,000,000 common shares and 2,000,000 preferred that cost $1. It raises $1,000,000 at $5,000,000.
 fn equation(base_shares: Shares, honored: conversion.Honored = whole) -> Equation {
-  clause = Clause { conversion_price: 1, base_shares, honored }
+  clause = Clause { conversion_price: 1, is_ratchet: base_shares == 0, base_shares, honored }
   Equation {
     pre_money: 5_000_000,
     post_money: 6_000_000,
@@ -32,7 +32,7 @@ test "a weighted average" {
 }
 
 test "one class's extra shares can set off another class's protection" {
-  cheap = Clause { conversion_price: 0.4, base_shares: 0, honored: whole }
+  cheap = Clause { conversion_price: 0.4, is_ratchet: true, base_shares: 0, honored: whole }
   var both = Equation { ..equation(0), plain_shares: 7_000_000 }
   both.series.push(Series { shares: 1_000_000, issue_price: 0.4, clause: cheap })
 

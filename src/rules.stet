@@ -9,13 +9,23 @@ import ./terms { Mistake, Name, PreferredClass, Protection, Terms, spelling_key 
 part proofs/rounding, proofs/share_price, proofs/sizes, proofs/waivers
 
 // What a class was promised, and how much of that it gives up.
-pub spec data Promise { old_price: Int, base_shares: Int, waived: Int }
+pub spec data Promise { old_price: Int, is_ratchet: Bool, base_shares: Int, waived: Int }
   where old_price > 0 and base_shares >= 0 and 0 <= waived <= whole
+
+// Non-exempt shares that are sold at `price` each, for `money` in all.
+pub spec data Sale { money: Int, price: Fraction } where money >= 0 and price.over > 0
+
+pub spec fn whole_sale(shares: Int, price: Price) -> Sale {
+  require shares >= 0
+
+  Sale { money: shares * price.units, price: fraction(price.units) }
+}
 
 pub spec fn promise(terms: Terms, class: PreferredClass) -> Promise {
   waived = if terms.waivers.get(class.name) is some(percent) { percent.units } else { 0 }
   Promise {
     old_price: old_price(class),
+    is_ratchet: class.protection is :full_ratchet,
     base_shares: base_shares(terms, class.protection),
     waived: if class.protection is :unprotected { whole } else { waived },
   }
@@ -38,7 +48,7 @@ pub spec fn old_prices(terms: Terms) -> [Price] {
   terms.preferred.map(class => class.conversion_price else class.issue_price)
 }
 
-// A full ratchet gives the earlier shares no weight, so its average is the new price.
+// A full ratchet gives the earlier shares no weight.
 pub spec fn base_shares(terms: Terms, protection: Protection) -> Int {
   claim result >= 0
 
@@ -70,25 +80,54 @@ pub spec fn converted(shares: Int, issue_price: Int, conversion_price: Int) -> I
   shares * issue_price / conversion_price
 }
 
-// The conversion price, unrounded, after `sold` non-exempt shares are sold at `price`.
-pub spec fn Promise.exact_price(self, price: Fraction, sold: Fraction) -> Fraction {
+// The conversion price, unrounded, after a round's sales.
+pub spec fn Promise.exact_price(self, sales: [Sale]) -> Fraction {
   opaque
 
-  require price.over > 0
   claim result.over > 0
 
-  if sold.over <= 0 or fraction(@old_price).at_most(price) { return fraction(@old_price) }
-  @after_waiver(@weighted_average(price, sold))
+  @after_waiver(@protected_price(sales))
 }
 
-pub spec fn Promise.weighted_average(self, price: Fraction, sold: Fraction) -> Fraction {
-  opaque
+pub spec fn Promise.protected_price(self, sales: [Sale]) -> Fraction {
+  if @is_ratchet { lowest_price(sales, @old_price) } else { @weighted_average(sales) }
+}
 
-  require price.over > 0, sold.over > 0
+// The lowest price of a share that's sold below `limit`, or `limit` if there's none.
+pub spec fn lowest_price(sales: [Sale], limit: Int) -> Fraction {
+  require limit > 0
   claim result.over > 0
 
-  base = fraction(@base_shares)
-  base.times(fraction(@old_price)).plus(sold.times(price)).divided_by(base.plus(sold))
+  last = sales.last() else return fraction(limit)
+  lowest = lowest_price(sales[..sales.size - 1], limit)
+  if last.money > 0 and not lowest.at_most(last.price) { last.price } else { lowest }
+}
+
+pub spec fn Promise.weighted_average(self, sales: [Sale]) -> Fraction {
+  opaque
+
+  claim result.over > 0
+
+  money = money_below(sales, @old_price)
+  sold = shares_below(sales, @old_price)
+  if money <= 0 or sold.over <= 0 { return fraction(@old_price) }
+  fraction(@base_shares * @old_price + money).divided_by(fraction(@base_shares).plus(sold))
+}
+
+pub spec fn money_below(sales: [Sale], limit: Int) -> Int {
+  sales.sum(sale => if sale.is_below(limit) { sale.money } else { 0 })
+}
+
+pub spec fn shares_below(sales: [Sale], limit: Int) -> Fraction {
+  fractions.sum(sales.map(sale => sale.shares_below(limit)))
+}
+
+pub spec fn Sale.shares_below(self, limit: Int) -> Fraction {
+  if @is_below(limit) { fraction(@money).divided_by(@price) } else { fraction(0) }
+}
+
+pub spec fn Sale.is_below(self, limit: Int) -> Bool {
+  @money > 0 and not fraction(limit).at_most(@price)
 }
 
 // The waived part of the class converts at the old price, and the rest at `protected`.
@@ -104,24 +143,20 @@ pub spec fn Promise.after_waiver(self, protected: Fraction) -> Fraction {
 }
 
 // A price that has fallen is rounded to the nearest step, unless that would raise it.
-pub spec fn Promise.rounded_price(self, price: Int, sold: Int, step: Int) -> Int {
+pub spec fn Promise.rounded_price(self, sales: [Sale], step: Int) -> Int {
   opaque
 
-  require price > 0, step > 0
+  require step > 0
 
-  unrounded = @exact_price(fraction(price), fraction(sold))
+  unrounded = @exact_price(sales)
   if fraction(@old_price).at_most(unrounded) { return @old_price }
   min(unrounded.divided_by(fraction(step)).nearest() * step, @old_price)
 }
 
 // Whether `revised` is at most twice as far below the old price as the unrounded one is.
-pub spec fn Promise.is_within_twice_the_fall(self, price: Int, sold: Int, revised: Int) -> Bool {
+pub spec fn Promise.is_within_twice_the_fall(self, sales: [Sale], revised: Int) -> Bool {
   opaque
-
-  require price > 0
-
-  @exact_price(fraction(price), fraction(sold))
-    .at_most(Fraction { over: @old_price + revised, under: 2 })
+  @exact_price(sales).at_most(Fraction { over: @old_price + revised, under: 2 })
 }
 
 pub spec fn price_step(terms: Terms) -> Int {
@@ -212,10 +247,17 @@ pub spec fn fits_whole(terms: Terms, price: Fraction) -> Bool {
 pub spec fn preferred_shares(terms: Terms, price: Fraction) -> [Fraction] {
   require price.over > 0
 
-  sold = fraction(non_exempt_money(terms)).divided_by(price)
+  sales = sales_at(terms, price)
   terms.preferred.map(
-    class => fraction(invested(class)).divided_by(promise(terms, class).exact_price(price, sold))
+    class => fraction(invested(class)).divided_by(promise(terms, class).exact_price(sales))
   )
+}
+
+// What the round sells at a share price, before anything is rounded.
+pub spec fn sales_at(terms: Terms, price: Fraction) -> [Sale] {
+  require price.over > 0
+
+  [Sale { money: non_exempt_money(terms), price }]
 }
 
 pub spec fn pool_shares(terms: Terms, price: Fraction) -> Fraction {

@@ -2,13 +2,13 @@
 part of rules
 
 // A price that's rounded down by a step or more has really fallen by all but half a step of that.
-pub proof fn rounding_at_most_doubles_a_fall(promised: Promise, price: Int, sold: Int, step: Int) {
-  require price > 0, step > 0
+pub proof fn rounding_at_most_doubles_a_fall(promised: Promise, sales: [Sale], step: Int) {
+  require step > 0
   claim if promised.waived == whole or promised.old_price % step == 0 {
-    promised.is_within_twice_the_fall(price, sold, promised.rounded_price(price, sold, step))
+    promised.is_within_twice_the_fall(sales, promised.rounded_price(sales, step))
   }
 
-  the_formula_never_raises_a_price(promised, fraction(price), fraction(sold))
+  the_formula_never_raises_a_price(promised, sales)
 }
 
 // Rounding a price down to a step can't take it past another step.

@@ -32,11 +32,11 @@ pub proof fn whole_shares_fit_too(terms: Terms, price: Fraction) {
   claim if fits_with_fractions(terms, price) { fits_whole(terms, price) }
 
   if fits_with_fractions(terms, price) {
-    sold = fraction(non_exempt_money(terms)).divided_by(price)
+    sales = sales_at(terms, price)
     counts = terms.preferred.map(class => class_shares(class, old_price(class)))
     shares = preferred_shares(terms, price)
     prove every i in 0..shares.size { fraction(counts[i]).at_most(shares[i]) } by {
-      a_class_loses_no_shares(terms, terms.preferred[i], price, sold)
+      a_class_loses_no_shares(terms, terms.preferred[i], sales)
     }
 
     fractions.sum_is_at_least(counts, shares)
@@ -68,21 +68,14 @@ pub proof fn shares_before_fit(terms: Terms, price: Int) {
   }
 }
 
-proof fn a_class_loses_no_shares(
-  terms: Terms,
-  class: PreferredClass,
-  price: Fraction,
-  sold: Fraction,
-) {
-  spec revised = promise(terms, class).exact_price(price, sold)
+proof fn a_class_loses_no_shares(terms: Terms, class: PreferredClass, sales: [Sale]) {
+  spec revised = promise(terms, class).exact_price(sales)
   spec before = class_shares(class, old_price(class))
-
-  require price.over > 0
 
   claim fraction(before).at_most(fraction(invested(class)).divided_by(revised))
 
   a_class_is_worth_what_it_cost(class, old_price(class))
-  the_formula_never_raises_a_price(promise(terms, class), price, sold)
+  the_formula_never_raises_a_price(promise(terms, class), sales)
   mul_monotonic(revised.over, old_price(class) * revised.under, before)
 }
 

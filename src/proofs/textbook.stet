@@ -82,7 +82,7 @@ spec fn share_worth(price: Fraction) -> Fraction { price.times(fraction(whole)) 
 
 proof fn worth_is_the_textbooks(series: Series, money: Int, price: Fraction) {
   spec sold = fraction(money).divided_by(price)
-  spec revised = series.clause.promise().exact_price(price, sold)
+  spec revised = series.clause.promise().exact_price([rules.Sale { money, price }])
   spec invested = series.shares * series.issue_price.units
 
   require money >= 0, price.over > 0
@@ -94,7 +94,7 @@ proof fn worth_is_the_textbooks(series: Series, money: Int, price: Fraction) {
   if money == 0 or fraction(old_price).at_most(price) {
     prove revised == fraction(old_price)
   } else {
-    conversion.in_one_formula(series.clause.promise(), price, sold, money)
+    conversion.in_one_formula(series.clause.promise(), [rules.Sale { money, price }], sold, money)
     paid = (series.clause.base_shares * old_price + money) * whole * price.over
     shortfall = money * (old_price * price.under - price.over) * series.clause.honored
     worth = series_worth(series, money, price)

@@ -16,18 +16,12 @@ proof fn waivers_keep_fractions_fitting(waived: Terms, terms: Terms, price: Frac
   claim if fits_with_fractions(terms, price) { fits_with_fractions(waived, price) }
 
   if fits_with_fractions(terms, price) {
-    sold = fraction(non_exempt_money(terms)).divided_by(price)
+    sales = sales_at(terms, price)
     fewer = preferred_shares(waived, price)
     shares = preferred_shares(terms, price)
     prove every i in 0..shares.size { fewer[i].at_most(shares[i]) } by {
       class = terms.preferred[i]
-      a_waiver_adds_no_shares(
-        promise(waived, class),
-        promise(terms, class),
-        invested(class),
-        price,
-        sold,
-      )
+      a_waiver_adds_no_shares(promise(waived, class), promise(terms, class), invested(class), sales)
     }
 
     fractions.sum_keeps_order(fewer, shares)
@@ -57,25 +51,16 @@ proof fn fewer_shares_fit(
   fractions.times_keeps_order(fewer.plus(others), shares.plus(others), price)
 }
 
-proof fn a_waiver_adds_no_shares(
-  waived: Promise,
-  kept: Promise,
-  cost: Int,
-  price: Fraction,
-  sold: Fraction,
-) {
+proof fn a_waiver_adds_no_shares(waived: Promise, kept: Promise, cost: Int, sales: [Sale]) {
   require waived == Promise { ..kept, waived: waived.waived }, waived.waived >= kept.waived
-  require cost >= 0, price.over > 0
+  require cost >= 0
   claim fraction(cost)
-    .divided_by(waived.exact_price(price, sold))
-    .at_most(fraction(cost).divided_by(kept.exact_price(price, sold)))
+    .divided_by(waived.exact_price(sales))
+    .at_most(fraction(cost).divided_by(kept.exact_price(sales)))
 
-  if sold.over > 0 and not fraction(kept.old_price).at_most(price) {
-    average = kept.weighted_average(price, sold)
-    waiving_more_raises_a_price(waived, kept, average)
-  }
-
-  prove kept.exact_price(price, sold).at_most(waived.exact_price(price, sold))
+  a_sale_never_raises_a_price(kept, sales)
+  waiving_more_raises_a_price(waived, kept, kept.protected_price(sales))
+  prove kept.exact_price(sales).at_most(waived.exact_price(sales))
 }
 
 proof fn waiving_more_raises_a_price(waived: Promise, kept: Promise, average: Fraction) {
@@ -86,26 +71,28 @@ proof fn waiving_more_raises_a_price(waived: Promise, kept: Promise, average: Fr
   mul_monotonic(average.over, kept.old_price * average.under, waived.waived - kept.waived)
 }
 
-proof fn the_formula_never_raises_a_price(promised: Promise, price: Fraction, sold: Fraction) {
+pub proof fn the_formula_never_raises_a_price(promised: Promise, sales: [Sale]) {
   spec before = fraction(promised.old_price)
 
-  require price.over > 0
+  claim promised.exact_price(sales).at_most(before)
+  claim if promised.waived == whole or not sales.any(sale => sale.is_below(promised.old_price)) {
+    promised.exact_price(sales).equals(before)
+  }
 
-  claim promised.exact_price(price, sold).at_most(before)
-  claim if promised.waived == whole { promised.exact_price(price, sold).equals(before) }
+  average = promised.protected_price(sales)
+  a_sale_never_raises_a_price(promised, sales)
+  mul_monotonic(
+    average.over,
+    promised.old_price * average.under,
+    (whole - promised.waived) * promised.old_price,
+  )
+}
 
-  if sold.over > 0 and not before.at_most(price) {
-    average = promised.weighted_average(price, sold)
+proof fn a_sale_never_raises_a_price(promised: Promise, sales: [Sale]) {
+  spec before = fraction(promised.old_price)
 
-    // A cheaper sale can only pull the average down.
-    prove average.at_most(before) by {
-      mul_monotonic(price.over, promised.old_price * price.under, sold.over * sold.under)
-    }
-
-    mul_monotonic(
-      average.over,
-      promised.old_price * average.under,
-      (whole - promised.waived) * promised.old_price,
-    )
+  claim promised.protected_price(sales).at_most(before)
+  claim if not sales.any(sale => sale.is_below(promised.old_price)) {
+    promised.protected_price(sales) == before
   }
 }
