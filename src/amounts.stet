@@ -12,6 +12,9 @@ pub type Price = PerShare where it > 0
 
 pub type Percent = Decimal(4)
 pub type Portion = Percent where 0 <= it <= 100
+pub type Discount = Percent where 0 <= it < 100
+
+pub type Days = Int where 0 <= it <= 36_500
 
 // 100%, in a Percent's units.
 pub const whole = 1_000_000

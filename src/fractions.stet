@@ -116,6 +116,15 @@ pub spec fn Fraction.nearest(self) -> Int {
   (2 * @over + @under).floor_div(2 * @under)
 }
 
+pub spec fn Fraction.rounded_down(self, step: Int) -> Int {
+  opaque
+
+  require step > 0
+  claim result % step == 0 and result * @under <= @over < (result + step) * @under
+
+  @over.floor_div(@under * step) * step
+}
+
 spec fn Fraction.floor(self) -> Int { @over.floor_div(@under) }
 
 pub spec fn sum(parts: [Fraction]) -> Fraction {

@@ -4,7 +4,7 @@
 // Prices and money are in a Price's units, and percentages are in millionths.
 import ./amounts { Places, Price, Shares, cent, whole }
 import ./fractions { Fraction, fraction }
-import ./terms { Mistake, Name, PreferredClass, Protection, Terms, spelling_key }
+import ./terms { Convertible, Mistake, Name, PreferredClass, Protection, Terms, spelling_key }
 
 part proofs/rounding, proofs/share_price, proofs/sizes, proofs/waivers
 
@@ -157,6 +157,53 @@ pub spec fn Promise.rounded_price(self, sales: [Sale], step: Int) -> Int {
 pub spec fn Promise.is_within_twice_the_fall(self, sales: [Sale], revised: Int) -> Bool {
   opaque
   @exact_price(sales).at_most(Fraction { over: @old_price + revised, under: 2 })
+}
+
+// A convertible's amount with its interest, to the nearest cent.
+pub spec fn balance(note: Convertible) -> Int {
+  opaque
+
+  claim result >= note.amount.units * cent
+
+  interest = note.interest else return note.amount.units * cent
+  earned = Fraction {
+    over: note.amount.units * interest.percent.units * interest.days,
+    under: whole * 365,
+  }
+
+  (note.amount.units + earned.nearest()) * cent
+}
+
+// A convertible's price, unrounded, in a company that had `shares` before the round.
+pub spec fn exact_note_price(note: Convertible, shares: Int, price: Fraction) -> Fraction {
+  opaque
+
+  claim if price.over > 0 { result.over > 0 }
+
+  discounted = discounted_price(note, price)
+  capped = cap_price(note, shares) else return discounted
+  if discounted.at_most(capped) { discounted } else { capped }
+}
+
+pub spec fn discounted_price(note: Convertible, price: Fraction) -> Fraction {
+  price.times(Fraction { over: whole - note.discount_percent.units, under: whole })
+}
+
+pub spec fn cap_price(note: Convertible, shares: Int) -> Fraction? {
+  cap = try note.cap
+  if shares > 0 { Fraction { over: cap.units * cent, under: shares } } else { none }
+}
+
+pub spec fn is_capped(note: Convertible, shares: Int, price: Int) -> Bool {
+  cap_price(note, shares) is some(capped)
+    and not discounted_price(note, fraction(price)).at_most(capped)
+}
+
+// What a convertible pays for a share, in a round whose share price is `price`.
+pub spec fn note_price(note: Convertible, shares: Int, price: Int, step: Int) -> Int {
+  require step > 0
+
+  exact_note_price(note, shares, fraction(price)).rounded_down(step)
 }
 
 pub spec fn price_step(terms: Terms) -> Int {

@@ -1,7 +1,7 @@
 // What the founders supply: the company as it stands, and the round that's proposed.
 import json { Json }
 import unicode
-import ./amounts { Amount, Places, Portion, Price, Shares, places_in }
+import ./amounts { Amount, Days, Discount, Places, Portion, Price, Shares, places_in }
 import ./rules
 
 pub type Name = Text where not it.is_blank(), "can't be blank"
@@ -29,6 +29,19 @@ pub data Pool {
 }
 
 pub data Investment { investor: Name, amount: Amount, exempt: Bool = false }
+
+// A bridge note or a SAFE, which converts in the round.
+pub data Convertible {
+  holder: Name,
+  amount: Amount,
+  interest: Interest? = none,
+  discount_percent: Discount = 0,
+  cap: Amount? = none,  // A pre-money valuation.
+  exempt: Bool = false,
+}
+
+// Simple interest, of `percent` for each 365 days.
+pub data Interest { percent: Portion, days: Days }
 
 pub data Terms {
   founders: List<Name>,
