@@ -66,6 +66,12 @@ pub fn places_in(price: Price) -> Places {
 
 pub fn exact(n: Int) -> Integer { Integer.from_int(n) }
 
+pub fn larger(a: Integer, b: Integer) -> Integer {
+  claim result.value() == max(a.value(), b.value())
+
+  if a.compare(b) > 0 { a } else { b }
+}
+
 pub fn add_shares(a: Shares, b: Shares) -> Shares { a.checked_add(b) else fail TooLarge {} }
 
 test "a step is one unit of the last place" {

@@ -10,7 +10,7 @@
 //
 // Worth is counted in millionths of a Price's unit, or 10^-14 dollars.
 import big { Integer }
-import ./amounts { Amount, Portion, Price, Shares, Step, TooLarge, Usd, cent, exact, whole }
+import ./amounts { Amount, Portion, Price, Shares, Step, TooLarge, Usd, cent, exact, larger, whole }
 import ./conversion { Clause }
 import ./fractions { Fraction, Ratio, fraction }
 import ./rules { Promise }
@@ -257,12 +257,6 @@ fn Series.worth(self, non_exempt_money: Integer, price: Integer) -> Ratio {
   per_share = paid.mul_int(whole).mul(price).add(made_good)
   invested = exact(@shares).mul_int(@issue_price.units)
   Ratio(invested.mul(per_share), paid.mul_int(old_price))
-}
-
-fn larger(a: Integer, b: Integer) -> Integer {
-  claim result.value() == max(a.value(), b.value())
-
-  if a.compare(b) > 0 { a } else { b }
 }
 
 fn to_cents(worth: Integer) -> Integer {
