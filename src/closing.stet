@@ -5,6 +5,7 @@ import ./amounts {
 import ./cap_table { CapTable, Owner }
 import ./conversion { Clause, Sale, converted_shares, revised_price }
 import ./fractions { fraction }
+import ./funding { Funding }
 import ./pricing { Equation, PriceTooLow, Series, TooFewPlaces, Unworkable }
 import ./rules
 import ./terms { Investment, Name, PreferredClass, Terms }
@@ -116,10 +117,11 @@ fn equation_for(terms: Terms) -> Equation {
   proof rules.shares_before_are_few(terms)
   plain_shares = add_shares(total_shares(terms.common.values()), terms.pool.granted)
   bases = bases_for(terms, plain_shares)
+  non_exempt_money = money_offered(terms.investments.filter(investment => not investment.exempt))
   Equation {
     pre_money: terms.pre_money,
     post_money: post_money(terms),
-    non_exempt_money: money_offered(terms.investments.filter(investment => not investment.exempt)),
+    funding: Funding(non_exempt_money, [], bases.fully_diluted),
     plain_shares,
     whole_shares: bases.broad,
     series: terms.preferred.map(class => series_for(class, terms.waived(class), bases)),

@@ -115,6 +115,8 @@ fn cheapest_of(buyers: [Buyer]) -> Buyer {
   cheapest
 }
 
+pub fn Funding.has_notes(self) -> Bool { not @notes.is_empty() }
+
 pub fn Funding.is_all_exempt(self) -> Bool { @cheapest.money.is_zero() }
 
 // Returns the lowest multiple of `step` at which no non-exempt buyer pays less than `limit`, or
@@ -142,7 +144,7 @@ pub fn Funding.notes_worth(self, price: Integer) -> Integer {
 }
 
 // Returns what a full ratchet counts at this price, or else what a weighted average does.
-pub fn Funding.sales(self, for_ratchet: Bool, price: Integer) -> Ladder {
+pub fn Funding.sales(self, price: Integer, for_ratchet: Bool) -> Ladder {
   proved require price.value() >= 0
   claim every limit: Price {
     result.sold_below(limit.units) == @sold_below(limit.units, for_ratchet, fraction(price.value()))
@@ -196,6 +198,10 @@ spec fn Buyer.worth_at(self, price: Fraction) -> Int {
 
 spec fn Buyer.is_below(self, limit: Int, scale: Int, price: Fraction) -> Bool {
   scale * price.over < limit * @markup_at(price)
+}
+
+pub spec fn Funding.scaled(self, price: Fraction) -> Fraction {
+  Fraction { over: price.over * @scale.value(), under: price.under }
 }
 
 pub spec fn Funding.notes_worth_at(self, price: Fraction) -> Int {

@@ -18,7 +18,7 @@ test "a discount's shares keep their worth, and a cap's gain with the share pric
 
 test "a weighted average counts each non-exempt buyer who pays less than its price" {
   funding = with_notes([discounted, capped, Convertible { ..capped, exempt: true }])
-  sales = funding.sales(false, exact(Price(2).units))
+  sales = funding.sales(exact(Price(2).units), for_ratchet: false)
   expect sales.total_below(0.5) == funding.total(0, 0)
   expect sales.total_below(1.6) == funding.total(100, 400)
   expect sales.total_below(2) == funding.total(900, 1_400)
@@ -28,7 +28,7 @@ test "a weighted average counts each non-exempt buyer who pays less than its pri
 test "a full ratchet counts whichever note is cheapest at each price" {
   funding = with_notes([discounted, capped])
   (price, lowest) = each((Price(0.5), Price(0.4)), (Price(2), Price(0.5)))
-  sales = funding.sales(true, exact(price.units))
+  sales = funding.sales(exact(price.units), for_ratchet: true)
   expect sales.total_below(lowest).money.is_zero()
   expect not sales.total_below(lowest + 0.00000001).money.is_zero()
 }

@@ -8,11 +8,13 @@
 // Preferred shares are counted whole at a price that sets off no protection, so their worth can
 // drop where those prices begin. Each way of counting therefore has its own equation.
 //
-// Worth is counted in millionths of a Price's unit, or 10^-14 dollars.
+// Worth is counted in millionths of a Price's unit, or 10^-14 dollars, times the funding's scale.
 import big { Integer }
-import ./amounts { Amount, Portion, Price, Shares, Step, TooLarge, Usd, cent, exact, larger, whole }
+import ./amounts { Amount, Portion, Price, Shares, Step, TooLarge, cent, exact, larger, whole }
 import ./conversion { Clause }
 import ./fractions { Fraction, Ratio, fraction }
+import ./funding { Funding }
+import ./ladder { Sold, Total }
 import ./rules { Promise }
 import ./terms { Terms }
 
@@ -25,21 +27,32 @@ pub data Series { shares: Shares, issue_price: Price, clause: Clause }
 pub data Equation {
   pre_money: Amount,
   post_money: Amount,
-  non_exempt_money: Usd,
+  funding: Funding,
   plain_shares: Shares,  // Common shares and granted options.
   whole_shares: Shares,  // Those, and the preferred shares as they convert before the round.
   series: List<Series>,
   pool_available: Shares,
   pool_target: Portion,
-} where non_exempt_money >= 0
+}
 
 // No positive price fits. This has what the valuation would have to cover even at a price of 0,
 // rounded up to a cent, which may be more than a Usd can hold.
-pub data Unworkable { pre_money: Amount, share_cents: Integer, pool_cents: Integer }
+pub data Unworkable {
+  pre_money: Amount,
+  share_cents: Integer,  // This includes any convertibles.
+  pool_cents: Integer,
+  has_convertibles: Bool = false,
+}
 
 Unworkable is Shown {
   fn text(self) -> Text {
-    "no positive share price works: however low it goes, the earlier shares and their protections "
+    claimants = if @has_convertibles {
+      "the earlier shares, their protections and the convertibles"
+    } else {
+      "the earlier shares and their protections"
+    }
+
+    "no positive share price works: however low it goes, {claimants} "
       + "take ${in_dollars(@share_cents)} and the pool takes ${in_dollars(@pool_cents)}, which "
       + "leaves nothing of the pre-money valuation of ${@pre_money}"
   }
@@ -91,31 +104,36 @@ pub fn Equation.share_price(self, step: Step, terms: ProofOnly<Terms>) -> Price 
   untriggered = Equation { ..self, plain_shares: @whole_shares, series: [] }
   proof follows_the_rules(self, untriggered, terms)
 
-  // If the whole shares don't fit at this price, no higher one fits, however they're counted.
-  if @trigger_price(terms) is some(trigger)
-      and not untriggered.is_affordable(exact(trigger.units)) {
-    return @highest_price(step)
+  // If the whole shares don't fit at the trigger, no higher price fits, however they're counted.
+  is_triggered = match @trigger(step, terms) {
+    :at_no_price => false
+    :below(price) => not untriggered.is_affordable(price)
+    :at_any_price => true
   }
 
-  untriggered.highest_price(step)
+  if is_triggered { @highest_price(step) } else { untriggered.highest_price(step) }
 }
 
-// Returns the price below which the round sets off a protection, or none if it never does.
-fn Equation.trigger_price(self, terms: ProofOnly<Terms>) -> Price? {
-  proved require @describes(terms), rules.has_enough_places(terms)
+// The share prices at which a round sets off a protection.
+type Trigger = at_no_price | below(Integer) | at_any_price
+
+fn Equation.trigger(self, step: Step, terms: ProofOnly<Terms>) -> Trigger {
+  proved require @describes(terms), step == rules.price_step(terms), rules.has_enough_places(terms)
 
   claim every price: Fraction {
-    rules.sets_off_nothing(terms, price)
-      == if result is some(trigger) { fraction(trigger.units).at_most(price) } else { true }
+    rules.sets_off_nothing(terms, price) == match result {
+      :at_no_price => true
+      :below(trigger) => fraction(trigger.value()).at_most(price)
+      :at_any_price => false
+    }
   }
 
-  claim if result is some(trigger) { trigger.units % rules.price_step(terms) == 0 }
+  claim if result is :below(trigger) { trigger.value() > 0 and trigger.value() % step == 0 }
 
-  if @non_exempt_money == 0 { return none }
-  @series
-    .filter(series => series.clause.honored > 0)
-    .map(series => series.clause.conversion_price)
-    .max()
+  if @funding.is_all_exempt() { return :at_no_price }
+  protected = @series.filter(series => series.clause.honored > 0)
+  highest = protected.map(series => series.clause.conversion_price).max() else return :at_no_price
+  :below(@funding.trigger_price(highest, step) else return :at_any_price)
 }
 
 // Returns the highest multiple of `step` that fits.
@@ -189,16 +207,18 @@ fn Equation.why_unworkable(self) -> Unworkable {
   )
   Unworkable {
     pre_money: @pre_money,
-    share_cents: to_cents(shares_worth),
-    pool_cents: to_cents(@pool_worth(exact(0))),
+    share_cents: @to_cents(shares_worth.add(@notes_worth(exact(0)))),
+    pool_cents: @to_cents(@pool_worth(exact(0)).mul(@funding.scale)),
+    has_convertibles: @funding.has_notes(),
   }
 }
 
-// Every share is under a full ratchet or in a pool that's below its target.
+// Every earlier share is protected in full, or in a pool that's below its target. Near 0, no cap
+// applies, so the convertibles keep their worth too.
 fn Equation.is_flat_near_zero(self) -> Bool {
   @plain_shares == 0
     and (@pool_available == 0 or @pool_target > 0)
-    and @series.all(series => series.keeps_its_worth(@non_exempt_money > 0))
+    and @series.all(series => series.keeps_its_worth(not @funding.is_all_exempt()))
 }
 
 fn Series.keeps_its_worth(self, is_triggered: Bool) -> Bool {
@@ -223,10 +243,16 @@ fn Equation.versus_valuation(self, price: Integer) -> Int {
   claim (result >= 0) == @room(fraction(price.value())).at_most(preferred)
 
   budget = exact(@pre_money.units).mul_int(cent * whole)
-  room = budget.sub(@plain_worth(price)).sub(@pool_worth(price))
+  left = budget.sub(@plain_worth(price)).sub(@pool_worth(price))
+  room = left.mul(@funding.scale).sub(@notes_worth(price))
   fractions.compare_sum(@series_worths(price), room)
 }
 
+fn Equation.notes_worth(self, price: Integer) -> Integer {
+  @funding.notes_worth(price).mul_int(whole)
+}
+
+// This and the pool's worth aren't yet multiplied by the scale.
 fn Equation.plain_worth(self, price: Integer) -> Integer {
   exact(@plain_shares).mul(price).mul_int(whole)
 }
@@ -242,32 +268,44 @@ fn Equation.series_worths(self, price: Integer) -> List<Ratio> {
   proved require price.value() >= 0
   claim result.map(each => each.value()) == @preferred_worths(fraction(price.value()))
 
-  money = exact(@non_exempt_money.units).mul_int(cent)
-  @series.map(series => series.worth(money, price))
+  cheapest = @funding.sales(price, for_ratchet: true)
+  all = @funding.sales(price, for_ratchet: false)
+  scaled_price = price.mul(@funding.scale)
+  @series.map(series => {
+    limit = series.clause.conversion_price
+    sold = if series.clause.is_ratchet {
+      cheapest.total_below(limit)
+    } else {
+      all.total_below(limit)
+    }
+
+    series.worth(sold, scaled_price)
+  })
 }
 
-fn Series.worth(self, non_exempt_money: Integer, price: Integer) -> Ratio {
-  proved require price.value() >= 0
-  claim result.value() == series_worth(self, non_exempt_money.value(), fraction(price.value()))
+fn Series.worth(self, sold: Total, scaled_price: Integer) -> Ratio {
+  claim result.value() == series_worth(self, sold.value(), fraction(scaled_price.value()))
 
   old_price = @clause.conversion_price.units
-  paid = larger(exact(@clause.base_shares).mul_int(old_price).add(non_exempt_money), exact(1))
-  drop = larger(exact(old_price).sub(price), exact(0))
-  made_good = non_exempt_money.mul_int(@clause.honored).mul(drop)
-  per_share = paid.mul_int(whole).mul(price).add(made_good)
+  paid = larger(exact(@clause.base_shares).mul_int(old_price).add(sold.money), exact(1))
+  shortfall = sold.worth.mul_int(old_price).sub(sold.money.mul(scaled_price))
+  per_share = paid.mul_int(whole).mul(scaled_price).add(shortfall.mul_int(@clause.honored))
   invested = exact(@shares).mul_int(@issue_price.units)
   Ratio(invested.mul(per_share), paid.mul_int(old_price))
 }
 
-fn to_cents(worth: Integer) -> Integer {
-  worth.div_rounded(exact(cent * whole), :ceiling) else panic("the divisor is positive")
+fn Equation.to_cents(self, worth: Integer) -> Integer {
+  claim result.value() * cent * whole * @funding.scale.value() >= worth.value()
+
+  worth.div_rounded(@funding.scale.mul_int(cent * whole), :ceiling)
+    else panic("the divisor is positive")
 }
 
 // Whether each of the equation's figures is the one that the terms give.
 pub spec fn Equation.describes(self, terms: Terms) -> Bool {
   @pre_money == terms.pre_money
     and @post_money.units * cent == rules.post_money(terms)
-    and @non_exempt_money.units * cent == rules.non_exempt_money(terms)
+    and @funding.is_of(rules.non_exempt_money(terms), [], rules.shares_before(terms))
     and @plain_shares == rules.plain_shares(terms)
     and @whole_shares == rules.base_shares(terms, :broad_based)
     and @pool_available == terms.pool.available
@@ -296,21 +334,29 @@ spec fn Equation.room(self, price: Fraction) -> Fraction {
   budget = @pre_money.units * cent * whole * price.under
   at_target = @post_money.units * cent * @pool_target.units * price.under
   pool = max(@pool_available * price.over * whole, at_target)
-  Fraction { over: budget - @plain_shares * price.over * whole - pool, under: price.under }
+  left = budget - @plain_shares * price.over * whole - pool
+  notes = @funding.notes_worth_at(price) * whole
+  Fraction { over: left * @funding.scale.value() - notes, under: price.under }
 }
 
 spec fn Equation.preferred_worths(self, price: Fraction) -> [Fraction] {
-  @series.map(series => series_worth(series, @non_exempt_money.units * cent, price))
+  @series.map(series => series.worth_at(@funding, price))
 }
 
-// This is the formula of `conversion.revised_price`, where the shares sold are `money / price`.
-// Each share that the class already converts into is worth the price, and the protection makes good
-// a part `money / paid` of the drop. If nothing was paid, that part is 0, whatever the divisor.
-spec fn series_worth(series: Series, money: Int, price: Fraction) -> Fraction {
+spec fn Series.worth_at(self, buyers: Funding, price: Fraction) -> Fraction {
+  sold = buyers.sold_below(@clause.conversion_price.units, @clause.is_ratchet, price)
+  series_worth(self, sold, buyers.scaled(price))
+}
+
+// This is the formula of `conversion.revised_price`, where the shares sold are
+// `sold.worth / price`. Each share that the class already converts into is worth the price, and the
+// protection adds a part of what the buyers fell short of the old price. If nothing was paid,
+// that's 0, whatever the divisor.
+spec fn series_worth(series: Series, sold: Sold, price: Fraction) -> Fraction {
   opaque
   old_price = series.clause.conversion_price.units
-  paid = max(series.clause.base_shares * old_price + money, 1)
-  made_good = money * series.clause.honored * max(old_price * price.under - price.over, 0)
+  paid = max(series.clause.base_shares * old_price + sold.money, 1)
+  made_good = series.clause.honored * (sold.worth * old_price - sold.money * price.over)
   Fraction {
     over: series.shares * series.issue_price.units * (paid * whole * price.over + made_good),
     under: paid * old_price * price.under,

@@ -1,4 +1,5 @@
 import ./amounts { price_step }
+import ./terms { Convertible }
 
 // 8,000,000 common shares and 2,000,000 preferred that cost $1. It raises $1,000,000 at $5,000,000.
 fn equation(base_shares: Shares, honored: conversion.Honored = whole) -> Equation {
@@ -6,7 +7,7 @@ fn equation(base_shares: Shares, honored: conversion.Honored = whole) -> Equatio
   Equation {
     pre_money: 5_000_000,
     post_money: 6_000_000,
-    non_exempt_money: 1_000_000,
+    funding: Funding(1_000_000, [], 10_000_000),
     plain_shares: 8_000_000,
     whole_shares: 10_000_000,
     series: [Series { shares: 2_000_000, issue_price: 1, clause }],
@@ -17,7 +18,7 @@ fn equation(base_shares: Shares, honored: conversion.Honored = whole) -> Equatio
 
 test "with nothing triggered, the price is the valuation over the shares" {
   expect equation(0, honored: 0).highest_price(1) == 0.5
-  expect Equation { ..equation(0), non_exempt_money: 0 }.highest_price(1) == 0.5
+  expect Equation { ..equation(0), funding: Funding(0, [], 10_000_000) }.highest_price(1) == 0.5
   expect Equation { ..equation(0), pre_money: 20_000_000 }.highest_price(1) == 2
 }
 
@@ -107,4 +108,31 @@ test "a price doesn't fit if it overshoots the valuation by any amount" {
   over.series[0].issue_price = 0.00000001
   over.series[0].clause.conversion_price = 5_000.00000001
   expect over.highest_price(price_step(3)) == 0.004
+}
+
+const loan = Convertible { holder: "Lender", amount: 800_000, discount_percent: 20 }
+
+fn with_note(note: Convertible, pre_money: Amount) -> Equation {
+  Equation { ..equation(0), pre_money, funding: Funding(1_000_000, [note], 10_000_000) }
+}
+
+test "a discount marks up the note's shares, and a full ratchet's unless it's exempt" {
+  // The common shares have what's left after $1,000,000 and $2,500,000.
+  expect with_note(loan, 7_500_000).highest_price(1) == 0.5
+  expect with_note(Convertible { ..loan, exempt: true }, 7_000_000).highest_price(1) == 0.5
+}
+
+test "a cap fixes the note's shares, and a full ratchet's" {
+  // At $0.40, those are 2,000,000 and 5,000,000.
+  expect with_note(Convertible { ..loan, cap: 4_000_000 }, 30_000_000).highest_price(1) == 2
+}
+
+test "a note and a ratchet may take the whole valuation only if nobody else has a share" {
+  expect with_note(loan, 3_500_000).highest_price(1) fails Unworkable {
+    share_cents: exact(350_000_000),
+    has_convertibles: true,
+    ..,
+  }
+
+  expect Equation { ..with_note(loan, 3_500_000), plain_shares: 0 }.highest_price(1) == 1.25
 }

@@ -40,64 +40,11 @@ proof fn worths_never_fall(equation: Equation, low: Fraction, high: Fraction) {
   claim every i in 0..equation.series.size {
     equation.preferred_worths(low)[i].at_most(equation.preferred_worths(high)[i])
   } by {
-    worth_never_falls(equation.series[i], equation.non_exempt_money.units * cent, low, high)
+    worth_never_falls(equation.series[i], equation.funding, low, high)
   }
 }
 
-proof fn worth_never_falls(series: Series, money: Int, low: Fraction, high: Fraction) {
-  require money >= 0, low.at_most(high)
-  claim series_worth(series, money, low).at_most(series_worth(series, money, high))
-
-  follows_its_curve(series, money, low)
-  curve_never_falls(curve_of(series, money), low, high)
-}
-
-// The shape of a class's worth. Its `exposed` part follows the price down, and its `covered` part
-// stays at the old price.
-spec data Curve { exposed: Int, covered: Int, old_price: Int, divisor: Int }
-  where exposed >= 0 and covered >= 0 and old_price > 0 and divisor > 0
-
-spec fn Curve.at(self, price: Fraction) -> Fraction {
-  Fraction {
-    over: @exposed * price.over + @covered * max(@old_price * price.under, price.over),
-    under: @divisor * price.under,
-  }
-}
-
-spec fn curve_of(series: Series, money: Int) -> Curve {
-  opaque
-
-  require money >= 0
-  claim (result.exposed == 0) == series.keeps_its_worth(money > 0)
-
-  old_price = series.clause.conversion_price.units
-  paid = max(series.clause.base_shares * old_price + money, 1)
-  invested = series.shares * series.issue_price.units
-  rate = money * series.clause.honored
-  mul_monotonic(series.clause.honored, whole, money)
-  prove (paid * whole == rate)
-    == (money > 0 and series.clause.base_shares == 0 and series.clause.honored == whole)
-  if invested > 0 { fractions.mul_keeps_order(rate, paid * whole, invested) }
-  Curve {
-    exposed: invested * (paid * whole - rate),
-    covered: invested * rate,
-    old_price,
-    divisor: paid * old_price,
-  }
-}
-
-proof fn follows_its_curve(series: Series, money: Int, price: Fraction) {
-  require money >= 0
-  claim series_worth(series, money, price) == curve_of(series, money).at(price)
-
-  unfold series_worth(series, money, price)
-}
-
-proof fn curve_never_falls(curve: Curve, low: Fraction, high: Fraction) {
+proof fn worth_never_falls(series: Series, buyers: Funding, low: Fraction, high: Fraction) {
   require low.at_most(high)
-  claim curve.at(low).at_most(curve.at(high))
-
-  at_low = max(curve.old_price * low.under, low.over) * high.under
-  at_high = max(curve.old_price * high.under, high.over) * low.under
-  prove at_low <= at_high
+  claim series.worth_at(buyers, low).at_most(series.worth_at(buyers, high))
 }

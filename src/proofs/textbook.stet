@@ -62,7 +62,7 @@ proof fn fits_by_the_rules(equation: Equation, terms: Terms, price: Fraction) {
   shares = rules.preferred_shares(terms, price)
   worths = equation.preferred_worths(price)
   prove every i in 0..shares.size { worths[i].equals(shares[i].times(share_worth(price))) } by {
-    worth_is_the_textbooks(equation.series[i], rules.non_exempt_money(terms), price)
+    worth_is_the_textbooks(equation.series[i], equation.funding, terms, price)
   }
 
   fractions.sum_scales(shares, worths, share_worth(price))
@@ -80,39 +80,14 @@ proof fn fits_by_the_rules(equation: Equation, terms: Terms, price: Fraction) {
 
 spec fn share_worth(price: Fraction) -> Fraction { price.times(fraction(whole)) }
 
-proof fn worth_is_the_textbooks(series: Series, money: Int, price: Fraction) {
-  spec sold = fraction(money).divided_by(price)
-  spec revised = series.clause.promise().exact_price([rules.Sale { money, price }])
+proof fn worth_is_the_textbooks(series: Series, buyers: Funding, terms: Terms, price: Fraction) {
+  spec revised = series.clause.promise().exact_price(rules.sales_at(terms, price))
   spec invested = series.shares * series.issue_price.units
 
-  require money >= 0, price.over > 0
+  require price.over > 0
 
-  claim series_worth(series, money, price)
-    .equals(fraction(invested).divided_by(revised).times(share_worth(price)))
-
-  old_price = series.clause.conversion_price.units
-  if money == 0 or fraction(old_price).at_most(price) {
-    prove revised == fraction(old_price)
-  } else {
-    conversion.in_one_formula(series.clause.promise(), [rules.Sale { money, price }], sold, money)
-    paid = (series.clause.base_shares * old_price + money) * whole * price.over
-    shortfall = money * (old_price * price.under - price.over) * series.clause.honored
-    worth = series_worth(series, money, price)
-    shares_times_price(worth, revised, price, invested, paid * old_price, paid + shortfall)
-  }
-}
-
-proof fn shares_times_price(
-  worth: Fraction,
-  revised: Fraction,
-  price: Fraction,
-  invested: Int,
-  over: Int,
-  under: Int,
-) {
-  require revised.over > 0, revised.over * under == over * revised.under
-  require worth.over == invested * under, worth.under * whole * price.over == over * price.under
-  claim worth.equals(fraction(invested).divided_by(revised).times(share_worth(price)))
+  claim series.worth_at(buyers, price)
+    .equals(fraction(invested).divided_by(revised).times(share_worth(buyers.scaled(price))))
 }
 
 proof fn room_is_the_textbooks(equation: Equation, terms: Terms, price: Fraction) {
