@@ -8,6 +8,7 @@ import json { Json }
 import ./src/amounts { cent, whole }
 import ./src/cap_table { CapTable }
 import ./src/closing { Closing, are_fair_purchases, is_fair_revision, shares_as_converted }
+import ./src/convertibles
 import ./src/costs { cost_of }
 import ./src/fractions { Fraction, fraction }
 import ./src/pricing
@@ -18,6 +19,8 @@ part outcome_rules
 
 // The kinds of number.
 pub type Amount = amounts.Amount
+pub type Days = amounts.Days
+pub type Discount = amounts.Discount
 pub type Percent = amounts.Percent
 pub type PerShare = amounts.PerShare
 pub type Places = amounts.Places
@@ -27,6 +30,8 @@ pub type Shares = amounts.Shares
 pub type Usd = amounts.Usd
 
 // What the founders supply.
+pub type Convertible = terms.Convertible
+pub type Interest = terms.Interest
 pub type Investment = terms.Investment
 pub type Name = terms.Name
 pub type Pool = terms.Pool
@@ -34,7 +39,8 @@ pub type PreferredClass = terms.PreferredClass
 pub type Protection = terms.Protection
 pub type Terms = terms.Terms
 
-// The refusals, with BuysNoShare below.
+// The refusals, with BuysNoShare and ConvertsToNoShare below.
+pub type ConvertsAtZero = convertibles.ConvertsAtZero
 pub type Mistake = terms.Mistake
 pub type PriceTooLow = pricing.PriceTooLow
 pub type TooFewPlaces = pricing.TooFewPlaces
@@ -42,6 +48,7 @@ pub type TooLarge = amounts.TooLarge
 pub type Unworkable = pricing.Unworkable
 
 // The parts of an Outcome that other modules work out.
+pub type Converted = convertibles.Converted
 pub type Cost = costs.Cost
 pub type Owner = cap_table.Owner
 pub type Purchase = closing.Purchase
@@ -49,11 +56,12 @@ pub type Purchase = closing.Purchase
 pub data Outcome {
   price: Price,
 
-  // The price times every share but the new investors'. Only rounding sets it apart from the
-  // terms'.
+  // The price times every share but the new investors'. Rounding sets it apart from the terms',
+  // and so can a weighted average that would give many more shares at the next price.
   effective_pre_money: Usd,
-  conversions: List<Conversion>,  // One for each preferred class, in the terms' order.
-  purchases: List<Purchase>,      // One for each investment, in the terms' order.
+  conversions: List<Conversion>,       // One for each preferred class, in the terms' order.
+  purchases: List<Purchase>,           // One for each investment, in the terms' order.
+  convertibles: List<Converted> = [],  // One for each convertible, in the terms' order.
   before: Ownership,
   after: Ownership,
   costs: List<ClassCost>,  // One for each class whose protection isn't wholly waived.
@@ -79,9 +87,18 @@ BuysNoShare is Shown {
   }
 }
 
+// A convertible's balance is less than its own price for one share.
+pub data ConvertsToNoShare { holder: Name, price: Price }
+
+ConvertsToNoShare is Shown {
+  fn text(self) -> Text {
+    "the convertible held by \"{@holder}\" buys no whole share at ${@price}"
+  }
+}
+
 // Works out the round. It fails with `Unworkable` if no positive share price exists.
 pub fn resolve(terms: Terms) -> Outcome
-    fails BuysNoShare | Mistake | PriceTooLow | TooFewPlaces | TooLarge | Unworkable {
+    fails BuysNoShare | ConvertsAtZero | ConvertsToNoShare | Mistake | PriceTooLow | TooFewPlaces | TooLarge | Unworkable {
   // Terms that have an answer get one.
   claim if rules.is_sound(terms) and rules.is_of_ordinary_size(terms) {
     (fails Unworkable) == not rules.is_workable(terms) and succeeds == rules.can_close(terms)
@@ -96,6 +113,14 @@ pub fn resolve(terms: Terms) -> Outcome
       and terms.investments.any(
         offer => offer.investor == why.investor and offer.amount.units * cent < why.price.units
       )
+  }
+
+  claim if fails ConvertsAtZero(why) {
+    rules.converts_at_zero(terms, why.holder) and why.price_places == terms.price_places
+  }
+
+  claim if fails ConvertsToNoShare(why) {
+    rules.converts_to_no_share(terms, why.holder, why.price.units)
   }
 
   claim if fails TooLarge(_) { not rules.is_of_ordinary_size(terms) }
@@ -118,15 +143,23 @@ pub fn resolve(terms: Terms) -> Outcome
     are_fair_purchases(terms.investments, result.purchases, result.price)
   }
 
+  claim if succeeds {
+    closing.are_fairly_converted(terms, result.convertibles, result.price)
+      and result.convertibles.all(note => note.shares > 0)
+  }
+
+  claim if succeeds {
+    every i, note in terms.convertibles { is_not_overcharged(note, result.convertibles[i], result) }
+  }
+
   claim if succeeds { result.conversions.size == terms.preferred.size }
   claim if succeeds {
     every i, class in terms.preferred {
       revised = result.conversions[i]
       revised.class == class.name
         and revised.old_price.units == rules.old_price(class)
-        and is_fair_revision(terms, class, revised.new_price, result.price, result.purchases)
-        and revised.new_price.units
-          == closing.promised_price(terms, class, result.price, result.purchases)
+        and is_fair_revision(terms, class, revised.new_price, result.sales())
+        and revised.new_price.units == closing.promised_price(terms, class, result.sales())
     }
   }
 
@@ -146,24 +179,22 @@ pub fn resolve(terms: Terms) -> Outcome
   // Rounding never more than doubles the fall in a conversion price.
   claim if succeeds {
     every i, class in terms.preferred {
-      rules.promise(terms, class).is_within_twice_the_fall(
-        closing.sales_of(result.price, result.purchases),
-        result.conversions[i].new_price.units,
-      )
+      rules.promise(terms, class)
+        .is_within_twice_the_fall(result.sales(), result.conversions[i].new_price.units)
     }
   } by {
     rules.rounding_at_most_doubles_a_fall(
       rules.promise(terms, class),
-      closing.sales_of(result.price, result.purchases),
+      result.sales(),
       rules.price_step(terms),
     )
   }
 
-  // A full ratchet that isn't waived goes all the way down, unless every investment is exempt.
-  claim if succeeds and terms.investments.any(offer => not offer.exempt) {
+  // A full ratchet that isn't waived goes all the way down, to the cheapest non-exempt share.
+  claim if succeeds {
     every i, class in terms.preferred {
       if class.protection == :full_ratchet and (terms.waivers.get(class.name) else 0) == 0 {
-        result.conversions[i].new_price == min(result.price, result.conversions[i].old_price)
+        not result.sales().any(sale => sale.is_below(result.conversions[i].new_price.units))
       }
     }
   }
@@ -175,6 +206,7 @@ pub fn resolve(terms: Terms) -> Outcome
       terms,
       result.conversions.map(each => each.new_price),
       result.purchases,
+      result.convertibles,
       result.after,
     )
   }
@@ -231,12 +263,17 @@ pub fn resolve(terms: Terms) -> Outcome
     fail BuysNoShare { investor: bought.investor, price: closed.price }
   }
 
+  if closed.converted.first_where(note => note.shares == 0) is some(note) {
+    fail ConvertsToNoShare { holder: note.holder, price: note.price }
+  }
+
   protected = protected_classes(terms)
   Outcome {
     price: closed.price,
     effective_pre_money: effective_pre_money(closed),
     conversions: conversions(terms.preferred, closed.conversion_prices),
     purchases: closed.purchases,
+    convertibles: closed.converted,
     before: ownership(before, terms.founders),
     after: ownership(closed.cap_table, terms.founders),
     costs: class_costs(protected, terms, closed),
@@ -304,6 +341,7 @@ fn protected_classes(terms: Terms) -> List<Name> {
 fn class_costs(classes: [Name], terms: Terms, closed: Closing) -> List<ClassCost> {
   proved require rules.is_share_price(terms, closed.price.units), rules.shares_before(terms) > 0
   proved require terms.investments.size > 0, rules.has_enough_places(terms)
+  proved require rules.prices_every_note(terms, closed.price.units)
 
   spec table = closed.cap_table
 

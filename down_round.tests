@@ -1,4 +1,4 @@
-import ./src/samples { flat_round, penny_round, simple_round }
+import ./src/samples { bridged_round, flat_round, penny_round, simple_round }
 import ./src/terms { Investment }
 
 test "a full ratchet takes the founders from 80% to 50%" {
@@ -175,4 +175,41 @@ test "shares are counted whole at any price if nothing can set a protection off"
   }
 
   expect resolve(round).price == 0.2
+}
+
+test "a note converts with its interest, out of the pre-money valuation" {
+  var round = bridged_round(:unprotected, 6_350_000)
+  round.convertibles[0].amount = 1_000_000
+  round.convertibles[0].interest = Interest { percent: 8, days: 365 }
+  outcome = resolve(round)
+  expect outcome.convertibles == [
+    Converted {
+      holder: "Lender",
+      balance: 1_080_000,
+      price: 0.4,
+      shares: 2_700_000,
+      exempt: false,
+      capped: false,
+    },
+  ]
+  expect (outcome.price, outcome.effective_pre_money) == (0.5, 6_350_000)
+  expect (outcome.before.total, outcome.after.total) == (10_000_000, 16_700_000)
+}
+
+test "a full ratchet goes to a note's price" {
+  outcome = resolve(bridged_round(:full_ratchet, 7_500_000))
+  expect (outcome.convertibles[0].shares, outcome.convertibles[0].price) == (2_000_000, 0.4)
+  expect (outcome.price, outcome.conversions[0].new_price, outcome.after.total)
+    == (0.5, 0.4, 19_000_000)
+  expect outcome.costs[0].cost
+    == Cost { percentage_points: 12.6316, dollars: 1_200_000.22, price_if_waived: 0.65 }
+}
+
+test "a full ratchet passes over an exempt note" {
+  var round = bridged_round(:full_ratchet, 7_000_000)
+  round.convertibles[0].exempt = true
+  outcome = resolve(round)
+  expect (outcome.convertibles[0].shares, outcome.convertibles[0].exempt) == (2_000_000, true)
+  expect (outcome.price, outcome.conversions[0].new_price, outcome.after.total)
+    == (0.5, 0.5, 18_000_000)
 }

@@ -17,6 +17,7 @@ spec fn is_ownership_after(
   terms: Terms,
   new_prices: [Price],
   purchases: [Purchase],
+  converted: [Converted],
   after: Ownership,
 ) -> Bool {
   pool = terms.pool
@@ -29,7 +30,9 @@ spec fn is_ownership_after(
     )
     and every name: Name {
       after.shares_of(:holder(name))
-        == rules.holding(terms, new_prices, name) + closing.shares_bought(purchases, name)
+        == rules.holding(terms, new_prices, name)
+          + closing.shares_bought(purchases, name)
+          + closing.shares_for_notes(converted, name)
     }
 }
 
@@ -69,4 +72,19 @@ spec fn has_its_extra_shares(class: PreferredClass, conversion: Conversion) -> B
   conversion.extra_shares
     == rules.class_shares(class, conversion.new_price.units)
       - rules.class_shares(class, rules.old_price(class))
+}
+
+spec fn Outcome.sales(self) -> [rules.Sale] {
+  closing.non_exempt_sales(@price, @purchases, @convertibles)
+}
+
+// The holder pays no more than the share price, the discount or the cap allows, and couldn't afford
+// another share.
+spec fn is_not_overcharged(note: Convertible, converted: Converted, outcome: Outcome) -> Bool {
+  paid = converted.price.units
+  converted.price <= outcome.price
+    and paid * whole <= outcome.price.units * (whole - note.discount_percent.units)
+    and (if note.cap is some(cap) { paid * outcome.before.total <= cap.units * cent } else { true })
+    and converted.balance >= note.amount
+    and converted.balance.units * cent < (converted.shares + 1) * paid
 }

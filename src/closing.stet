@@ -4,6 +4,7 @@ import ./amounts {
 }
 import ./cap_table { CapTable, Owner }
 import ./conversion { Clause, Sale, converted_shares, revised_price }
+import ./convertibles { Converted, ConvertsAtZero, convert }
 import ./fractions { fraction }
 import ./funding { Funding }
 import ./pricing { Equation, PriceTooLow, Series, TooFewPlaces, Unworkable }
@@ -19,6 +20,7 @@ pub data Closing {
   price: Price,
   conversion_prices: List<Price>,
   purchases: List<Purchase>,
+  converted: List<Converted>,
   cap_table: CapTable,
 }
 
@@ -35,16 +37,22 @@ pub fn close(terms: Terms) -> Closing {
     rules.rounds_to_zero(terms, rules.price_step(terms)) and rules.fits(terms, fraction(1))
   }
 
+  claim if fails ConvertsAtZero(why) {
+    rules.converts_at_zero(terms, why.holder) and why.price_places == terms.price_places
+  }
+
   claim if succeeds {
+    sales = non_exempt_sales(result.price, result.purchases, result.converted)
     every i, class in terms.preferred {
-      is_fair_revision(terms, class, result.conversion_prices[i], result.price, result.purchases)
+      is_fair_revision(terms, class, result.conversion_prices[i], sales)
     }
   }
 
-  claim if succeeds and result.purchases.any(bought => not bought.exempt and bought.shares > 0) {
+  claim if succeeds {
+    sales = non_exempt_sales(result.price, result.purchases, result.converted)
     every i, class in terms.preferred {
       if class.protection == :full_ratchet and terms.waived(class) == 0 {
-        result.conversion_prices[i] == min(result.price, class.current_price())
+        not sales.any(sale => sale.is_below(result.conversion_prices[i].units))
       }
     }
   }
@@ -64,20 +72,26 @@ pub fn close(terms: Terms) -> Closing {
   proof rules.shares_before_fit(terms, Int.max_value())
   price = equation.share_price(step, proof_only(terms))
   purchases = sell(terms.investments, price)
-  sale = Sale { price, shares: non_exempt_shares(purchases) }
-  conversion_prices = equation.series.map(series => revised_price(series.clause, [sale], step))
+  converted = convert_all(terms, add_shares(equation.whole_shares, terms.pool.available), price)
+  sales = sales_in(price, purchases, converted)
+  conversion_prices = equation.series.map(series => revised_price(series.clause, sales, step))
 
-  proof all_shares_are_paid_for(terms, conversion_prices, purchases, price)
-  cap_table = cap_table_after(terms, conversion_prices, purchases)
+  proof all_shares_are_paid_for(terms, conversion_prices, purchases, converted, price)
+  cap_table = cap_table_after(terms, conversion_prices, purchases, converted)
   proof if terms.pool.target_percent <= 80 {
     mul_monotonic(
       cap_table.total,
-      5 * shares_before_top_up(terms, conversion_prices, purchases),
+      5 * shares_before_top_up(terms, conversion_prices, purchases, converted),
       price.units,
     )
   }
 
-  Closing { price, conversion_prices, purchases, cap_table }
+  Closing { price, conversion_prices, purchases, converted, cap_table }
+}
+
+pub fn Closing.sells_a_non_exempt_share(self) -> Bool {
+  @purchases.any(bought => not bought.exempt and bought.shares > 0)
+    or @converted.any(note => not note.exempt and note.shares > 0)
 }
 
 // Each holder's shares are rounded down by themselves, so this can be less than the class's would
@@ -121,7 +135,7 @@ fn equation_for(terms: Terms) -> Equation {
   Equation {
     pre_money: terms.pre_money,
     post_money: post_money(terms),
-    funding: Funding(non_exempt_money, [], bases.fully_diluted),
+    funding: Funding(non_exempt_money, terms.convertibles, bases.fully_diluted),
     plain_shares,
     whole_shares: bases.broad,
     series: terms.preferred.map(class => series_for(class, terms.waived(class), bases)),
@@ -197,6 +211,34 @@ fn purchase(investment: Investment, price: Price) -> Purchase {
   }
 }
 
+fn convert_all(terms: Terms, shares_before: Shares, price: Price) -> List<Converted> {
+  proved require shares_before == rules.shares_before(terms)
+  claim if succeeds { are_fairly_converted(terms, result, price) }
+  claim if fails TooLarge(_) { not rules.is_of_ordinary_size(terms) }
+  claim if fails ConvertsAtZero(why) {
+    why.price_places == terms.price_places
+      and terms.convertibles.any(
+        note => note.holder == why.holder and rules.price_for(terms, note, price.units) == 0
+      )
+  }
+
+  terms.convertibles.map(note => convert(note, shares_before, price, terms.price_places))
+}
+
+// Returns the sales that protections count. An exempt one has no shares.
+fn sales_in(price: Price, purchases: [Purchase], converted: [Converted]) -> List<Sale> {
+  claim if succeeds {
+    conversion.values(result) == non_exempt_sales(price, purchases, converted)
+  } else {
+    shares_sold(purchases) > Int.max_value()
+  }
+
+  converted.map(note => Sale {
+    price: note.price,
+    shares: if note.exempt { 0 } else { note.shares },
+  }) + [Sale { price, shares: non_exempt_shares(purchases) }]
+}
+
 fn non_exempt_shares(purchases: [Purchase]) -> Shares {
   claim if succeeds {
     result == shares_sold(purchases)
@@ -234,47 +276,54 @@ fn money_offered(investments: [Investment]) -> Usd {
 
 // Whether each figure is the one that the rules give for these terms.
 pub spec fn Closing.follows(self, terms: Terms) -> Bool {
+  sales = non_exempt_sales(@price, @purchases, @converted)
   rules.is_share_price(terms, @price.units)
     and are_fair_purchases(terms.investments, @purchases, @price)
-    and has_issued_all(terms, @conversion_prices, @purchases, @cap_table)
+    and are_fairly_converted(terms, @converted, @price)
+    and has_issued_all(terms, @conversion_prices, @purchases, @converted, @cap_table)
     and @conversion_prices.size == terms.preferred.size
     and every i, class in terms.preferred {
-      @conversion_prices[i].units == promised_price(terms, class, @price, @purchases)
+      @conversion_prices[i].units == promised_price(terms, class, sales)
     }
 }
 
 // What a class's formula and waiver make its conversion price, in a Price's units.
-pub spec fn promised_price(
-  terms: Terms,
-  class: PreferredClass,
-  price: Price,
-  purchases: [Purchase],
-) -> Int {
-  rules.promise(terms, class).rounded_price(sales_of(price, purchases), rules.price_step(terms))
+pub spec fn promised_price(terms: Terms, class: PreferredClass, sales: [rules.Sale]) -> Int {
+  rules.promise(terms, class).rounded_price(sales, rules.price_step(terms))
 }
 
-pub spec fn sales_of(price: Price, purchases: [Purchase]) -> [rules.Sale] {
-  [rules.whole_sale(shares_sold(purchases), price)]
+pub spec fn non_exempt_sales(
+  price: Price,
+  purchases: [Purchase],
+  converted: [Converted],
+) -> [rules.Sale] {
+  converted.map(note => rules.whole_sale(if note.exempt { 0 } else { note.shares }, note.price))
+    + [rules.whole_sale(shares_sold(purchases), price)]
 }
 
 pub spec fn shares_sold(purchases: [Purchase]) -> Int {
   purchases.sum(bought => if bought.exempt { 0 } else { bought.shares })
 }
 
-// The rules for one class's conversion price, where the round sold `purchases` at `price`.
+// The rules for one class's conversion price, after a round's sales.
 pub spec fn is_fair_revision(
   terms: Terms,
   class: PreferredClass,
   revised: Price,
-  price: Price,
-  purchases: [Purchase],
+  sales: [rules.Sale],
 ) -> Bool {
   before = class.conversion_price else class.issue_price
   revised == before
-    or (price <= revised < before
-      and purchases.any(bought => not bought.exempt and bought.shares > 0)
+    or (revised < before
+      and sales.any(sale => sale.money > 0 and sale.price.at_most(fraction(revised.units)))
       and class.protection != :unprotected
       and not (terms.waivers.get(class.name) is some(waived) and waived == 100))
+}
+
+pub spec fn are_fairly_converted(terms: Terms, converted: [Converted], price: Price) -> Bool {
+  converted.size == terms.convertibles.size and every i, note in terms.convertibles {
+    converted[i].follows(note, rules.shares_before(terms), price, rules.price_step(terms))
+  }
 }
 
 pub spec fn are_fair_purchases(offers: [Investment], purchases: [Purchase], price: Price) -> Bool {

@@ -26,23 +26,24 @@ pub fn cost_of(classes: [Name], terms: Terms, closed: Closing) -> Cost {
   }
 
   // A waiver never makes a round unworkable, or lowers its price.
-  claim if rules.is_share_price(terms, closed.price.units) {
+  claim if rules.is_share_price(terms, closed.price.units)
+      and rules.prices_every_note(terms, closed.price.units) {
     if succeeds { result.price_if_waived >= closed.price } else { fails TooLarge }
   }
 
-  gain = gain_from_waiving(classes, terms, closed)
-  one_share = Usd.units(gain.price_if_waived.units.ceil_div(cent))
-  if terms.investments.any(offer => not offer.exempt and offer.amount >= one_share) { return gain }
+  (gain, sells_a_share) = gain_from_waiving(classes, terms, closed)
+  if sells_a_share { return gain }
 
   // No share would be sold that sets the other protections off, so the price mustn't pay for them.
-  gain_from_waiving(terms.preferred.map(class => class.name), terms, closed)
+  gain_from_waiving(terms.preferred.map(class => class.name), terms, closed).0
 }
 
-fn gain_from_waiving(classes: [Name], terms: Terms, closed: Closing) -> Cost {
+// Also returns whether the round would still sell a non-exempt share.
+fn gain_from_waiving(classes: [Name], terms: Terms, closed: Closing) -> (Cost, Bool) {
   proved require terms.investments.size > 0, rules.has_enough_places(terms)
 
   claim if succeeds {
-    result.is_gain_from(
+    result.0.is_gain_from(
       classes,
       terms,
       closed.cap_table.lines_of(terms.founders),
@@ -54,18 +55,25 @@ fn gain_from_waiving(classes: [Name], terms: Terms, closed: Closing) -> Cost {
     never fails TooLarge
   }
 
-  claim if rules.is_share_price(terms, closed.price.units) {
-    if succeeds { result.price_if_waived >= closed.price } else { fails TooLarge }
+  claim if rules.is_share_price(terms, closed.price.units)
+      and rules.prices_every_note(terms, closed.price.units) {
+    if succeeds { result.0.price_if_waived >= closed.price } else { fails TooLarge }
+  }
+
+  claim if succeeds {
+    result.1 == rules.sells_a_non_exempt_share(terms, result.0.price_if_waived.units)
   }
 
   waived_terms = waived_by(terms, classes)
   proof rules.waivers_keep_a_price_fitting(waived_terms, terms, fraction(closed.price.units))
   waived = closing.close(waived_terms)
-  Cost {
+  gain = Cost {
     percentage_points: Percent.units(lost_part(whole, terms.founders, closed, waived)),
     dollars: Usd.units(lost_part(closing.post_money(terms).units, terms.founders, closed, waived)),
     price_if_waived: waived.price,
   }
+
+  (gain, waived.sells_a_non_exempt_share())
 }
 
 fn waived_by(terms: Terms, classes: [Name]) -> Terms {

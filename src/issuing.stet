@@ -17,16 +17,25 @@ pub fn cap_table_before(terms: Terms) -> CapTable {
   cap_table
 }
 
-fn cap_table_after(terms: Terms, conversion_prices: [Price], purchases: [Purchase]) -> CapTable {
+fn cap_table_after(
+  terms: Terms,
+  conversion_prices: [Price],
+  purchases: [Purchase],
+  converted: [Converted],
+) -> CapTable {
   require conversion_prices.size == terms.preferred.size, terms.pool.target_percent < 100
-  claim if succeeds { has_issued_all(terms, conversion_prices, purchases, result) }
+  claim if succeeds {
+    has_issued_all(terms, conversion_prices, purchases, converted, result)
+  }
+
   claim if terms.pool.target_percent <= 80 {
-    most = 5 * shares_before_top_up(terms, conversion_prices, purchases)
+    most = 5 * shares_before_top_up(terms, conversion_prices, purchases, converted)
     if succeeds { result.total <= most } else { most > Int.max_value() }
   }
 
   var cap_table = holdings(terms, conversion_prices)
   issue_purchases(edit cap_table, purchases)
+  issue_for_notes(edit cap_table, converted)
   issue_options(edit cap_table, terms.pool.granted, terms.pool.available)
   top_up_pool(edit cap_table, terms.pool.target_percent)
   cap_table
@@ -111,6 +120,20 @@ fn issue_purchases(edit cap_table: CapTable, purchases: [Purchase]) {
   for bought in purchases { cap_table.issue(:holder(bought.investor), bought.shares) }
 }
 
+fn issue_for_notes(edit cap_table: CapTable, converted: [Converted]) {
+  spec total = old cap_table.total + converted.sum(note => note.shares)
+
+  claim if succeeds { cap_table.total == total } else { total > Int.max_value() }
+  claim if has_no_options(old cap_table) { has_no_options(cap_table) }
+  claim if succeeds {
+    every name: Name {
+      gain(old cap_table, cap_table, name) == shares_for_notes(converted, name)
+    }
+  }
+
+  for note in converted { cap_table.issue(:holder(note.holder), note.shares) }
+}
+
 fn issue_options(edit cap_table: CapTable, granted: Shares, available: Shares) {
   cap_table.issue(:granted_options, granted)
   cap_table.issue(:available_options, available)
@@ -143,11 +166,12 @@ fn top_up_pool(edit cap_table: CapTable, target: Portion) {
   if needed > available { cap_table.issue(:available_options, needed - available) }
 }
 
-// Each holder has what they held and what they bought, and the pool has been topped up.
+// Each holder has what they held, bought and converted, and the pool has been topped up.
 pub spec fn has_issued_all(
   terms: Terms,
   conversion_prices: [Price],
   purchases: [Purchase],
+  converted: [Converted],
   table: CapTable,
 ) -> Bool {
   pool = terms.pool
@@ -160,7 +184,9 @@ pub spec fn has_issued_all(
     )
     and every name: Name {
       table.shares_of(:holder(name))
-        == rules.holding(terms, conversion_prices, name) + shares_bought(purchases, name)
+        == rules.holding(terms, conversion_prices, name)
+          + shares_bought(purchases, name)
+          + shares_for_notes(converted, name)
     }
 }
 
@@ -168,13 +194,19 @@ pub spec fn shares_bought(purchases: [Purchase], name: Name) -> Int {
   purchases.sum(bought => if bought.investor == name { bought.shares } else { 0 })
 }
 
+pub spec fn shares_for_notes(converted: [Converted], name: Name) -> Int {
+  converted.sum(note => if note.holder == name { note.shares } else { 0 })
+}
+
 spec fn shares_before_top_up(
   terms: Terms,
   conversion_prices: [Price],
   purchases: [Purchase],
+  converted: [Converted],
 ) -> Int {
   rules.earlier_shares(terms, conversion_prices)
     + purchases.sum(bought => bought.shares)
+    + converted.sum(note => note.shares)
     + terms.pool.available
 }
 

@@ -49,6 +49,7 @@ test "the JSON keeps its names and its decimal places" {
     == `{"price":0.37500000,"effective_pre_money":4999999.88,"conversions":[{"class":"Series A",`
       + `"old_price":1.00000000,"new_price":0.37500000,"extra_shares":3333333}],`
       + `"purchases":[{"investor":"Newco","shares":2666666,"paid":999999.75,"exempt":false}],`
+      + `"convertibles":[],`
       + `"before":{"stakes":[{"owner":{"holder":"Ann"},"shares":8000000,"percent":80.0000},`
       + `{"owner":{"holder":"Fund"},"shares":2000000,"percent":20.0000},`
       + options

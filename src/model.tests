@@ -5,11 +5,14 @@ import big { Integer }
 import ./amounts { Percent, Price, TooLarge, Usd }
 import ./cap_table { Owner }
 import ./closing { Purchase }
+import ./convertibles { Converted, ConvertsAtZero }
 import ./costs { Cost }
-import ../down_round { BuysNoShare, ClassCost, Conversion, Outcome, Ownership, Stake, resolve }
+import ../down_round {
+  BuysNoShare, ClassCost, Conversion, ConvertsToNoShare, Outcome, Ownership, Stake, resolve,
+}
 import ./pricing { PriceTooLow, TooFewPlaces, Unworkable }
 import ./rational { Rational, ratio, sum }
-import ./terms { Investment, Mistake, Name, PreferredClass, Protection, Terms }
+import ./terms { Convertible, Investment, Mistake, Name, PreferredClass, Protection, Terms }
 
 type Refusal =
   | unworkable(Integer, Integer)  // The cents that the shares take, and that the pool does.
@@ -17,6 +20,8 @@ type Refusal =
   | too_few_places
   | too_large
   | buys_no_share(Name, Price)
+  | converts_at_zero(Name)
+  | converts_to_no_share(Name, Price)
   | mistaken(Mistake)
 
 type Answer = resolved(Outcome) | refused(Refusal)
@@ -32,6 +37,8 @@ fn library_answer(round: Terms) -> Answer {
       TooFewPlaces(_) => :too_few_places
       TooLarge(_) => :too_large
       BuysNoShare(offer) => :buys_no_share(offer.investor, offer.price)
+      ConvertsAtZero(note) => :converts_at_zero(note.holder)
+      ConvertsToNoShare(note) => :converts_to_no_share(note.holder, note.price)
       Mistake(mistake) => :mistaken(mistake)
     })
   }
@@ -56,6 +63,10 @@ fn model_outcome(round: Terms) -> Outcome {
     fail Refusal.buys_no_share(empty.investor, closed.price)
   }
 
+  if closed.converted.first_where(each => each.shares == 0) is some(empty) {
+    fail Refusal.converts_to_no_share(empty.holder, empty.price)
+  }
+
   conversions = List.filled_by(round.preferred.size, i => {
     class = round.preferred[i]
     new_price = closed.conversion_prices[i]
@@ -70,6 +81,7 @@ fn model_outcome(round: Terms) -> Outcome {
     effective_pre_money: to_usd(ratio(earlier_shares).times(per_share(closed.price)), :half_up),
     conversions,
     purchases: closed.purchases,
+    convertibles: closed.converted,
     before,
     after: closed.after,
     costs: in_force.map(class => ClassCost { class, cost: cost(round, closed, [class]) }),
@@ -101,13 +113,17 @@ data Closed {
   price: Price,
   conversion_prices: List<Price>,
   purchases: List<Purchase>,
+  converted: List<Converted>,
   after: Ownership,
 }
 
+data Sale { shares: Rational, price: Rational }
+
 fn close(round: Terms) -> Closed {
-  // These totals have to fit in 64 bits, though they aren't reported.
+  // These have to fit in 64 bits, even if they aren't reported.
   _ = to_usd(post_money(round), :floor)
   for class in round.preferred { _ = rounded(count(class.holders.values()), :floor) }
+  for note in round.convertibles { _ = balance(note) }
 
   price = share_price(round)
   purchases = round.investments.map(offer => {
@@ -116,28 +132,71 @@ fn close(round: Terms) -> Closed {
     Purchase { investor: offer.investor, shares, paid, exempt: offer.exempt }
   })
 
+  converted = round.convertibles.map(note => convert(round, note, per_share(price)))
   sold = count(purchases.filter(each => not each.exempt).map(each => each.shares))
+  var sales: List<Sale> = [Sale { shares: sold, price: per_share(price) }]
+  for note in converted {
+    if not note.exempt {
+      sales.push(Sale { shares: ratio(note.shares), price: per_share(note.price) })
+    }
+  }
+
   conversion_prices = round.preferred.map(class => {
-    unrounded = conversion_price(round, class, per_share(price), sold)
+    unrounded = conversion_price(round, class, sales)
     if not per_share(old_price(class)).exceeds(unrounded) { return old_price(class) }
     nearest = ratio(rounded(unrounded.divided_by(step(round)), :half_up)).times(step(round))
     if nearest.exceeds(per_share(old_price(class))) { old_price(class) } else { to_price(nearest) }
   })
 
-  var owned = holdings(round, conversion_prices, purchases)
+  issued = purchases.map(each => (each.investor, Int(each.shares)))
+    + converted.map(each => (each.holder, Int(each.shares)))
+  var owned = holdings(round, conversion_prices, issued)
   others = count(owned.values()).minus(ratio(round.pool.available))
   target = portion(round.pool.target_percent)
   to_target = rounded(others.times(target).divided_by(ratio(1).minus(target)), :ceiling)
   owned[:available_options] = max(round.pool.available, to_target)
-  Closed { price, conversion_prices, purchases, after: ownership(round, owned) }
+  Closed { price, conversion_prices, purchases, converted, after: ownership(round, owned) }
 }
 
-// A gap in the prices that fit can only end at a protected conversion price, so the search starts
-// from the highest of those that fits.
+fn convert(round: Terms, note: Convertible, round_price: Rational) -> Converted {
+  price = rounded_to_places(round, note_price(round, note, round_price), :floor)
+  if not price.exceeds(ratio(0)) { fail Refusal.converts_at_zero(note.holder) }
+  Converted {
+    holder: note.holder,
+    balance: balance(note),
+    price: to_price(price),
+    shares: rounded(dollars(balance(note)).divided_by(price), :floor),
+    exempt: note.exempt,
+    capped: round_price.times(part_paid(note)).exceeds(note_price(round, note, round_price)),
+  }
+}
+
+fn balance(note: Convertible) -> Usd {
+  interest = note.interest else return note.amount
+  growth = ratio(1).plus(portion(interest.percent).times(ratio(interest.days, 365)))
+  to_usd(dollars(note.amount).times(growth), :half_up)
+}
+
+fn note_price(round: Terms, note: Convertible, round_price: Rational) -> Rational {
+  discounted = round_price.times(part_paid(note))
+  cap = note.cap else return discounted
+  discounted.at_most(dollars(cap).divided_by(ratio(base_shares(round, :fully_diluted))))
+}
+
+fn part_paid(note: Convertible) -> Rational { ratio(1).minus(portion(note.discount_percent)) }
+
+// A gap in the prices that fit can only end where somebody's price reaches a protected conversion
+// price, so the search starts from the highest of those that fits.
 fn share_price(round: Terms) -> Price {
-  start =
-    classes_in_force(round).map(old_price).filter(price => fits(round, per_share(price))).max()
-  if start is some(price) { return highest_price_from(round, per_share(price)) }
+  var start = ratio(0)
+  for class in classes_in_force(round) {
+    for part in [ratio(1)] + round.convertibles.map(part_paid) {
+      price = rounded_to_places(round, per_share(old_price(class)).divided_by(part), :ceiling)
+      if price.exceeds(start) and fits(round, price) { start = price }
+    }
+  }
+
+  if start.exceeds(ratio(0)) { return highest_price_from(round, start) }
 
   if not fits(round, per_share(0.00000001)) {
     // This is 10^-288 dollars, which stands for a price that's as low as it needs to be.
@@ -166,57 +225,96 @@ fn highest_price_from(round: Terms, start: Rational) -> Price {
   to_price(ratio(steps).times(step(round)))
 }
 
-// As the price nears 0, a class keeps the part of its cost that the new money has in its average.
+// As the price nears 0, no cap applies, and a note's shares are worth its balance marked up by its
+// discount. A class keeps the part of its cost that the new shares' worth has in its average, and a
+// full ratchet is marked up by the deepest discount.
 fn why_unworkable(round: Terms) -> Refusal {
-  money = raised(round.investments.filter(each => not each.exempt))
+  invested = raised(round.investments.filter(each => not each.exempt))
+  notes = round.convertibles.filter(each => not each.exempt)
+  money = invested.plus(sum(notes.map(note => dollars(balance(note)))))
+  worth = invested.plus(worth_near_zero(notes))
+  var least_paid = ratio(1)
+  for note in notes { least_paid = least_paid.at_most(part_paid(note)) }
+
   kept = sum(round.preferred.map(class => {
     if class.protection == :unprotected or not money.exceeds(ratio(0)) { return ratio(0) }
-    base = if class.protection == :full_ratchet { 0 } else { base_shares(round, class.protection) }
-    weight = money.divided_by(ratio(base).times(per_share(old_price(class))).plus(money))
+    weight = if class.protection == :full_ratchet {
+      ratio(1).divided_by(least_paid)
+    } else {
+      base = ratio(base_shares(round, class.protection))
+      worth.divided_by(base.times(per_share(old_price(class))).plus(money))
+    }
+
     honored = ratio(1).minus(portion(round.waivers.get(class.name) else 0))
     count(class.holders.values()).times(per_share(class.issue_price)).times(weight).times(honored)
   }))
 
   pool = post_money(round).times(portion(round.pool.target_percent))
   :unworkable(
-    kept.times(ratio(100)).to_integer(:ceiling),
+    kept.plus(worth_near_zero(round.convertibles)).times(ratio(100)).to_integer(:ceiling),
     pool.times(ratio(100)).to_integer(:ceiling),
   )
 }
 
+fn worth_near_zero(notes: [Convertible]) -> Rational {
+  sum(notes.map(note => dollars(balance(note)).divided_by(part_paid(note))))
+}
+
 // Whether the pre-money shares at `price` are worth no more than the valuation.
 fn fits(round: Terms, price: Rational) -> Bool {
-  sold = raised(round.investments.filter(each => not each.exempt)).divided_by(price)
-  sets_one_off = round.investments.any(each => not each.exempt)
-    and classes_in_force(round).any(class => per_share(old_price(class)).exceeds(price))
+  sales = unrounded_sales(round, price)
+  sets_one_off = sets_off_a_protection(round, rounded_to_places(round, price, :floor))
   converted = sum(round.preferred.map(class => {
     if not sets_one_off { return ratio(class_shares(class, old_price(class))) }
     invested = count(class.holders.values()).times(per_share(class.issue_price))
-    invested.divided_by(conversion_price(round, class, price, sold))
+    invested.divided_by(conversion_price(round, class, sales))
   }))
 
   all_shares = post_money(round).divided_by(price)
   pool = all_shares.times(portion(round.pool.target_percent)).at_least(ratio(round.pool.available))
-  shares = sum([count(round.common.values()), ratio(round.pool.granted), converted, pool])
+  for_notes = sum(
+    round.convertibles.map(
+      note => dollars(balance(note)).divided_by(note_price(round, note, price))
+    )
+  )
+  shares =
+    sum([count(round.common.values()), ratio(round.pool.granted), converted, pool, for_notes])
   not shares.times(price).exceeds(dollars(round.pre_money))
 }
 
-// The conversion price, unrounded, after `sold` non-exempt shares are sold at `price`.
-fn conversion_price(
-  round: Terms,
-  class: PreferredClass,
-  price: Rational,
-  sold: Rational,
-) -> Rational {
-  before = per_share(old_price(class))
-  is_triggered = before.exceeds(price) and sold.exceeds(ratio(0))
-  if not is_triggered or class.protection == :unprotected { return before }
+fn sets_off_a_protection(round: Terms, price: Rational) -> Bool {
+  prices = round.investments.filter(each => not each.exempt).map(_ => price)
+    + round.convertibles.filter(each => not each.exempt).map(note => note_price(round, note, price))
+  classes_in_force(round)
+    .any(class => prices.any(paid => per_share(old_price(class)).exceeds(paid)))
+}
 
-  full = if class.protection == :full_ratchet {
-    price
+fn unrounded_sales(round: Terms, round_price: Rational) -> List<Sale> {
+  invested = raised(round.investments.filter(each => not each.exempt))
+  var sales: List<Sale> = [Sale { shares: invested.divided_by(round_price), price: round_price }]
+  for note in round.convertibles {
+    if note.exempt { continue }
+    price = note_price(round, note, round_price)
+    sales.push(Sale { shares: dollars(balance(note)).divided_by(price), price })
+  }
+
+  sales
+}
+
+// The conversion price, unrounded, after these non-exempt sales.
+fn conversion_price(round: Terms, class: PreferredClass, sales: [Sale]) -> Rational {
+  before = per_share(old_price(class))
+  cheaper = sales.filter(sale => before.exceeds(sale.price) and sale.shares.exceeds(ratio(0)))
+  if cheaper.is_empty() or class.protection == :unprotected { return before }
+
+  var full = before
+  if class.protection == :full_ratchet {
+    for sale in cheaper { full = full.at_most(sale.price) }
   } else {
     base = ratio(base_shares(round, class.protection))
-    before.times(base.plus(sold.times(price).divided_by(before))).divided_by(base.plus(sold))
+    paid = sum(cheaper.map(sale => sale.shares.times(sale.price)))
+    full =
+      base.times(before).plus(paid).divided_by(base.plus(sum(cheaper.map(sale => sale.shares))))
   }
 
   waived = portion(round.waivers.get(class.name) else 0)
@@ -234,7 +332,7 @@ fn base_shares(round: Terms, protection: Protection) -> Int {
 }
 
 // Everyone's shares, before the pool is topped up.
-fn holdings(round: Terms, conversion_prices: [Price], purchases: [Purchase]) -> Map<Owner, Int> {
+fn holdings(round: Terms, conversion_prices: [Price], issued: [(Name, Int)]) -> Map<Owner, Int> {
   var lots = round.common.map((name, shares) => (name, Int(shares)))
   for i, class in round.preferred {
     for name, shares in class.holders {
@@ -242,7 +340,7 @@ fn holdings(round: Terms, conversion_prices: [Price], purchases: [Purchase]) -> 
     }
   }
 
-  for each in purchases { lots.push((each.investor, each.shares)) }
+  lots.extend(issued)
 
   var owned = Map<Owner, Int>()
   for (name, shares) in lots {
@@ -272,9 +370,12 @@ fn cost(round: Terms, closed: Closed, classes: [Name]) -> Cost {
   var waived_round = Terms { ..round }
   for class in classes { waived_round.waivers[class] = 100 }
 
-  // If the non-exempt offers buy nothing, they trigger no more than exempt ones do.
-  if close(waived_round).purchases.all(each => each.exempt or each.shares == 0) {
+  // If the non-exempt offers and notes buy nothing, they trigger no more than exempt ones do.
+  tried = close(waived_round)
+  if tried.purchases.all(each => each.exempt or each.shares == 0)
+      and tried.converted.all(each => each.exempt or each.shares == 0) {
     for edit offer in waived_round.investments { offer.exempt = true }
+    for edit note in waived_round.convertibles { note.exempt = true }
   }
 
   waived = close(waived_round)
@@ -301,6 +402,10 @@ fn raised(offers: [Investment]) -> Rational { sum(offers.map(offer => dollars(of
 fn post_money(round: Terms) -> Rational { dollars(round.pre_money).plus(raised(round.investments)) }
 
 fn step(round: Terms) -> Rational { ratio(1, 10.pow(round.price_places)) }
+
+fn rounded_to_places(round: Terms, price: Rational, rounding: Round) -> Rational {
+  price.divided_by(step(round)).to_whole(rounding).times(step(round))
+}
 
 fn count(shares: [Int]) -> Rational { sum(shares.map(each => ratio(each))) }
 fn dollars(amount: Usd) -> Rational { ratio(amount.units, 100) }

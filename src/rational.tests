@@ -41,6 +41,14 @@ pub fn Rational.at_least(self, other: Rational) -> Rational {
   if @exceeds(other) { self } else { other }
 }
 
+pub fn Rational.at_most(self, other: Rational) -> Rational {
+  if @exceeds(other) { other } else { self }
+}
+
+pub fn Rational.to_whole(self, rounding: Round) -> Rational {
+  Rational { over: @to_integer(rounding), under: Integer.from_int(1) }
+}
+
 pub fn Rational.to_integer(self, rounding: Round) -> Integer {
   @over.div_rounded(@under, rounding) else panic("the denominator is positive")
 }

@@ -2,7 +2,7 @@
 // Terms and the textbook formulas, and call none of the code that they judge but `spelling_key`.
 //
 // Prices and money are in a Price's units, and percentages are in millionths.
-import ./amounts { Places, Price, Shares, cent, whole }
+import ./amounts { Amount, Places, Price, Shares, cent, whole }
 import ./fractions { Fraction, fraction }
 import ./terms { Convertible, Mistake, Name, PreferredClass, Protection, Terms, spelling_key }
 
@@ -206,6 +206,35 @@ pub spec fn note_price(note: Convertible, shares: Int, price: Int, step: Int) ->
   exact_note_price(note, shares, fraction(price)).rounded_down(step)
 }
 
+pub spec fn price_for(terms: Terms, note: Convertible, price: Int) -> Int {
+  note_price(note, shares_before(terms), price, price_step(terms))
+}
+
+pub spec fn prices_every_note(terms: Terms, price: Int) -> Bool {
+  terms.convertibles.all(note => price_for(terms, note, price) > 0)
+}
+
+// Whether the terms have a share price, at which one of this holder's prices rounds down to 0.
+pub spec fn converts_at_zero(terms: Terms, holder: Name) -> Bool {
+  any price: Int {
+    is_share_price(terms, price)
+      and terms.convertibles.any(
+        note => note.holder == holder and price_for(terms, note, price) == 0
+      )
+  }
+}
+
+pub spec fn converts_to_no_share(terms: Terms, holder: Name, due: Int) -> Bool {
+  any price: Int {
+    is_share_price(terms, price)
+      and terms.convertibles.any(
+        note => note.holder == holder
+          and price_for(terms, note, price) == due
+          and balance(note) < due
+      )
+  }
+}
+
 pub spec fn price_step(terms: Terms) -> Int {
   claim result > 0
 
@@ -224,11 +253,12 @@ pub spec fn is_workable(terms: Terms) -> Bool {
   any price: Fraction { fits(terms, price) }
 }
 
-// Whether the terms have a share price, and each offer buys a share at it.
+// Whether the terms have a share price, and each offer and convertible buys a share at it.
 pub spec fn can_close(terms: Terms) -> Bool {
   any price: Int {
     is_share_price(terms, price)
       and terms.investments.all(offer => offer.amount.units * cent >= price)
+      and terms.convertibles.all(note => 0 < price_for(terms, note, price) <= balance(note))
   }
 }
 
@@ -259,34 +289,41 @@ pub spec fn fits(terms: Terms, price: Fraction) -> Bool {
 }
 
 // Whether the price is positive, and the valuation pays for the earlier shares, the extra shares
-// that this price triggers and the pool. Shares may be fractional here.
+// that this price triggers, the convertibles and the pool. Shares may be fractional here.
 pub spec fn fits_with_fractions(terms: Terms, price: Fraction) -> Bool {
   opaque
 
   claim if result { price.over > 0 }
 
   if price.over <= 0 { return false }
-  others = fraction(plain_shares(terms)).plus(pool_shares(terms, price))
+  others = other_shares(terms, price)
   shares = fractions.sum(preferred_shares(terms, price)).plus(others)
   shares.times(price).at_most(fraction(pre_money(terms)))
 }
 
 pub spec fn sets_off_nothing(terms: Terms, price: Fraction) -> Bool {
   opaque
-  terms.investments.all(offer => offer.exempt) or every class in terms.preferred {
-    if is_in_force(terms, class) { fraction(old_price(class)).at_most(price) }
+  rounded = price.rounded_down(price_step(terms))
+  every class in terms.preferred {
+    if is_in_force(terms, class) { prices_nothing_below(terms, rounded, old_price(class)) }
   }
 }
 
-// Whether the price is positive, and the valuation pays for the pool and for the earlier shares,
-// counted whole as they are in the ownership before the round.
+pub spec fn prices_nothing_below(terms: Terms, price: Int, limit: Int) -> Bool {
+  opaque
+  terms.investments.all(offer => offer.exempt or limit <= price)
+    and terms.convertibles.all(note => note.exempt or limit <= price_for(terms, note, price))
+}
+
+// Whether the price is positive, and the valuation pays for the pool, the convertibles and the
+// earlier shares, which are counted whole as they are in the ownership before the round.
 pub spec fn fits_whole(terms: Terms, price: Fraction) -> Bool {
   opaque
 
   claim if result { price.over > 0 }
 
   if price.over <= 0 { return false }
-  others = fraction(plain_shares(terms)).plus(pool_shares(terms, price))
+  others = other_shares(terms, price)
   shares = fraction(base_shares(terms, :narrow_based)).plus(others)
   shares.times(price).at_most(fraction(pre_money(terms)))
 }
@@ -304,7 +341,31 @@ pub spec fn preferred_shares(terms: Terms, price: Fraction) -> [Fraction] {
 pub spec fn sales_at(terms: Terms, price: Fraction) -> [Sale] {
   require price.over > 0
 
-  [Sale { money: non_exempt_money(terms), price }]
+  terms.convertibles.map(note => note_sale(note, shares_before(terms), price))
+    + [Sale { money: non_exempt_money(terms), price }]
+}
+
+pub spec fn note_sale(note: Convertible, shares: Int, price: Fraction) -> Sale {
+  require price.over > 0
+
+  money = if note.exempt { 0 } else { balance(note) }
+  Sale { money, price: exact_note_price(note, shares, price) }
+}
+
+// All the shares that the valuation covers, but the preferred ones.
+pub spec fn other_shares(terms: Terms, price: Fraction) -> Fraction {
+  opaque
+
+  require price.over > 0
+
+  converted = fractions.sum(note_shares(terms.convertibles, shares_before(terms), price))
+  fraction(plain_shares(terms)).plus(pool_shares(terms, price)).plus(converted)
+}
+
+pub spec fn note_shares(notes: [Convertible], shares: Int, price: Fraction) -> [Fraction] {
+  require price.over > 0
+
+  notes.map(note => fraction(balance(note)).divided_by(exact_note_price(note, shares, price)))
 }
 
 pub spec fn pool_shares(terms: Terms, price: Fraction) -> Fraction {
@@ -381,9 +442,12 @@ pub spec fn waives_no_less(waived: Terms, terms: Terms) -> Bool {
 
 pub spec fn sells_a_non_exempt_share(terms: Terms, price: Int) -> Bool {
   terms.investments.any(offer => not offer.exempt and offer.amount.units * cent >= price)
+    or terms.convertibles.any(
+      note => not note.exempt and balance(note) >= price_for(terms, note, price)
+    )
 }
 
-// Whether, with `classes` waived, no non-exempt offer buys a share at the share price.
+// Whether, with `classes` waived, no non-exempt share is sold at the share price.
 pub spec fn waiver_leaves_no_trigger(terms: Terms, classes: [Name]) -> Bool {
   opaque
   any waived: Terms, price: Int {
@@ -463,6 +527,7 @@ pub spec fn holders_names(terms: Terms) -> [Name] {
   terms.common.keys()
     + terms.preferred.flat_map(class => class.holders.keys())
     + terms.investments.map(offer => offer.investor)
+    + terms.convertibles.map(note => note.holder)
 }
 
 pub spec fn are_spelled_alike(names: [Name]) -> Bool {
@@ -485,5 +550,30 @@ pub spec fn is_of_ordinary_size(terms: Terms) -> Bool {
 }
 
 pub spec fn all_money(terms: Terms) -> Int {
-  post_money(terms) + terms.preferred.sum(class => invested(class))
+  claim result >= post_money(terms) + earlier_money(terms)
+
+  post_money(terms) + earlier_money(terms) * highest_markup(terms)
+}
+
+pub spec fn earlier_money(terms: Terms) -> Int {
+  terms.preferred.sum(class => invested(class)) + terms.convertibles.sum(note => balance(note))
+}
+
+// The share price is at most this many times what anyone in the round pays.
+pub spec fn highest_markup(terms: Terms) -> Int {
+  opaque
+
+  claim result >= 1 and terms.convertibles.all(note => markup(note, terms.pre_money) <= result)
+
+  terms.convertibles.map(note => markup(note, terms.pre_money)).max() else 1
+}
+
+// It's doubled, since rounding down can take nearly half off a convertible's price.
+pub spec fn markup(note: Convertible, valuation: Amount) -> Int {
+  opaque
+
+  claim result >= 1
+
+  by_cap = if note.cap is some(cap) { valuation.units.ceil_div(cap.units) } else { 1 }
+  2 * max(by_cap, whole.ceil_div(whole - note.discount_percent.units))
 }

@@ -1,6 +1,6 @@
 // Terms that several modules' tests start from.
-import ./amounts { Places }
-import ./terms { Investment, PreferredClass, Protection, Terms }
+import ./amounts { Amount, Places }
+import ./terms { Convertible, Investment, PreferredClass, Protection, Terms }
 
 // Two founders hold 8,000,000 shares, and a fund paid $1 each for 2,000,000. The company now raises
 // $1,000,000 at a valuation of $5,000,000, which is $0.50 a share before any protection.
@@ -59,6 +59,27 @@ pub fn flat_round() -> Terms {
     ],
     pre_money: 4_399_999.80,
     investments: [Investment { investor: "New", amount: 1_000_000 }],
+    price_places: 4,
+  }
+}
+
+// Ann holds 8,000,000 shares, and a fund paid $1 each for 2,000,000. The company now raises
+// $2,000,000, and a note of $800,000 converts at a discount of 20%.
+pub fn bridged_round(protection: Protection, pre_money: Amount) -> Terms {
+  Terms {
+    founders: ["Ann"],
+    common: Map.of_pairs([("Ann", 8_000_000)]),
+    preferred: [
+      PreferredClass {
+        name: "A",
+        issue_price: 1,
+        protection,
+        holders: Map.of_pairs([("Fund", 2_000_000)]),
+      },
+    ],
+    pre_money,
+    investments: [Investment { investor: "New", amount: 2_000_000 }],
+    convertibles: [Convertible { holder: "Lender", amount: 800_000, discount_percent: 20 }],
     price_places: 4,
   }
 }

@@ -51,6 +51,7 @@ pub data Terms {
   pool: Pool = Pool {},
   pre_money: Amount,
   investments: List<Investment>,
+  convertibles: List<Convertible> = [],
   price_places: Places = 8,
 }
 
@@ -161,6 +162,7 @@ fn Terms.check_spellings(self) fails Mistake {
   names = @common.keys()
     + @preferred.flat_map(class => class.holders.keys())
     + @investments.map(investment => investment.investor)
+    + @convertibles.map(note => note.holder)
   var spellings = Map<Text, Name>()
   for at, name in names {
     invariant every done in names[..at] { spellings.get(spelling_key(done)) == done }

@@ -4,16 +4,23 @@ proof fn all_shares_are_paid_for(
   terms: Terms,
   conversion_prices: [Price],
   purchases: [Purchase],
+  converted: [Converted],
   price: Price,
 ) {
-  spec shares = shares_before_top_up(terms, conversion_prices, purchases)
+  spec shares = shares_before_top_up(terms, conversion_prices, purchases, converted)
 
   require rules.fits(terms, fraction(price.units)), conversion_prices.size == terms.preferred.size
   require every i, class in terms.preferred {
-    is_fair_revision(terms, class, conversion_prices[i], price, purchases)
+    is_fair_revision(
+      terms,
+      class,
+      conversion_prices[i],
+      non_exempt_sales(price, purchases, converted),
+    )
   }
 
   require are_fair_purchases(terms.investments, purchases, price)
+  require are_fairly_converted(terms, converted, price)
 
   claim 0 <= shares <= shares * price.units <= rules.all_money(terms)
 

@@ -40,7 +40,7 @@ pub proof fn whole_shares_fit_too(terms: Terms, price: Fraction) {
     }
 
     fractions.sum_is_at_least(counts, shares)
-    others = fraction(plain_shares(terms)).plus(pool_shares(terms, price))
+    others = other_shares(terms, price)
     fewer_shares_fit(
       fraction(counts.sum()),
       fractions.sum(shares),
@@ -56,7 +56,7 @@ pub proof fn shares_before_fit(terms: Terms, price: Int) {
 
   if fits_whole(terms, fraction(price)) {
     preferred = fraction(base_shares(terms, :narrow_based))
-    others = fraction(plain_shares(terms)).plus(pool_shares(terms, fraction(price)))
+    others = other_shares(terms, fraction(price))
     all_shares = preferred.plus(others)
     before = fraction(shares_before(terms))
     fractions.times_keeps_order(before, all_shares, fraction(price))

@@ -47,7 +47,7 @@ proof fn fits_whole_by_the_rules(
 
   shares = fraction(rules.base_shares(terms, :narrow_based))
   worth = shares.times(share_worth(price))
-  others = fraction(rules.plain_shares(terms)).plus(rules.pool_shares(terms, price))
+  others = rules.other_shares(terms, price)
   room = equation.room(price)
   room_is_the_textbooks(equation, terms, price)
   shares_fit_as_their_worth_does(shares, worth, others, room, price, rules.pre_money(terms))
@@ -66,7 +66,7 @@ proof fn fits_by_the_rules(equation: Equation, terms: Terms, price: Fraction) {
   }
 
   fractions.sum_scales(shares, worths, share_worth(price))
-  others = fraction(rules.plain_shares(terms)).plus(rules.pool_shares(terms, price))
+  others = rules.other_shares(terms, price)
   room_is_the_textbooks(equation, terms, price)
   shares_fit_as_their_worth_does(
     fractions.sum(shares),
@@ -91,7 +91,7 @@ proof fn worth_is_the_textbooks(series: Series, buyers: Funding, terms: Terms, p
 }
 
 proof fn room_is_the_textbooks(equation: Equation, terms: Terms, price: Fraction) {
-  spec others = fraction(rules.plain_shares(terms)).plus(rules.pool_shares(terms, price))
+  spec others = rules.other_shares(terms, price)
 
   require equation.describes(terms), price.over > 0
 

@@ -25,7 +25,7 @@ proof fn waivers_keep_fractions_fitting(waived: Terms, terms: Terms, price: Frac
     }
 
     fractions.sum_keeps_order(fewer, shares)
-    others = fraction(plain_shares(terms)).plus(pool_shares(terms, price))
+    others = other_shares(terms, price)
     fewer_shares_fit(
       fractions.sum(fewer),
       fractions.sum(shares),
