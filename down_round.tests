@@ -1,3 +1,4 @@
+import ./src/model { check_against_model }
 import ./src/samples { bridged_round, flat_round, penny_round, simple_round }
 import ./src/terms { Investment }
 
@@ -212,4 +213,96 @@ test "a full ratchet passes over an exempt note" {
   expect (outcome.convertibles[0].shares, outcome.convertibles[0].exempt) == (2_000_000, true)
   expect (outcome.price, outcome.conversions[0].new_price, outcome.after.total)
     == (0.5, 0.5, 18_000_000)
+}
+
+test "a capped note sets off a protection in an up round" {
+  var round = bridged_round(:broad_based, 25_444_445)
+  round.convertibles[0].amount = 1_250_000
+  round.convertibles[0].cap = 5_000_000
+  outcome = resolve(round)
+  expect outcome.convertibles[0] is Converted { shares: 2_500_000, capped: true, .. }
+  expect (outcome.price, outcome.convertibles[0].price, outcome.after.total) == (2, 0.5, 13_722_222)
+  expect outcome.conversions
+    == [Conversion { class: "A", old_price: 1, new_price: 0.9, extra_shares: 222_222 }]
+}
+
+test "a founder's note converts separately, and counts for the founders" {
+  var round = Terms { ..bridged_round(:broad_based, 8_000_000), pool: Pool { target_percent: 10 } }
+  round.waivers["A"] = 50
+  round.convertibles.push(Convertible { holder: "Ann", amount: 100_000, cap: 2_500_000 })
+  outcome = resolve(round)
+  expect outcome.convertibles.map(note => (note.shares, note.price))
+    == [(1_769_911, 0.452), (400_000, 0.25)]
+  expect (outcome.price, outcome.conversions[0].new_price) == (0.565, 0.9018)
+  expect (outcome.after.total, outcome.after.founders_percent) == (17_697_245, 47.465)
+  expect outcome.after.stakes[0]
+    == Stake { owner: :holder("Ann"), shares: 8_400_000, percent: 47.465 }
+  expect outcome.after.stakes.has(Stake {
+    owner: :available_options,
+    shares: 1_769_725,
+    percent: 10,
+  })
+}
+
+test "a note that converts at the protected price adjusts nobody, and a cent less does" {
+  var round = bridged_round(:full_ratchet, 13_500_000)
+  round.convertibles[0].cap = 10_000_000
+  flat = resolve(round)
+  expect flat.convertibles[0] is Converted { shares: 800_000, capped: false, .. }
+  expect (flat.price, flat.convertibles[0].price, flat.conversions[0].new_price) == (1.25, 1, 1)
+
+  down = resolve(Terms { ..round, pre_money: 13_499_999.99 })
+  expect (down.price, down.convertibles[0].price, down.convertibles[0].shares)
+    == (1.2499, 0.9999, 800_080)
+  expect (down.conversions[0].new_price, down.conversions[0].extra_shares) == (0.9999, 200)
+}
+
+test "a note and the ratchet that it marks up can take the whole valuation" {
+  expect resolve(bridged_round(:full_ratchet, 3_500_000)) fails Unworkable
+
+  round = bridged_round(:full_ratchet, 3_580_000)
+  outcome = resolve(round)
+  expect (outcome.price, outcome.convertibles[0].price, outcome.convertibles[0].shares)
+    == (0.01, 0.008, 100_000_000)
+  expect resolve(Terms { ..round, price_places: 2 }) fails ConvertsAtZero
+}
+
+test "a price is rounded down before it's judged to set off nothing" {
+  // At $0.375, the note pays $0.30 and the whole shares fit exactly. With two places that's $0.37,
+  // which sets off the ratchet, and the valuation can't pay for that at any price.
+  var round = Terms {
+    ..bridged_round(:full_ratchet, 3_499_999.75),
+    founders: ["Fund"],
+    common: Map(),
+  }
+
+  round.preferred[0].conversion_price = 0.3
+  expect resolve(round).price == 0.375
+  expect resolve(Terms { ..round, price_places: 2 }) fails Unworkable
+}
+
+test "a weighted average can hold the price just under its own" {
+  // At $1, New's shares would leave the average, and A would get more than the valuation covers.
+  var round = bridged_round(:narrow_based, 16_200_000)
+  round.convertibles[0].cap = 2_000_000
+  outcome = resolve(round)
+  expect (outcome.price, outcome.conversions[0].new_price) == (0.9999, 0.6)
+  expect outcome.effective_pre_money == 15_331_799.67
+  check_against_model(round)
+}
+
+test "a price of 0 is reported first, then an offer that buys no share, and then a note" {
+  var round = bridged_round(:broad_based, 20_000_000)
+  round.convertibles[0].amount = 1
+  expect resolve(round) fails ConvertsToNoShare { holder: "Lender", price: 1.5999 }
+  round.investments[0].amount = 1
+  expect resolve(round) fails BuysNoShare
+  round.convertibles.push(Convertible { holder: "Cy", amount: 1, cap: 999 })
+  expect resolve(round) fails ConvertsAtZero { holder: "Cy", price_places: 4 }
+}
+
+test "a note doesn't stand in for an investment, or for a founder's shares" {
+  round = bridged_round(:broad_based, 8_000_000)
+  expect resolve(Terms { ..round, investments: [] }) fails Mistake.no_investments
+  expect resolve(Terms { ..round, founders: ["Lender"] }) fails Mistake.unknown_founder("Lender")
 }

@@ -1,4 +1,4 @@
-import ./samples { simple_round }
+import ./samples { bridged_round, simple_round }
 import ./terms { Pool }
 
 test "a full ratchet, worked by hand" {
@@ -74,4 +74,13 @@ test "figures that overflow are refused" {
   }
 
   expect close(round) fails TooLarge {}
+}
+
+// Only a round that's priced again for a cost can end like this.
+test "a note that buys no share doesn't set a ratchet's price" {
+  var round = bridged_round(:full_ratchet, 6_500_001)
+  round.convertibles[0].amount = 0.39
+  closing = close(round)
+  expect (closing.price, closing.converted[0].price, closing.converted[0].shares) == (0.5, 0.4, 0)
+  expect closing.conversion_prices == [0.5]
 }

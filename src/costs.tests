@@ -1,5 +1,5 @@
 import ./samples { simple_round }
-import ./terms { Investment, PreferredClass }
+import ./terms { Convertible, Investment, PreferredClass }
 
 fn cost_in(round: Terms, classes: [Name]) -> Cost { cost_of(classes, round, closing.close(round)) }
 
@@ -47,4 +47,15 @@ test "a waiver that prices out the only non-exempt offer leaves every protection
 
   round.investments[1].amount = 0.4
   expect cost_in(round, ["Series A"]).price_if_waived == 0.4
+}
+
+test "a note that still buys a share after a waiver keeps the other protections triggered" {
+  var round = Terms { ..simple_round(:full_ratchet), pre_money: 6_000_001, price_places: 4 }
+  round.preferred.push(PreferredClass { ..round.preferred[0], name: "Series B" })
+  round.investments[0].exempt = true
+  round.convertibles = [Convertible { holder: "Cy", amount: 0.4 }]
+  expect cost_in(round, ["Series A"]).price_if_waived == 0.4
+
+  round.convertibles[0].amount = 0.39
+  expect cost_in(round, ["Series A"]).price_if_waived == 0.5
 }
