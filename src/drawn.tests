@@ -1,10 +1,10 @@
 // Tries `resolve` on generated rounds.
 import random { Rng }
-import ./amounts { Places, Portion, Price, Shares, Usd }
+import ./amounts { Discount, Places, Portion, Price, Shares, Usd }
 import ../down_round { resolve }
 import ./closing
 import ./model { check_against_model }
-import ./terms { Investment, Name, Pool, PreferredClass, Protection, Terms }
+import ./terms { Convertible, Interest, Investment, Name, Pool, PreferredClass, Protection, Terms }
 import ./report
 
 // There are few names, so that one holder often turns up in several classes and in the round.
@@ -200,6 +200,25 @@ fn Dealer.round_of_any_places(edit self) -> Terms {
   if round.founders.is_empty() { @round_of_any_places() } else { round }
 }
 
+fn Dealer.convertible(edit self) -> Convertible {
+  Convertible {
+    holder: @person(),
+    amount: @money(@scale.lots / 10),
+    interest: if @one_in(2) {
+      Interest { percent: @percent(25), days: @rng.below(1_000) }
+    } else {
+      none
+    },
+    discount_percent: if @one_in(4) { 0 } else { Discount.units(@percent(50).units) },
+    cap: if @one_in(2) { @money(@scale.lots) } else { none },
+    exempt: @one_in(4),
+  }
+}
+
+fn Dealer.bridged_round(edit self) -> Terms {
+  Terms { ..@round(), convertibles: List.filled_by(1 + @rng.below(3), _ => @convertible()) }
+}
+
 test "rounds with several founders and odd figures agree with the model" (seed: u64) {
   var dealer = Dealer { rng: random.new(seed), scale: :tiny }
   for scale in Scale.all {
@@ -250,7 +269,7 @@ test "a round that's valued at its highest protected price adjusts nobody" {
 
 test "waiving more of a protection never lowers the share price" (seed: u64, scale: Scale) {
   var dealer = Dealer { rng: random.new(seed), scale }
-  round = dealer.round()
+  round = if each(false, true) { dealer.bridged_round() } else { dealer.round() }
   price = (resolve(round) catch _ { return }).price  // The tests above judge the refusals.
   for class in round.preferred {
     var waived_round = Terms { ..round }
@@ -308,14 +327,70 @@ test "the order of the classes and the investments changes nothing" (sketch: Ske
     == (outcome.price, outcome.after.total, outcome.combined_cost)
 }
 
+test "rounds with convertibles agree with the model" (seed: u64) {
+  var dealer = Dealer { rng: random.new(seed), scale: :tiny }
+  for scale in Scale.all {
+    dealer.scale = scale
+    check_against_model(dealer.bridged_round())
+  }
+}
+
+test "tiny companies with convertibles agree with the model, and many get an outcome" {
+  var dealer = Dealer { rng: random.new(5), scale: :tiny }, adjusted = 0
+  for _ in 0..500 {
+    round = in_its_places(Terms { ..dealer.bridged_round(), price_places: dealer.rng.below(4) })
+    check_against_model(round)
+    outcome = resolve(round) catch _ { continue }
+    if outcome.conversions.any(each => each.new_price < each.old_price) { adjusted += 1 }
+  }
+
+  expect adjusted >= 50
+}
+
+test "a valuation at the edge of setting off a protection agrees with the model" {
+  var dealer = Dealer { rng: random.new(6), scale: each(Scale.tiny, Scale.four_places) }, edges = 0
+  for _ in 0..100 {
+    round = dealer.bridged_round()
+    var low = 1, high = dealer.scale.lots * dealer.scale.lot * 10
+    if adjusts_nobody(round, low) or not adjusts_nobody(round, high) { continue }
+    while high - low > 1 {
+      middle = (low + high) / 2
+      if adjusts_nobody(round, middle) { high = middle } else { low = middle }
+    }
+
+    edges += 1
+    for cents in [low, high] {
+      check_against_model(Terms { ..round, pre_money: Usd.units(cents) })
+    }
+  }
+
+  expect edges >= 50
+}
+
+fn adjusts_nobody(round: Terms, cents: Int) -> Bool {
+  closed = closing.close(Terms { ..round, pre_money: Usd.units(cents) }) catch _ { return false }
+  closed.conversion_prices == round.preferred.map(class => class.current_price())
+}
+
+test "the order of the convertibles changes nothing" (seed: u64, scale: Scale) {
+  var dealer = Dealer { rng: random.new(seed), scale }
+  round = dealer.bridged_round()
+  outcome = resolve(round) catch _ { return }
+  turned = resolve(Terms { ..round, convertibles: round.convertibles.reversed() })
+  expect turned.convertibles.reversed() == outcome.convertibles
+  expect (turned.price, turned.conversions, turned.after.total, turned.costs)
+    == (outcome.price, outcome.conversions, outcome.after.total, outcome.costs)
+}
+
 // These have any values that the types allow. So that most are priced, the names are mended, and
-// each is tried with eight places too.
+// each is tried with eight places too, and without its convertibles.
 test "extreme terms are answered or refused as the model says, and never panic" (
   drawn: Terms,
   founder_shares: Shares,
 ) {
   var round = Terms { ..drawn, founders: ["Founder"], waivers: Map() }
   round.common["Founder"] = founder_shares
+  if each(false, true) { round.convertibles = [] }
   for places in [drawn.price_places, 8] {
     round.price_places = places
     outcome = resolve(round) catch e {
