@@ -1,6 +1,6 @@
 // These tests run the real main on a simulated machine.
 import server/scenarios { CommandResult, run_command, start_command }
-import ./samples { penny_round, simple_round }
+import ./samples { bridged_round, penny_round, simple_round }
 
 fn ratchet_json() -> Text { json.encode(simple_round(:full_ratchet)) }
 
@@ -118,6 +118,52 @@ test "the reason for unworkable terms keeps the cents that decide it" with scena
   with_tool(() => {
     expect run_command("", input: json.encode(round)).stderr.contains("take $2000000.40 and")
   })
+}
+
+test "the JSON of a convertible keeps its names and its decimal places" {
+  outcome = json.encode(down_round.resolve(bridged_round(:full_ratchet, 7_500_000)))
+  expect outcome.contains(
+    `"convertibles":[{"holder":"Lender","balance":800000.00,"price":0.40000000,`
+      + `"shares":2000000,"exempt":false,"capped":false}]`
+  )
+}
+
+test "an outcome that was written before there were convertibles can still be read" {
+  outcome = down_round.resolve(simple_round(:full_ratchet))
+  written = json.encode(outcome).replace(`"convertibles":[],`, "")
+  expect json.decode_strict<down_round.Outcome>(written) == outcome
+}
+
+test "the reason for unworkable terms says that it counts the convertibles" with scenarios {
+  with_tool(() => {
+    expect run_command("", input: json.encode(bridged_round(:full_ratchet, 3_500_000))) == refusal(
+      1,
+      "unworkable: no positive share price works: however low it goes, the earlier shares, their "
+        + "protections and the convertibles take $3500000.00 and the pool takes $0.00, which leaves "
+        + "nothing of the pre-money valuation of $3500000.00",
+    )
+  })
+}
+
+test "a convertible whose price rounds down to 0 exits with 2" with scenarios {
+  round = Terms { ..bridged_round(:full_ratchet, 3_580_000), price_places: 2 }
+  with_tool(() => {
+    expect run_command("", input: json.encode(round)) == refusal(
+      2,
+      `the price of the convertible held by "Lender" rounds down to 0 when price_places is 2`,
+    )
+  })
+}
+
+test "any other bad convertible exits with 2, and says what to mend" with scenarios {
+  (good, bad, message) = each(
+    ("800000.00", "1", `the convertible held by "Lender" buys no whole share at $1.59990000`),
+    ("20.0000", "100", `"convertibles[0].discount_percent": must be at least 0 and less than 100`),
+    (`"Lender"`, `"Lender","interest":{"percent":8}`, `"convertibles[0].interest.days": is needed`),
+    ("Lender", "fund", `"Fund" and "fund" look like one holder, so spell them alike`),
+  )
+  input = json.encode(bridged_round(:broad_based, 20_000_000)).replace(good, bad)
+  with_tool(() => { expect run_command("", input: input) == refusal(2, message) })
 }
 
 test "bad input exits with 2, and says where" with scenarios {

@@ -10,6 +10,7 @@ const combined_label = "All together"
 
 pub fn text(outcome: Outcome) -> Text {
   var sections: List<Text> = [summary(outcome), purchases(outcome)]
+  if not outcome.convertibles.is_empty() { sections.push(convertibles(outcome)) }
   if not outcome.conversions.is_empty() { sections.push(conversions(outcome)) }
   sections.push(ownership(outcome))
   if not outcome.costs.is_empty() { sections.push(protection_costs(outcome)) }
@@ -27,11 +28,30 @@ fn summary(outcome: Outcome) -> Text {
 fn purchases(outcome: Outcome) -> Text {
   var rows: List<List<Text>> = [["Investor", "Shares", "Paid"]]
   for bought in outcome.purchases {
-    name = if bought.exempt { "{bought.investor} (exempt)" } else { "{bought.investor}" }
+    name = buyer(bought.investor, bought.exempt)
     rows.push([name, bought.shares.with_commas(), dollars(bought.paid)])
   }
 
   columns(rows)
+}
+
+fn convertibles(outcome: Outcome) -> Text {
+  var rows: List<List<Text>> = [["Convertible", "Balance", "Price", "Shares", "Capped"]]
+  for note in outcome.convertibles {
+    rows.push([
+      buyer(note.holder, note.exempt),
+      dollars(note.balance),
+      price(note.price),
+      note.shares.with_commas(),
+      if note.capped { "yes" } else { "no" },
+    ])
+  }
+
+  columns(rows)
+}
+
+fn buyer(name: Str, is_exempt: Bool) -> Text {
+  if is_exempt { "{name} (exempt)" } else { name }
 }
 
 fn conversions(outcome: Outcome) -> Text {

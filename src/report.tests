@@ -1,6 +1,6 @@
 import json
 import ./model
-import ./samples { simple_round }
+import ./samples { bridged_round, simple_round }
 import ./terms { Terms }
 
 test "the report of a full ratchet" {
@@ -67,6 +67,56 @@ test "the report of two protections, a waiver, a pool and an exempt investment" 
     All together          6.9787  $1,116,593.00          $0.7878
 
     """
+}
+
+const bridge: [u8] = embed "../examples/bridge.json"
+
+test "the report of the same round with a bridge note" {
+  round = json.decode_strict<Terms>(bridge)
+  model.check_against_model(round)
+  expect text(down_round.resolve(round)) == """
+    Share price: $0.3861
+    Pre-money valuation after rounding: $12,000,521.98
+    Founders: 51.8519% before, 16.8913% after
+
+    Investor              Shares           Paid
+    Cedar Ventures     9,065,009  $3,499,999.98
+    Supplier (exempt)  1,295,001    $499,999.89
+
+    Convertible        Balance    Price     Shares  Capped
+    Alder Fund   $1,588,767.12  $0.3088  5,144,971      no
+
+    Conversion price  Before    After  Extra shares
+    Series A           $1.00  $0.6672     1,496,402
+    Series B           $2.50  $0.5497     7,095,870
+
+    Owner                  Before                 After
+    Ann                 4,000,000  29.6296%   4,000,000   9.6522%
+    Bob                 3,000,000  22.2222%   3,000,000   7.2391%
+    Early staff           500,000   3.7037%     500,000   1.2065%
+    Alder Fund          2,900,000  21.4815%  10,711,147  25.8465%
+    Angel                 500,000   3.7037%     749,400   1.8083%
+    Birch Capital       1,600,000  11.8519%   7,276,696  17.5590%
+    Cedar Ventures                            9,065,009  21.8743%
+    Supplier                                  1,295,001   3.1249%
+    Granted options       700,000   5.1852%     700,000   1.6891%
+    Available options     300,000   2.2222%   4,144,140  10.0000%
+    Total              13,500,000            41,441,393
+
+    Cost to the founders   Points          Value  Price if waived
+    Series A               2.0747    $331,954.10          $0.4335
+    Series B               9.6922  $1,550,754.82          $0.6076
+    All together          10.9955  $1,759,276.09          $0.6374
+
+    """
+}
+
+test "a convertible's row says if it's exempt or capped" {
+  var round = bridged_round(:unprotected, 12_000_000)
+  round.convertibles[0].cap = 4_000_000
+  round.convertibles[0].exempt = true
+  expect table_rows(round, "Convertible")
+    == [["Lender (exempt)", "$800,000.00", "$0.40", "2,000,000", "yes"]]
 }
 
 test "a company with no preferred class has no tables about them" {

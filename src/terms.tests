@@ -135,3 +135,39 @@ test "a value that's out of range, repeated or misspelled is refused" {
   )
   expect json.decode_strict<Terms>(as_json.replace(good, bad)) fails json.Error { .. }
 }
+
+const note_json = `{"holder": "Lender", "amount": 5, "discount_percent": 99.9999, "cap": 7, `
+  + `"interest": {"percent": 100, "days": 36500}}`
+
+fn read_note(note: Str) -> Convertible {
+  round = as_json.replace(`"pre_money"`, "\"convertibles\": [{note}], \"pre_money\"")
+  json.decode_strict<Terms>(round).convertibles[0]
+}
+
+test "a convertible needs only a holder and an amount" {
+  expect read_note(`{"holder": "Lender", "amount": 5}`) == Convertible {
+    holder: "Lender",
+    amount: 5,
+    interest: none,
+    discount_percent: 0,
+    cap: none,
+    exempt: false,
+  }
+}
+
+test "a convertible's figures are read up to their limits, and refused past them" {
+  expect read_note(note_json).interest == Interest { percent: 100, days: 36_500 }
+  (good, bad) = each(
+    (`"amount": 5`, `"amount": 0`),
+    (`"cap": 7`, `"cap": 0`),
+    (`"cap"`, `"post_money_cap"`),
+    ("99.9999", "100"),
+    ("99.9999", "-1"),
+    ("100", "100.0001"),
+    ("36500", "36501"),
+    ("36500", "-1"),
+    ("36500", "1.5"),
+    (`"percent": 100, `, ""),
+  )
+  expect read_note(note_json.replace(good, bad)) fails json.Error { .. }
+}
