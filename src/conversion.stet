@@ -56,6 +56,8 @@ pub fn revised_price(clause: Clause, sales: [Sale], step: Step) -> Price {
   }
 
   old_price = clause.conversion_price
+  proof rules.the_formula_never_raises_a_price(clause.promise(), values(sales))
+  proof values_are_alike(sales)
   if clause.honored == 0 { return old_price }
   cheaper = sales.filter(sale => sale.is_below(old_price))
   cheapest = cheaper.min_by(sale => sale.price.units) else return old_price
@@ -65,6 +67,24 @@ pub fn revised_price(clause: Clause, sales: [Sale], step: Step) -> Price {
   shortfall = sold.mul_int(old_price.units).sub(money).mul_int(clause.honored)
   numerator = paid.mul_int(old_price.units)
   denominator = paid.add(shortfall)
+  proof the_cheaper_sales_count(clause, sales, cheapest, sold.value(), money.value())
+  proof triggered_price(
+    clause,
+    values(sales),
+    sold.value(),
+    money.value(),
+    step,
+    numerator.value(),
+    denominator.value(),
+  )
+  proof no_lower_than_the_cheapest(
+    clause,
+    cheapest.price.units,
+    sold.value(),
+    money.value(),
+    numerator.value(),
+    denominator.value(),
+  )
   rounded = to_nearest_step(numerator, denominator, step, proof_only(cheapest.price.units))
 
   // If the old price lies between two steps, the nearest one can be above it.

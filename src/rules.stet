@@ -6,7 +6,7 @@ import ./amounts { Amount, Places, Price, Shares, cent, whole }
 import ./fractions { Fraction, fraction }
 import ./terms { Convertible, Mistake, Name, PreferredClass, Protection, Terms, spelling_key }
 
-part proofs/rounding, proofs/share_price, proofs/sizes, proofs/waivers
+part proofs/rounding, proofs/sales, proofs/share_price, proofs/sizes, proofs/waivers
 
 // What a class was promised, and how much of that it gives up.
 pub spec data Promise { old_price: Int, is_ratchet: Bool, base_shares: Int, waived: Int }
@@ -552,7 +552,7 @@ pub spec fn is_of_ordinary_size(terms: Terms) -> Bool {
 pub spec fn all_money(terms: Terms) -> Int {
   claim result >= post_money(terms) + earlier_money(terms)
 
-  post_money(terms) + earlier_money(terms) * highest_markup(terms)
+  post_money(terms) + earlier_money(terms) * highest_markup(terms.convertibles, terms.pre_money)
 }
 
 pub spec fn earlier_money(terms: Terms) -> Int {
@@ -560,12 +560,11 @@ pub spec fn earlier_money(terms: Terms) -> Int {
 }
 
 // The share price is at most this many times what anyone in the round pays.
-pub spec fn highest_markup(terms: Terms) -> Int {
-  opaque
+pub spec fn highest_markup(notes: [Convertible], valuation: Amount) -> Int {
+  claim result >= 1 and notes.all(note => markup(note, valuation) <= result)
 
-  claim result >= 1 and terms.convertibles.all(note => markup(note, terms.pre_money) <= result)
-
-  terms.convertibles.map(note => markup(note, terms.pre_money)).max() else 1
+  last = notes.last() else return 1
+  max(highest_markup(notes[..notes.size - 1], valuation), markup(last, valuation))
 }
 
 // It's doubled, since rounding down can take nearly half off a convertible's price.

@@ -17,15 +17,21 @@ pub proof fn in_one_formula(promise: Promise, sales: [rules.Sale], sold: Fractio
     under: promise.base_shares * sold.under + sold.over,
   }
 
+  prove average.equals(simple) by {
+    unfold counts(promise, sales, sold, money)
+    unfold promise.weighted_average(sales)
+  }
+
   prove revised == promise.after_waiver(average)
-  waiver_keeps_equals(promise, average, simple)
-  prove promise.after_waiver(simple).over == paid * promise.old_price
-    and promise.after_waiver(simple).under == paid + shortfall
+  waiver_in_one_formula(promise, average, simple)
+  prove paid + shortfall
+    == promise.waived * simple.over + (whole - promise.waived) * simple.under * promise.old_price
 }
 
 // Whether the sales that a protection counts come to `sold` shares for `money`. For a full ratchet,
 // only their price matters.
 pub spec fn counts(promise: Promise, sales: [rules.Sale], sold: Fraction, money: Int) -> Bool {
+  opaque
   if promise.is_ratchet {
     promise.base_shares == 0
       and sold.times(rules.lowest_price(sales, promise.old_price)).equals(fraction(money))
@@ -35,9 +41,177 @@ pub spec fn counts(promise: Promise, sales: [rules.Sale], sold: Fraction, money:
   }
 }
 
-proof fn waiver_keeps_equals(promise: Promise, a: Fraction, b: Fraction) {
-  require a.over > 0, b.over > 0, a.equals(b)
-  claim promise.after_waiver(a).equals(promise.after_waiver(b))
+proof fn waiver_in_one_formula(promise: Promise, a: Fraction, b: Fraction) {
+  spec revised = promise.after_waiver(a)
+  spec under = promise.waived * b.over + (whole - promise.waived) * b.under * promise.old_price
 
-  unfold promise.after_waiver(b)
+  require a.over > 0, a.equals(b)
+
+  claim revised.over * under == b.over * whole * promise.old_price * revised.under
+
+  unfold promise.after_waiver(a)
+}
+
+pub proof fn values_are_alike(sales: [Sale]) {
+  claim every i, sale in sales {
+    (values(sales)[i].money > 0) == (sale.shares > 0)
+      and values(sales)[i].price == fraction(sale.price.units)
+  }
+}
+
+proof fn the_cheaper_sales_count(
+  clause: Clause,
+  sales: [Sale],
+  cheapest: Sale,
+  sold: Int,
+  money: Int,
+) {
+  spec limit = clause.conversion_price
+  spec cheaper = sales.filter(sale => sale.is_below(limit))
+
+  require sales.has(cheapest), cheapest.is_below(limit)
+  require sales.all(sale => not sale.is_below(cheapest.price))
+  require if clause.is_ratchet {
+    sold == cheapest.shares and money == sold * cheapest.price.units
+  } else {
+    sold == cheaper.sum(sale => sale.shares)
+      and money == cheaper.sum(sale => sale.shares * sale.price.units)
+  }
+
+  claim sold > 0 and 0 < sold * cheapest.price.units <= money < sold * limit.units
+  claim counts(clause.promise(), values(sales), fraction(sold), money)
+
+  if clause.is_ratchet {
+    the_cheapest_is_lowest(sales, cheapest, limit)
+  } else {
+    totals_by_the_rules(sales, limit)
+    totals_are_bounded(cheaper, cheapest.price.units, limit.units - 1)
+    prove cheaper.has(cheapest)
+  }
+}
+
+proof fn the_cheapest_is_lowest(sales: [Sale], cheapest: Sale, limit: Price) {
+  require sales.has(cheapest), cheapest.is_below(limit)
+  require sales.all(sale => not sale.is_below(cheapest.price))
+  claim rules.lowest_price(values(sales), limit.units) == fraction(cheapest.price.units)
+
+  values_are_alike(sales)
+  rules.the_lowest_price_is_lowest(values(sales), limit.units)
+}
+
+proof fn totals_by_the_rules(sales: [Sale], limit: Price) {
+  spec cheaper = sales.filter(sale => sale.is_below(limit))
+
+  claim rules.money_below(values(sales), limit.units)
+    == cheaper.sum(sale => sale.shares * sale.price.units)
+  claim rules.shares_below(values(sales), limit.units)
+    .equals(fraction(cheaper.sum(sale => sale.shares)))
+
+  values_are_alike(sales)
+  fractions.sum_has_their_denominator(
+    values(sales).map(sale => sale.shares_below(limit.units)),
+    sales.map(sale => if sale.is_below(limit) { Int(sale.shares) } else { 0 }),
+    1,
+  )
+}
+
+proof fn totals_are_bounded(sales: [Sale], low: Int, high: Int) {
+  spec sold = sales.sum(sale => sale.shares)
+
+  require sales.all(sale => low <= sale.price.units <= high)
+
+  claim sold * low <= sales.sum(sale => sale.shares * sale.price.units) <= sold * high
+
+  if sales.last() is some(last) {
+    totals_are_bounded(sales[..sales.size - 1], low, high)
+    mul_monotonic(low, last.price.units, last.shares)
+    mul_monotonic(last.price.units, high, last.shares)
+  }
+}
+
+// Whether `numerator / denominator` is the unrounded price, as `revised_price` works it out.
+spec fn is_quotient(
+  clause: Clause,
+  sold: Int,
+  money: Int,
+  numerator: Int,
+  denominator: Int,
+) -> Bool {
+  old_price = clause.conversion_price.units
+  paid = (clause.base_shares * old_price + money) * whole
+  numerator == paid * old_price
+    and denominator == paid + (sold * old_price - money) * clause.honored
+}
+
+proof fn no_lower_than_the_cheapest(
+  clause: Clause,
+  lowest: Int,
+  sold: Int,
+  money: Int,
+  numerator: Int,
+  denominator: Int,
+) {
+  spec old_price = clause.conversion_price.units
+
+  require sold > 0, 0 < lowest < old_price, sold * lowest <= money < sold * old_price
+  require is_quotient(clause, sold, money, numerator, denominator)
+
+  claim numerator >= lowest * denominator
+  claim if clause.is_ratchet and clause.honored == whole and money == sold * lowest {
+    numerator == lowest * denominator
+  }
+
+  mul_nonnegative(clause.base_shares * old_price, old_price - lowest)
+  mul_monotonic(sold * lowest, money, old_price)
+  mul_monotonic(clause.honored, whole, (sold * old_price - money) * lowest)
+}
+
+proof fn triggered_price(
+  clause: Clause,
+  sales: [rules.Sale],
+  sold: Int,
+  money: Int,
+  step: Step,
+  numerator: Int,
+  denominator: Int,
+) {
+  spec old_price = clause.conversion_price.units
+
+  require sold > 0, 0 < money < sold * old_price, clause.honored > 0
+  require counts(clause.promise(), sales, fraction(sold), money)
+  require is_quotient(clause, sold, money, numerator, denominator)
+
+  claim numerator > 0
+    and denominator > 0
+    and clause.promise().rounded_price(sales, step)
+      == min(Fraction { over: numerator, under: denominator * step }.nearest() * step, old_price)
+
+  unrounded = clause.promise().exact_price(sales)
+  simple = Fraction { over: numerator, under: denominator }
+  prove unrounded.equals(simple) by {
+    in_one_formula(clause.promise(), sales, fraction(sold), money)
+  }
+
+  prove not fraction(old_price).at_most(simple)
+  equals_give_one_price(clause.promise(), sales, simple, step)
+}
+
+proof fn equals_give_one_price(
+  promise: Promise,
+  sales: [rules.Sale],
+  simple: Fraction,
+  step: Step,
+) {
+  spec unrounded = promise.exact_price(sales)
+
+  require unrounded.equals(simple), not fraction(promise.old_price).at_most(simple)
+
+  claim promise.rounded_price(sales, step)
+    == min(simple.divided_by(fraction(step)).nearest() * step, promise.old_price)
+
+  fractions.at_most_is_transitive(fraction(promise.old_price), unrounded, simple)
+  fractions.equals_round_alike(
+    unrounded.divided_by(fraction(step)),
+    simple.divided_by(fraction(step)),
+  )
 }

@@ -87,12 +87,3 @@ pub proof fn the_formula_never_raises_a_price(promised: Promise, sales: [Sale]) 
     (whole - promised.waived) * promised.old_price,
   )
 }
-
-proof fn a_sale_never_raises_a_price(promised: Promise, sales: [Sale]) {
-  spec before = fraction(promised.old_price)
-
-  claim promised.protected_price(sales).at_most(before)
-  claim if not sales.any(sale => sale.is_below(promised.old_price)) {
-    promised.protected_price(sales) == before
-  }
-}

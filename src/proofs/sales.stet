@@ -1,0 +1,67 @@
+// What a round's sales can do to a conversion price, before any waiver or rounding.
+part of rules
+
+pub proof fn the_lowest_price_is_lowest(sales: [Sale], limit: Int) {
+  spec lowest = lowest_price(sales, limit)
+
+  require limit > 0
+
+  claim lowest.at_most(fraction(limit))
+  claim every sale in sales { sale.money == 0 or lowest.at_most(sale.price) }
+  claim lowest == fraction(limit)
+    or sales.any(sale => sale.is_below(limit) and sale.price == lowest)
+
+  if sales.last() is some(last) {
+    rest = sales[..sales.size - 1]
+    the_lowest_price_is_lowest(rest, limit)
+    fractions.at_most_is_transitive(lowest_price(rest, limit), fraction(limit), last.price)
+    prove every sale in rest { sale.money == 0 or lowest.at_most(sale.price) } by {
+      fractions.at_most_is_transitive(lowest, lowest_price(rest, limit), sale.price)
+    }
+  }
+}
+
+proof fn cheaper_shares_cost_less(sales: [Sale], limit: Int) {
+  require limit > 0
+  claim Fraction { over: money_below(sales, limit), under: limit }.at_most(
+    shares_below(sales, limit)
+  )
+
+  payments = sales.map(sale => if sale.is_below(limit) { sale.money } else { 0 })
+  at_limit = payments.map(money => Fraction { over: money, under: limit })
+  sold = sales.map(sale => sale.shares_below(limit))
+  fractions.sum_has_their_denominator(at_limit, payments, limit)
+  prove every i in 0..sales.size { at_limit[i].at_most(sold[i]) } by {
+    a_cheaper_sale_has_more_shares(sales[i], limit)
+  }
+
+  fractions.sum_keeps_order(at_limit, sold)
+  fractions.at_most_is_transitive(
+    Fraction { over: payments.sum(), under: limit },
+    fractions.sum(at_limit),
+    fractions.sum(sold),
+  )
+}
+
+proof fn a_cheaper_sale_has_more_shares(sale: Sale, limit: Int) {
+  require limit > 0
+  claim if sale.is_below(limit) {
+    Fraction { over: sale.money, under: limit }.at_most(sale.shares_below(limit))
+  }
+}
+
+proof fn a_sale_never_raises_a_price(promised: Promise, sales: [Sale]) {
+  spec before = fraction(promised.old_price)
+
+  claim promised.protected_price(sales).at_most(before)
+  claim if not sales.any(sale => sale.is_below(promised.old_price)) {
+    promised.protected_price(sales) == before
+  }
+
+  if promised.is_ratchet {
+    the_lowest_price_is_lowest(sales, promised.old_price)
+  } else {
+    cheaper_shares_cost_less(sales, promised.old_price)
+    unfold promised.weighted_average(sales)
+  }
+}
