@@ -9,11 +9,14 @@
 // Prices and money are in a Price's units.
 import big { Integer }
 import ./amounts { Price, Shares, Step, Usd, cent, exact, larger, whole }
+import ./conversion
 import ./convertibles { balance_of }
 import ./fractions { Fraction, fraction }
 import ./ladder { Ladder, Lot, Sold, Total }
 import ./rules
-import ./terms { Convertible }
+import ./terms { Convertible, Terms }
+
+part proofs/buyers, proofs/markups
 
 // Money whose markup is the larger of `flat` and `slope` times the share price.
 type Buyer { money: Integer, flat: Integer, slope: Integer }
@@ -86,9 +89,10 @@ fn holder_of(note: Convertible, shares_before: Shares, scale: Integer) -> Buyer 
       and result.pays_as(note, shares_before, scale.value())
   }
 
+  proof markups_divide_evenly(note, scale.value())
   Buyer {
     money: exact(balance_of(note).units).mul_int(cent),
-    flat: quotient(scale.mul_int(whole), exact(whole - note.discount_percent.units)),
+    flat: quotient(scale, exact(whole - note.discount_percent.units)).mul_int(whole),
     slope: match note.cap {
       some(cap) => quotient(scale, exact(cap.units).mul_int(cent)).mul_int(shares_before)
       none => exact(0)
@@ -124,8 +128,14 @@ pub fn Funding.is_all_exempt(self) -> Bool { @cheapest.money.is_zero() }
 pub fn Funding.trigger_price(self, limit: Price, step: Step) -> Integer? {
   claim if result is some(trigger) { trigger.value() > 0 and trigger.value() % step == 0 }
   claim every price: Fraction {
-    @cheapest.is_below(limit.units, @scale.value(), fraction(price.rounded_down(step)))
+    @undercuts(limit.units, price.rounded_down(step))
       == not (result is some(trigger) and fraction(trigger.value()).at_most(price))
+  } by {
+    if result is some(trigger) {
+      the_trigger_decides(@cheapest, limit.units, @scale.value(), step, trigger.value(), price)
+    } else {
+      a_low_cap_is_always_below(@cheapest, limit.units, @scale.value(), price.rounded_down(step))
+    }
   }
 
   if @cheapest.slope.mul_int(limit.units).compare(@scale) > 0 { return none }
@@ -200,6 +210,11 @@ spec fn Buyer.is_below(self, limit: Int, scale: Int, price: Fraction) -> Bool {
   scale * price.over < limit * @markup_at(price)
 }
 
+// Whether the cheapest buyer pays less than `limit`.
+pub spec fn Funding.undercuts(self, limit: Int, price: Int) -> Bool {
+  @cheapest.is_below(limit, @scale.value(), fraction(price))
+}
+
 pub spec fn Funding.scaled(self, price: Fraction) -> Fraction {
   Fraction { over: price.over * @scale.value(), under: price.under }
 }
@@ -237,6 +252,10 @@ spec fn bought_below(buyers: [Buyer], limit: Int, scale: Int, price: Fraction) -
       0
     }),
   }
+}
+
+pub spec fn Funding.describes(self, terms: Terms) -> Bool {
+  @is_of(rules.non_exempt_money(terms), terms.convertibles, rules.shares_before(terms))
 }
 
 pub spec fn Funding.is_of(self, invested: Int, notes: [Convertible], shares_before: Int) -> Bool {

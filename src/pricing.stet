@@ -305,11 +305,7 @@ fn Equation.to_cents(self, worth: Integer) -> Integer {
 pub spec fn Equation.describes(self, terms: Terms) -> Bool {
   @pre_money == terms.pre_money
     and @post_money.units * cent == rules.post_money(terms)
-    and @funding.is_of(
-      rules.non_exempt_money(terms),
-      terms.convertibles,
-      rules.shares_before(terms),
-    )
+    and @funding.describes(terms)
     and @plain_shares == rules.plain_shares(terms)
     and @whole_shares == rules.base_shares(terms, :broad_based)
     and @pool_available == terms.pool.available

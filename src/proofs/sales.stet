@@ -21,6 +21,24 @@ pub proof fn the_lowest_price_is_lowest(sales: [Sale], limit: Int) {
   }
 }
 
+pub proof fn the_cheapest_sale_decides(sales: [Sale], cheapest: Sale, least: Fraction, limit: Int) {
+  require limit > 0, sales.has(cheapest), cheapest.money > 0, cheapest.price.equals(least)
+  require every sale in sales { sale.money == 0 or least.at_most(sale.price) }
+  claim if fraction(limit).at_most(least) {
+    not sales.any(sale => sale.is_below(limit))
+  } else {
+    lowest_price(sales, limit).equals(least)
+  }
+
+  the_lowest_price_is_lowest(sales, limit)
+  fractions.at_most_is_transitive(lowest_price(sales, limit), cheapest.price, least)
+  prove every sale in sales {
+    if fraction(limit).at_most(least) { not sale.is_below(limit) }
+  } by {
+    fractions.at_most_is_transitive(fraction(limit), least, sale.price)
+  }
+}
+
 proof fn cheaper_shares_cost_less(sales: [Sale], limit: Int) {
   require limit > 0
   claim Fraction { over: money_below(sales, limit), under: limit }.at_most(
