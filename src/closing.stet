@@ -9,7 +9,7 @@ import ./fractions { fraction }
 import ./funding { Funding }
 import ./pricing { Equation, PriceTooLow, Series, TooFewPlaces, Unworkable }
 import ./rules
-import ./terms { Investment, Name, PreferredClass, Terms }
+import ./terms { Convertible, Investment, Name, PreferredClass, Terms }
 
 part issuing, proofs/closing
 

@@ -126,6 +126,8 @@ fn Equation.trigger(self, step: Step, terms: ProofOnly<Terms>) -> Trigger {
       :below(trigger) => fraction(trigger.value()).at_most(price)
       :at_any_price => false
     }
+  } by {
+    the_cheapest_buyer_decides(self, terms, price)
   }
 
   claim if result is :below(trigger) { trigger.value() > 0 and trigger.value() % step == 0 }
@@ -331,12 +333,16 @@ spec fn Equation.fits(self, price: Fraction) -> Bool {
 // What the valuation leaves for the preferred classes.
 spec fn Equation.room(self, price: Fraction) -> Fraction {
   opaque
+  notes = @funding.notes_worth_at(price) * whole
+  Fraction { over: @left(price) * @funding.scale.value() - notes, under: price.under }
+}
+
+// What the plain shares and the pool leave, times the price's denominator but not yet the scale.
+spec fn Equation.left(self, price: Fraction) -> Int {
   budget = @pre_money.units * cent * whole * price.under
   at_target = @post_money.units * cent * @pool_target.units * price.under
   pool = max(@pool_available * price.over * whole, at_target)
-  left = budget - @plain_shares * price.over * whole - pool
-  notes = @funding.notes_worth_at(price) * whole
-  Fraction { over: left * @funding.scale.value() - notes, under: price.under }
+  budget - @plain_shares * price.over * whole - pool
 }
 
 spec fn Equation.preferred_worths(self, price: Fraction) -> [Fraction] {
@@ -344,8 +350,15 @@ spec fn Equation.preferred_worths(self, price: Fraction) -> [Fraction] {
 }
 
 spec fn Series.worth_at(self, buyers: Funding, price: Fraction) -> Fraction {
-  sold = buyers.sold_below(@clause.conversion_price.units, @clause.is_ratchet, price)
-  series_worth(self, sold, buyers.scaled(price))
+  series_worth(self, @sold_at(buyers, price), buyers.scaled(price))
+}
+
+spec fn Series.sold_at(self, buyers: Funding, price: Fraction) -> Sold {
+  buyers.sold_below(@clause.conversion_price.units, @clause.is_ratchet, price)
+}
+
+spec fn Series.paid(self, sold: Sold) -> Int {
+  max(@clause.base_shares * @clause.conversion_price.units + sold.money, 1)
 }
 
 // This is the formula of `conversion.revised_price`, where the shares sold are
@@ -355,7 +368,7 @@ spec fn Series.worth_at(self, buyers: Funding, price: Fraction) -> Fraction {
 spec fn series_worth(series: Series, sold: Sold, price: Fraction) -> Fraction {
   opaque
   old_price = series.clause.conversion_price.units
-  paid = max(series.clause.base_shares * old_price + sold.money, 1)
+  paid = series.paid(sold)
   made_good = series.clause.honored * (sold.worth * old_price - sold.money * price.over)
   Fraction {
     over: series.shares * series.issue_price.units * (paid * whole * price.over + made_good),

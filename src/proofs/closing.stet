@@ -24,7 +24,12 @@ proof fn all_shares_are_paid_for(
 
   claim 0 <= shares <= shares * price.units <= rules.all_money(terms)
 
-  rules.earlier_shares_are_paid_for(terms, conversion_prices, price.units)
+  most = rules.highest_markup(terms.convertibles, terms.pre_money)
+  markups_are_bounded(terms, converted, price)
+  sales = non_exempt_sales(price, purchases, converted)
+  prove sales.all(sale => sale.price.under == 1 and sale.price.over * most >= price.units)
+  rules.earlier_shares_are_paid_for(terms, conversion_prices, price.units, most)
+  notes_are_paid_for(terms.convertibles, converted, price, most)
   purchases_are_paid_for(terms.investments, purchases, price)
 }
 
@@ -36,5 +41,42 @@ proof fn purchases_are_paid_for(offers: [Investment], purchases: [Purchase], pri
   if offers.size > 0 {
     last = offers.size - 1
     purchases_are_paid_for(offers[..last], purchases[..last], price)
+  }
+}
+
+proof fn markups_are_bounded(terms: Terms, converted: [Converted], price: Price) {
+  spec most = rules.highest_markup(terms.convertibles, terms.pre_money)
+
+  require rules.fits(terms, fraction(price.units)), are_fairly_converted(terms, converted, price)
+
+  claim every i, each in converted { each.price.units * most >= price.units } by {
+    note = terms.convertibles[i]
+    rules.shares_before_fit(terms, price.units)
+    rules.a_markup_is_bounded(
+      note,
+      rules.shares_before(terms),
+      terms.pre_money,
+      price.units,
+      rules.price_step(terms),
+    )
+    mul_monotonic(rules.markup(note, terms.pre_money), most, each.price.units)
+  }
+}
+
+proof fn notes_are_paid_for(notes: [Convertible], converted: [Converted], price: Price, most: Int) {
+  require most > 0, converted.size == notes.size
+  require every i, each in converted {
+    each.shares * each.price.units <= rules.balance(notes[i])
+      and each.price.units * most >= price.units
+  }
+
+  claim converted.sum(each => each.shares) * price.units
+    <= notes.sum(note => rules.balance(note)) * most
+
+  if converted.last() is some(each) {
+    last = notes.size - 1
+    notes_are_paid_for(notes[..last], converted[..last], price, most)
+    mul_monotonic(price.units, each.price.units * most, each.shares)
+    mul_monotonic(each.shares * each.price.units, rules.balance(notes[last]), most)
   }
 }

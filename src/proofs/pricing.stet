@@ -21,6 +21,10 @@ proof fn the_pool_is_not_everything(equation: Equation, price: Int) {
   claim equation.pool_target < 100
 
   worths = equation.preferred_worths(fraction(price))
+  prove every i in 0..worths.size { worths[i].over >= 0 } by {
+    worth_is_not_negative(equation.series[i], equation.funding, fraction(price))
+  }
+
   fractions.sum_is_at_least(worths.map(_ => 0), worths)
 }
 
@@ -29,6 +33,19 @@ proof fn room_never_grows(equation: Equation, low: Fraction, high: Fraction) {
   claim equation.room(high).at_most(equation.room(low))
 
   unfold equation.room(high)
+  funding.notes_never_lose_worth(equation.funding, low, high)
+  what_is_left_never_grows(equation, low, high)
+  mul_monotonic(
+    equation.left(high) * low.under,
+    equation.left(low) * high.under,
+    equation.funding.scale.value(),
+  )
+}
+
+proof fn what_is_left_never_grows(equation: Equation, low: Fraction, high: Fraction) {
+  require low.at_most(high)
+  claim equation.left(high) * low.under <= equation.left(low) * high.under
+
   at_target = equation.post_money.units * cent * equation.pool_target.units
   available = equation.pool_available * whole
   mul_monotonic(low.over * high.under, high.over * low.under, available)
@@ -47,4 +64,63 @@ proof fn worths_never_fall(equation: Equation, low: Fraction, high: Fraction) {
 proof fn worth_never_falls(series: Series, buyers: Funding, low: Fraction, high: Fraction) {
   require low.at_most(high)
   claim series.worth_at(buyers, low).at_most(series.worth_at(buyers, high))
+
+  funding.sales_thin_out(
+    buyers, series.clause.conversion_price.units, series.clause.is_ratchet, low, high,
+  )
+  fractions.times_keeps_order(low, high, fraction(buyers.scale.value()))
+  thinner_sales_add_worth(
+    series,
+    series.sold_at(buyers, low),
+    series.sold_at(buyers, high),
+    buyers.scaled(low),
+    buyers.scaled(high),
+  )
+}
+
+// A buyer who leaves the average was holding it up, so the class's worth can jump, but only upward.
+proof fn thinner_sales_add_worth(
+  series: Series,
+  before: Sold,
+  after: Sold,
+  low: Fraction,
+  high: Fraction,
+) {
+  spec old_price = series.clause.conversion_price.units
+
+  require low.at_most(high), funding.thins_out(before, after, old_price, low, high)
+
+  claim series_worth(series, before, low).at_most(series_worth(series, after, high))
+
+  honored = series.clause.honored
+  more = series.paid(before)
+  less = series.paid(after)
+  was = before.worth * old_price - before.money * low.over
+  now = after.worth * old_price - after.money * high.over
+  rise = high.over * low.under - low.over * high.under
+  mul_monotonic(was * high.under, now * low.under + before.money * rise, honored)
+  mul_monotonic(honored * before.money, whole * more, rise)
+
+  first = Fraction { over: more * whole * low.over + honored * was, under: more * low.under }
+  between = Fraction { over: more * whole * high.over + honored * now, under: more * high.under }
+  last = Fraction { over: less * whole * high.over + honored * now, under: less * high.under }
+  prove first.at_most(between) by {
+    mul_monotonic(first.over * high.under, between.over * low.under, more)
+  }
+
+  prove between.at_most(last) by { mul_monotonic(less, more, honored * now * high.under) }
+  fractions.at_most_is_transitive(first, between, last)
+  shares = Fraction { over: series.shares * series.issue_price.units, under: old_price }
+  fractions.times_keeps_order(first, last, shares)
+  prove series_worth(series, before, low) == first.times(shares)
+  prove series_worth(series, after, high) == last.times(shares)
+}
+
+proof fn worth_is_not_negative(series: Series, buyers: Funding, price: Fraction) {
+  require price.over >= 0
+  claim series.worth_at(buyers, price).over >= 0
+
+  funding.sales_thin_out(
+    buyers, series.clause.conversion_price.units, series.clause.is_ratchet, price, price,
+  )
 }

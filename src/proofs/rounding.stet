@@ -15,5 +15,37 @@ pub proof fn rounding_at_most_doubles_a_fall(promised: Promise, sales: [Sale], s
 pub proof fn rounding_sets_off_nothing(terms: Terms, unrounded: Fraction, price: Int) {
   require has_enough_places(terms), is_share_price(terms, price)
   require sets_off_nothing(terms, unrounded), fits_whole(terms, unrounded)
-  claim sets_off_nothing(terms, fraction(price))
+  claim every class in terms.preferred {
+    if is_in_force(terms, class) { prices_nothing_below(terms, price, old_price(class)) }
+  }
+
+  rounded = unrounded.rounded_down(price_step(terms))
+  prove fits(terms, unrounded)
+  fractions.rounding_down_passes_no_step(unrounded, price_step(terms), price + price_step(terms))
+  note_prices_never_fall(terms, rounded, price)
+}
+
+pub proof fn note_prices_never_fall(terms: Terms, low: Int, high: Int) {
+  require low <= high
+  claim every note in terms.convertibles {
+    price_for(terms, note, low) <= price_for(terms, note, high)
+  } by {
+    a_note_price_never_falls(note, shares_before(terms), low, high, price_step(terms))
+  }
+}
+
+proof fn a_note_price_never_falls(note: Convertible, shares: Int, low: Int, high: Int, step: Int) {
+  require low <= high, step > 0
+  claim note_price(note, shares, low, step) <= note_price(note, shares, high, step)
+
+  less = exact_note_price(note, shares, fraction(low))
+  more = exact_note_price(note, shares, fraction(high))
+  prove less.at_most(more) by {
+    mul_monotonic(low, high, whole - note.discount_percent.units)
+    unfold exact_note_price(note, shares, fraction(low))
+    unfold exact_note_price(note, shares, fraction(high))
+  }
+
+  fractions.at_most_is_transitive(fraction(less.rounded_down(step)), less, more)
+  fractions.rounding_down_passes_no_step(more, step, less.rounded_down(step))
 }

@@ -79,41 +79,84 @@ proof fn a_class_loses_no_shares(terms: Terms, class: PreferredClass, sales: [Sa
   mul_monotonic(revised.over, old_price(class) * revised.under, before)
 }
 
-pub proof fn earlier_shares_are_paid_for(terms: Terms, conversion_prices: [Price], price: Int) {
-  require fits(terms, fraction(price)), conversion_prices.size == terms.preferred.size
+pub proof fn a_markup_is_bounded(
+  note: Convertible,
+  shares: Int,
+  valuation: Amount,
+  price: Int,
+  step: Int,
+) {
+  spec due = note_price(note, shares, price, step)
+
+  require step > 0, price > 0, due > 0, shares * price <= valuation.units * cent
+
+  claim price <= due * markup(note, valuation)
+
+  unrounded = exact_note_price(note, shares, fraction(price))
+  prove unrounded.over <= 2 * due * unrounded.under by { mul_monotonic(step, due, unrounded.under) }
+  unfold exact_note_price(note, shares, fraction(price))
+  unfold markup(note, valuation)
+  most = markup(note, valuation)
+  if note.cap is some(cap) and is_capped(note, shares, price) {
+    prove price * cap.units <= 2 * due * valuation.units by {
+      mul_monotonic(cap.units * cent, 2 * due * shares, price)
+      mul_monotonic(shares * price, valuation.units * cent, due)
+    }
+
+    mul_monotonic(2 * valuation.units, most * cap.units, due)
+    fractions.mul_keeps_order(price, due * most, cap.units)
+  } else {
+    part_paid = whole - note.discount_percent.units
+    mul_monotonic(2 * whole, most * part_paid, due)
+    fractions.mul_keeps_order(price, due * most, part_paid)
+  }
+}
+
+pub proof fn earlier_shares_are_paid_for(
+  terms: Terms,
+  conversion_prices: [Price],
+  price: Int,
+  most: Int,
+) {
+  require fits(terms, fraction(price)), conversion_prices.size == terms.preferred.size, most > 0
   require every i, class in terms.preferred {
-    conversion_prices[i].units >= price or conversion_prices[i].units == old_price(class)
+    conversion_prices[i].units * most >= price or conversion_prices[i].units == old_price(class)
   }
 
   claim (earlier_shares(terms, conversion_prices) + terms.pool.available) * price
-    <= pre_money(terms) + terms.preferred.sum(class => invested(class))
+    <= pre_money(terms) + terms.preferred.sum(class => invested(class)) * most
 
   shares_before_fit(terms, price)
-  extra_shares_are_paid_for(terms.preferred, conversion_prices, price, terms.preferred.size)
+  extra_shares_are_paid_for(terms.preferred, conversion_prices, price, most, terms.preferred.size)
 }
 
 proof fn extra_shares_are_paid_for(
   classes: [PreferredClass],
   conversion_prices: [Price],
   price: Int,
+  most: Int,
   count: Int,
 ) {
-  require price > 0, 0 <= count <= classes.size, conversion_prices.size == classes.size
+  require price > 0, most > 0, 0 <= count <= classes.size, conversion_prices.size == classes.size
   require every i, class in classes {
-    conversion_prices[i].units >= price or conversion_prices[i].units == old_price(class)
+    conversion_prices[i].units * most >= price or conversion_prices[i].units == old_price(class)
   }
 
   claim range_list(0, count).sum(i => class_shares(classes[i], conversion_prices[i].units)) * price
     <= classes[..count].sum(class => class_shares(class, old_price(class))) * price
-      + classes[..count].sum(class => invested(class))
+      + classes[..count].sum(class => invested(class)) * most
 
   if count > 0 {
-    extra_shares_are_paid_for(classes, conversion_prices, price, count - 1)
+    extra_shares_are_paid_for(classes, conversion_prices, price, most, count - 1)
     last = classes[count - 1]
     revised = conversion_prices[count - 1].units
     a_class_is_worth_what_it_cost(last, revised)
-    if revised >= price { mul_monotonic(price, revised, class_shares(last, revised)) }
+    mul_monotonic(class_shares(last, revised) * revised, invested(last), most)
+    if revised * most >= price {
+      mul_monotonic(price, revised * most, class_shares(last, revised))
+    }
+
     prove class_shares(last, revised) * price
-      <= class_shares(last, old_price(last)) * price + invested(last)
+      <= class_shares(last, old_price(last)) * price + invested(last) * most
   }
 }

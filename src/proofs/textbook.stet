@@ -35,6 +35,29 @@ proof fn follows_the_rules(equation: Equation, untriggered: Equation, terms: Ter
   }
 }
 
+proof fn the_cheapest_buyer_decides(equation: Equation, terms: Terms, price: Fraction) {
+  spec buyers = equation.funding
+  spec rounded = price.rounded_down(rules.price_step(terms))
+
+  require equation.describes(terms), rules.has_enough_places(terms)
+
+  claim rules.sets_off_nothing(terms, price)
+    == (buyers.is_all_exempt()
+      or equation.series.all(
+        series => series.clause.honored == 0
+          or not buyers.undercuts(series.clause.conversion_price.units, rounded)
+      ))
+
+  prove every class in terms.preferred {
+    if rules.is_in_force(terms, class) {
+      rules.prices_nothing_below(terms, rounded, rules.old_price(class))
+        == (buyers.is_all_exempt() or not buyers.undercuts(rules.old_price(class), rounded))
+    }
+  } by {
+    funding.undercuts_by_the_rules(buyers, terms, rules.old_price(class), rounded)
+  }
+}
+
 proof fn fits_whole_by_the_rules(
   equation: Equation,
   untriggered: Equation,
@@ -46,12 +69,11 @@ proof fn fits_whole_by_the_rules(
   claim rules.fits_whole(terms, price) == untriggered.fits(price)
 
   shares = fraction(rules.base_shares(terms, :narrow_based))
-  worth = shares.times(share_worth(price))
-  others = rules.other_shares(terms, price)
+  worth = shares.times(share_worth(equation.funding.scaled(price)))
   room = equation.room(price)
-  room_is_the_textbooks(equation, terms, price)
-  shares_fit_as_their_worth_does(shares, worth, others, room, price, rules.pre_money(terms))
+  the_room_decides(equation, terms, shares, worth, price)
   prove rules.fits_whole(terms, price) == worth.at_most(room)
+  prove untriggered.room(price) == Fraction { over: room.over - worth.over, under: price.under }
   fractions.mul_keeps_order(worth.over, room.over, price.under)
 }
 
@@ -61,54 +83,121 @@ proof fn fits_by_the_rules(equation: Equation, terms: Terms, price: Fraction) {
 
   shares = rules.preferred_shares(terms, price)
   worths = equation.preferred_worths(price)
-  prove every i in 0..shares.size { worths[i].equals(shares[i].times(share_worth(price))) } by {
+  each_worth = share_worth(equation.funding.scaled(price))
+  prove every i in 0..shares.size { worths[i].equals(shares[i].times(each_worth)) } by {
     worth_is_the_textbooks(equation.series[i], equation.funding, terms, price)
   }
 
-  fractions.sum_scales(shares, worths, share_worth(price))
-  others = rules.other_shares(terms, price)
-  room_is_the_textbooks(equation, terms, price)
-  shares_fit_as_their_worth_does(
-    fractions.sum(shares),
-    fractions.sum(worths),
-    others,
-    equation.room(price),
-    price,
-    rules.pre_money(terms),
-  )
+  fractions.sum_scales(shares, worths, each_worth)
+  the_room_decides(equation, terms, fractions.sum(shares), fractions.sum(worths), price)
 }
 
 spec fn share_worth(price: Fraction) -> Fraction { price.times(fraction(whole)) }
 
 proof fn worth_is_the_textbooks(series: Series, buyers: Funding, terms: Terms, price: Fraction) {
-  spec revised = series.clause.promise().exact_price(rules.sales_at(terms, price))
   spec invested = series.shares * series.issue_price.units
 
-  require price.over > 0
+  require price.over > 0, buyers.describes(terms)
 
-  claim series.worth_at(buyers, price)
-    .equals(fraction(invested).divided_by(revised).times(share_worth(buyers.scaled(price))))
+  claim series.worth_at(buyers, price).equals(
+    fraction(invested)
+      .divided_by(series.clause.promise().exact_price(rules.sales_at(terms, price)))
+      .times(share_worth(buyers.scaled(price)))
+  )
+
+  promise = series.clause.promise()
+  sales = rules.sales_at(terms, price)
+  sold = series.sold_at(buyers, price)
+  scaled = buyers.scaled(price)
+  funding.counts_by_the_rules(buyers, terms, promise, price)
+  revised = promise.exact_price(sales)
+  paid = series.paid(sold) * whole * scaled.over
+  shortfall = (sold.worth * promise.old_price - sold.money * scaled.over) * series.clause.honored
+  prove revised.over * (paid + shortfall) == paid * promise.old_price * revised.under by {
+    if sold.money == 0 {
+      rules.the_formula_never_raises_a_price(promise, sales)
+    } else {
+      conversion.in_one_formula(
+        promise,
+        sales,
+        Fraction { over: sold.worth, under: scaled.over },
+        sold.money,
+      )
+    }
+  }
+
+  worth = series_worth(series, sold, scaled)
+  shares_times_price(worth, revised, scaled, invested, paid * promise.old_price, paid + shortfall)
+}
+
+proof fn shares_times_price(
+  worth: Fraction,
+  revised: Fraction,
+  price: Fraction,
+  invested: Int,
+  over: Int,
+  under: Int,
+) {
+  require revised.over > 0, revised.over * under == over * revised.under
+  require worth.over == invested * under, worth.under * whole * price.over == over * price.under
+  claim worth.equals(fraction(invested).divided_by(revised).times(share_worth(price)))
+}
+
+proof fn the_room_decides(
+  equation: Equation,
+  terms: Terms,
+  shares: Fraction,
+  worth: Fraction,
+  price: Fraction,
+) {
+  spec others = rules.other_shares(terms, price)
+  spec scaled = equation.funding.scaled(price)
+
+  require equation.describes(terms), price.over > 0, worth.equals(shares.times(share_worth(scaled)))
+
+  claim worth.at_most(equation.room(price))
+    == shares.plus(others).times(price).at_most(fraction(rules.pre_money(terms)))
+
+  scale = equation.funding.scale.value()
+  room_is_the_textbooks(equation, terms, price)
+  shares_fit_as_their_worth_does(
+    shares,
+    worth,
+    others,
+    equation.room(price),
+    scaled,
+    rules.pre_money(terms) * scale,
+  )
+  all = shares.plus(others).times(price)
+  fractions.mul_keeps_order(all.over, rules.pre_money(terms) * all.under, scale)
 }
 
 proof fn room_is_the_textbooks(equation: Equation, terms: Terms, price: Fraction) {
   spec others = rules.other_shares(terms, price)
+  spec scale = equation.funding.scale.value()
 
   require equation.describes(terms), price.over > 0
 
   claim equation.room(price)
-    .plus(others.times(share_worth(price)))
-    .equals(fraction(rules.pre_money(terms) * whole))
+    .plus(others.times(share_worth(equation.funding.scaled(price))))
+    .equals(fraction(rules.pre_money(terms) * scale * whole))
 
   pool = rules.pool_shares(terms, price)
   at_target = rules.post_money(terms) * terms.pool.target_percent.units * price.under
   pool_worth = max(terms.pool.available * price.over * whole, at_target)
   prove pool.over * price.over * whole == pool_worth * pool.under
 
+  notes = fractions.sum(rules.note_shares(terms.convertibles, rules.shares_before(terms), price))
+  notes_worth = equation.funding.notes_worth_at(price)
+  funding.notes_by_the_rules(equation.funding, terms, price)
+  taken =
+    (rules.plain_shares(terms) * price.over * whole + pool_worth) * scale + notes_worth * whole
+  prove others == fraction(rules.plain_shares(terms)).plus(pool).plus(notes)
+  prove others.over * price.over * scale * whole == taken * others.under
+
   room = equation.room(price)
   prove room.under == price.under
-    and room.over
-      == (rules.pre_money(terms) * price.under - rules.plain_shares(terms) * price.over) * whole
-        - pool_worth
+    and room.over == rules.pre_money(terms) * price.under * whole * scale - taken
 }
 
 proof fn shares_fit_as_their_worth_does(
