@@ -150,6 +150,13 @@ pub fn resolve(terms: Terms) -> Outcome
 
   claim if succeeds {
     every i, note in terms.convertibles { is_not_overcharged(note, result.convertibles[i], result) }
+  } by {
+    rules.a_note_price_is_within_its_terms(
+      note,
+      rules.shares_before(terms),
+      result.price.units,
+      rules.price_step(terms),
+    )
   }
 
   claim if succeeds { result.conversions.size == terms.preferred.size }
@@ -174,6 +181,7 @@ pub fn resolve(terms: Terms) -> Outcome
     }
   } by {
     rules.rounding_sets_off_nothing(terms, price, result.price.units)
+    closing.sales_are_as_priced(terms, result.price, result.purchases, result.convertibles)
   }
 
   // Rounding never more than doubles the fall in a conversion price.
@@ -194,7 +202,7 @@ pub fn resolve(terms: Terms) -> Outcome
   claim if succeeds {
     every i, class in terms.preferred {
       if class.protection == :full_ratchet and (terms.waivers.get(class.name) else 0) == 0 {
-        not result.sales().any(sale => sale.is_below(result.conversions[i].new_price.units))
+        not rules.sells_below(result.sales(), result.conversions[i].new_price.units)
       }
     }
   }

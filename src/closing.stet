@@ -52,7 +52,7 @@ pub fn close(terms: Terms) -> Closing {
     sales = non_exempt_sales(result.price, result.purchases, result.converted)
     every i, class in terms.preferred {
       if class.protection == :full_ratchet and terms.waived(class) == 0 {
-        not sales.any(sale => sale.is_below(result.conversion_prices[i].units))
+        not rules.sells_below(sales, result.conversion_prices[i].units)
       }
     }
   }
@@ -315,7 +315,7 @@ pub spec fn is_fair_revision(
   before = class.conversion_price else class.issue_price
   revised == before
     or (revised < before
-      and sales.any(sale => sale.money > 0 and sale.price.at_most(fraction(revised.units)))
+      and rules.sells_at_or_below(sales, revised.units)
       and class.protection != :unprotected
       and not (terms.waivers.get(class.name) is some(waived) and waived == 100))
 }

@@ -47,12 +47,12 @@ pub fn revised_price(clause: Clause, sales: [Sale], step: Step) -> Price {
 
   // It changes only for a share that's sold at the new price or less.
   claim if result != before {
-    clause.honored > 0 and sales.any(sale => sale.shares > 0 and sale.price <= result)
+    clause.honored > 0 and rules.sells_at_or_below(values(sales), result.units)
   }
 
   // A full ratchet that isn't waived goes all the way down.
   claim if clause.is_ratchet and clause.honored == whole {
-    sales.all(sale => sale.shares == 0 or result <= sale.price)
+    not rules.sells_below(values(sales), result.units)
   }
 
   old_price = clause.conversion_price

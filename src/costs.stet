@@ -66,6 +66,7 @@ fn gain_from_waiving(classes: [Name], terms: Terms, closed: Closing) -> (Cost, B
 
   waived_terms = waived_by(terms, classes)
   proof rules.waivers_keep_a_price_fitting(waived_terms, terms, fraction(closed.price.units))
+  proof rules.waivers_never_lower_a_price(waived_terms, terms, closed.price.units)
   waived = closing.close(waived_terms)
   gain = Cost {
     percentage_points: Percent.units(lost_part(whole, terms.founders, closed, waived)),

@@ -114,6 +114,16 @@ pub spec fn Promise.weighted_average(self, sales: [Sale]) -> Fraction {
   fraction(@base_shares * @old_price + money).divided_by(fraction(@base_shares).plus(sold))
 }
 
+pub spec fn sells_below(sales: [Sale], limit: Int) -> Bool {
+  opaque
+  sales.any(sale => sale.is_below(limit))
+}
+
+pub spec fn sells_at_or_below(sales: [Sale], limit: Int) -> Bool {
+  opaque
+  sales.any(sale => sale.money > 0 and sale.price.at_most(fraction(limit)))
+}
+
 pub spec fn money_below(sales: [Sale], limit: Int) -> Int {
   sales.sum(sale => if sale.is_below(limit) { sale.money } else { 0 })
 }

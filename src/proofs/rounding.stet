@@ -49,3 +49,24 @@ proof fn a_note_price_never_falls(note: Convertible, shares: Int, low: Int, high
   fractions.at_most_is_transitive(fraction(less.rounded_down(step)), less, more)
   fractions.rounding_down_passes_no_step(more, step, less.rounded_down(step))
 }
+
+pub proof fn a_note_price_is_within_its_terms(
+  note: Convertible,
+  shares: Int,
+  price: Int,
+  step: Int,
+) {
+  spec due = note_price(note, shares, price, step)
+
+  require price > 0, step > 0, shares > 0
+
+  claim due <= price and due * whole <= price * (whole - note.discount_percent.units)
+  claim if note.cap is some(cap) { due * shares <= cap.units * cent }
+
+  unrounded = exact_note_price(note, shares, fraction(price))
+  unfold exact_note_price(note, shares, fraction(price))
+  fractions.at_most_is_transitive(fraction(due), unrounded, discounted_price(note, fraction(price)))
+  if cap_price(note, shares) is some(capped) {
+    fractions.at_most_is_transitive(fraction(due), unrounded, capped)
+  }
+}

@@ -59,6 +59,7 @@ pub proof fn shares_before_fit(terms: Terms, price: Int) {
     others = other_shares(terms, fraction(price))
     all_shares = preferred.plus(others)
     before = fraction(shares_before(terms))
+    other_shares_include_the_earlier_ones(terms, fraction(price))
     fractions.times_keeps_order(before, all_shares, fraction(price))
     fractions.at_most_is_transitive(
       before.times(fraction(price)),
@@ -66,6 +67,20 @@ pub proof fn shares_before_fit(terms: Terms, price: Int) {
       fraction(pre_money(terms)),
     )
   }
+}
+
+proof fn other_shares_include_the_earlier_ones(terms: Terms, price: Fraction) {
+  require price.over > 0
+  claim fraction(plain_shares(terms) + terms.pool.available).at_most(other_shares(terms, price))
+
+  converted = note_shares(terms.convertibles, shares_before(terms), price)
+  fractions.sum_is_at_least(converted.map(_ => 0), converted)
+  fractions.plus_keeps_order(
+    fraction(plain_shares(terms) + terms.pool.available),
+    fraction(plain_shares(terms)).plus(pool_shares(terms, price)),
+    fraction(0),
+    fractions.sum(converted),
+  )
 }
 
 proof fn a_class_loses_no_shares(terms: Terms, class: PreferredClass, sales: [Sale]) {

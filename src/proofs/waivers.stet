@@ -11,6 +11,26 @@ pub proof fn waivers_keep_a_price_fitting(waived: Terms, terms: Terms, price: Fr
   waivers_keep_fractions_fitting(waived, terms, price)
 }
 
+pub proof fn waivers_never_lower_a_price(waived: Terms, terms: Terms, price: Int) {
+  require waives_no_less(waived, terms)
+  claim every higher: Int {
+    if is_share_price(terms, price) and is_share_price(waived, higher) { higher >= price }
+  }
+
+  claim if is_share_price(terms, price) and prices_every_note(terms, price) {
+    every holder: Name { not converts_at_zero(waived, holder) }
+  }
+
+  waivers_keep_a_price_fitting(waived, terms, fraction(price))
+  if is_share_price(terms, price) and prices_every_note(terms, price) {
+    prove every higher: Int {
+      if is_share_price(waived, higher) { prices_every_note(waived, higher) }
+    } by {
+      note_prices_never_fall(terms, price, higher)
+    }
+  }
+}
+
 proof fn waivers_keep_fractions_fitting(waived: Terms, terms: Terms, price: Fraction) {
   require waives_no_less(waived, terms)
   claim if fits_with_fractions(terms, price) { fits_with_fractions(waived, price) }
