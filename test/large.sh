@@ -1,6 +1,6 @@
 #!/bin/sh
 # Resolves a company far larger than a startup's, with 100 protected classes and 20,000 holders, and
-# checks that the shares printed add up to the total printed.
+# checks that the shares printed add up to the total printed. It's then given 1,000 convertibles too.
 set -eu
 
 awk 'BEGIN {
@@ -18,12 +18,28 @@ awk 'BEGIN {
   print "\"investments\": [{\"investor\": \"Lead\", \"amount\": 30000000}]}"
 }' > large.json
 
-"$PROGRAM" --json large.json > outcome.json
+awk '{
+  printf "{\"convertibles\": ["
+  for (i = 0; i < 1000; i++) {
+    printf "%s{\"holder\": \"Lender %d\", \"amount\": %d, ", i ? ", " : "", i, 500 + i
+    printf "\"discount_percent\": %d, \"cap\": %d, ", i % 5 * 5, (1 + i % 7) * 10000000
+    printf "\"interest\": {\"percent\": 8, \"days\": %d}}", i
+  }
+  print "], " substr($0, 2)
+}' large.json > bridged.json
 
-awk -F '[:,]' '
-  /"stakes"/ { sum = 0 }
-  /"shares"/ { sum += $2 }
-  /"total"/ { totals++; if (sum != $2 + 0) wrong++ }
-  /"cost"/ { costs++ }
-  END { exit !(totals == 2 && !wrong && costs == 100) }
-' outcome.json
+# Takes the terms' file, and how many convertibles it has.
+check() {
+  "$PROGRAM" --json "$1" > outcome.json
+  awk -F '[:,]' -v expected="$2" '
+    /"stakes"/ { sum = 0 }
+    /"shares"/ { sum += $2 }
+    /"total"/ { totals++; if (sum != $2 + 0) wrong++ }
+    /"cost"/ { costs++ }
+    /"balance"/ { converted++ }
+    END { exit !(totals == 2 && !wrong && costs == 100 && converted + 0 == expected) }
+  ' outcome.json
+}
+
+check large.json 0
+check bridged.json 1000
