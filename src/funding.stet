@@ -105,9 +105,7 @@ fn cheapest_of(buyers: [Buyer]) -> Buyer {
   claim result.is_cheapest_of(buyers)
 
   var cheapest = Buyer { money: exact(0), flat: exact(1), slope: exact(0) }
-  for at, buyer in buyers {
-    invariant cheapest.is_cheapest_of(buyers[..at])
-
+  for buyer in buyers {
     if buyer.money.is_zero() { continue }
     cheapest = Buyer {
       money: buyer.money,

@@ -20,6 +20,8 @@ pub fn Ladder.new(take lots: List<Lot>) -> Ladder {
   var totals: List<Total> = [Total { money: exact(0), worth: exact(0) }]
   for at, lot in sorted {
     invariant totals.size == at + 1
+
+    // Each total is of the lots before it.
     invariant every count, total in totals { total.value() == sum_of(sorted[..count]) }
 
     totals.push(totals[at].plus(lot.total))

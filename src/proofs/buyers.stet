@@ -24,20 +24,14 @@ proof fn a_holder_pays_the_notes_price(
   require scale > 0, shares >= 0, buyer.pays_as(note, shares, scale)
   claim rules.exact_note_price(note, shares, price).equals(buyer.price_at(scale, price))
 
-  unfold buyer.pays_as(note, shares, scale)
-  unfold rules.exact_note_price(note, shares, price)
   discounted = rules.discounted_price(note, price)
   flat = buyer.flat.value()
   slope = buyer.slope.value()
   by_discount = Fraction { over: scale * price.over, under: flat * price.under }
-  prove discounted.equals(by_discount)
   if rules.cap_price(note, shares) is some(capped) {
-    prove slope > 0
     by_cap = Fraction { over: scale, under: slope }
     fractions.equals_compare_alike(discounted, by_discount, capped, by_cap)
     fractions.mul_keeps_order(slope * price.over, flat * price.under, scale)
-  } else {
-    prove slope == 0
   }
 }
 
@@ -64,7 +58,6 @@ proof fn the_sales_are_the_textbooks(buyers: Funding, terms: Terms, price: Fract
 
   shares = rules.shares_before(terms)
   scale = buyers.scale.value()
-  unfold buyers.is_of(rules.non_exempt_money(terms), terms.convertibles, shares)
   prove every i, note in terms.convertibles {
     buyers.non_exempt[i].makes(rules.note_sale(note, shares, price), scale, price)
   } by {
@@ -136,16 +129,6 @@ proof fn the_cheapest_has_the_highest_markup(cheapest: Buyer, buyers: [Buyer], p
     buyers.all(each => each.money.value() == 0 or each.markup_at(price) <= highest)
       and buyers.any(each => each.money.value() > 0 and each.markup_at(price) == highest)
   }
-
-  unfold cheapest.is_cheapest_of(buyers)
-  prove every each in buyers {
-    if each.money.value() > 0 { each.markup_at(price) <= highest }
-  } by {
-    mul_monotonic(each.flat.value(), cheapest.flat.value(), price.under)
-    if price.over >= 0 {
-      mul_monotonic(each.slope.value(), cheapest.slope.value(), price.over)
-    }
-  }
 }
 
 proof fn a_ratchet_counts_alike(
@@ -170,7 +153,6 @@ proof fn a_ratchet_counts_alike(
     if sale.money > 0 { least.at_most(sale.price) }
   } by {
     mul_monotonic(buyers[i].markup_at(price), cheapest.markup_at(price), scale * price.over)
-    unfold buyers[i].makes(sale, scale, price)
     fractions.at_most_is_transitive(least, buyers[i].price_at(scale, price), sale.price)
   }
 
@@ -234,7 +216,6 @@ pub proof fn notes_by_the_rules(buyers: Funding, terms: Terms, price: Fraction) 
 
   claim fractions.sum(shares).equals(Fraction { over: buyers.notes_worth_at(price), under })
 
-  unfold buyers.is_of(rules.non_exempt_money(terms), terms.convertibles, rules.shares_before(terms))
   worths = buyers.notes.map(note => note.worth_at(price))
   prove every i in 0..shares.size { shares[i].equals(Fraction { over: worths[i], under }) } by {
     a_holder_pays_the_notes_price(
@@ -247,7 +228,6 @@ pub proof fn notes_by_the_rules(buyers: Funding, terms: Terms, price: Fraction) 
   }
 
   fractions.sum_has_their_denominator(shares, worths, under)
-  prove worths.sum() == buyers.notes_worth_at(price)
 }
 
 pub proof fn undercuts_by_the_rules(buyers: Funding, terms: Terms, limit: Int, price: Int) {

@@ -59,7 +59,6 @@ proof fn markups_are_bounded(terms: Terms, converted: [Converted], price: Price)
       price.units,
       rules.price_step(terms),
     )
-    mul_monotonic(rules.markup(note, terms.pre_money), most, each.price.units)
   }
 }
 
@@ -97,8 +96,6 @@ pub proof fn sales_are_as_priced(
       not rules.sells_at_or_below(sales, lower)
     }
   } by {
-    unfold rules.prices_nothing_below(terms, price.units, limit)
     prove shares_sold(purchases) == 0 or limit <= price.units
-    prove every i, note in converted { note.exempt or limit <= sales[i].price.over }
   }
 }

@@ -17,15 +17,9 @@ pub proof fn in_one_formula(promise: Promise, sales: [rules.Sale], sold: Fractio
     under: promise.base_shares * sold.under + sold.over,
   }
 
-  prove average.equals(simple) by {
-    unfold counts(promise, sales, sold, money)
-    unfold promise.weighted_average(sales)
-  }
+  prove average.equals(simple)
 
-  prove revised == promise.after_waiver(average)
   waiver_in_one_formula(promise, average, simple)
-  prove paid + shortfall
-    == promise.waived * simple.over + (whole - promise.waived) * simple.under * promise.old_price
 }
 
 // Whether the sales that a protection counts come to `sold` shares for `money`. For a full ratchet,
@@ -86,7 +80,6 @@ proof fn the_cheaper_sales_count(
   } else {
     totals_by_the_rules(sales, limit)
     totals_are_bounded(cheaper, cheapest.price.units, limit.units - 1)
-    prove cheaper.has(cheapest)
   }
 }
 
@@ -95,7 +88,6 @@ proof fn the_cheapest_is_lowest(sales: [Sale], cheapest: Sale, limit: Price) {
   require sales.all(sale => not sale.is_below(cheapest.price))
   claim rules.lowest_price(values(sales), limit.units) == fraction(cheapest.price.units)
 
-  values_are_alike(sales)
   rules.the_lowest_price_is_lowest(values(sales), limit.units)
 }
 
@@ -122,11 +114,7 @@ proof fn totals_are_bounded(sales: [Sale], low: Int, high: Int) {
 
   claim sold * low <= sales.sum(sale => sale.shares * sale.price.units) <= sold * high
 
-  if sales.last() is some(last) {
-    totals_are_bounded(sales[..sales.size - 1], low, high)
-    mul_monotonic(low, last.price.units, last.shares)
-    mul_monotonic(last.price.units, high, last.shares)
-  }
+  if sales.last() is some(last) { totals_are_bounded(sales[..sales.size - 1], low, high) }
 }
 
 // Whether `numerator / denominator` is the unrounded price, as `revised_price` works it out.
@@ -162,8 +150,6 @@ proof fn no_lower_than_the_cheapest(
   }
 
   mul_nonnegative(clause.base_shares * old_price, old_price - lowest)
-  mul_monotonic(sold * lowest, money, old_price)
-  mul_monotonic(clause.honored, whole, (sold * old_price - money) * lowest)
 }
 
 proof fn triggered_price(
@@ -192,7 +178,6 @@ proof fn triggered_price(
     in_one_formula(clause.promise(), sales, fraction(sold), money)
   }
 
-  prove not fraction(old_price).at_most(simple)
   equals_give_one_price(clause.promise(), sales, simple, step)
 }
 

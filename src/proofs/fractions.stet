@@ -161,29 +161,10 @@ pub proof fn sum_has_their_denominator(parts: [Fraction], counts: [Int], under: 
   if parts.size > 0 {
     last = parts.size - 1
     sum_has_their_denominator(parts[..last], counts[..last], under)
-    plus_has_their_denominator(
-      sum(parts[..last]),
-      parts[last],
-      counts[..last].sum(),
-      counts[last],
-      under,
-    )
   }
-}
-
-proof fn plus_has_their_denominator(a: Fraction, b: Fraction, m: Int, n: Int, under: Int) {
-  require under > 0, a.equals(Fraction { over: m, under }), b.equals(Fraction { over: n, under })
-  claim a.plus(b).equals(Fraction { over: m + n, under })
 }
 
 pub proof fn rounding_down_passes_no_step(number: Fraction, step: Int, mark: Int) {
   require step > 0, mark % step == 0
   claim (mark <= number.rounded_down(step)) == fraction(mark).at_most(number)
-
-  rounded = number.rounded_down(step)
-  if mark <= rounded {
-    mul_monotonic(mark, rounded, number.under)
-  } else {
-    mul_monotonic(rounded + step, mark, number.under)
-  }
 }

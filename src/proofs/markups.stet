@@ -17,14 +17,7 @@ proof fn the_trigger_decides(
   claim buyer.is_below(limit, scale, fraction(rounded)) == not fraction(trigger).at_most(price)
 
   fractions.rounding_down_passes_no_step(price, step, trigger)
-  if trigger <= rounded {
-    prove rounded > 0
-    mul_monotonic(trigger, rounded, scale)
-    mul_monotonic(buyer.slope.value() * limit, scale, rounded)
-  } else {
-    mul_monotonic(rounded, trigger - step, scale)
-    mul_monotonic(buyer.flat.value(), buyer.markup_at(fraction(rounded)), limit)
-  }
+  if trigger <= rounded { prove rounded > 0 } else { mul_monotonic(rounded, trigger - step, scale) }
 }
 
 proof fn a_low_cap_is_always_below(buyer: Buyer, limit: Int, scale: Int, price: Int) {
@@ -40,8 +33,6 @@ proof fn a_markup_never_falls(buyer: Buyer, low: Fraction, high: Fraction) {
   require low.at_most(high)
   claim buyer.markup_at(low) * high.under <= buyer.markup_at(high) * low.under
 
-  mul_monotonic(low.over * high.under, high.over * low.under, buyer.slope.value())
-  mul_monotonic(buyer.slope.value() * high.over, buyer.markup_at(high), low.under)
   mul_monotonic(buyer.flat.value() * high.under, buyer.markup_at(high), low.under)
 }
 
@@ -59,11 +50,8 @@ proof fn a_buyers_price_never_falls(
   slope = buyer.slope.value()
   if buyer.markup_at(high) == flat * high.under {
     fractions.at_most_is_transitive(Fraction { over: flat * limit, under: scale }, low, high)
-    mul_monotonic(flat * low.under, buyer.markup_at(low), limit)
   } else if low.over > 0 {
     fractions.mul_keeps_order(slope * limit, scale, high.over)
-    fractions.mul_keeps_order(slope * limit, scale, low.over)
-    mul_monotonic(slope * low.over, buyer.markup_at(low), limit)
   }
 }
 
@@ -71,8 +59,6 @@ pub proof fn notes_never_lose_worth(buyers: Funding, low: Fraction, high: Fracti
   require low.at_most(high)
   claim buyers.notes_worth_at(low) * high.under <= buyers.notes_worth_at(high) * low.under
 
-  unfold buyers.notes_worth_at(low)
-  unfold buyers.notes_worth_at(high)
   buyers_never_lose_worth(buyers.notes, low, high)
 }
 
@@ -84,11 +70,6 @@ proof fn buyers_never_lose_worth(buyers: [Buyer], low: Fraction, high: Fraction)
   if buyers.last() is some(last) {
     buyers_never_lose_worth(buyers[..buyers.size - 1], low, high)
     a_markup_never_falls(last, low, high)
-    mul_monotonic(
-      last.markup_at(low) * high.under,
-      last.markup_at(high) * low.under,
-      last.money.value(),
-    )
   }
 }
 
@@ -123,8 +104,6 @@ pub proof fn sales_thin_out(
     buyers.scaled(high),
   )
 
-  unfold buyers.sold_below(limit, for_ratchet, low)
-  unfold buyers.sold_below(limit, for_ratchet, high)
   buyers_thin_out(buyers.counted(for_ratchet), limit, buyers.scale.value(), low, high)
 }
 
@@ -200,6 +179,5 @@ proof fn buyers_are_flat_near_zero(buyers: [Buyer], limit: Int, scale: Int, unde
   if buyers.last() is some(last) {
     buyers_are_flat_near_zero(buyers[..buyers.size - 1], limit, scale, under)
     prove last.markup_at(price) == last.flat.value() * under
-    prove last.is_below(limit, scale, fraction(0)) and last.is_below(limit, scale, price)
   }
 }

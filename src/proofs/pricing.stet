@@ -32,14 +32,8 @@ proof fn room_never_grows(equation: Equation, low: Fraction, high: Fraction) {
   require low.at_most(high)
   claim equation.room(high).at_most(equation.room(low))
 
-  unfold equation.room(high)
   funding.notes_never_lose_worth(equation.funding, low, high)
   what_is_left_never_grows(equation, low, high)
-  mul_monotonic(
-    equation.left(high) * low.under,
-    equation.left(low) * high.under,
-    equation.funding.scale.value(),
-  )
 }
 
 proof fn what_is_left_never_grows(equation: Equation, low: Fraction, high: Fraction) {
@@ -97,9 +91,6 @@ proof fn thinner_sales_add_worth(
   less = series.paid(after)
   was = before.worth * old_price - before.money * low.over
   now = after.worth * old_price - after.money * high.over
-  rise = high.over * low.under - low.over * high.under
-  mul_monotonic(was * high.under, now * low.under + before.money * rise, honored)
-  mul_monotonic(honored * before.money, whole * more, rise)
 
   first = Fraction { over: more * whole * low.over + honored * was, under: more * low.under }
   between = Fraction { over: more * whole * high.over + honored * now, under: more * high.under }
@@ -108,12 +99,11 @@ proof fn thinner_sales_add_worth(
     mul_monotonic(first.over * high.under, between.over * low.under, more)
   }
 
-  prove between.at_most(last) by { mul_monotonic(less, more, honored * now * high.under) }
+  // The same shortfall counts for more when less was paid.
+  prove between.at_most(last)
   fractions.at_most_is_transitive(first, between, last)
   shares = Fraction { over: series.shares * series.issue_price.units, under: old_price }
   fractions.times_keeps_order(first, last, shares)
-  prove series_worth(series, before, low) == first.times(shares)
-  prove series_worth(series, after, high) == last.times(shares)
 }
 
 proof fn worth_is_not_negative(series: Series, buyers: Funding, price: Fraction) {

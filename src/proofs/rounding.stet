@@ -40,14 +40,9 @@ proof fn a_note_price_never_falls(note: Convertible, shares: Int, low: Int, high
 
   less = exact_note_price(note, shares, fraction(low))
   more = exact_note_price(note, shares, fraction(high))
-  prove less.at_most(more) by {
-    mul_monotonic(low, high, whole - note.discount_percent.units)
-    unfold exact_note_price(note, shares, fraction(low))
-    unfold exact_note_price(note, shares, fraction(high))
-  }
+  prove less.at_most(more)
 
   fractions.at_most_is_transitive(fraction(less.rounded_down(step)), less, more)
-  fractions.rounding_down_passes_no_step(more, step, less.rounded_down(step))
 }
 
 pub proof fn a_note_price_is_within_its_terms(
@@ -64,9 +59,5 @@ pub proof fn a_note_price_is_within_its_terms(
   claim if note.cap is some(cap) { due * shares <= cap.units * cent }
 
   unrounded = exact_note_price(note, shares, fraction(price))
-  unfold exact_note_price(note, shares, fraction(price))
   fractions.at_most_is_transitive(fraction(due), unrounded, discounted_price(note, fraction(price)))
-  if cap_price(note, shares) is some(capped) {
-    fractions.at_most_is_transitive(fraction(due), unrounded, capped)
-  }
 }

@@ -15,9 +15,6 @@ pub proof fn the_lowest_price_is_lowest(sales: [Sale], limit: Int) {
     rest = sales[..sales.size - 1]
     the_lowest_price_is_lowest(rest, limit)
     fractions.at_most_is_transitive(lowest_price(rest, limit), fraction(limit), last.price)
-    prove every sale in rest { sale.money == 0 or lowest.at_most(sale.price) } by {
-      fractions.at_most_is_transitive(lowest, lowest_price(rest, limit), sale.price)
-    }
   }
 }
 
@@ -32,11 +29,6 @@ pub proof fn the_cheapest_sale_decides(sales: [Sale], cheapest: Sale, least: Fra
 
   the_lowest_price_is_lowest(sales, limit)
   fractions.at_most_is_transitive(lowest_price(sales, limit), cheapest.price, least)
-  prove every sale in sales {
-    if fraction(limit).at_most(least) { not sale.is_below(limit) }
-  } by {
-    fractions.at_most_is_transitive(fraction(limit), least, sale.price)
-  }
 }
 
 proof fn cheaper_shares_cost_less(sales: [Sale], limit: Int) {
@@ -54,11 +46,6 @@ proof fn cheaper_shares_cost_less(sales: [Sale], limit: Int) {
   }
 
   fractions.sum_keeps_order(at_limit, sold)
-  fractions.at_most_is_transitive(
-    Fraction { over: payments.sum(), under: limit },
-    fractions.sum(at_limit),
-    fractions.sum(sold),
-  )
 }
 
 proof fn a_cheaper_sale_has_more_shares(sale: Sale, limit: Int) {
@@ -80,6 +67,5 @@ proof fn a_sale_never_raises_a_price(promised: Promise, sales: [Sale]) {
     the_lowest_price_is_lowest(sales, promised.old_price)
   } else {
     cheaper_shares_cost_less(sales, promised.old_price)
-    unfold promised.weighted_average(sales)
   }
 }

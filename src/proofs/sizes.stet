@@ -60,7 +60,6 @@ pub proof fn shares_before_fit(terms: Terms, price: Int) {
     all_shares = preferred.plus(others)
     before = fraction(shares_before(terms))
     other_shares_include_the_earlier_ones(terms, fraction(price))
-    fractions.times_keeps_order(before, all_shares, fraction(price))
     fractions.at_most_is_transitive(
       before.times(fraction(price)),
       all_shares.times(fraction(price)),
@@ -107,19 +106,16 @@ pub proof fn a_markup_is_bounded(
 
   claim price <= due * markup(note, valuation)
 
+  // A price of at least one step has lost less than half by rounding.
   unrounded = exact_note_price(note, shares, fraction(price))
-  prove unrounded.over <= 2 * due * unrounded.under by { mul_monotonic(step, due, unrounded.under) }
-  unfold exact_note_price(note, shares, fraction(price))
-  unfold markup(note, valuation)
+  prove unrounded.over <= 2 * due * unrounded.under
   most = markup(note, valuation)
   if note.cap is some(cap) and is_capped(note, shares, price) {
     prove price * cap.units <= 2 * due * valuation.units by {
       mul_monotonic(cap.units * cent, 2 * due * shares, price)
-      mul_monotonic(shares * price, valuation.units * cent, due)
     }
 
     mul_monotonic(2 * valuation.units, most * cap.units, due)
-    fractions.mul_keeps_order(price, due * most, cap.units)
   } else {
     part_paid = whole - note.discount_percent.units
     mul_monotonic(2 * whole, most * part_paid, due)

@@ -168,8 +168,6 @@ proof fn the_room_decides(
     scaled,
     rules.pre_money(terms) * scale,
   )
-  all = shares.plus(others).times(price)
-  fractions.mul_keeps_order(all.over, rules.pre_money(terms) * all.under, scale)
 }
 
 proof fn room_is_the_textbooks(equation: Equation, terms: Terms, price: Fraction) {

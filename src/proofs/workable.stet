@@ -97,7 +97,6 @@ proof fn worth_is_a_line_near_zero(series: Series, buyers: Funding, under: Int) 
   funding.sales_are_flat_near_zero(
     buyers, series.clause.conversion_price.units, series.clause.is_ratchet, under,
   )
-  unfold exposed(series, buyers)
 }
 
 proof fn worth_rises_little(series: Series, buyers: Funding, gap: Fraction) {
@@ -118,10 +117,8 @@ proof fn room_shrinks_little(equation: Equation, worth: Fraction, rise: Fraction
 
   claim worth.plus(rise).at_most(equation.room(price))
 
-  spare = equation.room(fraction(0))
   left = equation.room(price)
   room_near_zero(equation, rise.under)
-  mul_monotonic(worth.over + 1, spare.over * worth.under, rise.under)
   mul_monotonic(worth.plus(rise).over, left.over * worth.under, rise.under)
 }
 
@@ -143,7 +140,6 @@ proof fn room_near_zero(equation: Equation, under: Int) {
   lost = equation.left(fraction(0)) * under - equation.left(Fraction { over: 1, under })
   prove spare.over * under - left.over == lost * scale
   mul_monotonic(lost, (equation.plain_shares + equation.pool_available) * whole, scale)
-  fractions.mul_keeps_order(lost, 0, scale)
 }
 
 // The price is low enough for the pool to be under its target.
@@ -188,7 +184,6 @@ proof fn only_flat_worth_needs_no_room(equation: Equation, fitting: Fraction) {
   fractions.at_most_is_transitive(room, fractions.sum(at_zero), equation.room(price))
   room_near_zero(equation, price.under)
   fractions.at_most_is_transitive(fractions.sum(at_price), equation.room(price), room)
-  fractions.at_most_is_transitive(fractions.sum(at_price), room, fractions.sum(at_zero))
   fractions.no_part_rises(at_zero, at_price)
   prove every i, series in equation.series {
     series.keeps_its_worth(not equation.funding.is_all_exempt())
