@@ -1,7 +1,16 @@
 # Notes
 
 ## Open questions
-None.
+1. **Should a convertible's price need enough places, as a protected price does?** It doesn't. The share
+   price allows for its unrounded price, and rounding that down can nearly double its shares and a
+   ratchet's. Take 8,000,000 common shares, a ratchet on 2,000,000 that cost $1, a $2,000,000 offer and
+   an $800,000 note at a 20% discount. At $3,660,000 and 2 places, the note pays $0.01 in place of
+   $0.016. The valuation after rounding is $5,760,000, and the investor gets 25.8% in place of 35.3%.
+2. **Should a higher valuation ever leave the founders with less?** It can. Once the share price reaches
+   a class's conversion price, the investors leave its weighted average, and a cheap convertible then
+   pulls it further down. Make that class narrow-based, and cap the note at $2,000,000, with 4 places.
+   At $16,200,000 the price stops at $0.9999, the valuation after rounding is only $15,331,799.67, and
+   the common shares keep 46.2%. At $16,800,000 they keep 43.9%.
 
 ## Rules that must always hold
 1. A conversion price never rises.
@@ -79,7 +88,7 @@ None.
 - The founders' stake includes their preferred shares and what they buy or convert in the round, so a
   cost can be negative. A cost in dollars is the lost part of the pre-money valuation plus the money
   offered.
-- A founder has to hold a share before the round.
+- A founder has to hold a share before the round, and a convertible isn't one.
 - A holder has one line, whatever classes they hold. Holders' names that differ only in case, in
   the number or kind of spaces, in invisible characters or in how an accent was typed are refused, as is
   an unknown field in the JSON. Classes' names are compared exactly.

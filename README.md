@@ -3,8 +3,9 @@
 A Stet library that works out what a cheaper funding round does to earlier investors' conversion
 prices and to the founders. A lower price triggers extra shares, which lower the price again. The
 library finds the price where that settles, and returns the revised conversion prices, everyone's
-whole shares, and what each protection costs the founders. If no positive price exists, it says that
-the terms are unworkable. [NOTES.md](NOTES.md) lists the conventions to compare with your charter.
+whole shares, and what each protection costs the founders. Bridge notes and SAFEs convert in the same
+round. If no positive price exists, it says that the terms are unworkable. [NOTES.md](NOTES.md) lists
+the conventions to compare with your charter.
 
 ## The command
 
@@ -23,15 +24,43 @@ problem with the input, and 3 if it couldn't write the output.
 | `protection` | `unprotected`, `full_ratchet`, or a weighted average: `narrow_based` counts the preferred shares as converted, `broad_based` adds common shares and granted options, and `fully_diluted` adds available options. |
 | `waivers` | Optional. By class, the percentage of its extra shares that it gives up. |
 | `pool` | Optional. The `granted` and `available` options, and `target_percent`, the available options' part of all shares after the round. |
-| `pre_money` | The valuation, in dollars. It covers the extra shares and the pool's top-up. |
+| `pre_money` | The valuation, in dollars. It covers the convertibles' shares, the extra shares and the pool's top-up. |
 | `investments` | Each has an `investor` and an `amount`. One with `"exempt": true` triggers no protection. |
+| `convertibles` | Optional. Bridge notes and SAFEs, as [below](#a-bridge). |
 | `price_places` | Optional. The decimal places of new prices, from 0 to 8, which is the default. It can't be fewer than those in the current conversion price of a class whose protection is in force. |
 
 Conversion prices are rounded to the nearest step, as charters do. That can put the valuation after
 rounding above the agreed one, and by more with fewer places.
 
 To extend a round at the same price, enter that price times the total shares as `pre_money`, rounded up
-to a cent. It still sells for less if the pool needs topping up, or if that price sets off a protection.
+to a cent. It still sells for less if the pool needs topping up, if there are convertibles, or if that
+price sets off a protection.
+
+### A bridge
+
+[examples/bridge.json](examples/bridge.json) is the same Series C, after a bridge note:
+
+    "convertibles": [
+      {"holder": "Alder Fund", "amount": 1500000, "discount_percent": 20,
+       "interest": {"percent": 8, "days": 270}}
+    ]
+
+The note converts below the share price, and sets off the protections too. The share price falls from
+$0.6283 to $0.3861, the founders keep 16.9% in place of 27.5%, and the report has one more table:
+
+    Convertible        Balance    Price     Shares  Capped
+    Alder Fund   $1,588,767.12  $0.3088  5,144,971      no
+
+| Field | Meaning |
+|-|-|
+| `holder`, `amount` | Who holds it, and what they paid. The round still needs an investment. |
+| `interest` | Optional. Simple interest, with both a yearly `percent` (0 to 100) and whole `days` (0 to 36,500). |
+| `discount_percent` | Optional. It's taken off the share price, and is from 0, the default, to under 100. |
+| `cap` | Optional. A pre-money valuation. Divided by the total shares before the round, it's the most that the holder pays for a share. **Post-money caps aren't supported.** |
+| `exempt` | Optional. If it's true, the convertible triggers no protection. |
+
+A convertible's price is rounded down, which can also put the valuation after rounding above the agreed
+one. If it's far above, raise `price_places`.
 
 ## The library
 
@@ -53,18 +82,24 @@ These are claims on `resolve` itself. Their formulas are stated from the terms, 
 
 Whenever it returns an outcome:
 - The share price is the highest, to `price_places`, at which the valuation pays for the earlier
-  shares, the extra shares that this price triggers and the pool. The preferred shares are counted
-  whole at a price that sets off no protection, and with their fractions at any other.
-- If the valuation pays for the whole shares and the pool at any price that sets off no protection, no
-  conversion price changes.
-- Each conversion price is exactly what the class's ratchet or weighted average gives, after its waiver
-  and rounding. Rounding never more than doubles its fall.
+  shares, the convertibles, the extra shares that this price triggers and the pool. The preferred shares
+  are counted whole at a price that sets off no protection, and with their fractions at any other.
+  Convertibles are counted with their fractions, at unrounded prices.
+- If the valuation pays for the whole shares, the convertibles and the pool at any price that sets off no
+  protection, no conversion price changes.
+- Each conversion price is exactly what the class's ratchet or weighted average gives for the round's
+  rounded prices and whole shares, after its waiver and rounding. That last rounding never more than
+  doubles its fall.
 - No conversion price has risen. One has changed only if non-exempt shares were sold below it, and the
-  class has a protection that it hasn't wholly waived. It's then no lower than the round's price.
+  class has a protection that it hasn't wholly waived. It's then no lower than the lowest price of a
+  non-exempt share.
+- Each convertible has the balance and the price that its terms give. It pays no more for a share than
+  the share price, its discount or its cap allows, and gets all the whole shares that its balance buys.
 - Each investor gets all the whole shares that their offer buys, and pays for them up to the next cent,
   with no more than they offered.
 - Each holder has their common shares, their preferred shares at the reported conversion prices, and
-  after the round, what they bought. A class's extra shares are what its holders gain by the new price.
+  after the round, what they bought or converted. A class's extra shares are what its holders gain by
+  the new price.
 - The pool reaches its target with the fewest new options, and is never cut back.
 - The owners' whole shares add up exactly to the reported total, before the round and after it. The
   percentages and the valuation after rounding follow from those shares.
@@ -78,14 +113,18 @@ Whenever it refuses:
   why come to at least the valuation.
 - They're refused for a mistake exactly when they have one, and the one that's named is one that they
   have. If it's too few places, the number that it asks for is the fewest that aren't a mistake.
-- They're refused for a price that rounds down to 0 or for an offer that buys no share only if they
-  have one.
+- They're refused for a share price or a convertible's price that rounds down to 0, or for an offer or a
+  convertible that buys no share, only if they have one.
 
-Terms of an ordinary size are never refused as too large. That means that the valuation, the investments
-and what the preferred shares cost come to at most $10 billion, that there are at most 10^18 common
-shares and options, and that the pool's target is at most 80%. If such terms have no mistake, they're
-called unworkable exactly when no positive price fits, and get an outcome exactly when they have a share
-price at which every offer buys a share.
+Terms of an ordinary size are never refused as too large. That means that the valuation, the investments,
+the convertibles' balances and what the preferred shares cost come to at most $10 billion, that there
+are at most 10^18 common shares and options, and that the pool's target is at most 80%. If there are
+convertibles, the balances and the preferred shares' cost are first multiplied by twice the highest
+markup. A markup is 100 / (100 - `discount_percent`) or `pre_money` / `cap`, rounded up to a whole number.
+
+If such terms have no mistake, they're called unworkable exactly when no positive price fits. They get an
+outcome exactly when they have a share price at which every offer and every convertible buys a share at a
+positive price.
 
 The proofs cover the calls that return. The library's own arithmetic never overflows, but it has a few
 assumptions that are checked at run time, each written as a `panic`.
@@ -97,7 +136,7 @@ assumptions that are checked at run time, each written as a `panic`.
   ([src/model.tests](src/model.tests)).
 - Which larger terms are refused as too large, and the exact figures that explain unworkable terms,
   against that model.
-- Which of several mistakes is reported, and which class is named on a tie.
+- Which of several mistakes or refusals is reported, and which class is named on a tie.
 - Which names look alike, on generated spellings.
 - The command: reading JSON, printing the tables and the JSON, and its exit codes, by examples.
 
@@ -106,3 +145,6 @@ assumptions that are checked at run time, each written as a `panic`.
 A company with 100 protected classes and 20,000 holders takes under a second. The round is priced
 again for each protection's cost, so the time grows with the square of the number of classes, to
 about 20 seconds for 1,000.
+
+With 1,000 convertibles that share a few caps and discounts, that company of 100 classes takes about 4
+seconds. It takes about a minute if no two of them have the same cap or discount.
