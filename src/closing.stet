@@ -1,6 +1,6 @@
 // Prices a round, and issues its whole shares.
 import ./amounts {
-  Amount, Portion, Price, Shares, TooLarge, Usd, add_shares, cent, price_step, whole,
+  Amount, Portion, Price, Shares, Step, TooLarge, Usd, add_shares, cent, price_step, whole,
 }
 import ./cap_table { CapTable, Owner }
 import ./conversion { Clause, Sale, converted_shares, revised_price }
@@ -74,7 +74,7 @@ pub fn close(terms: Terms) -> Closing {
   purchases = sell(terms.investments, price)
   converted = convert_all(terms, add_shares(equation.whole_shares, terms.pool.available), price)
   sales = sales_in(price, purchases, converted)
-  conversion_prices = equation.series.map(series => revised_price(series.clause, sales, step))
+  conversion_prices = revise_all(equation, sales, step, proof_only(terms))
 
   proof all_shares_are_paid_for(terms, conversion_prices, purchases, converted, price)
   cap_table = cap_table_after(terms, conversion_prices, purchases, converted)
@@ -237,6 +237,32 @@ fn sales_in(price: Price, purchases: [Purchase], converted: [Converted]) -> List
     price: note.price,
     shares: if note.exempt { 0 } else { note.shares },
   }) + [Sale { price, shares: non_exempt_shares(purchases) }]
+}
+
+fn revise_all(
+  equation: Equation,
+  sales: [Sale],
+  step: Step,
+  terms: ProofOnly<Terms>,
+) -> List<Price> {
+  proved require equation.describes(terms), step == rules.price_step(terms)
+  proved require sales.all(sale => sale.price.units % step == 0)
+
+  spec sold = conversion.values(sales)
+
+  claim result.size == terms.preferred.size
+  claim every i, class in terms.preferred {
+    result[i].units == promised_price(terms, class, sold)
+      and is_fair_revision(terms, class, result[i], sold)
+  }
+
+  claim every i, class in terms.preferred {
+    if class.protection == :full_ratchet and terms.waived(class) == 0 {
+      not rules.sells_below(sold, result[i].units)
+    }
+  }
+
+  equation.series.map(series => revised_price(series.clause, sales, step))
 }
 
 fn non_exempt_shares(purchases: [Purchase]) -> Shares {

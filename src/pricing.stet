@@ -200,17 +200,12 @@ fn Equation.why_unworkable(self) -> Unworkable {
   proved require not @admits_a_price()
   claim result.uses_up(@pre_money) by {
     cents = result.share_cents.value() + result.pool_cents.value()
+    prove @pre_money.units * @funding.scale.value() <= cents * @funding.scale.value()
     fractions.mul_keeps_order(@pre_money.units, cents, @funding.scale.value())
   }
 
-  proof zero_decides(self)
   shares_worth = fractions.sum_rounded_up(@series_worths(exact(0)))
-  proof fractions.at_most_is_transitive(
-    @room(fraction(0)),
-    fractions.sum(@preferred_worths(fraction(0))),
-    fraction(shares_worth.value()),
-  )
-  prove @room(fraction(0)).under == 1 and @room(fraction(0)).over <= shares_worth.value()
+  proof nothing_is_left_at_zero(self, shares_worth.value())
   Unworkable {
     pre_money: @pre_money,
     share_cents: @to_cents(shares_worth.add(@notes_worth(exact(0)))),

@@ -20,6 +20,18 @@ proof fn zero_decides(equation: Equation) {
   }
 }
 
+proof fn nothing_is_left_at_zero(equation: Equation, rounded_up: Int) {
+  spec worth = fractions.sum(equation.preferred_worths(fraction(0)))
+
+  require not equation.admits_a_price(), worth.at_most(fraction(rounded_up))
+
+  claim equation.left(fraction(0)) * equation.funding.scale.value()
+    <= rounded_up + equation.funding.notes_worth_at(fraction(0)) * whole
+
+  zero_decides(equation)
+  fractions.at_most_is_transitive(equation.room(fraction(0)), worth, fraction(rounded_up))
+}
+
 // The spare room is at least 1 / worth.under, and the price is small enough to take less.
 proof fn spare_room_admits_a_price(equation: Equation) {
   spec at_zero = equation.preferred_worths(fraction(0))
