@@ -1,16 +1,7 @@
 # Notes
 
 ## Open questions
-1. **Should a convertible's price need enough places, as a protected price does?** It doesn't. The share
-   price allows for its unrounded price, and rounding that down can nearly double its shares and a
-   ratchet's. Take 8,000,000 common shares, a ratchet on 2,000,000 that cost $1, a $2,000,000 offer and
-   an $800,000 note at a 20% discount. At $3,660,000 and 2 places, the note pays $0.01 in place of
-   $0.016. The valuation after rounding is $5,760,000, and the investor gets 25.8% in place of 35.3%.
-2. **Should a higher valuation ever leave the founders with less?** It can. Once the share price reaches
-   a class's conversion price, the investors leave its weighted average, and a cheap convertible then
-   pulls it further down. Make that class narrow-based, and cap the note at $2,000,000, with 4 places.
-   At $16,200,000 the price stops at $0.9999, the valuation after rounding is only $15,331,799.67, and
-   the common shares keep 46.2%. At $16,800,000 they keep 43.9%.
+None.
 
 ## Rules that must always hold
 1. A conversion price never rises.
@@ -32,6 +23,8 @@
 10. Giving up a protection never lowers the share price.
 11. A convertible never pays more for a share than the share price, its discount or its cap allows, and
     gets every whole share that its balance buys.
+12. No protection takes a conversion price below its class's floor.
+13. Terms without a floor get the figures that they got before there were floors.
 
 ## Other rules
 - The pre-money valuation covers every share but the new investors': the convertibles' shares, the
@@ -42,11 +35,24 @@
 - A convertible's price is the lower of the share price less its discount, and its cap divided by the
   total ownership before the round, rounded down to `price_places`. It's `capped` if the cap's price is
   strictly the lower before rounding.
+- A convertible's price needn't have enough places, as a protected price does. The share price allows
+  for its unrounded price, so rounding that down can nearly double its shares and a ratchet's.
 - Each convertible converts separately, and nothing is paid for the rest of its balance. Its shares
   join the holder's line after the round, and aren't in the ownership before, or in any base.
 - For each class, only non-exempt shares that are sold below its current conversion price count,
   whether to an investor or a convertible. A full ratchet goes to the lowest of those prices, and a
   weighted average is taken once, over them all.
+- A higher valuation can leave the founders with less. Once the share price reaches a class's conversion
+  price, the investors leave its weighted average, and a cheap convertible then pulls it further down.
+- A protection that's set off gives the higher of its formula's price and the class's floor, which is
+  first rounded up to `price_places`. A waiver gives up a part of the extra shares that this higher price
+  would give. The share price pays only for those that are left, also in a round that's priced for a cost.
+- A floor at or above the current conversion price isn't a mistake. By rule 1, that price stays as it is.
+- A floor doesn't change whether a protection is in force, or whether a price sets it off. So a class
+  whose floor leaves it no extra share still needs its places, has a cost listed, and has the preferred
+  shares counted with their fractions.
+- A conversion is `floored` if its protection is in force and set off, and the formula's own price, from
+  the rounded prices and whole shares and before any waiver, is strictly below the rounded floor.
 - The pool's top-up, the protections' own extra shares and any investment or convertible that's marked
   exempt set off no protection. An exempt investment pays the round's price.
 - A class waives as a whole, since it has one conversion price. It gives up a percentage of its extra
@@ -81,7 +87,7 @@
 - Percentages, costs and the valuation after rounding are rounded to the nearest, with a tie going away
   from 0.
 - The two figures that explain unworkable terms are each rounded up to a cent. The first includes the
-  convertibles, and the message says so if there are any.
+  convertibles, and the message says so if there are any. A class with a floor adds nothing to it.
 - A round that's priced again for a cost follows the same rules, with the protections that are then in
   force. But an offer or a convertible that buys no share at that price isn't refused. If no non-exempt
   one buys a share, nothing sets the other protections off, so it's priced without them too.
