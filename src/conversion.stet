@@ -11,14 +11,20 @@ pub type Honored = Int where 0 <= it <= whole
 
 // Every protection is a weighted average. A full ratchet is one that has no base shares and counts
 // only the cheapest sale, and a class that has no protection honors none of it.
-pub data Clause { conversion_price: Price, is_ratchet: Bool, base_shares: Shares, honored: Honored }
-  where not is_ratchet or base_shares == 0
+pub data Clause {
+  conversion_price: Price,
+  is_ratchet: Bool,
+  base_shares: Shares,
+  floor: Price? = none,
+  honored: Honored,
+} where (not is_ratchet or base_shares == 0) and (floor else conversion_price) <= conversion_price
 
 pub spec fn Clause.promise(self) -> Promise {
   Promise {
     old_price: @conversion_price.units,
     is_ratchet: @is_ratchet,
     base_shares: @base_shares,
+    floor: if @floor is some(floor) { floor.units } else { 0 },
     waived: whole - @honored,
   }
 }
@@ -32,13 +38,23 @@ pub spec fn values(sales: [Sale]) -> [rules.Sale] {
   sales.map(sale => rules.whole_sale(sale.shares, sale.price))
 }
 
+// An unrounded price, as the money that some shares cost, in a Price's units.
+type Average { money: Integer, shares: Integer }
+  claim @shares.value() > 0
+
+spec fn Average.value(self) -> Fraction {
+  Fraction { over: @money.value(), under: @shares.value() }
+}
+
+fn Average.is_below(self, limit: Price) -> Bool { @money.compare(@shares.mul_int(limit.units)) < 0 }
+
 // Returns the conversion price after the sales, to the nearest step.
 //
-// With an old price P, A base shares and C shares sold below P for M in all, the weighted average
-// is (A P + M) / (A + C). That multiplies the class's shares by 1 + (C P - M) / (A P + M), and a
-// waiver scales down the second term.
+// From an old price P, a protected price of M / C multiplies the class's shares by
+// 1 + (C P - M) / M, and a waiver scales down the second term.
 pub fn revised_price(clause: Clause, sales: [Sale], step: Step) -> Price {
   proved require sales.all(sale => sale.price.units % step == 0)
+  proved require clause.honored == 0 or clause.promise().floor % step == 0
 
   spec before = clause.conversion_price
 
@@ -50,46 +66,51 @@ pub fn revised_price(clause: Clause, sales: [Sale], step: Step) -> Price {
     clause.honored > 0 and rules.sells_at_or_below(values(sales), result.units)
   }
 
-  // A full ratchet that isn't waived goes all the way down.
+  // A full ratchet that isn't waived goes all the way down, unless its floor holds it back.
   claim if clause.is_ratchet and clause.honored == whole {
-    not rules.sells_below(values(sales), result.units)
+    clause.promise().is_floored(values(sales)) or not rules.sells_below(values(sales), result.units)
   }
 
   old_price = clause.conversion_price
   proof rules.the_formula_never_raises_a_price(clause.promise(), values(sales))
-  proof values_are_alike(sales)
-  if clause.honored == 0 { return old_price }
-  cheaper = sales.filter(sale => sale.is_below(old_price))
-  cheapest = cheaper.min_by(sale => sale.price.units) else return old_price
-  (sold, money) = if clause.is_ratchet { totals([cheapest]) } else { totals(cheaper) }
+  var protected = formula_price(clause, sales) else return old_price
+  if clause.floor is some(floor) and protected.is_below(floor) {
+    protected = Average { money: exact(floor.units), shares: exact(1) }
+  }
 
-  paid = exact(clause.base_shares).mul_int(old_price.units).add(money).mul_int(whole)
-  shortfall = sold.mul_int(old_price.units).sub(money).mul_int(clause.honored)
-  numerator = paid.mul_int(old_price.units)
-  denominator = paid.add(shortfall)
-  proof the_cheaper_sales_count(clause, sales, cheapest, sold.value(), money.value())
-  proof triggered_price(
-    clause,
-    values(sales),
-    sold.value(),
-    money.value(),
-    step,
-    numerator.value(),
-    denominator.value(),
-  )
-  proof no_lower_than_the_cheapest(
-    clause,
-    cheapest.price.units,
-    sold.value(),
-    money.value(),
-    numerator.value(),
-    denominator.value(),
-  )
-  rounded = to_nearest_step(numerator, denominator, step, proof_only(cheapest.price.units))
+  proof triggered_price(clause.promise(), values(sales), protected.value(), step)
+  paid = protected.money.mul_int(whole)
+  shortfall = protected.shares.mul_int(old_price.units).sub(protected.money).mul_int(clause.honored)
+  rounded = to_nearest_step(paid.mul_int(old_price.units), paid.add(shortfall), step)
 
   // If the old price lies between two steps, the nearest one can be above it.
   if rounded.compare(exact(old_price.units)) >= 0 { return old_price }
   Price.units(rounded.to_int() else panic("it's below the old price"))
+}
+
+// Returns whether the floor holds the protection back.
+pub fn is_floored(clause: Clause, sales: [Sale]) -> Bool {
+  claim result == clause.promise().is_floored(values(sales))
+
+  floor = clause.floor else return false
+  formula_price(clause, sales) is some(price) and price.is_below(floor)
+}
+
+// Returns the price before any floor or waiver, or none if the sales set off no protection.
+//
+// With an old price P, A base shares and C shares sold below P for M in all, the weighted average
+// is (A P + M) / (A + C).
+fn formula_price(clause: Clause, sales: [Sale]) -> Average? {
+  if clause.honored == 0 { return none }
+  old_price = clause.conversion_price
+  cheaper = sales.filter(sale => sale.is_below(old_price))
+  cheapest = try cheaper.min_by(sale => sale.price.units)
+  (sold, money) = if clause.is_ratchet { totals([cheapest]) } else { totals(cheaper) }
+  proof the_cheaper_sales_count(clause, sales, cheapest, sold.value(), money.value())
+  Average {
+    money: exact(clause.base_shares).mul_int(old_price.units).add(money),
+    shares: sold.add_int(clause.base_shares),
+  }
 }
 
 // Returns how many shares are sold, and for how much, in a Price's units.
@@ -106,21 +127,13 @@ fn totals(sales: [Sale]) -> (Integer, Integer) {
   (sold, money)
 }
 
-// Returns a quotient, rounded to the nearest multiple of `step`. Rounding doesn't cross `mark`,
-// which may be any such multiple.
-fn to_nearest_step(
-  numerator: Integer,
-  denominator: Integer,
-  step: Step,
-  mark: ProofOnly<Int>,
-) -> Integer {
-  proved require denominator.value() > 0 and mark % step == 0
+// Returns a quotient, rounded to the nearest multiple of `step`.
+fn to_nearest_step(numerator: Integer, denominator: Integer, step: Step) -> Integer {
+  proved require denominator.value() > 0
 
   spec unrounded = Fraction { over: numerator.value(), under: denominator.value() * step }
 
   claim if numerator.value() >= 0 { result.value() == unrounded.nearest() * step }
-  claim if numerator.value() >= mark * denominator.value() { result.value() >= mark }
-  claim if numerator.value() == mark * denominator.value() { result.value() == mark }
 
   steps = numerator.div_rounded(denominator.mul_int(step), :half_up)
     else panic("the denominator is positive")

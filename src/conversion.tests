@@ -54,6 +54,33 @@ test "waiving three quarters gives a quarter of the extra shares" {
   expect converted_shares(1_000, 1, price) == 1_250
 }
 
+test "a protection gives the higher of its formula's price and its floor" {
+  (clause, floor, price, floored) = each(
+    (ratchet, Price(0.4), Price(0.5), false),
+    (ratchet, Price(0.5), Price(0.5), false),
+    (ratchet, Price(0.5001), Price(0.5001), true),
+    (ratchet, Price(1), Price(1), true),
+    (average, Price(0.9166), Price(0.9167), false),
+    (average, Price(0.9167), Price(0.9167), true),  // The formula's $0.91666… isn't rounded first.
+    (average, Price(0.95), Price(0.95), true),
+  )
+  expect revised_price(Clause { ..clause, floor }, [half_price], price_step(4)) == price
+  expect is_floored(Clause { ..clause, floor }, [half_price]) == floored
+}
+
+test "a waiver gives up a part of the extra shares that the floor allows" {
+  clause = Clause { ..ratchet, floor: 0.5, honored: whole / 4 }
+  sale = Sale { ..half_price, price: 0.1 }
+  expect converted_shares(1_000, 1, revised_price(clause, [sale], 1)) == 1_250
+  expect is_floored(clause, [sale])
+}
+
+test "a floor holds nothing back if the protection isn't set off, or is all waived" {
+  clause = Clause { ..each(average, ratchet), floor: 1 }
+  expect not is_floored(clause, [Sale { ..half_price, price: 1 }, Sale { ..half_price, shares: 0 }])
+  expect not is_floored(Clause { ..clause, honored: 0 }, [half_price])
+}
+
 test "rounding neither raises a price nor moves one that's waived" {
   barely_diluted = Clause { ..average, conversion_price: 1.009 }
   expect revised_price(barely_diluted, [Sale { price: 1, shares: 1 }], price_step(2)) == 1.009

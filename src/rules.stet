@@ -8,9 +8,14 @@ import ./terms { Convertible, Mistake, Name, PreferredClass, Protection, Terms, 
 
 part proofs/rounding, proofs/sales, proofs/share_price, proofs/sizes, proofs/waivers
 
-// What a class was promised, and how much of that it gives up.
-pub spec data Promise { old_price: Int, is_ratchet: Bool, base_shares: Int, waived: Int }
-  where old_price > 0 and base_shares >= 0 and 0 <= waived <= whole
+// What a class was promised, and how much of that it gives up. `floor` is 0 if it has none.
+pub spec data Promise {
+  old_price: Int,
+  is_ratchet: Bool,
+  base_shares: Int,
+  floor: Int,
+  waived: Int,
+} where old_price > 0 and base_shares >= 0 and 0 <= floor <= old_price and 0 <= waived <= whole
 
 // Non-exempt shares that are sold at `price` each, for `money` in all.
 pub spec data Sale { money: Int, price: Fraction } where money >= 0 and price.over > 0
@@ -27,6 +32,7 @@ pub spec fn promise(terms: Terms, class: PreferredClass) -> Promise {
     old_price: old_price(class),
     is_ratchet: class.protection is :full_ratchet,
     base_shares: base_shares(terms, class.protection),
+    floor: 0,
     waived: if class.protection is :unprotected { whole } else { waived },
   }
 }
@@ -89,7 +95,19 @@ pub spec fn Promise.exact_price(self, sales: [Sale]) -> Fraction {
   @after_waiver(@protected_price(sales))
 }
 
+// The higher of the formula's price and the floor.
 pub spec fn Promise.protected_price(self, sales: [Sale]) -> Fraction {
+  formula = @formula_price(sales)
+  if fraction(@floor).at_most(formula) { formula } else { fraction(@floor) }
+}
+
+pub spec fn Promise.is_floored(self, sales: [Sale]) -> Bool {
+  opaque
+  @waived < whole and not fraction(@floor).at_most(@formula_price(sales))
+}
+
+// It's the old price if no share is sold below that.
+pub spec fn Promise.formula_price(self, sales: [Sale]) -> Fraction {
   if @is_ratchet { lowest_price(sales, @old_price) } else { @weighted_average(sales) }
 }
 

@@ -117,68 +117,30 @@ proof fn totals_are_bounded(sales: [Sale], low: Int, high: Int) {
   if sales.last() is some(last) { totals_are_bounded(sales[..sales.size - 1], low, high) }
 }
 
-// Whether `numerator / denominator` is the unrounded price, as `revised_price` works it out.
-spec fn is_quotient(
-  clause: Clause,
-  sold: Int,
-  money: Int,
-  numerator: Int,
-  denominator: Int,
-) -> Bool {
-  old_price = clause.conversion_price.units
-  paid = (clause.base_shares * old_price + money) * whole
-  numerator == paid * old_price
-    and denominator == paid + (sold * old_price - money) * clause.honored
-}
+proof fn triggered_price(promise: Promise, sales: [rules.Sale], protected: Fraction, step: Step) {
+  spec old_price = promise.old_price
+  spec paid = protected.over * whole
+  spec shortfall = (protected.under * old_price - protected.over) * (whole - promise.waived)
 
-proof fn no_lower_than_the_cheapest(
-  clause: Clause,
-  lowest: Int,
-  sold: Int,
-  money: Int,
-  numerator: Int,
-  denominator: Int,
-) {
-  spec old_price = clause.conversion_price.units
+  require promise.protected_price(sales).equals(protected), protected.at_most(fraction(old_price))
 
-  require sold > 0, 0 < lowest < old_price, sold * lowest <= money < sold * old_price
-  require is_quotient(clause, sold, money, numerator, denominator)
+  claim paid > 0 and shortfall >= 0
+  claim promise.rounded_price(sales, step)
+    == if shortfall == 0 {
+      old_price
+    } else {
+      min(
+        Fraction { over: paid * old_price, under: (paid + shortfall) * step }.nearest() * step,
+        old_price,
+      )
+    }
 
-  claim numerator >= lowest * denominator
-  claim if clause.is_ratchet and clause.honored == whole and money == sold * lowest {
-    numerator == lowest * denominator
+  simple = Fraction { over: paid * old_price, under: paid + shortfall }
+  prove promise.exact_price(sales).equals(simple) by {
+    waiver_in_one_formula(promise, promise.protected_price(sales), protected)
   }
 
-  mul_nonnegative(clause.base_shares * old_price, old_price - lowest)
-}
-
-proof fn triggered_price(
-  clause: Clause,
-  sales: [rules.Sale],
-  sold: Int,
-  money: Int,
-  step: Step,
-  numerator: Int,
-  denominator: Int,
-) {
-  spec old_price = clause.conversion_price.units
-
-  require sold > 0, 0 < money < sold * old_price, clause.honored > 0
-  require counts(clause.promise(), sales, fraction(sold), money)
-  require is_quotient(clause, sold, money, numerator, denominator)
-
-  claim numerator > 0
-    and denominator > 0
-    and clause.promise().rounded_price(sales, step)
-      == min(Fraction { over: numerator, under: denominator * step }.nearest() * step, old_price)
-
-  unrounded = clause.promise().exact_price(sales)
-  simple = Fraction { over: numerator, under: denominator }
-  prove unrounded.equals(simple) by {
-    in_one_formula(clause.promise(), sales, fraction(sold), money)
-  }
-
-  equals_give_one_price(clause.promise(), sales, simple, step)
+  if shortfall > 0 { equals_give_one_price(promise, sales, simple, step) }
 }
 
 proof fn equals_give_one_price(
