@@ -14,6 +14,12 @@ pub fn Ratio.new(take over: Integer, take under: Integer) -> Ratio {
   Ratio { over, under }
 }
 
+pub fn Ratio.at_most(self, other: Ratio) -> Bool {
+  claim result == @value().at_most(other.value())
+
+  @over.mul(other.under).compare(other.over.mul(@under)) <= 0
+}
+
 // Returns a number below, at or above 0, as the sum of `parts` is below, at or above `limit`.
 pub fn compare_sum(parts: [Ratio], limit: Integer) -> Int {
   spec values = parts.map(each => each.value())

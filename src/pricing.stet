@@ -223,7 +223,11 @@ fn Equation.is_flat_near_zero(self) -> Bool {
 }
 
 fn Series.keeps_its_worth(self, is_triggered: Bool) -> Bool {
-  @shares == 0 or (is_triggered and @clause.base_shares == 0 and @clause.honored == whole)
+  @shares == 0
+    or (is_triggered
+      and @clause.base_shares == 0
+      and @clause.floor is none
+      and @clause.honored == whole)
 }
 
 // Here and below, a price is in a Price's units.
@@ -284,8 +288,18 @@ fn Equation.series_worths(self, price: Integer) -> List<Ratio> {
   })
 }
 
+// A floor limits the class's shares, and so their worth.
 fn Series.worth(self, sold: Total, scaled_price: Integer) -> Ratio {
   claim result.value() == series_worth(self, sold.value(), fraction(scaled_price.value()))
+
+  by_formula = @worth_by_formula(sold, scaled_price)
+  floor = @clause.floor else return by_formula
+  at_floor = @worth_at_floor(floor, scaled_price)
+  if by_formula.at_most(at_floor) { by_formula } else { at_floor }
+}
+
+fn Series.worth_by_formula(self, sold: Total, scaled_price: Integer) -> Ratio {
+  claim result.value() == formula_worth(self, sold.value(), fraction(scaled_price.value()))
 
   old_price = @clause.conversion_price.units
   paid = larger(exact(@clause.base_shares).mul_int(old_price).add(sold.money), exact(1))
@@ -293,6 +307,16 @@ fn Series.worth(self, sold: Total, scaled_price: Integer) -> Ratio {
   per_share = paid.mul_int(whole).mul(scaled_price).add(shortfall.mul_int(@clause.honored))
   invested = exact(@shares).mul_int(@issue_price.units)
   Ratio(invested.mul(per_share), paid.mul_int(old_price))
+}
+
+fn Series.worth_at_floor(self, floor: Price, scaled_price: Integer) -> Ratio {
+  claim result.value() == floor_worth(self, floor, fraction(scaled_price.value()))
+
+  old_price = @clause.conversion_price.units
+  made_good = exact(old_price - floor.units).mul_int(@clause.honored)
+  per_share = exact(floor.units).mul_int(whole).add(made_good).mul(scaled_price)
+  invested = exact(@shares).mul_int(@issue_price.units)
+  Ratio(invested.mul(per_share), exact(floor.units).mul_int(old_price))
 }
 
 fn Equation.to_cents(self, worth: Integer) -> Integer {
@@ -360,11 +384,18 @@ spec fn Series.paid(self, sold: Sold) -> Int {
   max(@clause.base_shares * @clause.conversion_price.units + sold.money, 1)
 }
 
+spec fn series_worth(series: Series, sold: Sold, price: Fraction) -> Fraction {
+  by_formula = formula_worth(series, sold, price)
+  floor = series.clause.floor else return by_formula
+  at_floor = floor_worth(series, floor, price)
+  if by_formula.at_most(at_floor) { by_formula } else { at_floor }
+}
+
 // This is the formula of `conversion.revised_price`, where the shares sold are
 // `sold.worth / price`. Each share that the class already converts into is worth the price, and the
 // protection adds a part of what the buyers fell short of the old price. If nothing was paid,
 // that's 0, whatever the divisor.
-spec fn series_worth(series: Series, sold: Sold, price: Fraction) -> Fraction {
+spec fn formula_worth(series: Series, sold: Sold, price: Fraction) -> Fraction {
   opaque
   old_price = series.clause.conversion_price.units
   paid = series.paid(sold)
@@ -372,5 +403,16 @@ spec fn series_worth(series: Series, sold: Sold, price: Fraction) -> Fraction {
   Fraction {
     over: series.shares * series.issue_price.units * (paid * whole * price.over + made_good),
     under: paid * old_price * price.under,
+  }
+}
+
+// At its floor, a class has the same shares whatever the price.
+spec fn floor_worth(series: Series, floor: Price, price: Fraction) -> Fraction {
+  opaque
+  old_price = series.clause.conversion_price.units
+  per_share = floor.units * whole + (old_price - floor.units) * series.clause.honored
+  Fraction {
+    over: series.shares * series.issue_price.units * per_share * price.over,
+    under: floor.units * old_price * price.under,
   }
 }

@@ -136,3 +136,29 @@ test "a note and a ratchet may take the whole valuation only if nobody else has 
 
   expect Equation { ..with_note(loan, 3_500_000), plain_shares: 0 }.highest_price(1) == 1.25
 }
+
+fn with_floor(take unfloored: Equation, floor: Price) -> Equation {
+  unfloored.series[0].clause.floor = floor
+  unfloored
+}
+
+test "the price pays only for the extra shares that a floor allows" {
+  // The class has at most 4,000,000 shares, of which a waiver of half leaves 3,000,000.
+  expect with_floor(equation(0), 0.5).highest_price(1) == 0.41666666
+  expect with_floor(equation(0, honored: whole / 2), 0.5).highest_price(1) == 0.45454545
+  expect with_floor(equation(each(0, 10_000_000)), 1).highest_price(1) == 0.5
+}
+
+test "a floor that isn't reached costs nothing" {
+  expect with_floor(equation(0), each(Price(0.00000001), Price(0.375))).highest_price(1) == 0.375
+  expect with_floor(equation(10_000_000), 0.9).highest_price(1) == 0.49074074
+}
+
+test "a ratchet with a floor can't take the whole valuation" {
+  floored = with_floor(Equation { ..equation(0), pre_money: 1_200_000 }, 0.5)
+  expect floored.highest_price(1) == 0.1
+
+  // Its shares are worth something at any price, so they don't fit if the pool takes it all.
+  no_room = Equation { ..floored, plain_shares: 0, pool_target: 20 }
+  expect no_room.highest_price(1) fails Unworkable { share_cents: exact(0), .. }
+}
