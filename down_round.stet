@@ -70,7 +70,13 @@ pub data Outcome {
 
 pub Outcome is Json
 
-pub data Conversion { class: Name, old_price: Price, new_price: Price, extra_shares: Shares }
+pub data Conversion {
+  class: Name,
+  old_price: Price,
+  new_price: Price,
+  extra_shares: Shares,
+  floored: Bool = false,  // Whether the class's floor held its protection back.
+}
 
 pub data ClassCost { class: Name, cost: Cost }
 
@@ -167,6 +173,7 @@ pub fn resolve(terms: Terms) -> Outcome
         and revised.old_price.units == rules.old_price(class)
         and is_fair_revision(terms, class, revised.new_price, result.sales())
         and revised.new_price.units == closing.promised_price(terms, class, result.sales())
+        and revised.floored == rules.promise(terms, class).is_floored(result.sales())
     }
   }
 
@@ -198,11 +205,13 @@ pub fn resolve(terms: Terms) -> Outcome
     )
   }
 
-  // A full ratchet that isn't waived goes all the way down, to the cheapest non-exempt share.
+  // A full ratchet that isn't waived or floored goes all the way down, to the cheapest non-exempt
+  // share.
   claim if succeeds {
     every i, class in terms.preferred {
       if class.protection == :full_ratchet and (terms.waivers.get(class.name) else 0) == 0 {
-        not rules.sells_below(result.sales(), result.conversions[i].new_price.units)
+        result.conversions[i].floored
+          or not rules.sells_below(result.sales(), result.conversions[i].new_price.units)
       }
     }
   }
@@ -279,7 +288,7 @@ pub fn resolve(terms: Terms) -> Outcome
   Outcome {
     price: closed.price,
     effective_pre_money: effective_pre_money(closed),
-    conversions: conversions(terms.preferred, closed.conversion_prices),
+    conversions: conversions(terms.preferred, closed.conversion_prices, closed.floored),
     purchases: closed.purchases,
     convertibles: closed.converted,
     before: ownership(before, terms.founders),
@@ -307,8 +316,12 @@ fn effective_pre_money(closed: Closing) -> Usd {
   Usd.units(shares.mul_div(closed.price.units, cent, :half_up) else fail TooLarge {})
 }
 
-fn conversions(classes: [PreferredClass], new_prices: [Price]) -> List<Conversion> {
-  require new_prices.size == classes.size
+fn conversions(
+  classes: [PreferredClass],
+  new_prices: [Price],
+  floored: [Bool],
+) -> List<Conversion> {
+  require new_prices.size == classes.size, floored.size == classes.size
   claim if fails {
     classes.sum(class => rules.invested(class)) > Int.max_value()
   }
@@ -322,6 +335,7 @@ fn conversions(classes: [PreferredClass], new_prices: [Price]) -> List<Conversio
       result[i].class == class.name
         and result[i].old_price == class.current_price()
         and result[i].new_price == new_prices[i]
+        and result[i].floored == floored[i]
         and has_its_extra_shares(class, result[i])
     }
   }
@@ -334,7 +348,13 @@ fn conversions(classes: [PreferredClass], new_prices: [Price]) -> List<Conversio
     proof rules.a_class_is_worth_what_it_cost(class, new_price.units)
     gain = shares_as_converted(class, new_price) - shares_as_converted(class, old_price)
     extra_shares = Shares.of(gain) else panic("a conversion price never rises")
-    revised.push(Conversion { class: class.name, old_price, new_price, extra_shares })
+    revised.push(Conversion {
+      class: class.name,
+      old_price,
+      new_price,
+      extra_shares,
+      floored: floored[i],
+    })
   }
 
   revised

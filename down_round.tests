@@ -1,5 +1,5 @@
 import ./src/model { check_against_model }
-import ./src/samples { bridged_round, flat_round, penny_round, simple_round }
+import ./src/samples { bridged_round, flat_round, floored_round, penny_round, simple_round }
 import ./src/terms { Investment }
 
 test "a full ratchet takes the founders from 80% to 50%" {
@@ -305,4 +305,102 @@ test "a note doesn't stand in for an investment, or for a founder's shares" {
   round = bridged_round(:broad_based, 8_000_000)
   expect resolve(Terms { ..round, investments: [] }) fails Mistake.no_investments
   expect resolve(Terms { ..round, founders: ["Lender"] }) fails Mistake.unknown_founder("Lender")
+}
+
+// Returns the share price, and the first class's conversion price and whether it's floored.
+fn prices(round: Terms) -> (Price, Price, Bool) {
+  check_against_model(round)
+  outcome = resolve(round)
+  (outcome.price, outcome.conversions[0].new_price, outcome.conversions[0].floored)
+}
+
+test "a full ratchet stops at its floor" {
+  var round = floored_round(:full_ratchet, 4_000_000)
+  expect prices(round) == (0.3333, 0.5, true)
+  outcome = resolve(round)
+  expect (outcome.purchases[0].shares, outcome.conversions[0].extra_shares)
+    == (6_000_600, 2_000_000)
+  expect (outcome.after.total, outcome.after.founders_percent) == (18_000_600, 44.443)
+  expect outcome.costs[0].cost
+    == Cost { percentage_points: 8.8904, dollars: 533_422.22, price_if_waived: 0.4 }
+
+  round.preferred[0].floor_price = none
+  expect prices(round) == (0.25, 0.25, false)
+}
+
+test "a class is floored only if its formula's price is strictly below the floor" {
+  expect prices(floored_round(:full_ratchet, 6_000_000)) == (0.5, 0.5, false)
+  expect prices(floored_round(:full_ratchet, 5_999_999.99)) == (0.4999, 0.5, true)
+  expect prices(floored_round(:full_ratchet, 8_000_000)) == (0.75, 0.75, false)
+}
+
+test "a waiver comes after the floor" {
+  var round = floored_round(:full_ratchet, 4_000_000)
+  round.waivers["A"] = 50
+  expect prices(round) == (0.3636, 0.6667, true)
+  outcome = resolve(round)
+  expect (outcome.conversions[0].extra_shares, outcome.after.total) == (999_850, 16_500_400)
+}
+
+test "a floor does nothing for a protection that isn't in force" {
+  var round = floored_round(:full_ratchet, 4_000_000)
+  round.waivers["A"] = 100
+  expect prices(round) == (0.4, 1, false)
+  expect prices(floored_round(:unprotected, 4_000_000)) == (0.4, 1, false)
+}
+
+test "a weighted average stops at its floor, which is rounded up first" {
+  (floor, price, new_price, floored, extra_shares) = each(
+    (Price(0.5), Price(0.3793), Price(0.7857), false, 545_500),
+    (Price(0.9), Price(0.3913), Price(0.9), true, 222_222),
+    (Price(0.90001), Price(0.3913), Price(0.9001), true, 221_975),
+  )
+  var round = floored_round(:broad_based, 4_000_000)
+  round.preferred[0].floor_price = floor
+  expect prices(round) == (price, new_price, floored)
+  outcome = resolve(round)
+  expect outcome.conversions[0].extra_shares == extra_shares
+
+  round.preferred[0].floor_price = none
+  expect (resolve(round) == outcome) == not floored
+}
+
+test "a floor can make unworkable terms workable" {
+  var round = floored_round(:full_ratchet, 2_000_000)
+  expect prices(round) == (0.1666, 0.5, true)
+  expect resolve(round).after.total == 24_004_801
+  round.preferred[0].floor_price = none
+  expect resolve(round) fails Unworkable
+}
+
+test "a note's price can reach the floor while the share price is above it" {
+  var round = bridged_round(:full_ratchet, 7_600_000)
+  round.preferred[0].floor_price = 0.5
+  expect prices(round) == (0.55, 0.5, true)
+  outcome = resolve(round)
+  expect (outcome.convertibles[0].shares, outcome.convertibles[0].price) == (1_818_181, 0.44)
+  expect outcome.after.total == 17_454_544
+  expect resolve(Terms { ..round, pre_money: 1_000_000 }) fails Unworkable {
+    share_cents: amounts.exact(100_000_000),
+    pool_cents: amounts.exact(0),
+    ..,
+  }
+}
+
+test "a floor at or above the conversion price leaves it as it is, and the protection in force" {
+  var round = floored_round(each(:full_ratchet, :narrow_based), 4_000_000)
+  round.preferred[0].floor_price =
+    each(Price(0.99991), Price(1), Price(3), Price.units(Int.max_value()))
+  expect prices(round) == (0.4, 1, true)
+  expect resolve(round).costs.map(each => each.cost.dollars) == [0]
+
+  // Nothing is held back in a round that doesn't set the protection off.
+  expect prices(Terms { ..round, pre_money: 20_000_000 }) == (2, 1, false)
+}
+
+test "shares are counted with their fractions even if a floor leaves no extra share" {
+  var round = Terms { ..flat_round(), pre_money: 2_933_333.20 }
+  round.preferred[0].floor_price = 0.3
+  expect prices(round) == (0.1999, 0.3, true)
+  expect resolve(round).costs[0].cost.price_if_waived == 0.2
 }

@@ -3,7 +3,7 @@ import ./amounts {
   Amount, Portion, Price, Shares, Step, TooLarge, Usd, add_shares, cent, price_step, whole,
 }
 import ./cap_table { CapTable, Owner }
-import ./conversion { Clause, Sale, converted_shares, revised_price }
+import ./conversion { Clause, Sale, converted_shares, is_floored, revised_price }
 import ./convertibles { Converted, ConvertsAtZero, convert }
 import ./fractions { fraction }
 import ./funding { Funding }
@@ -15,10 +15,11 @@ part issuing, proofs/closing
 
 pub data Purchase { investor: Name, shares: Shares, paid: Usd, exempt: Bool }
 
-// `conversion_prices` has one for each preferred class, in the terms' order.
+// `conversion_prices` and `floored` have one for each preferred class, in the terms' order.
 pub data Closing {
   price: Price,
   conversion_prices: List<Price>,
+  floored: List<Bool>,
   purchases: List<Purchase>,
   converted: List<Converted>,
   cap_table: CapTable,
@@ -52,7 +53,7 @@ pub fn close(terms: Terms) -> Closing {
     sales = non_exempt_sales(result.price, result.purchases, result.converted)
     every i, class in terms.preferred {
       if class.protection == :full_ratchet and terms.waived(class) == 0 {
-        not rules.sells_below(sales, result.conversion_prices[i].units)
+        result.floored[i] or not rules.sells_below(sales, result.conversion_prices[i].units)
       }
     }
   }
@@ -68,13 +69,14 @@ pub fn close(terms: Terms) -> Closing {
 
   step = price_step(terms.price_places)
   prove step == rules.price_step(terms) by { cases terms.price_places }
-  equation = equation_for(terms)
+  equation = equation_for(terms, step)
   proof rules.shares_before_fit(terms, Int.max_value())
   price = equation.share_price(step, proof_only(terms))
   purchases = sell(terms.investments, price)
   converted = convert_all(terms, add_shares(equation.whole_shares, terms.pool.available), price)
   sales = sales_in(price, purchases, converted)
   conversion_prices = revise_all(equation, sales, step, proof_only(terms))
+  floored = equation.series.map(series => is_floored(series.clause, sales))
 
   proof all_shares_are_paid_for(terms, conversion_prices, purchases, converted, price)
   cap_table = cap_table_after(terms, conversion_prices, purchases, converted)
@@ -86,7 +88,7 @@ pub fn close(terms: Terms) -> Closing {
     )
   }
 
-  Closing { price, conversion_prices, purchases, converted, cap_table }
+  Closing { price, conversion_prices, floored, purchases, converted, cap_table }
 }
 
 pub fn Closing.sells_a_non_exempt_share(self) -> Bool {
@@ -118,7 +120,8 @@ pub fn post_money(terms: Terms) -> Amount {
   terms.pre_money.checked_add(money_offered(terms.investments)) else fail TooLarge {}
 }
 
-fn equation_for(terms: Terms) -> Equation {
+fn equation_for(terms: Terms, step: Step) -> Equation {
+  proved require step == rules.price_step(terms)
   claim if fails { not rules.is_of_ordinary_size(terms) }
   claim if succeeds { result.describes(terms) }
   claim if succeeds {
@@ -138,7 +141,7 @@ fn equation_for(terms: Terms) -> Equation {
     funding: Funding(non_exempt_money, terms.convertibles, bases.fully_diluted),
     plain_shares,
     whole_shares: bases.broad,
-    series: terms.preferred.map(class => series_for(class, terms.waived(class), bases)),
+    series: terms.preferred.map(class => series_for(class, terms.waived(class), bases, step)),
     pool_available: terms.pool.available,
     pool_target: terms.pool.target_percent,
   }
@@ -162,7 +165,7 @@ fn bases_for(terms: Terms, plain_shares: Shares) -> Bases {
   Bases { narrow, broad, fully_diluted: add_shares(broad, terms.pool.available) }
 }
 
-fn series_for(class: PreferredClass, waived: Portion, bases: Bases) -> Series {
+fn series_for(class: PreferredClass, waived: Portion, bases: Bases, step: Step) -> Series {
   claim if fails { rules.invested(class) > Int.max_value() }
 
   base_shares = match class.protection {
@@ -177,8 +180,21 @@ fn series_for(class: PreferredClass, waived: Portion, bases: Bases) -> Series {
   Series {
     shares: total_shares(class.holders.values()),
     issue_price: class.issue_price,
-    clause: Clause { conversion_price: class.current_price(), is_ratchet, base_shares, honored },
+    clause: Clause {
+      conversion_price: class.current_price(),
+      is_ratchet,
+      base_shares,
+      floor: floor_for(class, step),
+      honored,
+    },
   }
+}
+
+// Rounds the class's floor up to a step, but not past its conversion price, which never rises.
+fn floor_for(class: PreferredClass, step: Step) -> Price? {
+  steps = (try class.floor_price).units.ceil_div(step)
+  old_price = class.current_price()
+  if steps > old_price.units / step { old_price } else { Price.units(steps * step) }
 }
 
 fn sell(offers: [Investment], price: Price) -> List<Purchase> {
@@ -258,7 +274,7 @@ fn revise_all(
 
   claim every i, class in terms.preferred {
     if class.protection == :full_ratchet and terms.waived(class) == 0 {
-      not rules.sells_below(sold, result[i].units)
+      rules.promise(terms, class).is_floored(sold) or not rules.sells_below(sold, result[i].units)
     }
   }
 
@@ -308,8 +324,10 @@ pub spec fn Closing.follows(self, terms: Terms) -> Bool {
     and are_fairly_converted(terms, @converted, @price)
     and has_issued_all(terms, @conversion_prices, @purchases, @converted, @cap_table)
     and @conversion_prices.size == terms.preferred.size
+    and @floored.size == terms.preferred.size
     and every i, class in terms.preferred {
       @conversion_prices[i].units == promised_price(terms, class, sales)
+        and @floored[i] == rules.promise(terms, class).is_floored(sales)
     }
 }
 

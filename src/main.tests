@@ -47,7 +47,7 @@ test "the JSON keeps its names and its decimal places" {
   cost = `{"percentage_points":16.6667,"dollars":999999.81,"price_if_waived":0.50000000}`
   expect json.encode(down_round.resolve(round))
     == `{"price":0.37500000,"effective_pre_money":4999999.88,"conversions":[{"class":"Series A",`
-      + `"old_price":1.00000000,"new_price":0.37500000,"extra_shares":3333333}],`
+      + `"old_price":1.00000000,"new_price":0.37500000,"extra_shares":3333333,"floored":false}],`
       + `"purchases":[{"investor":"Newco","shares":2666666,"paid":999999.75,"exempt":false}],`
       + `"convertibles":[],`
       + `"before":{"stakes":[{"owner":{"holder":"Ann"},"shares":8000000,"percent":80.0000},`

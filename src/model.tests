@@ -71,7 +71,8 @@ fn model_outcome(round: Terms) -> Outcome {
     class = round.preferred[i]
     new_price = closed.conversion_prices[i]
     extra_shares = class_shares(class, new_price) - class_shares(class, old_price(class))
-    Conversion { class: class.name, old_price: old_price(class), new_price, extra_shares }
+    floored = is_floored(round, class, closed.sales)
+    Conversion { class: class.name, old_price: old_price(class), new_price, extra_shares, floored }
   })
 
   earlier_shares = closed.after.total - closed.purchases.sum(each => each.shares)
@@ -111,6 +112,7 @@ fn places_needed(class: PreferredClass) -> Int {
 
 data Closed {
   price: Price,
+  sales: List<Sale>,
   conversion_prices: List<Price>,
   purchases: List<Purchase>,
   converted: List<Converted>,
@@ -155,7 +157,7 @@ fn close(round: Terms) -> Closed {
   target = portion(round.pool.target_percent)
   to_target = rounded(others.times(target).divided_by(ratio(1).minus(target)), :ceiling)
   owned[:available_options] = max(round.pool.available, to_target)
-  Closed { price, conversion_prices, purchases, converted, after: ownership(round, owned) }
+  Closed { price, sales, conversion_prices, purchases, converted, after: ownership(round, owned) }
 }
 
 fn convert(round: Terms, note: Convertible, round_price: Rational) -> Converted {
@@ -227,7 +229,8 @@ fn highest_price_from(round: Terms, start: Rational) -> Price {
 
 // As the price nears 0, no cap applies, and a note's shares are worth its balance marked up by its
 // discount. A class keeps the part of its cost that the new shares' worth has in its average, and a
-// full ratchet is marked up by the deepest discount.
+// full ratchet is marked up by the deepest discount. One with a floor has only so many shares, so
+// it keeps nothing.
 fn why_unworkable(round: Terms) -> Refusal {
   invested = raised(round.investments.filter(each => not each.exempt))
   notes = round.convertibles.filter(each => not each.exempt)
@@ -238,6 +241,7 @@ fn why_unworkable(round: Terms) -> Refusal {
 
   kept = sum(round.preferred.map(class => {
     if class.protection == :unprotected or not money.exceeds(ratio(0)) { return ratio(0) }
+    if class.floor_price is not none { return ratio(0) }
     weight = if class.protection == :full_ratchet {
       ratio(1).divided_by(least_paid)
     } else {
@@ -304,21 +308,37 @@ fn unrounded_sales(round: Terms, round_price: Rational) -> List<Sale> {
 // The conversion price, unrounded, after these non-exempt sales.
 fn conversion_price(round: Terms, class: PreferredClass, sales: [Sale]) -> Rational {
   before = per_share(old_price(class))
-  cheaper = sales.filter(sale => before.exceeds(sale.price) and sale.shares.exceeds(ratio(0)))
-  if cheaper.is_empty() or class.protection == :unprotected { return before }
-
-  var full = before
-  if class.protection == :full_ratchet {
-    for sale in cheaper { full = full.at_most(sale.price) }
-  } else {
-    base = ratio(base_shares(round, class.protection))
-    paid = sum(cheaper.map(sale => sale.shares.times(sale.price)))
-    full =
-      base.times(before).plus(paid).divided_by(base.plus(sum(cheaper.map(sale => sale.shares))))
-  }
-
+  formula = formula_price(round, class, sales) else return before
+  full = formula.at_least(floor_price(round, class)).at_most(before)
   waived = portion(round.waivers.get(class.name) else 0)
   ratio(1).divided_by(waived.divided_by(before).plus(ratio(1).minus(waived).divided_by(full)))
+}
+
+// It's none if the class has no protection, or the sales don't set it off.
+fn formula_price(round: Terms, class: PreferredClass, sales: [Sale]) -> Rational? {
+  before = per_share(old_price(class))
+  cheaper = sales.filter(sale => before.exceeds(sale.price) and sale.shares.exceeds(ratio(0)))
+  if cheaper.is_empty() or class.protection == :unprotected { return none }
+
+  if class.protection == :full_ratchet {
+    var lowest = before
+    for sale in cheaper { lowest = lowest.at_most(sale.price) }
+    return lowest
+  }
+
+  base = ratio(base_shares(round, class.protection))
+  paid = sum(cheaper.map(sale => sale.shares.times(sale.price)))
+  base.times(before).plus(paid).divided_by(base.plus(sum(cheaper.map(sale => sale.shares))))
+}
+
+fn floor_price(round: Terms, class: PreferredClass) -> Rational {
+  rounded_to_places(round, per_share(class.floor_price else return ratio(0)), :ceiling)
+}
+
+fn is_floored(round: Terms, class: PreferredClass, sales: [Sale]) -> Bool {
+  round.waivers.get(class.name) != 100
+    and formula_price(round, class, sales) is some(formula)
+    and floor_price(round, class).exceeds(formula)
 }
 
 fn base_shares(round: Terms, protection: Protection) -> Int {

@@ -32,7 +32,7 @@ pub spec fn promise(terms: Terms, class: PreferredClass) -> Promise {
     old_price: old_price(class),
     is_ratchet: class.protection is :full_ratchet,
     base_shares: base_shares(terms, class.protection),
-    floor: 0,
+    floor: floor_price(terms, class),
     waived: if class.protection is :unprotected { whole } else { waived },
   }
 }
@@ -48,6 +48,14 @@ pub spec fn protected_classes(terms: Terms) -> [Name] {
 
 pub spec fn old_price(class: PreferredClass) -> Int {
   (class.conversion_price else class.issue_price).units
+}
+
+// A floor is rounded up to a step. One above the old price can only hold that where it is.
+pub spec fn floor_price(terms: Terms, class: PreferredClass) -> Int {
+  claim 0 <= result <= old_price(class)
+
+  floor = class.floor_price else return 0
+  min(floor.units.ceil_div(price_step(terms)) * price_step(terms), old_price(class))
 }
 
 pub spec fn old_prices(terms: Terms) -> [Price] {

@@ -83,3 +83,10 @@ pub fn bridged_round(protection: Protection, pre_money: Amount) -> Terms {
     price_places: 4,
   }
 }
+
+// The same round with no note, where the fund's protection stops at $0.50.
+pub fn floored_round(protection: Protection, pre_money: Amount) -> Terms {
+  var round = Terms { ..bridged_round(protection, pre_money), convertibles: [] }
+  round.preferred[0].floor_price = 0.5
+  round
+}

@@ -19,6 +19,7 @@ pub data PreferredClass {
   issue_price: Price,
   conversion_price: Price? = none,  // It's the issue price unless an earlier event changed it.
   protection: Protection,
+  floor_price: Price? = none,  // The protection takes the conversion price no lower than this.
   holders: Map<Name, Shares>,
 }
 
