@@ -1,6 +1,6 @@
 // These tests run the real main on a simulated machine.
 import server/scenarios { CommandResult, run_command, start_command }
-import ./samples { bridged_round, penny_round, simple_round }
+import ./samples { bridged_round, floored_round, penny_round, simple_round }
 
 fn ratchet_json() -> Text { json.encode(simple_round(:full_ratchet)) }
 
@@ -164,6 +164,38 @@ test "any other bad convertible exits with 2, and says what to mend" with scenar
   )
   input = json.encode(bridged_round(:broad_based, 20_000_000)).replace(good, bad)
   with_tool(() => { expect run_command("", input: input) == refusal(2, message) })
+}
+
+test "the JSON says that a class is floored" with scenarios {
+  input = json.encode(floored_round(:full_ratchet, 4_000_000))
+  with_tool(() => {
+    expect run_command("--json", input: input).stdout.contains(`"floored": true`)
+  })
+}
+
+test "an outcome that was written before there were floors can still be read" {
+  outcome = down_round.resolve(simple_round(:full_ratchet))
+  written = json.encode(outcome).replace(`,"floored":false`, "")
+  expect json.decode_strict<down_round.Outcome>(written) == outcome
+}
+
+test "a floor that isn't positive exits with 2" with scenarios {
+  input =
+    json.encode(floored_round(:full_ratchet, 4_000_000)).replace("0.50000000", each("0", "-1"))
+  with_tool(() => {
+    expect run_command("", input: input)
+      == refusal(2, `"preferred[0].floor_price": must be more than 0`)
+  })
+}
+
+test "terms that are unworkable even with a floor exit with 1" with scenarios {
+  var round = bridged_round(:full_ratchet, 1_000_000)
+  round.preferred[0].floor_price = 0.5
+  with_tool(() => {
+    answer = run_command("", input: json.encode(round))
+    expect answer.exit_code == 1
+    expect answer.stderr.contains("take $1000000.00 and the pool takes $0.00,")
+  })
 }
 
 test "bad input exits with 2, and says where" with scenarios {

@@ -58,7 +58,7 @@ fn conversions(outcome: Outcome) -> Text {
   var rows: List<List<Text>> = [["Conversion price", "Before", "After", "Extra shares"]]
   for each in outcome.conversions {
     rows.push([
-      each.class,
+      if each.floored { "{each.class} (floored)" } else { each.class },
       price(each.old_price),
       price(each.new_price),
       each.extra_shares.with_commas(),

@@ -1,6 +1,6 @@
 import json
 import ./model
-import ./samples { bridged_round, simple_round }
+import ./samples { bridged_round, floored_round, simple_round }
 import ./terms { Terms }
 
 test "the report of a full ratchet" {
@@ -109,6 +109,30 @@ test "the report of the same round with a bridge note" {
     All together          10.9955  $1,759,276.09          $0.6374
 
     """
+}
+
+test "the same bridge, with a floor for Series B" {
+  round = json.decode_strict<Terms>(bridge.replace("2.50,", `2.50, "floor_price": 1.25,`))
+  model.check_against_model(round)
+  outcome = down_round.resolve(round)
+  expect (outcome.price, outcome.after.total, outcome.after.founders_percent)
+    == (0.5622, 28_459_775, 24.5961)
+  expect table_rows(round, "Convertible")
+    == [["Alder Fund", "$1,588,767.12", "$0.4497", "3,532,948", "no"]]
+  expect table_rows(round, "Conversion") == [
+    ["Series A", "$1.00", "$0.7966", "766,004"],
+    ["Series B (floored)", "$2.50", "$1.6667", "999,940"],
+  ]
+  expect table_rows(round, "Cost").map(row => (row[0], row[1]))
+    == [("Series A", "1.3268"), ("Series B", "1.9874"), ("All together", "3.2907")]
+  expect outcome.combined_cost.dollars == 526_508.98
+}
+
+test "a class's row says if it's floored, and not just that it has a floor" {
+  expect table_rows(floored_round(:full_ratchet, 4_000_000), "Conversion")
+    == [["A (floored)", "$1.00", "$0.50", "2,000,000"]]
+  expect table_rows(floored_round(:full_ratchet, 6_000_000), "Conversion")
+    == [["A", "$1.00", "$0.50", "2,000,000"]]
 }
 
 test "a convertible's row says if it's exempt or capped" {
