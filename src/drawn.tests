@@ -269,7 +269,12 @@ test "a round that's valued at its highest protected price adjusts nobody" {
 
 test "waiving more of a protection never lowers the share price" (seed: u64, scale: Scale) {
   var dealer = Dealer { rng: random.new(seed), scale }
-  round = if each(false, true) { dealer.bridged_round() } else { dealer.round() }
+  round = match each(0..3) {
+    0 => dealer.round()
+    1 => dealer.bridged_round()
+    else => dealer.floored_round()
+  }
+
   price = (resolve(round) catch _ { return }).price  // The tests above judge the refusals.
   for class in round.preferred {
     var waived_round = Terms { ..round }
@@ -380,6 +385,49 @@ test "the order of the convertibles changes nothing" (seed: u64, scale: Scale) {
   expect turned.convertibles.reversed() == outcome.convertibles
   expect (turned.price, turned.conversions, turned.after.total, turned.costs)
     == (outcome.price, outcome.conversions, outcome.after.total, outcome.costs)
+}
+
+// Most classes get a floor, which may have too many places or be above the conversion price.
+fn Dealer.floored_round(edit self) -> Terms {
+  var round = if @one_in(2) { @bridged_round() } else { @round() }
+  for edit class in round.preferred {
+    if not @one_in(4) { class.floor_price = @price() }
+  }
+
+  round
+}
+
+test "rounds with floors agree with the model" (seed: u64) {
+  var dealer = Dealer { rng: random.new(seed), scale: :tiny }
+  for scale in Scale.all {
+    dealer.scale = scale
+    check_against_model(dealer.floored_round())
+  }
+}
+
+test "tiny companies with floors agree with the model, and many are stopped part of the way" {
+  var dealer = Dealer { rng: random.new(7), scale: :tiny }, stopped = 0
+  for _ in 0..1_000 {
+    round = in_its_places(Terms { ..dealer.floored_round(), price_places: dealer.rng.below(4) })
+    check_against_model(round)
+    outcome = resolve(round) catch _ { continue }
+    if outcome.conversions.any(each => each.floored and each.new_price < each.old_price) {
+      stopped += 1
+    }
+  }
+
+  expect stopped >= 50
+}
+
+test "a floor never lowers the share price, or leaves terms without one" (seed: u64, scale: Scale) {
+  var dealer = Dealer { rng: random.new(seed), scale }
+  round = dealer.floored_round()
+  for i in 0..round.preferred.size {
+    var unfloored = Terms { ..round }
+    unfloored.preferred[i].floor_price = none
+    price = (resolve(unfloored) catch _ { continue }).price  // The tests above judge the refusals.
+    expect closing.close(round).price >= price
+  }
 }
 
 // These have any values that the types allow. So that most are priced, the names are mended, and
