@@ -1,6 +1,7 @@
 #!/bin/sh
 # Resolves a company far larger than a startup's, with 100 protected classes and 20,000 holders, and
-# checks that the shares printed add up to the total printed. It's then given 1,000 convertibles too.
+# checks that the shares printed add up to the total printed. It's then given 1,000 convertibles too,
+# and then a floor for every class.
 set -eu
 
 awk 'BEGIN {
@@ -28,6 +29,8 @@ awk '{
   print "], " substr($0, 2)
 }' large.json > bridged.json
 
+sed 's/"protection"/"floor_price": 0.3, &/g' bridged.json > floored.json
+
 # Takes the terms' file, and how many convertibles it has.
 check() {
   "$PROGRAM" --json "$1" > outcome.json
@@ -43,3 +46,5 @@ check() {
 
 check large.json 0
 check bridged.json 1000
+check floored.json 1000
+grep -qF '"floored": true' outcome.json
