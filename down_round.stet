@@ -216,6 +216,13 @@ pub fn resolve(terms: Terms) -> Outcome
     }
   }
 
+  // No protection takes a conversion price below its class's floor.
+  claim if succeeds {
+    every i, class in terms.preferred { respects_its_floor(terms, class, result.conversions[i]) }
+  } by {
+    rules.a_revision_stops_at_the_floor(terms, class, result.sales())
+  }
+
   claim if succeeds { adds_up(result.before) and adds_up(result.after) }
   claim if succeeds { is_ownership_before(terms, result.before) }
   claim if succeeds {

@@ -74,6 +74,18 @@ spec fn has_its_extra_shares(class: PreferredClass, conversion: Conversion) -> B
       - rules.class_shares(class, rules.old_price(class))
 }
 
+// A class that's floored, and has waived nothing, gets all that its floor allows.
+spec fn respects_its_floor(terms: Terms, class: PreferredClass, conversion: Conversion) -> Bool {
+  floor = class.floor_price else return not conversion.floored
+  if conversion.floored
+      and (terms.waivers.get(class.name) else 0) == 0
+      and conversion.new_price.units != rules.floor_price(terms, class) {
+    return false
+  }
+
+  conversion.new_price >= floor or conversion.new_price == conversion.old_price
+}
+
 spec fn Outcome.sales(self) -> [rules.Sale] {
   closing.non_exempt_sales(@price, @purchases, @convertibles)
 }

@@ -192,6 +192,11 @@ fn series_for(class: PreferredClass, waived: Portion, bases: Bases, step: Step) 
 
 // Rounds the class's floor up to a step, but not past its conversion price, which never rises.
 fn floor_for(class: PreferredClass, step: Step) -> Price? {
+  claim match class.floor_price {
+    some(floor) => result?.units == min(floor.units.ceil_div(step) * step, rules.old_price(class))
+    none => result is none
+  }
+
   steps = (try class.floor_price).units.ceil_div(step)
   old_price = class.current_price()
   if steps > old_price.units / step { old_price } else { Price.units(steps * step) }
@@ -262,6 +267,7 @@ fn revise_all(
   terms: ProofOnly<Terms>,
 ) -> List<Price> {
   proved require equation.describes(terms), step == rules.price_step(terms)
+  proved require rules.has_enough_places(terms)
   proved require sales.all(sale => sale.price.units % step == 0)
 
   spec sold = conversion.values(sales)
@@ -278,6 +284,7 @@ fn revise_all(
     }
   }
 
+  proof rules.floors_are_steps(terms)
   equation.series.map(series => revised_price(series.clause, sales, step))
 }
 

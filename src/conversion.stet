@@ -49,9 +49,6 @@ spec fn Average.value(self) -> Fraction {
 fn Average.is_below(self, limit: Price) -> Bool { @money.compare(@shares.mul_int(limit.units)) < 0 }
 
 // Returns the conversion price after the sales, to the nearest step.
-//
-// From an old price P, a protected price of M / C multiplies the class's shares by
-// 1 + (C P - M) / M, and a waiver scales down the second term.
 pub fn revised_price(clause: Clause, sales: [Sale], step: Step) -> Price {
   proved require sales.all(sale => sale.price.units % step == 0)
   proved require clause.honored == 0 or clause.promise().floor % step == 0
@@ -71,17 +68,49 @@ pub fn revised_price(clause: Clause, sales: [Sale], step: Step) -> Price {
     clause.promise().is_floored(values(sales)) or not rules.sells_below(values(sales), result.units)
   }
 
-  old_price = clause.conversion_price
   proof rules.the_formula_never_raises_a_price(clause.promise(), values(sales))
-  var protected = formula_price(clause, sales) else return old_price
+  var protected = formula_price(clause, sales) else return clause.conversion_price
+  proof the_floor_decides(clause.promise(), values(sales), protected.value())
+  proof rounding_passes_no_sale(clause.promise(), sales, protected.value(), step)
+  proof values_are_alike(sales)
   if clause.floor is some(floor) and protected.is_below(floor) {
     protected = Average { money: exact(floor.units), shares: exact(1) }
   }
 
-  proof triggered_price(clause.promise(), values(sales), protected.value(), step)
+  after_waiver(clause, protected, step, proof_only(values(sales)))
+}
+
+// From an old price P, a protected price of M / C multiplies the class's shares by
+// 1 + (C P - M) / M, and a waiver scales down the second term.
+fn after_waiver(
+  clause: Clause,
+  protected: Average,
+  step: Step,
+  sales: ProofOnly<[rules.Sale]>,
+) -> Price {
+  spec promise = clause.promise()
+
+  proved require clause.honored > 0, promise.protected_price(sales).equals(protected.value())
+  proved require promise.old_price % step == 0
+    or not protected.value().equals(fraction(promise.old_price))
+  proved require promise.rounded_price(sales, step) > 0
+
+  claim result.units == promise.rounded_price(sales, step) and result <= clause.conversion_price
+
+  old_price = clause.conversion_price
   paid = protected.money.mul_int(whole)
   shortfall = protected.shares.mul_int(old_price.units).sub(protected.money).mul_int(clause.honored)
-  rounded = to_nearest_step(paid.mul_int(old_price.units), paid.add(shortfall), step)
+  numerator = paid.mul_int(old_price.units)
+  denominator = paid.add(shortfall)
+  proof triggered_price(
+    promise,
+    sales,
+    protected.value(),
+    step,
+    numerator.value(),
+    denominator.value(),
+  )
+  rounded = to_nearest_step(numerator, denominator, step)
 
   // If the old price lies between two steps, the nearest one can be above it.
   if rounded.compare(exact(old_price.units)) >= 0 { return old_price }
@@ -92,8 +121,11 @@ pub fn revised_price(clause: Clause, sales: [Sale], step: Step) -> Price {
 pub fn is_floored(clause: Clause, sales: [Sale]) -> Bool {
   claim result == clause.promise().is_floored(values(sales))
 
+  proof rules.a_sale_never_raises_a_price(clause.promise(), values(sales))
   floor = clause.floor else return false
-  formula_price(clause, sales) is some(price) and price.is_below(floor)
+  formula = formula_price(clause, sales) else return false
+  proof the_floor_decides(clause.promise(), values(sales), formula.value())
+  formula.is_below(floor)
 }
 
 // Returns the price before any floor or waiver, or none if the sales set off no protection.
@@ -101,12 +133,36 @@ pub fn is_floored(clause: Clause, sales: [Sale]) -> Bool {
 // With an old price P, A base shares and C shares sold below P for M in all, the weighted average
 // is (A P + M) / (A + C).
 fn formula_price(clause: Clause, sales: [Sale]) -> Average? {
+  claim (result is not none)
+    == (clause.honored > 0
+      and values(sales).any(sale => sale.is_below(clause.conversion_price.units)))
+  claim if result is some(price) {
+    clause.promise().formula_price(values(sales)).equals(price.value())
+      and not fraction(clause.conversion_price.units).at_most(price.value())
+  }
+
+  // It's no lower than the cheapest sale, and a full ratchet's is no higher.
+  claim if result is some(price) {
+    sales.any(sale => sale.shares > 0 and fraction(sale.price.units).at_most(price.value()))
+  }
+
+  claim if result is some(price) and clause.is_ratchet {
+    sales.all(sale => sale.shares == 0 or price.value().at_most(fraction(sale.price.units)))
+  }
+
+  proof values_are_alike(sales)
   if clause.honored == 0 { return none }
   old_price = clause.conversion_price
   cheaper = sales.filter(sale => sale.is_below(old_price))
   cheapest = try cheaper.min_by(sale => sale.price.units)
   (sold, money) = if clause.is_ratchet { totals([cheapest]) } else { totals(cheaper) }
   proof the_cheaper_sales_count(clause, sales, cheapest, sold.value(), money.value())
+  proof the_formula_is_an_average(
+    clause.promise(),
+    values(sales),
+    fraction(sold.value()),
+    money.value(),
+  )
   Average {
     money: exact(clause.base_shares).mul_int(old_price.units).add(money),
     shares: sold.add_int(clause.base_shares),

@@ -99,6 +99,10 @@ pub spec fn Fraction.equals(self, other: Fraction) -> Bool {
   @over * other.under == other.over * @under
 }
 
+pub spec fn lower(a: Fraction, b: Fraction) -> Fraction {
+  if a.at_most(b) { a } else { b }
+}
+
 pub spec fn Fraction.plus(self, other: Fraction) -> Fraction {
   Fraction { over: @over * other.under + other.over * @under, under: @under * other.under }
 }

@@ -276,7 +276,8 @@ fn Equation.series_worths(self, price: Integer) -> List<Ratio> {
   cheapest = @funding.sales(price, for_ratchet: true)
   all = @funding.sales(price, for_ratchet: false)
   scaled_price = price.mul(@funding.scale)
-  @series.map(series => {
+  List.filled_by(@series.size, i => {
+    series = @series[i]
     limit = series.clause.conversion_price
     sold = if series.clause.is_ratchet {
       cheapest.total_below(limit)
@@ -310,6 +311,7 @@ fn Series.worth_by_formula(self, sold: Total, scaled_price: Integer) -> Ratio {
 }
 
 fn Series.worth_at_floor(self, floor: Price, scaled_price: Integer) -> Ratio {
+  proved require @clause.floor == floor
   claim result.value() == floor_worth(self, floor, fraction(scaled_price.value()))
 
   old_price = @clause.conversion_price.units
@@ -385,10 +387,10 @@ spec fn Series.paid(self, sold: Sold) -> Int {
 }
 
 spec fn series_worth(series: Series, sold: Sold, price: Fraction) -> Fraction {
+  opaque
   by_formula = formula_worth(series, sold, price)
   floor = series.clause.floor else return by_formula
-  at_floor = floor_worth(series, floor, price)
-  if by_formula.at_most(at_floor) { by_formula } else { at_floor }
+  fractions.lower(by_formula, floor_worth(series, floor, price))
 }
 
 // This is the formula of `conversion.revised_price`, where the shares sold are

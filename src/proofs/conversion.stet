@@ -5,21 +5,33 @@ part of conversion
 pub proof fn in_one_formula(promise: Promise, sales: [rules.Sale], sold: Fraction, money: Int) {
   spec paid = (promise.base_shares * promise.old_price + money) * whole * sold.under
   spec shortfall = (sold.over * promise.old_price - money * sold.under) * (whole - promise.waived)
-  spec revised = promise.exact_price(sales)
+  spec revised = promise.after_waiver(promise.formula_price(sales))
 
   require money > 0, sold.over > 0, counts(promise, sales, sold, money)
 
   claim revised.over * (paid + shortfall) == paid * promise.old_price * revised.under
 
-  average = promise.protected_price(sales)
-  simple = Fraction {
+  the_formula_is_an_average(promise, sales, sold, money)
+  waiver_in_one_formula(promise, promise.formula_price(sales), average_of(promise, sold, money))
+}
+
+spec fn average_of(promise: Promise, sold: Fraction, money: Int) -> Fraction {
+  require sold.over > 0
+
+  Fraction {
     over: (promise.base_shares * promise.old_price + money) * sold.under,
     under: promise.base_shares * sold.under + sold.over,
   }
+}
 
-  prove average.equals(simple)
-
-  waiver_in_one_formula(promise, average, simple)
+proof fn the_formula_is_an_average(
+  promise: Promise,
+  sales: [rules.Sale],
+  sold: Fraction,
+  money: Int,
+) {
+  require money > 0, sold.over > 0, counts(promise, sales, sold, money)
+  claim promise.formula_price(sales).equals(average_of(promise, sold, money))
 }
 
 // Whether the sales that a protection counts come to `sold` shares for `money`. For a full ratchet,
@@ -35,7 +47,7 @@ pub spec fn counts(promise: Promise, sales: [rules.Sale], sold: Fraction, money:
   }
 }
 
-proof fn waiver_in_one_formula(promise: Promise, a: Fraction, b: Fraction) {
+pub proof fn waiver_in_one_formula(promise: Promise, a: Fraction, b: Fraction) {
   spec revised = promise.after_waiver(a)
   spec under = promise.waived * b.over + (whole - promise.waived) * b.under * promise.old_price
 
@@ -117,30 +129,73 @@ proof fn totals_are_bounded(sales: [Sale], low: Int, high: Int) {
   if sales.last() is some(last) { totals_are_bounded(sales[..sales.size - 1], low, high) }
 }
 
-proof fn triggered_price(promise: Promise, sales: [rules.Sale], protected: Fraction, step: Step) {
+proof fn the_floor_decides(promise: Promise, sales: [rules.Sale], formula: Fraction) {
+  spec floor = fraction(promise.floor)
+
+  require promise.formula_price(sales).equals(formula), promise.waived < whole
+
+  claim promise.is_floored(sales) == not floor.at_most(formula)
+  claim promise.protected_price(sales).equals(if floor.at_most(formula) { formula } else { floor })
+
+  fractions.equals_compare_alike(floor, floor, promise.formula_price(sales), formula)
+}
+
+proof fn rounding_passes_no_sale(promise: Promise, sales: [Sale], formula: Fraction, step: Step) {
+  spec revised = promise.rounded_price(values(sales), step)
+  spec goes_all_the_way = promise.waived == 0 and not promise.is_floored(values(sales))
+
+  require sales.all(sale => sale.price.units % step == 0)
+  require promise.formula_price(values(sales)).equals(formula)
+
+  claim every sale in sales {
+    price = fraction(sale.price.units)
+    (not price.at_most(formula) or sale.price.units <= revised)
+      and (not (goes_all_the_way and formula.at_most(price)) or revised <= sale.price.units)
+  } by {
+    mark = fraction(sale.price.units)
+    fractions.equals_compare_alike(mark, mark, promise.formula_price(values(sales)), formula)
+    fractions.at_most_is_transitive(
+      mark,
+      promise.formula_price(values(sales)),
+      fraction(promise.floor),
+    )
+    rules.a_revision_passes_no_step(promise, values(sales), step, sale.price.units)
+  }
+}
+
+proof fn triggered_price(
+  promise: Promise,
+  sales: [rules.Sale],
+  protected: Fraction,
+  step: Step,
+  numerator: Int,
+  denominator: Int,
+) {
   spec old_price = promise.old_price
   spec paid = protected.over * whole
   spec shortfall = (protected.under * old_price - protected.over) * (whole - promise.waived)
 
-  require promise.protected_price(sales).equals(protected), protected.at_most(fraction(old_price))
+  require promise.protected_price(sales).equals(protected)
+  require promise.waived < whole, old_price % step == 0 or not protected.equals(fraction(old_price))
+  require numerator == paid * old_price, denominator == paid + shortfall
 
-  claim paid > 0 and shortfall >= 0
-  claim promise.rounded_price(sales, step)
-    == if shortfall == 0 {
-      old_price
-    } else {
-      min(
-        Fraction { over: paid * old_price, under: (paid + shortfall) * step }.nearest() * step,
-        old_price,
-      )
-    }
+  claim numerator > 0
+    and denominator > 0
+    and promise.rounded_price(sales, step)
+      == min(Fraction { over: numerator, under: denominator * step }.nearest() * step, old_price)
 
-  simple = Fraction { over: paid * old_price, under: paid + shortfall }
+  rules.a_sale_never_raises_a_price(promise, sales)
+  fractions.at_most_is_transitive(protected, promise.protected_price(sales), fraction(old_price))
+  simple = Fraction { over: numerator, under: denominator }
   prove promise.exact_price(sales).equals(simple) by {
     waiver_in_one_formula(promise, promise.protected_price(sales), protected)
   }
 
-  if shortfall > 0 { equals_give_one_price(promise, sales, simple, step) }
+  if shortfall > 0 {
+    equals_give_one_price(promise, sales, simple, step)
+  } else {
+    fractions.nearest_is_unique(simple.divided_by(fraction(step)), old_price / step)
+  }
 }
 
 proof fn equals_give_one_price(

@@ -70,6 +70,26 @@ proof fn worth_never_falls(series: Series, buyers: Funding, low: Fraction, high:
     buyers.scaled(low),
     buyers.scaled(high),
   )
+  if series.clause.floor is some(floor) {
+    floor_worth_never_falls(series, floor, buyers.scaled(low), buyers.scaled(high))
+    fractions.lower_keeps_order(
+      series.formula_worth_at(buyers, low),
+      series.formula_worth_at(buyers, high),
+      floor_worth(series, floor, buyers.scaled(low)),
+      floor_worth(series, floor, buyers.scaled(high)),
+    )
+  }
+}
+
+spec fn Series.formula_worth_at(self, buyers: Funding, price: Fraction) -> Fraction {
+  formula_worth(self, @sold_at(buyers, price), buyers.scaled(price))
+}
+
+proof fn floor_worth_never_falls(series: Series, floor: Price, low: Fraction, high: Fraction) {
+  require series.clause.floor == floor, low.at_most(high)
+  claim floor_worth(series, floor, low).at_most(floor_worth(series, floor, high))
+
+  fractions.times_keeps_order(low, high, floor_worth(series, floor, fraction(1)))
 }
 
 // A buyer who leaves the average was holding it up, so the class's worth can jump, but only upward.
@@ -84,7 +104,7 @@ proof fn thinner_sales_add_worth(
 
   require low.at_most(high), funding.thins_out(before, after, old_price, low, high)
 
-  claim series_worth(series, before, low).at_most(series_worth(series, after, high))
+  claim formula_worth(series, before, low).at_most(formula_worth(series, after, high))
 
   honored = series.clause.honored
   more = series.paid(before)
@@ -96,6 +116,10 @@ proof fn thinner_sales_add_worth(
   between = Fraction { over: more * whole * high.over + honored * now, under: more * high.under }
   last = Fraction { over: less * whole * high.over + honored * now, under: less * high.under }
   prove first.at_most(between) by {
+    rise = high.over * low.under - low.over * high.under
+    mul_monotonic(was * high.under - now * low.under, before.money * rise, honored)
+    mul_monotonic(before.money, more, honored * rise)
+    mul_monotonic(honored, whole, more * rise)
     mul_monotonic(first.over * high.under, between.over * low.under, more)
   }
 
@@ -113,4 +137,29 @@ proof fn worth_is_not_negative(series: Series, buyers: Funding, price: Fraction)
   funding.sales_thin_out(
     buyers, series.clause.conversion_price.units, series.clause.is_ratchet, price, price,
   )
+}
+
+proof fn shares_are_worth_something(series: Series, buyers: Funding, price: Fraction) {
+  require price.over > 0
+  claim (series.worth_at(buyers, price).over > 0) == (series.shares > 0)
+
+  old_price = series.clause.conversion_price.units
+  sold = series.sold_at(buyers, price)
+  scaled = buyers.scaled(price)
+  invested = series.shares * series.issue_price.units
+  funding.sales_thin_out(buyers, old_price, series.clause.is_ratchet, price, price)
+  prove scaled.over > 0 and (invested > 0) == (series.shares > 0)
+  prove (formula_worth(series, sold, scaled).over > 0) == (invested > 0) by {
+    shortfall = sold.worth * old_price - sold.money * scaled.over
+    mul_nonnegative(series.clause.honored, shortfall)
+    fractions.mul_keeps_order(
+      invested,
+      0,
+      series.paid(sold) * whole * scaled.over + series.clause.honored * shortfall,
+    )
+  }
+
+  if series.clause.floor is some(floor) {
+    prove (floor_worth(series, floor, scaled).over > 0) == (invested > 0)
+  }
 }

@@ -11,6 +11,52 @@ pub proof fn rounding_at_most_doubles_a_fall(promised: Promise, sales: [Sale], s
   the_formula_never_raises_a_price(promised, sales)
 }
 
+// A waiver only raises the protected price, and rounding takes it past no step.
+pub proof fn a_revision_passes_no_step(promised: Promise, sales: [Sale], step: Int, mark: Int) {
+  spec protected = promised.protected_price(sales)
+  spec revised = promised.rounded_price(sales, step)
+
+  require step > 0, mark % step == 0
+
+  claim if fraction(mark).at_most(protected) { mark <= revised }
+  claim if protected.at_most(fraction(mark)) and promised.waived == 0 { revised <= mark }
+
+  unrounded = promised.exact_price(sales)
+  a_sale_never_raises_a_price(promised, sales)
+  a_waiver_never_lowers_a_price(promised, protected)
+  fractions.at_most_is_transitive(fraction(mark), protected, fraction(promised.old_price))
+  fractions.at_most_is_transitive(fraction(mark), protected, unrounded)
+  fractions.at_most_is_transitive(unrounded, protected, fraction(mark))
+  fractions.at_most_is_transitive(fraction(promised.old_price), unrounded, fraction(mark))
+  fractions.nearest_passes_no_step(unrounded, step, mark)
+}
+
+pub proof fn a_revision_stops_at_the_floor(terms: Terms, class: PreferredClass, sales: [Sale]) {
+  spec promised = promise(terms, class)
+  spec revised = promised.rounded_price(sales, price_step(terms))
+
+  require has_enough_places(terms), terms.preferred.has(class)
+
+  claim promised.floor <= revised
+  claim if promised.is_floored(sales) {
+    promised.floor > 0 and (promised.waived > 0 or revised == promised.floor)
+  }
+
+  the_formula_never_raises_a_price(promised, sales)
+  a_sale_never_raises_a_price(promised, sales)
+  if is_in_force(terms, class) {
+    floors_are_steps(terms)
+    a_revision_passes_no_step(promised, sales, price_step(terms), promised.floor)
+  }
+}
+
+pub proof fn floors_are_steps(terms: Terms) {
+  require has_enough_places(terms)
+  claim every class in terms.preferred {
+    if is_in_force(terms, class) { floor_price(terms, class) % price_step(terms) == 0 }
+  }
+}
+
 // Rounding a price down to a step can't take it past another step.
 pub proof fn rounding_sets_off_nothing(terms: Terms, unrounded: Fraction, price: Int) {
   require has_enough_places(terms), is_share_price(terms, price)

@@ -94,6 +94,15 @@ proof fn fits_by_the_rules(equation: Equation, terms: Terms, price: Fraction) {
 
 spec fn share_worth(price: Fraction) -> Fraction { price.times(fraction(whole)) }
 
+// What a class's shares are worth, if its protection gives `protected` before its waiver.
+spec fn textbook_worth(series: Series, protected: Fraction, price: Fraction) -> Fraction {
+  require protected.over > 0
+
+  fraction(series.shares * series.issue_price.units)
+    .divided_by(series.clause.promise().after_waiver(protected))
+    .times(share_worth(price))
+}
+
 proof fn worth_is_the_textbooks(series: Series, buyers: Funding, terms: Terms, price: Fraction) {
   spec invested = series.shares * series.issue_price.units
 
@@ -107,15 +116,117 @@ proof fn worth_is_the_textbooks(series: Series, buyers: Funding, terms: Terms, p
 
   promise = series.clause.promise()
   sales = rules.sales_at(terms, price)
+  scaled = buyers.scaled(price)
+  formula = promise.formula_price(sales)
+  formula_worth_is_the_textbooks(series, buyers, terms, price)
+  prove series.worth_at(buyers, price)
+      .equals(textbook_worth(series, promise.protected_price(sales), scaled)) by {
+    if series.clause.floor is some(floor) {
+      the_lower_worth_has_the_higher_price(
+        series,
+        floor,
+        formula,
+        series.formula_worth_at(buyers, price),
+        scaled,
+      )
+    }
+  }
+}
+
+proof fn the_lower_worth_has_the_higher_price(
+  series: Series,
+  floor: Price,
+  formula: Fraction,
+  by_formula: Fraction,
+  price: Fraction,
+) {
+  spec least = fraction(floor.units)
+
+  require price.over > 0,
+    formula.over > 0,
+    by_formula.equals(textbook_worth(series, formula, price))
+
+  claim fractions.lower(by_formula, floor_worth(series, floor, price))
+    .equals(textbook_worth(series, if least.at_most(formula) { formula } else { least }, price))
+
+  at_floor = floor_worth(series, floor, price)
+  floor_worth_is_the_textbooks(series, floor, price)
+  if least.at_most(formula) {
+    a_higher_price_gives_less_worth(series, least, formula, price)
+    fractions.lower_of_equals(
+      by_formula,
+      textbook_worth(series, formula, price),
+      at_floor,
+      textbook_worth(series, least, price),
+    )
+  } else {
+    a_higher_price_gives_less_worth(series, formula, least, price)
+    fractions.lower_of_equals(
+      at_floor,
+      textbook_worth(series, least, price),
+      by_formula,
+      textbook_worth(series, formula, price),
+    )
+  }
+}
+
+proof fn a_higher_price_gives_less_worth(
+  series: Series,
+  low: Fraction,
+  high: Fraction,
+  price: Fraction,
+) {
+  require price.over > 0, low.over > 0, high.over > 0, low.at_most(high)
+  claim textbook_worth(series, high, price).at_most(textbook_worth(series, low, price))
+
+  promise = series.clause.promise()
+  invested = fraction(series.shares * series.issue_price.units)
+  rules.a_waiver_keeps_order(promise, low, high)
+  fractions.times_keeps_order(
+    invested.divided_by(promise.after_waiver(high)),
+    invested.divided_by(promise.after_waiver(low)),
+    share_worth(price),
+  )
+}
+
+proof fn floor_worth_is_the_textbooks(series: Series, floor: Price, price: Fraction) {
+  require price.over > 0
+  claim floor_worth(series, floor, price)
+    .equals(textbook_worth(series, fraction(floor.units), price))
+
+  conversion.waiver_in_one_formula(
+    series.clause.promise(),
+    fraction(floor.units),
+    fraction(floor.units),
+  )
+}
+
+proof fn formula_worth_is_the_textbooks(
+  series: Series,
+  buyers: Funding,
+  terms: Terms,
+  price: Fraction,
+) {
+  spec formula = series.clause.promise().formula_price(rules.sales_at(terms, price))
+
+  require price.over > 0, buyers.describes(terms)
+
+  claim series.formula_worth_at(buyers, price)
+    .equals(textbook_worth(series, formula, buyers.scaled(price)))
+
+  invested = series.shares * series.issue_price.units
+  promise = series.clause.promise()
+  sales = rules.sales_at(terms, price)
   sold = series.sold_at(buyers, price)
   scaled = buyers.scaled(price)
   funding.counts_by_the_rules(buyers, terms, promise, price)
-  revised = promise.exact_price(sales)
+  revised = promise.after_waiver(formula)
   paid = series.paid(sold) * whole * scaled.over
   shortfall = (sold.worth * promise.old_price - sold.money * scaled.over) * series.clause.honored
   prove revised.over * (paid + shortfall) == paid * promise.old_price * revised.under by {
     if sold.money == 0 {
-      rules.the_formula_never_raises_a_price(promise, sales)
+      rules.a_sale_never_raises_a_price(promise, sales)
+      conversion.waiver_in_one_formula(promise, formula, formula)
     } else {
       conversion.in_one_formula(
         promise,
@@ -126,7 +237,7 @@ proof fn worth_is_the_textbooks(series: Series, buyers: Funding, terms: Terms, p
     }
   }
 
-  worth = series_worth(series, sold, scaled)
+  worth = formula_worth(series, sold, scaled)
   shares_times_price(worth, revised, scaled, invested, paid * promise.old_price, paid + shortfall)
 }
 

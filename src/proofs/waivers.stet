@@ -91,6 +91,29 @@ proof fn waiving_more_raises_a_price(waived: Promise, kept: Promise, average: Fr
   mul_monotonic(average.over, kept.old_price * average.under, waived.waived - kept.waived)
 }
 
+proof fn a_waiver_never_lowers_a_price(promised: Promise, protected: Fraction) {
+  require protected.over > 0, protected.at_most(fraction(promised.old_price))
+  claim protected.at_most(promised.after_waiver(protected))
+  claim if promised.waived == 0 { promised.after_waiver(protected).at_most(protected) }
+
+  mul_monotonic(
+    protected.over,
+    promised.old_price * protected.under,
+    promised.waived * protected.over,
+  )
+}
+
+pub proof fn a_waiver_keeps_order(promised: Promise, low: Fraction, high: Fraction) {
+  require low.over > 0, high.over > 0, low.at_most(high)
+  claim promised.after_waiver(low).at_most(promised.after_waiver(high))
+
+  mul_monotonic(
+    low.over * high.under,
+    high.over * low.under,
+    (whole - promised.waived) * promised.old_price * promised.old_price,
+  )
+}
+
 pub proof fn the_formula_never_raises_a_price(promised: Promise, sales: [Sale]) {
   spec before = fraction(promised.old_price)
 

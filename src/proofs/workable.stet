@@ -70,13 +70,18 @@ spec fn Equation.others_slope(self) -> Int {
   (@plain_shares + @pool_available) * whole * @funding.scale.value()
 }
 
-// The part of a class's worth that follows the price, when that's near 0.
+// The part of a class's worth that follows the price, when that's near 0. With a floor, all of it
+// does.
 spec fn exposed(series: Series, buyers: Funding) -> Int {
   opaque
 
   claim result >= 0 and (result == 0) == series.keeps_its_worth(not buyers.is_all_exempt())
 
   clause = series.clause
+  if clause.floor is some(floor) {
+    return floor_worth(series, floor, buyers.scaled(fraction(1))).over
+  }
+
   sold = series.sold_at(buyers, fraction(0))
   invested = series.shares * series.issue_price.units * buyers.scale.value()
   rate = sold.money * clause.honored
@@ -99,7 +104,7 @@ spec fn exposed(series: Series, buyers: Funding) -> Int {
 proof fn worth_is_a_line_near_zero(series: Series, buyers: Funding, under: Int) {
   spec at_zero = series.worth_at(buyers, fraction(0))
 
-  require under >= buyers.near_zero()
+  require under >= buyers.near_zero(), series.clause.floor is none
 
   claim series.worth_at(buyers, Fraction { over: 1, under }) == Fraction {
     over: at_zero.over * under + exposed(series, buyers),
@@ -118,7 +123,21 @@ proof fn worth_rises_little(series: Series, buyers: Funding, gap: Fraction) {
 
   claim series.worth_at(buyers, price).at_most(series.worth_at(buyers, fraction(0)).plus(gap))
 
-  worth_is_a_line_near_zero(series, buyers, gap.under)
+  if series.clause.floor is some(floor) {
+    a_floor_leaves_no_worth_at_zero(series, buyers)
+    at_floor = floor_worth(series, floor, buyers.scaled(price))
+    prove at_floor.at_most(gap)
+    fractions.at_most_is_transitive(series.worth_at(buyers, price), at_floor, gap)
+  } else {
+    worth_is_a_line_near_zero(series, buyers, gap.under)
+  }
+}
+
+proof fn a_floor_leaves_no_worth_at_zero(series: Series, buyers: Funding) {
+  require series.clause.floor is not none
+  claim series.worth_at(buyers, fraction(0)).over == 0
+
+  worth_is_not_negative(series, buyers, fraction(0))
 }
 
 proof fn room_shrinks_little(equation: Equation, worth: Fraction, rise: Fraction) {
@@ -211,5 +230,10 @@ proof fn only_exposed_worth_rises(series: Series, buyers: Funding, under: Int) {
       .at_most(series.worth_at(buyers, fraction(0)))
     == series.keeps_its_worth(not buyers.is_all_exempt())
 
-  worth_is_a_line_near_zero(series, buyers, under)
+  if series.clause.floor is none {
+    worth_is_a_line_near_zero(series, buyers, under)
+  } else {
+    a_floor_leaves_no_worth_at_zero(series, buyers)
+    shares_are_worth_something(series, buyers, Fraction { over: 1, under })
+  }
 }
