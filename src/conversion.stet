@@ -193,7 +193,6 @@ fn to_nearest_step(numerator: Integer, denominator: Integer, step: Step) -> Inte
 
   steps = numerator.div_rounded(denominator.mul_int(step), :half_up)
     else panic("the denominator is positive")
-  proof if numerator.value() >= 0 { fractions.nearest_is_unique(unrounded, steps.value()) }
   steps.mul_int(step)
 }
 

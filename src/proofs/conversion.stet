@@ -154,11 +154,6 @@ proof fn rounding_passes_no_sale(promise: Promise, sales: [Sale], formula: Fract
   } by {
     mark = fraction(sale.price.units)
     fractions.equals_compare_alike(mark, mark, promise.formula_price(values(sales)), formula)
-    fractions.at_most_is_transitive(
-      mark,
-      promise.formula_price(values(sales)),
-      fraction(promise.floor),
-    )
     rules.a_revision_passes_no_step(promise, values(sales), step, sale.price.units)
   }
 }

@@ -181,16 +181,9 @@ pub proof fn nearest_passes_no_step(number: Fraction, step: Int, mark: Int) {
 pub proof fn lower_keeps_order(a: Fraction, b: Fraction, c: Fraction, d: Fraction) {
   require a.at_most(b), c.at_most(d)
   claim lower(a, c).at_most(lower(b, d))
-
-  at_most_is_transitive(a, c, d)
-  at_most_is_transitive(c, a, b)
 }
 
 pub proof fn lower_of_equals(a: Fraction, b: Fraction, c: Fraction, d: Fraction) {
   require a.equals(b), c.equals(d), b.at_most(d)
   claim lower(a, c).equals(b) and lower(c, a).equals(b)
-
-  equals_compare_alike(a, b, c, d)
-  at_most_is_transitive(c, a, b)
-  at_most_is_transitive(b, a, c)
 }

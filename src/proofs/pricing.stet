@@ -117,8 +117,6 @@ proof fn thinner_sales_add_worth(
   last = Fraction { over: less * whole * high.over + honored * now, under: less * high.under }
   prove first.at_most(between) by {
     rise = high.over * low.under - low.over * high.under
-    mul_monotonic(was * high.under - now * low.under, before.money * rise, honored)
-    mul_monotonic(before.money, more, honored * rise)
     mul_monotonic(honored, whole, more * rise)
     mul_monotonic(first.over * high.under, between.over * low.under, more)
   }
@@ -152,11 +150,6 @@ proof fn shares_are_worth_something(series: Series, buyers: Funding, price: Frac
   prove (formula_worth(series, sold, scaled).over > 0) == (invested > 0) by {
     shortfall = sold.worth * old_price - sold.money * scaled.over
     mul_nonnegative(series.clause.honored, shortfall)
-    fractions.mul_keeps_order(
-      invested,
-      0,
-      series.paid(sold) * whole * scaled.over + series.clause.honored * shortfall,
-    )
   }
 
   if series.clause.floor is some(floor) {

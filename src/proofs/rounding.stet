@@ -25,9 +25,6 @@ pub proof fn a_revision_passes_no_step(promised: Promise, sales: [Sale], step: I
   a_sale_never_raises_a_price(promised, sales)
   a_waiver_never_lowers_a_price(promised, protected)
   fractions.at_most_is_transitive(fraction(mark), protected, fraction(promised.old_price))
-  fractions.at_most_is_transitive(fraction(mark), protected, unrounded)
-  fractions.at_most_is_transitive(unrounded, protected, fraction(mark))
-  fractions.at_most_is_transitive(fraction(promised.old_price), unrounded, fraction(mark))
   fractions.nearest_passes_no_step(unrounded, step, mark)
 }
 
@@ -43,9 +40,7 @@ pub proof fn a_revision_stops_at_the_floor(terms: Terms, class: PreferredClass, 
   }
 
   the_formula_never_raises_a_price(promised, sales)
-  a_sale_never_raises_a_price(promised, sales)
   if is_in_force(terms, class) {
-    floors_are_steps(terms)
     a_revision_passes_no_step(promised, sales, price_step(terms), promised.floor)
   }
 }

@@ -161,6 +161,8 @@ proof fn the_lower_worth_has_the_higher_price(
     )
   } else {
     a_higher_price_gives_less_worth(series, formula, least, price)
+
+    // The floor is the higher price here, so its worth is the lower one.
     fractions.lower_of_equals(
       at_floor,
       textbook_worth(series, least, price),
@@ -180,13 +182,7 @@ proof fn a_higher_price_gives_less_worth(
   claim textbook_worth(series, high, price).at_most(textbook_worth(series, low, price))
 
   promise = series.clause.promise()
-  invested = fraction(series.shares * series.issue_price.units)
   rules.a_waiver_keeps_order(promise, low, high)
-  fractions.times_keeps_order(
-    invested.divided_by(promise.after_waiver(high)),
-    invested.divided_by(promise.after_waiver(low)),
-    share_worth(price),
-  )
 }
 
 proof fn floor_worth_is_the_textbooks(series: Series, floor: Price, price: Fraction) {
@@ -226,7 +222,6 @@ proof fn formula_worth_is_the_textbooks(
   prove revised.over * (paid + shortfall) == paid * promise.old_price * revised.under by {
     if sold.money == 0 {
       rules.a_sale_never_raises_a_price(promise, sales)
-      conversion.waiver_in_one_formula(promise, formula, formula)
     } else {
       conversion.in_one_formula(
         promise,

@@ -95,12 +95,6 @@ proof fn a_waiver_never_lowers_a_price(promised: Promise, protected: Fraction) {
   require protected.over > 0, protected.at_most(fraction(promised.old_price))
   claim protected.at_most(promised.after_waiver(protected))
   claim if promised.waived == 0 { promised.after_waiver(protected).at_most(protected) }
-
-  mul_monotonic(
-    protected.over,
-    promised.old_price * protected.under,
-    promised.waived * protected.over,
-  )
 }
 
 pub proof fn a_waiver_keeps_order(promised: Promise, low: Fraction, high: Fraction) {

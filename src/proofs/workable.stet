@@ -136,8 +136,6 @@ proof fn worth_rises_little(series: Series, buyers: Funding, gap: Fraction) {
 proof fn a_floor_leaves_no_worth_at_zero(series: Series, buyers: Funding) {
   require series.clause.floor is not none
   claim series.worth_at(buyers, fraction(0)).over == 0
-
-  worth_is_not_negative(series, buyers, fraction(0))
 }
 
 proof fn room_shrinks_little(equation: Equation, worth: Fraction, rise: Fraction) {
