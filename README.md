@@ -20,7 +20,7 @@ problem with the input, and 3 if it couldn't write the output.
 |-|-|
 | `founders` | The holders whose dilution is measured. |
 | `common` | Common shares, by holder. |
-| `preferred` | Optional. Each class has a `name`, an `issue_price`, a `protection` and its `holders`, and a `conversion_price` if that's no longer the issue price. |
+| `preferred` | Optional. Each class has a `name`, an `issue_price`, a `protection` and its `holders`, a `conversion_price` if that's no longer the issue price, and a `floor_price` if its protection has [a floor](#a-floor). |
 | `protection` | `unprotected`, `full_ratchet`, or a weighted average: `narrow_based` counts the preferred shares as converted, `broad_based` adds common shares and granted options, and `fully_diluted` adds available options. |
 | `waivers` | Optional. By class, the percentage of its extra shares that it gives up. |
 | `pool` | Optional. The `granted` and `available` options, and `target_percent`, the available options' part of all shares after the round. |
@@ -62,6 +62,32 @@ $0.6283 to $0.3861, the founders keep 16.9% in place of 27.5%, and the report ha
 A convertible's price is rounded down, which can also put the valuation after rounding above the agreed
 one. If it's far above, raise `price_places`.
 
+**With a cheap convertible and a weighted average, a higher valuation can leave the founders with less.**
+Once the share price reaches a class's conversion price, the new investors leave its average, and the
+convertible alone pulls it further down. Take 8,000,000 common shares, a narrow-based class of 2,000,000
+that cost $1, a $2,000,000 offer and an $800,000 note that's capped at $2,000,000. With 4 places, the
+common shares keep 46.2% at a valuation of $16,200,000, and 43.9% at $16,800,000. So try the valuations
+around yours.
+
+### A floor
+
+A class's `floor_price` is the lowest that its protection can take its conversion price. It's positive,
+and is rounded up to `price_places`. A ratchet or a weighted average that's set off gives the higher of
+its formula's price and the floor, and a waiver then gives up its percentage of the extra shares that
+this price would give. The share price pays only for the extra shares that are left, so a floor can make
+unworkable terms workable.
+
+Add `"floor_price": 1.25` to Series B in the bridge, and the founders keep 24.6% in place of 16.9%.
+Series B waives 50%, so it stops above its floor:
+
+    Conversion price    Before    After  Extra shares
+    Series A             $1.00  $0.7966       766,004
+    Series B (floored)   $2.50  $1.6667       999,940
+
+A conversion is `floored` if the floor held its protection back, which means that the formula's own price
+is strictly below it. A floor does nothing for a class that has no protection or has waived it all. It
+never raises a conversion price, so one that's at or above that price just keeps it where it is.
+
 ## The library
 
 In your own project, run `stet add DIR founders/down_round`, where DIR is this folder, and write
@@ -88,8 +114,10 @@ Whenever it returns an outcome:
 - If the valuation pays for the whole shares, the convertibles and the pool at any price that sets off no
   protection, no conversion price changes.
 - Each conversion price is exactly what the class's ratchet or weighted average gives for the round's
-  rounded prices and whole shares, after its waiver and rounding. That last rounding never more than
-  doubles its fall.
+  rounded prices and whole shares, after its floor, its waiver and rounding. That last rounding never
+  more than doubles its fall.
+- No protection has taken a conversion price below its class's floor. A conversion is `floored` exactly
+  when a protection that's in force is set off, and its formula's price is below the rounded floor.
 - No conversion price has risen. One has changed only if non-exempt shares were sold below it, and the
   class has a protection that it hasn't wholly waived. It's then no lower than the lowest price of a
   non-exempt share.
@@ -136,6 +164,8 @@ assumptions that are checked at run time, each written as a `panic`.
   ([src/model.tests](src/model.tests)).
 - Which larger terms are refused as too large, and the exact figures that explain unworkable terms,
   against that model.
+- That a floor never lowers the share price, on generated rounds, and that terms without one get the
+  figures that they did before there were floors, by examples.
 - Which of several mistakes or refusals is reported, and which class is named on a tie.
 - Which names look alike, on generated spellings.
 - The command: reading JSON, printing the tables and the JSON, and its exit codes, by examples.
