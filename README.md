@@ -103,59 +103,67 @@ program that compares several waivers:
 
 ## What's proved
 
-These are claims on `resolve` itself. Their formulas are stated from the terms, mostly in
-[src/rules.stet](src/rules.stet), and apart from the code that works them out.
+These are claims on the library's `resolve`, and don't cover the command. Their formulas are written
+apart from the code that works them out, mostly in [src/rules.stet](src/rules.stet).
+
+A protection is *in force* if the class hasn't waived all of it. It's *set off* if it's in force and a
+non-exempt share is sold below the class's conversion price. A share price *fits* if, at that price, the
+valuation pays for the earlier shares, the convertibles, the pool and the extra shares that the price
+triggers.
+
+**Fitting is judged before rounding.** It uses unrounded prices for conversions and convertibles, and
+keeps fractions of shares, except that preferred shares are counted whole at a price that sets off no
+protection. So the shares that are really issued can be worth well over or under the agreed valuation,
+and no limit on that gap is proved. Check the valuation after rounding, which every outcome reports.
 
 Whenever it returns an outcome:
-- The share price is the highest, to `price_places`, at which the valuation pays for the earlier
-  shares, the convertibles, the extra shares that this price triggers and the pool. The preferred shares
-  are counted whole at a price that sets off no protection, and with their fractions at any other.
-  Convertibles are counted with their fractions, at unrounded prices.
-- If the valuation pays for the whole shares, the convertibles and the pool at any price that sets off no
-  protection, no conversion price changes.
+- The share price is the highest that fits, to `price_places`.
+- Waiving more never lowers the share price. It can still leave the founders with less.
+- If some price fits and sets off no protection, no conversion price changes.
+- No conversion price rises. One falls only if its protection is set off, and never below the lowest
+  price of a non-exempt share.
+- No protection takes a conversion price below its class's floor. A conversion is `floored` exactly when
+  its protection is set off, and its formula's price is below the rounded floor.
 - Each conversion price is exactly what the class's ratchet or weighted average gives for the round's
   rounded prices and whole shares, after its floor, its waiver and rounding. That last rounding never
   more than doubles its fall.
-- No protection has taken a conversion price below its class's floor. A conversion is `floored` exactly
-  when a protection that's in force is set off, and its formula's price is below the rounded floor.
-- No conversion price has risen. One has changed only if non-exempt shares were sold below it, and the
-  class has a protection that it hasn't wholly waived. It's then no lower than the lowest price of a
-  non-exempt share.
 - Each convertible has the balance and the price that its terms give. It pays no more for a share than
   the share price, its discount or its cap allows, and gets all the whole shares that its balance buys.
-- Each investor gets all the whole shares that their offer buys, and pays for them up to the next cent,
-  with no more than they offered.
+- Each investor gets all the whole shares that their offer buys. They pay for those, rounded up to a
+  cent, and never more than they offered.
 - Each holder has their common shares, their preferred shares at the reported conversion prices, and
   after the round, what they bought or converted. A class's extra shares are what its holders gain by
   the new price.
 - The pool reaches its target with the fewest new options, and is never cut back.
 - The owners' whole shares add up exactly to the reported total, before the round and after it. The
   percentages and the valuation after rounding follow from those shares.
-- Every protection that's in force has a cost listed, and no other has. Each cost, and the combined
-  one, is what the founders would gain if the round were closed by the same rules with those classes
-  waived, or with every class waived if that round would sell no non-exempt share.
-- The share price is no lower than in any outcome of the same terms with less waived.
+- Every protection that's in force has a cost listed, and no other has. It's what the founders would
+  gain if that class waived all of it and the round were priced again. If that round would sell no
+  non-exempt share, every class is waived in it, as they are for the combined cost.
+
+A holder is known by their exact name. So if a founder's name is spelled in two ways, the founders' stake
+and the costs count only the spelling that's in `founders`. Catching such names is only tested, and
+[misses some](REVIEWS.md).
 
 Whenever it refuses:
 - Terms are called unworkable only if no positive price fits, however small. The figures that explain
   why come to at least the valuation.
-- They're refused for a mistake exactly when they have one, and the one that's named is one that they
-  have. If it's too few places, the number that it asks for is the fewest that aren't a mistake.
-- They're refused for a share price or a convertible's price that rounds down to 0, or for an offer or a
-  convertible that buys no share, only if they have one.
+- Terms are refused for a mistake exactly when they have one, such as an unknown founder or a repeated
+  class ([src/terms.stet](src/terms.stet) lists them), and they do have the one that's named. If a
+  protected conversion price needs more places, it asks for the fewest that will do.
+- If it says that a price rounds down to 0, or that an offer or a convertible buys no share, that's true.
 
-Terms of an ordinary size are never refused as too large. That means that the valuation, the investments,
-the convertibles' balances and what the preferred shares cost come to at most $10 billion, that there
-are at most 10^18 common shares and options, and that the pool's target is at most 80%. If there are
-convertibles, the balances and the preferred shares' cost are first multiplied by twice the highest
-markup. A markup is 100 / (100 - `discount_percent`) or `pre_money` / `cap`, rounded up to a whole number.
+Terms of an ordinary size are never refused as too large. If they have no mistake, they're called
+unworkable exactly when no positive price fits. They get an outcome exactly when they have a share price
+at which every offer and every convertible buys a share at a positive price. An ordinary size is:
+- At most 10^18 common shares and options, and a pool target of at most 80%.
+- At most $10 billion in all for the valuation, the investments, the convertibles' balances and what the
+  preferred shares cost. If there are convertibles, the last two are first multiplied by twice the
+  highest markup. A convertible's markup is the larger of 100 / (100 - `discount_percent`) and
+  `pre_money` / `cap`, rounded up to a whole number.
 
-If such terms have no mistake, they're called unworkable exactly when no positive price fits. They get an
-outcome exactly when they have a share price at which every offer and every convertible buys a share at a
-positive price.
-
-The proofs cover the calls that return. The library's own arithmetic never overflows, but it has a few
-assumptions that are checked at run time, each written as a `panic`.
+It isn't proved that every call returns. The library's own arithmetic never overflows, but a few
+assumptions are checked at run time, and it stops with a `panic` if one is false.
 
 ## What's only tested
 
