@@ -59,3 +59,42 @@ $2,000,000, and there's no pool.
 
 I also reproduced the two effects that the last ticket settled, and don't reopen them: a higher valuation
 that leaves the founders with less, and a convertible's price that's rounded down a long way.
+
+## 2027-01-08, at 7de5b83 (a second look, where the first didn't)
+
+I found no new bug. The code hasn't changed, so the bug and the four questions above are still open.
+
+### What I tried
+- The library from another project. slow/add.sh passes, refusals print their messages there, and every
+  `Terms` and `Outcome` below came back unchanged from its own JSON.
+- 20,000 rounds with figures from one unit up to the 64-bit limits, against a model in exact fractions that
+  I wrote after reading the code. None panicked. The 5,682 outcomes agreed on prices, totals, valuations
+  and costs, and the refusals on their kind, including 1,547 that were too large.
+- 20,000 rounds of a startup's size. On 5,000 of them, splitting a class by holder changed neither the
+  price, the total nor the combined cost, and each cost matched a run with that class waived. Each outcome,
+  entered as the next round's terms and extended as README.md says, kept its price and adjusted nobody.
+- The gap after rounding that README.md names, on those rounds. The valuation was off by over 1% in about
+  one in four with 2 places (at worst 17% under and 59% over, at a price of $0.02), in 7 of 9,201 with 4,
+  and in none with 8.
+- The command with a named pipe, input that stalls, closed input or output, a limit on the output's size, a
+  file name that isn't UTF-8, odd options, deep nesting, and 25 slips in the bridge example.
+- Speed. 1,000 classes take 24 seconds, or 47 if each has a floor. 1,000 convertibles with different caps
+  take 45 seconds with 100 classes, and 3,000 take 17 with 5. 100,000 investors, or 10,000 founders, take
+  under a second.
+
+### For the owner to decide
+5. **Should a name with a space left out be refused?** NOTES.md says that names that differ only in "the
+   number or kind of spaces" are. But a founder "J. R. Smith" who invests as "J.R. Smith" is two holders,
+   and so are "山田 太郎" and "山田太郎". With the figures of the bug above, the founders are shown with
+   53.3333% in place of 86.6667%, with no warning. I don't count it as a bug, since src/terms.tests allows
+   it on purpose, and "Li An" and "Lian" may be two people. If it stays, NOTES.md should say so.
+6. **Should README.md say what a post-money cap does to the answer?** It says that they aren't supported,
+   but nothing stops one from being typed as `cap`, and the founders then look better off than they are.
+   Take 10,000,000 common shares, of which the founder has 8,000,000, a $1,000,000 SAFE with a post-money
+   cap of $5,000,000, and $2,000,000 offered at $8,000,000. The SAFE is owed a fifth of the shares before
+   the new money, or 2,500,000, which leaves the founder 51.2000%. The program gives it 2,000,000, and
+   shows 53.3333%. Here, entering the cap less the SAFE's amount gives the right figures.
+7. **Should a name that only looks like a table's own row be quoted too?** NOTES.md quotes exact matches
+   alone. A holder "Total " or a class "All together ", with a space at the end, prints just like the real
+   row. A non-exempt investor named "New (exempt)" and a class named "A (floored)" pass for marked ones.
+   No figure is wrong, and the JSON is clear.
