@@ -404,3 +404,75 @@ test "shares are counted with their fractions even if a floor leaves no extra sh
   expect prices(round) == (0.1999, 0.3, true)
   expect resolve(round).costs[0].cost.price_if_waived == 0.2
 }
+
+// A is at its floor of $0.60, and the company extends B's round at $0.20 for each whole share.
+fn extended_round() -> Terms {
+  Terms {
+    founders: ["Ann"],
+    common: Map.of_pairs([("Ann", 8_000_000)]),
+    preferred: [
+      PreferredClass {
+        name: "A",
+        issue_price: 1,
+        conversion_price: 0.6,
+        protection: :full_ratchet,
+        floor_price: 0.6,
+        holders: Map.of_pairs([("Fund", 2_000_000)]),
+      },
+      PreferredClass {
+        name: "B",
+        issue_price: 0.2,
+        protection: :full_ratchet,
+        holders: Map.of_pairs([("Beta", 4_000_000)]),
+      },
+    ],
+    pre_money: 3_066_666.60,
+    investments: [Investment { investor: "New", amount: 2_000_000 }],
+    price_places: 2,
+  }
+}
+
+test "a class that's at its floor doesn't turn an extension into a down round" {
+  var round = extended_round()
+  match each(0..6) {
+    0 => {}
+    1 => round.price_places = 4
+    2 => round.preferred[0].floor_price = 0.595
+    3 => round.preferred[0].floor_price = 5
+    4 => round.preferred[0].protection = :broad_based
+    else => round.waivers["A"] = 50
+  }
+
+  outcome = resolve(round)
+  expect (outcome.price, outcome.purchases[0].shares) == (0.2, 10_000_000)
+  expect outcome.conversions == [
+    Conversion { class: "A", old_price: 0.6, new_price: 0.6, extra_shares: 0, floored: true },
+    Conversion { class: "B", old_price: 0.2, new_price: 0.2, extra_shares: 0, floored: false },
+  ]
+  expect (outcome.after.total, outcome.after.founders_percent) == (25_333_333, 31.5789)
+
+  cost = Cost { percentage_points: 0, dollars: 0, price_if_waived: 0.2 }
+  expect outcome.costs == [ClassCost { class: "A", cost }, ClassCost { class: "B", cost }]
+  expect outcome.combined_cost == cost
+  check_against_model(round)
+}
+
+test "a class that's at its floor still needs its places" {
+  expect resolve(Terms { ..extended_round(), price_places: 0 }) fails Mistake.needs_places("A", 1)
+}
+
+test "a cent less than that extension is a down round, for which only the other class costs" {
+  round = Terms { ..extended_round(), pre_money: 3_066_666.59 }
+  expect prices(round) == (0.19, 0.6, true)
+  outcome = resolve(round)
+  expect (outcome.conversions[1].new_price, outcome.conversions[1].extra_shares) == (0.19, 210_526)
+  expect outcome.costs.map(each => each.cost.dollars) == [0, 12_657.60]
+}
+
+test "a class that's a step above its floor does turn an extension into a down round" {
+  var round = extended_round()
+  round.preferred[0].floor_price = 0.59
+  expect prices(round) == (0.19, 0.59, true)
+  outcome = resolve(round)
+  expect (outcome.conversions[0].extra_shares, outcome.costs[0].cost.dollars) == (56_497, 48_584.10)
+}
