@@ -223,6 +223,16 @@ pub fn resolve(terms: Terms) -> Outcome
     rules.a_revision_stops_at_the_floor(terms, class, result.sales())
   }
 
+  // A class that's already at its floor leaves the share price where its waiver would.
+  claim every class: PreferredClass, waived: Terms {
+    if succeeds
+        and terms.preferred.has(class)
+        and rules.is_at_its_floor(terms, class)
+        and rules.is_waived_by(waived, terms, [class.name]) {
+      rules.is_share_price(waived, result.price.units)
+    }
+  }
+
   claim if succeeds { adds_up(result.before) and adds_up(result.after) }
   claim if succeeds { is_ownership_before(terms, result.before) }
   claim if succeeds {

@@ -1,7 +1,7 @@
 // Tries `resolve` on generated rounds.
 import random { Rng }
 import ./amounts { Discount, Places, Portion, Price, Shares, Usd }
-import ../down_round { resolve }
+import ../down_round { ClassCost, Cost, resolve }
 import ./closing
 import ./model { check_against_model }
 import ./terms { Convertible, Interest, Investment, Name, Pool, PreferredClass, Protection, Terms }
@@ -428,6 +428,50 @@ test "a floor never lowers the share price, or leaves terms without one" (seed: 
     price = (resolve(unfloored) catch _ { continue }).price  // The tests above judge the refusals.
     expect closing.close(round).price >= price
   }
+}
+
+// The floor is at the conversion price, or is rounded up to it, or is above it.
+fn Dealer.floor_at(edit self, price: Price, places: Places) -> Price {
+  match @rng.below(3) {
+    0 => price
+    1 => Price.units(price.units - @rng.below(amounts.price_step(places)))
+    else => price + @price()
+  }
+}
+
+test "a class that's at its floor costs nothing, and changes no price and nobody's shares" {
+  var dealer = Dealer { rng: random.new(8), scale: each(Scale.all) }, floored = 0
+  for _ in 0..200 {
+    var round = dealer.floored_round()
+    at = round.preferred.find_where(class => round.is_protected(class)) else continue
+    name = copy round.preferred[at].name
+    round.preferred[at].floor_price =
+      dealer.floor_at(round.preferred[at].current_price(), round.price_places)
+    check_against_model(round)
+
+    var waived_round = Terms { ..round }
+    waived_round.waivers[name] = 100
+    waived = resolve(waived_round) catch refusal {
+      _ = resolve(round) catch same {
+        expect "{same}" == "{refusal}"
+        continue
+      }
+
+      panic("only the round with the waiver was refused")
+    }
+
+    // Only its own mark and its own cost set the two outcomes apart.
+    var outcome = resolve(round)
+    if replace(edit outcome.conversions[at].floored, false) { floored += 1 }
+    expect outcome.costs.remove(0) == ClassCost {
+      class: name,
+      cost: Cost { percentage_points: 0, dollars: 0, price_if_waived: outcome.price },
+    }
+
+    expect outcome == waived
+  }
+
+  expect floored >= 10
 }
 
 // These have any values that the types allow. So that most are priced, the names are mended, and

@@ -58,6 +58,10 @@ pub spec fn floor_price(terms: Terms, class: PreferredClass) -> Int {
   min(floor.units.ceil_div(price_step(terms)) * price_step(terms), old_price(class))
 }
 
+pub spec fn is_at_its_floor(terms: Terms, class: PreferredClass) -> Bool {
+  floor_price(terms, class) == old_price(class)
+}
+
 pub spec fn old_prices(terms: Terms) -> [Price] {
   terms.preferred.map(class => class.conversion_price else class.issue_price)
 }
