@@ -14,7 +14,8 @@ None.
    At a price that sets off no protection, the preferred shares are counted whole, as in the ownership
    before the round. At any other, they're counted with their fractions, at unrounded conversion prices.
    So a price can fit although one just below it doesn't. Either way, convertibles are counted with
-   their fractions, at unrounded prices, also in the protections' formulas.
+   their fractions, at unrounded prices, also in the protections' formulas. Here and in rule 9, a class
+   that's at its floor counts as if it had waived it all.
 6. Terms that admit no positive share price are reported as unworkable, and no others are.
 7. No investor pays more than they offered, and the pool reaches its target.
 8. Rounding never more than doubles the fall in a conversion price.
@@ -25,6 +26,8 @@ None.
     gets every whole share that its balance buys.
 12. No protection takes a conversion price below its class's floor.
 13. Terms without a floor get the figures that they got before there were floors.
+14. A class that's at its floor, which means that its rounded floor is at or above its conversion price,
+    costs the founders nothing, and changes no price and nobody's shares.
 
 ## Other rules
 - The pre-money valuation covers every share but the new investors': the convertibles' shares, the
@@ -44,13 +47,14 @@ None.
   weighted average is taken once, over them all.
 - A higher valuation can leave the founders with less. Once the share price reaches a class's conversion
   price, the investors leave its weighted average, and a cheap convertible then pulls it further down.
+- So can a floor or a waiver, since they raise the share price too. A cost can then be negative.
 - A protection that's set off gives the higher of its formula's price and the class's floor, which is
   first rounded up to `price_places`. A waiver gives up a part of the extra shares that this higher price
   would give. The share price pays only for those that are left, also in a round that's priced for a cost.
 - A floor at or above the current conversion price isn't a mistake. By rule 1, that price stays as it is.
-- A floor doesn't change whether a protection is in force, or whether a price sets it off. So a class
-  whose floor leaves it no extra share still needs its places, has a cost listed, and has the preferred
-  shares counted with their fractions.
+- With a class that's at its floor, the round is priced just as if that class had waived it all, also
+  when it's priced again for a cost. Its protection is still in force, so it needs its places, has a cost
+  listed, and can be `floored`.
 - A conversion is `floored` if its protection is in force and set off, and the formula's own price, from
   the rounded prices and whole shares and before any waiver, is strictly below the rounded floor.
 - The pool's top-up, the protections' own extra shares and any investment or convertible that's marked

@@ -34,7 +34,7 @@ rounding above the agreed one, and by more with fewer places.
 
 To extend a round at the same price, enter that price times the total shares as `pre_money`, rounded up
 to a cent. It still sells for less if the pool needs topping up, if there are convertibles, or if that
-price sets off a protection.
+price sets off the protection of a class that isn't already at [its floor](#a-floor).
 
 ### A bridge
 
@@ -87,6 +87,8 @@ Series B waives 50%, so it stops above its floor:
 A conversion is `floored` if the floor held its protection back, which means that the formula's own price
 is strictly below it. A floor does nothing for a class that has no protection or has waived it all. It
 never raises a conversion price, so one that's at or above that price just keeps it where it is.
+Such a class is *at its floor*. The round is priced as if it had waived it all, so its cost is 0, but it
+still needs its places and can be `floored`.
 
 ## The library
 

@@ -189,6 +189,11 @@ pub fn resolve(terms: Terms) -> Outcome
   } by {
     rules.rounding_sets_off_nothing(terms, price, result.price.units)
     closing.sales_are_as_priced(terms, result.price, result.purchases, result.convertibles)
+    prove every class in terms.preferred {
+      rules.floor_price(terms, class) <= closing.promised_price(terms, class, result.sales())
+    } by {
+      rules.a_revision_stops_at_the_floor(terms, class, result.sales())
+    }
   }
 
   // Rounding never more than doubles the fall in a conversion price.
@@ -231,6 +236,8 @@ pub fn resolve(terms: Terms) -> Outcome
         and rules.is_waived_by(waived, terms, [class.name]) {
       rules.is_share_price(waived, result.price.units)
     }
+  } by {
+    rules.a_waiver_at_the_floor_keeps_the_price(waived, terms, class)
   }
 
   claim if succeeds { adds_up(result.before) and adds_up(result.after) }

@@ -398,10 +398,10 @@ test "a floor at or above the conversion price leaves it as it is, and the prote
   expect prices(Terms { ..round, pre_money: 20_000_000 }) == (2, 1, false)
 }
 
-test "shares are counted with their fractions even if a floor leaves no extra share" {
+test "shares are counted whole if a floor leaves no extra share" {
   var round = Terms { ..flat_round(), pre_money: 2_933_333.20 }
   round.preferred[0].floor_price = 0.3
-  expect prices(round) == (0.1999, 0.3, true)
+  expect prices(round) == (0.2, 0.3, true)
   expect resolve(round).costs[0].cost.price_if_waived == 0.2
 }
 

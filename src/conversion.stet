@@ -19,6 +19,9 @@ pub data Clause {
   honored: Honored,
 } where (not is_ratchet or base_shares == 0) and (floor else conversion_price) <= conversion_price
 
+// Whether any sale could lower the conversion price.
+pub fn Clause.can_adjust(self) -> Bool { @honored > 0 and @floor != @conversion_price }
+
 pub spec fn Clause.promise(self) -> Promise {
   Promise {
     old_price: @conversion_price.units,

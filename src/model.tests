@@ -121,13 +121,25 @@ data Closed {
 
 data Sale { shares: Rational, price: Rational }
 
+// A class that's already at its floor is priced as if it had waived it all.
+fn as_priced(round: Terms) -> Terms {
+  var priced = Terms { ..round }
+  for class in round.preferred {
+    if not per_share(old_price(class)).exceeds(floor_price(round, class)) {
+      priced.waivers[class.name] = 100
+    }
+  }
+
+  priced
+}
+
 fn close(round: Terms) -> Closed {
   // These have to fit in 64 bits, even if they aren't reported.
   _ = to_usd(post_money(round), :floor)
   for class in round.preferred { _ = rounded(count(class.holders.values()), :floor) }
   for note in round.convertibles { _ = balance(note) }
 
-  price = share_price(round)
+  price = share_price(as_priced(round))
   purchases = round.investments.map(offer => {
     shares = rounded(dollars(offer.amount).divided_by(per_share(price)), :floor)
     paid = to_usd(ratio(shares).times(per_share(price)), :ceiling)

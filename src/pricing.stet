@@ -114,7 +114,7 @@ pub fn Equation.share_price(self, step: Step, terms: ProofOnly<Terms>) -> Price 
   if is_triggered { @highest_price(step) } else { untriggered.highest_price(step) }
 }
 
-// The share prices at which a round sets off a protection.
+// The share prices at which a round sets off a protection, other than one that's at its floor.
 type Trigger = at_no_price | below(Integer) | at_any_price
 
 fn Equation.trigger(self, step: Step, terms: ProofOnly<Terms>) -> Trigger {
@@ -133,8 +133,8 @@ fn Equation.trigger(self, step: Step, terms: ProofOnly<Terms>) -> Trigger {
   claim if result is :below(trigger) { trigger.value() > 0 and trigger.value() % step == 0 }
 
   if @funding.is_all_exempt() { return :at_no_price }
-  protected = @series.filter(series => series.clause.honored > 0)
-  highest = protected.map(series => series.clause.conversion_price).max() else return :at_no_price
+  adjustable = @series.filter(series => series.clause.can_adjust())
+  highest = adjustable.map(series => series.clause.conversion_price).max() else return :at_no_price
   :below(@funding.trigger_price(highest, step) else return :at_any_price)
 }
 

@@ -62,6 +62,11 @@ pub spec fn is_at_its_floor(terms: Terms, class: PreferredClass) -> Bool {
   floor_price(terms, class) == old_price(class)
 }
 
+// The share price allows for no other class's protection.
+pub spec fn can_be_adjusted(terms: Terms, class: PreferredClass) -> Bool {
+  is_in_force(terms, class) and not is_at_its_floor(terms, class)
+}
+
 pub spec fn old_prices(terms: Terms) -> [Price] {
   terms.preferred.map(class => class.conversion_price else class.issue_price)
 }
@@ -345,7 +350,7 @@ pub spec fn sets_off_nothing(terms: Terms, price: Fraction) -> Bool {
   opaque
   rounded = price.rounded_down(price_step(terms))
   every class in terms.preferred {
-    if is_in_force(terms, class) { prices_nothing_below(terms, rounded, old_price(class)) }
+    if can_be_adjusted(terms, class) { prices_nothing_below(terms, rounded, old_price(class)) }
   }
 }
 

@@ -57,7 +57,7 @@ pub proof fn rounding_sets_off_nothing(terms: Terms, unrounded: Fraction, price:
   require has_enough_places(terms), is_share_price(terms, price)
   require sets_off_nothing(terms, unrounded), fits_whole(terms, unrounded)
   claim every class in terms.preferred {
-    if is_in_force(terms, class) { prices_nothing_below(terms, price, old_price(class)) }
+    if can_be_adjusted(terms, class) { prices_nothing_below(terms, price, old_price(class)) }
   }
 
   rounded = unrounded.rounded_down(price_step(terms))

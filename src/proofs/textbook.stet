@@ -44,12 +44,12 @@ proof fn the_cheapest_buyer_decides(equation: Equation, terms: Terms, price: Fra
   claim rules.sets_off_nothing(terms, price)
     == (buyers.is_all_exempt()
       or equation.series.all(
-        series => series.clause.honored == 0
+        series => not series.clause.can_adjust()
           or not buyers.undercuts(series.clause.conversion_price.units, rounded)
       ))
 
   prove every class in terms.preferred {
-    if rules.is_in_force(terms, class) {
+    if rules.can_be_adjusted(terms, class) {
       rules.prices_nothing_below(terms, rounded, rules.old_price(class))
         == (buyers.is_all_exempt() or not buyers.undercuts(rules.old_price(class), rounded))
     }

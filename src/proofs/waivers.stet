@@ -6,6 +6,39 @@ pub proof fn waivers_keep_a_price_fitting(waived: Terms, terms: Terms, price: Fr
   claim if fits(terms, price) { fits(waived, price) }
   claim if has_enough_places(terms) { has_enough_places(waived) }
 
+  less_protection_keeps_a_price_fitting(waived, terms, price)
+}
+
+pub proof fn a_waiver_at_the_floor_keeps_the_price(
+  waived: Terms,
+  terms: Terms,
+  class: PreferredClass,
+) {
+  require has_sound_names(terms), terms.preferred.has(class), is_at_its_floor(terms, class)
+  require is_waived_by(waived, terms, [class.name])
+  claim every price: Int {
+    is_share_price(waived, price) == is_share_price(terms, price)
+  }
+
+  prove protects_no_more(waived, terms) and protects_no_more(terms, waived)
+  prove every price: Fraction { fits(waived, price) == fits(terms, price) } by {
+    less_protection_keeps_a_price_fitting(waived, terms, price)
+    less_protection_keeps_a_price_fitting(terms, waived, price)
+  }
+}
+
+// This is `waives_no_less`, but a class that's at its floor may waive any part.
+spec fn protects_no_more(waived: Terms, terms: Terms) -> Bool {
+  opaque
+  identical(waived, Terms { ..terms, waivers: waived.waivers }) and every class in terms.preferred {
+    promise(waived, class).waived >= promise(terms, class).waived or is_at_its_floor(terms, class)
+  }
+}
+
+proof fn less_protection_keeps_a_price_fitting(waived: Terms, terms: Terms, price: Fraction) {
+  require protects_no_more(waived, terms)
+  claim if fits(terms, price) { fits(waived, price) }
+
   prove if sets_off_nothing(terms, price) { sets_off_nothing(waived, price) }
 
   waivers_keep_fractions_fitting(waived, terms, price)
@@ -32,7 +65,7 @@ pub proof fn waivers_never_lower_a_price(waived: Terms, terms: Terms, price: Int
 }
 
 proof fn waivers_keep_fractions_fitting(waived: Terms, terms: Terms, price: Fraction) {
-  require waives_no_less(waived, terms)
+  require protects_no_more(waived, terms)
   claim if fits_with_fractions(terms, price) { fits_with_fractions(waived, price) }
 
   if fits_with_fractions(terms, price) {
@@ -72,8 +105,8 @@ proof fn fewer_shares_fit(
 }
 
 proof fn a_waiver_adds_no_shares(waived: Promise, kept: Promise, cost: Int, sales: [Sale]) {
-  require waived == Promise { ..kept, waived: waived.waived }, waived.waived >= kept.waived
-  require cost >= 0
+  require waived == Promise { ..kept, waived: waived.waived }, cost >= 0
+  require waived.waived >= kept.waived or kept.floor == kept.old_price
   claim fraction(cost)
     .divided_by(waived.exact_price(sales))
     .at_most(fraction(cost).divided_by(kept.exact_price(sales)))
@@ -84,11 +117,14 @@ proof fn a_waiver_adds_no_shares(waived: Promise, kept: Promise, cost: Int, sale
 }
 
 proof fn waiving_more_raises_a_price(waived: Promise, kept: Promise, average: Fraction) {
-  require waived.old_price == kept.old_price, waived.waived >= kept.waived
+  require waived.old_price == kept.old_price
+  require waived.waived >= kept.waived or average.equals(fraction(kept.old_price))
   require average.over > 0, average.at_most(fraction(kept.old_price))
   claim kept.after_waiver(average).at_most(waived.after_waiver(average))
 
-  mul_monotonic(average.over, kept.old_price * average.under, waived.waived - kept.waived)
+  if waived.waived >= kept.waived {
+    mul_monotonic(average.over, kept.old_price * average.under, waived.waived - kept.waived)
+  }
 }
 
 proof fn a_waiver_never_lowers_a_price(promised: Promise, protected: Fraction) {
