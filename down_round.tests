@@ -1,5 +1,7 @@
 import ./src/model { check_against_model }
-import ./src/samples { bridged_round, flat_round, floored_round, penny_round, simple_round }
+import ./src/samples {
+  bridged_round, flat_round, floored_round, named_round, penny_round, simple_round,
+}
 import ./src/terms { Investment }
 
 test "a full ratchet takes the founders from 80% to 50%" {
@@ -475,4 +477,15 @@ test "a class that's a step above its floor does turn an extension into a down r
   expect prices(round) == (0.19, 0.59, true)
   outcome = resolve(round)
   expect (outcome.conversions[0].extra_shares, outcome.costs[0].cost.dollars) == (56_497, 48_584.10)
+}
+
+test "a founder's name in Turkish capitals isn't taken for another holder" {
+  (founder, investor) = each(
+    ("Ali Yılmaz", "ALI YILMAZ"),
+    ("Ali Yılmaz", "Ali Yilmaz"),
+    ("İpek", "ipek"),
+    ("ipek", "I\u{307}pek"),
+  )
+  expect resolve(named_round(founder, investor)) fails Mistake.similar_names(founder, investor)
+  expect resolve(named_round(founder, founder)).after.founders_percent == 86.6667
 }

@@ -1,6 +1,6 @@
 // Terms that several modules' tests start from.
 import ./amounts { Amount, Places }
-import ./terms { Convertible, Investment, PreferredClass, Protection, Terms }
+import ./terms { Convertible, Investment, Name, PreferredClass, Protection, Terms }
 
 // Two founders hold 8,000,000 shares, and a fund paid $1 each for 2,000,000. The company now raises
 // $1,000,000 at a valuation of $5,000,000, which is $0.50 a share before any protection.
@@ -89,4 +89,14 @@ pub fn floored_round(protection: Protection, pre_money: Amount) -> Terms {
   var round = Terms { ..bridged_round(protection, pre_money), convertibles: [] }
   round.preferred[0].floor_price = 0.5
   round
+}
+
+// The only founder holds 8,000,000 shares, and Bob 2,000,000. One investor buys 5,000,000 more.
+pub fn named_round(founder: Name, investor: Name) -> Terms {
+  Terms {
+    founders: [founder],
+    common: Map.of_pairs([(founder, 8_000_000), ("Bob", 2_000_000)]),
+    pre_money: 4_000_000,
+    investments: [Investment { investor, amount: 2_000_000 }],
+  }
 }
