@@ -1,4 +1,4 @@
-import ./samples { simple_round }
+import ./samples { named_round, simple_round }
 
 test "sound terms pass" { simple_round(each(Protection.all)).check() }
 
@@ -69,6 +69,47 @@ test "a no-break space doesn't make a founder into two holders" {
   round.common["Ann Lee"] = 1
   round.preferred[0].holders["Ann\u{a0}Lee"] = 1
   expect round.check() fails :similar_names("Ann Lee", "Ann\u{a0}Lee")
+}
+
+fn gets_two_lines(founder: Name, investor: Name) -> Bool {
+  named_round(founder, investor).check() catch :similar_names(_, _) { return false }
+  founder != investor
+}
+
+fn every_char() -> List<Char> {
+  List.filled_by(0x11_0000, code => u32(code)).filter_map(code => Char.of(code))
+}
+
+test "no holder gets two lines by the case of any letter, in Turkish or not" {
+  for letter in every_char() {
+    if not unicode.is_upper(letter) and not unicode.is_lower(letter) { continue }
+    name = "Z{letter}z"
+    for recased in [
+      unicode.upper(name),
+      unicode.lower(name),
+      unicode.upper(name.replace("i", "İ")),
+      unicode.lower(name.replace("I", "ı").replace("İ", "i")),
+    ] {
+      for typed in [unicode.nfc(recased), unicode.nfd(recased)] {
+        expect not gets_two_lines(name, typed)
+      }
+    }
+  }
+}
+
+const kinds_of_i: List<Text> = ["i", "I", "ı", "İ", "i\u{307}", "I\u{307}", "ı\u{307}"]
+
+test "every kind of i is one letter, which other accents still set apart" {
+  accent = each("", "\u{301}", "\u{323}", "\u{328}\u{303}")
+  for first in kinds_of_i {
+    for second in kinds_of_i {
+      name = "L{first}{accent}z"
+      expect not gets_two_lines(name, "L{second}{accent}z")
+      expect not gets_two_lines(name, unicode.nfc("L{second}{accent}z"))
+      expect gets_two_lines(name, "L{second}{accent}\u{302}z")
+      expect gets_two_lines(name, "L{second}{accent}z\u{307}")
+    }
+  }
 }
 
 // What a spreadsheet, a PDF or a slip of the hand can leave in a name.
