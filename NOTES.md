@@ -102,6 +102,7 @@ None.
 - A holder has one line, whatever classes they hold. Holders' names that differ only in case, in
   the number or kind of spaces, in invisible characters or in how an accent was typed are refused, as is
   an unknown field in the JSON. Classes' names are compared exactly.
+- In a holder's name, i, I, ı and İ count as one letter, however they were typed.
 - In the table of owners, a holder named exactly `Total`, `Granted options` or `Available options` is
   put in double quotes. So is a class named `All together` in the table of costs, even if it's the only
   row. The JSON has the names as they were given.

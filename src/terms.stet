@@ -182,5 +182,17 @@ pub fn spelling_key(name: Str) -> Text {
     if not unicode.is_default_ignorable(c) { visible.push_char(c) }
   }
 
-  unicode.name_key(unicode.words(visible).join(" "))
+  with_one_i(unicode.name_key(unicode.words(visible).join(" ")))
+}
+
+// Turkish pairs i with İ and ı with I, so all four count as one letter. Folding has turned İ into
+// an i and a dot above, and another accent may lie between those.
+fn with_one_i(folded: Str) -> Text {
+  var key = "", is_on_i = false
+  for c in unicode.nfd(folded.replace("ı", "i")).chars {
+    if unicode.category(c) != :nonspacing_mark { is_on_i = c == 'i' }
+    if not (is_on_i and c == '\u{307}') { key.push_char(c) }
+  }
+
+  key
 }
