@@ -112,6 +112,33 @@ test "every kind of i is one letter, which other accents still set apart" {
   }
 }
 
+// Returns the characters of these general categories.
+fn chars_of(categories: [Str]) -> List<Char> {
+  every_char().filter(c => categories.any(kind => unicode.category(c).label.starts_with(kind)))
+}
+
+test "no holder gets two lines by any space, punctuation, symbol, control or invisible character" {
+  for c in chars_of(["Z", "P", "S", "Cc", "Cf"])
+      + every_char().filter(unicode.is_default_ignorable) {
+    for typed in ["{c}", unicode.nfd("{c}")] {
+      expect not gets_two_lines("Zo\u{eb}", "{typed}Z{typed}{typed}o\u{eb}{typed}")
+    }
+  }
+}
+
+test "no holder gets two lines by such a character between a letter and its accent" {
+  c = each(" ", ".", "+", "\u{0}", "\u{7f}", "\u{200b}", "\u{2800}")
+  expect not gets_two_lines("Zo\u{eb}", "Zoe{c}\u{308}")
+  expect not gets_two_lines("ipek", "I{c}\u{307}pek")
+}
+
+test "any letter, accent or digit that can be seen tells two holders apart" {
+  for c in chars_of(["L", "M", "N"]) {
+    if unicode.is_default_ignorable(c) { continue }
+    expect gets_two_lines("Ann", "Ann{c}")
+  }
+}
+
 // What a spreadsheet, a PDF or a slip of the hand can leave in a name.
 table Gap  | text: Str {
   plain    | " "
