@@ -28,6 +28,7 @@ None.
 13. Terms without a floor get the figures that they got before there were floors.
 14. A class that's at its floor, which means that its rounded floor is at or above its conversion price,
     costs the founders nothing, and changes no price and nobody's shares.
+15. No holder gets two lines through case, spacing, punctuation or characters that can't be seen.
 
 ## Other rules
 - The pre-money valuation covers every share but the new investors': the convertibles' shares, the
@@ -99,10 +100,10 @@ None.
   cost can be negative. A cost in dollars is the lost part of the pre-money valuation plus the money
   offered.
 - A founder has to hold a share before the round, and a convertible isn't one.
-- A holder has one line, whatever classes they hold. Holders' names that differ only in case, in
-  the number or kind of spaces, in invisible characters or in how an accent was typed are refused, as is
-  an unknown field in the JSON. Classes' names are compared exactly.
-- In a holder's name, i, I, ı and İ count as one letter, however they were typed.
+- A holder has one line, whatever classes they hold. An unknown field in the JSON is refused.
+- When holders' names are compared, Unicode says what's a letter, and what's invisible. So the modifier
+  letter ʼ (U+02BC) counts although it looks like an apostrophe, as do private and unassigned characters,
+  and Ⅱ isn't II. A symbol such as Ⓐ or ™ doesn't count, and two names of symbols alone always match.
 - In the table of owners, a holder named exactly `Total`, `Granted options` or `Available options` is
   put in double quotes. So is a class named `All together` in the table of costs, even if it's the only
   row. The JSON has the names as they were given.

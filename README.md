@@ -36,6 +36,17 @@ To extend a round at the same price, enter that price times the total shares as 
 to a cent. It still sells for less if the pool needs topping up, if there are convertibles, or if that
 price sets off the protection of a class that isn't already at [its floor](#a-floor).
 
+### Names
+
+A holder has to be spelled alike everywhere, or a part of a founder's stake would be missed. So holders'
+names are compared without their case, spaces, punctuation, symbols, control characters and invisible
+characters, and two different names that then match are refused. i, I, ı and İ count as one letter, and
+it doesn't matter how an accent was typed. If "Li An" and "Lian" really are two people, tell them apart by
+a letter or a digit, as in "Lian 2".
+
+**Names that differ in a letter, an accent or a digit are different holders,** with no warning, such as
+"René" and "Rene". Classes' names are compared exactly, as are the names in `founders` and `waivers`.
+
 ### A bridge
 
 [examples/bridge.json](examples/bridge.json) is the same Series C, after a bridge note:
@@ -145,7 +156,7 @@ Whenever it returns an outcome:
 
 A holder is known by their exact name. So if a founder's name is spelled in two ways, the founders' stake
 and the costs count only the spelling that's in `founders`. Catching such names is only tested, and
-[misses some](REVIEWS.md).
+has [a limit](#names).
 
 Whenever it refuses:
 - Terms are called unworkable only if no positive price fits, however small. The figures that explain
@@ -177,7 +188,7 @@ assumptions are checked at run time, and it stops with a `panic` if one is false
 - That a floor never lowers the share price, on generated rounds, and that terms without one get the
   figures that they did before there were floors, by examples.
 - Which of several mistakes or refusals is reported, and which class is named on a tie.
-- Which names look alike, on generated spellings.
+- Which names look alike, on each character of Unicode and on generated spellings.
 - The command: reading JSON, printing the tables and the JSON, and its exit codes, by examples.
 
 ## Speed

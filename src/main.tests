@@ -12,6 +12,11 @@ fn refusal(exit_code: u8, message: Str) -> CommandResult {
   CommandResult { exit_code, stderr: "downround: {message}\n" }
 }
 
+fn look_alike(first: Str, second: Str) -> Text {
+  "\"{first}\" and \"{second}\" look like one holder, so spell them alike, or tell them apart by a "
+    + "letter or a digit"
+}
+
 test "the terms come from a file or from standard input" with scenarios {
   with_tool(() => {
     from_file = run_command("--json round.json")
@@ -78,7 +83,8 @@ test "every other refusal exits with 2, and says what to mend" with scenarios {
       `"waivers":{"B":1}`,
       `there's a waiver for "B", which isn't a preferred class`,
     ),
-    ("Fund", "BOB", `"Bob" and "BOB" look like one holder, so spell them alike`),
+    ("Fund", "BOB", look_alike("Bob", "BOB")),
+    ("Newco", "B. O’B", look_alike("Bob", "B. O’B")),
     ("1000000.00", "0.37", `the investment by "Newco" buys no whole share at $0.37500000`),
     (
       "3000000",
@@ -160,7 +166,7 @@ test "any other bad convertible exits with 2, and says what to mend" with scenar
     ("800000.00", "1", `the convertible held by "Lender" buys no whole share at $1.59990000`),
     ("20.0000", "100", `"convertibles[0].discount_percent": must be at least 0 and less than 100`),
     (`"Lender"`, `"Lender","interest":{"percent":8}`, `"convertibles[0].interest.days": is needed`),
-    ("Lender", "fund", `"Fund" and "fund" look like one holder, so spell them alike`),
+    ("Lender", "fund", look_alike("Fund", "fund")),
   )
   input = json.encode(bridged_round(:broad_based, 20_000_000)).replace(good, bad)
   with_tool(() => { expect run_command("", input: input) == refusal(2, message) })

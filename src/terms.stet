@@ -79,7 +79,8 @@ Mistake is Shown {
       :repeated_class(name) => "two classes are named \"{name}\""
       :unknown_founder(name) => "the founder \"{name}\" holds no shares"
       :unknown_waiver(name) => "there's a waiver for \"{name}\", which isn't a preferred class"
-      :similar_names(a, b) => "\"{a}\" and \"{b}\" look like one holder, so spell them alike"
+      :similar_names(a, b) => "\"{a}\" and \"{b}\" look like one holder, so spell them alike, "
+        + "or tell them apart by a letter or a digit"
       :needs_places(name, places) => "the conversion price of \"{name}\" needs {places.with_noun("place")}, so raise price_places"
     }
   }
@@ -174,16 +175,25 @@ fn Terms.check_spellings(self) fails Mistake {
   }
 }
 
-// Two names have the same key if they differ only in case, in spacing, in characters that can't be
-// seen or in how an accent was typed.
+// Two names have the same key if they have the same letters, accents and digits, whatever their
+// case and however an accent was typed.
 pub fn spelling_key(name: Str) -> Text {
-  var visible = ""
-  for c in name.chars {
-    if not unicode.is_default_ignorable(c) { visible.push_char(c) }
+  var kept = "", is_on_symbol = false
+  for c in unicode.nfc(name).chars {
+    if is_unseen(c) or (is_on_symbol and is_rest_of_symbol(c)) { continue }
+    is_on_symbol = unicode.is_punctuation_or_symbol(c)
+    if not is_on_symbol { kept.push_char(c) }
   }
 
-  with_one_i(unicode.name_key(unicode.words(visible).join(" ")))
+  with_one_i(unicode.name_key(kept))
 }
+
+fn is_unseen(c: Char) -> Bool {
+  c.is_space() or unicode.is_default_ignorable(c) or unicode.category(c) is :control | :format
+}
+
+// Even in NFC, a few symbols are in pieces, and end in a slash or a musical note's stem and flags.
+fn is_rest_of_symbol(c: Char) -> Bool { c is '\u{338}' | '\u{1d165}'..='\u{1d172}' }
 
 // Turkish pairs i with İ and ı with I, so all four count as one letter. Folding has turned İ into
 // an i and a dot above, and another accent may lie between those.

@@ -167,7 +167,6 @@ test "no holder gets two lines by spacing or unseen characters" (
 
   var round = simple_round(:broad_based)
   round.common["Zo\u{eb} Li"] = 1
-  round.common["Zo\u{eb}Li"] = 1  // This one looks different.
   round.check()
   match each(0..3) {
     0 => round.common[pasted] = 1
