@@ -1,7 +1,7 @@
 import json
 import ./model
 import ./samples { bridged_round, floored_round, simple_round }
-import ./terms { Terms }
+import ./terms { Convertible, Investment, Terms }
 
 test "the report of a full ratchet" {
   expect text(down_round.resolve(simple_round(:full_ratchet))) == """
@@ -198,6 +198,45 @@ test "a name is quoted only if it's exact, and only in the table that has such a
   expect table_rows(round, "Investor")[0][0] == "Total"
   expect table_rows(round, "Owner")[2..6].map(row => row[0])
     == ["All together", "granted options", "Fund", `"Total"`]
+}
+
+test "a name that only looks like one of its table's own rows is quoted too" {
+  var round = simple_round(:full_ratchet)
+  round.preferred[0].name = "All together "
+  for name in ["Total ", "granted options", "Available  options", "Total Capital"] {
+    round.common[name] = 1
+  }
+
+  shown = text(down_round.resolve(round))
+  for label in [`"Total "`, `"granted options"`, `"Available  options"`, "Total Capital"] {
+    expect shown.contains("\n{label}  ")
+  }
+
+  expect table_rows(round, "Cost").map(row => row[0]) == [`"All together "`]
+  expect json.encode(down_round.resolve(round)).contains(`{"holder":"Total "}`)
+}
+
+test "a buyer's name can't pass for the mark of an exempt one" {
+  (name, exempt, label) = each(
+    ("New (exempt)", false, `"New (exempt)"`),
+    ("New (exempt)", true, `"New (exempt)" (exempt)`),
+    ("Tax Exempt", false, "Tax Exempt"),
+  )
+  var round = bridged_round(:unprotected, 12_000_000)
+  round.investments[0] = Investment { ..round.investments[0], investor: name, exempt }
+  round.convertibles[0] = Convertible { ..round.convertibles[0], holder: name, exempt }
+  expect table_rows(round, "Investor")[0][0] == label
+  expect table_rows(round, "Convertible")[0][0] == label
+  expect table_rows(round, "Owner")[2][0] == name
+}
+
+test "a class's name can't pass for the mark of a floored one" {
+  var round = floored_round(:full_ratchet, 6_000_000)
+  round.preferred[0].name = "A (Floored)"
+  expect table_rows(round, "Conversion")[0][0] == `"A (Floored)"`
+  expect table_rows(round, "Cost")[0][0] == "A (Floored)"
+  expect table_rows(Terms { ..round, pre_money: 4_000_000 }, "Conversion")[0][0]
+    == `"A (Floored)" (floored)`
 }
 
 expect dollars(-1_234.5) == "-$1,234.50"
