@@ -239,5 +239,53 @@ test "a class's name can't pass for the mark of a floored one" {
     == `"A (Floored)" (floored)`
 }
 
+// Changes the case at some places, and inserts one of `fillers` at others.
+fn disguised(label: Str, slips: [(u8, u8?)], fillers: [Str]) -> Text {
+  var pieces = label.char_list().map(c => "{c}")
+  for (place, filler) in slips {
+    at = Int(place) % pieces.size
+    if filler is some(n) {
+      pieces.insert(at + 1, fillers[Int(n) % fillers.size])
+    } else {
+      pieces[at] = unicode.upper(pieces[at])
+    }
+  }
+
+  pieces.join("")
+}
+
+test "no spelling of a table's own row goes unquoted" (slips: List<(u8, u8?)>) {
+  (heading, name) = each(("Owner", "Early staff"), ("Cost", "Series A"))
+  rows = table_rows(json.decode_strict<Terms>(series_c), heading)
+  at = rows.find_where(row => row[0] == name) else panic("the table has that name")
+  for own in rows.filter(row => not series_c.contains(row[0])) {
+    look_alike = disguised(own[0], slips, [" ", "\u{a0}", ".", "\u{200b}", "\u{2800}"])
+    renamed = json.decode_strict<Terms>(series_c.replace(name, look_alike))
+    expect table_rows(renamed, heading)[at][0].starts_with(`"`)
+  }
+}
+
+test "a mark that's in a name is inside quotes, and a real one is outside" (
+  slips: List<(u8, u8?)>,
+  is_real: Bool,
+) {
+  (heading, mark) =
+    each(("Investor", "(exempt)"), ("Convertible", "(exempt)"), ("Conversion", "(floored)"))
+  look_alike = disguised(mark, slips, ["\u{ad}", "\u{200b}", "\u{200e}"])
+  name = each("New {look_alike}", "{look_alike}New")
+  var round = bridged_round(:full_ratchet, 7_500_000)
+  round.investments[0].investor = name
+  round.convertibles[0].holder = name
+  round.preferred[0].name = name
+  match heading {
+    "Investor" => round.investments[0].exempt = is_real
+    "Convertible" => round.convertibles[0].exempt = is_real
+    else => round.preferred[0].floor_price = if is_real { 0.5 } else { none }
+  }
+
+  label = table_rows(round, heading)[0][0]
+  expect label.starts_with(`"`) and label.ends_with(if is_real { "\" {mark}" } else { `"` })
+}
+
 expect dollars(-1_234.5) == "-$1,234.50"
 expect [price(1_000), price(0.5), price(0.00000001)] == ["$1,000.00", "$0.50", "$0.00000001"]
