@@ -104,9 +104,12 @@ None.
 - When holders' names are compared, Unicode says what's a letter, and what's invisible. So the modifier
   letter ʼ (U+02BC) counts although it looks like an apostrophe, as do private and unassigned characters,
   and Ⅱ isn't II. A symbol such as Ⓐ or ™ doesn't count, and two names of symbols alone always match.
-- In the table of owners, a holder named exactly `Total`, `Granted options` or `Available options` is
-  put in double quotes. So is a class named `All together` in the table of costs, even if it's the only
-  row. The JSON has the names as they were given.
+- In the table of owners, a name that matches `Total`, `Granted options` or `Available options`, as
+  holders' names are compared, is put in double quotes. So is a class that matches `All together` in the
+  table of costs, even if it's the only row. A table's heading isn't one of its own rows.
+- So is a name that contains `(exempt)` in the tables of investors and convertibles, or `(floored)` in
+  the table of conversion prices, in any case and with any invisible characters in it. A real mark follows
+  the closing quote. The JSON has the names as they were given.
 - These are refused, but not called unworkable: a positive price that rounds down to 0, even at eight
   places, a convertible whose price does, an investment or a convertible that buys no whole share, and a
   share count, price or sum that doesn't fit in 64 bits. A mistake in the terms, or a balance or a total

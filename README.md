@@ -47,6 +47,9 @@ a letter or a digit, as in "Lian 2".
 **Names that differ in a letter, an accent or a digit are different holders,** with no warning, such as
 "René" and "Rene". Classes' names are compared exactly, as are the names in `founders` and `waivers`.
 
+In the tables, a name is put in double quotes if it could pass for a row such as `Total`, or for the mark
+`(exempt)` or `(floored)`.
+
 ### A bridge
 
 [examples/bridge.json](examples/bridge.json) is the same Series C, after a bridge note:
@@ -126,13 +129,15 @@ triggers.
 
 **Fitting is judged before rounding.** It uses unrounded prices for conversions and convertibles, and
 keeps fractions of shares, except that preferred shares are counted whole at a price that sets off no
-protection. So the shares that are really issued can be worth well over or under the agreed valuation,
-and no limit on that gap is proved. Check the valuation after rounding, which every outcome reports.
+protection, or only those of classes that are at their floors. So the shares that are really issued can be
+worth well over or under the agreed valuation, and no limit on that gap is proved. Check the valuation
+after rounding, which every outcome reports.
 
 Whenever it returns an outcome:
 - The share price is the highest that fits, to `price_places`.
 - Waiving more never lowers the share price. It can still leave the founders with less.
 - If some price fits and sets off no protection, no conversion price changes.
+- If a class is at its floor, the share price is the one that it would be if that class had waived it all.
 - No conversion price rises. One falls only if its protection is set off, and never below the lowest
   price of a non-exempt share.
 - No protection takes a conversion price below its class's floor. A conversion is `floored` exactly when
@@ -187,9 +192,12 @@ assumptions are checked at run time, and it stops with a `panic` if one is false
   against that model.
 - That a floor never lowers the share price, on generated rounds, and that terms without one get the
   figures that they did before there were floors, by examples.
+- That a class at its floor has a cost of 0, and leaves everyone's shares and the other costs as its
+  waiver would, on generated rounds.
 - Which of several mistakes or refusals is reported, and which class is named on a tie.
 - Which names look alike, on each character of Unicode and on generated spellings.
-- The command: reading JSON, printing the tables and the JSON, and its exit codes, by examples.
+- The command: reading JSON, printing the tables and the JSON, and its exit codes, by examples. Which
+  names it quotes is also tested on generated spellings.
 
 ## Speed
 

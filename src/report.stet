@@ -2,11 +2,21 @@
 import down_round { Cost, Outcome, Owner, Percent, Price, Usd }
 import unicode
 import ./amounts
+import ./terms { spelling_key }
 
 const granted_label = "Granted options"
 const available_label = "Available options"
 const total_label = "Total"
 const combined_label = "All together"
+
+// The spelling keys of the rows that a table has of its own.
+const own_owner_rows: List<Text> = [
+  spelling_key(granted_label),
+  spelling_key(available_label),
+  spelling_key(total_label),
+]
+
+const own_cost_rows: List<Text> = [spelling_key(combined_label)]
 
 pub fn text(outcome: Outcome) -> Text {
   var sections: List<Text> = [summary(outcome), purchases(outcome)]
@@ -50,15 +60,24 @@ fn convertibles(outcome: Outcome) -> Text {
   columns(rows)
 }
 
-fn buyer(name: Str, is_exempt: Bool) -> Text {
-  if is_exempt { "{name} (exempt)" } else { name }
+fn buyer(name: Str, is_exempt: Bool) -> Text { marked(name, "(exempt)", is_exempt) }
+
+// Quotes a name that has the mark in it, so that only a real mark is outside quotes.
+fn marked(name: Str, mark: Str, is_marked: Bool) -> Text {
+  var visible = ""
+  for c in name.chars {
+    if not unicode.is_default_ignorable(c) { visible.push_char(c) }
+  }
+
+  shown = if unicode.fold_full(visible).contains(mark) { quoted(name) } else { name }
+  if is_marked { "{shown} {mark}" } else { shown }
 }
 
 fn conversions(outcome: Outcome) -> Text {
   var rows: List<List<Text>> = [["Conversion price", "Before", "After", "Extra shares"]]
   for each in outcome.conversions {
     rows.push([
-      if each.floored { "{each.class} (floored)" } else { each.class },
+      marked(each.class, "(floored)", each.floored),
       price(each.old_price),
       price(each.new_price),
       each.extra_shares.with_commas(),
@@ -93,7 +112,7 @@ fn ownership(outcome: Outcome) -> Text {
 fn protection_costs(outcome: Outcome) -> Text {
   var rows: List<List<Text>> = [["Cost to the founders", "Points", "Value", "Price if waived"]]
   for each in outcome.costs {
-    rows.push(cost_row(set_apart(each.class, [combined_label]), each.cost))
+    rows.push(cost_row(set_apart(each.class, own_cost_rows), each.cost))
   }
 
   if outcome.costs.size > 1 { rows.push(cost_row(combined_label, outcome.combined_cost)) }
@@ -106,16 +125,18 @@ fn cost_row(name: Str, cost: Cost) -> List<Text> {
 
 fn label(owner: Owner) -> Text {
   match owner {
-    :holder(name) => set_apart(name, [granted_label, available_label, total_label])
+    :holder(name) => set_apart(name, own_owner_rows)
     :granted_options => granted_label
     :available_options => available_label
   }
 }
 
 // Quotes a name that would pass for one of its table's own rows.
-fn set_apart(name: Str, own_labels: [Str]) -> Text {
-  if own_labels.has(name) { "\"{name}\"" } else { name }
+fn set_apart(name: Str, own_rows: [Text]) -> Text {
+  if own_rows.has(spelling_key(name)) { quoted(name) } else { name }
 }
+
+fn quoted(name: Str) -> Text { "\"{name}\"" }
 
 fn columns(rows: [List<Text>]) -> Text {
   unicode.format_table(rows, [:left, :right, :right, :right, :right])

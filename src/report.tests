@@ -187,7 +187,7 @@ test "no name gives two rows of a table the same label" {
   }
 }
 
-test "a name is quoted only if it's exact, and only in the table that has such a row" {
+test "a name is quoted only in the table that has such a row" {
   var round = simple_round(:full_ratchet)
   round.preferred[0].name = "All together"
   round.investments[0].investor = "Total"
@@ -197,7 +197,7 @@ test "a name is quoted only if it's exact, and only in the table that has such a
   expect table_rows(round, "Conversion")[0][0] == "All together"
   expect table_rows(round, "Investor")[0][0] == "Total"
   expect table_rows(round, "Owner")[2..6].map(row => row[0])
-    == ["All together", "granted options", "Fund", `"Total"`]
+    == ["All together", `"granted options"`, "Fund", `"Total"`]
 }
 
 test "a name that only looks like one of its table's own rows is quoted too" {
