@@ -23,6 +23,8 @@ pub proof fn a_waiver_at_the_floor_keeps_the_price(
   prove protects_no_more(waived, terms) and protects_no_more(terms, waived)
   prove every price: Fraction { fits(waived, price) == fits(terms, price) } by {
     less_protection_keeps_a_price_fitting(waived, terms, price)
+
+    // The waiver gives nothing up, so the same holds the other way around.
     less_protection_keeps_a_price_fitting(terms, waived, price)
   }
 }
