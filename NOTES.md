@@ -1,7 +1,11 @@
 # Notes
 
 ## Open questions
-None.
+- Should a class count as if it had waived when it's above its floor, but can't get a share because its
+  price rounds back to where it was? Today it doesn't, so it can still turn an extension into a down round.
+  Take 8,000,000 common shares and two full ratchets. A has 2,000,000 shares that cost $1 and convert at
+  $0.60, a floor of $0.59 and a waiver of 60%. B has 4,000,000 at $0.20. With $2,000,000 offered at
+  $3,066,666.60 and 2 places, the share price is $0.19. A gets no extra share, yet costs $45,222.01.
 
 ## Rules that must always hold
 1. A conversion price never rises.
