@@ -83,6 +83,10 @@ that cost $1, a $2,000,000 offer and an $800,000 note that's capped at $2,000,00
 common shares keep 46.2% at a valuation of $16,200,000, and 43.9% at $16,800,000. So try the valuations
 around yours.
 
+**A floor or a waiver can leave the founders with less too,** since it raises the share price in the same way.
+
+**With few places, a class can cost something although it gets no share,** if its price rounds back.
+
 ### A floor
 
 A class's `floor_price` is the lowest that its protection can take its conversion price. It's positive,
@@ -117,19 +121,23 @@ program that compares several waivers:
     stet build examples/compare_waivers.stet -o tmp/compare_waivers
     tmp/compare_waivers
 
+## Words
+
+- A protection is *in force* if the class hasn't waived all of it, and the class is then *protected*.
+- A protected class is *set off* if a non-exempt share is sold below its conversion price.
+- A class is *at its floor* if its rounded floor is at or above its conversion price.
+- A class is *adjustable* if it's protected and isn't at its floor. No other conversion price can fall.
+- A share price *fits* if, at that price, the valuation pays for the earlier shares, the convertibles, the
+  pool and the extra shares that the price triggers.
+
 ## What's proved
 
 These are claims on the library's `resolve`, and don't cover the command. Their formulas are written
 apart from the code that works them out, mostly in [src/rules.stet](src/rules.stet).
 
-A protection is *in force* if the class hasn't waived all of it. It's *set off* if it's in force and a
-non-exempt share is sold below the class's conversion price. A share price *fits* if, at that price, the
-valuation pays for the earlier shares, the convertibles, the pool and the extra shares that the price
-triggers.
-
 **Fitting is judged before rounding.** It uses unrounded prices for conversions and convertibles, and
 keeps fractions of shares, except that preferred shares are counted whole at a price that sets off no
-protection, or only those of classes that are at their floors. So the shares that are really issued can be
+adjustable class. So the shares that are really issued can be
 worth well over or under the agreed valuation, and no limit on that gap is proved. Check the valuation
 after rounding, which every outcome reports.
 
@@ -190,8 +198,7 @@ assumptions are checked at run time, and it stops with a `panic` if one is false
   ([src/model.tests](src/model.tests)).
 - Which larger terms are refused as too large, and the exact figures that explain unworkable terms,
   against that model.
-- That a floor never lowers the share price, on generated rounds, and that terms without one get the
-  figures that they did before there were floors, by examples.
+- That a floor never lowers the share price, on generated rounds.
 - That a class at its floor has a cost of 0, and leaves everyone's shares and the other costs as its
   waiver would, on generated rounds.
 - Which of several mistakes or refusals is reported, and which class is named on a tie.
