@@ -1,6 +1,6 @@
 import ./src/model { check_against_model }
 import ./src/samples {
-  bridged_round, flat_round, floored_round, named_round, penny_round, simple_round,
+  bridged_round, extended_round, flat_round, floored_round, named_round, penny_round, simple_round,
 }
 import ./src/terms { Investment }
 
@@ -309,8 +309,9 @@ test "a note doesn't stand in for an investment, or for a founder's shares" {
   expect resolve(Terms { ..round, founders: ["Lender"] }) fails Mistake.unknown_founder("Lender")
 }
 
-// Returns the share price, and the first class's conversion price and whether it's floored.
-fn prices(round: Terms) -> (Price, Price, Bool) {
+// Checks the whole outcome against the model. Returns the share price, and the first class's
+// conversion price and whether it's floored.
+fn model_checked_prices(round: Terms) -> (Price, Price, Bool) {
   check_against_model(round)
   outcome = resolve(round)
   (outcome.price, outcome.conversions[0].new_price, outcome.conversions[0].floored)
@@ -318,7 +319,7 @@ fn prices(round: Terms) -> (Price, Price, Bool) {
 
 test "a full ratchet stops at its floor" {
   var round = floored_round(:full_ratchet, 4_000_000)
-  expect prices(round) == (0.3333, 0.5, true)
+  expect model_checked_prices(round) == (0.3333, 0.5, true)
   outcome = resolve(round)
   expect (outcome.purchases[0].shares, outcome.conversions[0].extra_shares)
     == (6_000_600, 2_000_000)
@@ -327,19 +328,19 @@ test "a full ratchet stops at its floor" {
     == Cost { percentage_points: 8.8904, dollars: 533_422.22, price_if_waived: 0.4 }
 
   round.preferred[0].floor_price = none
-  expect prices(round) == (0.25, 0.25, false)
+  expect model_checked_prices(round) == (0.25, 0.25, false)
 }
 
 test "a class is floored only if its formula's price is strictly below the floor" {
-  expect prices(floored_round(:full_ratchet, 6_000_000)) == (0.5, 0.5, false)
-  expect prices(floored_round(:full_ratchet, 5_999_999.99)) == (0.4999, 0.5, true)
-  expect prices(floored_round(:full_ratchet, 8_000_000)) == (0.75, 0.75, false)
+  expect model_checked_prices(floored_round(:full_ratchet, 6_000_000)) == (0.5, 0.5, false)
+  expect model_checked_prices(floored_round(:full_ratchet, 5_999_999.99)) == (0.4999, 0.5, true)
+  expect model_checked_prices(floored_round(:full_ratchet, 8_000_000)) == (0.75, 0.75, false)
 }
 
 test "a waiver comes after the floor" {
   var round = floored_round(:full_ratchet, 4_000_000)
   round.waivers["A"] = 50
-  expect prices(round) == (0.3636, 0.6667, true)
+  expect model_checked_prices(round) == (0.3636, 0.6667, true)
   outcome = resolve(round)
   expect (outcome.conversions[0].extra_shares, outcome.after.total) == (999_850, 16_500_400)
 }
@@ -347,8 +348,8 @@ test "a waiver comes after the floor" {
 test "a floor does nothing for a protection that isn't in force" {
   var round = floored_round(:full_ratchet, 4_000_000)
   round.waivers["A"] = 100
-  expect prices(round) == (0.4, 1, false)
-  expect prices(floored_round(:unprotected, 4_000_000)) == (0.4, 1, false)
+  expect model_checked_prices(round) == (0.4, 1, false)
+  expect model_checked_prices(floored_round(:unprotected, 4_000_000)) == (0.4, 1, false)
 }
 
 test "a weighted average stops at its floor, which is rounded up first" {
@@ -359,7 +360,7 @@ test "a weighted average stops at its floor, which is rounded up first" {
   )
   var round = floored_round(:broad_based, 4_000_000)
   round.preferred[0].floor_price = floor
-  expect prices(round) == (price, new_price, floored)
+  expect model_checked_prices(round) == (price, new_price, floored)
   outcome = resolve(round)
   expect outcome.conversions[0].extra_shares == extra_shares
 
@@ -369,7 +370,7 @@ test "a weighted average stops at its floor, which is rounded up first" {
 
 test "a floor can make unworkable terms workable" {
   var round = floored_round(:full_ratchet, 2_000_000)
-  expect prices(round) == (0.1666, 0.5, true)
+  expect model_checked_prices(round) == (0.1666, 0.5, true)
   expect resolve(round).after.total == 24_004_801
   round.preferred[0].floor_price = none
   expect resolve(round) fails Unworkable
@@ -378,7 +379,7 @@ test "a floor can make unworkable terms workable" {
 test "a note's price can reach the floor while the share price is above it" {
   var round = bridged_round(:full_ratchet, 7_600_000)
   round.preferred[0].floor_price = 0.5
-  expect prices(round) == (0.55, 0.5, true)
+  expect model_checked_prices(round) == (0.55, 0.5, true)
   outcome = resolve(round)
   expect (outcome.convertibles[0].shares, outcome.convertibles[0].price) == (1_818_181, 0.44)
   expect outcome.after.total == 17_454_544
@@ -393,45 +394,18 @@ test "a floor at or above the conversion price leaves it as it is, and the prote
   var round = floored_round(each(:full_ratchet, :narrow_based), 4_000_000)
   round.preferred[0].floor_price =
     each(Price(0.99991), Price(1), Price(3), Price.units(Int.max_value()))
-  expect prices(round) == (0.4, 1, true)
+  expect model_checked_prices(round) == (0.4, 1, true)
   expect resolve(round).costs.map(each => each.cost.dollars) == [0]
 
   // Nothing is held back in a round that doesn't set the protection off.
-  expect prices(Terms { ..round, pre_money: 20_000_000 }) == (2, 1, false)
+  expect model_checked_prices(Terms { ..round, pre_money: 20_000_000 }) == (2, 1, false)
 }
 
 test "shares are counted whole if a floor leaves no extra share" {
   var round = Terms { ..flat_round(), pre_money: 2_933_333.20 }
   round.preferred[0].floor_price = 0.3
-  expect prices(round) == (0.2, 0.3, true)
+  expect model_checked_prices(round) == (0.2, 0.3, true)
   expect resolve(round).costs[0].cost.price_if_waived == 0.2
-}
-
-// A is at its floor of $0.60, and the company extends B's round at $0.20 for each whole share.
-fn extended_round() -> Terms {
-  Terms {
-    founders: ["Ann"],
-    common: Map.of_pairs([("Ann", 8_000_000)]),
-    preferred: [
-      PreferredClass {
-        name: "A",
-        issue_price: 1,
-        conversion_price: 0.6,
-        protection: :full_ratchet,
-        floor_price: 0.6,
-        holders: Map.of_pairs([("Fund", 2_000_000)]),
-      },
-      PreferredClass {
-        name: "B",
-        issue_price: 0.2,
-        protection: :full_ratchet,
-        holders: Map.of_pairs([("Beta", 4_000_000)]),
-      },
-    ],
-    pre_money: 3_066_666.60,
-    investments: [Investment { investor: "New", amount: 2_000_000 }],
-    price_places: 2,
-  }
 }
 
 test "a class that's at its floor doesn't turn an extension into a down round" {
@@ -465,7 +439,7 @@ test "a class that's at its floor still needs its places" {
 
 test "a cent less than that extension is a down round, for which only the other class costs" {
   round = Terms { ..extended_round(), pre_money: 3_066_666.59 }
-  expect prices(round) == (0.19, 0.6, true)
+  expect model_checked_prices(round) == (0.19, 0.6, true)
   outcome = resolve(round)
   expect (outcome.conversions[1].new_price, outcome.conversions[1].extra_shares) == (0.19, 210_526)
   expect outcome.costs.map(each => each.cost.dollars) == [0, 12_657.60]
@@ -474,7 +448,7 @@ test "a cent less than that extension is a down round, for which only the other 
 test "a class that's a step above its floor does turn an extension into a down round" {
   var round = extended_round()
   round.preferred[0].floor_price = 0.59
-  expect prices(round) == (0.19, 0.59, true)
+  expect model_checked_prices(round) == (0.19, 0.59, true)
   outcome = resolve(round)
   expect (outcome.conversions[0].extra_shares, outcome.costs[0].cost.dollars) == (56_497, 48_584.10)
 }

@@ -1,5 +1,5 @@
 // Terms that several modules' tests start from.
-import ./amounts { Amount, Places }
+import ./amounts { Amount, Places, Price, Shares }
 import ./terms { Convertible, Investment, Name, PreferredClass, Protection, Terms }
 
 // Two founders hold 8,000,000 shares, and a fund paid $1 each for 2,000,000. The company now raises
@@ -21,51 +21,9 @@ pub fn simple_round(protection: Protection) -> Terms {
   }
 }
 
-// Ann holds 8,000,000 shares, and a fund paid $0.0149 each for 2,000,000. It has waived 99% of a
-// broad-based protection. The company now raises $10,000 at about a cent a share.
-pub fn penny_round(price_places: Places) -> Terms {
-  Terms {
-    founders: ["Ann"],
-    common: Map.of_pairs([("Ann", 8_000_000)]),
-    preferred: [
-      PreferredClass {
-        name: "A",
-        issue_price: 0.0149,
-        protection: :broad_based,
-        holders: Map.of_pairs([("Fund", 2_000_000)]),
-      },
-    ],
-    waivers: Map.of_pairs([("A", 99)]),
-    pre_money: 101_000,
-    investments: [Investment { investor: "New", amount: 10_000 }],
-    price_places,
-  }
-}
-
-// The fund's shares cost $1, and a full ratchet has since taken them to $0.30. The company now
-// raises $1,000,000 at $0.30 for each of its 14,666,666 whole shares.
-pub fn flat_round() -> Terms {
-  Terms {
-    founders: ["Ann"],
-    common: Map.of_pairs([("Ann", 8_000_000)]),
-    preferred: [
-      PreferredClass {
-        name: "A",
-        issue_price: 1,
-        conversion_price: 0.3,
-        protection: :full_ratchet,
-        holders: Map.of_pairs([("Fund", 2_000_000)]),
-      },
-    ],
-    pre_money: 4_399_999.80,
-    investments: [Investment { investor: "New", amount: 1_000_000 }],
-    price_places: 4,
-  }
-}
-
-// Ann holds 8,000,000 shares, and a fund paid $1 each for 2,000,000. The company now raises
-// $2,000,000, and a note of $800,000 converts at a discount of 20%.
-pub fn bridged_round(protection: Protection, pre_money: Amount) -> Terms {
+// Ann holds 8,000,000 shares, and a fund paid $1 each for the 2,000,000 of class A. The company now
+// raises $2,000,000 from New. The rounds below say how they differ from this one.
+pub fn anns_round(protection: Protection, pre_money: Amount) -> Terms {
   Terms {
     founders: ["Ann"],
     common: Map.of_pairs([("Ann", 8_000_000)]),
@@ -79,15 +37,58 @@ pub fn bridged_round(protection: Protection, pre_money: Amount) -> Terms {
     ],
     pre_money,
     investments: [Investment { investor: "New", amount: 2_000_000 }],
-    convertibles: [Convertible { holder: "Lender", amount: 800_000, discount_percent: 20 }],
     price_places: 4,
   }
 }
 
-// The same round with no note, where the fund's protection stops at $0.50.
+// A second class for that company, which has a full ratchet.
+pub fn class_b(shares: Shares, issue_price: Price) -> PreferredClass {
+  PreferredClass {
+    name: "B",
+    issue_price,
+    protection: :full_ratchet,
+    holders: Map.of_pairs([("Beta", shares)]),
+  }
+}
+
+// A's shares cost $0.0149, and it has waived 99% of a broad-based protection. The company raises
+// $10,000 at about a cent a share.
+pub fn penny_round(price_places: Places) -> Terms {
+  var round = Terms { ..anns_round(:broad_based, 101_000), price_places }
+  round.preferred[0].issue_price = 0.0149
+  round.waivers["A"] = 99
+  round.investments[0].amount = 10_000
+  round
+}
+
+// A full ratchet has already taken A to $0.30. The company raises $1,000,000 at $0.30 for each of
+// its 14,666,666 whole shares.
+pub fn flat_round() -> Terms {
+  var round = anns_round(:full_ratchet, 4_399_999.80)
+  round.preferred[0].conversion_price = 0.3
+  round.investments[0].amount = 1_000_000
+  round
+}
+
+// A note of $800,000 converts at a discount of 20%.
+pub fn bridged_round(protection: Protection, pre_money: Amount) -> Terms {
+  note = Convertible { holder: "Lender", amount: 800_000, discount_percent: 20 }
+  Terms { ..anns_round(protection, pre_money), convertibles: [note] }
+}
+
+// A's protection stops at $0.50.
 pub fn floored_round(protection: Protection, pre_money: Amount) -> Terms {
-  var round = Terms { ..bridged_round(protection, pre_money), convertibles: [] }
+  var round = anns_round(protection, pre_money)
   round.preferred[0].floor_price = 0.5
+  round
+}
+
+// A is at its floor of $0.60, and the company extends B's round at $0.20 for each whole share.
+pub fn extended_round() -> Terms {
+  var round = Terms { ..anns_round(:full_ratchet, 3_066_666.60), price_places: 2 }
+  round.preferred[0].conversion_price = 0.6
+  round.preferred[0].floor_price = 0.6
+  round.preferred.push(class_b(4_000_000, 0.2))
   round
 }
 
