@@ -1,6 +1,7 @@
 import ./src/model { check_against_model }
 import ./src/samples {
-  bridged_round, extended_round, flat_round, floored_round, named_round, penny_round, simple_round,
+  anns_round, bridged_round, capped_round, class_b, extended_round, flat_round, floored_round,
+  named_round, penny_round, simple_round,
 }
 import ./src/terms { Investment }
 
@@ -453,6 +454,63 @@ test "a class that's a step above its floor does turn an extension into a down r
   expect (outcome.conversions[0].extra_shares, outcome.costs[0].cost.dollars) == (56_497, 48_584.10)
 }
 
+test "with few places, a class can cost something although it gets no share" {
+  (places, price, new_price, extra_shares, cost) = each(
+    (2, Price(0.19), Price(0.6), 0, Usd(45_222.01)),
+    (4, Price(0.1996), Price(0.596), 22_371, Usd(3_178.54)),
+  )
+  var round = Terms { ..extended_round(), price_places: places }
+  round.preferred[0].floor_price = 0.59
+  round.waivers["A"] = 60
+  expect model_checked_prices(round) == (price, new_price, true)
+  outcome = resolve(round)
+  expect (outcome.conversions[0].extra_shares, outcome.costs[0].cost.dollars)
+    == (extra_shares, cost)
+}
+
+test "an extension sets off a weighted average again" {
+  var round = anns_round(:broad_based, 5_250_000)
+  round.preferred[0].conversion_price = 0.8
+  expect model_checked_prices(round) == (0.4856, 0.7114, false)
+  outcome = resolve(round)
+  expect (outcome.conversions[0].extra_shares, outcome.after.total) == (311_357, 14_929_973)
+  expect outcome.costs[0].cost.price_if_waived == 0.5
+}
+
+fn founders_keep(round: Terms) -> Percent { resolve(round).after.founders_percent }
+
+test "a higher valuation can leave the founders with less" {
+  expect founders_keep(capped_round(16_200_000)) == 46.1533
+  expect founders_keep(capped_round(16_800_000)) == 43.8974
+  expect model_checked_prices(capped_round(16_800_000)) == (1.0315, 0.4667, false)
+}
+
+test "a floor or a waiver can leave the founders with less" {
+  var round = capped_round(16_500_000)
+  round.preferred.push(class_b(100_000, 1))
+  expect (model_checked_prices(round).0, founders_keep(round)) == (0.9999, 44.7716)
+  expect founders_keep(Terms { ..round, waivers: Map.of_pairs([("B", 100)]) }) == 43.5732
+
+  round.preferred[1].floor_price = 0.8
+  expect (model_checked_prices(round).0, founders_keep(round)) == (1.0061, 43.5069)
+}
+
+test "a post-money cap that's typed as a cap flatters the founders" {
+  // A post-money cap of $5,000,000 gives this SAFE the figures of the second row.
+  (cap, shares, price, kept) = each(
+    (Usd(5_000_000), 2_000_000, Price(0.5), Percent(53.3333)),
+    (Usd(4_000_000), 2_500_000, Price(0.4), Percent(51.2)),
+  )
+  outcome = resolve(Terms {
+    ..named_round("Ann", "New"),
+    pre_money: 8_000_000,
+    convertibles: [Convertible { holder: "Lender", amount: 1_000_000, cap }],
+  })
+
+  expect (outcome.convertibles[0].shares, outcome.convertibles[0].price) == (shares, price)
+  expect outcome.after.founders_percent == kept
+}
+
 test "a founder's name in Turkish capitals isn't taken for another holder" {
   (founder, investor) = each(
     ("Ali Yılmaz", "ALI YILMAZ"),
@@ -476,6 +534,8 @@ test "spacing, punctuation or an unseen character doesn't make a founder into an
     ("山田 太郎", "山田太郎"),
     ("Alder Fund, L.P.", "Alder Fund LP"),
     ("Li An", "Lian"),
+    ("Acme", "Acme™"),
+    ("???", "+++"),
   )
   var round = named_round(founder, "New")
   match each(0..3) {
@@ -499,6 +559,8 @@ test "names that differ in a letter, an accent or a digit are two holders" {
     ("Fund Ⅱ", "Fund Ⅲ"),
     ("Staff 1", "Staff 11"),
     ("Li An", "Lian 2"),
+    ("O'Brien", "O\u{2bc}Brien"),
+    ("Fund II", "Fund \u{2161}"),
   )
   expect resolve(named_round(founder, investor)).after.founders_percent == 53.3333
 }

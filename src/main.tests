@@ -1,6 +1,8 @@
 // These tests run the real main on a simulated machine.
 import server/scenarios { CommandResult, run_command, start_command }
-import ./samples { bridged_round, floored_round, penny_round, simple_round }
+import ./samples {
+  anns_round, bridged_round, extended_round, floored_round, penny_round, simple_round,
+}
 
 fn ratchet_json() -> Text { json.encode(simple_round(:full_ratchet)) }
 
@@ -101,6 +103,34 @@ test "too few places exit with 2, and say how many are needed" with scenarios {
   with_tool(() => {
     expect run_command("", input: json.encode(penny_round(2)))
       == refusal(2, `the conversion price of "A" needs 4 places, so raise price_places`)
+  })
+}
+
+test "two classes of one name exit with 2" with scenarios {
+  var round = extended_round()
+  round.preferred[1].name = "A"
+  with_tool(() => {
+    expect run_command("", input: json.encode(round)) == refusal(2, `two classes are named "A"`)
+  })
+}
+
+test "a price that needs one place says so in the singular" with scenarios {
+  var round = Terms { ..extended_round(), price_places: 0 }
+  round.preferred[0].floor_price = 0.59
+  round.waivers["A"] = 60
+  with_tool(() => {
+    expect run_command("", input: json.encode(round))
+      == refusal(2, `the conversion price of "A" needs 1 place, so raise price_places`)
+  })
+}
+
+test "a company without a whole share exits with 2" with scenarios {
+  var round = Terms { ..anns_round(:full_ratchet, 4_000_000), common: Map() }
+  round.preferred[0].holders = Map.of_pairs([("Ann", 1)])
+  round.preferred[0].conversion_price = 2
+  with_tool(() => {
+    expect run_command("", input: json.encode(round))
+      == refusal(2, "nobody holds a whole share before the round")
   })
 }
 

@@ -1,6 +1,6 @@
 import json
 import ./model
-import ./samples { bridged_round, floored_round, simple_round }
+import ./samples { bridged_round, capped_round, class_b, floored_round, named_round, simple_round }
 import ./terms { Convertible, Investment, Terms }
 
 test "the report of a full ratchet" {
@@ -143,6 +143,12 @@ test "a convertible's row says if it's exempt or capped" {
     == [["Lender (exempt)", "$800,000.00", "$0.40", "2,000,000", "yes"]]
 }
 
+test "a cost that's negative has its sign" {
+  var round = capped_round(16_500_000)
+  round.preferred.push(class_b(100_000, 1))
+  expect table_rows(round, "Cost")[1] == ["B", "-1.1984", "-$221,708.47", "$1.0076"]
+}
+
 test "a company with no preferred class has no tables about them" {
   shown = text(down_round.resolve(Terms { ..simple_round(:unprotected), preferred: [] }))
   expect not shown.contains("Conversion") and not shown.contains("Cost")
@@ -198,6 +204,10 @@ test "a name is quoted only in the table that has such a row" {
   expect table_rows(round, "Investor")[0][0] == "Total"
   expect table_rows(round, "Owner")[2..6].map(row => row[0])
     == ["All together", `"granted options"`, "Fund", `"Total"`]
+}
+
+test "a name that matches its table's heading isn't quoted" {
+  expect table_rows(named_round("Owner", "New"), "Owner")[0][0] == "Owner"
 }
 
 test "a name that only looks like one of its table's own rows is quoted too" {

@@ -76,6 +76,12 @@ pub fn bridged_round(protection: Protection, pre_money: Amount) -> Terms {
   Terms { ..anns_round(protection, pre_money), convertibles: [note] }
 }
 
+// A is narrow-based, and a note of $800,000 is capped at $2,000,000, which is $0.20 a share.
+pub fn capped_round(pre_money: Amount) -> Terms {
+  note = Convertible { holder: "Lender", amount: 800_000, cap: 2_000_000 }
+  Terms { ..anns_round(:narrow_based, pre_money), convertibles: [note] }
+}
+
 // A's protection stops at $0.50.
 pub fn floored_round(protection: Protection, pre_money: Amount) -> Terms {
   var round = anns_round(protection, pre_money)
