@@ -1,10 +1,10 @@
 // Tries `resolve` on generated rounds.
-import random { Rng }
-import ./amounts { Discount, Places, Portion, Price, Shares, Usd }
+import ./amounts { Places, Portion, Price, Shares, Usd }
 import ../down_round { ClassCost, Cost, resolve }
 import ./closing
+import ./dealer { Dealer, Kind, Scale, in_its_places }
 import ./model { check_against_model }
-import ./terms { Convertible, Interest, Investment, Name, Pool, PreferredClass, Protection, Terms }
+import ./terms { Investment, Pool, PreferredClass, Protection, Terms }
 import ./report
 
 // There are few names, so that one holder often turns up in several classes and in the round.
@@ -75,18 +75,6 @@ fn Sketch.terms(self) -> Terms {
   in_its_places(round)
 }
 
-// Rounds each protected conversion price up to the round's places, or most would just be refused.
-fn in_its_places(take round: Terms) -> Terms {
-  step = amounts.price_step(round.price_places)
-  preferred = round.preferred.map(class => {
-    price = Price.units(class.current_price().units.round_up(step))
-    if price == class.current_price() or not round.is_protected(class) { return class }
-    PreferredClass { ..class, conversion_price: price }
-  })
-
-  Terms { ..round, preferred }
-}
-
 test "a round agrees with the textbook formulas" (sketch: Sketch) {
   check_against_model(sketch.terms())
 }
@@ -125,111 +113,17 @@ test "every pair of protections, from an up round to an unworkable one" {
   }
 }
 
-// How large a seeded round's figures get. A price is up to `ticks` times `tick`, in a Price's
-// units, a sum of money is up to `lots` times `lot` cents, and a percentage is a multiple of
-// `notch` millionths. A tiny company's figures divide evenly so often that it meets every kind of
-// tie.
-table Scale        | shares: Int   | tick: Int  | ticks: Int  | lot: Int      | lots: Int     | notch: Int {
-  tiny             | 8             | 25_000_000 | 12          | 25            | 200           | 125_000
-  four_places      | 3_000_000     | 10_000     | 50_000      | 100_000       | 20_000        | 100
-  eight_places     | 3_000_000     | 1          | 500_000_000 | 1             | 2_000_000_000 | 1
-  billions         | 3_000_000_000 | 10_000     | 500_000     | 1_000_000_000 | 20_000        | 100
-  nearly_worthless | 3_000_000     | 1          | 50          | 1             | 100           | 1
-}
-
-// Any of these may be a founder, hold any class and invest, all at once.
-const people: List<Name> = ["Ann", "Bob", "Cy", "Fund", "Newco"]
-
-// Draws evenly, where a test's parameters lean toward 0 and their limits.
-type Dealer { rng: Rng, scale: Scale }
-
-fn Dealer.person(edit self) -> Name { people[@rng.below(people.size)] }
-fn Dealer.shares(edit self) -> Shares { @rng.below(@scale.shares + 1) }
-fn Dealer.price(edit self) -> Price { Price.units((1 + @rng.below(@scale.ticks)) * @scale.tick) }
-fn Dealer.money(edit self, lots: Int) -> Usd { Usd.units((1 + @rng.below(lots)) * @scale.lot) }
-fn Dealer.one_in(edit self, n: Int) -> Bool { @rng.below(n) == 0 }
-
-fn Dealer.percent(edit self, most: Portion) -> Portion {
-  Portion.units(@rng.below(most.units / @scale.notch + 1) * @scale.notch)
-}
-
-fn Dealer.holders(edit self) -> Map<Name, Shares> {
-  Map.of_pairs(List.filled_by(@rng.below(4), _ => (@person(), @shares())))
-}
-
-fn Dealer.class(edit self, name: Name) -> PreferredClass {
-  PreferredClass {
-    name,
-    issue_price: @price(),
-    conversion_price: if @one_in(2) { @price() } else { none },
-    protection: Protection.all[@rng.below(Protection.all.size)],
-    holders: @holders(),
-  }
-}
-
-fn Dealer.investment(edit self) -> Investment {
-  Investment { investor: @person(), amount: @money(@scale.lots / 4), exempt: @one_in(4) }
-}
-
-fn Dealer.round(edit self) -> Terms { in_its_places(@round_of_any_places()) }
-
-fn Dealer.round_of_any_places(edit self) -> Terms {
-  var round = Terms {
-    founders: [],
-    common: @holders(),
-    preferred: List.filled_by(@rng.below(4), i => @class("Series {i}")),
-    pool: Pool { granted: @shares(), available: @shares(), target_percent: @percent(40) },
-    pre_money: @money(@scale.lots),
-    investments: List.filled_by(1 + @rng.below(3), _ => @investment()),
-    price_places: @rng.below(9),
-  }
-
-  for class in round.preferred {
-    if @one_in(2) {
-      round.waivers[class.name] = if @one_in(4) { 100 } else { @percent(100) }
-    }
-  }
-
-  // Someone who holds several classes may be named twice.
-  for holders in [round.common] + round.preferred.map(class => class.holders) {
-    for name, shares in holders {
-      if shares > 0 and (round.founders.is_empty() or @one_in(4)) { round.founders.push(name) }
-    }
-  }
-
-  if round.founders.is_empty() { @round_of_any_places() } else { round }
-}
-
-fn Dealer.convertible(edit self) -> Convertible {
-  Convertible {
-    holder: @person(),
-    amount: @money(@scale.lots / 10),
-    interest: if @one_in(2) {
-      Interest { percent: @percent(25), days: @rng.below(1_000) }
-    } else {
-      none
-    },
-    discount_percent: if @one_in(4) { 0 } else { Discount.units(@percent(50).units) },
-    cap: if @one_in(2) { @money(@scale.lots) } else { none },
-    exempt: @one_in(4),
-  }
-}
-
-fn Dealer.bridged_round(edit self) -> Terms {
-  Terms { ..@round(), convertibles: List.filled_by(1 + @rng.below(3), _ => @convertible()) }
-}
-
 test "rounds with several founders and odd figures agree with the model" (seed: u64) {
-  var dealer = Dealer { rng: random.new(seed), scale: :tiny }
+  var dealer = Dealer(seed, :tiny)
   for scale in Scale.all {
     dealer.scale = scale
     check_against_model(dealer.round())
-    check_against_model(dealer.round_of_any_places())
+    check_against_model(dealer.round(:any_places))
   }
 }
 
 test "a pool of over 80% agrees with the model" {
-  var dealer = Dealer { rng: random.new(3), scale: each(Scale.all) }
+  var dealer = Dealer(3, each(Scale.all))
   for _ in 0..100 {
     var round = dealer.round()
     round.pool.target_percent = 100 - dealer.percent(20)
@@ -238,16 +132,16 @@ test "a pool of over 80% agrees with the model" {
 }
 
 test "tiny companies, which are full of ties, agree with the model" {
-  var dealer = Dealer { rng: random.new(1), scale: :tiny }
+  var dealer = Dealer(1, :tiny)
   for _ in 0..500 {
-    round = Terms { ..dealer.round_of_any_places(), price_places: dealer.rng.below(4) }
+    round = Terms { ..dealer.round(:any_places), price_places: dealer.places(3) }
     check_against_model(round)
     check_against_model(in_its_places(round))
   }
 }
 
 test "a round that's valued at its highest protected price adjusts nobody" {
-  var dealer = Dealer { rng: random.new(4), scale: each(Scale.all) }
+  var dealer = Dealer(4, each(Scale.all))
   for _ in 0..100 {
     var round = dealer.round()
     protected = round.preferred.filter(class => round.is_protected(class))
@@ -268,11 +162,11 @@ test "a round that's valued at its highest protected price adjusts nobody" {
 }
 
 test "waiving more of a protection never lowers the share price" (seed: u64, scale: Scale) {
-  var dealer = Dealer { rng: random.new(seed), scale }
+  var dealer = Dealer(seed, scale)
   round = match each(0..3) {
     0 => dealer.round()
-    1 => dealer.bridged_round()
-    else => dealer.floored_round()
+    1 => dealer.round(:with_convertibles)
+    else => dealer.round(:with_floors)
   }
 
   price = (resolve(round) catch _ { return }).price  // The tests above judge the refusals.
@@ -296,7 +190,7 @@ test "a cost is what founders with only common shares would win back by a waiver
 
 // A token offer only just buys a share, so a waiver often takes the price out of its reach.
 test "no price pays for a protection unless a non-exempt share is sold at it" {
-  var dealer = Dealer { rng: random.new(2), scale: :four_places }, priced_out = 0
+  var dealer = Dealer(2, :four_places), priced_out = 0
   for _ in 0..1_000 {
     var round = dealer.round()
     price = (closing.close(round) catch _ { continue }).price
@@ -333,17 +227,18 @@ test "the order of the classes and the investments changes nothing" (sketch: Ske
 }
 
 test "rounds with convertibles agree with the model" (seed: u64) {
-  var dealer = Dealer { rng: random.new(seed), scale: :tiny }
+  var dealer = Dealer(seed, :tiny)
   for scale in Scale.all {
     dealer.scale = scale
-    check_against_model(dealer.bridged_round())
+    check_against_model(dealer.round(:with_convertibles))
   }
 }
 
 test "tiny companies with convertibles agree with the model, and many get an outcome" {
-  var dealer = Dealer { rng: random.new(5), scale: :tiny }, adjusted = 0
+  var dealer = Dealer(5, :tiny), adjusted = 0
   for _ in 0..500 {
-    round = in_its_places(Terms { ..dealer.bridged_round(), price_places: dealer.rng.below(4) })
+    round =
+      in_its_places(Terms { ..dealer.round(:with_convertibles), price_places: dealer.places(3) })
     check_against_model(round)
     outcome = resolve(round) catch _ { continue }
     if outcome.conversions.any(each => each.new_price < each.old_price) { adjusted += 1 }
@@ -353,9 +248,9 @@ test "tiny companies with convertibles agree with the model, and many get an out
 }
 
 test "a valuation at the edge of setting off a protection agrees with the model" {
-  var dealer = Dealer { rng: random.new(6), scale: each(Scale.tiny, Scale.four_places) }, edges = 0
+  var dealer = Dealer(6, each(Scale.tiny, Scale.four_places)), edges = 0
   for _ in 0..100 {
-    round = dealer.bridged_round()
+    round = dealer.round(:with_convertibles)
     var low = 1, high = dealer.scale.lots * dealer.scale.lot * 10
     if adjusts_nobody(round, low) or not adjusts_nobody(round, high) { continue }
     while high - low > 1 {
@@ -378,8 +273,8 @@ fn adjusts_nobody(round: Terms, cents: Int) -> Bool {
 }
 
 test "the order of the convertibles changes nothing" (seed: u64, scale: Scale) {
-  var dealer = Dealer { rng: random.new(seed), scale }
-  round = dealer.bridged_round()
+  var dealer = Dealer(seed, scale)
+  round = dealer.round(:with_convertibles)
   outcome = resolve(round) catch _ { return }
   turned = resolve(Terms { ..round, convertibles: round.convertibles.reversed() })
   expect turned.convertibles.reversed() == outcome.convertibles
@@ -387,28 +282,18 @@ test "the order of the convertibles changes nothing" (seed: u64, scale: Scale) {
     == (outcome.price, outcome.conversions, outcome.after.total, outcome.costs)
 }
 
-// Most classes get a floor, which may have too many places or be above the conversion price.
-fn Dealer.floored_round(edit self) -> Terms {
-  var round = if @one_in(2) { @bridged_round() } else { @round() }
-  for edit class in round.preferred {
-    if not @one_in(4) { class.floor_price = @price() }
-  }
-
-  round
-}
-
 test "rounds with floors agree with the model" (seed: u64) {
-  var dealer = Dealer { rng: random.new(seed), scale: :tiny }
+  var dealer = Dealer(seed, :tiny)
   for scale in Scale.all {
     dealer.scale = scale
-    check_against_model(dealer.floored_round())
+    check_against_model(dealer.round(:with_floors))
   }
 }
 
 test "tiny companies with floors agree with the model, and many are stopped part of the way" {
-  var dealer = Dealer { rng: random.new(7), scale: :tiny }, stopped = 0
+  var dealer = Dealer(7, :tiny), stopped = 0
   for _ in 0..1_000 {
-    round = in_its_places(Terms { ..dealer.floored_round(), price_places: dealer.rng.below(4) })
+    round = in_its_places(Terms { ..dealer.round(:with_floors), price_places: dealer.places(3) })
     check_against_model(round)
     outcome = resolve(round) catch _ { continue }
     if outcome.conversions.any(each => each.floored and each.new_price < each.old_price) {
@@ -420,8 +305,8 @@ test "tiny companies with floors agree with the model, and many are stopped part
 }
 
 test "a floor never lowers the share price, or leaves terms without one" (seed: u64, scale: Scale) {
-  var dealer = Dealer { rng: random.new(seed), scale }
-  round = dealer.floored_round()
+  var dealer = Dealer(seed, scale)
+  round = dealer.round(:with_floors)
   for i in 0..round.preferred.size {
     var unfloored = Terms { ..round }
     unfloored.preferred[i].floor_price = none
@@ -430,19 +315,10 @@ test "a floor never lowers the share price, or leaves terms without one" (seed: 
   }
 }
 
-// The floor is at the conversion price, or is rounded up to it, or is above it.
-fn Dealer.floor_at(edit self, price: Price, places: Places) -> Price {
-  match @rng.below(3) {
-    0 => price
-    1 => Price.units(price.units - @rng.below(amounts.price_step(places)))
-    else => price + @price()
-  }
-}
-
 test "a class that's at its floor costs nothing, and changes no price and nobody's shares" {
-  var dealer = Dealer { rng: random.new(8), scale: each(Scale.all) }, floored = 0
+  var dealer = Dealer(8, each(Scale.all)), floored = 0
   for _ in 0..200 {
-    var round = dealer.floored_round()
+    var round = dealer.round(:with_floors)
     at = round.preferred.find_where(class => round.is_protected(class)) else continue
     name = copy round.preferred[at].name
     round.preferred[at].floor_price =
