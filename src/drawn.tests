@@ -1,6 +1,6 @@
 // Tries `resolve` on generated rounds.
 import ./amounts { Places, Portion, Price, Shares, Usd }
-import ../down_round { ClassCost, Cost, resolve }
+import ../down_round { ClassCost, Conversion, Cost, resolve }
 import ./closing
 import ./dealer { Dealer, Kind, Scale, in_its_places }
 import ./model { check_against_model }
@@ -113,12 +113,12 @@ test "every pair of protections, from an up round to an unworkable one" {
   }
 }
 
-test "rounds with several founders and odd figures agree with the model" (seed: u64) {
+test "rounds of every kind and scale agree with the model" (seed: u64) {
+  kind = each(Kind.all)
   var dealer = Dealer(seed, :tiny)
   for scale in Scale.all {
     dealer.scale = scale
-    check_against_model(dealer.round())
-    check_against_model(dealer.round(:any_places))
+    check_against_model(dealer.round(kind))
   }
 }
 
@@ -131,13 +131,37 @@ test "a pool of over 80% agrees with the model" {
   }
 }
 
-test "tiny companies, which are full of ties, agree with the model" {
-  var dealer = Dealer(1, :tiny)
-  for _ in 0..500 {
-    round = Terms { ..dealer.round(:any_places), price_places: dealer.places(3) }
-    check_against_model(round)
-    check_against_model(in_its_places(round))
+// Checks `count` tiny companies with few places against the model, both as they're drawn and in
+// their places. Returns how many have a conversion that `is_wanted`.
+fn check_tiny_companies(
+  kind: Kind,
+  seed: u64,
+  count: Int,
+  is_wanted: fn(Conversion) -> Bool,
+) -> Int {
+  var dealer = Dealer(seed, :tiny), reached = 0
+  for _ in 0..count {
+    drawn = Terms { ..dealer.round(kind), price_places: dealer.places(3) }
+    round = in_its_places(drawn)
+    check_against_model(drawn)
+    if round != drawn { check_against_model(round) }
+    outcome = resolve(round) catch _ { continue }
+    if outcome.conversions.any(is_wanted) { reached += 1 }
   }
+
+  reached
+}
+
+fn has_fallen(conversion: Conversion) -> Bool { conversion.new_price < conversion.old_price }
+
+test "tiny companies, which are full of ties, agree with the model, and many are adjusted" {
+  (kind, seed) = each((Kind.any_places, u64(1)), (Kind.with_convertibles, u64(5)))
+  expect check_tiny_companies(kind, seed, 500, has_fallen) >= 50
+}
+
+test "tiny companies with floors agree with the model, and many are stopped part of the way" {
+  expect check_tiny_companies(:with_floors, 7, 1_000, each => each.floored and has_fallen(each))
+    >= 50
 }
 
 test "a round that's valued at its highest protected price adjusts nobody" {
@@ -163,12 +187,7 @@ test "a round that's valued at its highest protected price adjusts nobody" {
 
 test "waiving more of a protection never lowers the share price" (seed: u64, scale: Scale) {
   var dealer = Dealer(seed, scale)
-  round = match each(0..3) {
-    0 => dealer.round()
-    1 => dealer.round(:with_convertibles)
-    else => dealer.round(:with_floors)
-  }
-
+  round = dealer.round(each(:plain, :with_convertibles, :with_floors))
   price = (resolve(round) catch _ { return }).price  // The tests above judge the refusals.
   for class in round.preferred {
     var waived_round = Terms { ..round }
@@ -226,27 +245,6 @@ test "the order of the classes and the investments changes nothing" (sketch: Ske
     == (outcome.price, outcome.after.total, outcome.combined_cost)
 }
 
-test "rounds with convertibles agree with the model" (seed: u64) {
-  var dealer = Dealer(seed, :tiny)
-  for scale in Scale.all {
-    dealer.scale = scale
-    check_against_model(dealer.round(:with_convertibles))
-  }
-}
-
-test "tiny companies with convertibles agree with the model, and many get an outcome" {
-  var dealer = Dealer(5, :tiny), adjusted = 0
-  for _ in 0..500 {
-    round =
-      in_its_places(Terms { ..dealer.round(:with_convertibles), price_places: dealer.places(3) })
-    check_against_model(round)
-    outcome = resolve(round) catch _ { continue }
-    if outcome.conversions.any(each => each.new_price < each.old_price) { adjusted += 1 }
-  }
-
-  expect adjusted >= 50
-}
-
 test "a valuation at the edge of setting off a protection agrees with the model" {
   var dealer = Dealer(6, each(Scale.tiny, Scale.four_places)), edges = 0
   for _ in 0..100 {
@@ -280,28 +278,6 @@ test "the order of the convertibles changes nothing" (seed: u64, scale: Scale) {
   expect turned.convertibles.reversed() == outcome.convertibles
   expect (turned.price, turned.conversions, turned.after.total, turned.costs)
     == (outcome.price, outcome.conversions, outcome.after.total, outcome.costs)
-}
-
-test "rounds with floors agree with the model" (seed: u64) {
-  var dealer = Dealer(seed, :tiny)
-  for scale in Scale.all {
-    dealer.scale = scale
-    check_against_model(dealer.round(:with_floors))
-  }
-}
-
-test "tiny companies with floors agree with the model, and many are stopped part of the way" {
-  var dealer = Dealer(7, :tiny), stopped = 0
-  for _ in 0..1_000 {
-    round = in_its_places(Terms { ..dealer.round(:with_floors), price_places: dealer.places(3) })
-    check_against_model(round)
-    outcome = resolve(round) catch _ { continue }
-    if outcome.conversions.any(each => each.floored and each.new_price < each.old_price) {
-      stopped += 1
-    }
-  }
-
-  expect stopped >= 50
 }
 
 test "a floor never lowers the share price, or leaves terms without one" (seed: u64, scale: Scale) {
