@@ -510,66 +510,3 @@ test "a post-money cap that's typed as a cap flatters the founders" {
   expect (outcome.convertibles[0].shares, outcome.convertibles[0].price) == (shares, price)
   expect outcome.after.founders_percent == kept
 }
-
-test "a founder's name in Turkish capitals isn't taken for another holder" {
-  (founder, investor) = each(
-    ("Ali Yılmaz", "ALI YILMAZ"),
-    ("Ali Yılmaz", "Ali Yilmaz"),
-    ("İpek", "ipek"),
-    ("ipek", "I\u{307}pek"),
-  )
-  expect resolve(named_round(founder, investor)) fails Mistake.similar_names(founder, investor)
-  expect resolve(named_round(founder, founder)).after.founders_percent == 86.6667
-}
-
-test "spacing, punctuation or an unseen character doesn't make a founder into another holder" {
-  (founder, other) = each(
-    ("Ann", "Ann\u{7f}"),
-    ("Ann", "Ann\u{0}"),
-    ("Ann", "Ann\u{2800}"),
-    ("O'Brien", "O’Brien"),
-    ("Smith-Jones", "Smith Jones"),
-    ("Smith-Jones", "Smith\u{2011}Jones"),
-    ("J. R. Smith", "J.R. Smith"),
-    ("山田 太郎", "山田太郎"),
-    ("Alder Fund, L.P.", "Alder Fund LP"),
-    ("Li An", "Lian"),
-    ("Acme", "Acme™"),
-    ("???", "+++"),
-  )
-  var round = named_round(founder, "New")
-  match each(0..3) {
-    0 => round.investments[0].investor = other
-    1 => round.convertibles.push(Convertible { holder: other, amount: 1_000 })
-    else => round.preferred.push(PreferredClass {
-      name: "A",
-      issue_price: 1,
-      protection: :unprotected,
-      holders: Map.of_pairs([(other, 1)]),
-    })
-  }
-
-  expect resolve(round) fails Mistake.similar_names(founder, other)
-}
-
-test "names that differ in a letter, an accent or a digit are two holders" {
-  (founder, investor) = each(
-    ("René", "Rene"),
-    ("Fund I", "Fund II"),
-    ("Fund Ⅱ", "Fund Ⅲ"),
-    ("Staff 1", "Staff 11"),
-    ("Li An", "Lian 2"),
-    ("O'Brien", "O\u{2bc}Brien"),
-    ("Fund II", "Fund \u{2161}"),
-  )
-  expect resolve(named_round(founder, investor)).after.founders_percent == 53.3333
-}
-
-test "classes' names are compared exactly, as are those in founders and waivers" {
-  var round = extended_round()
-  round.preferred[1].name = "A+"
-  expect resolve(round).conversions.map(each => each.class) == ["A", "A+"]
-  expect resolve(Terms { ..round, founders: ["Ann."] }) fails Mistake.unknown_founder("Ann.")
-  round.waivers["A-"] = 100
-  expect resolve(round) fails Mistake.unknown_waiver("A-")
-}

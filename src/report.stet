@@ -2,7 +2,7 @@
 import down_round { Cost, Outcome, Owner, Percent, Price, Usd }
 import unicode
 import ./amounts
-import ./terms { spelling_key }
+import ./spelling { shows_mark, spelling_key }
 
 const granted_label = "Granted options"
 const available_label = "Available options"
@@ -64,12 +64,7 @@ fn buyer(name: Str, is_exempt: Bool) -> Text { marked(name, "(exempt)", is_exemp
 
 // Quotes a name that has the mark in it, so that only a real mark is outside quotes.
 fn marked(name: Str, mark: Str, is_marked: Bool) -> Text {
-  var visible = ""
-  for c in name.chars {
-    if not unicode.is_default_ignorable(c) { visible.push_char(c) }
-  }
-
-  shown = if unicode.fold_full(visible).contains(mark) { quoted(name) } else { name }
+  shown = if shows_mark(name, mark) { quoted(name) } else { name }
   if is_marked { "{shown} {mark}" } else { shown }
 }
 

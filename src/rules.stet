@@ -4,7 +4,8 @@
 // Prices and money are in a Price's units, and percentages are in millionths.
 import ./amounts { Amount, Places, Price, Shares, cent, whole }
 import ./fractions { Fraction, fraction }
-import ./terms { Convertible, Mistake, Name, PreferredClass, Protection, Terms, spelling_key }
+import ./spelling { spelling_key }
+import ./terms { Convertible, Mistake, Name, PreferredClass, Protection, Terms }
 
 part proofs/rounding, proofs/sales, proofs/share_price, proofs/sizes, proofs/waivers
 

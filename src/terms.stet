@@ -1,8 +1,8 @@
 // What the founders supply: the company as it stands, and the round that's proposed.
 import json { Json }
-import unicode
 import ./amounts { Amount, Days, Discount, Places, Portion, Price, Shares, places_in }
 import ./rules
+import ./spelling { spelling_key }
 
 pub type Name = Text where not it.is_blank(), "can't be blank"
 
@@ -173,36 +173,4 @@ fn Terms.check_spellings(self) fails Mistake {
     first = spellings.get_or_insert(spelling_key(name), name)
     if first != name { fail :similar_names(first, name) }
   }
-}
-
-// Two names have the same key if they have the same letters, accents and digits, whatever their
-// case and however an accent was typed.
-pub fn spelling_key(name: Str) -> Text {
-  var kept = "", is_on_symbol = false
-  for c in unicode.nfc(name).chars {
-    if is_unseen(c) or (is_on_symbol and is_rest_of_symbol(c)) { continue }
-    is_on_symbol = unicode.is_punctuation_or_symbol(c)
-    if not is_on_symbol { kept.push_char(c) }
-  }
-
-  with_one_i(unicode.name_key(kept))
-}
-
-fn is_unseen(c: Char) -> Bool {
-  c.is_space() or unicode.is_default_ignorable(c) or unicode.category(c) is :control | :format
-}
-
-// Even in NFC, a few symbols are in pieces, and end in a slash or a musical note's stem and flags.
-fn is_rest_of_symbol(c: Char) -> Bool { c is '\u{338}' | '\u{1d165}'..='\u{1d172}' }
-
-// Turkish pairs i with İ and ı with I, so all four count as one letter. Folding has turned İ into
-// an i and a dot above, and another accent may lie between those.
-fn with_one_i(folded: Str) -> Text {
-  var key = "", is_on_i = false
-  for c in unicode.nfd(folded.replace("ı", "i")).chars {
-    if unicode.category(c) != :nonspacing_mark { is_on_i = c == 'i' }
-    if not (is_on_i and c == '\u{307}') { key.push_char(c) }
-  }
-
-  key
 }
