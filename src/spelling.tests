@@ -1,20 +1,33 @@
 import ../down_round { resolve }
-import ./samples { extended_round, named_round, simple_round }
+import ./samples { extended_round, named_round }
 import ./terms { Convertible, Mistake, Name, PreferredClass, Terms }
 
-test "a founder's name in Turkish capitals isn't taken for another holder" {
-  (founder, investor) = each(
+// Tries `other` in each place where a holder is named.
+fn also_held_by(other: Name, founder: Name) -> Terms {
+  var round = named_round(founder, "New")
+  match each(0..4) {
+    0 => round.common[other] = 1
+    1 => round.investments[0].investor = other
+    2 => round.convertibles.push(Convertible { holder: other, amount: 1_000 })
+    else => round.preferred.push(PreferredClass {
+      name: "A",
+      issue_price: 1,
+      protection: :unprotected,
+      holders: Map.of_pairs([(other, 1)]),
+    })
+  }
+
+  round
+}
+
+test "one holder can't be spelled in two ways, wherever the second is" {
+  (founder, other) = each(
+    ("Ann", "ann "),
+    ("Ren\u{e9}", "Rene\u{301}"),
     ("Ali Yılmaz", "ALI YILMAZ"),
     ("Ali Yılmaz", "Ali Yilmaz"),
     ("İpek", "ipek"),
     ("ipek", "I\u{307}pek"),
-  )
-  expect resolve(named_round(founder, investor)) fails Mistake.similar_names(founder, investor)
-  expect resolve(named_round(founder, founder)).after.founders_percent == 86.6667
-}
-
-test "spacing, punctuation or an unseen character doesn't make a founder into another holder" {
-  (founder, other) = each(
     ("Ann", "Ann\u{7f}"),
     ("Ann", "Ann\u{0}"),
     ("Ann", "Ann\u{2800}"),
@@ -28,19 +41,8 @@ test "spacing, punctuation or an unseen character doesn't make a founder into an
     ("Acme", "Acme™"),
     ("???", "+++"),
   )
-  var round = named_round(founder, "New")
-  match each(0..3) {
-    0 => round.investments[0].investor = other
-    1 => round.convertibles.push(Convertible { holder: other, amount: 1_000 })
-    else => round.preferred.push(PreferredClass {
-      name: "A",
-      issue_price: 1,
-      protection: :unprotected,
-      holders: Map.of_pairs([(other, 1)]),
-    })
-  }
-
-  expect resolve(round) fails Mistake.similar_names(founder, other)
+  expect resolve(also_held_by(other, founder)) fails Mistake.similar_names(founder, other)
+  expect resolve(named_round(founder, founder)).after.founders_percent == 86.6667
 }
 
 test "names that differ in a letter, an accent or a digit are two holders" {
@@ -63,30 +65,6 @@ test "classes' names are compared exactly, as are those in founders and waivers"
   expect resolve(Terms { ..round, founders: ["Ann."] }) fails Mistake.unknown_founder("Ann.")
   round.waivers["A-"] = 100
   expect resolve(round) fails Mistake.unknown_waiver("A-")
-}
-
-test "one holder can't be spelled in two ways" {
-  var round = simple_round(:broad_based)
-  round.investments[0].investor = "Ann"
-  round.check()
-  round.investments[0].investor = "ann "
-  expect round.check() fails :similar_names("Ann", "ann ")
-}
-
-test "an accent is the same however it was typed, but not the same as none" {
-  var round = simple_round(:broad_based)
-  round.common["Ren\u{e9}"] = 1
-  round.preferred[0].holders["Rene"] = 1
-  round.check()
-  round.preferred[0].holders["Rene\u{301}"] = 1
-  expect round.check() fails :similar_names("Ren\u{e9}", "Rene\u{301}")
-}
-
-test "a no-break space doesn't make a founder into two holders" {
-  var round = Terms { ..simple_round(:broad_based), founders: ["Ann Lee"] }
-  round.common["Ann Lee"] = 1
-  round.preferred[0].holders["Ann\u{a0}Lee"] = 1
-  expect round.check() fails :similar_names("Ann Lee", "Ann\u{a0}Lee")
 }
 
 fn gets_two_lines(founder: Name, investor: Name) -> Bool {
@@ -158,15 +136,11 @@ test "any letter, accent or digit that can be seen tells two holders apart" {
 }
 
 // What a spreadsheet, a PDF or a slip of the hand can leave in a name.
-table Gap  | text: Str {
-  plain    | " "
-  double   | "  "
-  tab      | "\t"
-  no_break | "\u{a0}"
-  thin     | "\u{2009}"
-}
-
-table Unseen         | text: Str {
+table Slip           | text: Str {
+  space              | " "
+  tab                | "\t"
+  no_break_space     | "\u{a0}"
+  thin_space         | "\u{2009}"
   soft_hyphen        | "\u{ad}"
   zero_width_space   | "\u{200b}"
   direction_mark     | "\u{200e}"
@@ -175,22 +149,9 @@ table Unseen         | text: Str {
   byte_order_mark    | "\u{feff}"
 }
 
-test "no holder gets two lines by spacing or unseen characters" (
-  gap: Gap,
-  unseen: List<(u8, Unseen)>,
-) {
-  var pieces: List<Text> = ["Z", "o", "e", "\u{308}", gap.text, "L", "i"]
-  for (at, mark) in unseen { pieces.insert(Int(at) % (pieces.size + 1), mark.text) }
-  pasted = pieces.join("")
-
-  var round = simple_round(:broad_based)
-  round.common["Zo\u{eb} Li"] = 1
-  round.check()
-  match each(0..3) {
-    0 => round.common[pasted] = 1
-    1 => round.preferred[0].holders[pasted] = 1
-    else => round.investments[0].investor = pasted
-  }
-
-  expect round.check() fails :similar_names("Zo\u{eb} Li", _)
+// The tests of all of Unicode take one character at a time.
+test "no holder gets two lines by a mixture of such characters" (slips: List<(u8, Slip)>) {
+  var pieces: List<Text> = ["Z", "o", "e", "\u{308}", "L", "i"]
+  for (at, slip) in slips { pieces.insert(Int(at) % (pieces.size + 1), slip.text) }
+  expect also_held_by(pieces.join(""), "Zo\u{eb} Li").check() fails :similar_names("Zo\u{eb} Li", _)
 }
