@@ -8,6 +8,7 @@ import json { Json }
 import ./src/amounts { cent, whole }
 import ./src/cap_table { CapTable }
 import ./src/closing { Closing, are_fair_purchases, is_fair_revision, shares_as_converted }
+import ./src/conversion { Revision }
 import ./src/convertibles
 import ./src/costs { cost_of }
 import ./src/fractions { Fraction, fraction }
@@ -312,7 +313,7 @@ pub fn resolve(terms: Terms) -> Outcome
   Outcome {
     price: closed.price,
     effective_pre_money: effective_pre_money(closed),
-    conversions: conversions(terms.preferred, closed.conversion_prices, closed.floored),
+    conversions: conversions(terms.preferred, closed.revisions),
     purchases: closed.purchases,
     convertibles: closed.converted,
     before: ownership(before, terms.founders),
@@ -340,26 +341,23 @@ fn effective_pre_money(closed: Closing) -> Usd {
   Usd.units(shares.mul_div(closed.price.units, cent, :half_up) else fail TooLarge {})
 }
 
-fn conversions(
-  classes: [PreferredClass],
-  new_prices: [Price],
-  floored: [Bool],
-) -> List<Conversion> {
-  require new_prices.size == classes.size, floored.size == classes.size
+fn conversions(classes: [PreferredClass], revisions: [Revision]) -> List<Conversion> {
+  proved require revisions.size == classes.size
   claim if fails {
     classes.sum(class => rules.invested(class)) > Int.max_value()
   }
 
   claim if succeeds {
-    result.size == classes.size and result.map(each => each.new_price) == new_prices
+    result.size == classes.size
+      and result.map(each => each.new_price) == revisions.map(each => each.price)
   }
 
   claim if succeeds {
     every i, class in classes {
       result[i].class == class.name
         and result[i].old_price == class.current_price()
-        and result[i].new_price == new_prices[i]
-        and result[i].floored == floored[i]
+        and result[i].new_price == revisions[i].price
+        and result[i].floored == revisions[i].floored
         and has_its_extra_shares(class, result[i])
     }
   }
@@ -367,7 +365,7 @@ fn conversions(
   var revised = List<Conversion>()
   for i, class in classes {
     old_price = class.current_price()
-    new_price = new_prices[i]
+    new_price = revisions[i].price
     proof rules.a_class_is_worth_what_it_cost(class, old_price.units)
     proof rules.a_class_is_worth_what_it_cost(class, new_price.units)
     gain = shares_as_converted(class, new_price) - shares_as_converted(class, old_price)
@@ -377,7 +375,7 @@ fn conversions(
       old_price,
       new_price,
       extra_shares,
-      floored: floored[i],
+      floored: revisions[i].floored,
     })
   }
 

@@ -3,7 +3,7 @@ import ./amounts {
   Amount, Portion, Price, Shares, Step, TooLarge, Usd, add_shares, cent, price_step, whole,
 }
 import ./cap_table { CapTable, Owner }
-import ./conversion { Clause, Sale, converted_shares, is_floored, revised_price }
+import ./conversion { Clause, Revision, Sale, converted_shares, revise }
 import ./convertibles { Converted, ConvertsAtZero, convert }
 import ./fractions { fraction }
 import ./funding { Funding }
@@ -15,11 +15,9 @@ part issuing, proofs/closing
 
 pub data Purchase { investor: Name, shares: Shares, paid: Usd, exempt: Bool }
 
-// `conversion_prices` and `floored` have one for each preferred class, in the terms' order.
 pub data Closing {
   price: Price,
-  conversion_prices: List<Price>,
-  floored: List<Bool>,
+  revisions: List<Revision>,  // One for each preferred class, in the terms' order.
   purchases: List<Purchase>,
   converted: List<Converted>,
   cap_table: CapTable,
@@ -45,7 +43,7 @@ pub fn close(terms: Terms) -> Closing {
   claim if succeeds {
     sales = non_exempt_sales(result.price, result.purchases, result.converted)
     every i, class in terms.preferred {
-      is_fair_revision(terms, class, result.conversion_prices[i], sales)
+      is_fair_revision(terms, class, result.revisions[i].price, sales)
     }
   }
 
@@ -53,7 +51,7 @@ pub fn close(terms: Terms) -> Closing {
     sales = non_exempt_sales(result.price, result.purchases, result.converted)
     every i, class in terms.preferred {
       if class.protection == :full_ratchet and terms.waived(class) == 0 {
-        result.floored[i] or not rules.sells_below(sales, result.conversion_prices[i].units)
+        result.revisions[i].floored or not rules.sells_below(sales, result.revisions[i].price.units)
       }
     }
   }
@@ -75,9 +73,9 @@ pub fn close(terms: Terms) -> Closing {
   purchases = sell(terms.investments, price)
   converted = convert_all(terms, add_shares(equation.whole_shares, terms.pool.available), price)
   sales = sales_in(price, purchases, converted)
-  conversion_prices = revise_all(equation, sales, step, proof_only(terms))
-  floored = equation.series.map(series => is_floored(series.clause, sales))
+  revisions = revise_all(equation, sales, step, proof_only(terms))
 
+  conversion_prices = revisions.map(each => each.price)
   proof all_shares_are_paid_for(terms, conversion_prices, purchases, converted, price)
   cap_table = cap_table_after(terms, conversion_prices, purchases, converted)
   proof if terms.pool.target_percent <= 80 {
@@ -88,7 +86,7 @@ pub fn close(terms: Terms) -> Closing {
     )
   }
 
-  Closing { price, conversion_prices, floored, purchases, converted, cap_table }
+  Closing { price, revisions, purchases, converted, cap_table }
 }
 
 pub fn Closing.sells_a_non_exempt_share(self) -> Bool {
@@ -265,7 +263,7 @@ fn revise_all(
   sales: [Sale],
   step: Step,
   terms: ProofOnly<Terms>,
-) -> List<Price> {
+) -> List<Revision> {
   proved require equation.describes(terms), step == rules.price_step(terms)
   proved require rules.has_enough_places(terms)
   proved require sales.all(sale => sale.price.units % step == 0)
@@ -274,18 +272,19 @@ fn revise_all(
 
   claim result.size == terms.preferred.size
   claim every i, class in terms.preferred {
-    result[i].units == promised_price(terms, class, sold)
-      and is_fair_revision(terms, class, result[i], sold)
+    result[i].price.units == promised_price(terms, class, sold)
+      and result[i].floored == rules.promise(terms, class).is_floored(sold)
+      and is_fair_revision(terms, class, result[i].price, sold)
   }
 
   claim every i, class in terms.preferred {
     if class.protection == :full_ratchet and terms.waived(class) == 0 {
-      rules.promise(terms, class).is_floored(sold) or not rules.sells_below(sold, result[i].units)
+      result[i].floored or not rules.sells_below(sold, result[i].price.units)
     }
   }
 
   proof rules.floors_are_steps(terms)
-  equation.series.map(series => revised_price(series.clause, sales, step))
+  equation.series.map(series => revise(series.clause, sales, step))
 }
 
 fn non_exempt_shares(purchases: [Purchase]) -> Shares {
@@ -329,12 +328,17 @@ pub spec fn Closing.follows(self, terms: Terms) -> Bool {
   rules.is_share_price(terms, @price.units)
     and are_fair_purchases(terms.investments, @purchases, @price)
     and are_fairly_converted(terms, @converted, @price)
-    and has_issued_all(terms, @conversion_prices, @purchases, @converted, @cap_table)
-    and @conversion_prices.size == terms.preferred.size
-    and @floored.size == terms.preferred.size
+    and has_issued_all(
+      terms,
+      @revisions.map(each => each.price),
+      @purchases,
+      @converted,
+      @cap_table,
+    )
+    and @revisions.size == terms.preferred.size
     and every i, class in terms.preferred {
-      @conversion_prices[i].units == promised_price(terms, class, sales)
-        and @floored[i] == rules.promise(terms, class).is_floored(sales)
+      @revisions[i].price.units == promised_price(terms, class, sales)
+        and @revisions[i].floored == rules.promise(terms, class).is_floored(sales)
     }
 }
 

@@ -4,7 +4,7 @@ import ./terms { Pool }
 test "a full ratchet, worked by hand" {
   closing = close(simple_round(:full_ratchet))
   expect closing.price == 0.375
-  expect closing.conversion_prices == [0.375]
+  expect closing.revisions == [Revision { price: 0.375, floored: false }]
   expect closing.purchases
     == [Purchase { investor: "Newco", shares: 2_666_666, paid: 999_999.75, exempt: false }]
   expect closing.cap_table.shares.values() == [5_000_000, 3_000_000, 5_333_333, 2_666_666, 0, 0]
@@ -21,7 +21,7 @@ test "each weighted average counts its own base" {
   closing = close(Terms { ..simple_round(protection), pool })
   sold = closing.purchases[0].shares
   average = (base * Price(1).units + sold * closing.price.units).mul_div(1, base + sold, :half_up)
-  expect closing.conversion_prices[0].units == average
+  expect closing.revisions[0].price.units == average
 }
 
 test "exempt shares trigger nothing" {
@@ -29,7 +29,7 @@ test "exempt shares trigger nothing" {
   round.investments[0].exempt = true
   closing = close(round)
   expect closing.price == 0.5
-  expect closing.conversion_prices == [1]
+  expect closing.revisions == [Revision { price: 1, floored: false }]
 }
 
 test "a waived protection is as good as none" {
@@ -82,5 +82,5 @@ test "a note that buys no share doesn't set a ratchet's price" {
   round.convertibles[0].amount = 0.39
   closing = close(round)
   expect (closing.price, closing.converted[0].price, closing.converted[0].shares) == (0.5, 0.4, 0)
-  expect closing.conversion_prices == [0.5]
+  expect closing.revisions == [Revision { price: 0.5, floored: false }]
 }

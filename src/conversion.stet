@@ -51,36 +51,46 @@ spec fn Average.value(self) -> Fraction {
 
 fn Average.is_below(self, limit: Price) -> Bool { @money.compare(@shares.mul_int(limit.units)) < 0 }
 
-// Returns the conversion price after the sales, to the nearest step.
-pub fn revised_price(clause: Clause, sales: [Sale], step: Step) -> Price {
+// What a round's sales do to one class.
+pub data Revision {
+  price: Price,   // Its conversion price afterward, to the nearest step.
+  floored: Bool,  // Whether its floor held its protection back.
+}
+
+pub fn revise(clause: Clause, sales: [Sale], step: Step) -> Revision {
   proved require sales.all(sale => sale.price.units % step == 0)
   proved require clause.honored == 0 or clause.promise().floor % step == 0
 
   spec before = clause.conversion_price
 
-  claim result.units == clause.promise().rounded_price(values(sales), step)
-  claim result <= before
+  claim result.price.units == clause.promise().rounded_price(values(sales), step)
+  claim result.floored == clause.promise().is_floored(values(sales))
+  claim result.price <= before
 
   // It changes only for a share that's sold at the new price or less.
-  claim if result != before {
-    clause.honored > 0 and rules.sells_at_or_below(values(sales), result.units)
+  claim if result.price != before {
+    clause.honored > 0 and rules.sells_at_or_below(values(sales), result.price.units)
   }
 
   // A full ratchet that isn't waived goes all the way down, unless its floor holds it back.
   claim if clause.is_ratchet and clause.honored == whole {
-    clause.promise().is_floored(values(sales)) or not rules.sells_below(values(sales), result.units)
+    result.floored or not rules.sells_below(values(sales), result.price.units)
   }
 
   proof rules.the_formula_never_raises_a_price(clause.promise(), values(sales))
-  var protected = formula_price(clause, sales) else return clause.conversion_price
-  proof the_floor_decides(clause.promise(), values(sales), protected.value())
-  proof rounding_passes_no_sale(clause.promise(), sales, protected.value(), step)
+  proof rules.a_sale_never_raises_a_price(clause.promise(), values(sales))
+  formula = formula_price(clause, sales)
+    else return Revision { price: clause.conversion_price, floored: false }
+  proof the_floor_decides(clause.promise(), values(sales), formula.value())
+  proof rounding_passes_no_sale(clause.promise(), sales, formula.value(), step)
   proof values_are_alike(sales)
-  if clause.floor is some(floor) and protected.is_below(floor) {
-    protected = Average { money: exact(floor.units), shares: exact(1) }
+  (protected, floored) = if clause.floor is some(floor) and formula.is_below(floor) {
+    (Average { money: exact(floor.units), shares: exact(1) }, true)
+  } else {
+    (formula, false)
   }
 
-  after_waiver(clause, protected, step, proof_only(values(sales)))
+  Revision { price: after_waiver(clause, protected, step, proof_only(values(sales))), floored }
 }
 
 // From an old price P, a protected price of M / C multiplies the class's shares by
@@ -118,17 +128,6 @@ fn after_waiver(
   // If the old price lies between two steps, the nearest one can be above it.
   if rounded.compare(exact(old_price.units)) >= 0 { return old_price }
   Price.units(rounded.to_int() else panic("it's below the old price"))
-}
-
-// Returns whether the floor holds the protection back.
-pub fn is_floored(clause: Clause, sales: [Sale]) -> Bool {
-  claim result == clause.promise().is_floored(values(sales))
-
-  proof rules.a_sale_never_raises_a_price(clause.promise(), values(sales))
-  floor = clause.floor else return false
-  formula = formula_price(clause, sales) else return false
-  proof the_floor_decides(clause.promise(), values(sales), formula.value())
-  formula.is_below(floor)
 }
 
 // Returns the price before any floor or waiver, or none if the sales set off no protection.

@@ -12,27 +12,27 @@ const half_price = Sale { price: 0.5, shares: 2_000_000 }
 
 test "a weighted average is rounded to the nearest step" {
   // (10,000,000 * $1 + 2,000,000 * $0.50) / 12,000,000 is $0.91666…
-  expect revised_price(average, [half_price], price_step(4)) == 0.9167
-  expect revised_price(average, [half_price], price_step(1)) == 0.9
+  expect revise(average, [half_price], price_step(4)).price == 0.9167
+  expect revise(average, [half_price], price_step(1)).price == 0.9
 
   // $0.75 is a tie.
-  expect revised_price(Clause { ..average, base_shares: 2_000_000 }, [half_price], price_step(1))
+  expect revise(Clause { ..average, base_shares: 2_000_000 }, [half_price], price_step(1)).price
     == 0.8
 }
 
 test "one cheap share sets off a full ratchet, and none doesn't" {
-  expect revised_price(ratchet, [Sale { ..half_price, shares: 1 }], 1) == 0.5
-  expect revised_price(ratchet, [Sale { ..half_price, shares: 0 }], 1) == 1
+  expect revise(ratchet, [Sale { ..half_price, shares: 1 }], 1).price == 0.5
+  expect revise(ratchet, [Sale { ..half_price, shares: 0 }], 1).price == 1
 }
 
 test "a sale at or above the conversion price changes nothing" {
   sale = Sale { price: each(Price(1), Price(2)), shares: 1_000 }
-  expect revised_price(each(average, ratchet), [sale], 1) == 1
+  expect revise(each(average, ratchet), [sale], 1).price == 1
 }
 
 test "a full ratchet goes to the lowest price at which a share is sold" {
   sales = [half_price, Sale { price: 0.4, shares: 1 }, Sale { price: 0.1, shares: 0 }]
-  expect revised_price(ratchet, sales, 1) == 0.4
+  expect revise(ratchet, sales, 1).price == 0.4
 }
 
 test "a weighted average is taken once, over the sales below the conversion price" {
@@ -43,14 +43,14 @@ test "a weighted average is taken once, over the sales below the conversion pric
   ]
 
   // ($10,000,000 + $1,000,000 + $2,000,000) / 20,000,000
-  expect revised_price(average, sales, 1) == 0.65
+  expect revise(average, sales, 1).price == 0.65
 
   // It's still an average if its base is empty.
-  expect revised_price(Clause { ..average, base_shares: 0 }, sales, 1) == 0.3
+  expect revise(Clause { ..average, base_shares: 0 }, sales, 1).price == 0.3
 }
 
 test "waiving three quarters gives a quarter of the extra shares" {
-  price = revised_price(Clause { ..ratchet, honored: whole / 4 }, [half_price], 1)
+  price = revise(Clause { ..ratchet, honored: whole / 4 }, [half_price], 1).price
   expect converted_shares(1_000, 1, price) == 1_250
 }
 
@@ -64,33 +64,35 @@ test "a protection gives the higher of its formula's price and its floor" {
     (average, Price(0.9167), Price(0.9167), true),  // The formula's $0.91666… isn't rounded first.
     (average, Price(0.95), Price(0.95), true),
   )
-  expect revised_price(Clause { ..clause, floor }, [half_price], price_step(4)) == price
-  expect is_floored(Clause { ..clause, floor }, [half_price]) == floored
+  expect revise(Clause { ..clause, floor }, [half_price], price_step(4))
+    == Revision { price, floored }
 }
 
 test "a waiver gives up a part of the extra shares that the floor allows" {
   clause = Clause { ..ratchet, floor: 0.5, honored: whole / 4 }
   sale = Sale { ..half_price, price: 0.1 }
-  expect converted_shares(1_000, 1, revised_price(clause, [sale], 1)) == 1_250
-  expect is_floored(clause, [sale])
+  revision = revise(clause, [sale], 1)
+  expect converted_shares(1_000, 1, revision.price) == 1_250
+  expect revision.floored
 }
 
 test "a floor holds nothing back if the protection isn't set off, or is all waived" {
   clause = Clause { ..each(average, ratchet), floor: 1 }
-  expect not is_floored(clause, [Sale { ..half_price, price: 1 }, Sale { ..half_price, shares: 0 }])
-  expect not is_floored(Clause { ..clause, honored: 0 }, [half_price])
+  sales = [Sale { ..half_price, price: 1 }, Sale { ..half_price, shares: 0 }]
+  expect not revise(clause, sales, 1).floored
+  expect not revise(Clause { ..clause, honored: 0 }, [half_price], 1).floored
 }
 
 test "rounding neither raises a price nor moves one that's waived" {
   barely_diluted = Clause { ..average, conversion_price: 1.009 }
-  expect revised_price(barely_diluted, [Sale { price: 1, shares: 1 }], price_step(2)) == 1.009
+  expect revise(barely_diluted, [Sale { price: 1, shares: 1 }], price_step(2)).price == 1.009
   waived = Clause { ..ratchet, conversion_price: 1.001, honored: 0 }
-  expect revised_price(waived, [half_price], price_step(2)) == 1.001
+  expect revise(waived, [half_price], price_step(2)).price == 1.001
 }
 
 test "waiving more never lowers the price" (clause: Clause, other: Honored, sales: List<Sale>) {
   less = Clause { ..clause, honored: min(clause.honored, other) }
-  expect revised_price(less, sales, 1) >= revised_price(clause, sales, 1)
+  expect revise(less, sales, 1).price >= revise(clause, sales, 1).price
 }
 
 expect converted_shares(100, 1, 0.3) == 333

@@ -267,7 +267,7 @@ test "a valuation at the edge of setting off a protection agrees with the model"
 
 fn adjusts_nobody(round: Terms, cents: Int) -> Bool {
   closed = closing.close(Terms { ..round, pre_money: Usd.units(cents) }) catch _ { return false }
-  closed.conversion_prices == round.preferred.map(class => class.current_price())
+  closed.revisions.map(each => each.price) == round.preferred.map(class => class.current_price())
 }
 
 test "the order of the convertibles changes nothing" (seed: u64, scale: Scale) {

@@ -393,7 +393,7 @@ spec fn series_worth(series: Series, sold: Sold, price: Fraction) -> Fraction {
   fractions.lower(by_formula, floor_worth(series, floor, price))
 }
 
-// This is the formula of `conversion.revised_price`, where the shares sold are
+// This is the formula of `conversion.revise`, where the shares sold are
 // `sold.worth / price`. Each share that the class already converts into is worth the price, and the
 // protection adds a part of what the buyers fell short of the old price. If nothing was paid,
 // that's 0, whatever the divisor.
