@@ -182,13 +182,15 @@ pub fn resolve(terms: Terms) -> Outcome
     result.conversions.all(each => each.new_price <= each.old_price)
   }
 
-  // Nobody is adjusted in a round that could be sold without setting off a protection.
+  // Nobody is adjusted in a round that could be sold without setting off an adjustable class.
   claim every price: Fraction {
-    if succeeds and rules.sets_off_nothing(terms, price) and rules.fits_whole(terms, price) {
+    if succeeds
+        and rules.sets_off_no_adjustable_class(terms, price)
+        and rules.fits_whole(terms, price) {
       result.conversions.all(each => each.new_price == each.old_price)
     }
   } by {
-    rules.rounding_sets_off_nothing(terms, price, result.price.units)
+    rules.rounding_sets_off_no_adjustable_class(terms, price, result.price.units)
     closing.sales_are_as_priced(terms, result.price, result.purchases, result.convertibles)
     prove every class in terms.preferred {
       rules.floor_price(terms, class) <= closing.promised_price(terms, class, result.sales())

@@ -15,12 +15,14 @@ pub data Clause {
   conversion_price: Price,
   is_ratchet: Bool,
   base_shares: Shares,
-  floor: Price? = none,
+  floor: Price? = none,  // One that the terms put above the conversion price is held down to it.
   honored: Honored,
 } where (not is_ratchet or base_shares == 0) and (floor else conversion_price) <= conversion_price
 
 // Whether any sale could lower the conversion price.
-pub fn Clause.can_adjust(self) -> Bool { @honored > 0 and @floor != @conversion_price }
+pub fn Clause.is_adjustable(self) -> Bool { @honored > 0 and not @is_at_its_floor() }
+
+fn Clause.is_at_its_floor(self) -> Bool { @floor is some(floor) and floor >= @conversion_price }
 
 pub spec fn Clause.promise(self) -> Promise {
   Promise {
@@ -84,41 +86,42 @@ pub fn revise(clause: Clause, sales: [Sale], step: Step) -> Revision {
   proof the_floor_decides(clause.promise(), values(sales), formula.value())
   proof rounding_passes_no_sale(clause.promise(), sales, formula.value(), step)
   proof values_are_alike(sales)
-  (protected, floored) = if clause.floor is some(floor) and formula.is_below(floor) {
+  (after_floor, floored) = if clause.floor is some(floor) and formula.is_below(floor) {
     (Average { money: exact(floor.units), shares: exact(1) }, true)
   } else {
     (formula, false)
   }
 
-  Revision { price: after_waiver(clause, protected, step, proof_only(values(sales))), floored }
+  Revision { price: after_waiver(clause, after_floor, step, proof_only(values(sales))), floored }
 }
 
-// From an old price P, a protected price of M / C multiplies the class's shares by
+// From an old price P, a price of M / C after the floor multiplies the class's shares by
 // 1 + (C P - M) / M, and a waiver scales down the second term.
 fn after_waiver(
   clause: Clause,
-  protected: Average,
+  after_floor: Average,
   step: Step,
   sales: ProofOnly<[rules.Sale]>,
 ) -> Price {
   spec promise = clause.promise()
 
-  proved require clause.honored > 0, promise.protected_price(sales).equals(protected.value())
+  proved require clause.honored > 0, promise.price_after_floor(sales).equals(after_floor.value())
   proved require promise.old_price % step == 0
-    or not protected.value().equals(fraction(promise.old_price))
+    or not after_floor.value().equals(fraction(promise.old_price))
   proved require promise.rounded_price(sales, step) > 0
 
   claim result.units == promise.rounded_price(sales, step) and result <= clause.conversion_price
 
   old_price = clause.conversion_price
-  paid = protected.money.mul_int(whole)
-  shortfall = protected.shares.mul_int(old_price.units).sub(protected.money).mul_int(clause.honored)
+  paid = after_floor.money.mul_int(whole)
+  shortfall =
+    after_floor.shares.mul_int(old_price.units).sub(after_floor.money).mul_int(clause.honored)
   numerator = paid.mul_int(old_price.units)
   denominator = paid.add(shortfall)
   proof triggered_price(
     promise,
     sales,
-    protected.value(),
+    after_floor.value(),
     step,
     numerator.value(),
     denominator.value(),

@@ -5,8 +5,8 @@
 // at a price. That never falls as the price rises, so a binary search finds the highest price at
 // which they fit in the valuation, and what they'd be worth at 0 says whether any price does.
 //
-// Preferred shares are counted whole at a price that sets off no protection, so their worth can
-// drop where those prices begin. Each way of counting therefore has its own equation.
+// Preferred shares are counted whole at a price that sets off no adjustable class, so their worth
+// can drop where those prices begin. Each way of counting therefore has its own equation.
 //
 // Worth is counted in millionths of a Price's unit, or 10^-14 dollars, times the funding's scale.
 import big { Integer }
@@ -114,14 +114,14 @@ pub fn Equation.share_price(self, step: Step, terms: ProofOnly<Terms>) -> Price 
   if is_triggered { @highest_price(step) } else { untriggered.highest_price(step) }
 }
 
-// The share prices at which a round sets off a protection, other than one that's at its floor.
+// The share prices at which a round sets off an adjustable class.
 type Trigger = at_no_price | below(Integer) | at_any_price
 
 fn Equation.trigger(self, step: Step, terms: ProofOnly<Terms>) -> Trigger {
   proved require @describes(terms), step == rules.price_step(terms), rules.has_enough_places(terms)
 
   claim every price: Fraction {
-    rules.sets_off_nothing(terms, price) == match result {
+    rules.sets_off_no_adjustable_class(terms, price) == match result {
       :at_no_price => true
       :below(trigger) => fraction(trigger.value()).at_most(price)
       :at_any_price => false
@@ -133,7 +133,7 @@ fn Equation.trigger(self, step: Step, terms: ProofOnly<Terms>) -> Trigger {
   claim if result is :below(trigger) { trigger.value() > 0 and trigger.value() % step == 0 }
 
   if @funding.is_all_exempt() { return :at_no_price }
-  adjustable = @series.filter(series => series.clause.can_adjust())
+  adjustable = @series.filter(series => series.clause.is_adjustable())
   highest = adjustable.map(series => series.clause.conversion_price).max() else return :at_no_price
   :below(@funding.trigger_price(highest, step) else return :at_any_price)
 }

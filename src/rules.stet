@@ -43,6 +43,7 @@ pub spec fn is_in_force(terms: Terms, class: PreferredClass) -> Bool {
   promise(terms, class).waived < whole
 }
 
+// Here and in the code, a class is *protected* if its protection is in force.
 pub spec fn protected_classes(terms: Terms) -> [Name] {
   terms.preferred.filter(class => is_in_force(terms, class)).map(class => class.name)
 }
@@ -59,12 +60,13 @@ pub spec fn floor_price(terms: Terms, class: PreferredClass) -> Int {
   min(floor.units.ceil_div(price_step(terms)) * price_step(terms), old_price(class))
 }
 
+// `floor_price` is never above the old price, so this covers a floor that was given as higher.
 pub spec fn is_at_its_floor(terms: Terms, class: PreferredClass) -> Bool {
   floor_price(terms, class) == old_price(class)
 }
 
-// The share price allows for no other class's protection.
-pub spec fn can_be_adjusted(terms: Terms, class: PreferredClass) -> Bool {
+// Whether any sale could lower the class's conversion price.
+pub spec fn is_adjustable(terms: Terms, class: PreferredClass) -> Bool {
   is_in_force(terms, class) and not is_at_its_floor(terms, class)
 }
 
@@ -110,11 +112,11 @@ pub spec fn Promise.exact_price(self, sales: [Sale]) -> Fraction {
 
   claim result.over > 0
 
-  @after_waiver(@protected_price(sales))
+  @after_waiver(@price_after_floor(sales))
 }
 
 // The higher of the formula's price and the floor.
-pub spec fn Promise.protected_price(self, sales: [Sale]) -> Fraction {
+pub spec fn Promise.price_after_floor(self, sales: [Sale]) -> Fraction {
   formula = @formula_price(sales)
   if fraction(@floor).at_most(formula) { formula } else { fraction(@floor) }
 }
@@ -176,15 +178,15 @@ pub spec fn Sale.is_below(self, limit: Int) -> Bool {
   @money > 0 and not fraction(limit).at_most(@price)
 }
 
-// The waived part of the class converts at the old price, and the rest at `protected`.
-pub spec fn Promise.after_waiver(self, protected: Fraction) -> Fraction {
+// The waived part of the class converts at the old price, and the rest at `after_floor`.
+pub spec fn Promise.after_waiver(self, after_floor: Fraction) -> Fraction {
   opaque
 
-  require protected.over > 0
+  require after_floor.over > 0
   claim result.over > 0
 
   unchanged = fraction(@waived).divided_by(fraction(@old_price))
-  adjusted = fraction(whole - @waived).divided_by(protected)
+  adjusted = fraction(whole - @waived).divided_by(after_floor)
   fraction(whole).divided_by(unchanged.plus(adjusted))
 }
 
@@ -327,7 +329,7 @@ pub spec fn fits(terms: Terms, price: Fraction) -> Bool {
     whole_shares_fit_too(terms, price)
   }
 
-  if sets_off_nothing(terms, price) {
+  if sets_off_no_adjustable_class(terms, price) {
     fits_whole(terms, price)
   } else {
     fits_with_fractions(terms, price)
@@ -347,11 +349,12 @@ pub spec fn fits_with_fractions(terms: Terms, price: Fraction) -> Bool {
   shares.times(price).at_most(fraction(pre_money(terms)))
 }
 
-pub spec fn sets_off_nothing(terms: Terms, price: Fraction) -> Bool {
+// A class that's at its floor may still be set off at such a price, and be `floored`.
+pub spec fn sets_off_no_adjustable_class(terms: Terms, price: Fraction) -> Bool {
   opaque
   rounded = price.rounded_down(price_step(terms))
   every class in terms.preferred {
-    if can_be_adjusted(terms, class) { prices_nothing_below(terms, rounded, old_price(class)) }
+    if is_adjustable(terms, class) { prices_nothing_below(terms, rounded, old_price(class)) }
   }
 }
 
@@ -470,10 +473,14 @@ pub spec fn is_rounded(rounded: Int, over: Int, under: Int) -> Bool {
   -under < 2 * error <= under
 }
 
+spec fn differs_only_in_waivers(other: Terms, terms: Terms) -> Bool {
+  identical(other, Terms { ..terms, waivers: other.waivers })
+}
+
 // Whether `waived` is `terms`, but with all of each of `classes` waived.
 pub spec fn is_waived_by(waived: Terms, terms: Terms, classes: [Name]) -> Bool {
   opaque
-  identical(waived, Terms { ..terms, waivers: waived.waivers }) and every name: Name {
+  differs_only_in_waivers(waived, terms) and every name: Name {
     waived.waivers.get(name) == if classes.has(name) { 100 } else { terms.waivers.get(name) }
   }
 }
@@ -481,7 +488,7 @@ pub spec fn is_waived_by(waived: Terms, terms: Terms, classes: [Name]) -> Bool {
 // Whether `waived` is `terms`, but with each class giving up at least as much.
 pub spec fn waives_no_less(waived: Terms, terms: Terms) -> Bool {
   opaque
-  identical(waived, Terms { ..terms, waivers: waived.waivers }) and every class in terms.preferred {
+  differs_only_in_waivers(waived, terms) and every class in terms.preferred {
     promise(waived, class).waived >= promise(terms, class).waived
   }
 }
@@ -508,17 +515,15 @@ pub spec fn is_sound(terms: Terms) -> Bool {
   has_sound_names(terms) and shares_before(terms) > 0 and has_enough_places(terms)
 }
 
-pub spec fn has_enough_places(terms: Terms) -> Bool {
-  writes_protected_prices(terms, terms.price_places)
-}
+pub spec fn has_enough_places(terms: Terms) -> Bool { are_enough_places(terms, terms.price_places) }
 
-pub spec fn writes_protected_prices(terms: Terms, places: Places) -> Bool {
+pub spec fn are_enough_places(terms: Terms, places: Places) -> Bool {
   every class in terms.preferred {
     if is_in_force(terms, class) { can_be_written(old_price(class), places) }
   }
 }
 
-// Whether a class of this name has a protected price that takes at least `places` to write.
+// Whether a protected class of this name has a price that takes at least `places` to write.
 pub spec fn needs_places(terms: Terms, name: Name, places: Places) -> Bool {
   places > 0
     and terms.preferred.any(
@@ -560,7 +565,7 @@ pub spec fn has_mistake(terms: Terms, mistake: Mistake) -> Bool {
       and a != b
       and spelling_key(a) == spelling_key(b)
     :needs_places(name, places) => places > terms.price_places
-      and writes_protected_prices(terms, places)
+      and are_enough_places(terms, places)
       and needs_places(terms, name, places)
   }
 }

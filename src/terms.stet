@@ -91,6 +91,7 @@ pub fn PreferredClass.current_price(self) -> Price { @conversion_price else @iss
 
 pub fn Terms.waived(self, class: PreferredClass) -> Portion { @waivers.get(class.name) else 0 }
 
+// Whether the class's protection is in force, as it is even at its floor.
 pub fn Terms.is_protected(self, class: PreferredClass) -> Bool {
   class.protection != :unprotected and @waived(class) < 100
 }
@@ -123,8 +124,8 @@ pub fn Terms.check(self) fails Mistake {
   }
 }
 
-// With fewer places than a protected price has, rounding could lower it far more than the round
-// does. The class that needs most is named, so that one change mends them all.
+// With fewer places than a protected class's price has, rounding could lower it far more than the
+// round does. The class that needs most is named, so that one change mends them all.
 pub fn Terms.check_places(self) fails Mistake {
   claim succeeds == rules.has_enough_places(self)
   claim if fails Mistake(found) { rules.has_mistake(self, found) }

@@ -135,7 +135,8 @@ proof fn the_floor_decides(promise: Promise, sales: [rules.Sale], formula: Fract
   require promise.formula_price(sales).equals(formula), promise.waived < whole
 
   claim promise.is_floored(sales) == not floor.at_most(formula)
-  claim promise.protected_price(sales).equals(if floor.at_most(formula) { formula } else { floor })
+  claim promise.price_after_floor(sales)
+    .equals(if floor.at_most(formula) { formula } else { floor })
 
   fractions.equals_compare_alike(floor, floor, promise.formula_price(sales), formula)
 }
@@ -161,17 +162,18 @@ proof fn rounding_passes_no_sale(promise: Promise, sales: [Sale], formula: Fract
 proof fn triggered_price(
   promise: Promise,
   sales: [rules.Sale],
-  protected: Fraction,
+  after_floor: Fraction,
   step: Step,
   numerator: Int,
   denominator: Int,
 ) {
   spec old_price = promise.old_price
-  spec paid = protected.over * whole
-  spec shortfall = (protected.under * old_price - protected.over) * (whole - promise.waived)
+  spec paid = after_floor.over * whole
+  spec shortfall = (after_floor.under * old_price - after_floor.over) * (whole - promise.waived)
 
-  require promise.protected_price(sales).equals(protected)
-  require promise.waived < whole, old_price % step == 0 or not protected.equals(fraction(old_price))
+  require promise.price_after_floor(sales).equals(after_floor)
+  require promise.waived < whole,
+    old_price % step == 0 or not after_floor.equals(fraction(old_price))
   require numerator == paid * old_price, denominator == paid + shortfall
 
   claim numerator > 0
@@ -180,10 +182,14 @@ proof fn triggered_price(
       == min(Fraction { over: numerator, under: denominator * step }.nearest() * step, old_price)
 
   rules.a_sale_never_raises_a_price(promise, sales)
-  fractions.at_most_is_transitive(protected, promise.protected_price(sales), fraction(old_price))
+  fractions.at_most_is_transitive(
+    after_floor,
+    promise.price_after_floor(sales),
+    fraction(old_price),
+  )
   simple = Fraction { over: numerator, under: denominator }
   prove promise.exact_price(sales).equals(simple) by {
-    waiver_in_one_formula(promise, promise.protected_price(sales), protected)
+    waiver_in_one_formula(promise, promise.price_after_floor(sales), after_floor)
   }
 
   if shortfall > 0 {

@@ -11,20 +11,20 @@ pub proof fn rounding_at_most_doubles_a_fall(promised: Promise, sales: [Sale], s
   the_formula_never_raises_a_price(promised, sales)
 }
 
-// A waiver only raises the protected price, and rounding takes it past no step.
+// A waiver only raises the price after the floor, and rounding takes it past no step.
 pub proof fn a_revision_passes_no_step(promised: Promise, sales: [Sale], step: Int, mark: Int) {
-  spec protected = promised.protected_price(sales)
+  spec after_floor = promised.price_after_floor(sales)
   spec revised = promised.rounded_price(sales, step)
 
   require step > 0, mark % step == 0
 
-  claim if fraction(mark).at_most(protected) { mark <= revised }
-  claim if protected.at_most(fraction(mark)) and promised.waived == 0 { revised <= mark }
+  claim if fraction(mark).at_most(after_floor) { mark <= revised }
+  claim if after_floor.at_most(fraction(mark)) and promised.waived == 0 { revised <= mark }
 
   unrounded = promised.exact_price(sales)
   a_sale_never_raises_a_price(promised, sales)
-  a_waiver_never_lowers_a_price(promised, protected)
-  fractions.at_most_is_transitive(fraction(mark), protected, fraction(promised.old_price))
+  a_waiver_never_lowers_a_price(promised, after_floor)
+  fractions.at_most_is_transitive(fraction(mark), after_floor, fraction(promised.old_price))
   fractions.nearest_passes_no_step(unrounded, step, mark)
 }
 
@@ -53,11 +53,11 @@ pub proof fn floors_are_steps(terms: Terms) {
 }
 
 // Rounding a price down to a step can't take it past another step.
-pub proof fn rounding_sets_off_nothing(terms: Terms, unrounded: Fraction, price: Int) {
+pub proof fn rounding_sets_off_no_adjustable_class(terms: Terms, unrounded: Fraction, price: Int) {
   require has_enough_places(terms), is_share_price(terms, price)
-  require sets_off_nothing(terms, unrounded), fits_whole(terms, unrounded)
+  require sets_off_no_adjustable_class(terms, unrounded), fits_whole(terms, unrounded)
   claim every class in terms.preferred {
-    if can_be_adjusted(terms, class) { prices_nothing_below(terms, price, old_price(class)) }
+    if is_adjustable(terms, class) { prices_nothing_below(terms, price, old_price(class)) }
   }
 
   rounded = unrounded.rounded_down(price_step(terms))

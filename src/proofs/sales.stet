@@ -58,9 +58,9 @@ proof fn a_cheaper_sale_has_more_shares(sale: Sale, limit: Int) {
 pub proof fn a_sale_never_raises_a_price(promised: Promise, sales: [Sale]) {
   spec before = fraction(promised.old_price)
 
-  claim promised.protected_price(sales).at_most(before)
+  claim promised.price_after_floor(sales).at_most(before)
   claim if not sales.any(sale => sale.is_below(promised.old_price)) {
-    promised.formula_price(sales) == before and promised.protected_price(sales) == before
+    promised.formula_price(sales) == before and promised.price_after_floor(sales) == before
   }
 
   if promised.is_ratchet {

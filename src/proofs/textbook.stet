@@ -41,15 +41,15 @@ proof fn the_cheapest_buyer_decides(equation: Equation, terms: Terms, price: Fra
 
   require equation.describes(terms), rules.has_enough_places(terms)
 
-  claim rules.sets_off_nothing(terms, price)
+  claim rules.sets_off_no_adjustable_class(terms, price)
     == (buyers.is_all_exempt()
       or equation.series.all(
-        series => not series.clause.can_adjust()
+        series => not series.clause.is_adjustable()
           or not buyers.undercuts(series.clause.conversion_price.units, rounded)
       ))
 
   prove every class in terms.preferred {
-    if rules.can_be_adjusted(terms, class) {
+    if rules.is_adjustable(terms, class) {
       rules.prices_nothing_below(terms, rounded, rules.old_price(class))
         == (buyers.is_all_exempt() or not buyers.undercuts(rules.old_price(class), rounded))
     }
@@ -94,12 +94,12 @@ proof fn fits_by_the_rules(equation: Equation, terms: Terms, price: Fraction) {
 
 spec fn share_worth(price: Fraction) -> Fraction { price.times(fraction(whole)) }
 
-// What a class's shares are worth, if its protection gives `protected` before its waiver.
-spec fn textbook_worth(series: Series, protected: Fraction, price: Fraction) -> Fraction {
-  require protected.over > 0
+// What a class's shares are worth, if its protection gives `after_floor` before its waiver.
+spec fn textbook_worth(series: Series, after_floor: Fraction, price: Fraction) -> Fraction {
+  require after_floor.over > 0
 
   fraction(series.shares * series.issue_price.units)
-    .divided_by(series.clause.promise().after_waiver(protected))
+    .divided_by(series.clause.promise().after_waiver(after_floor))
     .times(share_worth(price))
 }
 
@@ -120,7 +120,7 @@ proof fn worth_is_the_textbooks(series: Series, buyers: Funding, terms: Terms, p
   formula = promise.formula_price(sales)
   formula_worth_is_the_textbooks(series, buyers, terms, price)
   prove series.worth_at(buyers, price)
-      .equals(textbook_worth(series, promise.protected_price(sales), scaled)) by {
+      .equals(textbook_worth(series, promise.price_after_floor(sales), scaled)) by {
     if series.clause.floor is some(floor) {
       the_lower_worth_has_the_higher_price(
         series,

@@ -6,7 +6,14 @@ pub proof fn waivers_keep_a_price_fitting(waived: Terms, terms: Terms, price: Fr
   claim if fits(terms, price) { fits(waived, price) }
   claim if has_enough_places(terms) { has_enough_places(waived) }
 
-  less_protection_keeps_a_price_fitting(waived, terms, price)
+  if price.over > 0 {
+    sales = sales_at(terms, price)
+    prove every class in terms.preferred { converts_no_lower(waived, terms, class, sales) } by {
+      waiving_more_lowers_no_price(promise(waived, class), promise(terms, class), sales)
+    }
+
+    less_protection_keeps_a_price_fitting(waived, terms, price)
+  }
 }
 
 pub proof fn a_waiver_at_the_floor_keeps_the_price(
@@ -20,30 +27,55 @@ pub proof fn a_waiver_at_the_floor_keeps_the_price(
     is_share_price(waived, price) == is_share_price(terms, price)
   }
 
-  prove protects_no_more(waived, terms) and protects_no_more(terms, waived)
   prove every price: Fraction { fits(waived, price) == fits(terms, price) } by {
-    less_protection_keeps_a_price_fitting(waived, terms, price)
-
-    // The waiver gives nothing up, so the same holds the other way around.
-    less_protection_keeps_a_price_fitting(terms, waived, price)
+    if price.over > 0 {
+      waivers_at_the_floor_give_up_nothing(waived, terms, price)
+      waivers_at_the_floor_give_up_nothing(terms, waived, price)
+    }
   }
 }
 
-// This is `waives_no_less`, but a class that's at its floor may waive any part.
-spec fn protects_no_more(waived: Terms, terms: Terms) -> Bool {
-  opaque
-  identical(waived, Terms { ..terms, waivers: waived.waivers }) and every class in terms.preferred {
-    promise(waived, class).waived >= promise(terms, class).waived or is_at_its_floor(terms, class)
+proof fn waivers_at_the_floor_give_up_nothing(other: Terms, terms: Terms, price: Fraction) {
+  require differs_only_in_waivers(other, terms), price.over > 0
+  require every class in terms.preferred {
+    promise(other, class) == promise(terms, class) or is_at_its_floor(terms, class)
   }
+
+  claim if fits(terms, price) { fits(other, price) }
+
+  sales = sales_at(terms, price)
+  prove every class in terms.preferred { converts_no_lower(other, terms, class, sales) } by {
+    if is_at_its_floor(terms, class) {
+      a_price_at_its_floor_stays(promise(other, class), sales)
+      a_price_at_its_floor_stays(promise(terms, class), sales)
+    }
+  }
+
+  less_protection_keeps_a_price_fitting(other, terms, price)
 }
 
-proof fn less_protection_keeps_a_price_fitting(waived: Terms, terms: Terms, price: Fraction) {
-  require protects_no_more(waived, terms)
-  claim if fits(terms, price) { fits(waived, price) }
+// Whether these sales leave the class's conversion price at least as high in `other` as in `terms`.
+spec fn converts_no_lower(
+  other: Terms,
+  terms: Terms,
+  class: PreferredClass,
+  sales: [Sale],
+) -> Bool {
+  promise(terms, class).exact_price(sales).at_most(promise(other, class).exact_price(sales))
+}
 
-  prove if sets_off_nothing(terms, price) { sets_off_nothing(waived, price) }
+proof fn less_protection_keeps_a_price_fitting(other: Terms, terms: Terms, price: Fraction) {
+  require differs_only_in_waivers(other, terms), price.over > 0
+  require every class in terms.preferred {
+    converts_no_lower(other, terms, class, sales_at(terms, price))
+      and (is_adjustable(terms, class) or not is_adjustable(other, class))
+  }
 
-  waivers_keep_fractions_fitting(waived, terms, price)
+  claim if fits(terms, price) { fits(other, price) }
+
+  prove if sets_off_no_adjustable_class(terms, price) { sets_off_no_adjustable_class(other, price) }
+
+  higher_conversion_prices_fit(other, terms, price)
 }
 
 pub proof fn waivers_never_lower_a_price(waived: Terms, terms: Terms, price: Int) {
@@ -66,17 +98,25 @@ pub proof fn waivers_never_lower_a_price(waived: Terms, terms: Terms, price: Int
   }
 }
 
-proof fn waivers_keep_fractions_fitting(waived: Terms, terms: Terms, price: Fraction) {
-  require protects_no_more(waived, terms)
-  claim if fits_with_fractions(terms, price) { fits_with_fractions(waived, price) }
+proof fn higher_conversion_prices_fit(other: Terms, terms: Terms, price: Fraction) {
+  require differs_only_in_waivers(other, terms), price.over > 0
+  require every class in terms.preferred {
+    converts_no_lower(other, terms, class, sales_at(terms, price))
+  }
+
+  claim if fits_with_fractions(terms, price) { fits_with_fractions(other, price) }
 
   if fits_with_fractions(terms, price) {
     sales = sales_at(terms, price)
-    fewer = preferred_shares(waived, price)
+    fewer = preferred_shares(other, price)
     shares = preferred_shares(terms, price)
     prove every i in 0..shares.size { fewer[i].at_most(shares[i]) } by {
       class = terms.preferred[i]
-      a_waiver_adds_no_shares(promise(waived, class), promise(terms, class), invested(class), sales)
+      a_higher_price_buys_no_more(
+        invested(class),
+        promise(terms, class).exact_price(sales),
+        promise(other, class).exact_price(sales),
+      )
     }
 
     fractions.sum_keeps_order(fewer, shares)
@@ -106,33 +146,35 @@ proof fn fewer_shares_fit(
   fractions.times_keeps_order(fewer.plus(others), shares.plus(others), price)
 }
 
-proof fn a_waiver_adds_no_shares(waived: Promise, kept: Promise, cost: Int, sales: [Sale]) {
-  require waived == Promise { ..kept, waived: waived.waived }, cost >= 0
-  require waived.waived >= kept.waived or kept.floor == kept.old_price
-  claim fraction(cost)
-    .divided_by(waived.exact_price(sales))
-    .at_most(fraction(cost).divided_by(kept.exact_price(sales)))
-
-  a_sale_never_raises_a_price(kept, sales)
-  waiving_more_raises_a_price(waived, kept, kept.protected_price(sales))
-  prove kept.exact_price(sales).at_most(waived.exact_price(sales))
+proof fn a_higher_price_buys_no_more(money: Int, low: Fraction, high: Fraction) {
+  require money >= 0, low.over > 0, high.over > 0, low.at_most(high)
+  claim fraction(money).divided_by(high).at_most(fraction(money).divided_by(low))
 }
 
-proof fn waiving_more_raises_a_price(waived: Promise, kept: Promise, average: Fraction) {
-  require waived.old_price == kept.old_price
-  require waived.waived >= kept.waived or average.equals(fraction(kept.old_price))
-  require average.over > 0, average.at_most(fraction(kept.old_price))
-  claim kept.after_waiver(average).at_most(waived.after_waiver(average))
+proof fn waiving_more_lowers_no_price(more: Promise, less: Promise, sales: [Sale]) {
+  require more == Promise { ..less, waived: more.waived }, more.waived >= less.waived
+  claim less.exact_price(sales).at_most(more.exact_price(sales))
 
-  if waived.waived >= kept.waived {
-    mul_monotonic(average.over, kept.old_price * average.under, waived.waived - kept.waived)
+  a_sale_never_raises_a_price(less, sales)
+  after_floor = less.price_after_floor(sales)
+  prove less.after_waiver(after_floor).at_most(more.after_waiver(after_floor)) by {
+    mul_monotonic(after_floor.over, less.old_price * after_floor.under, more.waived - less.waived)
   }
 }
 
-proof fn a_waiver_never_lowers_a_price(promised: Promise, protected: Fraction) {
-  require protected.over > 0, protected.at_most(fraction(promised.old_price))
-  claim protected.at_most(promised.after_waiver(protected))
-  claim if promised.waived == 0 { promised.after_waiver(protected).at_most(protected) }
+proof fn a_price_at_its_floor_stays(promised: Promise, sales: [Sale]) {
+  require promised.floor == promised.old_price
+  claim promised.exact_price(sales).equals(fraction(promised.old_price))
+
+  the_formula_never_raises_a_price(promised, sales)
+  a_sale_never_raises_a_price(promised, sales)
+  a_waiver_never_lowers_a_price(promised, promised.price_after_floor(sales))
+}
+
+proof fn a_waiver_never_lowers_a_price(promised: Promise, after_floor: Fraction) {
+  require after_floor.over > 0, after_floor.at_most(fraction(promised.old_price))
+  claim after_floor.at_most(promised.after_waiver(after_floor))
+  claim if promised.waived == 0 { promised.after_waiver(after_floor).at_most(after_floor) }
 }
 
 pub proof fn a_waiver_keeps_order(promised: Promise, low: Fraction, high: Fraction) {
@@ -154,11 +196,11 @@ pub proof fn the_formula_never_raises_a_price(promised: Promise, sales: [Sale]) 
     promised.exact_price(sales).equals(before)
   }
 
-  average = promised.protected_price(sales)
+  after_floor = promised.price_after_floor(sales)
   a_sale_never_raises_a_price(promised, sales)
   mul_monotonic(
-    average.over,
-    promised.old_price * average.under,
+    after_floor.over,
+    promised.old_price * after_floor.under,
     (whole - promised.waived) * promised.old_price,
   )
 }
