@@ -137,7 +137,7 @@ fn equation_for(terms: Terms, step: Step) -> Equation {
     pre_money: terms.pre_money,
     post_money: post_money(terms),
     funding: Funding(non_exempt_money, terms.convertibles, bases.fully_diluted),
-    plain_shares,
+    fixed_shares: plain_shares,
     whole_shares: bases.broad,
     series: terms.preferred.map(class => series_for(class, terms.waived(class), bases, step)),
     pool_available: terms.pool.available,

@@ -28,8 +28,10 @@ pub data Equation {
   pre_money: Amount,
   post_money: Amount,
   funding: Funding,
-  plain_shares: Shares,  // Common shares and granted options.
-  whole_shares: Shares,  // Those, and the preferred shares as they convert before the round.
+  // Shares that are counted the same at any price: the common shares, the granted options, and the
+  // whole shares of any preferred class that isn't in `series`.
+  fixed_shares: Shares,
+  whole_shares: Shares,  // Those, and the shares of `series` as they convert before the round.
   series: List<Series>,
   pool_available: Shares,
   pool_target: Portion,
@@ -101,17 +103,23 @@ pub fn Equation.share_price(self, step: Step, terms: ProofOnly<Terms>) -> Price 
 
   claim if fails TooLarge(_) { rules.fits_whole(terms, fraction(Int.max_value())) }
 
-  untriggered = Equation { ..self, plain_shares: @whole_shares, series: [] }
-  proof follows_the_rules(self, untriggered, terms)
+  counted_whole = @with_whole_shares()
+  proof follows_the_rules(self, counted_whole, terms)
 
   // If the whole shares don't fit at the trigger, no higher price fits, however they're counted.
   is_triggered = match @trigger(step, terms) {
     :at_no_price => false
-    :below(price) => not untriggered.is_affordable(price)
+    :below(price) => not counted_whole.is_affordable(price)
     :at_any_price => true
   }
 
-  if is_triggered { @highest_price(step) } else { untriggered.highest_price(step) }
+  if is_triggered { @highest_price(step) } else { counted_whole.highest_price(step) }
+}
+
+// Returns the equation for prices that set off no adjustable class. There, each class keeps the
+// whole shares that it has, so it's counted among the fixed shares and not by a formula.
+fn Equation.with_whole_shares(self) -> Equation {
+  Equation { ..self, fixed_shares: @whole_shares, series: [] }
 }
 
 // The share prices at which a round sets off an adjustable class.
@@ -217,7 +225,7 @@ fn Equation.why_unworkable(self) -> Unworkable {
 // Every earlier share is protected in full, or in a pool that's below its target. Near 0, no cap
 // applies, so the convertibles keep their worth too.
 fn Equation.is_flat_near_zero(self) -> Bool {
-  @plain_shares == 0
+  @fixed_shares == 0
     and (@pool_available == 0 or @pool_target > 0)
     and @series.all(series => series.keeps_its_worth(not @funding.is_all_exempt()))
 }
@@ -248,7 +256,7 @@ fn Equation.versus_valuation(self, price: Integer) -> Int {
   claim (result >= 0) == @room(fraction(price.value())).at_most(preferred)
 
   budget = exact(@pre_money.units).mul_int(cent * whole)
-  left = budget.sub(@plain_worth(price)).sub(@pool_worth(price))
+  left = budget.sub(@fixed_worth(price)).sub(@pool_worth(price))
   room = left.mul(@funding.scale).sub(@notes_worth(price))
   fractions.compare_sum(@series_worths(price), room)
 }
@@ -258,8 +266,8 @@ fn Equation.notes_worth(self, price: Integer) -> Integer {
 }
 
 // This and the pool's worth aren't yet multiplied by the scale.
-fn Equation.plain_worth(self, price: Integer) -> Integer {
-  exact(@plain_shares).mul(price).mul_int(whole)
+fn Equation.fixed_worth(self, price: Integer) -> Integer {
+  exact(@fixed_shares).mul(price).mul_int(whole)
 }
 
 // A pool that's already above its target isn't cut back.
@@ -333,7 +341,7 @@ pub spec fn Equation.describes(self, terms: Terms) -> Bool {
   @pre_money == terms.pre_money
     and @post_money.units * cent == rules.post_money(terms)
     and @funding.describes(terms)
-    and @plain_shares == rules.plain_shares(terms)
+    and @fixed_shares == rules.plain_shares(terms)
     and @whole_shares == rules.base_shares(terms, :broad_based)
     and @pool_available == terms.pool.available
     and @pool_target == terms.pool.target_percent
@@ -362,12 +370,12 @@ spec fn Equation.room(self, price: Fraction) -> Fraction {
   Fraction { over: @left(price) * @funding.scale.value() - notes, under: price.under }
 }
 
-// What the plain shares and the pool leave, times the price's denominator but not yet the scale.
+// What the fixed shares and the pool leave, times the price's denominator but not yet the scale.
 spec fn Equation.left(self, price: Fraction) -> Int {
   budget = @pre_money.units * cent * whole * price.under
   at_target = @post_money.units * cent * @pool_target.units * price.under
   pool = max(@pool_available * price.over * whole, at_target)
-  budget - @plain_shares * price.over * whole - pool
+  budget - @fixed_shares * price.over * whole - pool
 }
 
 spec fn Equation.preferred_worths(self, price: Fraction) -> [Fraction] {

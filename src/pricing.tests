@@ -8,7 +8,7 @@ fn equation(base_shares: Shares, honored: conversion.Honored = whole) -> Equatio
     pre_money: 5_000_000,
     post_money: 6_000_000,
     funding: Funding(1_000_000, [], 10_000_000),
-    plain_shares: 8_000_000,
+    fixed_shares: 8_000_000,
     whole_shares: 10_000_000,
     series: [Series { shares: 2_000_000, issue_price: 1, clause }],
     pool_available: 0,
@@ -34,7 +34,7 @@ test "a weighted average" {
 
 test "one class's extra shares can set off another class's protection" {
   cheap = Clause { conversion_price: 0.4, is_ratchet: true, base_shares: 0, honored: whole }
-  var both = Equation { ..equation(0), plain_shares: 7_000_000 }
+  var both = Equation { ..equation(0), fixed_shares: 7_000_000 }
   both.series.push(Series { shares: 1_000_000, issue_price: 0.4, clause: cheap })
 
   // ($5,000,000 - $2,000,000 - $400,000) / 7,000,000
@@ -54,7 +54,7 @@ test "a ratchet that takes the whole valuation is unworkable, and a cent more is
     ..,
   }
 
-  barely = Equation { ..equation(0), pre_money: 2_000_000.01, plain_shares: 1_000 }
+  barely = Equation { ..equation(0), pre_money: 2_000_000.01, fixed_shares: 1_000 }
   expect barely.highest_price(1) == 0.00001
   expect barely.highest_price(price_step(4)) fails TooFewPlaces {}
 }
@@ -65,7 +65,7 @@ test "a price that's positive but too low to write isn't unworkable" {
 }
 
 test "a ratchet may take all that the pool leaves, if nobody else has a share" {
-  alone = Equation { ..equation(0), pre_money: 2_600_000, plain_shares: 0, pool_target: 10 }
+  alone = Equation { ..equation(0), pre_money: 2_600_000, fixed_shares: 0, pool_target: 10 }
   expect alone.highest_price(1) == 1
 
   // These options are worth their target of $600,000 at a price of $0.000000006.
@@ -84,12 +84,12 @@ test "a pool can be unworkable by itself" {
 }
 
 test "a price that can't be written is refused" {
-  one_share = Equation { ..equation(0), pre_money: 100_000_000_000, plain_shares: 1, series: [] }
+  one_share = Equation { ..equation(0), pre_money: 100_000_000_000, fixed_shares: 1, series: [] }
   expect one_share.highest_price(1) fails TooLarge {}
 }
 
 test "the highest price that can be written isn't refused" {
-  one_share = Equation { ..equation(0), pre_money: 92_233_720_368, plain_shares: 1, series: [] }
+  one_share = Equation { ..equation(0), pre_money: 92_233_720_368, fixed_shares: 1, series: [] }
   expect one_share.highest_price(price_step(0)) == 92_233_720_368
   expect Equation { ..one_share, pre_money: 92_233_720_369 }.highest_price(
     price_step(0)
@@ -98,13 +98,13 @@ test "the highest price that can be written isn't refused" {
 
 test "a price doesn't fit if it overshoots the valuation by any amount" {
   // At $0.99999999, the class is worth $0.9999999800000001, and the last digit is too much.
-  var over = Equation { ..equation(0, honored: 0), pre_money: 999_998.99, plain_shares: 999_998 }
+  var over = Equation { ..equation(0, honored: 0), pre_money: 999_998.99, fixed_shares: 999_998 }
   over.series[0].shares = 1
   over.series[0].issue_price = 0.99999999
   expect over.highest_price(1) == 0.99999998
 
   // A generated round found this one. The class is worth about $0.00000000000001.
-  over = Equation { ..over, pre_money: 0.01, plain_shares: 1, pool_available: 1 }
+  over = Equation { ..over, pre_money: 0.01, fixed_shares: 1, pool_available: 1 }
   over.series[0].issue_price = 0.00000001
   over.series[0].clause.conversion_price = 5_000.00000001
   expect over.highest_price(price_step(3)) == 0.004
@@ -134,7 +134,7 @@ test "a note and a ratchet may take the whole valuation only if nobody else has 
     ..,
   }
 
-  expect Equation { ..with_note(loan, 3_500_000), plain_shares: 0 }.highest_price(1) == 1.25
+  expect Equation { ..with_note(loan, 3_500_000), fixed_shares: 0 }.highest_price(1) == 1.25
 }
 
 fn with_floor(take unfloored: Equation, floor: Price) -> Equation {
@@ -159,6 +159,6 @@ test "a ratchet with a floor can't take the whole valuation" {
   expect floored.highest_price(1) == 0.1
 
   // Its shares are worth something at any price, so they don't fit if the pool takes it all.
-  no_room = Equation { ..floored, plain_shares: 0, pool_target: 20 }
+  no_room = Equation { ..floored, fixed_shares: 0, pool_target: 20 }
   expect no_room.highest_price(1) fails Unworkable { share_cents: exact(0), .. }
 }

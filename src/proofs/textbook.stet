@@ -1,10 +1,9 @@
 // Why counting worth, as the search does, agrees with counting shares, as the rules do.
 part of pricing
 
-// `untriggered` has the preferred shares among its plain ones, counted whole.
-proof fn follows_the_rules(equation: Equation, untriggered: Equation, terms: Terms) {
+proof fn follows_the_rules(equation: Equation, counted_whole: Equation, terms: Terms) {
   require equation.describes(terms)
-  require untriggered == Equation { ..equation, plain_shares: equation.whole_shares, series: [] }
+  require counted_whole == Equation { ..equation, fixed_shares: equation.whole_shares, series: [] }
 
   claim every price: Fraction {
     rules.fits_with_fractions(terms, price) == (price.over > 0 and equation.fits(price))
@@ -13,9 +12,11 @@ proof fn follows_the_rules(equation: Equation, untriggered: Equation, terms: Ter
   }
 
   claim every price: Fraction {
-    rules.fits_whole(terms, price) == (price.over > 0 and untriggered.fits(price))
+    rules.fits_whole(terms, price) == (price.over > 0 and counted_whole.fits(price))
   } by {
-    if price.over > 0 { fits_whole_by_the_rules(equation, untriggered, terms, price) }
+    if price.over > 0 {
+      fits_whole_by_the_rules(equation, counted_whole, terms, price)
+    }
   }
 
   claim every price: Fraction {
@@ -31,7 +32,7 @@ proof fn follows_the_rules(equation: Equation, untriggered: Equation, terms: Ter
   }
 
   claim every low: Fraction, high: Fraction {
-    if low.at_most(high) and untriggered.fits(high) { untriggered.fits(low) }
+    if low.at_most(high) and counted_whole.fits(high) { counted_whole.fits(low) }
   }
 }
 
@@ -60,20 +61,20 @@ proof fn the_cheapest_buyer_decides(equation: Equation, terms: Terms, price: Fra
 
 proof fn fits_whole_by_the_rules(
   equation: Equation,
-  untriggered: Equation,
+  counted_whole: Equation,
   terms: Terms,
   price: Fraction,
 ) {
   require equation.describes(terms), price.over > 0
-  require untriggered == Equation { ..equation, plain_shares: equation.whole_shares, series: [] }
-  claim rules.fits_whole(terms, price) == untriggered.fits(price)
+  require counted_whole == Equation { ..equation, fixed_shares: equation.whole_shares, series: [] }
+  claim rules.fits_whole(terms, price) == counted_whole.fits(price)
 
   shares = fraction(rules.base_shares(terms, :narrow_based))
   worth = shares.times(share_worth(equation.funding.scaled(price)))
   room = equation.room(price)
   the_room_decides(equation, terms, shares, worth, price)
   prove rules.fits_whole(terms, price) == worth.at_most(room)
-  prove untriggered.room(price) == Fraction { over: room.over - worth.over, under: price.under }
+  prove counted_whole.room(price) == Fraction { over: room.over - worth.over, under: price.under }
   fractions.mul_keeps_order(worth.over, room.over, price.under)
 }
 

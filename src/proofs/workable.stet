@@ -67,7 +67,7 @@ proof fn spare_room_admits_a_price(equation: Equation) {
 spec fn Equation.others_slope(self) -> Int {
   claim result >= 0
 
-  (@plain_shares + @pool_available) * whole * @funding.scale.value()
+  (@fixed_shares + @pool_available) * whole * @funding.scale.value()
 }
 
 // The part of a class's worth that follows the price, when that's near 0. With a floor, all of it
@@ -155,7 +155,7 @@ proof fn room_near_zero(equation: Equation, under: Int) {
   spec spare = equation.room(fraction(0))
   spec left = equation.room(Fraction { over: 1, under })
   spec is_flat =
-    equation.plain_shares == 0 and (equation.pool_available == 0 or equation.pool_target > 0)
+    equation.fixed_shares == 0 and (equation.pool_available == 0 or equation.pool_target > 0)
 
   require under >= equation.funding.near_zero()
 
@@ -168,7 +168,7 @@ proof fn room_near_zero(equation: Equation, under: Int) {
   scale = equation.funding.scale.value()
   lost = equation.left(fraction(0)) * under - equation.left(Fraction { over: 1, under })
   prove spare.over * under - left.over == lost * scale
-  mul_monotonic(lost, (equation.plain_shares + equation.pool_available) * whole, scale)
+  mul_monotonic(lost, (equation.fixed_shares + equation.pool_available) * whole, scale)
 }
 
 // The price is low enough for the pool to be under its target.
