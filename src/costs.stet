@@ -31,50 +31,48 @@ pub fn cost_of(classes: [Name], terms: Terms, closed: Closing) -> Cost {
     if succeeds { result.price_if_waived >= closed.price } else { fails TooLarge }
   }
 
-  (gain, sells_a_share) = gain_from_waiving(classes, terms, closed)
-  if sells_a_share { return gain }
+  var waived = close_with_waivers(classes, terms, proof_only(closed.price))
+  if not waived.sells_a_non_exempt_share() {
+    // No share would be sold that sets the other protections off, so the price mustn't pay for
+    // them.
+    all_classes = terms.preferred.map(class => class.name)
+    waived = close_with_waivers(all_classes, terms, proof_only(closed.price))
+  }
 
-  // No share would be sold that sets the other protections off, so the price mustn't pay for them.
-  gain_from_waiving(terms.preferred.map(class => class.name), terms, closed).0
+  Cost {
+    percentage_points: Percent.units(lost_part(whole, terms.founders, closed, waived)),
+    dollars: Usd.units(lost_part(closing.post_money(terms).units, terms.founders, closed, waived)),
+    price_if_waived: waived.price,
+  }
 }
 
-// Also returns whether the round would still sell a non-exempt share.
-fn gain_from_waiving(classes: [Name], terms: Terms, closed: Closing) -> (Cost, Bool) {
+// Closes the round again with all of each of `classes` waived. `price` is its price without that.
+fn close_with_waivers(classes: [Name], terms: Terms, price: ProofOnly<Price>) -> Closing {
   proved require terms.investments.size > 0, rules.has_enough_places(terms)
 
   claim if succeeds {
-    result.0.is_gain_from(
-      classes,
-      terms,
-      closed.cap_table.lines_of(terms.founders),
-      closed.cap_table.total,
-    )
+    any waived_terms: Terms {
+      rules.is_waived_by(waived_terms, terms, classes) and result.follows(waived_terms)
+    }
   }
 
   claim if rules.is_of_ordinary_size(terms) and rules.shares_before(terms) > 0 {
     never fails TooLarge
   }
 
-  claim if rules.is_share_price(terms, closed.price.units)
-      and rules.prices_every_note(terms, closed.price.units) {
-    if succeeds { result.0.price_if_waived >= closed.price } else { fails TooLarge }
+  claim if rules.is_share_price(terms, price.units)
+      and rules.prices_every_note(terms, price.units) {
+    if succeeds { result.price >= price } else { fails TooLarge }
   }
 
   claim if succeeds {
-    result.1 == rules.sells_a_non_exempt_share(terms, result.0.price_if_waived.units)
+    result.sells_a_non_exempt_share() == rules.sells_a_non_exempt_share(terms, result.price.units)
   }
 
   waived_terms = waived_by(terms, classes)
-  proof rules.waivers_keep_a_price_fitting(waived_terms, terms, fraction(closed.price.units))
-  proof rules.waivers_never_lower_a_price(waived_terms, terms, closed.price.units)
-  waived = closing.close(waived_terms)
-  gain = Cost {
-    percentage_points: Percent.units(lost_part(whole, terms.founders, closed, waived)),
-    dollars: Usd.units(lost_part(closing.post_money(terms).units, terms.founders, closed, waived)),
-    price_if_waived: waived.price,
-  }
-
-  (gain, waived.sells_a_non_exempt_share())
+  proof rules.waivers_keep_a_price_fitting(waived_terms, terms, fraction(price.units))
+  proof rules.waivers_never_lower_a_price(waived_terms, terms, price.units)
+  closing.close(waived_terms)
 }
 
 fn waived_by(terms: Terms, classes: [Name]) -> Terms {
