@@ -24,11 +24,15 @@ type Buyer { money: Integer, flat: Integer, slope: Integer }
 
 pub type Funding {
   pub readonly scale: Integer,
-  notes: List<Buyer>,
-  non_exempt: List<Buyer>,  // Each note, with no money if it's exempt, and then the investments.
-  cheapest: Buyer,          // Pays the lowest of their prices, whatever the share price is.
+  notes: List<Buyer>,  // Every convertible, since an exempt one's shares count too.
+  // The convertibles that aren't exempt, and then such investments as one.
+  non_exempt: List<Buyer>,
+
+  // A stand-in who pays the lowest of their prices, whatever the share price is, or none if all the
+  // money is exempt. A full ratchet looks only at the price, so this buyer spends a single unit.
+  cheapest: Buyer?,
 }
-  claim @scale.value() > 0 and @cheapest.is_cheapest_of(@non_exempt)
+  claim @scale.value() > 0 and is_cheapest_of(@cheapest, @non_exempt)
 
 // `invested` is the money of the non-exempt investments.
 pub fn Funding.new(invested: Usd, notes: [Convertible], shares_before: Shares) -> Funding {
@@ -38,9 +42,12 @@ pub fn Funding.new(invested: Usd, notes: [Convertible], shares_before: Shares) -
 
   scale = scale_for(notes)
   holders = notes.map(note => holder_of(note, shares_before, scale))
-  var non_exempt = List.filled_by(notes.size, i => {
-    if notes[i].exempt { Buyer { ..holders[i], money: exact(0) } } else { holders[i] }
-  })
+  var non_exempt = List<Buyer>()
+  for at, note in notes {
+    invariant are_holders_of(non_exempt, not_exempt(notes[..at]), shares_before, scale.value())
+
+    if not note.exempt { non_exempt.push(holders[at]) }
+  }
 
   non_exempt.push(Buyer {
     money: exact(invested.units).mul_int(cent),
@@ -101,45 +108,56 @@ fn holder_of(note: Convertible, shares_before: Shares, scale: Integer) -> Buyer 
 }
 
 // It has the deepest discount and the lowest cap, which may come from different notes.
-fn cheapest_of(buyers: [Buyer]) -> Buyer {
-  claim result.is_cheapest_of(buyers)
+fn cheapest_of(buyers: [Buyer]) -> Buyer? {
+  claim is_cheapest_of(result, buyers)
 
-  var cheapest = Buyer { money: exact(0), flat: exact(1), slope: exact(0) }
+  if buyers.all(buyer => buyer.money.is_zero()) { return none }
+  var flat = exact(1), slope = exact(0)
   for buyer in buyers {
     if buyer.money.is_zero() { continue }
-    cheapest = Buyer {
-      money: buyer.money,
-      flat: larger(cheapest.flat, buyer.flat),
-      slope: larger(cheapest.slope, buyer.slope),
-    }
+    flat = larger(flat, buyer.flat)
+    slope = larger(slope, buyer.slope)
   }
 
-  cheapest
+  Buyer { money: exact(1), flat, slope }
 }
 
 pub fn Funding.has_notes(self) -> Bool { not @notes.is_empty() }
 
-pub fn Funding.is_all_exempt(self) -> Bool { @cheapest.money.is_zero() }
+pub fn Funding.is_all_exempt(self) -> Bool { @cheapest is none }
 
-// Returns the lowest multiple of `step` at which no non-exempt buyer pays less than `limit`, or
-// none if a cap keeps one below it.
-pub fn Funding.trigger_price(self, limit: Price, step: Step) -> Integer? {
-  claim if result is some(trigger) { trigger.value() > 0 and trigger.value() % step == 0 }
+// The share prices at which a non-exempt buyer pays less than some limit. A low cap can keep one
+// below it at any price.
+pub type Trigger = at_no_price | below(Integer) | at_any_price
+
+pub spec fn Trigger.includes(self, price: Fraction) -> Bool {
+  match self {
+    :at_no_price => false
+    :below(trigger) => not fraction(trigger.value()).at_most(price)
+    :at_any_price => true
+  }
+}
+
+// A share price is rounded down to a multiple of `step` before it's judged.
+pub fn Funding.trigger(self, limit: Price, step: Step) -> Trigger {
+  claim if result is :below(trigger) { trigger.value() > 0 and trigger.value() % step == 0 }
   claim every price: Fraction {
-    @undercuts(limit.units, price.rounded_down(step))
-      == not (result is some(trigger) and fraction(trigger.value()).at_most(price))
+    @undercuts(limit.units, price.rounded_down(step)) == result.includes(price)
   } by {
-    if result is some(trigger) {
-      the_trigger_decides(@cheapest, limit.units, @scale.value(), step, trigger.value(), price)
-    } else {
-      a_low_cap_is_always_below(@cheapest, limit.units, @scale.value(), price.rounded_down(step))
+    if @cheapest is some(buyer) {
+      if result is :below(trigger) {
+        the_trigger_decides(buyer, limit.units, @scale.value(), step, trigger.value(), price)
+      } else {
+        a_low_cap_is_always_below(buyer, limit.units, @scale.value(), price.rounded_down(step))
+      }
     }
   }
 
-  if @cheapest.slope.mul_int(limit.units).compare(@scale) > 0 { return none }
-  steps = @cheapest.flat.mul_int(limit.units).div_rounded(@scale.mul_int(step), :ceiling)
+  cheapest = @cheapest else return :at_no_price
+  if cheapest.slope.mul_int(limit.units).compare(@scale) > 0 { return :at_any_price }
+  steps = cheapest.flat.mul_int(limit.units).div_rounded(@scale.mul_int(step), :ceiling)
     else panic("the divisor is positive")
-  steps.mul_int(step)
+  :below(steps.mul_int(step))
 }
 
 // Returns what all the convertibles' shares are worth, times the scale.
@@ -151,15 +169,27 @@ pub fn Funding.notes_worth(self, price: Integer) -> Integer {
   worth
 }
 
-// Returns what a full ratchet counts at this price, or else what a weighted average does.
-pub fn Funding.sales(self, price: Integer, for_ratchet: Bool) -> Ladder {
+// Returns what a weighted average counts at this share price.
+pub fn Funding.non_exempt_sales(self, price: Integer) -> Ladder {
   proved require price.value() >= 0
   claim every limit: Price {
-    result.sold_below(limit.units) == @sold_below(limit.units, for_ratchet, fraction(price.value()))
+    result.sold_below(limit.units)
+      == @sold_below(limit.units, is_ratchet: false, fraction(price.value()))
   }
 
-  if for_ratchet { return Ladder([@cheapest.lot(@scale, price)]) }
   Ladder(@non_exempt.map(buyer => buyer.lot(@scale, price)))
+}
+
+// Returns what a full ratchet counts at this share price.
+pub fn Funding.cheapest_sale(self, price: Integer) -> Ladder {
+  proved require price.value() >= 0
+  claim every limit: Price {
+    result.sold_below(limit.units)
+      == @sold_below(limit.units, is_ratchet: true, fraction(price.value()))
+  }
+
+  cheapest = @cheapest else return Ladder([])
+  Ladder([cheapest.lot(@scale, price)])
 }
 
 fn Buyer.lot(self, scale: Integer, price: Integer) -> Lot {
@@ -210,7 +240,7 @@ spec fn Buyer.is_below(self, limit: Int, scale: Int, price: Fraction) -> Bool {
 
 // Whether the cheapest buyer pays less than `limit`.
 pub spec fn Funding.undercuts(self, limit: Int, price: Int) -> Bool {
-  @cheapest.is_below(limit, @scale.value(), fraction(price))
+  @cheapest is some(buyer) and buyer.is_below(limit, @scale.value(), fraction(price))
 }
 
 pub spec fn Funding.scaled(self, price: Fraction) -> Fraction {
@@ -225,16 +255,18 @@ pub spec fn Funding.notes_worth_at(self, price: Fraction) -> Int {
   @notes.sum(note => note.worth_at(price))
 }
 
-pub spec fn Funding.sold_below(self, limit: Int, for_ratchet: Bool, price: Fraction) -> Sold {
+// What a class's formula counts, if its conversion price is `limit`.
+pub spec fn Funding.sold_below(self, limit: Int, is_ratchet: Bool, price: Fraction) -> Sold {
   opaque
 
   claim result.money >= 0
 
-  bought_below(@counted(for_ratchet), limit, @scale.value(), price)
+  bought_below(@counted(is_ratchet), limit, @scale.value(), price)
 }
 
-spec fn Funding.counted(self, for_ratchet: Bool) -> [Buyer] {
-  if for_ratchet { [@cheapest] } else { @non_exempt }
+spec fn Funding.counted(self, is_ratchet: Bool) -> [Buyer] {
+  if not is_ratchet { return @non_exempt }
+  if @cheapest is some(buyer) { [buyer] } else { [] }
 }
 
 spec fn bought_below(buyers: [Buyer], limit: Int, scale: Int, price: Fraction) -> Sold {
@@ -258,17 +290,26 @@ pub spec fn Funding.describes(self, terms: Terms) -> Bool {
 
 pub spec fn Funding.is_of(self, invested: Int, notes: [Convertible], shares_before: Int) -> Bool {
   opaque
-  if @notes.size != notes.size or @non_exempt.size != notes.size + 1 { return false }
-  investors = @non_exempt[notes.size]
+  investors = @non_exempt.last() else return false
+  holders = @non_exempt[..@non_exempt.size - 1]
   investors.money.value() == invested
     and investors.flat.value() == @scale.value()
     and investors.slope.value() == 0
-    and every i, note in notes {
-      @notes[i].money.value() == rules.balance(note)
-        and @notes[i].pays_as(note, shares_before, @scale.value())
-        and @non_exempt[i].money.value() == (if note.exempt { 0 } else { rules.balance(note) })
-        and @non_exempt[i].pays_as(note, shares_before, @scale.value())
-    }
+    and are_holders_of(@notes, notes, shares_before, @scale.value())
+    and are_holders_of(holders, not_exempt(notes), shares_before, @scale.value())
+}
+
+spec fn not_exempt(notes: [Convertible]) -> [Convertible] { notes.filter(note => not note.exempt) }
+
+spec fn are_holders_of(
+  buyers: [Buyer],
+  notes: [Convertible],
+  shares_before: Int,
+  scale: Int,
+) -> Bool {
+  buyers.size == notes.size and every i, note in notes {
+    buyers[i].money.value() == rules.balance(note) and buyers[i].pays_as(note, shares_before, scale)
+  }
 }
 
 spec fn Buyer.pays_as(self, note: Convertible, shares_before: Int, scale: Int) -> Bool {
@@ -279,17 +320,15 @@ spec fn Buyer.pays_as(self, note: Convertible, shares_before: Int, scale: Int) -
   }
 }
 
-spec fn Buyer.is_cheapest_of(self, buyers: [Buyer]) -> Bool {
+spec fn is_cheapest_of(cheapest: Buyer?, buyers: [Buyer]) -> Bool {
   opaque
-  flat = @flat.value()
-  slope = @slope.value()
-  if @money.value() == 0 {
-    return flat == 1 and slope == 0 and buyers.all(each => each.money.value() == 0)
-  }
-
-  buyers.all(
-    each => each.money.value() == 0 or (each.flat.value() <= flat and each.slope.value() <= slope)
-  )
+  stand_in = cheapest else return buyers.all(each => each.money.value() == 0)
+  flat = stand_in.flat.value()
+  slope = stand_in.slope.value()
+  stand_in.money.value() == 1
+    and buyers.all(
+      each => each.money.value() == 0 or (each.flat.value() <= flat and each.slope.value() <= slope)
+    )
     and buyers.any(each => each.money.value() > 0 and each.flat.value() == flat)
     and buyers.any(each => each.money.value() > 0 and each.slope.value() == slope)
 }

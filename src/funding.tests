@@ -18,7 +18,7 @@ test "a discount's shares keep their worth, and a cap's gain with the share pric
 
 test "a weighted average counts each non-exempt buyer who pays less than its price" {
   funding = with_notes([discounted, capped, Convertible { ..capped, exempt: true }])
-  sales = funding.sales(exact(Price(2).units), for_ratchet: false)
+  sales = funding.non_exempt_sales(exact(Price(2).units))
   expect sales.total_below(0.5) == funding.total(0, 0)
   expect sales.total_below(1.6) == funding.total(100, 400)
   expect sales.total_below(2) == funding.total(900, 1_400)
@@ -28,15 +28,21 @@ test "a weighted average counts each non-exempt buyer who pays less than its pri
 test "a full ratchet counts whichever note is cheapest at each price" {
   funding = with_notes([discounted, capped])
   (price, lowest) = each((Price(0.5), Price(0.4)), (Price(2), Price(0.5)))
-  sales = funding.sales(exact(price.units), for_ratchet: true)
+  sales = funding.cheapest_sale(exact(price.units))
   expect sales.total_below(lowest).money.is_zero()
   expect not sales.total_below(lowest + 0.00000001).money.is_zero()
 }
 
 test "a discount raises the price that sets off nothing, and a low cap leaves none" {
-  expect with_notes([]).trigger_price(0.51, cent) == exact(Price(0.51).units)
-  expect with_notes([discounted, capped]).trigger_price(0.5, cent) == exact(Price(0.63).units)
-  expect with_notes([discounted, capped]).trigger_price(0.51, cent) is none
+  expect with_notes([]).trigger(0.51, cent) == :below(exact(Price(0.51).units))
+  expect with_notes([discounted, capped]).trigger(0.5, cent) == :below(exact(Price(0.63).units))
+  expect with_notes([discounted, capped]).trigger(0.51, cent) is :at_any_price
+}
+
+test "exempt money sets nothing off, however little it pays" {
+  funding = Funding(0, [Convertible { ..capped, exempt: true }], 1_000)
+  expect funding.trigger(1, cent) is :at_no_price
+  expect funding.cheapest_sale(exact(Price(2).units)).total_below(1) == funding.total(0, 0)
 }
 
 test "notes that share their terms don't lengthen the scale" {

@@ -13,7 +13,7 @@ import big { Integer }
 import ./amounts { Amount, Portion, Price, Shares, Step, TooLarge, cent, exact, larger, whole }
 import ./conversion { Clause }
 import ./fractions { Fraction, Ratio, fraction }
-import ./funding { Funding }
+import ./funding { Funding, Trigger }
 import ./ladder { Sold, Total }
 import ./rules { Promise }
 import ./terms { Terms }
@@ -122,28 +122,21 @@ fn Equation.with_whole_shares(self) -> Equation {
   Equation { ..self, fixed_shares: @whole_shares, series: [] }
 }
 
-// The share prices at which a round sets off an adjustable class.
-type Trigger = at_no_price | below(Integer) | at_any_price
-
+// Returns the share prices that set off an adjustable class.
 fn Equation.trigger(self, step: Step, terms: ProofOnly<Terms>) -> Trigger {
   proved require @describes(terms), step == rules.price_step(terms), rules.has_enough_places(terms)
 
   claim every price: Fraction {
-    rules.sets_off_no_adjustable_class(terms, price) == match result {
-      :at_no_price => true
-      :below(trigger) => fraction(trigger.value()).at_most(price)
-      :at_any_price => false
-    }
+    rules.sets_off_no_adjustable_class(terms, price) == not result.includes(price)
   } by {
     the_cheapest_buyer_decides(self, terms, price)
   }
 
   claim if result is :below(trigger) { trigger.value() > 0 and trigger.value() % step == 0 }
 
-  if @funding.is_all_exempt() { return :at_no_price }
   adjustable = @series.filter(series => series.clause.is_adjustable())
   highest = adjustable.map(series => series.clause.conversion_price).max() else return :at_no_price
-  :below(@funding.trigger_price(highest, step) else return :at_any_price)
+  @funding.trigger(highest, step)
 }
 
 // Returns the highest multiple of `step` that fits.
@@ -281,8 +274,8 @@ fn Equation.series_worths(self, price: Integer) -> List<Ratio> {
   proved require price.value() >= 0
   claim result.map(each => each.value()) == @preferred_worths(fraction(price.value()))
 
-  cheapest = @funding.sales(price, for_ratchet: true)
-  all = @funding.sales(price, for_ratchet: false)
+  cheapest = @funding.cheapest_sale(price)
+  all = @funding.non_exempt_sales(price)
   scaled_price = price.mul(@funding.scale)
   List.filled_by(@series.size, i => {
     series = @series[i]

@@ -47,24 +47,96 @@ spec fn Buyer.makes(self, sale: rules.Sale, scale: Int, price: Fraction) -> Bool
   sale.money == @money.value() and sale.price.equals(@price_at(scale, price))
 }
 
+// The rules list an exempt note as a sale for no money, where a Funding leaves it out.
+spec fn non_exempt_sales_at(terms: Terms, price: Fraction) -> [rules.Sale] {
+  require price.over > 0
+
+  note_sales(not_exempt(terms.convertibles), rules.shares_before(terms), price)
+    + [rules.Sale { money: rules.non_exempt_money(terms), price }]
+}
+
+spec fn note_sales(notes: [Convertible], shares: Int, price: Fraction) -> [rules.Sale] {
+  require price.over > 0
+
+  notes.map(note => rules.note_sale(note, shares, price))
+}
+
+// Whether a class whose conversion price is `limit` gets the same from either list of sales.
+spec fn count_alike(a: [rules.Sale], b: [rules.Sale], limit: Int) -> Bool {
+  require limit > 0
+
+  rules.money_below(a, limit) == rules.money_below(b, limit)
+    and rules.shares_below(a, limit) == rules.shares_below(b, limit)
+    and rules.lowest_price(a, limit) == rules.lowest_price(b, limit)
+    and a.any(sale => sale.is_below(limit)) == b.any(sale => sale.is_below(limit))
+}
+
+proof fn one_more_sale(a: [rules.Sale], b: [rules.Sale], sale: rules.Sale, limit: Int) {
+  require limit > 0, count_alike(a, b, limit)
+  claim count_alike(a + [sale], b + [sale], limit)
+  claim if sale.money == 0 { count_alike(a + [sale], b, limit) }
+}
+
+proof fn exempt_notes_count_for_nothing(
+  notes: [Convertible],
+  shares: Int,
+  price: Fraction,
+  limit: Int,
+) {
+  require price.over > 0, limit > 0
+  claim count_alike(
+    note_sales(notes, shares, price),
+    note_sales(not_exempt(notes), shares, price),
+    limit,
+  )
+
+  if notes.last() is some(last) {
+    rest = notes[..notes.size - 1]
+    all = note_sales(rest, shares, price)
+    kept = note_sales(not_exempt(rest), shares, price)
+    sale = rules.note_sale(last, shares, price)
+    exempt_notes_count_for_nothing(rest, shares, price, limit)
+    one_more_sale(all, kept, sale, limit)
+    prove note_sales(notes, shares, price) == all + [sale]
+    prove note_sales(not_exempt(notes), shares, price)
+      == if last.exempt { kept } else { kept + [sale] }
+  }
+}
+
+proof fn only_non_exempt_sales_count(terms: Terms, price: Fraction, limit: Int) {
+  require price.over > 0, limit > 0
+  claim count_alike(rules.sales_at(terms, price), non_exempt_sales_at(terms, price), limit)
+
+  shares = rules.shares_before(terms)
+  exempt_notes_count_for_nothing(terms.convertibles, shares, price, limit)
+  one_more_sale(
+    note_sales(terms.convertibles, shares, price),
+    note_sales(not_exempt(terms.convertibles), shares, price),
+    rules.Sale { money: rules.non_exempt_money(terms), price },
+    limit,
+  )
+}
+
 proof fn the_sales_are_the_textbooks(buyers: Funding, terms: Terms, price: Fraction) {
   require buyers.describes(terms), price.over > 0
   claim are_their_sales(
     buyers.non_exempt,
-    rules.sales_at(terms, price),
+    non_exempt_sales_at(terms, price),
     buyers.scale.value(),
     price,
   )
 
   shares = rules.shares_before(terms)
   scale = buyers.scale.value()
-  prove every i, note in terms.convertibles {
+  notes = not_exempt(terms.convertibles)
+  unfold buyers.is_of(rules.non_exempt_money(terms), terms.convertibles, shares)
+  prove every i, note in notes {
     buyers.non_exempt[i].makes(rules.note_sale(note, shares, price), scale, price)
   } by {
     a_holder_pays_the_notes_price(buyers.non_exempt[i], note, shares, scale, price)
   }
 
-  investors = buyers.non_exempt[terms.convertibles.size]
+  investors = buyers.non_exempt[notes.size]
   prove investors.makes(rules.Sale { money: rules.non_exempt_money(terms), price }, scale, price)
 }
 
@@ -118,16 +190,15 @@ proof fn an_average_counts_alike(
   fractions.sum_has_their_denominator(shares, worths, scale * price.over)
 }
 
-proof fn the_cheapest_has_the_highest_markup(cheapest: Buyer, buyers: [Buyer], price: Fraction) {
-  spec highest = cheapest.markup_at(price)
-
-  require cheapest.is_cheapest_of(buyers)
-
-  claim if cheapest.money.value() == 0 {
-    buyers.all(each => each.money.value() == 0)
-  } else {
-    buyers.all(each => each.money.value() == 0 or each.markup_at(price) <= highest)
+proof fn the_cheapest_has_the_highest_markup(cheapest: Buyer?, buyers: [Buyer], price: Fraction) {
+  require is_cheapest_of(cheapest, buyers)
+  claim if cheapest is some(stand_in) {
+    highest = stand_in.markup_at(price)
+    stand_in.money.value() == 1
+      and buyers.all(each => each.money.value() == 0 or each.markup_at(price) <= highest)
       and buyers.any(each => each.money.value() > 0 and each.markup_at(price) == highest)
+  } else {
+    buyers.all(each => each.money.value() == 0)
   }
 }
 
@@ -140,8 +211,8 @@ proof fn a_ratchet_counts_alike(
   price: Fraction,
 ) {
   require scale > 0, price.over > 0, limit > 0
-  require cheapest.is_cheapest_of(buyers), are_their_sales(buyers, sales, scale, price)
-  claim if cheapest.money.value() > 0 and cheapest.is_below(limit, scale, price) {
+  require is_cheapest_of(cheapest, buyers), are_their_sales(buyers, sales, scale, price)
+  claim if cheapest.is_below(limit, scale, price) {
     rules.lowest_price(sales, limit).equals(cheapest.price_at(scale, price))
   } else {
     not sales.any(sale => sale.is_below(limit))
@@ -189,12 +260,13 @@ pub proof fn counts_by_the_rules(
   unfold buyers.sold_below(promise.old_price, promise.is_ratchet, price)
   unfold conversion.counts(promise, sales, shares, sold.money)
   only_money_buys_worth(buyers.counted(promise.is_ratchet), promise.old_price, scale, price)
-  if promise.is_ratchet {
-    a_ratchet_counts_alike(
-      buyers.cheapest, buyers.non_exempt, sales, promise.old_price, scale, price,
-    )
-  } else {
-    an_average_counts_alike(buyers.non_exempt, sales, promise.old_price, scale, price)
+  non_exempt = non_exempt_sales_at(terms, price)
+  only_non_exempt_sales_count(terms, price, promise.old_price)
+  the_cheapest_has_the_highest_markup(buyers.cheapest, buyers.non_exempt, price)
+  if not promise.is_ratchet {
+    an_average_counts_alike(buyers.non_exempt, non_exempt, promise.old_price, scale, price)
+  } else if buyers.cheapest is some(cheapest) {
+    a_ratchet_counts_alike(cheapest, buyers.non_exempt, non_exempt, promise.old_price, scale, price)
   }
 }
 
@@ -232,14 +304,14 @@ pub proof fn notes_by_the_rules(buyers: Funding, terms: Terms, price: Fraction) 
 
 pub proof fn undercuts_by_the_rules(buyers: Funding, terms: Terms, limit: Int, price: Int) {
   require buyers.describes(terms), limit > 0, limit % rules.price_step(terms) == 0
-  claim rules.prices_nothing_below(terms, price, limit)
-    == (buyers.is_all_exempt() or not buyers.undercuts(limit, price))
+  claim rules.prices_nothing_below(terms, price, limit) == not buyers.undercuts(limit, price)
 
   shares = rules.shares_before(terms)
   scale = buyers.scale.value()
   at = fraction(price)
   unfold buyers.is_of(rules.non_exempt_money(terms), terms.convertibles, shares)
-  prove every i, note in terms.convertibles {
+  notes = not_exempt(terms.convertibles)
+  prove every i, note in notes {
     buyers.non_exempt[i].is_below(limit, scale, at) == (rules.price_for(terms, note, price) < limit)
   } by {
     buyer = buyers.non_exempt[i]
@@ -254,21 +326,21 @@ pub proof fn undercuts_by_the_rules(buyers: Funding, terms: Terms, limit: Int, p
     )
   }
 
-  prove buyers.non_exempt[terms.convertibles.size].is_below(limit, scale, at) == (price < limit)
+  prove buyers.non_exempt[notes.size].is_below(limit, scale, at) == (price < limit)
   prove (rules.non_exempt_money(terms) == 0) == terms.investments.all(offer => offer.exempt)
   the_cheapest_is_below_first(buyers.cheapest, buyers.non_exempt, limit, scale, at)
   unfold rules.prices_nothing_below(terms, price, limit)
 }
 
 proof fn the_cheapest_is_below_first(
-  cheapest: Buyer,
+  cheapest: Buyer?,
   buyers: [Buyer],
   limit: Int,
   scale: Int,
   price: Fraction,
 ) {
-  require limit > 0, cheapest.is_cheapest_of(buyers)
-  claim (cheapest.money.value() > 0 and cheapest.is_below(limit, scale, price))
+  require limit > 0, is_cheapest_of(cheapest, buyers)
+  claim (cheapest is some(stand_in) and stand_in.is_below(limit, scale, price))
     == buyers.any(each => each.money.value() > 0 and each.is_below(limit, scale, price))
 
   the_cheapest_has_the_highest_markup(cheapest, buyers, price)

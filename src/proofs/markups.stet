@@ -91,20 +91,20 @@ pub spec fn thins_out(
 pub proof fn sales_thin_out(
   buyers: Funding,
   limit: Int,
-  for_ratchet: Bool,
+  is_ratchet: Bool,
   low: Fraction,
   high: Fraction,
 ) {
   require limit > 0, low.at_most(high)
   claim thins_out(
-    buyers.sold_below(limit, for_ratchet, low),
-    buyers.sold_below(limit, for_ratchet, high),
+    buyers.sold_below(limit, is_ratchet, low),
+    buyers.sold_below(limit, is_ratchet, high),
     limit,
     buyers.scaled(low),
     buyers.scaled(high),
   )
 
-  buyers_thin_out(buyers.counted(for_ratchet), limit, buyers.scale.value(), low, high)
+  buyers_thin_out(buyers.counted(is_ratchet), limit, buyers.scale.value(), low, high)
 }
 
 proof fn buyers_thin_out(buyers: [Buyer], limit: Int, scale: Int, low: Fraction, high: Fraction) {
@@ -135,25 +135,25 @@ proof fn buyers_thin_out(buyers: [Buyer], limit: Int, scale: Int, low: Fraction,
 pub spec fn Funding.near_zero(self) -> Int {
   opaque
 
-  claim result > @scale.value() and result >= @cheapest.slope.value()
-  claim (@notes + @non_exempt).all(each => result >= each.slope.value())
+  claim result > @scale.value() and @all_buyers().all(each => result >= each.slope.value())
 
-  slopes = (@notes + @non_exempt).sum(each => each.slope.value())
-  @scale.value() + @cheapest.slope.value() + slopes + 1
+  @scale.value() + @all_buyers().sum(each => each.slope.value()) + 1
 }
 
-pub proof fn sales_are_flat_near_zero(buyers: Funding, limit: Int, for_ratchet: Bool, under: Int) {
-  spec at_zero = buyers.sold_below(limit, for_ratchet, fraction(0))
+spec fn Funding.all_buyers(self) -> [Buyer] { @notes + @non_exempt + @counted(is_ratchet: true) }
+
+pub proof fn sales_are_flat_near_zero(buyers: Funding, limit: Int, is_ratchet: Bool, under: Int) {
+  spec at_zero = buyers.sold_below(limit, is_ratchet, fraction(0))
 
   require limit > 0, under >= buyers.near_zero()
 
-  claim buyers.sold_below(limit, for_ratchet, Fraction { over: 1, under })
+  claim buyers.sold_below(limit, is_ratchet, Fraction { over: 1, under })
     == Sold { ..at_zero, worth: at_zero.worth * under }
   claim (at_zero.money == 0) == buyers.is_all_exempt()
 
-  unfold buyers.sold_below(limit, for_ratchet, fraction(0))
-  unfold buyers.sold_below(limit, for_ratchet, Fraction { over: 1, under })
-  buyers_are_flat_near_zero(buyers.counted(for_ratchet), limit, buyers.scale.value(), under)
+  unfold buyers.sold_below(limit, is_ratchet, fraction(0))
+  unfold buyers.sold_below(limit, is_ratchet, Fraction { over: 1, under })
+  buyers_are_flat_near_zero(buyers.counted(is_ratchet), limit, buyers.scale.value(), under)
   the_cheapest_has_the_highest_markup(buyers.cheapest, buyers.non_exempt, fraction(0))
 }
 

@@ -42,17 +42,15 @@ proof fn the_cheapest_buyer_decides(equation: Equation, terms: Terms, price: Fra
 
   require equation.describes(terms), rules.has_enough_places(terms)
 
-  claim rules.sets_off_no_adjustable_class(terms, price)
-    == (buyers.is_all_exempt()
-      or equation.series.all(
-        series => not series.clause.is_adjustable()
-          or not buyers.undercuts(series.clause.conversion_price.units, rounded)
-      ))
+  claim rules.sets_off_no_adjustable_class(terms, price) == equation.series.all(
+    series => not series.clause.is_adjustable()
+      or not buyers.undercuts(series.clause.conversion_price.units, rounded)
+  )
 
   prove every class in terms.preferred {
     if rules.is_adjustable(terms, class) {
       rules.prices_nothing_below(terms, rounded, rules.old_price(class))
-        == (buyers.is_all_exempt() or not buyers.undercuts(rules.old_price(class), rounded))
+        == not buyers.undercuts(rules.old_price(class), rounded)
     }
   } by {
     funding.undercuts_by_the_rules(buyers, terms, rules.old_price(class), rounded)
