@@ -111,15 +111,20 @@ fn holder_of(note: Convertible, shares_before: Shares, scale: Integer) -> Buyer 
 fn cheapest_of(buyers: [Buyer]) -> Buyer? {
   claim is_cheapest_of(result, buyers)
 
-  if buyers.all(buyer => buyer.money.is_zero()) { return none }
-  var flat = exact(1), slope = exact(0)
-  for buyer in buyers {
+  var cheapest: Buyer? = none
+  for at, buyer in buyers {
+    invariant is_cheapest_of(cheapest, buyers[..at])
+
     if buyer.money.is_zero() { continue }
-    flat = larger(flat, buyer.flat)
-    slope = larger(slope, buyer.slope)
+    so_far = cheapest else buyer
+    cheapest = Buyer {
+      money: exact(1),
+      flat: larger(so_far.flat, buyer.flat),
+      slope: larger(so_far.slope, buyer.slope),
+    }
   }
 
-  Buyer { money: exact(1), flat, slope }
+  cheapest
 }
 
 pub fn Funding.has_notes(self) -> Bool { not @notes.is_empty() }
