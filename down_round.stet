@@ -7,7 +7,7 @@ must only panic explicitly
 import json { Json }
 import ./src/amounts { cent, whole }
 import ./src/cap_table { CapTable }
-import ./src/closing { Closing, are_fair_purchases, is_fair_revision, shares_as_converted }
+import ./src/closing { Closing, shares_as_converted }
 import ./src/conversion { Revision }
 import ./src/convertibles
 import ./src/costs { cost_of }
@@ -15,8 +15,6 @@ import ./src/fractions { Fraction, fraction }
 import ./src/pricing
 import ./src/rules
 import ./src/terms
-
-part outcome_rules
 
 // The kinds of number.
 pub type Amount = amounts.Amount
@@ -147,16 +145,18 @@ pub fn resolve(terms: Terms) -> Outcome
   }
 
   claim if succeeds {
-    are_fair_purchases(terms.investments, result.purchases, result.price)
+    rules.are_fair_purchases(terms.investments, result.purchases, result.price)
   }
 
   claim if succeeds {
-    closing.are_fairly_converted(terms, result.convertibles, result.price)
+    rules.are_fairly_converted(terms, result.convertibles, result.price)
       and result.convertibles.all(note => note.shares > 0)
   }
 
   claim if succeeds {
-    every i, note in terms.convertibles { is_not_overcharged(note, result.convertibles[i], result) }
+    every i, note in terms.convertibles {
+      rules.is_not_overcharged(note, result.convertibles[i], result)
+    }
   } by {
     rules.a_note_price_is_within_its_terms(
       note,
@@ -172,9 +172,9 @@ pub fn resolve(terms: Terms) -> Outcome
       revised = result.conversions[i]
       revised.class == class.name
         and revised.old_price.units == rules.old_price(class)
-        and is_fair_revision(terms, class, revised.new_price, result.sales())
-        and revised.new_price.units == closing.promised_price(terms, class, result.sales())
-        and revised.floored == rules.promise(terms, class).is_floored(result.sales())
+        and rules.is_fair_revision(terms, class, revised.new_price, rules.sales_of(result))
+        and revised.new_price.units == rules.promised_price(terms, class, rules.sales_of(result))
+        and revised.floored == rules.promise(terms, class).is_floored(rules.sales_of(result))
     }
   }
 
@@ -193,9 +193,9 @@ pub fn resolve(terms: Terms) -> Outcome
     rules.rounding_sets_off_no_adjustable_class(terms, price, result.price.units)
     closing.sales_are_as_priced(terms, result.price, result.purchases, result.convertibles)
     prove every class in terms.preferred {
-      rules.floor_price(terms, class) <= closing.promised_price(terms, class, result.sales())
+      rules.floor_price(terms, class) <= rules.promised_price(terms, class, rules.sales_of(result))
     } by {
-      rules.a_revision_stops_at_the_floor(terms, class, result.sales())
+      rules.a_revision_stops_at_the_floor(terms, class, rules.sales_of(result))
     }
   }
 
@@ -203,12 +203,12 @@ pub fn resolve(terms: Terms) -> Outcome
   claim if succeeds {
     every i, class in terms.preferred {
       rules.promise(terms, class)
-        .is_within_twice_the_fall(result.sales(), result.conversions[i].new_price.units)
+        .is_within_twice_the_fall(rules.sales_of(result), result.conversions[i].new_price.units)
     }
   } by {
     rules.rounding_at_most_doubles_a_fall(
       rules.promise(terms, class),
-      result.sales(),
+      rules.sales_of(result),
       rules.price_step(terms),
     )
   }
@@ -219,16 +219,18 @@ pub fn resolve(terms: Terms) -> Outcome
     every i, class in terms.preferred {
       if class.protection == :full_ratchet and (terms.waivers.get(class.name) else 0) == 0 {
         result.conversions[i].floored
-          or not rules.sells_below(result.sales(), result.conversions[i].new_price.units)
+          or not rules.sells_below(rules.sales_of(result), result.conversions[i].new_price.units)
       }
     }
   }
 
   // No protection takes a conversion price below its class's floor.
   claim if succeeds {
-    every i, class in terms.preferred { respects_its_floor(terms, class, result.conversions[i]) }
+    every i, class in terms.preferred {
+      rules.respects_its_floor(terms, class, result.conversions[i])
+    }
   } by {
-    rules.a_revision_stops_at_the_floor(terms, class, result.sales())
+    rules.a_revision_stops_at_the_floor(terms, class, rules.sales_of(result))
   }
 
   // A class that's already at its floor leaves the share price where its waiver would.
@@ -243,10 +245,10 @@ pub fn resolve(terms: Terms) -> Outcome
     rules.a_waiver_at_the_floor_keeps_the_price(waived, terms, class)
   }
 
-  claim if succeeds { adds_up(result.before) and adds_up(result.after) }
-  claim if succeeds { is_ownership_before(terms, result.before) }
+  claim if succeeds { rules.adds_up(result.before) and rules.adds_up(result.after) }
+  claim if succeeds { rules.is_ownership_before(terms, result.before) }
   claim if succeeds {
-    is_ownership_after(
+    rules.is_ownership_after(
       terms,
       result.conversions.map(each => each.new_price),
       result.purchases,
@@ -256,12 +258,12 @@ pub fn resolve(terms: Terms) -> Outcome
   }
 
   claim if succeeds {
-    every i, class in terms.preferred { has_its_extra_shares(class, result.conversions[i]) }
+    every i, class in terms.preferred { rules.has_its_extra_shares(class, result.conversions[i]) }
   }
 
   claim if succeeds {
-    has_its_percentages(result.before, terms.founders)
-      and has_its_percentages(result.after, terms.founders)
+    rules.has_its_percentages(result.before, terms.founders)
+      and rules.has_its_percentages(result.after, terms.founders)
   }
 
   claim if succeeds {
@@ -270,7 +272,7 @@ pub fn resolve(terms: Terms) -> Outcome
   }
 
   claim if succeeds {
-    has_its_costs(terms, result.after, result.costs, result.combined_cost)
+    rules.has_its_costs(terms, result.after, result.costs, result.combined_cost)
   }
 
   // Giving up a protection never lowers the price.
@@ -360,7 +362,7 @@ fn conversions(classes: [PreferredClass], revisions: [Revision]) -> List<Convers
         and result[i].old_price == class.current_price()
         and result[i].new_price == revisions[i].price
         and result[i].floored == revisions[i].floored
-        and has_its_extra_shares(class, result[i])
+        and rules.has_its_extra_shares(class, result[i])
     }
   }
 
@@ -413,9 +415,10 @@ fn class_costs(classes: [Name], terms: Terms, closed: Closing) -> List<ClassCost
 }
 
 fn ownership(table: CapTable, founders: [Name]) -> Ownership {
-  claim adds_up(result) and has_its_percentages(result, founders)
-  claim result.total == table.total and result.shares_held_by(founders) == table.lines_of(founders)
-  claim every owner: Owner { result.shares_of(owner) == table.shares_of(owner) } by {
+  claim rules.adds_up(result) and rules.has_its_percentages(result, founders)
+  claim result.total == table.total
+    and rules.shares_held_by(result, founders) == table.lines_of(founders)
+  claim every owner: Owner { rules.shares_of(result, owner) == table.shares_of(owner) } by {
     cap_table.an_owner_has_one_line(table, owner)
   }
 

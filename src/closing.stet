@@ -26,7 +26,7 @@ pub data Closing {
 pub fn close(terms: Terms) -> Closing {
   proved require terms.investments.size > 0, rules.has_enough_places(terms)
 
-  claim if succeeds { result.follows(terms) }
+  claim if succeeds { rules.is_closing_of(result, terms) }
   claim if fails Unworkable(why) {
     not rules.is_workable(terms) and why.uses_up(terms.pre_money)
   }
@@ -41,14 +41,14 @@ pub fn close(terms: Terms) -> Closing {
   }
 
   claim if succeeds {
-    sales = non_exempt_sales(result.price, result.purchases, result.converted)
+    sales = rules.non_exempt_sales(result.price, result.purchases, result.converted)
     every i, class in terms.preferred {
-      is_fair_revision(terms, class, result.revisions[i].price, sales)
+      rules.is_fair_revision(terms, class, result.revisions[i].price, sales)
     }
   }
 
   claim if succeeds {
-    sales = non_exempt_sales(result.price, result.purchases, result.converted)
+    sales = rules.non_exempt_sales(result.price, result.purchases, result.converted)
     every i, class in terms.preferred {
       if class.protection == :full_ratchet and terms.waived(class) == 0 {
         result.revisions[i].floored or not rules.sells_below(sales, result.revisions[i].price.units)
@@ -204,7 +204,7 @@ fn sell(offers: [Investment], price: Price) -> List<Purchase> {
   spec money = offers.sum(offer => offer.amount.units) * cent
 
   claim if succeeds {
-    are_fair_purchases(offers, result, price) and shares_sold(result) <= money
+    rules.are_fair_purchases(offers, result, price) and rules.shares_sold(result) <= money
   }
 
   claim if fails { money > Int.max_value() }
@@ -215,7 +215,8 @@ fn sell(offers: [Investment], price: Price) -> List<Purchase> {
 // The investor gets all the whole shares that their money buys, and pays up to the next cent.
 fn purchase(investment: Investment, price: Price) -> Purchase {
   claim if succeeds {
-    is_fair_purchase(investment, result, price) and result.shares <= investment.amount.units * cent
+    rules.is_fair_purchase(investment, result, price)
+      and result.shares <= investment.amount.units * cent
   }
 
   claim if fails { investment.amount.units * cent > Int.max_value() }
@@ -232,7 +233,7 @@ fn purchase(investment: Investment, price: Price) -> Purchase {
 
 fn convert_all(terms: Terms, shares_before: Shares, price: Price) -> List<Converted> {
   proved require shares_before == rules.shares_before(terms)
-  claim if succeeds { are_fairly_converted(terms, result, price) }
+  claim if succeeds { rules.are_fairly_converted(terms, result, price) }
   claim if fails TooLarge(_) { not rules.is_of_ordinary_size(terms) }
   claim if fails ConvertsAtZero(why) {
     why.price_places == terms.price_places
@@ -247,9 +248,9 @@ fn convert_all(terms: Terms, shares_before: Shares, price: Price) -> List<Conver
 // Returns the sales that protections count. An exempt one has no shares.
 fn sales_in(price: Price, purchases: [Purchase], converted: [Converted]) -> List<Sale> {
   claim if succeeds {
-    conversion.values(result) == non_exempt_sales(price, purchases, converted)
+    conversion.values(result) == rules.non_exempt_sales(price, purchases, converted)
   } else {
-    shares_sold(purchases) > Int.max_value()
+    rules.shares_sold(purchases) > Int.max_value()
   }
 
   converted.map(note => Sale {
@@ -272,9 +273,9 @@ fn revise_all(
 
   claim result.size == terms.preferred.size
   claim every i, class in terms.preferred {
-    result[i].price.units == promised_price(terms, class, sold)
+    result[i].price.units == rules.promised_price(terms, class, sold)
       and result[i].floored == rules.promise(terms, class).is_floored(sold)
-      and is_fair_revision(terms, class, result[i].price, sold)
+      and rules.is_fair_revision(terms, class, result[i].price, sold)
   }
 
   claim every i, class in terms.preferred {
@@ -289,9 +290,9 @@ fn revise_all(
 
 fn non_exempt_shares(purchases: [Purchase]) -> Shares {
   claim if succeeds {
-    result == shares_sold(purchases)
+    result == rules.shares_sold(purchases)
   } else {
-    shares_sold(purchases) > Int.max_value()
+    rules.shares_sold(purchases) > Int.max_value()
   }
 
   claim if succeeds and result > 0 {
@@ -320,79 +321,4 @@ fn money_offered(investments: [Investment]) -> Usd {
   }
 
   total
-}
-
-// Whether each figure is the one that the rules give for these terms.
-pub spec fn Closing.follows(self, terms: Terms) -> Bool {
-  sales = non_exempt_sales(@price, @purchases, @converted)
-  rules.is_share_price(terms, @price.units)
-    and are_fair_purchases(terms.investments, @purchases, @price)
-    and are_fairly_converted(terms, @converted, @price)
-    and has_issued_all(
-      terms,
-      @revisions.map(each => each.price),
-      @purchases,
-      @converted,
-      @cap_table,
-    )
-    and @revisions.size == terms.preferred.size
-    and every i, class in terms.preferred {
-      @revisions[i].price.units == promised_price(terms, class, sales)
-        and @revisions[i].floored == rules.promise(terms, class).is_floored(sales)
-    }
-}
-
-// What a class's formula and waiver make its conversion price, in a Price's units.
-pub spec fn promised_price(terms: Terms, class: PreferredClass, sales: [rules.Sale]) -> Int {
-  rules.promise(terms, class).rounded_price(sales, rules.price_step(terms))
-}
-
-pub spec fn non_exempt_sales(
-  price: Price,
-  purchases: [Purchase],
-  converted: [Converted],
-) -> [rules.Sale] {
-  converted.map(note => rules.whole_sale(if note.exempt { 0 } else { note.shares }, note.price))
-    + [rules.whole_sale(shares_sold(purchases), price)]
-}
-
-pub spec fn shares_sold(purchases: [Purchase]) -> Int {
-  purchases.sum(bought => if bought.exempt { 0 } else { bought.shares })
-}
-
-// The rules for one class's conversion price, after a round's sales.
-pub spec fn is_fair_revision(
-  terms: Terms,
-  class: PreferredClass,
-  revised: Price,
-  sales: [rules.Sale],
-) -> Bool {
-  before = class.conversion_price else class.issue_price
-  revised == before
-    or (revised < before
-      and rules.sells_at_or_below(sales, revised.units)
-      and class.protection != :unprotected
-      and not (terms.waivers.get(class.name) is some(waived) and waived == 100))
-}
-
-pub spec fn are_fairly_converted(terms: Terms, converted: [Converted], price: Price) -> Bool {
-  converted.size == terms.convertibles.size and every i, note in terms.convertibles {
-    converted[i].follows(note, rules.shares_before(terms), price, rules.price_step(terms))
-  }
-}
-
-pub spec fn are_fair_purchases(offers: [Investment], purchases: [Purchase], price: Price) -> Bool {
-  purchases.size == offers.size
-    and every i, offer in offers { is_fair_purchase(offer, purchases[i], price) }
-}
-
-// The investor pays for their shares, up to the next cent, with no more than they offered, and
-// couldn't afford another.
-spec fn is_fair_purchase(offer: Investment, bought: Purchase, price: Price) -> Bool {
-  bought.investor == offer.investor
-    and bought.exempt == offer.exempt
-    and bought.shares * price.units <= bought.paid.units * cent
-    and (bought.paid.units - 1) * cent < bought.shares * price.units
-    and bought.paid <= offer.amount
-    and offer.amount.units * cent < (bought.shares + 1) * price.units
 }

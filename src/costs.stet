@@ -52,7 +52,7 @@ fn close_with_waivers(classes: [Name], terms: Terms, price: ProofOnly<Price>) ->
 
   claim if succeeds {
     any waived_terms: Terms {
-      rules.is_waived_by(waived_terms, terms, classes) and result.follows(waived_terms)
+      rules.is_waived_by(waived_terms, terms, classes) and rules.is_closing_of(result, waived_terms)
     }
   }
 
@@ -117,7 +117,7 @@ spec fn Cost.is_gain_from(self, classes: [Name], terms: Terms, shares: Int, tota
   any waived_terms: Terms, waived: Closing {
     lost = loss(shares, total, terms.founders, waived)
     rules.is_waived_by(waived_terms, terms, classes)
-      and waived.follows(waived_terms)
+      and rules.is_closing_of(waived, waived_terms)
       and @price_if_waived == waived.price
       and is_part_of(whole, @percentage_points.units, lost)
       and is_part_of(rules.post_money(terms) / cent, @dollars.units, lost)

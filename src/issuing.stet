@@ -25,7 +25,7 @@ fn cap_table_after(
 ) -> CapTable {
   require conversion_prices.size == terms.preferred.size, terms.pool.target_percent < 100
   claim if succeeds {
-    has_issued_all(terms, conversion_prices, purchases, converted, result)
+    rules.has_issued_all(terms, conversion_prices, purchases, converted, result)
   }
 
   claim if terms.pool.target_percent <= 80 {
@@ -113,7 +113,7 @@ fn issue_purchases(edit cap_table: CapTable, purchases: [Purchase]) {
   claim if has_no_options(old cap_table) { has_no_options(cap_table) }
   claim if succeeds {
     every name: Name {
-      gain(old cap_table, cap_table, name) == shares_bought(purchases, name)
+      gain(old cap_table, cap_table, name) == rules.shares_bought(purchases, name)
     }
   }
 
@@ -127,7 +127,7 @@ fn issue_for_notes(edit cap_table: CapTable, converted: [Converted]) {
   claim if has_no_options(old cap_table) { has_no_options(cap_table) }
   claim if succeeds {
     every name: Name {
-      gain(old cap_table, cap_table, name) == shares_for_notes(converted, name)
+      gain(old cap_table, cap_table, name) == rules.shares_for_notes(converted, name)
     }
   }
 
@@ -164,38 +164,6 @@ fn top_up_pool(edit cap_table: CapTable, target: Portion) {
   needed = (cap_table.total - available).mul_div(target.units, whole - target.units, :ceiling)
     else fail TooLarge {}
   if needed > available { cap_table.issue(:available_options, needed - available) }
-}
-
-// Each holder has what they held, bought and converted, and the pool has been topped up.
-pub spec fn has_issued_all(
-  terms: Terms,
-  conversion_prices: [Price],
-  purchases: [Purchase],
-  converted: [Converted],
-  table: CapTable,
-) -> Bool {
-  pool = terms.pool
-  table.shares_of(:granted_options) == pool.granted
-    and rules.is_topped_up(
-      pool.available,
-      table.shares_of(:available_options),
-      table.total,
-      pool.target_percent.units,
-    )
-    and every name: Name {
-      table.shares_of(:holder(name))
-        == rules.holding(terms, conversion_prices, name)
-          + shares_bought(purchases, name)
-          + shares_for_notes(converted, name)
-    }
-}
-
-pub spec fn shares_bought(purchases: [Purchase], name: Name) -> Int {
-  purchases.sum(bought => if bought.investor == name { bought.shares } else { 0 })
-}
-
-pub spec fn shares_for_notes(converted: [Converted], name: Name) -> Int {
-  converted.sum(note => if note.holder == name { note.shares } else { 0 })
 }
 
 spec fn shares_before_top_up(

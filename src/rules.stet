@@ -5,10 +5,15 @@
 // all share.
 //
 // Prices and money are in a Price's units, and percentages are in millionths.
+import ../down_round { ClassCost, Conversion, Outcome, Ownership }
 import ./amounts { Amount, Places, Price, Shares, cent, whole }
+import ./cap_table { CapTable, Owner }
+import ./closing { Closing, Purchase }
+import ./convertibles { Converted }
+import ./costs { Cost }
 import ./fractions { Fraction, fraction }
 import ./spelling { spelling_key }
-import ./terms { Convertible, Mistake, Name, PreferredClass, Protection, Terms }
+import ./terms { Convertible, Investment, Mistake, Name, PreferredClass, Protection, Terms }
 
 part rules/refusals, rules/share_price, rules/buyers
 part rules/conversion_prices, rules/ownership, rules/waivers

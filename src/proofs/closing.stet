@@ -11,22 +11,22 @@ proof fn all_shares_are_paid_for(
 
   require rules.fits(terms, fraction(price.units)), conversion_prices.size == terms.preferred.size
   require every i, class in terms.preferred {
-    is_fair_revision(
+    rules.is_fair_revision(
       terms,
       class,
       conversion_prices[i],
-      non_exempt_sales(price, purchases, converted),
+      rules.non_exempt_sales(price, purchases, converted),
     )
   }
 
-  require are_fair_purchases(terms.investments, purchases, price)
-  require are_fairly_converted(terms, converted, price)
+  require rules.are_fair_purchases(terms.investments, purchases, price)
+  require rules.are_fairly_converted(terms, converted, price)
 
   claim 0 <= shares <= shares * price.units <= rules.all_money(terms)
 
   most = rules.highest_markup(terms.convertibles, terms.pre_money)
   markups_are_bounded(terms, converted, price)
-  sales = non_exempt_sales(price, purchases, converted)
+  sales = rules.non_exempt_sales(price, purchases, converted)
   prove sales.all(sale => sale.price.under == 1 and sale.price.over * most >= price.units)
   rules.earlier_shares_are_paid_for(terms, conversion_prices, price.units, most)
   notes_are_paid_for(terms.convertibles, converted, price, most)
@@ -34,7 +34,7 @@ proof fn all_shares_are_paid_for(
 }
 
 proof fn purchases_are_paid_for(offers: [Investment], purchases: [Purchase], price: Price) {
-  require are_fair_purchases(offers, purchases, price)
+  require rules.are_fair_purchases(offers, purchases, price)
   claim purchases.sum(bought => bought.shares) * price.units
     <= offers.sum(offer => offer.amount.units) * cent
 
@@ -47,7 +47,8 @@ proof fn purchases_are_paid_for(offers: [Investment], purchases: [Purchase], pri
 proof fn markups_are_bounded(terms: Terms, converted: [Converted], price: Price) {
   spec most = rules.highest_markup(terms.convertibles, terms.pre_money)
 
-  require rules.fits(terms, fraction(price.units)), are_fairly_converted(terms, converted, price)
+  require rules.fits(terms, fraction(price.units)),
+    rules.are_fairly_converted(terms, converted, price)
 
   claim every i, each in converted { each.price.units * most >= price.units } by {
     note = terms.convertibles[i]
@@ -86,16 +87,16 @@ pub proof fn sales_are_as_priced(
   purchases: [Purchase],
   converted: [Converted],
 ) {
-  spec sales = non_exempt_sales(price, purchases, converted)
+  spec sales = rules.non_exempt_sales(price, purchases, converted)
 
-  require are_fair_purchases(terms.investments, purchases, price)
-  require are_fairly_converted(terms, converted, price)
+  require rules.are_fair_purchases(terms.investments, purchases, price)
+  require rules.are_fairly_converted(terms, converted, price)
 
   claim every limit: Int, lower: Int {
     if rules.prices_nothing_below(terms, price.units, limit) and lower < limit {
       not rules.sells_at_or_below(sales, lower)
     }
   } by {
-    prove shares_sold(purchases) == 0 or limit <= price.units
+    prove rules.shares_sold(purchases) == 0 or limit <= price.units
   }
 }

@@ -1,6 +1,42 @@
 // What the investors and the convertibles' holders pay for a share, and what they get.
 part of rules
 
+// ---- What each buyer gets
+
+pub spec fn are_fair_purchases(offers: [Investment], purchases: [Purchase], price: Price) -> Bool {
+  purchases.size == offers.size
+    and every i, offer in offers { is_fair_purchase(offer, purchases[i], price) }
+}
+
+// The investor pays for their shares, up to the next cent, with no more than they offered, and
+// couldn't afford another.
+pub spec fn is_fair_purchase(offer: Investment, bought: Purchase, price: Price) -> Bool {
+  bought.investor == offer.investor
+    and bought.exempt == offer.exempt
+    and bought.shares * price.units <= bought.paid.units * cent
+    and (bought.paid.units - 1) * cent < bought.shares * price.units
+    and bought.paid <= offer.amount
+    and offer.amount.units * cent < (bought.shares + 1) * price.units
+}
+
+// `Converted.follows` is with its type, in src/convertibles.stet.
+pub spec fn are_fairly_converted(terms: Terms, converted: [Converted], price: Price) -> Bool {
+  converted.size == terms.convertibles.size and every i, note in terms.convertibles {
+    converted[i].follows(note, shares_before(terms), price, price_step(terms))
+  }
+}
+
+// The holder pays no more than the share price, the discount or the cap allows, and couldn't afford
+// another share.
+pub spec fn is_not_overcharged(note: Convertible, converted: Converted, outcome: Outcome) -> Bool {
+  paid = converted.price.units
+  converted.price <= outcome.price
+    and paid * whole <= outcome.price.units * (whole - note.discount_percent.units)
+    and (if note.cap is some(cap) { paid * outcome.before.total <= cap.units * cent } else { true })
+    and converted.balance >= note.amount
+    and converted.balance.units * cent < (converted.shares + 1) * paid
+}
+
 // ---- A convertible's balance and price
 
 // A convertible's amount with its interest, to the nearest cent.

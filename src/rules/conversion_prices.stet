@@ -1,6 +1,43 @@
 // What a round may do to a class's conversion price, and the formulas that say what it does.
 part of rules
 
+// ---- What holds of each conversion
+
+// A price stays as it is, unless the class is protected. Then it may fall, but only as far as the
+// price of a non-exempt share.
+pub spec fn is_fair_revision(
+  terms: Terms,
+  class: PreferredClass,
+  revised: Price,
+  sales: [Sale],
+) -> Bool {
+  revised.units == old_price(class)
+    or (revised.units < old_price(class)
+      and is_in_force(terms, class)
+      and sells_at_or_below(sales, revised.units))
+}
+
+// A class that's floored, and has waived nothing, gets all that its floor allows.
+pub spec fn respects_its_floor(
+  terms: Terms,
+  class: PreferredClass,
+  conversion: Conversion,
+) -> Bool {
+  floor = class.floor_price else return not conversion.floored
+  if conversion.floored
+      and (terms.waivers.get(class.name) else 0) == 0
+      and conversion.new_price.units != floor_price(terms, class) {
+    return false
+  }
+
+  conversion.new_price >= floor or conversion.new_price == conversion.old_price
+}
+
+// What a class's formula, floor and waiver make its conversion price, in a Price's units.
+pub spec fn promised_price(terms: Terms, class: PreferredClass, sales: [Sale]) -> Int {
+  promise(terms, class).rounded_price(sales, price_step(terms))
+}
+
 // ---- What a class was promised
 
 // What a class was promised, and how much of that it gives up. `floor` is 0 if it has none.
@@ -143,6 +180,23 @@ pub spec fn Promise.is_within_twice_the_fall(self, sales: [Sale], revised: Int) 
 
 // Non-exempt shares that are sold at `price` each, for `money` in all.
 pub spec data Sale { money: Int, price: Fraction } where money >= 0 and price.over > 0
+
+pub spec fn sales_of(outcome: Outcome) -> [Sale] {
+  non_exempt_sales(outcome.price, outcome.purchases, outcome.convertibles)
+}
+
+pub spec fn non_exempt_sales(
+  price: Price,
+  purchases: [Purchase],
+  converted: [Converted],
+) -> [Sale] {
+  converted.map(note => whole_sale(if note.exempt { 0 } else { note.shares }, note.price))
+    + [whole_sale(shares_sold(purchases), price)]
+}
+
+pub spec fn shares_sold(purchases: [Purchase]) -> Int {
+  purchases.sum(bought => if bought.exempt { 0 } else { bought.shares })
+}
 
 pub spec fn whole_sale(shares: Int, price: Price) -> Sale {
   require shares >= 0

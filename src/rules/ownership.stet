@@ -1,6 +1,85 @@
 // Who has how many whole shares, before the round and after it.
 part of rules
 
+// ---- What holds of the ownership
+
+pub spec fn adds_up(ownership: Ownership) -> Bool {
+  ownership.stakes.sum(stake => stake.shares) == ownership.total
+}
+
+pub spec fn is_ownership_before(terms: Terms, before: Ownership) -> Bool {
+  shares_of(before, :granted_options) == terms.pool.granted
+    and shares_of(before, :available_options) == terms.pool.available
+    and every name: Name {
+      shares_of(before, :holder(name)) == holding(terms, old_prices(terms), name)
+    }
+}
+
+pub spec fn is_ownership_after(
+  terms: Terms,
+  new_prices: [Price],
+  purchases: [Purchase],
+  converted: [Converted],
+  after: Ownership,
+) -> Bool {
+  pool = terms.pool
+  shares_of(after, :granted_options) == pool.granted
+    and is_topped_up(
+      pool.available,
+      shares_of(after, :available_options),
+      after.total,
+      pool.target_percent.units,
+    )
+    and every name: Name {
+      shares_of(after, :holder(name))
+        == holding(terms, new_prices, name)
+          + shares_bought(purchases, name)
+          + shares_for_notes(converted, name)
+    }
+}
+
+// Each holder has what they held, bought and converted, and the pool has been topped up.
+pub spec fn has_issued_all(
+  terms: Terms,
+  conversion_prices: [Price],
+  purchases: [Purchase],
+  converted: [Converted],
+  table: CapTable,
+) -> Bool {
+  pool = terms.pool
+  table.shares_of(:granted_options) == pool.granted
+    and is_topped_up(
+      pool.available,
+      table.shares_of(:available_options),
+      table.total,
+      pool.target_percent.units,
+    )
+    and every name: Name {
+      table.shares_of(:holder(name))
+        == holding(terms, conversion_prices, name)
+          + shares_bought(purchases, name)
+          + shares_for_notes(converted, name)
+    }
+}
+
+pub spec fn has_its_extra_shares(class: PreferredClass, conversion: Conversion) -> Bool {
+  conversion.extra_shares
+    == class_shares(class, conversion.new_price.units) - class_shares(class, old_price(class))
+}
+
+// Each owner has one line, so its percentage is of all that they own.
+pub spec fn has_its_percentages(ownership: Ownership, founders: [Name]) -> Bool {
+  opaque
+  stakes = ownership.stakes
+  stakes.all_distinct(stake => stake.owner)
+    and stakes.all(stake => is_rounded(stake.percent.units, stake.shares * whole, ownership.total))
+    and is_rounded(
+      ownership.founders_percent.units,
+      shares_held_by(ownership, founders) * whole,
+      ownership.total,
+    )
+}
+
 // ---- Counting shares
 
 // A holder's shares from before the round, with each class converted at its own price.
@@ -50,4 +129,22 @@ pub spec fn is_topped_up(was: Int, available: Int, total: Int, target: Int) -> B
   available * whole >= total * target
     and available >= was
     and (available == was or (available - 1) * whole < (total - 1) * target)
+}
+
+pub spec fn shares_bought(purchases: [Purchase], name: Name) -> Int {
+  purchases.sum(bought => if bought.investor == name { bought.shares } else { 0 })
+}
+
+pub spec fn shares_for_notes(converted: [Converted], name: Name) -> Int {
+  converted.sum(note => if note.holder == name { note.shares } else { 0 })
+}
+
+pub spec fn shares_of(ownership: Ownership, owner: Owner) -> Int {
+  opaque
+  ownership.stakes.sum(stake => if stake.owner == owner { stake.shares } else { 0 })
+}
+
+pub spec fn shares_held_by(ownership: Ownership, names: [Name]) -> Int {
+  opaque
+  ownership.stakes.sum(stake => if stake.owner.is_among(names) { stake.shares } else { 0 })
 }

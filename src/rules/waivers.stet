@@ -25,6 +25,39 @@ spec fn differs_only_in_waivers(other: Terms, terms: Terms) -> Bool {
 
 // ---- Costs
 
+// `Cost.is_of` is with its type, in src/costs.stet.
+pub spec fn has_its_costs(
+  terms: Terms,
+  after: Ownership,
+  listed: [ClassCost],
+  combined: Cost,
+) -> Bool {
+  shares = shares_held_by(after, terms.founders)
+  listed.map(each => each.class) == protected_classes(terms)
+    and listed.all(each => each.cost.is_of([each.class], terms, shares, after.total))
+    and combined.is_of(protected_classes(terms), terms, shares, after.total)
+}
+
+// Whether each figure is the one that the rules give for these terms.
+pub spec fn is_closing_of(closed: Closing, terms: Terms) -> Bool {
+  sales = non_exempt_sales(closed.price, closed.purchases, closed.converted)
+  is_share_price(terms, closed.price.units)
+    and are_fair_purchases(terms.investments, closed.purchases, closed.price)
+    and are_fairly_converted(terms, closed.converted, closed.price)
+    and has_issued_all(
+      terms,
+      closed.revisions.map(each => each.price),
+      closed.purchases,
+      closed.converted,
+      closed.cap_table,
+    )
+    and closed.revisions.size == terms.preferred.size
+    and every i, class in terms.preferred {
+      closed.revisions[i].price.units == promised_price(terms, class, sales)
+        and closed.revisions[i].floored == promise(terms, class).is_floored(sales)
+    }
+}
+
 pub spec fn sells_a_non_exempt_share(terms: Terms, price: Int) -> Bool {
   terms.investments.any(offer => not offer.exempt and offer.amount.units * cent >= price)
     or terms.convertibles.any(
