@@ -11,7 +11,6 @@ import ./src/closing { Closing, shares_as_converted }
 import ./src/conversion { Revision }
 import ./src/convertibles
 import ./src/costs { cost_of }
-import ./src/fractions { Fraction, fraction }
 import ./src/pricing
 import ./src/rules
 import ./src/terms
@@ -104,22 +103,33 @@ ConvertsToNoShare is Shown {
 // Works out the round. It fails with `Unworkable` if no positive share price exists.
 pub fn resolve(terms: Terms) -> Outcome
     fails BuysNoShare | ConvertsAtZero | ConvertsToNoShare | Mistake | PriceTooLow | TooFewPlaces | TooLarge | Unworkable {
-  // Terms that have an answer get one.
+  // The claims have the headings and the rule numbers of NOTES.md. Each heading names the file that
+  // defines its words.
+
+  // ---- Refusals: src/rules/refusals.stet
+
+  // Rule 1. Terms are called unworkable only if no positive price fits, and the figures show why.
+  claim if fails Unworkable(why) {
+    not rules.is_workable(terms) and why.uses_up(terms.pre_money)
+  }
+
+  // Rule 1. Sound terms of an ordinary size are called unworkable exactly when they are, and get an
+  // outcome exactly when they have one.
   claim if rules.is_sound(terms) and rules.is_of_ordinary_size(terms) {
     (fails Unworkable) == not rules.is_workable(terms) and succeeds == rules.can_close(terms)
   }
 
-  // The reason for a refusal is true.
+  // Terms are refused for a mistake just when they have one, and they have the one that's named.
+  // Rule 2 is among these, but which names look alike is only tested.
   claim (fails Mistake) == not rules.is_sound(terms)
   claim if fails Mistake(found) { rules.has_mistake(terms, found) }
+  claim if succeeds { rules.is_sound(terms) }
 
-  claim if fails BuysNoShare(why) {
-    rules.is_share_price(terms, why.price.units)
-      and terms.investments.any(
-        offer => offer.investor == why.investor and offer.amount.units * cent < why.price.units
-      )
-  }
-
+  // The reason for any other refusal is true too.
+  claim if fails TooLarge(_) { not rules.is_of_ordinary_size(terms) }
+  claim if fails PriceTooLow(_) { rules.rounds_to_zero(terms, 1) }
+  claim if fails TooFewPlaces(_) { rules.needs_more_places(terms) }
+  claim if fails BuysNoShare(why) { rules.buys_no_share(terms, why.investor, why.price.units) }
   claim if fails ConvertsAtZero(why) {
     rules.converts_at_zero(terms, why.holder) and why.price_places == terms.price_places
   }
@@ -128,167 +138,96 @@ pub fn resolve(terms: Terms) -> Outcome
     rules.converts_to_no_share(terms, why.holder, why.price.units)
   }
 
-  claim if fails TooLarge(_) { not rules.is_of_ordinary_size(terms) }
-  claim if fails Unworkable(why) {
-    not rules.is_workable(terms) and why.uses_up(terms.pre_money)
-  }
+  // ---- The share price: src/rules/share_price.stet
 
-  claim if fails PriceTooLow(_) { rules.rounds_to_zero(terms, 1) }
-  claim if fails TooFewPlaces(_) {
-    rules.rounds_to_zero(terms, rules.price_step(terms)) and rules.fits(terms, fraction(1))
-  }
-
-  // An outcome has the figures that the rules give.
+  // Rule 3. It's the highest that fits.
   claim if succeeds { rules.is_share_price(terms, result.price.units) }
-  claim if succeeds {
-    rules.is_sound(terms) and result.purchases.all(bought => bought.shares > 0)
-  }
 
+  // The valuation after rounding is that price times every share but the new investors'.
+  claim if succeeds { rules.has_its_valuation(result) }
+
+  // ---- Investors and convertibles: src/rules/buyers.stet
+
+  // Rule 4. Each investor gets all the whole shares that their offer buys, and pays only for those.
   claim if succeeds {
     rules.are_fair_purchases(terms.investments, result.purchases, result.price)
   }
 
+  // Each convertible has the balance, the price and the shares that its terms give.
   claim if succeeds {
     rules.are_fairly_converted(terms, result.convertibles, result.price)
-      and result.convertibles.all(note => note.shares > 0)
   }
 
-  claim if succeeds {
-    every i, note in terms.convertibles {
-      rules.is_not_overcharged(note, result.convertibles[i], result)
-    }
-  } by {
-    rules.a_note_price_is_within_its_terms(
-      note,
-      rules.shares_before(terms),
-      result.price.units,
-      rules.price_step(terms),
-    )
-  }
+  // Rule 5. Whatever those formulas say, no convertible pays too much or gets too few shares.
+  claim if succeeds { rules.overcharges_no_note(terms, result) }
 
-  claim if succeeds { result.conversions.size == terms.preferred.size }
-  claim if succeeds {
-    every i, class in terms.preferred {
-      revised = result.conversions[i]
-      revised.class == class.name
-        and revised.old_price.units == rules.old_price(class)
-        and rules.is_fair_revision(terms, class, revised.new_price, rules.sales_of(result))
-        and revised.new_price.units == rules.promised_price(terms, class, rules.sales_of(result))
-        and revised.floored == rules.promise(terms, class).is_floored(rules.sales_of(result))
-    }
-  }
+  // Every investment and every convertible gets a share.
+  claim if succeeds { result.purchases.all(bought => bought.shares > 0) }
+  claim if succeeds { result.convertibles.all(note => note.shares > 0) }
 
+  // ---- Conversion prices: src/rules/conversion_prices.stet
+
+  // Each class has the price that its formula, floor and waiver give, and the right `floored`.
+  claim if succeeds { rules.has_the_promised_conversions(terms, result) }
+
+  // Rule 6. No conversion price rises.
   claim if succeeds {
     result.conversions.all(each => each.new_price <= each.old_price)
   }
 
-  // Nobody is adjusted in a round that could be sold without setting off an adjustable class.
-  claim every price: Fraction {
-    if succeeds
-        and rules.sets_off_no_adjustable_class(terms, price)
-        and rules.fits_whole(terms, price) {
-      result.conversions.all(each => each.new_price == each.old_price)
-    }
-  } by {
-    rules.rounding_sets_off_no_adjustable_class(terms, price, result.price.units)
-    closing.sales_are_as_priced(terms, result.price, result.purchases, result.convertibles)
-    prove every class in terms.preferred {
-      rules.floor_price(terms, class) <= rules.promised_price(terms, class, rules.sales_of(result))
-    } by {
-      rules.a_revision_stops_at_the_floor(terms, class, rules.sales_of(result))
-    }
+  // Rules 6 and 7. Only a protected one falls, and no lower than the price of a non-exempt share.
+  claim if succeeds { rules.has_fair_revisions(terms, result) }
+
+  // Rule 7. No protection takes one below its class's floor.
+  claim if succeeds { rules.respects_every_floor(terms, result) }
+
+  // Rule 8. Rounding never more than doubles a fall.
+  claim if succeeds { rules.at_most_doubles_each_fall(terms, result) }
+
+  // Rule 9. Nobody is adjusted in a round that could be sold without setting off an adjustable
+  // class.
+  claim if succeeds and rules.could_adjust_nobody(terms) {
+    result.conversions.all(each => each.new_price == each.old_price)
   }
 
-  // Rounding never more than doubles the fall in a conversion price.
-  claim if succeeds {
-    every i, class in terms.preferred {
-      rules.promise(terms, class)
-        .is_within_twice_the_fall(rules.sales_of(result), result.conversions[i].new_price.units)
-    }
-  } by {
-    rules.rounding_at_most_doubles_a_fall(
-      rules.promise(terms, class),
-      rules.sales_of(result),
-      rules.price_step(terms),
-    )
-  }
+  // A full ratchet that isn't waived or floored goes down to the cheapest non-exempt share.
+  claim if succeeds { rules.ratchets_go_all_the_way(terms, result) }
 
-  // A full ratchet that isn't waived or floored goes all the way down, to the cheapest non-exempt
-  // share.
-  claim if succeeds {
-    every i, class in terms.preferred {
-      if class.protection == :full_ratchet and (terms.waivers.get(class.name) else 0) == 0 {
-        result.conversions[i].floored
-          or not rules.sells_below(rules.sales_of(result), result.conversions[i].new_price.units)
-      }
-    }
-  }
+  // ---- Ownership: src/rules/ownership.stet
 
-  // No protection takes a conversion price below its class's floor.
-  claim if succeeds {
-    every i, class in terms.preferred {
-      rules.respects_its_floor(terms, class, result.conversions[i])
-    }
-  } by {
-    rules.a_revision_stops_at_the_floor(terms, class, rules.sales_of(result))
-  }
-
-  // A class that's already at its floor leaves the share price where its waiver would.
-  claim every class: PreferredClass, waived: Terms {
-    if succeeds
-        and terms.preferred.has(class)
-        and rules.is_at_its_floor(terms, class)
-        and rules.is_waived_by(waived, terms, [class.name]) {
-      rules.is_share_price(waived, result.price.units)
-    }
-  } by {
-    rules.a_waiver_at_the_floor_keeps_the_price(waived, terms, class)
-  }
-
+  // Rule 10. The whole shares add up to the total.
   claim if succeeds { rules.adds_up(result.before) and rules.adds_up(result.after) }
-  claim if succeeds { rules.is_ownership_before(terms, result.before) }
-  claim if succeeds {
-    rules.is_ownership_after(
-      terms,
-      result.conversions.map(each => each.new_price),
-      result.purchases,
-      result.convertibles,
-      result.after,
-    )
-  }
 
-  claim if succeeds {
-    every i, class in terms.preferred { rules.has_its_extra_shares(class, result.conversions[i]) }
-  }
+  // Before the round, everyone has the shares that the terms give them.
+  claim if succeeds { rules.has_its_ownership_before(terms, result.before) }
 
-  claim if succeeds {
-    rules.has_its_percentages(result.before, terms.founders)
-      and rules.has_its_percentages(result.after, terms.founders)
-  }
+  // Rule 11. After it, they also have what they bought or converted, and the pool is topped up.
+  claim if succeeds { rules.has_its_ownership_after(terms, result) }
 
-  claim if succeeds {
-    earlier_shares = result.after.total - result.purchases.sum(bought => bought.shares)
-    rules.is_rounded(result.effective_pre_money.units, earlier_shares * result.price.units, cent)
-  }
+  // The extra shares and the percentages follow from those shares.
+  claim if succeeds { rules.has_its_extra_shares(terms, result) }
+  claim if succeeds { rules.has_its_percentages(result.before, terms.founders) }
+  claim if succeeds { rules.has_its_percentages(result.after, terms.founders) }
 
+  // ---- Waivers and costs: src/rules/waivers.stet
+
+  // Each protected class has a cost, which is what the founders would gain by its waiver.
   claim if succeeds {
     rules.has_its_costs(terms, result.after, result.costs, result.combined_cost)
   }
 
-  // Giving up a protection never lowers the price.
+  // Rule 12. Giving up a protection never lowers the share price.
   claim if succeeds {
     result.costs.all(each => each.cost.price_if_waived >= result.price)
       and result.combined_cost.price_if_waived >= result.price
   }
 
-  // Nor does giving up a part of one, or more of several.
-  claim every waived: Terms, price: Int {
-    if succeeds and rules.waives_no_less(waived, terms) and rules.is_share_price(waived, price) {
-      price >= result.price.units
-    }
-  } by {
-    rules.waivers_keep_a_price_fitting(waived, terms, fraction(result.price.units))
-  }
+  // Rule 12. Nor does giving up a part of one, or more of several.
+  claim if succeeds { rules.no_waiver_lowers(terms, result.price.units) }
+
+  // Rule 13. A class that's at its floor leaves the share price where its waiver would. The rest of
+  // that rule is only tested.
+  claim if succeeds { rules.no_waiver_at_a_floor_moves(terms, result.price.units) }
 
   terms.check()
   proof rules.the_share_price_is_unique(terms)
@@ -314,7 +253,7 @@ pub fn resolve(terms: Terms) -> Outcome
   }
 
   protected = protected_classes(terms)
-  Outcome {
+  outcome = Outcome {
     price: closed.price,
     effective_pre_money: effective_pre_money(closed),
     conversions: conversions(terms.preferred, closed.revisions),
@@ -325,6 +264,12 @@ pub fn resolve(terms: Terms) -> Outcome
     costs: class_costs(protected, terms, closed),
     combined_cost: cost_of(protected, terms, closed),
   }
+
+  proof rules.the_formulas_overcharge_no_note(terms, outcome)
+  proof rules.the_formulas_keep_their_limits(terms, outcome)
+  proof rules.a_flat_round_adjusts_nobody(terms, outcome)
+  proof rules.no_waiver_hurts_the_share_price(terms, outcome.price.units)
+  outcome
 }
 
 fn effective_pre_money(closed: Closing) -> Usd {
@@ -362,7 +307,7 @@ fn conversions(classes: [PreferredClass], revisions: [Revision]) -> List<Convers
         and result[i].old_price == class.current_price()
         and result[i].new_price == revisions[i].price
         and result[i].floored == revisions[i].floored
-        and rules.has_its_extra_shares(class, result[i])
+        and result[i].extra_shares == rules.extra_shares(class, result[i].new_price)
     }
   }
 

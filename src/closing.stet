@@ -32,10 +32,7 @@ pub fn close(terms: Terms) -> Closing {
   }
 
   claim if fails PriceTooLow(_) { rules.rounds_to_zero(terms, 1) }
-  claim if fails TooFewPlaces(_) {
-    rules.rounds_to_zero(terms, rules.price_step(terms)) and rules.fits(terms, fraction(1))
-  }
-
+  claim if fails TooFewPlaces(_) { rules.needs_more_places(terms) }
   claim if fails ConvertsAtZero(why) {
     rules.converts_at_zero(terms, why.holder) and why.price_places == terms.price_places
   }

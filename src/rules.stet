@@ -2,7 +2,7 @@
 // Terms and the textbook formulas, and call none of the code that they judge but `spelling_key`.
 //
 // Each file in rules/ has the words for one heading of NOTES.md, and this one has those that they
-// all share.
+// all share. A word that's a method of an exported type, such as `Cost.is_of`, is with that type.
 //
 // Prices and money are in a Price's units, and percentages are in millionths.
 import ../down_round { ClassCost, Conversion, Outcome, Ownership }
@@ -17,7 +17,8 @@ import ./terms { Convertible, Investment, Mistake, Name, PreferredClass, Protect
 
 part rules/refusals, rules/share_price, rules/buyers
 part rules/conversion_prices, rules/ownership, rules/waivers
-part proofs/rounding, proofs/sales, proofs/share_price, proofs/sizes, proofs/waivers
+part proofs/outcome, proofs/rounding, proofs/sales
+part proofs/share_price, proofs/sizes, proofs/waivers
 
 pub spec fn price_step(terms: Terms) -> Int {
   claim result > 0

@@ -80,23 +80,3 @@ proof fn notes_are_paid_for(notes: [Convertible], converted: [Converted], price:
     mul_monotonic(each.shares * each.price.units, rules.balance(notes[last]), most)
   }
 }
-
-pub proof fn sales_are_as_priced(
-  terms: Terms,
-  price: Price,
-  purchases: [Purchase],
-  converted: [Converted],
-) {
-  spec sales = rules.non_exempt_sales(price, purchases, converted)
-
-  require rules.are_fair_purchases(terms.investments, purchases, price)
-  require rules.are_fairly_converted(terms, converted, price)
-
-  claim every limit: Int, lower: Int {
-    if rules.prices_nothing_below(terms, price.units, limit) and lower < limit {
-      not rules.sells_at_or_below(sales, lower)
-    }
-  } by {
-    prove rules.shares_sold(purchases) == 0 or limit <= price.units
-  }
-}

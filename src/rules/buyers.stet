@@ -26,9 +26,15 @@ pub spec fn are_fairly_converted(terms: Terms, converted: [Converted], price: Pr
   }
 }
 
+pub spec fn overcharges_no_note(terms: Terms, outcome: Outcome) -> Bool {
+  outcome.convertibles.size == terms.convertibles.size and every i, note in terms.convertibles {
+    is_not_overcharged(note, outcome.convertibles[i], outcome)
+  }
+}
+
 // The holder pays no more than the share price, the discount or the cap allows, and couldn't afford
 // another share.
-pub spec fn is_not_overcharged(note: Convertible, converted: Converted, outcome: Outcome) -> Bool {
+spec fn is_not_overcharged(note: Convertible, converted: Converted, outcome: Outcome) -> Bool {
   paid = converted.price.units
   converted.price <= outcome.price
     and paid * whole <= outcome.price.units * (whole - note.discount_percent.units)

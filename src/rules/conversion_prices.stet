@@ -3,6 +3,27 @@ part of rules
 
 // ---- What holds of each conversion
 
+pub spec fn has_the_promised_conversions(terms: Terms, outcome: Outcome) -> Bool {
+  outcome.conversions.size == terms.preferred.size and every i, class in terms.preferred {
+    conversion = outcome.conversions[i]
+    conversion.class == class.name
+      and conversion.old_price.units == old_price(class)
+      and conversion.new_price.units == promised_price(terms, class, sales_of(outcome))
+      and conversion.floored == promise(terms, class).is_floored(sales_of(outcome))
+  }
+}
+
+// What a class's formula, floor and waiver make its conversion price, in a Price's units.
+pub spec fn promised_price(terms: Terms, class: PreferredClass, sales: [Sale]) -> Int {
+  promise(terms, class).rounded_price(sales, price_step(terms))
+}
+
+pub spec fn has_fair_revisions(terms: Terms, outcome: Outcome) -> Bool {
+  outcome.conversions.size == terms.preferred.size and every i, class in terms.preferred {
+    is_fair_revision(terms, class, outcome.conversions[i].new_price, sales_of(outcome))
+  }
+}
+
 // A price stays as it is, unless the class is protected. Then it may fall, but only as far as the
 // price of a non-exempt share.
 pub spec fn is_fair_revision(
@@ -17,12 +38,14 @@ pub spec fn is_fair_revision(
       and sells_at_or_below(sales, revised.units))
 }
 
+pub spec fn respects_every_floor(terms: Terms, outcome: Outcome) -> Bool {
+  outcome.conversions.size == terms.preferred.size and every i, class in terms.preferred {
+    respects_its_floor(terms, class, outcome.conversions[i])
+  }
+}
+
 // A class that's floored, and has waived nothing, gets all that its floor allows.
-pub spec fn respects_its_floor(
-  terms: Terms,
-  class: PreferredClass,
-  conversion: Conversion,
-) -> Bool {
+spec fn respects_its_floor(terms: Terms, class: PreferredClass, conversion: Conversion) -> Bool {
   floor = class.floor_price else return not conversion.floored
   if conversion.floored
       and (terms.waivers.get(class.name) else 0) == 0
@@ -33,12 +56,30 @@ pub spec fn respects_its_floor(
   conversion.new_price >= floor or conversion.new_price == conversion.old_price
 }
 
-// What a class's formula, floor and waiver make its conversion price, in a Price's units.
-pub spec fn promised_price(terms: Terms, class: PreferredClass, sales: [Sale]) -> Int {
-  promise(terms, class).rounded_price(sales, price_step(terms))
+pub spec fn at_most_doubles_each_fall(terms: Terms, outcome: Outcome) -> Bool {
+  outcome.conversions.size == terms.preferred.size and every i, class in terms.preferred {
+    promise(terms, class)
+      .is_within_twice_the_fall(sales_of(outcome), outcome.conversions[i].new_price.units)
+  }
 }
 
-// ---- What a class was promised
+// Whether the whole shares fit at a price that sets off no adjustable class.
+pub spec fn could_adjust_nobody(terms: Terms) -> Bool {
+  any price: Fraction {
+    sets_off_no_adjustable_class(terms, price) and fits_whole(terms, price)
+  }
+}
+
+pub spec fn ratchets_go_all_the_way(terms: Terms, outcome: Outcome) -> Bool {
+  outcome.conversions.size == terms.preferred.size and every i, class in terms.preferred {
+    conversion = outcome.conversions[i]
+    if class.protection == :full_ratchet and (terms.waivers.get(class.name) else 0) == 0 {
+      conversion.floored or not sells_below(sales_of(outcome), conversion.new_price.units)
+    }
+  }
+}
+
+// ---- A class's protection
 
 // What a class was promised, and how much of that it gives up. `floor` is 0 if it has none.
 pub spec data Promise {

@@ -7,7 +7,7 @@ pub spec fn adds_up(ownership: Ownership) -> Bool {
   ownership.stakes.sum(stake => stake.shares) == ownership.total
 }
 
-pub spec fn is_ownership_before(terms: Terms, before: Ownership) -> Bool {
+pub spec fn has_its_ownership_before(terms: Terms, before: Ownership) -> Bool {
   shares_of(before, :granted_options) == terms.pool.granted
     and shares_of(before, :available_options) == terms.pool.available
     and every name: Name {
@@ -15,13 +15,10 @@ pub spec fn is_ownership_before(terms: Terms, before: Ownership) -> Bool {
     }
 }
 
-pub spec fn is_ownership_after(
-  terms: Terms,
-  new_prices: [Price],
-  purchases: [Purchase],
-  converted: [Converted],
-  after: Ownership,
-) -> Bool {
+// Each holder has what they held, bought and converted, and the pool has been topped up.
+pub spec fn has_its_ownership_after(terms: Terms, outcome: Outcome) -> Bool {
+  after = outcome.after
+  new_prices = outcome.conversions.map(each => each.new_price)
   pool = terms.pool
   shares_of(after, :granted_options) == pool.granted
     and is_topped_up(
@@ -33,12 +30,12 @@ pub spec fn is_ownership_after(
     and every name: Name {
       shares_of(after, :holder(name))
         == holding(terms, new_prices, name)
-          + shares_bought(purchases, name)
-          + shares_for_notes(converted, name)
+          + shares_bought(outcome.purchases, name)
+          + shares_for_notes(outcome.convertibles, name)
     }
 }
 
-// Each holder has what they held, bought and converted, and the pool has been topped up.
+// The same, of a cap table. A round that's priced again for a cost has one, but no Outcome.
 pub spec fn has_issued_all(
   terms: Terms,
   conversion_prices: [Price],
@@ -62,9 +59,10 @@ pub spec fn has_issued_all(
     }
 }
 
-pub spec fn has_its_extra_shares(class: PreferredClass, conversion: Conversion) -> Bool {
-  conversion.extra_shares
-    == class_shares(class, conversion.new_price.units) - class_shares(class, old_price(class))
+pub spec fn has_its_extra_shares(terms: Terms, outcome: Outcome) -> Bool {
+  outcome.conversions.size == terms.preferred.size and every i, class in terms.preferred {
+    outcome.conversions[i].extra_shares == extra_shares(class, outcome.conversions[i].new_price)
+  }
 }
 
 // Each owner has one line, so its percentage is of all that they own.
@@ -111,6 +109,10 @@ pub spec fn class_shares(class: PreferredClass, conversion_price: Int) -> Int {
   claim result >= 0
 
   class.holders.values().sum(shares => converted(shares, class.issue_price.units, conversion_price))
+}
+
+pub spec fn extra_shares(class: PreferredClass, new_price: Price) -> Int {
+  class_shares(class, new_price.units) - class_shares(class, old_price(class))
 }
 
 pub spec fn plain_shares(terms: Terms) -> Int { terms.common.values().sum() + terms.pool.granted }

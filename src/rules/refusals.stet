@@ -3,6 +3,7 @@ part of rules
 
 // ---- Terms that can't be priced or sold
 
+// Whether any positive price fits, however small.
 pub spec fn is_workable(terms: Terms) -> Bool {
   any price: Fraction { fits(terms, price) }
 }
@@ -21,6 +22,19 @@ pub spec fn rounds_to_zero(terms: Terms, step: Int) -> Bool {
   is_workable(terms) and nothing_fits_from(terms, step)
 }
 
+// The share price rounds down to 0, but wouldn't with eight places.
+pub spec fn needs_more_places(terms: Terms) -> Bool {
+  rounds_to_zero(terms, price_step(terms)) and fits(terms, fraction(1))
+}
+
+// Whether `price` is the share price, and one of this investor's offers is less.
+pub spec fn buys_no_share(terms: Terms, investor: Name, price: Int) -> Bool {
+  is_share_price(terms, price)
+    and terms.investments.any(
+      offer => offer.investor == investor and offer.amount.units * cent < price
+    )
+}
+
 pub spec fn prices_every_note(terms: Terms, price: Int) -> Bool {
   terms.convertibles.all(note => price_for(terms, note, price) > 0)
 }
@@ -35,6 +49,8 @@ pub spec fn converts_at_zero(terms: Terms, holder: Name) -> Bool {
   }
 }
 
+// Whether they have one at which a convertible of this holder's pays `due` a share, and can't
+// afford it.
 pub spec fn converts_to_no_share(terms: Terms, holder: Name, due: Int) -> Bool {
   any price: Int {
     is_share_price(terms, price)

@@ -126,7 +126,12 @@ pub spec fn pool_shares(terms: Terms, price: Fraction) -> Fraction {
   if at_target.at_most(as_it_is) { as_it_is } else { at_target }
 }
 
-// ---- The money in the terms
+// ---- The valuation, and the other money in the terms
+
+pub spec fn has_its_valuation(outcome: Outcome) -> Bool {
+  shares = outcome.after.total - outcome.purchases.sum(bought => bought.shares)
+  is_rounded(outcome.effective_pre_money.units, shares * outcome.price.units, cent)
+}
 
 // What a class's shares cost when they were issued.
 pub spec fn invested(class: PreferredClass) -> Int {

@@ -3,6 +3,22 @@ part of rules
 
 // ---- Waivers
 
+// Whether the share price is at least `price` with any waivers that give up no less.
+pub spec fn no_waiver_lowers(terms: Terms, price: Int) -> Bool {
+  every waived: Terms, new_price: Int {
+    if waives_no_less(waived, terms) and is_share_price(waived, new_price) { new_price >= price }
+  }
+}
+
+// Whether `price` is still the share price if any one class that's at its floor waives it all.
+pub spec fn no_waiver_at_a_floor_moves(terms: Terms, price: Int) -> Bool {
+  every class in terms.preferred, waived: Terms {
+    if is_at_its_floor(terms, class) and is_waived_by(waived, terms, [class.name]) {
+      is_share_price(waived, price)
+    }
+  }
+}
+
 // Whether `waived` is `terms`, but with all of each of `classes` waived.
 pub spec fn is_waived_by(waived: Terms, terms: Terms, classes: [Name]) -> Bool {
   opaque
