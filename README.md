@@ -1,20 +1,69 @@
 # Down round share adjustments
 
-A Stet library that works out what a cheaper funding round does to earlier investors' conversion
-prices and to the founders. A lower price triggers extra shares, which lower the price again. The
-library finds the price where that settles, and returns the revised conversion prices, everyone's
-whole shares, and what each protection costs the founders. Bridge notes and SAFEs convert in the same
-round. If no positive price exists, it says that the terms are unworkable. [NOTES.md](NOTES.md) lists
-the conventions to compare with your charter.
+This Stet library, with its small command, shows founders what a cheaper funding round would do to them.
+Earlier investors are often promised extra shares if the company later sells shares for less than they
+paid. A lower price triggers those shares, and they lower the price again. The library finds the price
+where that settles. It returns the new conversion prices, everyone's whole shares, and what each
+protection costs the founders. If no positive price exists, it says that the terms are unworkable.
+
+## A first example
+
+Ann has 8,000,000 common shares. A fund paid $1 each for 2,000,000 preferred shares with a *full ratchet*,
+which lowers their conversion price to that of any cheaper sale. A new investor now offers $2,000,000 at a
+valuation of $4,000,000. Those terms are in [examples/ratchet.json](examples/ratchet.json):
+
+    {
+      "founders": ["Ann"],
+      "common": {"Ann": 8000000},
+      "preferred": [
+        {"name": "Series A", "issue_price": 1.00, "protection": "full_ratchet",
+         "holders": {"Fund": 2000000}}
+      ],
+      "pre_money": 4000000,
+      "investments": [{"investor": "New", "amount": 2000000}]
+    }
+
+Build the command, and run it on them:
+
+    stet build
+    tmp/main examples/ratchet.json
+
+It prints this:
+
+    Share price: $0.25
+    Pre-money valuation after rounding: $4,000,000.00
+    Founders: 80.0000% before, 33.3333% after
+
+    Investor     Shares           Paid
+    New       8,000,000  $2,000,000.00
+
+    Conversion price  Before  After  Extra shares
+    Series A           $1.00  $0.25     6,000,000
+
+    Owner                  Before                 After
+    Ann                 8,000,000  80.0000%   8,000,000  33.3333%
+    Fund                2,000,000  20.0000%   8,000,000  33.3333%
+    New                                       8,000,000  33.3333%
+    Granted options             0   0.0000%           0   0.0000%
+    Available options           0   0.0000%           0   0.0000%
+    Total              10,000,000            24,000,000
+
+    Cost to the founders   Points          Value  Price if waived
+    Series A              20.0000  $1,200,000.00            $0.40
+
+Without the ratchet, a share would cost $0.40, and Ann would keep 53.3% of the company. With it, the price
+settles at $0.25, where the fund's $2,000,000 converts into 8,000,000 shares, and Ann keeps a third.
+
+Read [the warnings](#warnings) before you rely on an answer, and compare the conventions in
+[NOTES.md](NOTES.md) with your charter.
 
 ## The command
 
-    stet build
-    tmp/main examples/series_c.json           # tables for people
-    tmp/main --json examples/series_c.json    # the same outcome as JSON
+The command reads the terms from the file that you name, or else from standard input. With `--json`, it
+prints the outcome as JSON in place of the tables. It exits with 1 if the terms are unworkable, with 2 for
+any other problem with the input, and with 3 if it couldn't write the output.
 
-With no file, it reads standard input. It exits with 1 if the terms are unworkable, 2 for any other
-problem with the input, and 3 if it couldn't write the output.
+The terms have the fields below. [examples/series_c.json](examples/series_c.json) uses most of them.
 
 | Field | Meaning |
 |-|-|
@@ -24,13 +73,10 @@ problem with the input, and 3 if it couldn't write the output.
 | `protection` | `unprotected`, `full_ratchet`, or a weighted average: `narrow_based` counts the preferred shares as converted, `broad_based` adds common shares and granted options, and `fully_diluted` adds available options. |
 | `waivers` | Optional. By class, the percentage of its extra shares that it gives up. |
 | `pool` | Optional. The `granted` and `available` options, and `target_percent`, the available options' part of all shares after the round. |
-| `pre_money` | The valuation, in dollars. It covers the convertibles' shares, the extra shares and the pool's top-up. |
+| `pre_money` | The valuation, in dollars. It covers the convertibles' shares, the extra shares and the pool's top-up, so none of those dilutes the new investors. |
 | `investments` | Each has an `investor` and an `amount`. One with `"exempt": true` triggers no protection. |
 | `convertibles` | Optional. Bridge notes and SAFEs, as [below](#a-bridge). |
 | `price_places` | Optional. The decimal places of new prices, from 0 to 8, which is the default. It can't be fewer than those in the current conversion price of a class whose protection is in force. |
-
-Conversion prices are rounded to the nearest step, as charters do. That can put the valuation after
-rounding above the agreed one, and by more with fewer places.
 
 To extend a round at the same price, enter that price times the total shares as `pre_money`, rounded up
 to a cent. It still sells for less if the pool needs topping up, if there are convertibles, or if that
@@ -44,15 +90,15 @@ characters, and two different names that then match are refused. i, I, ı and İ
 it doesn't matter how an accent was typed. If "Li An" and "Lian" really are two people, tell them apart by
 a letter or a digit, as in "Lian 2".
 
-**Names that differ in a letter, an accent or a digit are different holders,** with no warning, such as
-"René" and "Rene". Classes' names are compared exactly, as are the names in `founders` and `waivers`.
+Classes' names are compared exactly, as are the names in `founders` and `waivers`.
 
 In the tables, a name is put in double quotes if it could pass for a row such as `Total`, or for the mark
 `(exempt)` or `(floored)`.
 
 ### A bridge
 
-[examples/bridge.json](examples/bridge.json) is the same Series C, after a bridge note:
+[examples/bridge.json](examples/bridge.json) is that Series C after a bridge note, which converts in the round
+as a SAFE would:
 
     "convertibles": [
       {"holder": "Alder Fund", "amount": 1500000, "discount_percent": 20,
@@ -70,22 +116,8 @@ $0.6283 to $0.3861, the founders keep 16.9% in place of 27.5%, and the report ha
 | `holder`, `amount` | Who holds it, and what they paid. The round still needs an investment. |
 | `interest` | Optional. Simple interest, with both a yearly `percent` (0 to 100) and whole `days` (0 to 36,500). |
 | `discount_percent` | Optional. It's taken off the share price, and is from 0, the default, to under 100. |
-| `cap` | Optional. A pre-money valuation. Divided by the total shares before the round, it's the most that the holder pays for a share. **Post-money caps aren't supported.** |
+| `cap` | Optional. A pre-money valuation. Divided by the total shares before the round, it's the most that the holder pays for a share. |
 | `exempt` | Optional. If it's true, the convertible triggers no protection. |
-
-A convertible's price is rounded down, which can also put the valuation after rounding above the agreed
-one. If it's far above, raise `price_places`.
-
-**With a cheap convertible and a weighted average, a higher valuation can leave the founders with less.**
-Once the share price reaches a class's conversion price, the new investors leave its average, and the
-convertible alone pulls it further down. Take 8,000,000 common shares, a narrow-based class of 2,000,000
-that cost $1, a $2,000,000 offer and an $800,000 note that's capped at $2,000,000. With 4 places, the
-common shares keep 46.2% at a valuation of $16,200,000, and 43.9% at $16,800,000. So try the valuations
-around yours.
-
-**A floor or a waiver can leave the founders with less too,** since it raises the share price in the same way.
-
-**With few places, a class can cost something although it gets no share,** if its price rounds back.
 
 ### A floor
 
@@ -104,9 +136,45 @@ Series B waives 50%, so it stops above its floor:
 
 A conversion is `floored` if the floor held its protection back, which means that the formula's own price
 is strictly below it. A floor does nothing for a class that has no protection or has waived it all. It
-never raises a conversion price, so one that's at or above that price just keeps it where it is.
-Such a class is *at its floor*. The round is priced as if it had waived it all, so its cost is 0, but it
-still needs its places and can be `floored`.
+never raises a conversion price, so one that's at or above that price just keeps it where it is. Such a
+class is *at its floor*. The round is priced as if it had waived it all, so its cost is 0.
+
+## Warnings
+
+In the figures here, Ann has 8,000,000 common shares, the new investor offers $2,000,000, and prices have 4
+places unless it says otherwise.
+
+**A higher valuation can leave the founders with less,** if there's a cheap convertible and a weighted
+average. Once the share price reaches a class's conversion price, the new investors leave its average, and
+the convertible alone pulls it further down. Take a narrow-based class of 2,000,000 shares that cost $1,
+and an $800,000 note that's capped at $2,000,000. Ann keeps 46.2% at a valuation of $16,200,000, and 43.9%
+at $16,800,000. So try the valuations around yours.
+
+**A floor or a waiver can leave the founders with less too,** because it raises the share price in the same
+way. Add a second class to that company, with 100,000 shares that cost $1 and a full ratchet. At a valuation
+of $16,500,000, Ann keeps 44.8%. She keeps 43.5% if that class has a floor of $0.80, and 43.6% if it waives
+it all, so its cost is negative.
+
+**A post-money cap that's typed as `cap` flatters the founders.** Post-money caps aren't supported, and the
+library can't tell that you meant one. Say that Bob has 2,000,000 common shares too, there's no preferred
+class, and a $1,000,000 SAFE converts at a valuation of $8,000,000. With a `cap` of $5,000,000, the SAFE
+gets 2,000,000 shares and Ann keeps 53.3%. A post-money cap of $5,000,000 would give it 2,500,000 and leave
+her 51.2%, which here are the figures for a `cap` of $4,000,000.
+
+**With few places, a class can cost something although it gets no share.** The share price allows for the
+class's unrounded conversion price, which may then round back to where it was. Take two full ratchets, and a
+valuation of $3,066,666.60. Class A has 2,000,000 shares that cost $1 and convert at $0.60, a floor of
+$0.59 and a waiver of 60%. Class B has 4,000,000 that cost $0.20. With 2 places, A stays at $0.60 and gets
+no share, yet it costs $45,222.01. With 4, it gets 22,371 shares and costs $3,178.54.
+
+**The shares that are issued can be worth well over or under the agreed valuation.** The share price is
+found before anything else is rounded. Conversion prices are then rounded to the nearest step, as charters
+do, and a convertible's price is rounded down. Check the valuation after rounding, which every outcome
+reports, and raise `price_places` if it's far above yours.
+
+**Names that differ in a letter, an accent or a digit are different holders,** such as "René" and "Rene", and
+the library doesn't point them out. If a founder's name is spelled in two such ways, the founders' stake and
+the costs count only the spelling that's in `founders`.
 
 ## The library
 
@@ -132,19 +200,18 @@ program that compares several waivers:
 
 ## What's proved
 
-These are claims on the library's `resolve`, and don't cover the command. Their formulas are written
-apart from the code that works them out, mostly in [src/rules.stet](src/rules.stet).
+The compiler proves the statements below for all terms. They're claims on the library's `resolve`, in
+[down_round.stet](down_round.stet), and don't cover the command. Their formulas are written apart from the
+code that works them out, mostly in [src/rules/](src/rules).
 
-**Fitting is judged before rounding.** It uses unrounded prices for conversions and convertibles, and
-keeps fractions of shares, except that preferred shares are counted whole at a price that sets off no
-adjustable class. So the shares that are really issued can be
-worth well over or under the agreed valuation, and no limit on that gap is proved. Check the valuation
-after rounding, which every outcome reports.
+Fitting is judged before rounding. It uses unrounded prices for conversions and convertibles, and keeps
+fractions of shares, except that preferred shares are counted whole at a price that sets off no adjustable
+class. No limit is proved on the gap between the agreed valuation and the one after rounding.
 
 Whenever it returns an outcome:
 - The share price is the highest that fits, to `price_places`.
-- Waiving more never lowers the share price. It can still leave the founders with less.
-- If some price fits and sets off no protection, no conversion price changes.
+- Waiving more never lowers the share price.
+- If some price fits and sets off no adjustable class, no conversion price changes.
 - If a class is at its floor, the share price is the one that it would be if that class had waived it all.
 - No conversion price rises. One falls only if its protection is set off, and never below the lowest
   price of a non-exempt share.
@@ -167,16 +234,14 @@ Whenever it returns an outcome:
   gain if that class waived all of it and the round were priced again. If that round would sell no
   non-exempt share, every class is waived in it, as they are for the combined cost.
 
-A holder is known by their exact name. So if a founder's name is spelled in two ways, the founders' stake
-and the costs count only the spelling that's in `founders`. Catching such names is only tested, and
-has [a limit](#names).
+These claims know a holder by their exact name. Catching a name that's spelled in two ways is only tested.
 
 Whenever it refuses:
 - Terms are called unworkable only if no positive price fits, however small. The figures that explain
   why come to at least the valuation.
 - Terms are refused for a mistake exactly when they have one, such as an unknown founder or a repeated
   class ([src/terms.stet](src/terms.stet) lists them), and they do have the one that's named. If a
-  protected conversion price needs more places, it asks for the fewest that will do.
+  protected class's conversion price needs more places, it asks for the fewest that will do.
 - If it says that a price rounds down to 0, or that an offer or a convertible buys no share, that's true.
 
 Terms of an ordinary size are never refused as too large. If they have no mistake, they're called
@@ -193,18 +258,18 @@ assumptions are checked at run time, and it stops with a `panic` if one is false
 
 ## What's only tested
 
-- That the formulas are the right ones. They're tested on cases worked by hand, and whole outcomes of
-  generated rounds are compared with a separate model in exact fractions
-  ([src/model.tests](src/model.tests)).
-- Which larger terms are refused as too large, and the exact figures that explain unworkable terms,
-  against that model.
-- That a floor never lowers the share price, on generated rounds.
-- That a class at its floor has a cost of 0, and leaves everyone's shares and the other costs as its
-  waiver would, on generated rounds.
-- Which of several mistakes or refusals is reported, and which class is named on a tie.
-- Which names look alike, on each character of Unicode and on generated spellings.
-- The command: reading JSON, printing the tables and the JSON, and its exit codes, by examples. Which
-  names it quotes is also tested on generated spellings.
+- The formulas are checked on cases that were worked by hand. Whole outcomes of generated rounds are also
+  compared with a separate model in exact fractions ([src/model.tests](src/model.tests)).
+- That model also checks which larger terms are refused as too large, and the exact figures that explain
+  unworkable terms.
+- Generated rounds check that a floor never lowers the share price. They also check that a class at its
+  floor has a cost of 0, and leaves everyone's shares and the other costs as its waiver would.
+- Examples check which of several mistakes or refusals is reported, and which class is named on a tie.
+- Which names look alike is tested on each character of Unicode, and on generated spellings.
+- Examples check how the command reads JSON, what it prints and its exit codes. Which names it quotes is
+  also tested on generated spellings.
+
+To run the proofs and the tests, use `stet prove` and `stet test --scripts`.
 
 ## Speed
 

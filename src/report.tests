@@ -30,6 +30,17 @@ test "the report of a full ratchet" {
     """
 }
 
+const readme: [u8] = embed "../README.md"
+const ratchet: [u8] = embed "../examples/ratchet.json"
+
+test "README.md shows its first example's terms and output as they are" {
+  output = text(down_round.resolve(json.decode_strict<Terms>(ratchet)))
+  for shown in [ratchet.utf8_lossy(), output] {
+    indented = shown.lines().map(line => if line.is_empty() { "" } else { "    {line}" })
+    expect readme.contains(indented.join("\n"))
+  }
+}
+
 const series_c: [u8] = embed "../examples/series_c.json"
 
 test "the report of two protections, a waiver, a pool and an exempt investment" {
