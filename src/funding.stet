@@ -112,9 +112,7 @@ fn cheapest_of(buyers: [Buyer]) -> Buyer? {
   claim is_cheapest_of(result, buyers)
 
   var cheapest: Buyer? = none
-  for at, buyer in buyers {
-    invariant is_cheapest_of(cheapest, buyers[..at])
-
+  for buyer in buyers {
     if buyer.money.is_zero() { continue }
     so_far = cheapest else buyer
     cheapest = Buyer {

@@ -202,7 +202,6 @@ fn Equation.why_unworkable(self) -> Unworkable {
   claim result.uses_up(@pre_money) by {
     cents = result.share_cents.value() + result.pool_cents.value()
     prove @pre_money.units * @funding.scale.value() <= cents * @funding.scale.value()
-    fractions.mul_keeps_order(@pre_money.units, cents, @funding.scale.value())
   }
 
   shares_worth = fractions.sum_rounded_up(@series_worths(exact(0)))

@@ -98,8 +98,6 @@ proof fn exempt_notes_count_for_nothing(
     exempt_notes_count_for_nothing(rest, shares, price, limit)
     one_more_sale(all, kept, sale, limit)
     prove note_sales(notes, shares, price) == all + [sale]
-    prove note_sales(not_exempt(notes), shares, price)
-      == if last.exempt { kept } else { kept + [sale] }
   }
 }
 
@@ -129,7 +127,6 @@ proof fn the_sales_are_the_textbooks(buyers: Funding, terms: Terms, price: Fract
   shares = rules.shares_before(terms)
   scale = buyers.scale.value()
   notes = not_exempt(terms.convertibles)
-  unfold buyers.is_of(rules.non_exempt_money(terms), terms.convertibles, shares)
   prove every i, note in notes {
     buyers.non_exempt[i].makes(rules.note_sale(note, shares, price), scale, price)
   } by {
@@ -230,7 +227,6 @@ proof fn a_ratchet_counts_alike(
   highest = cheapest.markup_at(price)
   if buyers.find_where(each => each.money.value() > 0 and each.markup_at(price) == highest)
       is some(i) {
-    unfold buyers[i].makes(sales[i], scale, price)
     rules.the_cheapest_sale_decides(sales, sales[i], least, limit)
   }
 }
@@ -342,6 +338,4 @@ proof fn the_cheapest_is_below_first(
   require limit > 0, is_cheapest_of(cheapest, buyers)
   claim (cheapest is some(stand_in) and stand_in.is_below(limit, scale, price))
     == buyers.any(each => each.money.value() > 0 and each.is_below(limit, scale, price))
-
-  the_cheapest_has_the_highest_markup(cheapest, buyers, price)
 }

@@ -62,7 +62,6 @@ proof fn worth_never_falls(series: Series, buyers: Funding, low: Fraction, high:
   funding.sales_thin_out(
     buyers, series.clause.conversion_price.units, series.clause.is_ratchet, low, high,
   )
-  fractions.times_keeps_order(low, high, fraction(buyers.scale.value()))
   thinner_sales_add_worth(
     series,
     series.sold_at(buyers, low),

@@ -106,8 +106,9 @@ pub proof fn a_markup_is_bounded(
 
   claim price <= due * markup(note, valuation)
 
-  // A price of at least one step has lost less than half by rounding.
   unrounded = exact_note_price(note, shares, fraction(price))
+
+  // A price of at least one step has lost less than half by rounding.
   prove unrounded.over <= 2 * due * unrounded.under
   most = markup(note, valuation)
   if note.cap is some(cap) and is_capped(note, shares, price) {

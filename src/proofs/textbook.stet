@@ -152,6 +152,8 @@ proof fn the_lower_worth_has_the_higher_price(
   floor_worth_is_the_textbooks(series, floor, price)
   if least.at_most(formula) {
     a_higher_price_gives_less_worth(series, least, formula, price)
+
+    // The formula has the higher price here, so its worth is the lower one.
     fractions.lower_of_equals(
       by_formula,
       textbook_worth(series, formula, price),
@@ -159,9 +161,10 @@ proof fn the_lower_worth_has_the_higher_price(
       textbook_worth(series, least, price),
     )
   } else {
+    // The floor is the higher price here.
     a_higher_price_gives_less_worth(series, formula, least, price)
 
-    // The floor is the higher price here, so its worth is the lower one.
+    // So its worth is the lower one.
     fractions.lower_of_equals(
       at_floor,
       textbook_worth(series, least, price),

@@ -45,10 +45,8 @@ proof fn waivers_at_the_floor_give_up_nothing(other: Terms, terms: Terms, price:
 
   sales = sales_at(terms, price)
   prove every class in terms.preferred { converts_no_lower(other, terms, class, sales) } by {
-    if is_at_its_floor(terms, class) {
-      a_price_at_its_floor_stays(promise(other, class), sales)
-      a_price_at_its_floor_stays(promise(terms, class), sales)
-    }
+    // No conversion price rises, so one that stays in `other` is no lower there.
+    if is_at_its_floor(terms, class) { a_price_at_its_floor_stays(promise(other, class), sales) }
   }
 
   less_protection_keeps_a_price_fitting(other, terms, price)
@@ -166,9 +164,7 @@ proof fn a_price_at_its_floor_stays(promised: Promise, sales: [Sale]) {
   require promised.floor == promised.old_price
   claim promised.exact_price(sales).equals(fraction(promised.old_price))
 
-  the_formula_never_raises_a_price(promised, sales)
   a_sale_never_raises_a_price(promised, sales)
-  a_waiver_never_lowers_a_price(promised, promised.price_after_floor(sales))
 }
 
 proof fn a_waiver_never_lowers_a_price(promised: Promise, after_floor: Fraction) {

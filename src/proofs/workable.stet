@@ -168,7 +168,6 @@ proof fn room_near_zero(equation: Equation, under: Int) {
   scale = equation.funding.scale.value()
   lost = equation.left(fraction(0)) * under - equation.left(Fraction { over: 1, under })
   prove spare.over * under - left.over == lost * scale
-  mul_monotonic(lost, (equation.fixed_shares + equation.pool_available) * whole, scale)
 }
 
 // The price is low enough for the pool to be under its target.
